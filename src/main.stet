@@ -1,0 +1,58 @@
+// undot SCAN OUT
+//
+// The command line and the files. Everything else works on pictures in memory.
+import cli
+import io
+import system
+import ./netpbm
+import ./picture { Picture }
+
+// Smooths away the printed dots in a scanned page's photographs, and lists the regions treated.
+data Options {
+  scan: cli.File,  // the scanned page, as a binary PGM, PPM or PBM file
+  out: cli.File,   // where to write the new page, as PGM, or as PPM if the scan is in color
+}
+
+Options is cli.Cli { scan as "SCAN", out as "OUT" }
+
+data Failure { exit_code: u8, message: Text }
+
+const bad_scan = 1
+const bad_arguments = 2
+const lost_output = 3
+
+fn read_page(scan: Path) -> Picture {
+  file = io.read(scan) catch e { fail Failure { exit_code: bad_arguments, message: "{e}" } }
+  netpbm.decode(file) catch problem {
+    fail Failure { exit_code: bad_scan, message: "can't use the scan: {problem.message}" }
+  }
+}
+
+fn save_page(page: Picture, out: Path) {
+  io.save_with(out, add => {
+    add(netpbm.header(page))
+    add(page.samples)
+  })
+}
+
+fn run(options: Options) {
+  page = read_page(options.scan.path())
+  {
+    if io.is_same_file(options.scan.path(), options.out.path()) {
+      fail Failure { exit_code: bad_arguments, message: "OUT would overwrite the scan" }
+    }
+
+    save_page(page, options.out.path())
+  } catch io.Error(e) {
+    fail Failure { exit_code: lost_output, message: "{e}" }
+  }
+}
+
+fn main() -> u8 {
+  options = cli.read<Options>("undot") catch e { return cli.report(e) }
+  run(options) catch failure {
+    return io.report(failure.exit_code, "undot: {system.unquoted_line(failure.message)}")
+  }
+
+  0
+}

@@ -1,0 +1,82 @@
+// Reads and writes the binary Netpbm formats: PBM (P4), PGM (P5) and PPM (P6).
+import ./picture { Channels, Length, Picture }
+
+pub table Problem | message: Str {
+  not_netpbm      | "it isn't a binary PGM, PPM or PBM file, so convert it to one first"
+  bad_header      | "its header is damaged"
+  not_8_bits      | "its samples don't go from 0 to 255, so convert it to 8 bits first"
+  truncated       | "it ends before its last pixel"
+  trailing_data   | "it has more data after its last pixel, such as a second page"
+}
+
+table Format | channels: Channels {
+  bitmap     | 1
+  gray       | 1
+  color      | 3
+}
+
+const blank = ascii_set(" \t\r\n")
+const digits = ascii_set("0123456789")
+const line_ends = ascii_set("\r\n")
+
+// A bitmap becomes a gray picture, since its smoothed photographs will need the tones in between.
+pub fn decode(take file: List<u8>) -> Picture {
+  format: Format = match file[..] {
+    ['P', '4', ..] => :bitmap
+    ['P', '5', ..] => :gray
+    ['P', '6', ..] => :color
+    else => fail Problem.not_netpbm
+  }
+
+  var at: Size = 2
+  width = Length.of(read_number(file, edit at)) else fail Problem.bad_header
+  height = Length.of(read_number(file, edit at)) else fail Problem.bad_header
+  if format is not :bitmap and read_number(file, edit at) != 255 { fail Problem.not_8_bits }
+
+  // Exactly one blank ends the header, because the first sample may look like another.
+  skip_comment(file, edit at)
+  if at == file.size or not blank.has(file[at]) { fail Problem.bad_header }
+  file.remove_range(0, at + 1)
+
+  row_size = if format is :bitmap { width.ceil_div(8) } else { width * format.channels }
+  if file.size / row_size < height { fail Problem.truncated }
+  if not file[row_size * height..].trim().is_empty() { fail Problem.trailing_data }
+  file.truncate(row_size * height)
+
+  samples = if format is :bitmap { unpack_bits(file, width) } else { take file }
+  Picture { width, height, channels: format.channels, samples }
+}
+
+// A file is this header, followed by the picture's samples.
+pub fn header(picture: Picture) -> Text {
+  magic = if picture.channels == 1 { "P5" } else { "P6" }
+  "{magic}\n{picture.width} {picture.height}\n255\n"
+}
+
+fn read_number(file: [u8], edit at: Size) -> Int {
+  loop {
+    at = file.skip(at, blank)
+    if file.get(at) != '#' { break }
+    skip_comment(file, edit at)
+  }
+
+  start = at
+  at = file.skip(at, digits)
+  file[start..at].to_int() else fail Problem.bad_header
+}
+
+fn skip_comment(file: [u8], edit at: Size) {
+  if file.get(at) == '#' { at += file[at..].find_in_or_end(line_ends) }
+}
+
+// A set bit is black, and each row is padded to a whole byte.
+fn unpack_bits(packed: [u8], width: Length) -> List<u8> {
+  var samples = List<u8>()
+  for row in packed.chunks(width.ceil_div(8)) {
+    for x in 0..width {
+      samples.push(if (row[x / 8] >> (7 - x % 8)) & 1 == 1 { 0 } else { 255 })
+    }
+  }
+
+  samples
+}

@@ -1,0 +1,14 @@
+// A picture in memory: a whole page, or a part that was cut from one.
+
+// Netpbm's own tools keep a width or a height in a signed 32-bit number.
+pub type Length = Int where 1 <= it < 1 << 31
+
+// One sample for each gray pixel, or three for red, green and blue.
+pub type Channels = Int where it == 1 or it == 3
+
+// The samples go row by row from the top left corner. 0 is black, and 255 is white.
+pub data Picture { width: Length, height: Length, channels: Channels, samples: List<u8> }
+  where samples.size == width * channels * height
+
+// The number of samples in a row.
+pub fn Picture.stride(self) -> Int { @width * @channels }
