@@ -12,3 +12,13 @@ pub data Picture { width: Length, height: Length, channels: Channels, samples: L
 
 // The number of samples in a row.
 pub fn Picture.stride(self) -> Int { @width * @channels }
+
+pub fn Picture.row(self, y: Int) -> [u8] { @samples[y * @stride()..][..@stride()] }
+
+// The pixels from `left` and `top` up to, but not including, `right` and `bottom`.
+pub data Rect { left: Int, top: Int, right: Int, bottom: Int } where left <= right and top <= bottom
+
+pub fn Rect.width(self) -> Int { @right - @left }
+pub fn Rect.height(self) -> Int { @bottom - @top }
+
+pub fn Picture.bounds(self) -> Rect { Rect { left: 0, top: 0, right: @width, bottom: @height } }

@@ -1,0 +1,39 @@
+import ./press { blank_page, print_tint, rect, square_screen, static_page }
+
+type WholeShift = Int where -12 <= it <= 12
+type Downward = Int where 1 <= it <= 12
+
+test "the vector comparison agrees with a plain one" (dx: WholeShift, dy: Downward, seed: u8) {
+  page = static_page(100, 100, 1, seed)
+  var total = 0
+  for y in 20..84 {
+    for x in 17..81 {
+      total += (Int(page.row(y)[x]) - page.row(y + dy)[x + dx]).pow(2)
+    }
+  }
+
+  mismatch = Mismatch(page, rect(17, 20, 64, 64))
+  shift = vec2(F64(dx), F64(dy))
+  expect mismatch.at(shift) == F64(F32(total) / 4096.0)
+  expect mismatch.at(-shift) == mismatch.at(shift)
+}
+
+test "the largest difference doesn't wrap" {
+  page = Picture { ..blank_page(100, 100), samples: List.filled_by(10_000, i => u8(i % 2 * 255)) }
+  expect Mismatch(page, rect(17, 20, 64, 64)).at(vec2(1.0, 0.0)) == 255.0 * 255.0
+}
+
+test "dots leave pits at their neighbors, to a fraction of a pixel" {
+  screen = square_screen(each(3.5, 6.3), each(20.0, 45.0))
+  var page = blank_page(100, 100)
+  print_tint(edit page, page.bounds(), screen, 0.4)
+
+  pits = Mismatch(page, rect(17, 20, 64, 64)).pits()
+  for step in [-screen.u, screen.v] {
+    expect pits[..2].any(pit => (pit.shift - step).length() < 0.1)
+  }
+}
+
+test "blank paper has no pits" {
+  expect Mismatch(blank_page(1, 1), rect(0, 0, 64, 64)).pits().is_empty()
+}

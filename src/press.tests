@@ -1,0 +1,77 @@
+// A pretend printing press and scanner, which make the pages that tests use.
+import math { tau }
+import random
+import vectors { vec2 }
+import ./picture { Picture, Rect }
+import ./screen { Screen }
+
+pub const paper = 235
+pub const ink = 25
+
+pub fn rect(left: Int, top: Int, width: Int, height: Int) -> Rect {
+  Rect { left, top, right: left + width, bottom: top + height }
+}
+
+pub fn blank_page(width: Int, height: Int) -> Picture {
+  Picture { width, height, channels: 1, samples: List.filled(width * height, u8(paper)) }
+}
+
+pub fn static_page(width: Int, height: Int, channels: Int, seed: Int) -> Picture {
+  var rng = random.new(seed)
+  Picture { width, height, channels, samples: rng.bytes(width * channels * height) }
+}
+
+// The angle is counterclockwise from the horizontal.
+pub fn square_screen(spacing: F64, degrees: F64) -> Screen {
+  u = vec2(degrees.to_radians().cos(), -degrees.to_radians().sin()).scale(spacing)
+  Screen { u, v: u.perpendicular() }
+}
+
+// A scanner averages over each pixel, and this is how many points stand for that. Far fewer would
+// add a moire of their own, which no filter of one repeat removes.
+const points = 34
+
+// Prints wherever `is_inked` says.
+pub fn print(edit page: Picture, area: Rect, is_inked: fn(F64, F64) -> Bool) {
+  for y in area.top..area.bottom {
+    for x in area.left..area.right {
+      var inked = 0
+      for i in 0..points {
+        across = (F64(i) + 0.5) / F64(points)
+        down = (F64(i * 13 % points) + 0.5) / F64(points)
+        inked += Int(is_inked(F64(x) + across, F64(y) + down))
+      }
+
+      edit pixel = page.samples[y * page.width + x]
+      pixel = u8(pixel - (Int(pixel) - ink) * inked / points)
+    }
+  }
+}
+
+// Dots are round in the highlights, touch at a darkness of 0.5, and leave round holes above that.
+pub fn is_dot(screen: Screen, x: F64, y: F64, darkness: F64) -> Bool {
+  area = screen.u.cross(screen.v)
+  (a, b) = (vec2(x, y).cross(screen.v) / area, screen.u.cross(vec2(x, y)) / area)
+  (tau * a).cos() + (tau * b).cos() > 2.0 - 4.0 * darkness
+}
+
+pub fn print_tint(edit page: Picture, area: Rect, screen: Screen, darkness: F64) {
+  print(edit page, area, (x, y) => is_dot(screen, x, y, darkness))
+}
+
+pub fn samples_in(page: Picture, area: Rect) -> List<u8> {
+  var samples = List<u8>()
+  for y in area.top..area.bottom {
+    samples.extend(page.row(y)[area.left * page.channels..area.right * page.channels])
+  }
+
+  samples
+}
+
+pub fn mean(tones: [u8]) -> F64 { F64(tones.sum(tone => Int(tone))) / F64(tones.size) }
+
+// The standard deviation. It's about 85 for dots of a middle tone, and 0 once they're quite gone.
+pub fn roughness(tones: [u8]) -> F64 {
+  average = mean(tones)
+  (tones.sum(tone => (F64(tone) - average).powi(2)) / F64(tones.size)).sqrt()
+}
