@@ -15,7 +15,8 @@ pub const max_shift = 12
 // Interpolating between whole shifts takes three more of them on each side.
 const whole_reach = max_shift + 3
 const whole_side = 2 * whole_reach + 1
-const tile_stride = tile_size + 2 * whole_reach
+const margin = (whole_reach + 1) / 2
+const tile_stride = tile_size + 2 * margin
 
 // The mismatch is kept for every half pixel, since fine dots fall well between whole pixels.
 const half_reach = 2 * max_shift + 1
@@ -30,20 +31,22 @@ pub type Mismatch { by_half_pixels: List<F32> }
 pub fn Mismatch.new(gray: Picture, tile: Rect) -> Mismatch {
   require tile.width() == tile_size, tile.height() == tile_size
 
-  whole = compare_shifts(Excerpt(gray, 0, tile, whole_reach).samples)
+  whole = compare_shifts(Excerpt(gray, 0, tile, margin).samples)
   Mismatch { by_half_pixels: halve_and_transpose(halve_and_transpose(whole)) }
 }
 
-// Opposite shifts compare nearly the same pairs of pixels, so only one of the two is worked out.
+// Each of the two copies moves half of the way. Opposite shifts then compare the same pixels, so
+// only one of the two has to be worked out.
 simd fn compare_shifts(samples: [i16]) -> List<F32> {
   require samples.size == tile_stride * tile_stride
 
   center = whole_side * whole_side / 2
-  origin = whole_reach * tile_stride + whole_reach
   var means = List.filled(whole_side * whole_side, F32(0))
   for at in center + 1..means.size {
-    shifted = samples[at / whole_side * tile_stride + at % whole_side..]
-    mean = F32(squared_difference(samples[origin..], shifted)) / F32(tile_size * tile_size)
+    (dx, dy) = (at % whole_side - whole_reach, at / whole_side - whole_reach)
+    from = (margin - dy / 2) * tile_stride + margin - dx / 2
+    total = squared_difference(samples[from..], samples[from + dy * tile_stride + dx..])
+    mean = F32(total) / F32(tile_size * tile_size)
     means[at] = mean
     means[2 * center - at] = mean
   }
@@ -88,13 +91,22 @@ fn Mismatch.sample(self, x: Int, y: Int) -> F64 {
   F64(@by_half_pixels[(y + half_reach) * half_side + x + half_reach])
 }
 
-// The mismatch at the nearest half pixel.
+// The mismatch at any shift of up to `max_shift`.
 pub fn Mismatch.at(self, shift: Shift) -> F64 {
-  @sample(nearest_half(shift.x), nearest_half(shift.y))
+  (x, y) = (nearest_half(shift.x), nearest_half(shift.y))
+  @bowl(x, y).height_at(shift.scale(2.0) - vec2(F64(x), F64(y)))
 }
 
 fn nearest_half(pixels: F64) -> Int {
-  (2.0 * pixels).round().to_int(-half_reach, half_reach) else panic("that shift wasn't compared")
+  (2.0 * pixels).round().to_int(-2 * max_shift, 2 * max_shift) else panic("too far a shift")
+}
+
+// How fast the mismatch starts to grow in its slowest direction, as a share of its fastest. That's
+// near 1 for dots and near 0 for parallel lines.
+pub fn Mismatch.roundness(self) -> F64 {
+  Bowl { curve, twist, .. } = @bowl(0, 0)
+  (mean, spread) = ((curve.x + curve.y) / 2.0, twist.hypot((curve.x - curve.y) / 2.0))
+  if mean > 0.0 { (mean - spread) / (mean + spread) } else { 0.0 }
 }
 
 pub data Pit { shift: Shift, mismatch: F64 }
@@ -104,7 +116,11 @@ pub fn Mismatch.pits(self) -> List<Pit> {
   var pits = List<Pit>()
   for y in 0..half_reach {
     for x in (if y == 0 { 1 } else { 1 - half_reach })..half_reach {
-      if @is_lowest_nearby(x, y) and @fit_pit(x, y) is some(pit) { pits.push(pit) }
+      if not @is_lowest_nearby(x, y) { continue }
+      bowl = @bowl(x, y)
+      step = bowl.bottom() else continue
+      shift = (vec2(F64(x), F64(y)) + step).scale(0.5)
+      pits.push(Pit { shift, mismatch: bowl.height_at(step) })
     }
   }
 
@@ -120,22 +136,32 @@ fn Mismatch.is_lowest_nearby(self, x: Int, y: Int) -> Bool {
   })
 }
 
-// Fits a bowl to the samples around a low point, and returns its bottom. A trench has none.
-fn Mismatch.fit_pit(self, x: Int, y: Int) -> Pit? {
-  here = @sample(x, y)
+// The quadratic surface through a sample and its neighbors. Steps from it are in half pixels.
+data Bowl { height: F64, slope: Shift, curve: Shift, twist: F64 }
+
+fn Mismatch.bowl(self, x: Int, y: Int) -> Bowl {
+  height = @sample(x, y)
   (left, right) = (@sample(x - 1, y), @sample(x + 1, y))
   (above, below) = (@sample(x, y - 1), @sample(x, y + 1))
-  slope = vec2(right - left, below - above).scale(0.5)
-  curve = vec2(left + right - 2.0 * here, above + below - 2.0 * here)
-  twist = (
-    @sample(x + 1, y + 1) + @sample(x - 1, y - 1) - @sample(x + 1, y - 1) - @sample(x - 1, y + 1)
-  ) / 4.0
+  falling = @sample(x + 1, y + 1) + @sample(x - 1, y - 1)
+  rising = @sample(x + 1, y - 1) + @sample(x - 1, y + 1)
+  Bowl {
+    height,
+    slope: vec2(right - left, below - above).scale(0.5),
+    curve: vec2(left + right - 2.0 * height, above + below - 2.0 * height),
+    twist: (falling - rising) / 4.0,
+  }
+}
 
-  determinant = curve.x * curve.y - twist * twist
+fn Bowl.height_at(self, step: Shift) -> F64 {
+  @height + @slope.dot(step) + @curve.dot(step.times(step)) / 2.0 + @twist * step.x * step.y
+}
+
+// The step to the lowest point, or none if that isn't close by, as in a trench.
+fn Bowl.bottom(self) -> Shift? {
+  determinant = @curve.x * @curve.y - @twist * @twist
   if determinant <= 0.0 { return none }
-  step = vec2(twist * slope.y - curve.y * slope.x, twist * slope.x - curve.x * slope.y)
-    .scale(1.0 / determinant)
-  if step.max_abs_component() > 1.0 { return none }
-
-  Pit { shift: (vec2(F64(x), F64(y)) + step).scale(0.5), mismatch: here + slope.dot(step) / 2.0 }
+  x = (@twist * @slope.y - @curve.y * @slope.x) / determinant
+  y = (@twist * @slope.x - @curve.x * @slope.y) / determinant
+  if x.abs() <= 1.0 and y.abs() <= 1.0 { vec2(x, y) } else { none }
 }

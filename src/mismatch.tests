@@ -6,8 +6,8 @@ type Downward = Int where 1 <= it <= 12
 test "the vector comparison agrees with a plain one" (dx: WholeShift, dy: Downward, seed: u8) {
   page = static_page(100, 100, 1, seed)
   var total = 0
-  for y in 20..84 {
-    for x in 17..81 {
+  for y in 20 - dy / 2..84 - dy / 2 {
+    for x in 17 - dx / 2..81 - dx / 2 {
       total += (Int(page.row(y)[x]) - page.row(y + dy)[x + dx]).pow(2)
     }
   }

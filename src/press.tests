@@ -59,6 +59,46 @@ pub fn print_tint(edit page: Picture, area: Rect, screen: Screen, darkness: F64)
   print(edit page, area, (x, y) => is_dot(screen, x, y, darkness))
 }
 
+// Parallel lines, as in an engraving.
+pub fn print_hatching(edit page: Picture, area: Rect, spacing: F64, degrees: F64) {
+  across = square_screen(1.0 / spacing, degrees).v
+  print(edit page, area, (x, y) => vec2(x, y).dot(across).floor_mod(1.0) < 0.35)
+}
+
+// Letters of 5 by 7 squares, row by row.
+const font: List<Text> = [
+  ".###. #...# #...# ##### #...# #...# #...#",
+  "##### #.... #.... ####. #.... #.... #####",
+  "#...# #...# #...# ##### #...# #...# #...#",
+  "..#.. ..... .##.. ..#.. ..#.. ..#.. .###.",
+  "..... ..... ##.#. #.#.# #.#.# #.#.# #.#.#",
+  "..... ..... .###. #...# #...# #...# .###.",
+  "..... ..... #.##. ##..# #.... #.... #....",
+  ".#... .#... ###.. .#... .#... .#..# ..##.",
+  "..... ..... ..... ..... ..... ..... .....",
+]
+
+pub const all_letters = font.size
+
+// Lines from a typewriter, whose strokes are `stroke` pixels thick. It uses the font's first
+// `letters` letters, so with 1 it types the same one over and over.
+pub fn print_type(edit page: Picture, area: Rect, stroke: F64, letters: Int, seed: Int) {
+  var rng = random.new(seed)
+  text = List.filled_by(997, _ => rng.below(letters))
+  print(edit page, area, (x, y) => {
+    column = ((x - F64(area.left)) / stroke).to_int() else panic("off the page")
+    row = ((y - F64(area.top)) / stroke).to_int() else panic("off the page")
+    letter = font[text[(row / 10 * 61 + column / 6) % text.size]]
+    row % 10 < 7 and column % 6 < 5 and letter[row % 10 * 6 + column % 6] == '#'
+  })
+}
+
+// Adds the grain of paper and the noise of a scanner.
+pub fn add_grain(edit page: Picture, seed: Int) {
+  var rng = random.new(seed)
+  for edit sample in page.samples { sample = u8(Int(sample) + rng.between(-6, 6)) }
+}
+
 pub fn samples_in(page: Picture, area: Rect) -> List<u8> {
   var samples = List<u8>()
   for y in area.top..area.bottom {

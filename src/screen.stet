@@ -1,5 +1,5 @@
 // A halftone screen, which is the lattice that a printed photograph's dots lie on.
-import vectors { Vec2 }
+import vectors { Vec2, vec2 }
 
 // A distance in pixels, with x to the right and y downward.
 pub type Shift = Vec2<F64>
@@ -22,4 +22,22 @@ fn is_dot_lattice(u: Shift, v: Shift) -> Bool {
 
 pub fn Screen.from_steps(u: Shift, v: Shift) -> Screen? {
   if is_dot_lattice(u, v) { Screen { u, v } } else { none }
+}
+
+// The distance between neighboring dots, in pixels.
+pub fn Screen.spacing(self) -> F64 { @u.cross(@v).abs().sqrt() }
+
+pub fn Screen.scaled(self, factor: F64) -> Screen? {
+  Screen.from_steps(@u.scale(factor), @v.scale(factor))
+}
+
+// How many steps of `u`, and how many of `v`, make up the shift.
+pub fn Screen.steps_in(self, shift: Shift) -> Vec2<F64> {
+  vec2(shift.cross(@v), @u.cross(shift)).scale(1.0 / @u.cross(@v))
+}
+
+// The shifts halfway to a dot's neighbors, where a copy should match worst.
+pub fn Screen.halfway_shifts(self) -> List<Shift> {
+  diagonal = if @u.dot(@v) > 0.0 { @u - @v } else { @u + @v }
+  [@u, @v, diagonal].map(step => step.scale(0.5))
 }

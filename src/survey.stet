@@ -1,0 +1,128 @@
+// Goes over a page tile by tile, and measures the screen wherever there are clear dots.
+import parallel
+import vectors { Vec2, vec2 }
+import ./mismatch { Mismatch, Pit, max_shift, tile_size }
+import ./picture { Picture, Rect }
+import ./screen { Screen }
+
+// `blur` is the mismatch from dot to dot, as a share of the mismatch halfway between. It's 0 for
+// perfect dots, and near 1 or above for anything that doesn't repeat.
+pub data Reading { tile: Rect, screen: Screen, blur: F64 }
+
+const max_blur = 0.4
+
+// A mean squared difference below this is the grain of the paper, or a trace of compression.
+pub const min_contrast = 24.0
+
+// Returns the clearest readings first, but all fine screens before coarse ones. Halving the page,
+// to look for coarse dots, can turn fine ones into a moire that looks like a screen of its own.
+pub fn survey(gray: Picture) -> List<Reading> {
+  require gray.channels == 1
+
+  coarse = read_tiles(halved(gray)).filter_map(reading => reading.doubled())
+  read_tiles(gray) + coarse.filter(reading => reading.screen.spacing() > F64(max_shift - 1))
+}
+
+fn read_tiles(gray: Picture) -> List<Reading> {
+  // A sliver would repeat only because it's mirrored at its edges.
+  if min(gray.width, gray.height) <= max_shift { return [] }
+
+  columns = gray.width.ceil_div(tile_size)
+  readings = parallel.filled_by(columns * gray.height.ceil_div(tile_size), at => {
+    (left, top) = (tile_start(at % columns, gray.width), tile_start(at / columns, gray.height))
+    read_tile(gray, Rect { left, top, right: left + tile_size, bottom: top + tile_size })
+  })
+
+  readings.filter_map(reading => reading).sorted_by(reading => reading.blur)
+}
+
+// The last tile overlaps its neighbor, so that it stays on the page.
+fn tile_start(index: Int, page_size: Int) -> Int {
+  min(index * tile_size, max(page_size - tile_size, 0))
+}
+
+fn read_tile(gray: Picture, tile: Rect) -> Reading? {
+  mismatch = Mismatch(gray, tile)
+
+  // Lines that are only a few pixels apart beat against the pixels, and seem to repeat both ways.
+  if mismatch.roundness() < 0.3 { return none }
+
+  // Ripples on a plateau are pits too, but no lower than the way there.
+  pits = mismatch.pits().filter(pit => pit.mismatch < 0.7 * mismatch.at(pit.shift.scale(0.5)))
+  first = try pits.first()
+  second = try pits.first_where(pit => is_across(first, pit))
+  rough = try Screen.from_steps(first.shift, second.shift)
+
+  on_dots = max(first.mismatch, second.mismatch)
+  halfway = rough.halfway_shifts().map(shift => mismatch.at(shift)).sorted_by(height => height)
+  if not is_two_way_repeat(on_dots, halfway[0], halfway[2]) { return none }
+
+  Reading { tile, screen: try refined(rough, pits), blur: on_dots / halfway[0] }
+}
+
+// The rule for treating an area. Copies have to match when they're shifted from dot to dot, and
+// differ when they're shifted halfway, whichever way that is. If a pattern repeats in one
+// direction, one of the halfway shifts falls in a trench as well, so `least_halfway` is small.
+fn is_two_way_repeat(on_dots: F64, least_halfway: F64, most_halfway: F64) -> Bool {
+  on_dots <= max_blur * least_halfway
+    and least_halfway - on_dots >= min_contrast
+    and least_halfway >= 0.2 * most_halfway
+}
+
+// Whether two pits lie more than 30 degrees out of line.
+fn is_across(a: Pit, b: Pit) -> Bool {
+  a.shift.cross(b.shift).abs() > 0.5 * a.shift.length() * b.shift.length()
+}
+
+// Fits the screen to all the pits that lie on it, by least squares. A pit that's five dots away
+// gives the spacing five times as precisely.
+fn refined(rough: Screen, pits: [Pit]) -> Screen? {
+  var by_u = Vec2<F64>.zero(), by_v = Vec2<F64>.zero()
+  var uu = 0.0, uv = 0.0, vv = 0.0
+  for pit in pits {
+    exact = rough.steps_in(pit.shift)
+    steps = vec2(exact.x.round(), exact.y.round())
+    if (exact - steps).length() > 0.25 { continue }
+    by_u += pit.shift.scale(steps.x)
+    by_v += pit.shift.scale(steps.y)
+    uu += steps.x * steps.x
+    uv += steps.x * steps.y
+    vv += steps.y * steps.y
+  }
+
+  inverse = 1.0 / (uu * vv - uv * uv)
+  Screen.from_steps(
+    (by_u.scale(vv) - by_v.scale(uv)).scale(inverse),
+    (by_v.scale(uu) - by_u.scale(uv)).scale(inverse),
+  )
+}
+
+// Each pixel is the average of four. An odd last row or column counts twice.
+fn halved(gray: Picture) -> Picture {
+  (width, height) = (gray.width.ceil_div(2), gray.height.ceil_div(2))
+  var samples = List.filled(width * height, u8(0))
+  samples.parallel_chunks(width, (start, edit out) => {
+    y = 2 * (start / width)
+    halve_rows(gray.row(y), gray.row(min(y + 1, gray.height - 1)), edit out)
+  })
+
+  Picture { width, height, channels: 1, samples }
+}
+
+simd fn halve_rows(upper: [u8], lower: [u8], edit out: [u8]) {
+  require lower.size == upper.size, out.size == (upper.size + 1) / 2
+
+  for x in 0..upper.size / 2 {
+    out[x] = u8((u16(upper[2 * x]) + upper[2 * x + 1] + lower[2 * x] + lower[2 * x + 1] + 2) / 4)
+  }
+
+  if upper.size % 2 == 1 {
+    out[out.size - 1] = u8((u16(upper[upper.size - 1]) + lower[upper.size - 1] + 1) / 2)
+  }
+}
+
+fn Reading.doubled(self) -> Reading? {
+  Rect { left, top, right, bottom } = @tile
+  tile = Rect { left: 2 * left, top: 2 * top, right: 2 * right, bottom: 2 * bottom }
+  Reading { tile, screen: try @screen.scaled(2.0), blur: @blur }
+}
