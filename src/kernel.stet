@@ -21,6 +21,9 @@ pub fn Kernel.one_repeat(screen: Screen) -> Kernel {
   )
 }
 
+// Makes a copy that's moved by a fraction of a pixel or more.
+pub fn Kernel.shifted(shift: Shift) -> Kernel { Kernel.averaging([shift]) }
+
 // Averages the picture at these offsets, interpolating between pixels.
 fn Kernel.averaging(offsets: [Shift]) -> Kernel {
   farthest = offsets.map(offset => offset.max_abs_component()).max() else panic("no offsets")

@@ -22,3 +22,23 @@ pub fn Rect.width(self) -> Int { @right - @left }
 pub fn Rect.height(self) -> Int { @bottom - @top }
 
 pub fn Picture.bounds(self) -> Rect { Rect { left: 0, top: 0, right: @width, bottom: @height } }
+
+pub fn Rect.has(self, x: Int, y: Int) -> Bool { @left <= x < @right and @top <= y < @bottom }
+
+pub fn Rect.grown(self, by: Size) -> Rect {
+  Rect { left: @left - by, top: @top - by, right: @right + by, bottom: @bottom + by }
+}
+
+pub fn Rect.scaled(self, by: Size) -> Rect {
+  Rect { left: @left * by, top: @top * by, right: @right * by, bottom: @bottom * by }
+}
+
+// The part that's inside `limit`, which is empty if they don't overlap.
+pub fn Rect.within(self, limit: Rect) -> Rect {
+  Rect {
+    left: @left.clamp(limit.left, limit.right),
+    top: @top.clamp(limit.top, limit.bottom),
+    right: @right.clamp(limit.left, limit.right),
+    bottom: @bottom.clamp(limit.top, limit.bottom),
+  }
+}

@@ -37,7 +37,7 @@ pub fn Screen.steps_in(self, shift: Shift) -> Vec2<F64> {
 }
 
 // The shifts halfway to a dot's neighbors, where a copy should match worst.
-pub fn Screen.halfway_shifts(self) -> List<Shift> {
+pub fn Screen.halfway_shifts(self) -> (Shift, Shift, Shift) {
   diagonal = if @u.dot(@v) > 0.0 { @u - @v } else { @u + @v }
-  [@u, @v, diagonal].map(step => step.scale(0.5))
+  (@u.scale(0.5), @v.scale(0.5), diagonal.scale(0.5))
 }

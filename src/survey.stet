@@ -1,18 +1,15 @@
 // Goes over a page tile by tile, and measures the screen wherever there are clear dots.
 import parallel
 import vectors { Vec2, vec2 }
+import ./evidence { Evidence }
 import ./mismatch { Mismatch, Pit, max_shift, tile_size }
 import ./picture { Picture, Rect }
 import ./screen { Screen }
 
-// `blur` is the mismatch from dot to dot, as a share of the mismatch halfway between. It's 0 for
-// perfect dots, and near 1 or above for anything that doesn't repeat.
 pub data Reading { tile: Rect, screen: Screen, blur: F64 }
 
+// A tile has to be clear to be measured, and a photograph only needs one such tile.
 const max_blur = 0.4
-
-// A mean squared difference below this is the grain of the paper, or a trace of compression.
-pub const min_contrast = 24.0
 
 // Returns the clearest readings first, but all fine screens before coarse ones. Halving the page,
 // to look for coarse dots, can turn fine ones into a moire that looks like a screen of its own.
@@ -53,20 +50,15 @@ fn read_tile(gray: Picture, tile: Rect) -> Reading? {
   second = try pits.first_where(pit => is_across(first, pit))
   rough = try Screen.from_steps(first.shift, second.shift)
 
-  on_dots = max(first.mismatch, second.mismatch)
-  halfway = rough.halfway_shifts().map(shift => mismatch.at(shift)).sorted_by(height => height)
-  if not is_two_way_repeat(on_dots, halfway[0], halfway[2]) { return none }
+  (a, b, c) = rough.halfway_shifts()
+  evidence = Evidence {
+    on_dots: (first.mismatch, second.mismatch),
+    halfway: (mismatch.at(a), mismatch.at(b), mismatch.at(c)),
+  }
 
-  Reading { tile, screen: try refined(rough, pits), blur: on_dots / halfway[0] }
-}
+  if not evidence.repeats_both_ways(max_blur) { return none }
 
-// The rule for treating an area. Copies have to match when they're shifted from dot to dot, and
-// differ when they're shifted halfway, whichever way that is. If a pattern repeats in one
-// direction, one of the halfway shifts falls in a trench as well, so `least_halfway` is small.
-fn is_two_way_repeat(on_dots: F64, least_halfway: F64, most_halfway: F64) -> Bool {
-  on_dots <= max_blur * least_halfway
-    and least_halfway - on_dots >= min_contrast
-    and least_halfway >= 0.2 * most_halfway
+  Reading { tile, screen: try refined(rough, pits), blur: evidence.blur() }
 }
 
 // Whether two pits lie more than 30 degrees out of line.
@@ -122,7 +114,5 @@ simd fn halve_rows(upper: [u8], lower: [u8], edit out: [u8]) {
 }
 
 fn Reading.doubled(self) -> Reading? {
-  Rect { left, top, right, bottom } = @tile
-  tile = Rect { left: 2 * left, top: 2 * top, right: 2 * right, bottom: 2 * bottom }
-  Reading { tile, screen: try @screen.scaled(2.0), blur: @blur }
+  Reading { tile: @tile.scaled(2), screen: try @screen.scaled(2.0), blur: @blur }
 }

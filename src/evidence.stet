@@ -1,0 +1,39 @@
+// The rule that tells dots from everything else.
+
+// How much an area differs from shifted copies of itself, as mean squared differences.
+pub data Evidence {
+  on_dots: (F64, F64),       // shifted to the next dot, in each of the screen's two directions
+  halfway: (F64, F64, F64),  // shifted half as far, in those directions and diagonally
+}
+
+// A smaller difference than this is the grain of the paper, or a trace of compression.
+const min_contrast = 24.0
+
+// Copies have to match from dot to dot, and differ halfway, whichever way that is. If a pattern
+// repeats in only one direction and matches at both whole steps, it matches at a halfway one too.
+pub fn Evidence.repeats_both_ways(self, max_blur: F64) -> Bool {
+  @blur() <= max_blur
+    and @least_halfway() - @worst_on_dots() >= min_contrast
+    and @least_halfway() >= 0.2 * @most_halfway()
+}
+
+// This is 0 for perfect dots, and near 1 or above for anything that doesn't repeat.
+pub fn Evidence.blur(self) -> F64 { @worst_on_dots() / @least_halfway() }
+
+fn Evidence.worst_on_dots(self) -> F64 { max(@on_dots.0, @on_dots.1) }
+fn Evidence.least_halfway(self) -> F64 { min(@halfway.0, min(@halfway.1, @halfway.2)) }
+fn Evidence.most_halfway(self) -> F64 { max(@halfway.0, max(@halfway.1, @halfway.2)) }
+
+fn accepts(on_dots: (F64, F64), halfway: (F64, F64, F64)) -> Bool {
+  Evidence { on_dots, halfway }.repeats_both_ways(0.4)
+}
+
+test accepts {
+  (10.0, 20.0), (500.0, 500.0, 1000.0)  => true
+  (10.0, 400.0), (500.0, 500.0, 1000.0) => false  // It repeats along `u` alone.
+  (400.0, 10.0), (500.0, 500.0, 1000.0) => false
+  (0.0, 0.0), (1000.0, 90.0, 1000.0)    => false  // These are lines along `v`.
+  (0.0, 0.0), (1000.0, 1000.0, 90.0)    => false  // These are diagonal lines.
+  (1.0, 1.0), (20.0, 20.0, 20.0)        => false
+  (0.0, 0.0), (0.0, 0.0, 0.0)           => false
+}
