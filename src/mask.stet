@@ -14,11 +14,7 @@ pub fn Mask.new(window: Rect, is_in: fn(Int, Int) -> Bool) -> Mask {
   Mask { window, cells }
 }
 
-fn Mask.index(self, x: Int, y: Int) -> Int {
-  (y - @window.top) * @window.width() + x - @window.left
-}
-
-pub fn Mask.has(self, x: Int, y: Int) -> Bool { @window.has(x, y) and @cells[@index(x, y)] }
+pub fn Mask.has(self, x: Int, y: Int) -> Bool { @window.has(x, y) and @cells[@window.index(x, y)] }
 
 pub fn Mask.size(self) -> Int { @cells.count(is_in => is_in) }
 
@@ -62,7 +58,7 @@ pub fn Mask.connected_to(self, starts: Mask) -> Mask {
   while waiting.pop() is some((x, y)) {
     for near_y in max(y - 1, @window.top)..min(y + 2, @window.bottom) {
       for near_x in max(x - 1, @window.left)..min(x + 2, @window.right) {
-        at = @index(near_x, near_y)
+        at = @window.index(near_x, near_y)
         if @cells[at] and not reached.cells[at] {
           reached.cells[at] = true
           waiting.push((near_x, near_y))
@@ -99,10 +95,19 @@ pub fn Mask.bounds(self) -> Rect? {
   if left < right { Rect { left, top, right, bottom } } else { none }
 }
 
+// The cell of the set that's in `area` and nearest to its center.
+pub fn Mask.nearest_in(self, area: Rect) -> (Int, Int)? {
+  var found = List<(Int, Int)>()
+  Mask(area, (x, y) => @has(x, y)).each_cell((x, y) => found.push((x, y)))
+  found.min_by(((x, y)) => {
+    (2 * x + 1 - area.left - area.right).abs() + (2 * y + 1 - area.top - area.bottom).abs()
+  })
+}
+
 // Visits the cells row by row.
 pub fn Mask.each_cell(self, visit: fn(Int, Int)) {
   for y in @window.top..@window.bottom {
-    for x, is_in in @cells[@index(@window.left, y)..][..@window.width()] {
+    for x, is_in in @cells[@window.index(@window.left, y)..][..@window.width()] {
       if is_in { visit(@window.left + x, y) }
     }
   }

@@ -42,3 +42,20 @@ pub fn Rect.within(self, limit: Rect) -> Rect {
     bottom: @bottom.clamp(limit.top, limit.bottom),
   }
 }
+
+pub fn Rect.overlaps(self, other: Rect) -> Bool {
+  @left < other.right and other.left < @right and @top < other.bottom and other.top < @bottom
+}
+
+// The square cells that it touches, counted from the page's corner.
+pub fn Rect.in_cells(self, size: Size) -> Rect {
+  Rect {
+    left: @left.floor_div(size),
+    top: @top.floor_div(size),
+    right: @right.ceil_div(size),
+    bottom: @bottom.ceil_div(size),
+  }
+}
+
+// Where a point comes when the rectangle is read row by row.
+pub fn Rect.index(self, x: Int, y: Int) -> Int { (y - @top) * @width() + x - @left }

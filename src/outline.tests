@@ -1,0 +1,70 @@
+import ./press { blank_page, print_hatching, print_tint, print_type, rect, square_screen }
+
+const screen = square_screen(5.0, 45.0)
+
+fn outline_at(page: Picture, left: Int, top: Int, earlier: [Outline] = []) -> Outline? {
+  find_outline(page, 188, Reading { tile: rect(left, top, 64, 64), screen, blur: 0.0 }, earlier)
+}
+
+fn covered(outline: Outline?, area: Rect) -> Mask {
+  some(found) = outline else panic("nothing was outlined")
+  Mask(area, (x, y) => found.cover.has(x / found.cell_size, y / found.cell_size))
+}
+
+fn covers_all(outline: Outline?, area: Rect) -> Bool {
+  covered(outline, area).size() == area.width() * area.height()
+}
+
+fn covers_none(outline: Outline?, area: Rect) -> Bool { covered(outline, area).size() == 0 }
+
+test "the outline reaches every edge of a photograph that's far larger than the tile" {
+  photograph = rect(23, 31, 520, 90)
+  var page = blank_page(600, 160)
+  print_tint(edit page, photograph, screen, each(0.15, 0.8))
+
+  outline = outline_at(page, each(30, 470), 40)
+  expect covers_all(outline, photograph)
+  expect covered(outline, page.bounds()).size() == covered(outline, photograph.grown(10)).size()
+}
+
+test "a shadow is inside, but a caption, a drawing and a heading aren't" {
+  var page = blank_page(300, 220)
+  print_tint(edit page, rect(20, 50, 180, 100), screen, 0.4)
+  press.print(edit page, rect(100, 50, 40, 100), (_, _) => true)  // the shadow
+  press.print(edit page, rect(20, 10, 180, 40), (_, _) => true)   // the heading's bar
+  press.print(edit page, rect(200, 99, 40, 2), (_, _) => true)    // a line to the drawing
+  print_hatching(edit page, rect(240, 50, 50, 100), 5.0, 45.0)
+  print_type(edit page, rect(20, 160, 180, 40), 2.0, press.all_letters, 1)
+
+  outline = outline_at(page, 30, 60)
+  expect covers_all(outline, rect(20, 50, 180, 100))
+  expect covers_none(outline, rect(0, 0, 300, 30))
+  expect covers_none(outline, rect(220, 0, 80, 220))
+  expect covers_none(outline, rect(0, 160, 300, 60))
+}
+
+test "a caption on a white inset is left out" {
+  var page = blank_page(220, 160)
+  inset = rect(70, 60, 100, 40)
+  press.print(edit page, page.bounds(), (x, y) => {
+    not (70.0 < x < 170.0 and 60.0 < y < 100.0) and press.is_dot(screen, x, y, 0.5)
+  })
+
+  caption = rect(inset.left + 10, inset.top + 10, 80, 20)
+  print_type(edit page, caption, 2.0, press.all_letters, 1)
+
+  expect covers_none(outline_at(page, 0, 0), caption)
+}
+
+test "dots are outlined only once" {
+  var page = blank_page(120, 120)
+  print_tint(edit page, rect(10, 10, 100, 100), screen, 0.4)
+  first = outline_at(page, 10, 10) else panic("nothing was outlined")
+  expect outline_at(page, 40, 40, [first]) is none
+}
+
+test "a few dots aren't a photograph" {
+  var page = blank_page(100, 100)
+  print_tint(edit page, rect(30, 30, 22, 22), screen, 0.4)
+  expect outline_at(page, 10, 10) is none
+}
