@@ -4,6 +4,7 @@
 import cli
 import io
 import system
+import ./descreen { Region, descreen }
 import ./netpbm
 import ./picture { Picture }
 
@@ -35,14 +36,28 @@ fn save_page(page: Picture, out: Path) {
   })
 }
 
+fn region_list(regions: [Region]) -> Text {
+  var list = "x\ty\twidth\theight\tspacing\tangle\n"
+  for region in regions {
+    (area, screen) = (region.area, region.screen)
+    angle = screen.degrees().round_to(1).floor_mod(90.0)  // So 89.97 is listed as 0.0.
+    list.add("{area.left}\t{area.top}\t{area.width()}\t{area.height()}\t")
+    list.add("{screen.spacing().to_fixed(2)}\t{angle.to_fixed(1)}\n")
+  }
+
+  list
+}
+
 fn run(options: Options) {
-  page = read_page(options.scan.path())
+  var page = read_page(options.scan.path())
   {
     if io.is_same_file(options.scan.path(), options.out.path()) {
       fail Failure { exit_code: bad_arguments, message: "OUT would overwrite the scan" }
     }
 
+    regions = descreen(edit page)
     save_page(page, options.out.path())
+    io.write_stdout(region_list(regions))
   } catch io.Error(e) {
     fail Failure { exit_code: lost_output, message: "{e}" }
   }

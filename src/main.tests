@@ -1,6 +1,9 @@
 // These tests run the real main on a simulated machine.
-import server/scenarios { CommandResult, check_all_or_nothing, read_file, run_command }
+import server/scenarios { CommandResult, check_all_or_nothing, read_file, read_file_bytes }
+import server/scenarios { run_command, write_file }
+import ./press
 
+const heading = "x\ty\twidth\theight\tspacing\tangle\n"
 const tiny_page = "P5\n2 2\n255\nabcd"
 
 fn with_tool(scene: fn()) {
@@ -10,8 +13,21 @@ fn with_tool(scene: fn()) {
 
 test "a page without photographs is copied" with scenarios {
   with_tool(() => {
-    expect run_command("in.pgm out.pgm") == CommandResult {}
+    expect run_command("in.pgm out.pgm") == CommandResult { stdout: heading }
     expect read_file("out.pgm") == tiny_page
+  })
+}
+
+test "a photograph is smoothed and listed" with scenarios {
+  var scan = press.blank_page(170, 160)
+  press.print_tint(edit scan, press.rect(20, 10, 130, 135), press.square_screen(5.0, 0.0), 0.4)
+  with_tool(() => {
+    write_file("scan.pgm", concat([netpbm.header(scan), scan.samples]))
+    expect run_command("scan.pgm out.pgm")
+      == CommandResult { stdout: "{heading}15\t5\t140\t145\t5.00\t0.0\n" }
+
+    page = netpbm.decode(read_file_bytes("out.pgm") else panic("no page was written"))
+    expect press.roughness(press.samples_in(page, press.rect(25, 15, 70, 70))) < 1.0
   })
 }
 

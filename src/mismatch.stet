@@ -28,25 +28,34 @@ const midpoint_weights: [F32; 3] = [0.6114, -0.1359, 0.0245]
 // The mean squared difference between the tile and its copy, for a square of shifts.
 pub type Mismatch { by_half_pixels: List<F32> }
 
+// The tile is a whole one, or a quarter of one.
 pub fn Mismatch.new(gray: Picture, tile: Rect) -> Mismatch {
-  require tile.width() == tile_size, tile.height() == tile_size
+  require tile.width() == tile.height(), tile.width() == tile_size or tile.width() == tile_size / 2
 
-  whole = compare_shifts(Excerpt(gray, 0, tile, margin).samples)
+  whole = compare_shifts(Excerpt(gray, 0, tile, margin).samples, tile.width())
   Mismatch { by_half_pixels: halve_and_transpose(halve_and_transpose(whole)) }
 }
 
 // Each of the two copies moves half of the way. Opposite shifts then compare the same pixels, so
 // only one of the two has to be worked out.
-simd fn compare_shifts(samples: [i16]) -> List<F32> {
-  require samples.size == tile_stride * tile_stride
+simd fn compare_shifts(samples: [i16], side: Int) -> List<F32> {
+  require samples.size == tile_stride * (side + 2 * margin)
 
   center = whole_side * whole_side / 2
   var means = List.filled(whole_side * whole_side, F32(0))
   for at in center + 1..means.size {
     (dx, dy) = (at % whole_side - whole_reach, at / whole_side - whole_reach)
     from = (margin - dy / 2) * tile_stride + margin - dx / 2
-    total = squared_difference(samples[from..], samples[from + dy * tile_stride + dx..])
-    mean = F32(total) / F32(tile_size * tile_size)
+    (tile, shifted) = (samples[from..], samples[from + dy * tile_stride + dx..])
+
+    // With a constant side, a row unrolls into a few vector instructions.
+    total = if side == tile_size {
+      squared_difference(tile, shifted, tile_size)
+    } else {
+      squared_difference(tile, shifted, tile_size / 2)
+    }
+
+    mean = F32(total) / F32(side * side)
     means[at] = mean
     means[2 * center - at] = mean
   }
@@ -55,13 +64,14 @@ simd fn compare_shifts(samples: [i16]) -> List<F32> {
 }
 
 // The total can't wrap, since it's at most 64 * 64 * 255 * 255.
-inline fn squared_difference(tile: [i16], shifted: [i16]) -> i32 {
-  require tile.size >= (tile_size - 1) * tile_stride + tile_size
-  require shifted.size >= (tile_size - 1) * tile_stride + tile_size
+inline fn squared_difference(tile: [i16], shifted: [i16], side: Int) -> i32 {
+  require 0 < side <= tile_size
+  require tile.size >= (side - 1) * tile_stride + side
+  require shifted.size >= (side - 1) * tile_stride + side
 
   var total: i32 = 0
-  for y in 0..tile_size {
-    for x in 0..tile_size {
+  for y in 0..side {
+    for x in 0..side {
       difference = tile[y * tile_stride + x] -% shifted[y * tile_stride + x]
       total = total +% i32(difference) * i32(difference)
     }

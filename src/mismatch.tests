@@ -4,17 +4,18 @@ type WholeShift = Int where -12 <= it <= 12
 type Downward = Int where 1 <= it <= 12
 
 test "the vector comparison agrees with a plain one" (dx: WholeShift, dy: Downward, seed: u8) {
+  side = each(64, 32)
   page = static_page(100, 100, 1, seed)
   var total = 0
-  for y in 20 - dy / 2..84 - dy / 2 {
-    for x in 17 - dx / 2..81 - dx / 2 {
+  for y in 20 - dy / 2..20 + side - dy / 2 {
+    for x in 17 - dx / 2..17 + side - dx / 2 {
       total += (Int(page.row(y)[x]) - page.row(y + dy)[x + dx]).pow(2)
     }
   }
 
-  mismatch = Mismatch(page, rect(17, 20, 64, 64))
+  mismatch = Mismatch(page, rect(17, 20, side, side))
   shift = vec2(F64(dx), F64(dy))
-  expect mismatch.at(shift) == F64(F32(total) / 4096.0)
+  expect mismatch.at(shift) == F64(F32(total) / F32(side * side))
   expect mismatch.at(-shift) == mismatch.at(shift)
 }
 

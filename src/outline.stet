@@ -43,6 +43,25 @@ pub fn Outline.has_dots_at(self, x: Int, y: Int) -> Bool {
   @dots.has(x / @cell_size, y / @cell_size)
 }
 
+// The covered pixels of `area`, as a rectangle for each unbroken run of cells in a row.
+pub fn Outline.runs_in(self, area: Rect) -> List<Rect> {
+  window = area.in_cells(@cell_size)
+  var runs = List<Rect>()
+  for y in window.top..window.bottom {
+    var left = window.left
+    for x in window.left..=window.right {
+      if x < window.right and @cover.has(x, y) { continue }
+      if left < x {
+        runs.push(Rect { left, top: y, right: x, bottom: y + 1 }.scaled(@cell_size).within(area))
+      }
+
+      left = x + 1
+    }
+  }
+
+  runs
+}
+
 fn doubled_toward(window: Rect, needed: Rect) -> Rect {
   Rect {
     left: window.left - if needed.left < window.left { window.width() } else { 0 },

@@ -15,6 +15,23 @@ pub fn Picture.stride(self) -> Int { @width * @channels }
 
 pub fn Picture.row(self, y: Int) -> [u8] { @samples[y * @stride()..][..@stride()] }
 
+// Mixes the colors, since finding the dots needs only one channel.
+pub fn Picture.to_gray(self) -> Picture {
+  require @channels == 3
+
+  var samples = List.filled(@width * @height, u8(0))
+  samples.parallel_chunks(@width, (start, edit out) => mix_colors(@row(start / @width), edit out))
+  Picture { width: @width, height: @height, channels: 1, samples }
+}
+
+simd fn mix_colors(row: [u8], edit out: [u8]) {
+  require row.size == 3 * out.size
+
+  for x in 0..out.size {
+    out[x] = u8((u16(row[3 * x]) + 2 * u16(row[3 * x + 1]) + row[3 * x + 2] + 2) / 4)
+  }
+}
+
 // The pixels from `left` and `top` up to, but not including, `right` and `bottom`.
 pub data Rect { left: Int, top: Int, right: Int, bottom: Int } where left <= right and top <= bottom
 
@@ -59,3 +76,14 @@ pub fn Rect.in_cells(self, size: Size) -> Rect {
 
 // Where a point comes when the rectangle is read row by row.
 pub fn Rect.index(self, x: Int, y: Int) -> Int { (y - @top) * @width() + x - @left }
+
+// Replaces the pixels of `area` with the samples of `patch`, which go row by row.
+pub fn Picture.paste(edit self, area: Rect, patch: [u8]) {
+  require 0 <= area.left, area.right <= @width, 0 <= area.top, area.bottom <= @height
+
+  run = area.width() * @channels
+  for y in area.top..area.bottom {
+    start = y * @stride() + area.left * @channels
+    @samples[start..start + run].copy_from(patch[(y - area.top) * run..][..run])
+  }
+}

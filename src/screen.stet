@@ -41,3 +41,37 @@ pub fn Screen.halfway_shifts(self) -> (Shift, Shift, Shift) {
   diagonal = if @u.dot(@v) > 0.0 { @u - @v } else { @u + @v }
   (@u.scale(0.5), @v.scale(0.5), diagonal.scale(0.5))
 }
+
+// The direction of a row of dots, counterclockwise from the horizontal, from 0 up to 90 degrees.
+pub fn Screen.degrees(self) -> F64 {
+  // A row can be followed either way, so 180 degrees is the same as 0.
+  (a, b) = (direction(@u).floor_mod(180.0), direction(@v).floor_mod(180.0))
+  min(a, b).floor_mod(90.0)
+}
+
+fn direction(step: Shift) -> F64 { (-step.y).atan2(step.x).to_degrees() }
+
+// Improves a screen with other measurements, ignoring those that are of some other screen.
+pub fn Screen.refined_by(self, others: [Screen]) -> Screen {
+  var us: List<Shift> = [@u], vs: List<Shift> = [@v]
+  for other in others {
+    // The same screen may have been described by other steps, such as `-v` and `u`.
+    (u, v) = (other.nearest_dot(@u), other.nearest_dot(@v))
+    if max((u - @u).length(), (v - @v).length()) < 0.03 * @spacing() {
+      us.push(u)
+      vs.push(v)
+    }
+  }
+
+  Screen.from_steps(median(us), median(vs)) else self
+}
+
+fn Screen.nearest_dot(self, shift: Shift) -> Shift {
+  steps = @steps_in(shift)
+  @u.scale(steps.x.round()) + @v.scale(steps.y.round())
+}
+
+fn median(steps: [Shift]) -> Shift {
+  middle = steps.size / 2
+  vec2(steps.sorted_by(step => step.x)[middle].x, steps.sorted_by(step => step.y)[middle].y)
+}

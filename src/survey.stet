@@ -26,19 +26,37 @@ fn read_tiles(gray: Picture) -> List<Reading> {
 
   columns = gray.width.ceil_div(tile_size)
   readings = parallel.filled_by(columns * gray.height.ceil_div(tile_size), at => {
-    (left, top) = (tile_start(at % columns, gray.width), tile_start(at / columns, gray.height))
-    read_tile(gray, Rect { left, top, right: left + tile_size, bottom: top + tile_size })
+    read_tile_or_quarter(gray, tile_at(gray, at % columns, at / columns))
   })
 
   readings.filter_map(reading => reading).sorted_by(reading => reading.blur)
 }
 
-// The last tile overlaps its neighbor, so that it stays on the page.
-fn tile_start(index: Int, page_size: Int) -> Int {
-  min(index * tile_size, max(page_size - tile_size, 0))
+// A tile that would stick out is moved back onto the page.
+fn tile_at(gray: Picture, column: Int, row: Int) -> Rect {
+  left = min(column * tile_size, max(gray.width - tile_size, 0))
+  top = min(row * tile_size, max(gray.height - tile_size, 0))
+  Rect { left, top, right: left + tile_size, bottom: top + tile_size }
 }
 
-fn read_tile(gray: Picture, tile: Rect) -> Reading? {
+// An edge or a detail may spoil a tile that has dots, and still miss one of its quarters.
+fn read_tile_or_quarter(gray: Picture, tile: Rect) -> Reading? {
+  (whole, is_clear) = try read_tile(gray, tile)
+  if is_clear { return whole }
+
+  half = tile_size / 2
+  for top in tile.top..tile.bottom by half {
+    for left in tile.left..tile.right by half {
+      quarter = Rect { left, top, right: left + half, bottom: top + half }
+      if read_tile(gray, quarter) is some((reading, true)) { return reading }
+    }
+  }
+
+  none
+}
+
+// Returns the screen that the tile's pits suggest, and whether the evidence for it is good enough.
+fn read_tile(gray: Picture, tile: Rect) -> (Reading, Bool)? {
   mismatch = Mismatch(gray, tile)
 
   // Lines that are only a few pixels apart beat against the pixels, and seem to repeat both ways.
@@ -56,9 +74,8 @@ fn read_tile(gray: Picture, tile: Rect) -> Reading? {
     halfway: (mismatch.at(a), mismatch.at(b), mismatch.at(c)),
   }
 
-  if not evidence.repeats_both_ways(max_blur) { return none }
-
-  Reading { tile, screen: try refined(rough, pits), blur: evidence.blur() }
+  reading = Reading { tile, screen: try refined(rough, pits), blur: evidence.blur() }
+  (reading, evidence.repeats_both_ways(max_blur))
 }
 
 // Whether two pits lie more than 30 degrees out of line.

@@ -1,0 +1,144 @@
+import ./press { add_grain, blank_page, mean, print_hatching, print_tint, print_type, rect }
+import ./press { roughness, samples_in, square_screen }
+
+fn descreened(scan: Picture) -> (Picture, List<Region>) {
+  var page = copy scan
+  regions = descreen(edit page)
+  (page, regions)
+}
+
+fn is_copied_outside(scan: Picture, page: Picture, regions: [Region]) -> Bool {
+  for at, sample in scan.samples {
+    (x, y) = (at / scan.channels % scan.width, at / scan.channels / scan.width)
+    if page.samples[at] != sample and not regions.any(region => region.area.has(x, y)) {
+      return false
+    }
+  }
+
+  true
+}
+
+fn shrunk(area: Rect, by: Int) -> Rect {
+  rect(area.left + by, area.top + by, area.width() - 2 * by, area.height() - 2 * by)
+}
+
+// The difference between two angles, given that a square screen repeats every 90 degrees.
+fn angle_between(a: F64, b: F64) -> F64 { ((a - b + 45.0).floor_mod(90.0) - 45.0).abs() }
+
+type Tenths = Int where 30 <= it <= 235
+type Degrees = Int where 0 <= it < 90
+type Percent = Int where 15 <= it <= 85
+type Offset = Int where 0 <= it <= 40
+
+// An offset of 0 puts the tint against the page's edge.
+fn check_even_tint(tenths: Int, degrees: Int, darkness: Int, left: Int, top: Int) {
+  side = max(130, tenths)
+  tint = rect(left, top, side, side)
+  screen = square_screen(F64(tenths) / 10.0, F64(degrees))
+  var scan = blank_page(side + 40, side + 40)
+  print_tint(edit scan, tint, screen, F64(darkness) / 100.0)
+  add_grain(edit scan, left)
+
+  (page, regions) = descreened(scan)
+  expect regions.size == 1
+  Region { area, screen: measured } = regions[0]
+  expect is_copied_outside(scan, page, regions)
+  expect measured.spacing().is_near(screen.spacing(), 0.01 * screen.spacing())
+  expect angle_between(measured.degrees(), F64(degrees)) < 1.0
+  expect mean(samples_in(page, area)).is_near(mean(samples_in(scan, area)), 1.0)
+
+  inside = shrunk(tint, tenths / 10 + 1)
+  expect roughness(samples_in(page, inside)) < 0.15 * roughness(samples_in(scan, inside))
+}
+
+test "an even tint is listed, loses its dots and keeps its tone" (
+  tenths: Tenths,
+  degrees: Degrees,
+  darkness: Percent,
+  left: Offset,
+  top: Offset,
+) {
+  set_time_limit(120s)
+  check_even_tint(tenths, degrees, darkness, left, top)
+}
+
+test "a small, dark tint is found though no tile lies wholly on it" {
+  check_even_tint(158, 51, 74, 12, 10)
+  check_even_tint(123, 0, 84, 0, 5)
+}
+
+test "dots that repeat on whole pixels become their average, to the nearest level" (
+  cell: [u8; 36],
+) {
+  // A dark spot on a lighter ground makes a dot, and `cell` gives it any texture.
+  repeat = List.filled_by(36, at => cell[at] / 8 + if at % 6 < 3 and at / 6 < 3 { 0 } else { 200 })
+  samples = List.filled_by(96 * 96, at => repeat[at / 96 % 6 * 6 + at % 6])
+  (page, _) = descreened(Picture { width: 96, height: 96, channels: 1, samples })
+  expect samples_in(page, rect(6, 6, 84, 84)).all(tone => F64(tone).is_near(mean(repeat), 1.0))
+}
+
+// A portrait of sorts: a round face that's lit from one side, on a darker ground.
+fn portrait_darkness(x: F64, y: F64) -> F64 {
+  if (x - 90.0).hypot(y - 80.0) < 40.0 { 0.15 + (x - 50.0) / 300.0 } else { 0.55 + y / 600.0 }
+}
+
+test "a newsletter's photographs are smoothed, and its type and drawings aren't touched" {
+  (fine, coarse) = (square_screen(4.2, 45.0), square_screen(6.5, 15.0))
+  (portrait, tint) = (rect(20, 20, 150, 130), rect(200, 130, 120, 110))
+  (caption, column, drawing) =
+    (rect(20, 162, 150, 80), rect(185, 10, 70, 100), rect(260, 10, 70, 100))
+  var scan = blank_page(340, 260)
+  press.print(edit scan, portrait, (x, y) => press.is_dot(fine, x, y, portrait_darkness(x, y)))
+  print_tint(edit scan, tint, coarse, 0.3)
+  print_type(edit scan, caption, 2.0, press.all_letters, 1)
+  print_type(edit scan, column, 1.0, press.all_letters, 2)
+  print_hatching(edit scan, drawing, 4.2, 45.0)
+  add_grain(edit scan, 1)
+
+  (page, regions) = descreened(scan)
+  expect regions.map(region => region.screen.spacing().to_fixed(1)) == ["4.2", "6.5"]
+  expect is_copied_outside(scan, page, regions)
+  for area in [caption, column, drawing] { expect samples_in(page, area) == samples_in(scan, area) }
+  for area in [
+    rect(80, 60, 16, 40),
+    rect(26, 26, 130, 10),
+    rect(26, 130, 130, 14),
+    shrunk(tint, 8),
+  ] {
+    expect roughness(samples_in(page, area)) < 5.0
+  }
+
+  // The face's edge is still there, and only about a dot wide.
+  expect page.row(80)[54] > page.row(80)[45] + 100
+}
+
+test "a page of type is left alone" (stroke: Offset, seed: u8) {
+  var scan = blank_page(150, 150)
+  print_type(edit scan, scan.bounds(), 1.0 + F64(stroke) / 10.0, press.all_letters, seed)
+  expect descreened(scan) == (scan, [])
+}
+
+test "a page of any size or shape is handled" (width: u8, height: u8, is_color: Bool) {
+  scan = press.static_page(Int(width) + 1, Int(height) + 1, if is_color { 3 } else { 1 }, width)
+  expect descreened(scan) == (scan, [])
+}
+
+test "each color of a yellowed page keeps its own tone" {
+  var gray = blank_page(150, 120)
+  print_tint(edit gray, rect(25, 15, 100, 90), square_screen(5.3, 30.0), 0.4)
+  var samples = List<u8>()
+  for tone in gray.samples { samples.extend([tone, tone - 10, tone / 2]) }
+  scan = Picture { ..gray, channels: 3, samples }
+
+  (page, regions) = descreened(scan)
+  expect regions.size == 1 and is_copied_outside(scan, page, regions)
+  for channel in 0..3 {
+    expect mean(channel_in(page, channel, page.bounds()))
+      .is_near(mean(channel_in(scan, channel, page.bounds())), 0.5)
+    expect roughness(channel_in(page, channel, rect(32, 22, 86, 76))) < 2.0
+  }
+}
+
+fn channel_in(page: Picture, channel: Int, area: Rect) -> List<u8> {
+  samples_in(page, area).chunks(page.channels).map(pixel => pixel[channel])
+}
