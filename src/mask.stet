@@ -1,6 +1,8 @@
 // A set of cells, with the few operations that it takes to outline a photograph.
 import ./picture { Rect }
 
+pub type Cell = (Int, Int)
+
 // Only cells inside `window` can be in the set.
 pub type Mask { pub readonly window: Rect, cells: List<Bool> }
 
@@ -15,6 +17,8 @@ pub fn Mask.new(window: Rect, is_in: fn(Int, Int) -> Bool) -> Mask {
 }
 
 pub fn Mask.has(self, x: Int, y: Int) -> Bool { @window.has(x, y) and @cells[@window.index(x, y)] }
+
+pub fn Mask.count_in(self, cells: [Cell]) -> Int { cells.count(((x, y)) => @has(x, y)) }
 
 pub fn Mask.size(self) -> Int { @cells.count(is_in => is_in) }
 
@@ -51,23 +55,38 @@ pub simd fn Mask.crowded(self, count: u8) -> Mask {
   Mask { window: @window, cells }
 }
 
-// The cells of this set that a chain of touching cells in it connects to one of `starts`.
-pub fn Mask.connected_to(self, starts: Mask) -> Mask {
-  var reached = @intersection(starts), waiting = List<(Int, Int)>()
-  reached.each_cell((x, y) => waiting.push((x, y)))
-  while waiting.pop() is some((x, y)) {
+// Splits the set into parts whose cells touch, and keeps the parts that pass the test.
+pub fn Mask.parts_where(self, keep: fn([Cell]) -> Bool) -> Mask {
+  var unseen = copy self, kept = Mask(@window, (_, _) => false)
+  @each_cell((x, y) => {
+    if unseen.has(x, y) {
+      part = unseen.remove_part((x, y))
+      if keep(part) {
+        for (each_x, each_y) in part { kept.cells[@window.index(each_x, each_y)] = true }
+      }
+    }
+  })
+
+  kept
+}
+
+// Removes and returns the cell and all that a chain of touching cells connects to it.
+fn Mask.remove_part(edit self, start: Cell) -> List<Cell> {
+  var part: List<Cell> = [start], done = 0
+  @cells[@window.index(start.0, start.1)] = false
+  while done < part.size {
+    (x, y) = part[done]
+    done += 1
     for near_y in max(y - 1, @window.top)..min(y + 2, @window.bottom) {
       for near_x in max(x - 1, @window.left)..min(x + 2, @window.right) {
-        at = @window.index(near_x, near_y)
-        if @cells[at] and not reached.cells[at] {
-          reached.cells[at] = true
-          waiting.push((near_x, near_y))
+        if replace(edit @cells[@window.index(near_x, near_y)], false) {
+          part.push((near_x, near_y))
         }
       }
     }
   }
 
-  reached
+  part
 }
 
 // The cells that have the set on both sides of them, in their row or in their column.
@@ -96,8 +115,8 @@ pub fn Mask.bounds(self) -> Rect? {
 }
 
 // The cell of the set that's in `area` and nearest to its center.
-pub fn Mask.nearest_in(self, area: Rect) -> (Int, Int)? {
-  var found = List<(Int, Int)>()
+pub fn Mask.nearest_in(self, area: Rect) -> Cell? {
+  var found = List<Cell>()
   Mask(area, (x, y) => @has(x, y)).each_cell((x, y) => found.push((x, y)))
   found.min_by(((x, y)) => {
     (2 * x + 1 - area.left - area.right).abs() + (2 * y + 1 - area.top - area.bottom).abs()

@@ -16,8 +16,9 @@ test "a cell is crowded by its neighbors and itself" {
 }
 
 test "cells connect at corners, but not around the window's edge" {
-  start = drawn("#.... ..... ..#..")
-  expect drawn("#...# #..## .#...").connected_to(start) == drawn("#.... #.... .#...")
+  mask = drawn("#...# #..## .#...")
+  expect mask.parts_where(part => part.has((3, 7))) == drawn("#.... #.... .#...")
+  expect mask.parts_where(part => part.size == 3) == mask
 }
 
 test "a set spans the gaps in its rows and its columns" {

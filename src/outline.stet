@@ -14,8 +14,12 @@ pub data Outline {
 // A few evenly spaced marks, such as a row of colons, aren't a photograph.
 const min_dotted_cells = 25
 
-// How many cells the rim and the fringe can add on each side.
-const border = 4
+// Ink that sticks out of a photograph by no more than this many cells is a detail at its edge.
+const max_overhang = 6
+
+// How many cells around a photograph have to be in view: its rim, overhang and fringe, and one
+// more.
+const border = 2 + max_overhang + 2
 
 // Returns none if there are too few dots at the tile, apart from those of `earlier` outlines.
 pub fn find_outline(
@@ -72,7 +76,8 @@ fn doubled_toward(window: Rect, needed: Rect) -> Rect {
 }
 
 // What's printed in a window, seen with one screen in mind. The dotted cells are printed ones too.
-data Scene { printed: Mask, dotted: Mask }
+// `seem_dotted` also has the strays, of which type has a few, though hardly ever four together.
+data Scene { printed: Mask, seem_dotted: Mask, dotted: Mask }
 
 fn Scene.new(
   gray: Picture,
@@ -94,17 +99,26 @@ fn Scene.new(
     }
   }
 
-  // Type has a stray dotted cell here and there, but hardly ever four together.
-  Scene { printed, dotted: dotted.intersection(dotted.crowded(4)) }
+  Scene { printed, seem_dotted: dotted, dotted: dotted.intersection(dotted.crowded(4)) }
 }
 
 // The dots at the tile, and all that's joined to them by more dots or by broad ink, as in a shadow.
 // Blank paper stops it short of a caption, and a thin line doesn't lead it into a drawing.
 fn Scene.body_at(self, tile: Rect) -> Mask? {
-  (x, y) = try @dotted.nearest_in(tile)
+  start = try @dotted.nearest_in(tile)
   broad = @printed.crowded(9).grown()
   passable = @dotted.grown().intersection(@printed).union(broad)
-  passable.connected_to(Mask(@printed.window, (each_x, each_y) => each_x == x and each_y == y))
+  joined = passable.parts_where(part => part.has(start))
+  dots = joined.intersection(@dotted)
+  joined.union(@islands(dots.spanned().without(joined), joined))
+}
+
+// Dots that a bleached highlight cuts off, such as the eyes in a pale face. A caption on a white
+// inset is cut off in the same way, but far fewer of its cells seem dotted.
+fn Scene.islands(self, gaps: Mask, body: Mask) -> Mask {
+  @printed.without(body.grown()).parts_where(part => {
+    2 * gaps.count_in(part) > part.size and 5 * @seem_dotted.count_in(part) >= max(part.size, 10)
+  })
 }
 
 fn Scene.outline(self, body: Mask, cell_size: Size) -> Outline? {
@@ -116,10 +130,20 @@ fn Scene.outline(self, body: Mask, cell_size: Size) -> Outline? {
 
   // The last dots at an edge have no neighbors to match, so they weren't counted as dotted.
   for _ in 0..2 { inked = inked.grown().intersection(@printed) }
+  inked = inked.union(@overhangs(inked))
 
   // The filter spreads those dots' ink a little way onto the paper. A fringe receives it, so that
   // the tone is kept, except where the fringe would pick up a blur of something else.
   fringe = inked.grown().without(@printed.without(inked).grown())
 
   Outline { cell_size, cover: inked.union(fringe), dots: dots.grown() }
+}
+
+fn Scene.overhangs(self, inked: Mask) -> Mask {
+  touching = inked.grown()
+  var near = copy touching
+  for _ in 1..max_overhang { near = near.grown() }
+  @printed.without(inked).parts_where(part => {
+    touching.count_in(part) > 0 and near.count_in(part) == part.size
+  })
 }

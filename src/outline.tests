@@ -56,6 +56,24 @@ test "a caption on a white inset is left out" {
   expect covers_none(outline_at(page, 0, 0), caption)
 }
 
+test "dots that a highlight cuts off are inside" {
+  var page = blank_page(200, 140)
+  press.print(edit page, page.bounds(), (x, y) => {
+    from_center = (x - 130.0).hypot(y - 70.0)
+    not (13.0 < from_center < 45.0) and press.is_dot(screen, x, y, 0.5)
+  })
+
+  expect covers_all(outline_at(page, 0, 0), rect(120, 60, 20, 20))
+}
+
+test "a detail that sticks out a little is inside" {
+  var page = blank_page(180, 120)
+  print_tint(edit page, rect(10, 10, 100, 100), screen, 0.4)
+  detail = rect(110, 50, 35, 10)
+  press.print(edit page, detail, (_, _) => true)
+  expect covers_all(outline_at(page, 20, 20), detail)
+}
+
 test "dots are outlined only once" {
   var page = blank_page(120, 120)
   print_tint(edit page, rect(10, 10, 100, 100), screen, 0.4)
