@@ -29,7 +29,10 @@ fn read_tiles(gray: Picture) -> List<Reading> {
     read_tile_or_quarter(gray, tile_at(gray, at % columns, at / columns))
   })
 
-  readings.filter_map(reading => reading).sorted_by(reading => reading.blur)
+  // A quarter has fewer dots to measure than a whole tile.
+  readings
+    .filter_map(reading => reading)
+    .sorted_by(reading => (-reading.tile.width(), reading.blur))
 }
 
 // A tile that would stick out is moved back onto the page.
@@ -67,6 +70,7 @@ fn read_tile(gray: Picture, tile: Rect) -> (Reading, Bool)? {
   first = try pits.first()
   second = try pits.first_where(pit => is_across(first, pit))
   rough = try Screen.from_steps(first.shift, second.shift)
+  if is_mesh(mismatch, rough) and is_mostly_paper(gray, tile) { return none }
 
   (a, b, c) = rough.halfway_shifts()
   evidence = Evidence {
@@ -76,6 +80,33 @@ fn read_tile(gray: Picture, tile: Rect) -> (Reading, Bool)? {
 
   reading = Reading { tile, screen: try refined(rough, pits), blur: evidence.blur() }
   (reading, evidence.repeats_both_ways(max_blur))
+}
+
+// Graph paper and cross-hatching repeat in two directions too. Half a step along one set of thin
+// lines leaves that set matching, and a mere quarter step sideways then spoils it completely. Dots
+// are fatter, so their mismatch grows gradually.
+fn is_mesh(mismatch: Mismatch, screen: Screen) -> Bool {
+  [(screen.u, screen.v), (screen.v, screen.u)].all(((along, across)) => {
+    half_step = along.scale(0.5)
+    on_line = mismatch.at(half_step)
+    beside = mismatch.at(half_step + across.scale(0.25))
+    between = mismatch.at(half_step + across.scale(0.5))
+    on_line < 0.7 * between and beside - on_line > 0.75 * (between - on_line)
+  })
+}
+
+// Large square dots leave a mesh too, but it's a mesh of paper.
+fn is_mostly_paper(gray: Picture, tile: Rect) -> Bool {
+  area = tile.within(gray.bounds())
+  var darkest = 255, lightest = 0, total = 0
+  for y in area.top..area.bottom {
+    for tone in gray.row(y)[area.left..area.right] {
+      (darkest, lightest, total) = (min(darkest, tone), max(lightest, tone), total + tone)
+    }
+  }
+
+  // The average is within 40% of the way from paper to ink.
+  5 * total > (2 * darkest + 3 * lightest) * area.width() * area.height()
 }
 
 // Whether two pits lie more than 30 degrees out of line.

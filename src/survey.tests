@@ -45,6 +45,30 @@ test "hatching repeats in only one direction" (spacing: Tenths, degrees: Degrees
   expect survey(page).is_empty()
 }
 
+type MeshTenths = Int where 60 <= it <= 240
+
+test "a mesh of thin lines is a drawing" (spacing: MeshTenths, degrees: Degrees) {
+  lattice = square_screen(F64(spacing) / 10.0, F64(degrees))
+  var page = blank_page(160, 160)
+  press.print(edit page, page.bounds(), (x, y) => {
+    steps = lattice.steps_in(vec2(x, y))
+    min(steps.x.floor_mod(1.0), steps.y.floor_mod(1.0)) < 0.12
+  })
+
+  expect survey(page).is_empty()
+}
+
+test "square dots aren't a mesh" {
+  (screen, side) = (square_screen(8.0, each(0.0, 45.0)), each(0.3, 0.5, 0.6, 0.7, 0.85))
+  var page = blank_page(100, 100)
+  press.print(edit page, page.bounds(), (x, y) => {
+    steps = screen.steps_in(vec2(x, y))
+    max(steps.x.floor_mod(1.0), steps.y.floor_mod(1.0)) < side
+  })
+
+  expect survey(page).any(reading => is_measured(screen, reading.screen, 0.02))
+}
+
 type Stroke = Int where 8 <= it <= 60
 
 test "lines of type have no screen" (stroke: Stroke, is_one_letter: Bool, seed: u8) {
