@@ -2,6 +2,7 @@
 import ./cells
 import ./excerpt { Excerpt }
 import ./kernel { Kernel }
+import ./lettering { restore_lettering }
 import ./outline { Outline, find_outline }
 import ./picture { Picture, Rect }
 import ./screen { Screen }
@@ -43,6 +44,8 @@ fn find_photographs(gray: Picture) -> List<Photograph> {
     outlines.push(outline)
   }
 
+  for i in 0..outlines.size { outlines[i].make_way_for(outlines[i + 1..]) }
+
   var photographs = List<Photograph>()
   for i, outline in take outlines { photographs.push(Photograph { region: regions[i], outline }) }
   photographs.sort_by(found => (found.region.area.top, found.region.area.left))
@@ -57,7 +60,7 @@ fn measured_screen(first: Reading, readings: [Reading], outline: Outline) -> Scr
 
 fn is_inside(reading: Reading, outline: Outline) -> Bool {
   Rect { left, top, right, bottom } = reading.tile
-  outline.has_dots_at((left + right) / 2, (top + bottom) / 2)
+  outline.has_dots_near((left + right) / 2, (top + bottom) / 2)
 }
 
 // Rows are filtered in bands of this many, each on any core.
@@ -81,6 +84,7 @@ fn smoothed(page: Picture, photograph: Photograph) -> List<u8> {
     )
   })
 
+  restore_lettering(page, photograph.outline, area, edit patch)
   patch
 }
 

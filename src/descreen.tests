@@ -112,6 +112,36 @@ test "a newsletter's photographs are smoothed, and its type and drawings aren't 
   expect page.row(80)[54] > page.row(80)[45] + 100
 }
 
+test "lettering over an even tint stays sharp" {
+  lettering = rect(40, 90, 120, 30)
+  var scan = blank_page(200, 170), type_alone = blank_page(200, 170)
+  print_tint(edit scan, rect(10, 10, 180, 150), square_screen(5.0, 45.0), 0.25)
+  print_type(edit scan, lettering, 3.0, press.all_letters, 1)
+  print_type(edit type_alone, lettering, 3.0, press.all_letters, 1)
+
+  (page, _) = descreened(scan)
+  expect roughness(samples_in(page, rect(20, 20, 160, 60))) < 2.0
+
+  // Every pixel of every stroke is as dark as it was. The filter alone lightens most by over 50.
+  for at, tone in type_alone.samples {
+    if tone == press.ink { expect page.samples[at] <= press.ink + 10 }
+  }
+}
+
+test "a photograph that's set into a tint is smoothed with its own screen" {
+  (outer, inner) = (square_screen(4.0, 0.0), square_screen(7.0, 30.0))
+  var scan = blank_page(260, 260)
+  press.print(edit scan, rect(10, 10, 240, 240), (x, y) => {
+    is_inset = 130.0 < x < 220.0 and 130.0 < y < 220.0
+    if is_inset { press.is_dot(inner, x, y, 0.5) } else { press.is_dot(outer, x, y, 0.25) }
+  })
+
+  (page, regions) = descreened(scan)
+  expect regions.map(region => region.screen.spacing().round()) == [4.0, 7.0]
+  inset = samples_in(page, rect(145, 145, 60, 60))
+  expect roughness(inset) < 2.0 and mean(inset).is_near(F64(press.paper + press.ink) / 2.0, 1.0)
+}
+
 test "a page of type is left alone" (stroke: Offset, seed: u8) {
   var scan = blank_page(150, 150)
   print_type(edit scan, scan.bounds(), 1.0 + F64(stroke) / 10.0, press.all_letters, seed)

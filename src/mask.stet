@@ -33,6 +33,15 @@ fn Mask.combined(self, other: Mask, combine: fn(Bool, Bool) -> Bool) -> Mask {
   Mask { window: @window, cells: List.filled_by(@cells.size, i => combine(@cells[i], theirs[i])) }
 }
 
+pub fn Mask.retain(edit self, keep: fn(Int, Int) -> Bool) {
+  for y in @window.top..@window.bottom {
+    for x in @window.left..@window.right {
+      at = @window.index(x, y)
+      if @cells[at] { @cells[at] = keep(x, y) }
+    }
+  }
+}
+
 // Adds each cell that touches the set, even at a corner.
 pub fn Mask.grown(self) -> Mask { @crowded(1) }
 

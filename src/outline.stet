@@ -43,8 +43,11 @@ pub fn find_outline(
   }
 }
 
-pub fn Outline.has_dots_at(self, x: Int, y: Int) -> Bool {
-  @dots.has(x / @cell_size, y / @cell_size)
+// Whether the pixel is in a dotted cell or beside one.
+pub fn Outline.has_dots_near(self, x: Int, y: Int) -> Bool {
+  (column, row) = (x / @cell_size, y / @cell_size)
+  if not @dots.window.has(column, row) { return false }
+  [-1, 0, 1].any(dy => [-1, 0, 1].any(dx => @dots.has(column + dx, row + dy)))
 }
 
 // The covered pixels of `area`, as a rectangle for each unbroken run of cells in a row.
@@ -64,6 +67,21 @@ pub fn Outline.runs_in(self, area: Rect) -> List<Rect> {
   }
 
   runs
+}
+
+// Leaves out of the cover any photograph that's set into this one, with a screen of its own.
+pub fn Outline.make_way_for(edit self, later: [Outline]) {
+  @cover = apart_from(later, @cover, @cell_size)
+}
+
+fn apart_from(others: [Outline], take mask: Mask, size: Size) -> Mask {
+  for other in others {
+    if other.dots.window.scaled(other.cell_size).overlaps(mask.window.scaled(size)) {
+      mask.retain((x, y) => not other.has_dots_near(x * size + size / 2, y * size + size / 2))
+    }
+  }
+
+  mask
 }
 
 fn doubled_toward(window: Rect, needed: Rect) -> Rect {
@@ -89,16 +107,8 @@ fn Scene.new(
   size = cells.cell_size(reading.screen)
   contents = cells.classify(gray, ink_below, reading.screen, window)
   printed = Mask(window, (x, y) => contents[window.index(x, y)] is not :blank)
-  var dotted = Mask(window, (x, y) => contents[window.index(x, y)] is :dotted)
-
-  for other in earlier {
-    if other.dots.window.scaled(other.cell_size).overlaps(window.scaled(size)) {
-      dotted = Mask(window, (x, y) => {
-        dotted.has(x, y) and not other.has_dots_at(x * size + size / 2, y * size + size / 2)
-      })
-    }
-  }
-
+  repeating = Mask(window, (x, y) => contents[window.index(x, y)] is :dotted)
+  dotted = apart_from(earlier, repeating, size)
   Scene { printed, seem_dotted: dotted, dotted: dotted.intersection(dotted.crowded(4)) }
 }
 
@@ -136,7 +146,7 @@ fn Scene.outline(self, body: Mask, cell_size: Size) -> Outline? {
   // the tone is kept, except where the fringe would pick up a blur of something else.
   fringe = inked.grown().without(@printed.without(inked).grown())
 
-  Outline { cell_size, cover: inked.union(fringe), dots: dots.grown() }
+  Outline { cell_size, cover: inked.union(fringe), dots }
 }
 
 fn Scene.overhangs(self, inked: Mask) -> Mask {
