@@ -52,10 +52,9 @@ fn find_photographs(gray: Picture) -> List<Photograph> {
   photographs
 }
 
-// Edges and details skew a tile's measurement a little, so only the clearest quarter have a say.
 fn measured_screen(first: Reading, readings: [Reading], outline: Outline) -> Screen {
   inside = readings.filter(reading => is_inside(reading, outline))
-  first.screen.refined_by(inside.first_items(inside.size / 4).map(reading => reading.screen))
+  first.screen.refined_by(inside.sorted_by(reading => reading.blur).map(reading => reading.screen))
 }
 
 fn is_inside(reading: Reading, outline: Outline) -> Bool {

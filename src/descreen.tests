@@ -67,6 +67,19 @@ test "a small, dark tint is found though no tile lies wholly on it" {
   check_even_tint(123, 0, 84, 0, 5)
 }
 
+test "a strong edge doesn't skew the measurement of faint dots" {
+  screen = each(square_screen(8.0, 45.0), square_screen(12.4, 45.0))
+  var scan = blank_page(300, 300)
+  print_tint(edit scan, rect(40, 40, 220, 220), screen, 0.5)
+  for y in 40..260 {
+    for edit sample in scan.samples[y * 300 + 40..y * 300 + 260] { sample /= 5 }
+  }
+
+  (_, regions) = descreened(scan)
+  expect regions.map(region => region.screen.spacing().round_to(1))
+    == [screen.spacing().round_to(1)]
+}
+
 test "dots that repeat on whole pixels become their average, to the nearest level" (
   cell: [u8; 36],
 ) {

@@ -11,17 +11,15 @@ const min_contrast = 24.0
 
 // Copies have to match from dot to dot, and differ halfway, whichever way that is. If a pattern
 // repeats in only one direction and matches at both whole steps, it matches at a halfway one too.
+// `max_blur` is how large the first mismatch may be, as a share of the second.
 pub fn Evidence.repeats_both_ways(self, max_blur: F64) -> Bool {
-  @blur() <= max_blur
+  @worst_on_dots() <= max_blur * @least_halfway()
     and @least_halfway() - @worst_on_dots() >= min_contrast
     and @least_halfway() >= 0.2 * @most_halfway()
 }
 
-// This is 0 for perfect dots, and near 1 or above for anything that doesn't repeat.
-pub fn Evidence.blur(self) -> F64 { @worst_on_dots() / @least_halfway() }
-
 fn Evidence.worst_on_dots(self) -> F64 { max(@on_dots.0, @on_dots.1) }
-fn Evidence.least_halfway(self) -> F64 { min(@halfway.0, min(@halfway.1, @halfway.2)) }
+pub fn Evidence.least_halfway(self) -> F64 { min(@halfway.0, min(@halfway.1, @halfway.2)) }
 fn Evidence.most_halfway(self) -> F64 { max(@halfway.0, max(@halfway.1, @halfway.2)) }
 
 fn accepts(on_dots: (F64, F64), halfway: (F64, F64, F64)) -> Bool {

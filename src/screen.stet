@@ -51,19 +51,17 @@ pub fn Screen.degrees(self) -> F64 {
 
 fn direction(step: Shift) -> F64 { (-step.y).atan2(step.x).to_degrees() }
 
-// Improves a screen with other measurements, ignoring those that are of some other screen.
-pub fn Screen.refined_by(self, others: [Screen]) -> Screen {
-  var us: List<Shift> = [@u], vs: List<Shift> = [@v]
-  for other in others {
-    // The same screen may have been described by other steps, such as `-v` and `u`.
-    (u, v) = (other.nearest_dot(@u), other.nearest_dot(@v))
-    if max((u - @u).length(), (v - @v).length()) < 0.03 * @spacing() {
-      us.push(u)
-      vs.push(v)
-    }
-  }
+// Replaces a rough screen with the consensus of the measurements that are of the same screen. Edges
+// and details skew a measurement, so only the clearest quarter of them have a say.
+pub fn Screen.refined_by(self, clearest_first: [Screen]) -> Screen {
+  // The same screen may have been described by other steps, such as `-v` and `u`.
+  steps = clearest_first.map(other => (other.nearest_dot(@u), other.nearest_dot(@v)))
+  agreeing = steps.filter(((u, v)) => max((u - @u).length(), (v - @v).length()) < 0.1 * @spacing())
+  if agreeing.is_empty() { return self }
 
-  Screen.from_steps(median(us), median(vs)) else self
+  voters = agreeing.first_items(agreeing.size.ceil_div(4))
+  Screen.from_steps(median(voters.map(each => each.0)), median(voters.map(each => each.1)))
+    else self
 }
 
 fn Screen.nearest_dot(self, shift: Shift) -> Shift {

@@ -14,8 +14,13 @@ test "the angle is counterclockwise as the page is seen, whichever steps describ
   expect screen.spacing() == 5.0
 }
 
-test "refining takes the middle of the measurements that agree" {
-  others = [square_screen(7.0, 135.0), square_screen(7.0, 225.0), square_screen(9.0, 15.0)]
+test "refining takes the middle of the clearest measurements that agree" {
+  clear: List<Screen> = [
+    square_screen(9.0, 15.0),
+    square_screen(7.2, 45.0),
+    square_screen(7.0, 135.0),
+  ]
+  others = clear + [square_screen(6.9, 225.0)] + List.filled(9, square_screen(7.4, 46.0))
   refined = square_screen(7.1, 45.5).refined_by(others)
   expect refined.spacing().is_near(7.0, 0.001) and refined.degrees().is_near(45.0, 0.001)
 }

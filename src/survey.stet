@@ -6,6 +6,7 @@ import ./mismatch { Mismatch, Pit, max_shift, tile_size }
 import ./picture { Picture, Rect }
 import ./screen { Screen }
 
+// The smaller `blur` is, the better the screen was measured.
 pub data Reading { tile: Rect, screen: Screen, blur: F64 }
 
 // A tile has to be clear to be measured, and a photograph only needs one such tile.
@@ -29,10 +30,7 @@ fn read_tiles(gray: Picture) -> List<Reading> {
     read_tile_or_quarter(gray, tile_at(gray, at % columns, at / columns))
   })
 
-  // A quarter has fewer dots to measure than a whole tile.
-  readings
-    .filter_map(reading => reading)
-    .sorted_by(reading => (-reading.tile.width(), reading.blur))
+  readings.filter_map(reading => reading).sorted_by(reading => reading.blur)
 }
 
 // A tile that would stick out is moved back onto the page.
@@ -78,7 +76,10 @@ fn read_tile(gray: Picture, tile: Rect) -> (Reading, Bool)? {
     halfway: (mismatch.at(a), mismatch.at(b), mismatch.at(c)),
   }
 
-  reading = Reading { tile, screen: try refined(rough, pits), blur: evidence.blur() }
+  // The far pits count most in the measurement, and are the first that an edge pulls out of place.
+  // Near an edge, interpolating can even take a pit below 0.
+  blur = pits.sum(pit => pit.mismatch.abs()) / F64(pits.size) / evidence.least_halfway()
+  reading = Reading { tile, screen: try refined(rough, pits), blur }
   (reading, evidence.repeats_both_ways(max_blur))
 }
 
