@@ -67,6 +67,34 @@ test "a small, dark tint is found though no tile lies wholly on it" {
   check_even_tint(123, 0, 84, 0, 5)
 }
 
+// A scan in pure black and white has a strong moire, and its finest dots may not be found at all.
+fn check_bitmap_tone(tenths: Int, degrees: Int, darkness: Int) -> List<Region> {
+  screen = square_screen(F64(tenths) / 10.0, F64(degrees))
+  samples = List.filled_by(200 * 200, at => {
+    (x, y) = (at % 200, at / 200)
+    is_dot = press.is_dot(screen, F64(x) + 0.3, F64(y) + 0.2, F64(darkness) / 100.0)
+    if is_dot and rect(20, 20, 160, 160).has(x, y) { u8(0) } else { 255 }
+  })
+
+  scan = Picture { width: 200, height: 200, channels: 1, samples }
+  (page, regions) = descreened(scan)
+  expect is_copied_outside(scan, page, regions)
+  for region in regions {
+    expect mean(samples_in(page, region.area)).is_near(mean(samples_in(scan, region.area)), 1.0)
+  }
+
+  regions
+}
+
+test "a bitmap's tint keeps its tone" (tenths: Tenths, degrees: Degrees, darkness: Percent) {
+  set_time_limit(120s)
+  _ = check_bitmap_tone(tenths, degrees, darkness)
+}
+
+test "a bitmap's moire isn't taken for lettering" {
+  expect check_bitmap_tone(30, each(15, 45), each(15, 85)).size == 1
+}
+
 test "a strong edge doesn't skew the measurement of faint dots" {
   screen = each(square_screen(8.0, 45.0), square_screen(12.4, 45.0))
   var scan = blank_page(300, 300)

@@ -2,7 +2,7 @@
 //
 // In a photograph, there's no telling a letter from a detail that's made of dots. But a tint has
 // one tone, so whatever strays from that tone is lettering.
-import ./mask { Mask }
+import ./mask { Cell, Mask }
 import ./outline { Outline }
 import ./picture { Picture, Rect }
 
@@ -12,6 +12,10 @@ const evenness = 12
 // Where the smoothed page is this far from the tint's tone, the scan's own pixels are used in full.
 const sure_stroke = 40
 
+// A moire can stray from the tone as well, but not by this much. Sharpening it would shift the
+// tone.
+const solid_stroke = 64
+
 // `patch` is the smoothed version of `area`. Nothing changes unless the outline is of an even tint.
 pub fn restore_lettering(scan: Picture, outline: Outline, area: Rect, edit patch: [u8]) {
   tones = tint_tones(outline, area, scan.channels, patch) else return
@@ -20,12 +24,30 @@ pub fn restore_lettering(scan: Picture, outline: Outline, area: Rect, edit patch
   window = outline.cover.window
   undotted = Mask(window, (x, y) => not outline.dots.has(x, y))
   inner = outline.cover.crowded(9)
-  marks = undotted.parts_where(part => inner.count_in(part) == part.size).grown()
-
-  marks.each_cell((x, y) => {
-    cell = Rect { left: x, top: y, right: x + 1, bottom: y + 1 }
-    restore_cell(scan, cell.scaled(outline.cell_size).within(area), tones, area, edit patch)
+  marks = undotted.parts_where(part => {
+    inner.count_in(part) == part.size
+      and part.any(cell => has_stroke(pixels_of(cell, outline, area), tones, area, patch))
   })
+
+  marks.grown().each_cell((x, y) => {
+    restore_cell(scan, pixels_of((x, y), outline, area), tones, area, edit patch)
+  })
+}
+
+fn pixels_of(cell: Cell, outline: Outline, area: Rect) -> Rect {
+  (x, y) = cell
+  Rect { left: x, top: y, right: x + 1, bottom: y + 1 }.scaled(outline.cell_size).within(area)
+}
+
+fn has_stroke(cell: Rect, tones: [u8], area: Rect, patch: [u8]) -> Bool {
+  for y in cell.top..cell.bottom {
+    row = patch[area.index(cell.left, y) * tones.size..][..cell.width() * tones.size]
+    for at, sample in row {
+      if (Int(sample) - tones[at % tones.size]).abs() >= solid_stroke { return true }
+    }
+  }
+
+  false
 }
 
 // Returns the tint's tone in each channel, or none if its dotted parts aren't even.
