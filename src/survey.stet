@@ -18,7 +18,13 @@ pub fn survey(gray: Picture) -> List<Reading> {
   require gray.channels == 1
 
   coarse = read_tiles(halved(gray)).filter_map(reading => reading.doubled())
-  read_tiles(gray) + coarse.filter(reading => reading.screen.spacing() > F64(max_shift - 1))
+  read_tiles(gray) + coarse.filter(reading => is_coarse_screen(reading.screen))
+}
+
+// At this size, a table of small type can repeat almost squarely, so "almost" isn't enough.
+fn is_coarse_screen(screen: Screen) -> Bool {
+  (a, b) = (screen.u.length(), screen.v.length())
+  screen.spacing() > F64(max_shift - 1) and max(a, b) < 1.1 * min(a, b)
 }
 
 fn read_tiles(gray: Picture) -> List<Reading> {

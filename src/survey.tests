@@ -78,6 +78,12 @@ test "lines of type have no screen" (stroke: Stroke, is_one_letter: Bool, seed: 
   expect survey(page).is_empty()
 }
 
+test "the leader dots of a tightly set table have no screen" {
+  var page = blank_page(160, 160)
+  print_tint(edit page, page.bounds(), Screen { u: vec2(14.0, 0.0), v: vec2(0.0, 16.7) }, 0.15)
+  expect survey(page).is_empty()
+}
+
 test "static has no screen" (width: u8, height: u8) {
   expect survey(press.static_page(Int(width) + 1, Int(height) + 1, 1, width)).is_empty()
 }
