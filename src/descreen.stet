@@ -15,6 +15,9 @@ data Photograph { region: Region, outline: Outline }
 
 // Returns the regions that were treated, from the top of the page down.
 pub fn descreen(edit page: Picture) -> List<Region> {
+  // Pixels outside the listed regions are copied exactly.
+  claim page.is_same_outside(old page, result.map(region => region.area))
+
   photographs = if page.channels == 1 {
     find_photographs(page)
   } else {
@@ -23,6 +26,8 @@ pub fn descreen(edit page: Picture) -> List<Region> {
 
   var regions = List<Region>()
   for photograph in photographs {
+    invariant page.is_same_outside(old page, regions.map(region => region.area))
+
     page.paste(photograph.region.area, smoothed(page, photograph))
     regions.push(photograph.region)
   }

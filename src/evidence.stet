@@ -13,6 +13,11 @@ const min_contrast = 24.0
 // repeats in only one direction and matches at both whole steps, it matches at a halfway one too.
 // `max_blur` is how large the first mismatch may be, as a share of the second.
 pub fn Evidence.repeats_both_ways(self, max_blur: F64) -> Bool {
+  // Anything that fails to repeat in one of the directions is refused, however well it repeats in
+  // the other.
+  claim if @on_dots.0 > max_blur * @least_halfway() { not result }
+  claim if @on_dots.1 > max_blur * @least_halfway() { not result }
+
   @worst_on_dots() <= max_blur * @least_halfway()
     and @least_halfway() - @worst_on_dots() >= min_contrast
     and @least_halfway() >= 0.2 * @most_halfway()

@@ -49,6 +49,9 @@ fn region_list(regions: [Region]) -> Text {
 }
 
 fn run(options: Options) {
+  // Nothing is saved until OUT has been found to be another file than the scan.
+  claim before io.save_with(out, _, _) { io.is_same_file(options.scan.path(), out) returned false }
+
   var page = read_page(options.scan.path())
   {
     if io.is_same_file(options.scan.path(), options.out.path()) {

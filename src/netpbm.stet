@@ -21,6 +21,8 @@ const line_ends = ascii_set("\r\n")
 
 // A bitmap becomes a gray picture, since its smoothed photographs will need the tones in between.
 pub fn decode(take file: List<u8>) -> Picture {
+  claim never panics
+
   format: Format = match file[..] {
     ['P', '4', ..] => :bitmap
     ['P', '5', ..] => :gray
@@ -43,7 +45,7 @@ pub fn decode(take file: List<u8>) -> Picture {
   if not file[row_size * height..].trim().is_empty() { fail Problem.trailing_data }
   file.truncate(row_size * height)
 
-  samples = if format is :bitmap { unpack_bits(file, width) } else { take file }
+  samples = if format is :bitmap { unpack_bits(file, width, height) } else { take file }
   Picture { width, height, channels: format.channels, samples }
 }
 
@@ -54,6 +56,9 @@ pub fn header(picture: Picture) -> Text {
 }
 
 fn read_number(file: [u8], edit at: Size) -> Int {
+  require at <= file.size
+  claim at <= file.size
+
   loop {
     at = file.skip(at, blank)
     if file.get(at) != '#' { break }
@@ -66,14 +71,26 @@ fn read_number(file: [u8], edit at: Size) -> Int {
 }
 
 fn skip_comment(file: [u8], edit at: Size) {
+  require at <= file.size
+  claim at <= file.size
+
   if file.get(at) == '#' { at += file[at..].find_in_or_end(line_ends) }
 }
 
 // A set bit is black, and each row is padded to a whole byte.
-fn unpack_bits(packed: [u8], width: Length) -> List<u8> {
+fn unpack_bits(packed: [u8], width: Length, height: Length) -> List<u8> {
+  require packed.size == width.ceil_div(8) * height
+  claim result.size == width * height
+
+  row_size = width.ceil_div(8)
   var samples = List<u8>()
-  for row in packed.chunks(width.ceil_div(8)) {
+  for y in 0..height {
+    invariant samples.size == width * y
+
+    row = packed[y * row_size..][..row_size]
     for x in 0..width {
+      invariant samples.size == width * y + x
+
       samples.push(if (row[x / 8] >> (7 - x % 8)) & 1 == 1 { 0 } else { 255 })
     }
   }

@@ -80,10 +80,31 @@ pub fn Rect.index(self, x: Int, y: Int) -> Int { (y - @top) * @width() + x - @le
 // Replaces the pixels of `area` with the samples of `patch`, which go row by row.
 pub fn Picture.paste(edit self, area: Rect, patch: [u8]) {
   require 0 <= area.left, area.right <= @width, 0 <= area.top, area.bottom <= @height
+  claim @is_same_outside(old self, [area])
 
   run = area.width() * @channels
   for y in area.top..area.bottom {
+    invariant @is_same_outside(old self, [area])
+
     start = y * @stride() + area.left * @channels
     @samples[start..start + run].copy_from(patch[(y - area.top) * run..][..run])
   }
+}
+
+// Whether the pictures have one shape, and every pixel that's in none of the areas is the same.
+pub spec fn Picture.is_same_outside(self, other: Picture, areas: [Rect]) -> Bool {
+  @width == other.width
+    and @height == other.height
+    and @channels == other.channels
+    and every y in 0..@height {
+      every x in 0..@width {
+        every channel in 0..@channels {
+          areas.any(area => area.has(x, y)) or @sample(x, y, channel) == other.sample(x, y, channel)
+        }
+      }
+    }
+}
+
+spec fn Picture.sample(self, x: Int, y: Int, channel: Int) -> u8? {
+  @samples.get(y * (@width * @channels) + x * @channels + channel)
 }
