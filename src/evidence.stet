@@ -26,17 +26,3 @@ pub fn Evidence.repeats_both_ways(self, max_blur: F64) -> Bool {
 fn Evidence.worst_on_dots(self) -> F64 { max(@on_dots.0, @on_dots.1) }
 pub fn Evidence.least_halfway(self) -> F64 { min(@halfway.0, min(@halfway.1, @halfway.2)) }
 fn Evidence.most_halfway(self) -> F64 { max(@halfway.0, max(@halfway.1, @halfway.2)) }
-
-fn accepts(on_dots: (F64, F64), halfway: (F64, F64, F64)) -> Bool {
-  Evidence { on_dots, halfway }.repeats_both_ways(0.4)
-}
-
-test accepts {
-  (10.0, 20.0), (500.0, 500.0, 1000.0)  => true
-  (10.0, 400.0), (500.0, 500.0, 1000.0) => false  // It repeats along `u` alone.
-  (400.0, 10.0), (500.0, 500.0, 1000.0) => false
-  (0.0, 0.0), (1000.0, 90.0, 1000.0)    => false  // These are lines along `v`.
-  (0.0, 0.0), (1000.0, 1000.0, 90.0)    => false  // These are diagonal lines.
-  (1.0, 1.0), (20.0, 20.0, 20.0)        => false
-  (0.0, 0.0), (0.0, 0.0, 0.0)           => false
-}

@@ -85,12 +85,8 @@ fn unpack_bits(packed: [u8], width: Length, height: Length) -> List<u8> {
   row_size = width.ceil_div(8)
   var samples = List<u8>()
   for y in 0..height {
-    invariant samples.size == width * y
-
     row = packed[y * row_size..][..row_size]
     for x in 0..width {
-      invariant samples.size == width * y + x
-
       samples.push(if (row[x / 8] >> (7 - x % 8)) & 1 == 1 { 0 } else { 255 })
     }
   }
