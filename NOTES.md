@@ -1,8 +1,10 @@
 # Notes
 
 ## Open questions
-- **Which files do the scanners write?** The spec names no format. The program reads Netpbm (PGM, PPM and PBM), which is lossless and which any image tool can convert to.
-- **How coarse can the dots be?** The spec gives no range. The program looks for dots up to 24 pixels apart, which covers coarse newsprint at 1200 dpi. Graph paper or even cross-hatching that's finer than that repeats in two directions too, and is smoothed.
+- **Which files do the scanners write?** The spec names no format. The program reads Netpbm, which is lossless. TIFF, PNG, JPEG and 16-bit scans have to be converted first.
+- **Over what area is the tone kept?** It's kept over the listed region, and inside the dotted area. The edge is softened by about one dot, so a little of its ink moves onto the paper beside it, which the region includes.
+- **Are any photographs in full color?** One screen is measured for each photograph. That suits one ink on any paper, but four inks at four angles aren't provided for.
+- **Can a caption be printed over a photograph?** It's softened with the photograph, since it can't be told from a detail. So is one on solid ink between two photographs that have the same screen.
 
 ## Rules that must always hold
 1. Every pixel outside the listed regions is copied exactly.
@@ -11,3 +13,14 @@
 4. An evenly dotted area keeps its average tone within one level.
 5. The dots are gone from a treated photograph, and the list gives their true spacing and angle.
 6. The scan itself is never overwritten, and the new page is never left half written.
+
+## Other rules
+- A region is the rectangle around a photograph, and only the photograph's own shape changes. So text can wrap around an oval, and regions can overlap.
+- Regions are listed from the top down, and then from the left. Angles are below 90 degrees.
+- A caption needs about two dots' width of paper between it and the photograph. A frame or a line that touches the photograph is softened for up to eight dots' width.
+- Lettering over an even tint is kept sharp if its strokes are solid, and it's a few dots in from the tint's edge.
+- The pattern has to be about square or hexagonal, which a typewriter's columns and lines aren't. A block of one character that's repeated as closely down as across, within 24 pixels, is taken for dots.
+- Graph paper and cross-hatching are left alone if their lines are thin and at least 6 pixels apart.
+- A patch of fewer than about 7 by 7 dots is left alone. One of under about 20 by 20 may be missed if its dots are coarse and faint.
+- Moire that the scanner has already made stays, as in a black-and-white scan of fine dots.
+- An existing OUT is replaced. A file that holds several pages is refused, and a header's comments aren't copied.
