@@ -1,9 +1,14 @@
+import ./plain/descreen as plain
 import ./press { add_grain, blank_page, mean, print_hatching, print_tint, print_type, rect }
 import ./press { roughness, samples_in, square_screen }
 
+// Every page that a test passes here is also compared with the plain version's.
 fn descreened(scan: Picture) -> (Picture, List<Region>) {
-  var page = copy scan
+  var page = copy scan, plain_page = copy scan
   regions = descreen(edit page)
+  plain_regions = plain.descreen(edit plain_page)
+  expect regions == plain_regions.map(region => Region { area: region.area, screen: region.screen })
+  expect page == plain_page
   (page, regions)
 }
 
@@ -16,6 +21,13 @@ fn is_copied_outside(scan: Picture, page: Picture, regions: [Region]) -> Bool {
   }
 
   true
+}
+
+test "a jumbled page comes out as the plain version's does" (seed: u32) {
+  set_time_limit(120s)
+  scan = press.jumbled_page(360, seed)
+  (page, regions) = descreened(scan)
+  expect is_copied_outside(scan, page, regions)
 }
 
 fn shrunk(area: Rect, by: Int) -> Rect {
@@ -197,9 +209,7 @@ test "a page of any size or shape is handled" (width: u8, height: u8, is_color: 
 test "each color of a yellowed page keeps its own tone" {
   var gray = blank_page(150, 120)
   print_tint(edit gray, rect(25, 15, 100, 90), square_screen(5.3, 30.0), 0.4)
-  var samples = List<u8>()
-  for tone in gray.samples { samples.extend([tone, tone - 10, tone / 2]) }
-  scan = Picture { ..gray, channels: 3, samples }
+  scan = press.yellowed(gray)
 
   (page, regions) = descreened(scan)
   expect regions.size == 1 and is_copied_outside(scan, page, regions)

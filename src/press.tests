@@ -99,6 +99,48 @@ pub fn add_grain(edit page: Picture, seed: Int) {
   for edit sample in page.samples { sample = u8(Int(sample) + rng.between(-6, 6)) }
 }
 
+// A page of up to `max_side` pixels each way, with photographs, tints, type and solid ink thrown
+// onto it anywhere. They overlap, touch and run off the page far more often than on a real one.
+pub fn jumbled_page(max_side: Int, seed: Int) -> Picture {
+  var rng = random.new(seed)
+  var page = blank_page(rng.between(max_side / 3, max_side), rng.between(max_side / 3, max_side))
+  for piece in 0..rng.between(1, 7) {
+    (width, height) = (rng.between(30, page.width + 30), rng.between(30, page.height + 30))
+    area =
+      rect(rng.below(page.width) - width / 2, rng.below(page.height) - height / 2, width, height)
+    screen = square_screen(3.0 + 17.0 * rng.float().powi(3), F64(15 * rng.below(6)) + rng.float())
+    (darkness, swing) = (0.15 + 0.7 * rng.float(), F64(rng.below(2)) * rng.float())
+    small = rect(area.left + width / 4, area.top + height / 3, width / 2, height / 4)
+    match if piece == 0 { 0 } else { rng.below(6) } {
+      0..=2 => print_photograph(edit page, area.within(page.bounds()), screen, darkness, swing)
+      3 => print_photograph(edit page, small.within(page.bounds()), screen, darkness.round(), 1.0)
+      else => print_type(edit page, small.within(page.bounds()), 1.0 + 3.0 * darkness, 8, seed)
+    }
+  }
+
+  if rng.below(3) == 0 { page = yellowed(page) }
+  if rng.below(4) > 0 { add_grain(edit page, seed) }
+  page
+}
+
+// Hides what was there. The darkness varies by `swing`, which can make shadows and highlights.
+pub fn print_photograph(edit page: Picture, area: Rect, screen: Screen, darkness: F64, swing: F64) {
+  for y in area.top..area.bottom {
+    for x in area.left..area.right {
+      steps = screen.steps_in(vec2(F64(x), F64(y)))
+      here = darkness + swing * (F64(x) / 37.0).sin() * (F64(y) / 29.0).cos()
+      wave = (tau * steps.x).cos() + (tau * steps.y).cos() - 2.0 + 4.0 * here
+      page.samples[y * page.width + x] = u8((130.0 - 150.0 * wave).to_int_clamped(ink, paper))
+    }
+  }
+}
+
+pub fn yellowed(gray: Picture) -> Picture {
+  var samples = List<u8>()
+  for tone in gray.samples { samples.extend([tone, tone - 10, tone / 2]) }
+  Picture { ..gray, channels: 3, samples }
+}
+
 pub fn samples_in(page: Picture, area: Rect) -> List<u8> {
   var samples = List<u8>()
   for y in area.top..area.bottom {

@@ -1,0 +1,128 @@
+// The plain version of the whole job, which the tests compare the tuned one with.
+//
+// This folder is the program as it was before it was tuned. Change it only when the answers are
+// meant to change, and don't have it share code with what it checks.
+import ./cells
+import ./excerpt { Excerpt }
+import ./kernel { Kernel }
+import ./lettering { restore_lettering }
+import ./outline { Outline, find_outline }
+import ../picture { Picture, Rect }
+import ../screen { Screen }
+import ./survey { Reading, survey }
+
+// `area` is the rectangle around a photograph, in pixels.
+pub data Region { area: Rect, screen: Screen }
+
+data Photograph { region: Region, outline: Outline }
+
+// Returns the regions that were treated, from the top of the page down.
+pub fn descreen(edit page: Picture) -> List<Region> {
+  photographs = if page.channels == 1 {
+    find_photographs(page)
+  } else {
+    find_photographs(to_gray(page))
+  }
+
+  var regions = List<Region>()
+  for photograph in photographs {
+    page.paste(photograph.region.area, smoothed(page, photograph))
+    regions.push(photograph.region)
+  }
+
+  regions
+}
+
+fn to_gray(page: Picture) -> Picture {
+  samples = page.samples.chunks(3).map(rgb => u8((Int(rgb[0]) + 2 * Int(rgb[1]) + rgb[2] + 2) / 4))
+  Picture { width: page.width, height: page.height, channels: 1, samples }
+}
+
+fn find_photographs(gray: Picture) -> List<Photograph> {
+  readings = survey(gray)
+  ink_below = cells.ink_threshold(gray)
+
+  var outlines = List<Outline>(), regions = List<Region>()
+  for reading in readings {
+    if outlines.any(outline => is_inside(reading, outline)) { continue }
+    outline = find_outline(gray, ink_below, reading, outlines) else continue
+    bounds = outline.cover.bounds() else panic("an outline covers nothing")
+    area = bounds.scaled(outline.cell_size).within(gray.bounds())
+    regions.push(Region { area, screen: measured_screen(reading, readings, outline) })
+    outlines.push(outline)
+  }
+
+  for i in 0..outlines.size { outlines[i].make_way_for(outlines[i + 1..]) }
+
+  var photographs = List<Photograph>()
+  for i, outline in take outlines { photographs.push(Photograph { region: regions[i], outline }) }
+  photographs.sort_by(found => (found.region.area.top, found.region.area.left))
+  photographs
+}
+
+fn measured_screen(first: Reading, readings: [Reading], outline: Outline) -> Screen {
+  inside = readings.filter(reading => is_inside(reading, outline))
+  first.screen.refined_by(inside.sorted_by(reading => reading.blur).map(reading => reading.screen))
+}
+
+fn is_inside(reading: Reading, outline: Outline) -> Bool {
+  Rect { left, top, right, bottom } = reading.tile
+  outline.has_dots_near((left + right) / 2, (top + bottom) / 2)
+}
+
+// Rows are filtered in bands of this many, each on any core.
+const band_height = 32
+
+// Returns the new samples of the photograph's rectangle. Those outside its outline are unchanged.
+fn smoothed(page: Picture, photograph: Photograph) -> List<u8> {
+  area = photograph.region.area
+  kernel = Kernel.one_repeat(photograph.region.screen)
+  stride = area.width() * page.channels
+
+  var patch = List.filled(stride * area.height(), u8(0))
+  patch.parallel_chunks(stride * band_height, (start, edit out) => {
+    top = area.top + start / stride
+    smooth_band(
+      page,
+      kernel,
+      photograph.outline,
+      Rect { ..area, top, bottom: top + out.size / stride },
+      edit out,
+    )
+  })
+
+  restore_lettering(page, photograph.outline, area, edit patch)
+  patch
+}
+
+fn smooth_band(page: Picture, kernel: Kernel, outline: Outline, band: Rect, edit out: [u8]) {
+  stride = band.width() * page.channels
+  for y in 0..band.height() {
+    out[y * stride..][..stride].copy_from(
+      page.row(band.top + y)[band.left * page.channels..][..stride]
+    )
+  }
+
+  runs = outline.runs_in(band)
+  for channel in 0..page.channels {
+    source = Excerpt(page, channel, band, kernel.margin())
+    tones = kernel.apply(source)
+    for run in runs {
+      x = run.left - band.left
+      for y in run.top - band.top..run.bottom - band.top {
+        first = y * stride + x * page.channels + channel
+        narrow(tones[y * source.width + x..][..run.width()], page.channels, edit out[first..])
+      }
+    }
+  }
+}
+
+// A kernel's weights add up to one, so each tone fits in a byte.
+fn narrow(tones: [i16], step: Int, edit out: [u8]) {
+  if step == 1 {
+    edit adjacent = out[..tones.size]
+    for x in 0..tones.size { adjacent[x] = u8(tones[x]) }
+  } else {
+    for x in 0..tones.size { out[x * step] = u8(tones[x]) }
+  }
+}

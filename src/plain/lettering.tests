@@ -1,0 +1,97 @@
+// Keeps lettering sharp where it's printed over an even tint, as in a shaded box.
+//
+// In a photograph, there's no telling a letter from a detail that's made of dots. But a tint has
+// one tone, so whatever strays from that tone is lettering.
+import ./mask { Cell, Mask }
+import ./outline { Outline }
+import ../picture { Picture, Rect }
+
+// A smoothed tint stays within this many levels of its tone.
+const evenness = 12
+
+// Where the smoothed page is this far from the tint's tone, the scan's own pixels are used in full.
+const sure_stroke = 40
+
+// A moire can stray from the tone as well, but not by this much. Sharpening it would shift the
+// tone.
+const solid_stroke = 64
+
+// `patch` is the smoothed version of `area`. Nothing changes unless the outline is of an even tint.
+pub fn restore_lettering(scan: Picture, outline: Outline, area: Rect, edit patch: [u8]) {
+  tones = tint_tones(outline, area, scan.channels, patch) else return
+
+  // The tint's own edges aren't lettering, so only what its dots surround counts.
+  window = outline.cover.window
+  undotted = Mask(window, (x, y) => not outline.dots.has(x, y))
+  inner = outline.cover.crowded(9)
+  marks = undotted.parts_where(part => {
+    inner.count_in(part) == part.size
+      and part.any(cell => has_stroke(pixels_of(cell, outline, area), tones, area, patch))
+  })
+
+  marks.grown().each_cell((x, y) => {
+    restore_cell(scan, pixels_of((x, y), outline, area), tones, area, edit patch)
+  })
+}
+
+fn pixels_of(cell: Cell, outline: Outline, area: Rect) -> Rect {
+  (x, y) = cell
+  Rect { left: x, top: y, right: x + 1, bottom: y + 1 }.scaled(outline.cell_size).within(area)
+}
+
+fn has_stroke(cell: Rect, tones: [u8], area: Rect, patch: [u8]) -> Bool {
+  for y in cell.top..cell.bottom {
+    row = patch[area.index(cell.left, y) * tones.size..][..cell.width() * tones.size]
+    for at, sample in row {
+      if (Int(sample) - tones[at % tones.size]).abs() >= solid_stroke { return true }
+    }
+  }
+
+  false
+}
+
+// Returns the tint's tone in each channel, or none if its dotted parts aren't even.
+fn tint_tones(outline: Outline, area: Rect, channels: Int, patch: [u8]) -> List<u8>? {
+  size = outline.cell_size
+  var centers = List<Int>()
+  outline.dots.crowded(9).each_cell((x, y) => {
+    centers.push(area.index(x * size + size / 2, y * size + size / 2))
+  })
+
+  if centers.is_empty() { return none }
+
+  var tones = List<u8>()
+  for channel in 0..channels {
+    samples = centers.map(center => patch[center * channels + channel])
+    tone = u8(samples.sum(sample => Int(sample)) / samples.size)
+    strays = samples.count(sample => (Int(sample) - tone).abs() > evenness)
+    if 50 * strays > samples.size { return none }
+    tones.push(tone)
+  }
+
+  tones
+}
+
+fn restore_cell(scan: Picture, cell: Rect, tones: [u8], area: Rect, edit patch: [u8]) {
+  for y in cell.top..cell.bottom {
+    row = scan.row(y)
+    for x in cell.left..cell.right {
+      for channel, tone in tones {
+        edit sample = patch[area.index(x, y) * tones.size + channel]
+        sample = restored(row[x * tones.size + channel], sample, tone)
+      }
+    }
+  }
+}
+
+// Beside a dark stroke, the paper between the dots becomes the tint and the ink stays as it was
+// scanned. Beside a light stroke, it's the other way around.
+fn restored(scanned: u8, smooth: u8, tint: u8) -> u8 {
+  departure = (Int(smooth) - tint).abs()
+  if departure <= evenness / 2 { return smooth }
+
+  sharp = if smooth < tint { min(scanned, tint) } else { max(scanned, tint) }
+  range = sure_stroke - evenness
+  share = (departure - evenness).clamp(0, range)
+  u8((Int(sharp) * share + Int(tint) * (range - share) + range / 2) / range)
+}

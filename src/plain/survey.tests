@@ -1,0 +1,173 @@
+// Goes over a page tile by tile, and measures the screen wherever there are clear dots.
+import parallel
+import vectors { Vec2, vec2 }
+import ../evidence { Evidence }
+import ./mismatch { Mismatch, Pit, max_shift, tile_size }
+import ../picture { Picture, Rect }
+import ../screen { Screen }
+
+// The smaller `blur` is, the better the screen was measured.
+pub data Reading { tile: Rect, screen: Screen, blur: F64 }
+
+// A tile has to be clear to be measured, and a photograph only needs one such tile.
+const max_blur = 0.4
+
+// Returns the clearest readings first, but all fine screens before coarse ones. Halving the page,
+// to look for coarse dots, can turn fine ones into a moire that looks like a screen of its own.
+pub fn survey(gray: Picture) -> List<Reading> {
+  require gray.channels == 1
+
+  coarse = read_tiles(halved(gray)).filter_map(reading => reading.doubled())
+  read_tiles(gray) + coarse.filter(reading => is_coarse_screen(reading.screen))
+}
+
+// At this size, a table of small type can repeat almost squarely, so "almost" isn't enough.
+fn is_coarse_screen(screen: Screen) -> Bool {
+  (a, b) = (screen.u.length(), screen.v.length())
+  screen.spacing() > F64(max_shift - 1) and max(a, b) < 1.1 * min(a, b)
+}
+
+fn read_tiles(gray: Picture) -> List<Reading> {
+  // A sliver would repeat only because it's mirrored at its edges.
+  if min(gray.width, gray.height) <= max_shift { return [] }
+
+  columns = gray.width.ceil_div(tile_size)
+  readings = parallel.filled_by(columns * gray.height.ceil_div(tile_size), at => {
+    read_tile_or_quarter(gray, tile_at(gray, at % columns, at / columns))
+  })
+
+  readings.filter_map(reading => reading).sorted_by(reading => reading.blur)
+}
+
+// A tile that would stick out is moved back onto the page.
+fn tile_at(gray: Picture, column: Int, row: Int) -> Rect {
+  left = min(column * tile_size, max(gray.width - tile_size, 0))
+  top = min(row * tile_size, max(gray.height - tile_size, 0))
+  Rect { left, top, right: left + tile_size, bottom: top + tile_size }
+}
+
+// An edge or a detail may spoil a tile that has dots, and still miss one of its quarters.
+fn read_tile_or_quarter(gray: Picture, tile: Rect) -> Reading? {
+  (whole, is_clear) = try read_tile(gray, tile)
+  if is_clear { return whole }
+
+  half = tile_size / 2
+  for top in tile.top..tile.bottom by half {
+    for left in tile.left..tile.right by half {
+      quarter = Rect { left, top, right: left + half, bottom: top + half }
+      if read_tile(gray, quarter) is some((reading, true)) { return reading }
+    }
+  }
+
+  none
+}
+
+// Returns the screen that the tile's pits suggest, and whether the evidence for it is good enough.
+fn read_tile(gray: Picture, tile: Rect) -> (Reading, Bool)? {
+  mismatch = Mismatch(gray, tile)
+
+  // Lines that are only a few pixels apart beat against the pixels, and seem to repeat both ways.
+  if mismatch.roundness() < 0.3 { return none }
+
+  // Ripples on a plateau are pits too, but no lower than the way there.
+  pits = mismatch.pits().filter(pit => pit.mismatch < 0.7 * mismatch.at(pit.shift.scale(0.5)))
+  first = try pits.first()
+  second = try pits.first_where(pit => is_across(first, pit))
+  rough = try Screen.from_steps(first.shift, second.shift)
+  if is_mesh(mismatch, rough) and is_mostly_paper(gray, tile) { return none }
+
+  (a, b, c) = rough.halfway_shifts()
+  evidence = Evidence {
+    on_dots: (first.mismatch, second.mismatch),
+    halfway: (mismatch.at(a), mismatch.at(b), mismatch.at(c)),
+  }
+
+  // The far pits count most in the measurement, and are the first that an edge pulls out of place.
+  // Near an edge, interpolating can even take a pit below 0.
+  blur = pits.sum(pit => pit.mismatch.abs()) / F64(pits.size) / evidence.least_halfway()
+  reading = Reading { tile, screen: try refined(rough, pits), blur }
+  (reading, evidence.repeats_both_ways(max_blur))
+}
+
+// Graph paper and cross-hatching repeat in two directions too. Half a step along one set of thin
+// lines leaves that set matching, and a mere quarter step sideways then spoils it completely. Dots
+// are fatter, so their mismatch grows gradually.
+fn is_mesh(mismatch: Mismatch, screen: Screen) -> Bool {
+  [(screen.u, screen.v), (screen.v, screen.u)].all(((along, across)) => {
+    half_step = along.scale(0.5)
+    on_line = mismatch.at(half_step)
+    beside = mismatch.at(half_step + across.scale(0.25))
+    between = mismatch.at(half_step + across.scale(0.5))
+    on_line < 0.7 * between and beside - on_line > 0.75 * (between - on_line)
+  })
+}
+
+// Large square dots leave a mesh too, but it's a mesh of paper.
+fn is_mostly_paper(gray: Picture, tile: Rect) -> Bool {
+  area = tile.within(gray.bounds())
+  var darkest = 255, lightest = 0, total = 0
+  for y in area.top..area.bottom {
+    for tone in gray.row(y)[area.left..area.right] {
+      (darkest, lightest, total) = (min(darkest, tone), max(lightest, tone), total + tone)
+    }
+  }
+
+  // The average is within 40% of the way from paper to ink.
+  5 * total > (2 * darkest + 3 * lightest) * area.width() * area.height()
+}
+
+// Whether two pits lie more than 30 degrees out of line.
+fn is_across(a: Pit, b: Pit) -> Bool {
+  a.shift.cross(b.shift).abs() > 0.5 * a.shift.length() * b.shift.length()
+}
+
+// Fits the screen to all the pits that lie on it, by least squares. A pit that's five dots away
+// gives the spacing five times as precisely.
+fn refined(rough: Screen, pits: [Pit]) -> Screen? {
+  var by_u = Vec2<F64>.zero(), by_v = Vec2<F64>.zero()
+  var uu = 0.0, uv = 0.0, vv = 0.0
+  for pit in pits {
+    exact = rough.steps_in(pit.shift)
+    steps = vec2(exact.x.round(), exact.y.round())
+    if (exact - steps).length() > 0.25 { continue }
+    by_u += pit.shift.scale(steps.x)
+    by_v += pit.shift.scale(steps.y)
+    uu += steps.x * steps.x
+    uv += steps.x * steps.y
+    vv += steps.y * steps.y
+  }
+
+  inverse = 1.0 / (uu * vv - uv * uv)
+  Screen.from_steps(
+    (by_u.scale(vv) - by_v.scale(uv)).scale(inverse),
+    (by_v.scale(uu) - by_u.scale(uv)).scale(inverse),
+  )
+}
+
+// Each pixel is the average of four. An odd last row or column counts twice.
+fn halved(gray: Picture) -> Picture {
+  (width, height) = (gray.width.ceil_div(2), gray.height.ceil_div(2))
+  var samples = List.filled(width * height, u8(0))
+  samples.parallel_chunks(width, (start, edit out) => {
+    y = 2 * (start / width)
+    halve_rows(gray.row(y), gray.row(min(y + 1, gray.height - 1)), edit out)
+  })
+
+  Picture { width, height, channels: 1, samples }
+}
+
+fn halve_rows(upper: [u8], lower: [u8], edit out: [u8]) {
+  require lower.size == upper.size, out.size == (upper.size + 1) / 2
+
+  for x in 0..upper.size / 2 {
+    out[x] = u8((u16(upper[2 * x]) + upper[2 * x + 1] + lower[2 * x] + lower[2 * x + 1] + 2) / 4)
+  }
+
+  if upper.size % 2 == 1 {
+    out[out.size - 1] = u8((u16(upper[upper.size - 1]) + lower[upper.size - 1] + 1) / 2)
+  }
+}
+
+fn Reading.doubled(self) -> Reading? {
+  Reading { tile: @tile.scaled(2), screen: try @screen.scaled(2.0), blur: @blur }
+}
