@@ -1,7 +1,7 @@
 // One channel of a part of a picture, laid out for vector loops.
 //
 // An excerpt has a margin all around, and rows of whole vectors, so those loops have no edge cases.
-import ./picture { Picture, Rect }
+import ./picture { Picture, Rect, mirrored }
 
 // How many pixels a vector loop handles at once.
 pub const lanes = 64
@@ -59,21 +59,4 @@ inline fn widen(from: [u8], step: Int, edit to: [i16]) {
   } else {
     for x in 0..to.size { to[x] = i16(from[x * step]) }
   }
-}
-
-fn mirrored(position: Int, size: Int) -> Int {
-  require size > 0
-  claim 0 <= result < size
-  claim if 0 <= position < size { result == position }
-
-  folded = position.floor_mod(2 * size)
-  if folded < size { folded } else { 2 * size - 1 - folded }
-}
-
-test mirrored {
-  -1, 3 => 0
-  -3, 3 => 2
-  -4, 3 => 2
-  3, 3  => 2
-  9, 1  => 0
 }

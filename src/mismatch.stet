@@ -2,109 +2,90 @@
 //
 // Seen as a landscape, the mismatch has a pit at each shift that takes dots onto dots. A pattern
 // that repeats in one direction has long trenches instead.
+import masks
 import vectors { vec2 }
-import ./excerpt { Excerpt }
+import cpu/simd512
+import ./lanes { lanes }
 import ./picture { Picture, Rect }
 import ./screen { Shift }
+import ./shifts { compare_shifts, reach, shifts_across }
 
-pub const tile_size = 64
-
-// Pits are looked for up to this many pixels away, along each axis.
-pub const max_shift = 12
-
-// Interpolating between whole shifts takes three more of them on each side.
-const whole_reach = max_shift + 3
-const whole_side = 2 * whole_reach + 1
-const margin = (whole_reach + 1) / 2
-const tile_stride = tile_size + 2 * margin
+// Pits are looked for up to this many pixels away, along each axis. Interpolating between whole
+// shifts takes three more of them on each side.
+pub const max_shift = reach - 3
 
 // The mismatch is kept for every half pixel, since fine dots fall well between whole pixels.
 const half_reach = 2 * max_shift + 1
 const half_side = 2 * half_reach + 1
+
+// A column runs down from half a pixel above the middle, since opposite shifts match equally well.
+// It's padded to whole vectors, and a spare one follows the last.
+const column_size = 2 * lanes
 
 // The Lanczos weights for the point midway between two samples, from the nearest pair outward.
 const midpoint_weights: [F32; 3] = [0.6114, -0.1359, 0.0245]
 
 // The mean squared difference between the tile and its copy, for a square of shifts.
 pub type Mismatch { by_half_pixels: List<F32> }
+  where by_half_pixels.size == (half_side + 1) * column_size
 
 // The tile is a whole one, or a quarter of one.
 pub fn Mismatch.new(gray: Picture, tile: Rect) -> Mismatch {
-  require tile.width() == tile.height(), tile.width() == tile_size or tile.width() == tile_size / 2
-
-  whole = compare_shifts(Excerpt(gray, 0, tile, margin).samples, tile.width())
-  Mismatch { by_half_pixels: halve_and_transpose(halve_and_transpose(whole)) }
+  Mismatch { by_half_pixels: interpolated(compare_shifts(gray, tile)) }
 }
 
-// Each of the two copies moves half of the way. Opposite shifts then compare the same pixels, so
-// only one of the two has to be worked out.
-simd fn compare_shifts(samples: [i16], side: Int) -> List<F32> {
-  require samples.size == tile_stride * (side + 2 * margin)
+type Column = [F32; lanes]
 
-  center = whole_side * whole_side / 2
-  var means = List.filled(whole_side * whole_side, F32(0))
-  for at in center + 1..means.size {
-    (dx, dy) = (at % whole_side - whole_reach, at / whole_side - whole_reach)
-    from = (margin - dy / 2) * tile_stride + margin - dx / 2
-    (tile, shifted) = (samples[from..], samples[from + dy * tile_stride + dx..])
-
-    // With a constant side, a row unrolls into a few vector instructions.
-    total = if side == tile_size {
-      squared_difference(tile, shifted, tile_size)
-    } else {
-      squared_difference(tile, shifted, tile_size / 2)
-    }
-
-    mean = F32(total) / F32(side * side)
-    means[at] = mean
-    means[2 * center - at] = mean
+simd fn interpolated(whole: [Column; shifts_across]) -> List<F32> {
+  simd512.enable()
+  var columns = [[F32(0); lanes]; half_side]
+  for x in 0..=half_reach {
+    columns[2 * x] = midpoints(i => whole[x + i])
+    if x < half_reach { columns[2 * x + 1] = whole[x + 3] }
   }
 
-  means
-}
-
-// The total can't wrap, since it's at most 64 * 64 * 255 * 255.
-inline fn squared_difference(tile: [i16], shifted: [i16], side: Int) -> i32 {
-  require 0 < side <= tile_size
-  require tile.size >= (side - 1) * tile_stride + side
-  require shifted.size >= (side - 1) * tile_stride + side
-
-  var total: i32 = 0
-  for y in 0..side {
-    for x in 0..side {
-      difference = tile[y * tile_stride + x] -% shifted[y * tile_stride + x]
-      total = total +% i32(difference) * i32(difference)
-    }
+  var samples = List.filled((half_side + 1) * column_size, F32(0))
+  for x in 0..half_side {
+    (column, opposite) = (columns[x], columns[half_side - 1 - x])
+    above = midpoints(i => lowered(column, opposite, 3 - i))
+    edit out = samples[x * column_size..][..column_size]
+    for k in 0..lanes { (out[2 * k], out[2 * k + 1]) = (above[k], column[k]) }
   }
 
-  total
+  samples
 }
 
-// Interpolates rows of whole shifts to half pixels, and returns them as columns.
-fn halve_and_transpose(rows: [F32]) -> List<F32> {
-  count = rows.size / whole_side
-  var columns = List.filled(half_side * count, F32(0))
-  for y in 0..count {
-    row = rows[y * whole_side..][..whole_side]
-    for x in 0..=half_reach {
-      var midpoint = F32(0)
-      for k, weight in midpoint_weights { midpoint += weight * (row[x + 2 - k] + row[x + 3 + k]) }
-      columns[2 * x * count + y] = midpoint
-      if x < half_reach { columns[(2 * x + 1) * count + y] = row[x + 3] }
-    }
+// The points midway between the third and the fourth of six columns.
+inline fn midpoints(column: fn(Int) -> Column) -> Column {
+  var sums = [F32(0); lanes]
+  for i in 0..3 {
+    (before, after) = (column(2 - i), column(3 + i))
+    for k in 0..lanes { sums[k] += midpoint_weights[i] * (before[k] + after[k]) }
   }
 
-  columns
+  sums
 }
 
-fn Mismatch.sample(self, x: Int, y: Int) -> F64 {
-  F64(@by_half_pixels[(y + half_reach) * half_side + x + half_reach])
+// Moves a column down, bringing in the shifts above it. What comes in from below is only padding.
+inline fn lowered(column: Column, opposite: Column, by: Int) -> Column {
+  var out = [F32(0); lanes]
+  for k in 0..lanes {
+    out[k] = if k < by { opposite[by - k] } else { column[min(k - by, reach)] }
+  }
+
+  out
+}
+
+// The 3 by 3 samples around a point, column by column.
+inline fn Mismatch.around(self, x: Int, y: Int) -> [F32] {
+  @by_half_pixels[(x - 1 + half_reach) * column_size + y..][..2 * column_size + 3]
 }
 
 // The mismatch at any shift of up to `max_shift`.
 pub fn Mismatch.at(self, shift: Shift) -> F64 {
   (x, y) = (nearest_half(shift.x), nearest_half(shift.y))
-  @bowl(x, y).height_at(shift.scale(2.0) - vec2(F64(x), F64(y)))
+  step = shift.scale(2.0) - vec2(F64(x), F64(y))
+  if y < 0 { @bowl(-x, -y).reversed().height_at(step) } else { @bowl(x, y).height_at(step) }
 }
 
 fn nearest_half(pixels: F64) -> Int {
@@ -122,39 +103,62 @@ pub fn Mismatch.roundness(self) -> F64 {
 pub data Pit { shift: Shift, mismatch: F64 }
 
 // Returns one of each two opposite pits, the nearest first.
-pub fn Mismatch.pits(self) -> List<Pit> {
-  var pits = List<Pit>()
-  for y in 0..half_reach {
-    for x in (if y == 0 { 1 } else { 1 - half_reach })..half_reach {
-      if not @is_lowest_nearby(x, y) { continue }
-      bowl = @bowl(x, y)
-      step = bowl.bottom() else continue
-      shift = (vec2(F64(x), F64(y)) + step).scale(0.5)
-      pits.push(Pit { shift, mismatch: bowl.height_at(step) })
+pub simd fn Mismatch.pits(self) -> List<Pit> {
+  simd512.enable()
+
+  // Most tiles have only ripples, so the pits are counted out before they're sorted.
+  var found = List<(Pit, Int)>()
+  for x in 1 - half_reach..half_reach {
+    var lowest = u64(@lowest_in_column(x) & ((1 << half_reach) - if x > 0 { 1 } else { 2 }))
+    while lowest != 0 {
+      y = masks.first_set_bit(lowest)
+      lowest = masks.clear_first_set_bit(lowest)
+      if @pit_near(x, y) is some(pit) { found.push((pit, y)) }
     }
   }
 
-  pits.sort_by(pit => pit.shift.length_squared())
-  pits
+  found.sort_by(((pit, y)) => (pit.shift.length_squared(), y))
+  found.map(((pit, _)) => pit)
 }
 
-// Of two equal neighbors, only the first counts.
-fn Mismatch.is_lowest_nearby(self, x: Int, y: Int) -> Bool {
-  here = @sample(x, y)
-  [(1, 0), (-1, 1), (0, 1), (1, 1)].all(((dx, dy)) => {
-    here <= @sample(x + dx, y + dy) and here < @sample(x - dx, y - dy)
+// A bit for each sample that's lower than its neighbors. Of two equal ones, only the first counts.
+inline fn Mismatch.lowest_in_column(self, x: Int) -> u32 {
+  samples = @by_half_pixels[(x - 1 + half_reach) * column_size..][..3 * column_size + 2]
+  (left, middle, right) = (samples, samples[column_size..], samples[2 * column_size..])
+  masks.bitmask_x32(y => {
+    earlier = least(least(left[y], middle[y]), least(right[y], left[y + 1]))
+    later = least(least(right[y + 1], left[y + 2]), least(middle[y + 2], right[y + 2]))
+    (middle[y + 1] < earlier) & (middle[y + 1] <= later)
   })
+}
+
+// Unlike `min`, this is one instruction, since it needn't handle a NaN.
+inline fn least(a: F32, b: F32) -> F32 {
+  if a < b { a } else { b }
+}
+
+inline fn Mismatch.pit_near(self, x: Int, y: Int) -> Pit? {
+  bowl = @bowl(x, y)
+  step = try bowl.bottom()
+  pit = Pit { shift: (vec2(F64(x), F64(y)) + step).scale(0.5), mismatch: bowl.height_at(step) }
+
+  // Ripples on a plateau are low points too, but no lower than the way there.
+  if pit.mismatch < 0.7 * @at(pit.shift.scale(0.5)) { pit } else { none }
 }
 
 // The quadratic surface through a sample and its neighbors. Steps from it are in half pixels.
 data Bowl { height: F64, slope: Shift, curve: Shift, twist: F64 }
 
-fn Mismatch.bowl(self, x: Int, y: Int) -> Bowl {
-  height = @sample(x, y)
-  (left, right) = (@sample(x - 1, y), @sample(x + 1, y))
-  (above, below) = (@sample(x, y - 1), @sample(x, y + 1))
-  falling = @sample(x + 1, y + 1) + @sample(x - 1, y - 1)
-  rising = @sample(x + 1, y - 1) + @sample(x - 1, y + 1)
+inline fn Mismatch.bowl(self, x: Int, y: Int) -> Bowl {
+  require y >= 0
+
+  samples = @around(x, y)
+  (on_left, middle, on_right) = (samples, samples[column_size..], samples[2 * column_size..])
+  height = F64(middle[1])
+  (left, right) = (F64(on_left[1]), F64(on_right[1]))
+  (above, below) = (F64(middle[0]), F64(middle[2]))
+  falling = F64(on_right[2]) + F64(on_left[0])
+  rising = F64(on_right[0]) + F64(on_left[2])
   Bowl {
     height,
     slope: vec2(right - left, below - above).scale(0.5),
@@ -162,6 +166,9 @@ fn Mismatch.bowl(self, x: Int, y: Int) -> Bowl {
     twist: (falling - rising) / 4.0,
   }
 }
+
+// The bowl at the opposite shift.
+fn Bowl.reversed(self) -> Bowl { Bowl { ..self, slope: -@slope } }
 
 fn Bowl.height_at(self, step: Shift) -> F64 {
   @height + @slope.dot(step) + @curve.dot(step.times(step)) / 2.0 + @twist * step.x * step.y

@@ -1,3 +1,4 @@
+import ./plain/mismatch as plain
 import ./press { blank_page, print_tint, rect, square_screen, static_page }
 
 type WholeShift = Int where -12 <= it <= 12
@@ -17,6 +18,20 @@ test "the vector comparison agrees with a plain one" (dx: WholeShift, dy: Downwa
   shift = vec2(F64(dx), F64(dy))
   expect mismatch.at(shift) == F64(F32(total) / F32(side * side))
   expect mismatch.at(-shift) == mismatch.at(shift)
+}
+
+test "pits and heights are the plain version's, to the last bit" (seed: u32, x: i8, y: i8) {
+  color = press.jumbled_page(120, seed)
+  page = if color.channels == 1 { color } else { color.to_gray() }
+  side = each(64, 32)
+  tile = rect(Int(seed) % page.width, Int(seed) / 7 % page.height, side, side)
+  (mismatch, expected) = (Mismatch(page, tile), plain.Mismatch(page, tile))
+
+  shift = vec2(F64(x), F64(y)).scale(0.09)
+  expect mismatch.at(shift) == expected.at(shift)
+  expect mismatch.roundness() == expected.roundness()
+  deep = expected.pits().filter(pit => pit.mismatch < 0.7 * expected.at(pit.shift.scale(0.5)))
+  expect mismatch.pits() == deep.map(pit => Pit { shift: pit.shift, mismatch: pit.mismatch })
 }
 
 test "the largest difference doesn't wrap" {

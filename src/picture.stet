@@ -15,6 +15,60 @@ pub fn Picture.stride(self) -> Int { @width * @channels }
 
 pub fn Picture.row(self, y: Int) -> [u8] { @samples[y * @stride()..][..@stride()] }
 
+// Fills `out` with rows of `width` pixels. Whatever lies beyond the picture's edge is filled in
+// with its mirror image. That keeps the average tone near the edge, which repeating a pixel
+// wouldn't.
+pub inline fn Picture.copy_block(self, left: Int, top: Int, width: Size, edit out: [u8]) {
+  run = width * @channels
+  is_inside = 0 <= left and left + width <= @width
+  for y in 0..out.size / run {
+    row = @row(mirrored(top + y, @height))
+    edit to = out[y * run..][..run]
+    if is_inside {
+      to.copy_from(row[left * @channels..][..run])
+    } else {
+      copy_mirrored(row, @channels, left, edit to)
+    }
+  }
+}
+
+fn copy_mirrored(row: [u8], channels: Channels, left: Int, edit out: [u8]) {
+  (width, count) = (row.size / channels, out.size / channels)
+  first_inside = (-left).clamp(0, count)
+  end_inside = (width - left).clamp(first_inside, count)
+  if first_inside < end_inside {
+    inside = row[(left + first_inside) * channels..(left + end_inside) * channels]
+    out[first_inside * channels..end_inside * channels].copy_from(inside)
+  }
+
+  for (from, to) in [(0, first_inside), (end_inside, count)] {
+    for x in from..to {
+      source = mirrored(left + x, width)
+      for channel in 0..channels {
+        out[x * channels + channel] = row[source * channels + channel]
+      }
+    }
+  }
+}
+
+pub fn mirrored(position: Int, size: Int) -> Int {
+  require size > 0
+  claim 0 <= result < size
+  claim if 0 <= position < size { result == position }
+
+  if 0 <= position < size { return position }
+  folded = position.floor_mod(2 * size)
+  if folded < size { folded } else { 2 * size - 1 - folded }
+}
+
+test mirrored {
+  -1, 3 => 0
+  -3, 3 => 2
+  -4, 3 => 2
+  3, 3  => 2
+  9, 1  => 0
+}
+
 // Mixes the colors, since finding the dots needs only one channel.
 pub fn Picture.to_gray(self) -> Picture {
   require @channels == 3

@@ -2,9 +2,10 @@
 import parallel
 import vectors { Vec2, vec2 }
 import ./evidence { Evidence }
-import ./mismatch { Mismatch, Pit, max_shift, tile_size }
+import ./mismatch { Mismatch, Pit, max_shift }
 import ./picture { Picture, Rect }
 import ./screen { Screen }
+import ./shifts { tile_size }
 
 // The smaller `blur` is, the better the screen was measured.
 pub data Reading { tile: Rect, screen: Screen, blur: F64 }
@@ -69,8 +70,7 @@ fn read_tile(gray: Picture, tile: Rect) -> (Reading, Bool)? {
   // Lines that are only a few pixels apart beat against the pixels, and seem to repeat both ways.
   if mismatch.roundness() < 0.3 { return none }
 
-  // Ripples on a plateau are pits too, but no lower than the way there.
-  pits = mismatch.pits().filter(pit => pit.mismatch < 0.7 * mismatch.at(pit.shift.scale(0.5)))
+  pits = mismatch.pits()
   first = try pits.first()
   second = try pits.first_where(pit => is_across(first, pit))
   rough = try Screen.from_steps(first.shift, second.shift)
