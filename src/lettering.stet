@@ -2,7 +2,7 @@
 //
 // In a photograph, there's no telling a letter from a detail that's made of dots. But a tint has
 // one tone, so whatever strays from that tone is lettering.
-import ./mask { Cell, Mask }
+import ./mask { Cell, Mask, size_of }
 import ./outline { Outline }
 import ./picture { Picture, Rect }
 
@@ -21,12 +21,13 @@ pub fn restore_lettering(scan: Picture, outline: Outline, area: Rect, edit patch
   tones = tint_tones(outline, area, scan.channels, patch) else return
 
   // The tint's own edges aren't lettering, so only what its dots surround counts.
-  window = outline.cover.window
-  undotted = Mask(window, (x, y) => not outline.dots.has(x, y))
-  inner = outline.cover.crowded(9)
+  undotted = Mask.full(outline.cover.window).without(outline.dots)
+  inner = outline.cover.shrunk()
   marks = undotted.parts_where(part => {
-    inner.count_in(part) == part.size
-      and part.any(cell => has_stroke(pixels_of(cell, outline, area), tones, area, patch))
+    inner.count_in(part) == size_of(part) and part.any(run => {
+      cells = Rect { left: run.left, top: run.y, right: run.right, bottom: run.y + 1 }
+      has_stroke(cells.scaled(outline.cell_size).within(area), tones, area, patch)
+    })
   })
 
   marks.grown().each_cell((x, y) => {
@@ -54,7 +55,7 @@ fn has_stroke(cell: Rect, tones: [u8], area: Rect, patch: [u8]) -> Bool {
 fn tint_tones(outline: Outline, area: Rect, channels: Int, patch: [u8]) -> List<u8>? {
   size = outline.cell_size
   var centers = List<Int>()
-  outline.dots.crowded(9).each_cell((x, y) => {
+  outline.dots.shrunk().each_cell((x, y) => {
     centers.push(area.index(x * size + size / 2, y * size + size / 2))
   })
 

@@ -1,124 +1,279 @@
 // A set of cells, with the few operations that it takes to outline a photograph.
+import masks
 import ./picture { Rect }
 
 pub type Cell = (Int, Int)
 
-// Only cells inside `window` can be in the set.
-pub type Mask { pub readonly window: Rect, cells: List<Bool> }
+// Only cells inside `window` can be in the set. Column x is bit x % 64 of a word. An empty word
+// comes before each row and an empty row above and below, so every word has neighbors to look at.
+pub type Mask { pub readonly window: Rect, stride: Size, words: List<u64> }
+
+// The cells of a row from `left` up to, but not including, `right`.
+pub data Run { y: Int, left: Int, right: Int }
+
+pub fn Mask.empty(window: Rect) -> Mask {
+  stride = window.in_cells(64).width() + 1
+  Mask { window, stride, words: List.filled(stride * (window.height() + 2) + 1, u64(0)) }
+}
 
 pub fn Mask.new(window: Rect, is_in: fn(Int, Int) -> Bool) -> Mask {
-  var cells = List<Bool>()
-  cells.reserve(window.width() * window.height())
-  for y in window.top..window.bottom {
-    for x in window.left..window.right { cells.push(is_in(x, y)) }
-  }
-
-  Mask { window, cells }
+  var mask = Mask.empty(window)
+  for y in window.top..window.bottom { mask.set_row(y, x => is_in(x, y)) }
+  mask
 }
 
-pub fn Mask.has(self, x: Int, y: Int) -> Bool { @window.has(x, y) and @cells[@window.index(x, y)] }
+pub fn Mask.full(window: Rect) -> Mask {
+  var mask = Mask.empty(window)
+  mask.add_all(window)
+  mask
+}
 
-pub fn Mask.count_in(self, cells: [Cell]) -> Int { cells.count(((x, y)) => @has(x, y)) }
+inline fn Mask.index(self, x: Int, y: Int) -> Int {
+  (y - @window.top + 1) * @stride + (x >> 6) - (@window.left >> 6) + 1
+}
 
-pub fn Mask.size(self) -> Int { @cells.count(is_in => is_in) }
+pub fn Mask.has(self, x: Int, y: Int) -> Bool {
+  @window.has(x, y) and (@words[@index(x, y)] >> (x & 63)) & 1 == 1
+}
 
-pub fn Mask.intersection(self, other: Mask) -> Mask { @combined(other, (a, b) => a & b) }
-pub fn Mask.union(self, other: Mask) -> Mask { @combined(other, (a, b) => a | b) }
-pub fn Mask.without(self, other: Mask) -> Mask { @combined(other, (a, b) => a & (not b)) }
+pub fn Mask.add(edit self, run: Run) {
+  require run.left == run.right or @window.has(run.left, run.y), run.right <= @window.right
 
-fn Mask.combined(self, other: Mask, combine: fn(Bool, Bool) -> Bool) -> Mask {
+  each_word(run, (x, bits) => { @words[@index(x, run.y)] |= bits })
+}
+
+pub fn Mask.add_all(edit self, area: Rect) {
+  for y in area.top..area.bottom { @add(Run { y, left: area.left, right: area.right }) }
+}
+
+pub fn Mask.set_row(edit self, y: Int, is_in: fn(Int) -> Bool) {
+  require @window.top <= y < @window.bottom
+
+  var x = @window.left
+  while x < @window.right {
+    end = min((x | 63) + 1, @window.right)
+    var word: u64 = 0
+    for column in x..end { word |= u64(is_in(column)) << (column & 63) }
+    @words[@index(x, y)] = word
+    x = end
+  }
+}
+
+// Visits a column in each word that the run touches, with the run's bits in that word.
+inline fn each_word(run: Run, visit: fn(Int, u64)) {
+  var x = run.left
+  while x < run.right {
+    end = min((x | 63) + 1, run.right)
+    visit(x, (u64.max_value() <<% (x & 63)) & (u64.max_value() >> (-end & 63)))
+    x = end
+  }
+}
+
+pub fn Mask.count_in(self, runs: [Run]) -> Int {
+  var count = 0
+  for run in runs {
+    if not @window.has(run.left, run.y) or run.right > @window.right { panic("not in the window") }
+    each_word(run, (x, bits) => { count += (@words[@index(x, run.y)] & bits).count_ones() })
+  }
+
+  count
+}
+
+pub fn is_among(cell: Cell, runs: [Run]) -> Bool {
+  runs.any(run => run.y == cell.1 and run.left <= cell.0 < run.right)
+}
+
+pub fn size_of(runs: [Run]) -> Int { runs.sum(run => run.right - run.left) }
+
+pub simd fn Mask.size(self) -> Int { @words.sum(word => word.count_ones()) }
+
+// The same cells in another window, less any that are outside it.
+pub fn Mask.seen_through(self, window: Rect) -> Mask {
+  var mask = Mask.empty(window)
+  shared = @window.within(window)
+  for y in shared.top..shared.bottom {
+    each_word(Run { y, left: shared.left, right: shared.right }, (x, bits) => {
+      mask.words[mask.index(x, y)] = @words[@index(x, y)] & bits
+    })
+  }
+
+  mask
+}
+
+pub simd fn Mask.intersection(self, other: Mask) -> Mask { @combined(other, (a, b) => a & b) }
+pub simd fn Mask.union(self, other: Mask) -> Mask { @combined(other, (a, b) => a | b) }
+pub simd fn Mask.without(self, other: Mask) -> Mask { @combined(other, (a, b) => a & ~b) }
+
+inline fn Mask.combined(self, other: Mask, combine: fn(u64, u64) -> u64) -> Mask {
   require other.window == @window
 
-  theirs = other.cells[..@cells.size]
-  Mask { window: @window, cells: List.filled_by(@cells.size, i => combine(@cells[i], theirs[i])) }
+  theirs = other.words[..@words.size]
+  words = List.filled_by(@words.size, i => combine(@words[i], theirs[i]))
+  Mask { window: @window, stride: @stride, words }
 }
 
-pub fn Mask.retain(edit self, keep: fn(Int, Int) -> Bool) {
-  for y in @window.top..@window.bottom {
-    for x in @window.left..@window.right {
-      at = @window.index(x, y)
-      if @cells[at] { @cells[at] = keep(x, y) }
-    }
-  }
+// Removes the cells in `area` that fail the test.
+pub fn Mask.retain_in(edit self, area: Rect, keep: fn(Int, Int) -> Bool) {
+  @seen_through(area.within(@window)).each_cell((x, y) => {
+    if not keep(x, y) { @words[@index(x, y)] ^= u64(1) << (x & 63) }
+  })
 }
 
 // Adds each cell that touches the set, even at a corner.
-pub fn Mask.grown(self) -> Mask { @crowded(1) }
+pub simd fn Mask.grown(self) -> Mask {
+  @by_neighbors((above, level, below) => {
+    above.0 | above.1 | level.0 | level.1 | below.0 | below.1
+  })
+}
 
-// The cells for which at least `count` of the 3 by 3 cells around them are in the set.
-pub simd fn Mask.crowded(self, count: u8) -> Mask {
-  width = @window.width()
-  var cells = List<Bool>(), columns = List.filled(width + 2, u8(0))
-  for y in 0..@window.height() {
-    columns.fill(0)
-    for near in max(y - 1, 0)..min(y + 2, @window.height()) {
-      row = @cells[near * width..][..width]
-      for x in 0..width { columns[x + 1] = columns[x + 1] +% u8(row[x]) }
-    }
+// Keeps the cells whose eight neighbors are all in the set.
+pub simd fn Mask.shrunk(self) -> Mask {
+  @by_neighbors((above, level, below) => {
+    above.0 & above.1 & level.0 & level.1 & below.0 & below.1
+  })
+}
 
-    for x in 0..width {
-      cells.push(columns[x] +% columns[x + 1] +% columns[x + 2] >= count)
-    }
+// The cells for which at least four of the 3 by 3 cells around them are in the set.
+pub simd fn Mask.crowded(self) -> Mask {
+  @by_neighbors((above, level, below) => {
+    (_, carried) = counted(above.0, level.0, below.0)
+    (twos, fours) = counted(above.1, level.1, below.1)
+    fours | (twos & carried)
+  })
+}
+
+// A count from 0 to 3 for each of 64 cells, as its ones and its twos.
+type Counts = (u64, u64)
+
+inline fn counted(a: u64, b: u64, c: u64) -> Counts { (a ^ b ^ c, (a & b) | (c & (a ^ b))) }
+
+// `rule` gets the counts of the three cells above, level with and below each cell.
+inline fn Mask.by_neighbors(self, rule: fn(Counts, Counts, Counts) -> u64) -> Mask {
+  var mask = Mask.empty(@window)
+  if @window.height() == 0 { return mask }
+
+  count = @stride * @window.height() - 1
+  above = @words[..count + 2]
+  level = @words[@stride..][..count + 2]
+  below = @words[2 * @stride..][..count + 2]
+  edit out = mask.words[@stride + 1..][..count]
+  for i in 0..count {
+    out[i] = rule(across(above, i), across(level, i), across(below, i))
   }
 
-  Mask { window: @window, cells }
+  // The rule may have set cells just outside the window.
+  (left, right) = (@window.left, @window.right)
+  for y in @window.top..@window.bottom {
+    mask.words[@index(left - 1, y)] &= ~(u64(1) << ((left - 1) & 63))
+    mask.words[@index(right, y)] &= ~(u64(1) << (right & 63))
+  }
+
+  mask
+}
+
+inline fn across(words: [u64], i: Size) -> Counts {
+  require i + 2 < words.size
+
+  word = words[i + 1]
+  counted((word <<% 1) | (words[i] >> 63), word, (word >> 1) | (words[i + 2] <<% 63))
 }
 
 // Splits the set into parts whose cells touch, and keeps the parts that pass the test.
-pub fn Mask.parts_where(self, keep: fn([Cell]) -> Bool) -> Mask {
-  var unseen = copy self, kept = Mask(@window, (_, _) => false)
-  @each_cell((x, y) => {
-    if unseen.has(x, y) {
-      part = unseen.remove_part((x, y))
-      if keep(part) {
-        for (each_x, each_y) in part { kept.cells[@window.index(each_x, each_y)] = true }
-      }
+pub fn Mask.parts_where(self, keep: fn([Run]) -> Bool) -> Mask {
+  var kept = Mask.empty(@window)
+  @each_part(part => {
+    if keep(part) {
+      for run in part { kept.add(run) }
     }
   })
 
   kept
 }
 
-// Removes and returns the cell and all that a chain of touching cells connects to it.
-fn Mask.remove_part(edit self, start: Cell) -> List<Cell> {
-  var part: List<Cell> = [start], done = 0
-  @cells[@window.index(start.0, start.1)] = false
-  while done < part.size {
-    (x, y) = part[done]
-    done += 1
-    for near_y in max(y - 1, @window.top)..min(y + 2, @window.bottom) {
-      for near_x in max(x - 1, @window.left)..min(x + 2, @window.right) {
-        if replace(edit @cells[@window.index(near_x, near_y)], false) {
-          part.push((near_x, near_y))
-        }
-      }
+pub fn Mask.each_part(self, visit: fn([Run])) {
+  var runs = List<Run>()
+  for y in @window.top..@window.bottom { @each_run_in(y, run => runs.push(run)) }
+
+  // Each run is linked to the next one in its part, or to 0 if it's the last.
+  firsts = first_runs(runs)
+  var next = List.filled(runs.size, 0)
+  for at, first in reverse firsts {
+    if first != at { next[at] = replace(edit next[first], at) }
+  }
+
+  var part = List<Run>()
+  for start, first in firsts {
+    if first != start { continue }
+    part.clear()
+    var at = start
+    loop {
+      part.push(runs[at])
+      at = next[at]
+      if at == 0 { break }
+    }
+
+    visit(part)
+  }
+}
+
+// For each run, the first one that a chain of touching runs connects it to.
+fn first_runs(runs: [Run]) -> List<Int> {
+  var earlier = List.filled_by(runs.size, at => at), start = 0
+  for at, run in runs {
+    while (runs[start].y, runs[start].right) < (run.y - 1, run.left) { start += 1 }
+    for above in start..at {
+      if runs[above].y == run.y or runs[above].left > run.right { break }
+      (a, b) = (follow(edit earlier, above), follow(edit earlier, at))
+      earlier[max(a, b)] = min(a, b)
     }
   }
 
-  part
+  for at in 0..earlier.size { earlier[at] = earlier[earlier[at]] }
+  earlier
+}
+
+// Follows links to their end, and shortens them on the way.
+fn follow(edit links: [Int], start: Int) -> Int {
+  var at = start
+  while links[at] != at {
+    links[at] = links[links[at]]
+    at = links[at]
+  }
+
+  at
 }
 
 // The cells that have the set on both sides of them, in their row or in their column.
 pub fn Mask.spanned(self) -> Mask {
-  Rect { left, top, right, bottom } = @window
-  var rows = List.filled(bottom - top, (right, left))
-  var columns = List.filled(right - left, (bottom, top))
-  @each_cell((x, y) => {
-    rows[y - top] = (min(rows[y - top].0, x), x + 1)
-    columns[x - left] = (min(columns[x - left].0, y), y + 1)
-  })
+  var spans = copy self, below = copy self
+  for i in @stride..@words.size - @stride { spans.words[i] |= spans.words[i - @stride] }
+  for i in reverse @stride..@words.size - @stride { below.words[i] |= below.words[i + @stride] }
 
-  Mask(@window, (x, y) => {
-    rows[y - top].0 <= x < rows[y - top].1 or columns[x - left].0 <= y < columns[x - left].1
-  })
+  spans = spans.intersection(below)
+  for y in @window.top..@window.bottom {
+    if @extent_in(y) is some(run) { spans.add(run) }
+  }
+
+  spans
+}
+
+// From the first cell in a row to the last.
+fn Mask.extent_in(self, y: Int) -> Run? {
+  row = @words[@index(@window.left, y)..][..@stride - 1]
+  (first, last) =
+    (try row.find_where(word => word != 0), try row.find_last_where(word => word != 0))
+  start = @window.left & ~63
+  left = start + 64 * first + row[first].trailing_zeros()
+  Run { y, left, right: start + 64 * last + row[last].bit_width() }
 }
 
 // The smallest rectangle around the set, or none if it's empty.
 pub fn Mask.bounds(self) -> Rect? {
   var left = @window.right, top = @window.bottom, right = @window.left, bottom = @window.top
-  @each_cell((x, y) => {
-    (left, top, right, bottom) = (min(left, x), min(top, y), max(right, x + 1), y + 1)
-  })
+  for y in @window.top..@window.bottom {
+    run = @extent_in(y) else continue
+    (left, top, right, bottom) = (min(left, run.left), min(top, y), max(right, run.right), y + 1)
+  }
 
   if left < right { Rect { left, top, right, bottom } } else { none }
 }
@@ -126,7 +281,7 @@ pub fn Mask.bounds(self) -> Rect? {
 // The cell of the set that's in `area` and nearest to its center.
 pub fn Mask.nearest_in(self, area: Rect) -> Cell? {
   var found = List<Cell>()
-  Mask(area, (x, y) => @has(x, y)).each_cell((x, y) => found.push((x, y)))
+  @seen_through(area).each_cell((x, y) => found.push((x, y)))
   found.min_by(((x, y)) => {
     (2 * x + 1 - area.left - area.right).abs() + (2 * y + 1 - area.top - area.bottom).abs()
   })
@@ -135,8 +290,26 @@ pub fn Mask.nearest_in(self, area: Rect) -> Cell? {
 // Visits the cells row by row.
 pub fn Mask.each_cell(self, visit: fn(Int, Int)) {
   for y in @window.top..@window.bottom {
-    for x, is_in in @cells[@window.index(@window.left, y)..][..@window.width()] {
-      if is_in { visit(@window.left + x, y) }
+    @each_run_in(y, run => {
+      for x in run.left..run.right { visit(x, y) }
+    })
+  }
+}
+
+// Visits the unbroken runs of a row from the left. A row outside the window has none.
+pub inline fn Mask.each_run_in(self, y: Int, visit: fn(Run)) {
+  if not (@window.top <= y < @window.bottom) { return }
+
+  // The empty word after the row ends its last run.
+  var left = 0, carried: u64 = 0
+  for i, word in @words[@index(@window.left, y)..][..@stride] {
+    var changes = word ^ ((word <<% 1) | carried)
+    carried = word >> 63
+    while changes != 0 {
+      bit = masks.first_set_bit(changes)
+      changes = masks.clear_first_set_bit(changes)
+      x = (@window.left & ~63) + 64 * i + bit
+      if (word >> bit) & 1 == 1 { left = x } else { visit(Run { y, left, right: x }) }
     }
   }
 }

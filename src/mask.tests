@@ -1,3 +1,5 @@
+import random
+import ./plain/mask as plain
 import ./press { rect }
 
 // The window doesn't start at the page's corner, so that a mixed-up coordinate shows.
@@ -11,14 +13,14 @@ test "growing reaches corners, and stops at the window" {
 }
 
 test "a cell is crowded by its neighbors and itself" {
-  expect drawn("####. ####. ###..").crowded(9) == drawn("..... .#... .....")
-  expect drawn("##..# ##... .....").crowded(4) == drawn("##... ##... .....")
+  expect drawn("####. ####. ###..").shrunk() == drawn("..... .#... .....")
+  expect drawn("##..# ##... .....").crowded() == drawn("##... ##... .....")
 }
 
 test "cells connect at corners, but not around the window's edge" {
   mask = drawn("#...# #..## .#...")
-  expect mask.parts_where(part => part.has((3, 7))) == drawn("#.... #.... .#...")
-  expect mask.parts_where(part => part.size == 3) == mask
+  expect mask.parts_where(part => is_among((3, 7), part)) == drawn("#.... #.... .#...")
+  expect mask.parts_where(part => size_of(part) == 3) == mask
 }
 
 test "a set spans the gaps in its rows and its columns" {
@@ -36,4 +38,32 @@ test "bounds and size count only what's in the set" {
   expect drawn("..... ...#. .#...").size() == 2
   expect drawn("..").bounds() is none
   expect not drawn("## ##").has(5, 7)
+}
+
+fn packed(cells: plain.Mask) -> Mask { Mask(cells.window, (x, y) => cells.has(x, y)) }
+
+type Height = Int where 0 <= it <= 9
+
+test "packed sets agree with plain ones, wherever the words begin and end" (
+  left: u8,
+  width: u8,
+  height: Height,
+  density: u8,
+) {
+  window = rect(each(Int(left), 64), 5, each(Int(width), 128), height)
+  noise = random.new(Int(left) + width).bytes(window.width() * height)
+  cells = plain.Mask(window, (x, y) => noise[window.index(x, y)] < density)
+  mask = packed(cells)
+
+  expect mask.grown() == packed(cells.grown())
+  expect mask.shrunk() == packed(cells.crowded(9))
+  expect mask.crowded() == packed(cells.crowded(4))
+  expect mask.spanned() == packed(cells.spanned())
+  expect (mask.size(), mask.bounds()) == (cells.size(), cells.bounds())
+  expect mask.parts_where(part => size_of(part) % 3 == 1 or mask.shrunk().count_in(part) > 4)
+    == packed(cells.parts_where(part => part.size % 3 == 1 or cells.crowded(9).count_in(part) > 4))
+
+  area = rect(density, 6, 70, 5)
+  expect mask.seen_through(area) == Mask(area, (x, y) => cells.has(x, y))
+  expect mask.nearest_in(area) == cells.nearest_in(area)
 }

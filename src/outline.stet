@@ -1,6 +1,6 @@
 // Follows the dots outward from a measured tile, to the edges of the photograph that it's in.
 import ./cells
-import ./mask { Mask }
+import ./mask { Mask, is_among, size_of }
 import ./picture { Picture, Rect }
 import ./survey { Reading }
 
@@ -55,15 +55,10 @@ pub fn Outline.runs_in(self, area: Rect) -> List<Rect> {
   window = area.in_cells(@cell_size)
   var runs = List<Rect>()
   for y in window.top..window.bottom {
-    var left = window.left
-    for x in window.left..=window.right {
-      if x < window.right and @cover.has(x, y) { continue }
-      if left < x {
-        runs.push(Rect { left, top: y, right: x, bottom: y + 1 }.scaled(@cell_size).within(area))
-      }
-
-      left = x + 1
-    }
+    @cover.each_run_in(y, run => {
+      cells = Rect { left: run.left, top: y, right: run.right, bottom: y + 1 }
+      runs.push(cells.scaled(@cell_size).within(area))
+    })
   }
 
   runs
@@ -76,9 +71,10 @@ pub fn Outline.make_way_for(edit self, later: [Outline]) {
 
 fn apart_from(others: [Outline], take mask: Mask, size: Size) -> Mask {
   for other in others {
-    if other.dots.window.scaled(other.cell_size).overlaps(mask.window.scaled(size)) {
-      mask.retain((x, y) => not other.has_dots_near(x * size + size / 2, y * size + size / 2))
-    }
+    dots = other.dots.bounds() else continue
+    mask.retain_in(dots.grown(1).scaled(other.cell_size).in_cells(size), (x, y) => {
+      not other.has_dots_near(x * size + size / 2, y * size + size / 2)
+    })
   }
 
   mask
@@ -109,16 +105,16 @@ fn Scene.new(
   printed = Mask(window, (x, y) => contents[window.index(x, y)] is not :blank)
   repeating = Mask(window, (x, y) => contents[window.index(x, y)] is :dotted)
   dotted = apart_from(earlier, repeating, size)
-  Scene { printed, seem_dotted: dotted, dotted: dotted.intersection(dotted.crowded(4)) }
+  Scene { printed, seem_dotted: dotted, dotted: dotted.intersection(dotted.crowded()) }
 }
 
 // The dots at the tile, and all that's joined to them by more dots or by broad ink, as in a shadow.
 // Blank paper stops it short of a caption, and a thin line doesn't lead it into a drawing.
 fn Scene.body_at(self, tile: Rect) -> Mask? {
   start = try @dotted.nearest_in(tile)
-  broad = @printed.crowded(9).grown()
+  broad = @printed.shrunk().grown()
   passable = @dotted.grown().intersection(@printed).union(broad)
-  joined = passable.parts_where(part => part.has(start))
+  joined = passable.parts_where(part => is_among(start, part))
   dots = joined.intersection(@dotted)
   joined.union(@islands(dots.spanned().without(joined), joined))
 }
@@ -127,7 +123,8 @@ fn Scene.body_at(self, tile: Rect) -> Mask? {
 // inset is cut off in the same way, but far fewer of its cells seem dotted.
 fn Scene.islands(self, gaps: Mask, body: Mask) -> Mask {
   @printed.without(body.grown()).parts_where(part => {
-    2 * gaps.count_in(part) > part.size and 5 * @seem_dotted.count_in(part) >= max(part.size, 10)
+    2 * gaps.count_in(part) > size_of(part)
+      and 5 * @seem_dotted.count_in(part) >= max(size_of(part), 10)
   })
 }
 
@@ -154,6 +151,6 @@ fn Scene.overhangs(self, inked: Mask) -> Mask {
   var near = copy touching
   for _ in 1..max_overhang { near = near.grown() }
   @printed.without(inked).parts_where(part => {
-    touching.count_in(part) > 0 and near.count_in(part) == part.size
+    touching.count_in(part) > 0 and near.count_in(part) == size_of(part)
   })
 }
