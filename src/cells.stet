@@ -1,17 +1,15 @@
 // Divides a page into square cells of about one dot each, and says what's printed in each.
+import arrays
 import parallel
-import ./evidence { Evidence }
-import ./excerpt { Excerpt }
-import ./kernel { Kernel }
+import ./kernel { Blend }
+import ./mask { Mask }
 import ./picture { Picture, Rect }
 import ./screen { Screen }
+import ./strip { Strip }
 
-// `dotted` is dots of the screen in question. `inked` is anything else that's printed: type, a
-// line, another screen, or a part of a photograph that's too dark or too detailed to show its dots.
-pub type Content = blank | dotted | inked
-
-// One cell is little to go by, so the rule is looser than for a tile, and callers ignore strays.
-const max_blur = 0.6
+// `dotted` is dots of the screen in question. `printed` also has anything else: type, a line,
+// another screen, or a part of a photograph that's too dark or too detailed to show its dots.
+pub data Contents { printed: Mask, dotted: Mask }
 
 // A cell's side in pixels. The filter reaches less far than this.
 pub fn cell_size(screen: Screen) -> Size {
@@ -37,73 +35,44 @@ pub fn ink_threshold(gray: Picture) -> Int {
   paper * 4 / 5
 }
 
-// Returns the contents of `window` row by row. It's measured in cells from the page's corner.
-pub fn classify(gray: Picture, ink_below: Int, screen: Screen, window: Rect) -> List<Content> {
+// Cells are classified in bands of about this many rows of pixels, each on any core.
+const band_height = 64
+
+// `window` is measured in cells from the page's corner.
+pub fn classify(gray: Picture, ink_below: Int, screen: Screen, window: Rect) -> Contents {
   size = cell_size(screen)
-  shifts = [screen.u, -screen.u, screen.v, -screen.v].map(step => Kernel.shifted(step.scale(0.5)))
-  rows = parallel.filled_by(window.height(), y => {
-    strip = Rect { ..window, top: window.top + y, bottom: window.top + y + 1 }
-    classify_strip(gray, ink_below, shifts, strip.scaled(size))
+  bands = parallel.map(window.bands(band_height.ceil_div(size)), band => {
+    classify_band(gray, ink_below, screen, band)
   })
 
-  rows.flat_map(row => row)
-}
-
-// The strip is one cell high. Copies that are moved half a step in opposite directions are a whole
-// step apart, and interpolation has softened both alike.
-fn classify_strip(gray: Picture, ink_below: Int, shifts: [Kernel], strip: Rect) -> List<Content> {
-  margin = shifts.map(shift => shift.margin()).max() else panic("no shifts")
-  source = Excerpt(gray, 0, strip, margin)
-  here = source.without_margin()
-  copies = shifts.map(shift => shift.apply(source))
-  [ahead, behind, left, right] = copies[..] else panic("there are four shifts")
-
-  along_u = mismatches(ahead, behind, strip)
-  along_v = mismatches(left, right, strip)
-  half_u = mismatches(here, ahead, strip)
-  half_v = mismatches(here, left, strip)
-  diagonal = mismatches(ahead, left, strip)
-  darkest = darkest_tones(here, strip)
-
-  List.filled_by(darkest.size, x => {
-    evidence = Evidence {
-      on_dots: (along_u[x], along_v[x]),
-      halfway: (half_u[x], half_v[x], diagonal[x]),
-    }
-
-    if evidence.repeats_both_ways(max_blur) {
-      Content.dotted
-    } else if darkest[x] < ink_below {
-      Content.inked
-    } else {
-      Content.blank
-    }
-  })
-}
-
-// The mean squared difference between two copies of a strip, for each of its cells.
-simd fn mismatches(a: [i16], b: [i16], strip: Rect) -> List<F64> {
-  size = strip.height()
-  var columns = List.filled(strip.width(), i32(0))
-  for y in 0..size {
-    (row_a, row_b) =
-      (a[y * a.size / size..][..columns.size], b[y * b.size / size..][..columns.size])
-    for x in 0..columns.size {
-      difference = i32(row_a[x] -% row_b[x])
-      columns[x] = columns[x] +% difference * difference
-    }
+  var contents = Contents { printed: Mask.empty(window), dotted: Mask.empty(window) }
+  for band in bands {
+    contents.printed.add_rows(band.printed)
+    contents.dotted.add_rows(band.dotted)
   }
 
-  columns.chunks(size).map(cell => F64(cell.sum(column => Int(column))) / F64(size * size))
+  contents
 }
 
-simd fn darkest_tones(tones: [i16], strip: Rect) -> List<i16> {
-  size = strip.height()
-  var columns = List.filled(strip.width(), i16(255))
-  for y in 0..size {
-    row = tones[y * tones.size / size..][..columns.size]
-    for x in 0..columns.size { columns[x] = min(columns[x], row[x]) }
+// Copies that are moved half a step in opposite directions are a whole step apart, and
+// interpolation has softened both alike.
+fn classify_band(gray: Picture, ink_below: Int, screen: Screen, band: Rect) -> Contents {
+  size = cell_size(screen)
+  shifts = arrays.map([screen.u, -screen.u, screen.v, -screen.v], step => Blend(step.scale(0.5)))
+  margin = shifts.map(shift => shift.reach()).max() else panic("no shifts")
+  area = band.scaled(size)
+
+  var strip = Strip(size, area.width(), margin, shifts)
+  var tones = List.filled(strip.stride * (area.height() + 2 * margin), u8(0))
+  gray.copy_block(area.left - margin, area.top - margin, strip.stride, edit tones)
+
+  var contents = Contents { printed: Mask.empty(band), dotted: Mask.empty(band) }
+  for y in band.top..band.bottom {
+    strip.measure(tones[(y - band.top) * size * strip.stride..])
+    contents.dotted.set_row(y, x => strip.is_dotted(x - band.left))
+    contents.printed.set_row(y, x => strip.darkest(x - band.left) < ink_below)
   }
 
-  columns.chunks(size).map(cell => cell.min() else panic("a cell is empty"))
+  contents.printed = contents.printed.union(contents.dotted)
+  contents
 }

@@ -1,11 +1,35 @@
+import ./plain/cells as plain
 import ./press { add_grain, blank_page, print_hatching, print_tint, print_type, rect }
 import ./press { square_screen }
 
 // The share of the cells in the middle of a 120-pixel page that have this content.
-fn share(content: Content, page: Picture, screen: Screen) -> F64 {
+fn share(content: plain.Content, page: Picture, screen: Screen) -> F64 {
   window = Rect { left: 1, top: 1, right: 120 / cell_size(screen) - 1, bottom: 8 }
   contents = classify(page, 188, screen, window)
-  F64(contents.count(each => each == content)) / F64(contents.size)
+  (all, printed) = (window.width() * window.height(), contents.printed.size())
+  count = match content {
+    :blank => all - printed
+    :dotted => contents.dotted.size()
+    :inked => printed - contents.dotted.size()
+  }
+
+  F64(count) / F64(all)
+}
+
+type Tenths = Int where 20 <= it <= 350
+
+test "cells are classified as the plain version does" (seed: u32, spacing: Tenths, degrees: u8) {
+  screen = square_screen(F64(spacing) / 10.0, F64(degrees))
+  color = press.jumbled_page(150, seed)
+  var page = if color.channels == 1 { color } else { color.to_gray() }
+  press.print_photograph(edit page, rect(0, 0, 50, page.height), screen, 0.5, 0.7)
+
+  window = page.bounds().in_cells(cell_size(screen))
+  expected = plain.classify(page, 188, screen, window)
+  expect classify(page, 188, screen, window) == Contents {
+    printed: press.mask_of(window, (x, y) => expected[window.index(x, y)] is not :blank),
+    dotted: press.mask_of(window, (x, y) => expected[window.index(x, y)] is :dotted),
+  }
 }
 
 test "a tint's cells are dotted, but not with another screen's dots" {

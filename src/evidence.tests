@@ -1,3 +1,5 @@
+import arrays
+
 fn accepts(on_dots: (F64, F64), halfway: (F64, F64, F64)) -> Bool {
   Evidence { on_dots, halfway }.repeats_both_ways(0.4)
 }
@@ -10,4 +12,22 @@ test accepts {
   (0.0, 0.0), (1000.0, 1000.0, 90.0)    => false  // These are diagonal lines.
   (1.0, 1.0), (20.0, 20.0, 20.0)        => false
   (0.0, 0.0), (0.0, 0.0, 0.0)           => false
+}
+
+// Small totals make ties common.
+type Total = Int where 0 <= it <= 30
+
+test "a cell's leeway agrees with the rule" (totals: [Total; 5], side: Total) {
+  pixels = (side + 4) * (side + 4)
+  scale = each(1, 6, 24, 2000) * pixels
+  for worst in 0..=30 {
+    [a, b, c, d, e] = arrays.map(totals, total => i32(total * scale))
+    cell = CellTotals {
+      on_dots: (min(a, b), i32(worst * scale)),
+      halfway: (c, d, e),
+      pixels: i32(pixels),
+    }
+
+    expect cell.leeway() == 0 or cell.repeats_both_ways() == (cell.leeway() > 0)
+  }
 }

@@ -45,13 +45,6 @@ pub simd fn Excerpt.new(picture: Picture, channel: Size, area: Rect, margin: Siz
 // Where a pixel is in `samples`. The area's top left corner is (0, 0), so the margin is negative.
 pub fn Excerpt.index(self, x: Int, y: Int) -> Int { (y + @margin) * @stride + x + @margin }
 
-// The rows, laid out as a filter's result is.
-pub fn Excerpt.without_margin(self) -> List<i16> {
-  var rows = List<i16>()
-  for y in 0..@height { rows.extend(@samples[@index(0, y)..][..@width]) }
-  rows
-}
-
 inline fn widen(from: [u8], step: Int, edit to: [i16]) {
   if step == 1 {
     adjacent = from[..to.size]

@@ -3,7 +3,7 @@ import ./excerpt { Excerpt, lanes }
 import ./screen { Screen, Shift }
 
 // Weights are fixed-point numbers, small enough to multiply in 16-bit lanes.
-const weight_bits = 14
+pub const weight_bits = 14
 const whole_weight = 1 << weight_bits
 
 // The weights are a square, row by row, that extends `reach` pixels to each side of its center.
@@ -21,8 +21,27 @@ pub fn Kernel.one_repeat(screen: Screen) -> Kernel {
   )
 }
 
-// Makes a copy that's moved by a fraction of a pixel or more.
-pub fn Kernel.shifted(shift: Shift) -> Kernel { Kernel.averaging([shift]) }
+// Makes a copy that's moved by a fraction of a pixel or more. It weighs 2 by 2 pixels, row by row,
+// of which the first is `x` pixels to the right and `y` down.
+pub data Blend { x: Int, y: Int, weights: [i16; 4] }
+
+pub fn Blend.new(shift: Shift) -> Blend {
+  (x, y) = (in_steps(shift.x), in_steps(shift.y))
+  weights = apportion(corner_shares(x.floor_mod(pixel_steps), y.floor_mod(pixel_steps)))
+  Blend {
+    x: x.floor_div(pixel_steps),
+    y: y.floor_div(pixel_steps),
+    weights: [weights[0], weights[1], weights[2], weights[3]],
+  }
+}
+
+pub fn Blend.reach(self) -> Size { max(@x.abs(), @y.abs()) + 1 }
+
+// How a point between four pixels is shared among them.
+fn corner_shares(right: Int, down: Int) -> [u32; 4] {
+  (left, up) = (pixel_steps - right, pixel_steps - down)
+  [u32(left * up), u32(right * up), u32(left * down), u32(right * down)]
+}
 
 // Averages the picture at these offsets, interpolating between pixels.
 fn Kernel.averaging(offsets: [Shift]) -> Kernel {
@@ -34,12 +53,9 @@ fn Kernel.averaging(offsets: [Shift]) -> Kernel {
   for offset in offsets {
     (x, y) = (in_steps(offset.x) + reach * pixel_steps, in_steps(offset.y) + reach * pixel_steps)
     at = y / pixel_steps * side + x / pixel_steps
-    (right, down) = (x % pixel_steps, y % pixel_steps)
-    (left, up) = (pixel_steps - right, pixel_steps - down)
-    shares[at] += u32(left * up)
-    shares[at + 1] += u32(right * up)
-    shares[at + side] += u32(left * down)
-    shares[at + side + 1] += u32(right * down)
+    for corner, share in corner_shares(x % pixel_steps, y % pixel_steps) {
+      shares[at + corner / 2 * side + corner % 2] += share
+    }
   }
 
   Kernel { reach, weights: apportion(shares) }

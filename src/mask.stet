@@ -16,12 +16,6 @@ pub fn Mask.empty(window: Rect) -> Mask {
   Mask { window, stride, words: List.filled(stride * (window.height() + 2) + 1, u64(0)) }
 }
 
-pub fn Mask.new(window: Rect, is_in: fn(Int, Int) -> Bool) -> Mask {
-  var mask = Mask.empty(window)
-  for y in window.top..window.bottom { mask.set_row(y, x => is_in(x, y)) }
-  mask
-}
-
 pub fn Mask.full(window: Rect) -> Mask {
   var mask = Mask.empty(window)
   mask.add_all(window)
@@ -46,7 +40,15 @@ pub fn Mask.add_all(edit self, area: Rect) {
   for y in area.top..area.bottom { @add(Run { y, left: area.left, right: area.right }) }
 }
 
-pub fn Mask.set_row(edit self, y: Int, is_in: fn(Int) -> Bool) {
+// `rows` has the same columns as this set.
+pub fn Mask.add_rows(edit self, rows: Mask) {
+  require rows.window.within(@window) == rows.window, rows.window.width() == @window.width()
+
+  start = (rows.window.top - @window.top) * @stride
+  for at, word in rows.words { @words[start + at] |= word }
+}
+
+pub inline fn Mask.set_row(edit self, y: Int, is_in: fn(Int) -> Bool) {
   require @window.top <= y < @window.bottom
 
   var x = @window.left

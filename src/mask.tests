@@ -1,11 +1,11 @@
 import random
 import ./plain/mask as plain
-import ./press { rect }
+import ./press { mask_of, rect }
 
 // The window doesn't start at the page's corner, so that a mixed-up coordinate shows.
 fn drawn(picture: Str) -> Mask {
   rows = picture.words().list()
-  Mask(rect(3, 7, rows[0].size, rows.size), (x, y) => rows[y - 7][x - 3] == '#')
+  mask_of(rect(3, 7, rows[0].size, rows.size), (x, y) => rows[y - 7][x - 3] == '#')
 }
 
 test "growing reaches corners, and stops at the window" {
@@ -40,7 +40,7 @@ test "bounds and size count only what's in the set" {
   expect not drawn("## ##").has(5, 7)
 }
 
-fn packed(cells: plain.Mask) -> Mask { Mask(cells.window, (x, y) => cells.has(x, y)) }
+fn packed(cells: plain.Mask) -> Mask { mask_of(cells.window, (x, y) => cells.has(x, y)) }
 
 type Height = Int where 0 <= it <= 9
 
@@ -64,6 +64,6 @@ test "packed sets agree with plain ones, wherever the words begin and end" (
     == packed(cells.parts_where(part => part.size % 3 == 1 or cells.crowded(9).count_in(part) > 4))
 
   area = rect(density, 6, 70, 5)
-  expect mask.seen_through(area) == Mask(area, (x, y) => cells.has(x, y))
+  expect mask.seen_through(area) == mask_of(area, (x, y) => cells.has(x, y))
   expect mask.nearest_in(area) == cells.nearest_in(area)
 }

@@ -102,10 +102,12 @@ fn Scene.new(
 ) -> Scene {
   size = cells.cell_size(reading.screen)
   contents = cells.classify(gray, ink_below, reading.screen, window)
-  printed = Mask(window, (x, y) => contents[window.index(x, y)] is not :blank)
-  repeating = Mask(window, (x, y) => contents[window.index(x, y)] is :dotted)
-  dotted = apart_from(earlier, repeating, size)
-  Scene { printed, seem_dotted: dotted, dotted: dotted.intersection(dotted.crowded()) }
+  dotted = apart_from(earlier, contents.dotted, size)
+  Scene {
+    printed: contents.printed,
+    seem_dotted: dotted,
+    dotted: dotted.intersection(dotted.crowded()),
+  }
 }
 
 // The dots at the tile, and all that's joined to them by more dots or by broad ink, as in a shadow.

@@ -8,7 +8,7 @@ fn outline_at(page: Picture, left: Int, top: Int, earlier: [Outline] = []) -> Ou
 
 fn covered(outline: Outline?, area: Rect) -> Mask {
   some(found) = outline else panic("nothing was outlined")
-  Mask(area, (x, y) => found.cover.has(x / found.cell_size, y / found.cell_size))
+  press.mask_of(area, (x, y) => found.cover.has(x / found.cell_size, y / found.cell_size))
 }
 
 fn covers_all(outline: Outline?, area: Rect) -> Bool {

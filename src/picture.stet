@@ -128,6 +128,13 @@ pub fn Rect.in_cells(self, size: Size) -> Rect {
   }
 }
 
+// Cuts it into bands of `height` rows. The last may have fewer.
+pub fn Rect.bands(self, height: Size) -> List<Rect> {
+  List.filled_by(@height().ceil_div(height), i => {
+    Rect { ..self, top: @top + i * height, bottom: min(@top + (i + 1) * height, @bottom) }
+  })
+}
+
 // Where a point comes when the rectangle is read row by row.
 pub fn Rect.index(self, x: Int, y: Int) -> Int { (y - @top) * @width() + x - @left }
 

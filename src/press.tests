@@ -2,6 +2,7 @@
 import math { tau }
 import random
 import vectors { vec2 }
+import ./mask { Mask }
 import ./picture { Picture, Rect }
 import ./screen { Screen }
 
@@ -10,6 +11,12 @@ pub const ink = 25
 
 pub fn rect(left: Int, top: Int, width: Int, height: Int) -> Rect {
   Rect { left, top, right: left + width, bottom: top + height }
+}
+
+pub fn mask_of(window: Rect, is_in: fn(Int, Int) -> Bool) -> Mask {
+  var cells = Mask.empty(window)
+  for y in window.top..window.bottom { cells.set_row(y, x => is_in(x, y)) }
+  cells
 }
 
 pub fn blank_page(width: Int, height: Int) -> Picture {
