@@ -3,9 +3,11 @@ import ./cells
 import ./excerpt { Excerpt }
 import ./kernel { Kernel }
 import ./lettering { restore_lettering }
+import ./mask { Mask, is_among }
 import ./outline { Outline, find_outline }
 import ./picture { Picture, Rect }
 import ./screen { Screen }
+import ./shifts { tile_size }
 import ./survey { Reading, survey }
 
 // `area` is the rectangle around a photograph, in pixels.
@@ -42,7 +44,10 @@ fn find_photographs(gray: Picture) -> List<Photograph> {
   var outlines = List<Outline>(), regions = List<Region>()
   for reading in readings {
     if outlines.any(outline => is_inside(reading, outline)) { continue }
-    outline = find_outline(gray, ink_below, reading, outlines) else continue
+    outline = find_outline(gray, ink_below, reading, outlines, () => {
+      likely_area(reading, readings, outlines)
+    }) else continue
+
     bounds = outline.cover.bounds() else panic("an outline covers nothing")
     area = bounds.scaled(outline.cell_size).within(gray.bounds())
     regions.push(Region { area, screen: measured_screen(reading, readings, outline) })
@@ -55,6 +60,25 @@ fn find_photographs(gray: Picture) -> List<Photograph> {
   for i, outline in take outlines { photographs.push(Photograph { region: regions[i], outline }) }
   photographs.sort_by(found => (found.region.area.top, found.region.area.left))
   photographs
+}
+
+// The rectangle around the tiles that have about the same screen, and lead up to this one.
+fn likely_area(first: Reading, readings: [Reading], earlier: [Outline]) -> Rect {
+  spacing = first.screen.spacing()
+  var tiles = List<Rect>(), window = first.tile.in_cells(tile_size)
+  for reading in readings {
+    if (reading.screen.spacing() - spacing).abs() > 0.1 * spacing { continue }
+    if earlier.any(outline => is_inside(reading, outline)) { continue }
+    tile = reading.tile.in_cells(tile_size)
+    window = window.joined(tile)
+    tiles.push(tile)
+  }
+
+  var alike = Mask.empty(window)
+  for tile in tiles { alike.add_all(tile) }
+  start = (first.tile.left / tile_size, first.tile.top / tile_size)
+  bounds = alike.parts_where(part => is_among(start, part)).bounds() else panic("no first tile")
+  bounds.scaled(tile_size)
 }
 
 fn measured_screen(first: Reading, readings: [Reading], outline: Outline) -> Screen {

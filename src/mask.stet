@@ -42,7 +42,7 @@ pub fn Mask.add_all(edit self, area: Rect) {
 
 // `rows` has the same columns as this set.
 pub fn Mask.add_rows(edit self, rows: Mask) {
-  require rows.window.within(@window) == rows.window, rows.window.width() == @window.width()
+  require @window.contains(rows.window), rows.window.width() == @window.width()
 
   start = (rows.window.top - @window.top) * @stride
   for at, word in rows.words { @words[start + at] |= word }

@@ -1,5 +1,5 @@
 // Follows the dots outward from a measured tile, to the edges of the photograph that it's in.
-import ./cells
+import ./cells { Contents }
 import ./mask { Mask, is_among, size_of }
 import ./picture { Picture, Rect }
 import ./survey { Reading }
@@ -22,25 +22,53 @@ const max_overhang = 6
 const border = 2 + max_overhang + 2
 
 // Returns none if there are too few dots at the tile, apart from those of `earlier` outlines.
+//
+// `likely_area` is a guess at the photograph's pixels, which affects only how long this takes.
 pub fn find_outline(
   gray: Picture,
   ink_below: Int,
   reading: Reading,
   earlier: [Outline],
+  likely_area: fn() -> Rect,
 ) -> Outline? {
   cell_size = cells.cell_size(reading.screen)
   page = gray.bounds().in_cells(cell_size)
   tile = reading.tile.in_cells(cell_size)
 
   // The photograph's size isn't known yet, so the window doubles on each side that it runs into.
+  // That overshoots a lot, so cells are classified only as far out as they could matter.
   var window = tile.grown(tile.width()).within(page)
+  var known = classified(gray, ink_below, reading, window, earlier)
   loop {
-    scene = Scene(gray, ink_below, reading, window, earlier)
-    body = try scene.body_at(tile)
+    limit = known.printed.window
+    scene = Scene(known, window.within(limit))
+    (body, reach) = try scene.body_at(tile)
+    wanted = reach.grown(border).within(window)
+    if not limit.contains(wanted) {
+      likely = likely_area().in_cells(cell_size).grown(border + max_overhang).joined(limit)
+      wider = widened_toward(likely, wanted, 2).within(page)
+      known = classified(gray, ink_below, reading, wider, earlier)
+      continue
+    }
+
     needed = (try body.bounds()).grown(border).within(page)
-    if needed.within(window) == needed { return scene.outline(body, cell_size) }
-    window = doubled_toward(window, needed).within(page)
+    if window.contains(needed) {
+      return scene.seen_through(needed).outline(body.seen_through(needed), cell_size)
+    }
+
+    window = widened_toward(window, needed, 1).within(page)
   }
+}
+
+fn classified(
+  gray: Picture,
+  ink_below: Int,
+  reading: Reading,
+  window: Rect,
+  earlier: [Outline],
+) -> Contents {
+  Contents { printed, dotted } = take cells.classify(gray, ink_below, reading.screen, window)
+  Contents { printed, dotted: apart_from(earlier, dotted, cells.cell_size(reading.screen)) }
 }
 
 // Whether the pixel is in a dotted cell or beside one.
@@ -80,12 +108,14 @@ fn apart_from(others: [Outline], take mask: Mask, size: Size) -> Mask {
   mask
 }
 
-fn doubled_toward(window: Rect, needed: Rect) -> Rect {
+// Adds its own size, divided by `divisor`, on each side where `needed` sticks out.
+fn widened_toward(window: Rect, needed: Rect, divisor: Size) -> Rect {
+  (across, down) = (window.width().ceil_div(divisor), window.height().ceil_div(divisor))
   Rect {
-    left: window.left - if needed.left < window.left { window.width() } else { 0 },
-    top: window.top - if needed.top < window.top { window.height() } else { 0 },
-    right: window.right + if needed.right > window.right { window.width() } else { 0 },
-    bottom: window.bottom + if needed.bottom > window.bottom { window.height() } else { 0 },
+    left: window.left - if needed.left < window.left { across } else { 0 },
+    top: window.top - if needed.top < window.top { down } else { 0 },
+    right: window.right + if needed.right > window.right { across } else { 0 },
+    bottom: window.bottom + if needed.bottom > window.bottom { down } else { 0 },
   }
 }
 
@@ -93,41 +123,38 @@ fn doubled_toward(window: Rect, needed: Rect) -> Rect {
 // `seem_dotted` also has the strays, of which type has a few, though hardly ever four together.
 data Scene { printed: Mask, seem_dotted: Mask, dotted: Mask }
 
-fn Scene.new(
-  gray: Picture,
-  ink_below: Int,
-  reading: Reading,
-  window: Rect,
-  earlier: [Outline],
-) -> Scene {
-  size = cells.cell_size(reading.screen)
-  contents = cells.classify(gray, ink_below, reading.screen, window)
-  dotted = apart_from(earlier, contents.dotted, size)
+fn Scene.new(contents: Contents, window: Rect) -> Scene {
+  seem_dotted = contents.dotted.seen_through(window)
+  dotted = seem_dotted.intersection(seem_dotted.crowded())
+  Scene { printed: contents.printed.seen_through(window), seem_dotted, dotted }
+}
+
+fn Scene.seen_through(self, window: Rect) -> Scene {
   Scene {
-    printed: contents.printed,
-    seem_dotted: dotted,
-    dotted: dotted.intersection(dotted.crowded()),
+    printed: @printed.seen_through(window),
+    seem_dotted: @seem_dotted.seen_through(window),
+    dotted: @dotted.seen_through(window),
   }
 }
 
 // The dots at the tile, and all that's joined to them by more dots or by broad ink, as in a shadow.
 // Blank paper stops it short of a caption, and a thin line doesn't lead it into a drawing.
-fn Scene.body_at(self, tile: Rect) -> Mask? {
+//
+// It comes with a rectangle around all that was considered. If that's well clear of one of the
+// window's edges, nothing beyond that edge would change the body.
+fn Scene.body_at(self, tile: Rect) -> (Mask, Rect)? {
   start = try @dotted.nearest_in(tile)
   broad = @printed.shrunk().grown()
   passable = @dotted.grown().intersection(@printed).union(broad)
   joined = passable.parts_where(part => is_among(start, part))
-  dots = joined.intersection(@dotted)
-  joined.union(@islands(dots.spanned().without(joined), joined))
-}
 
-// Dots that a bleached highlight cuts off, such as the eyes in a pale face. A caption on a white
-// inset is cut off in the same way, but far fewer of its cells seem dotted.
-fn Scene.islands(self, gaps: Mask, body: Mask) -> Mask {
-  @printed.without(body.grown()).parts_where(part => {
-    2 * gaps.count_in(part) > size_of(part)
-      and 5 * @seem_dotted.count_in(part) >= max(size_of(part), 10)
-  })
+  // Islands are dots that a bleached highlight cuts off, such as the eyes in a pale face. A caption
+  // on a white inset is cut off in the same way, but far fewer of its cells seem dotted.
+  gaps = joined.intersection(@dotted).spanned().without(joined)
+  cut_off =
+    @printed.without(joined.grown()).parts_where(part => 2 * gaps.count_in(part) > size_of(part))
+  islands = cut_off.parts_where(part => 5 * @seem_dotted.count_in(part) >= max(size_of(part), 10))
+  (joined.union(islands), try joined.union(cut_off).bounds())
 }
 
 fn Scene.outline(self, body: Mask, cell_size: Size) -> Outline? {

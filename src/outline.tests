@@ -1,9 +1,15 @@
+import ./plain/outline as plain
+import ./plain/survey as plain_survey
 import ./press { blank_page, print_hatching, print_tint, print_type, rect, square_screen }
 
 const screen = square_screen(5.0, 45.0)
 
+// The outline mustn't depend on the guess, whether that's far too small or far too large.
 fn outline_at(page: Picture, left: Int, top: Int, earlier: [Outline] = []) -> Outline? {
-  find_outline(page, 188, Reading { tile: rect(left, top, 64, 64), screen, blur: 0.0 }, earlier)
+  reading = Reading { tile: rect(left, top, 64, 64), screen, blur: 0.0 }
+  outline = find_outline(page, 188, reading, earlier, () => reading.tile)
+  expect outline == find_outline(page, 188, reading, earlier, () => page.bounds())
+  outline
 }
 
 fn covered(outline: Outline?, area: Rect) -> Mask {
@@ -85,4 +91,17 @@ test "a few dots aren't a photograph" {
   var page = blank_page(100, 100)
   print_tint(edit page, rect(30, 30, 22, 22), screen, 0.4)
   expect outline_at(page, 10, 10) is none
+}
+
+test "dots that lead from a highlight to far outside are judged as the plain version does" {
+  var page = blank_page(700, 260)
+  press.print(edit page, rect(0, 0, 250, 260), (x, y) => {
+    not (x > 60.0 and 100.0 < y < 160.0) and press.is_dot(screen, x, y, 0.5)
+  })
+
+  print_tint(edit page, rect(90, 115, each(200, 600), 30), screen, 0.5)
+  reading = plain_survey.Reading { tile: rect(0, 0, 64, 64), screen, blur: 0.0 }
+  expected = plain.find_outline(page, 188, reading, []) else panic("nothing was outlined")
+  expect covered(outline_at(page, 0, 0), page.bounds())
+    == press.mask_of(page.bounds(), (x, y) => expected.cover.has(x / 5, y / 5))
 }

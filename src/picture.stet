@@ -114,6 +114,18 @@ pub fn Rect.within(self, limit: Rect) -> Rect {
   }
 }
 
+pub fn Rect.contains(self, other: Rect) -> Bool { other.within(self) == other }
+
+// The smallest rectangle around both.
+pub fn Rect.joined(self, other: Rect) -> Rect {
+  Rect {
+    left: min(@left, other.left),
+    top: min(@top, other.top),
+    right: max(@right, other.right),
+    bottom: max(@bottom, other.bottom),
+  }
+}
+
 pub fn Rect.overlaps(self, other: Rect) -> Bool {
   @left < other.right and other.left < @right and @top < other.bottom and other.top < @bottom
 }
