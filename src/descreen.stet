@@ -1,6 +1,6 @@
 // The whole job for one page: find the photographs, and smooth them.
 import ./cells
-import ./excerpt { Excerpt }
+import ./filter { Filter }
 import ./kernel { Kernel }
 import ./lettering { restore_lettering }
 import ./mask { Mask, is_among }
@@ -92,12 +92,12 @@ fn is_inside(reading: Reading, outline: Outline) -> Bool {
 }
 
 // Rows are filtered in bands of this many, each on any core.
-const band_height = 32
+const band_height = 64
 
 // Returns the new samples of the photograph's rectangle. Those outside its outline are unchanged.
 fn smoothed(page: Picture, photograph: Photograph) -> List<u8> {
   area = photograph.region.area
-  kernel = Kernel.one_repeat(photograph.region.screen)
+  filter = Filter(Kernel.one_repeat(photograph.region.screen), page.channels)
   stride = area.width() * page.channels
 
   var patch = List.filled(stride * area.height(), u8(0))
@@ -105,7 +105,7 @@ fn smoothed(page: Picture, photograph: Photograph) -> List<u8> {
     top = area.top + start / stride
     smooth_band(
       page,
-      kernel,
+      filter,
       photograph.outline,
       Rect { ..area, top, bottom: top + out.size / stride },
       edit out,
@@ -116,7 +116,7 @@ fn smoothed(page: Picture, photograph: Photograph) -> List<u8> {
   patch
 }
 
-fn smooth_band(page: Picture, kernel: Kernel, outline: Outline, band: Rect, edit out: [u8]) {
+fn smooth_band(page: Picture, filter: Filter, outline: Outline, band: Rect, edit out: [u8]) {
   stride = band.width() * page.channels
   for y in 0..band.height() {
     out[y * stride..][..stride].copy_from(
@@ -124,26 +124,13 @@ fn smooth_band(page: Picture, kernel: Kernel, outline: Outline, band: Rect, edit
     )
   }
 
-  runs = outline.runs_in(band)
-  for channel in 0..page.channels {
-    source = Excerpt(page, channel, band, kernel.margin())
-    tones = kernel.apply(source)
-    for run in runs {
-      x = run.left - band.left
-      for y in run.top - band.top..run.bottom - band.top {
-        first = y * stride + x * page.channels + channel
-        narrow(tones[y * source.width + x..][..run.width()], page.channels, edit out[first..])
-      }
+  tones = filter.apply(page, band)
+  for run in outline.runs_in(band) {
+    for y in run.top..run.bottom {
+      (start, end) = (band.index(run.left, y), band.index(run.right, y))
+      out[start * page.channels..end * page.channels].copy_from(
+        tones[start * page.channels..end * page.channels]
+      )
     }
-  }
-}
-
-// A kernel's weights add up to one, so each tone fits in a byte.
-simd fn narrow(tones: [i16], step: Int, edit out: [u8]) {
-  if step == 1 {
-    edit adjacent = out[..tones.size]
-    for x in 0..tones.size { adjacent[x] = u8(tones[x]) }
-  } else {
-    for x in 0..tones.size { out[x * step] = u8(tones[x]) }
   }
 }

@@ -1,5 +1,5 @@
-// The filter, which replaces each pixel with a weighted average of the pixels around it.
-import ./excerpt { Excerpt, lanes }
+// The weights of the filter, which replaces each pixel with a weighted average of the pixels around
+// it.
 import ./screen { Screen, Shift }
 
 // Weights are fixed-point numbers, small enough to multiply in 16-bit lanes.
@@ -10,6 +10,9 @@ const whole_weight = 1 << weight_bits
 pub type Kernel { pub readonly reach: Size, weights: List<i16> }
   // A kernel neither lightens nor darkens.
   claim @weights.sum() == whole_weight
+
+// `x` and `y` count from the square's corner.
+pub fn Kernel.weight(self, x: Int, y: Int) -> i16 { @weights[y * (2 * @reach + 1) + x] }
 
 // Averages over one repeat of the screen. Wherever a repeat is put, it covers exactly one dot's
 // worth of ink, so this cancels dots of any shape while blurring as little as it can.
@@ -88,67 +91,4 @@ fn apportion(shares: [u32]) -> List<i16> {
 
   weights.push(i16(whole_weight - given))
   weights
-}
-
-// The weights of two pixels side by side, which one instruction multiplies and adds.
-data Pair { offset: Int, left: i16, right: i16 }
-
-// Leaves out the zeros around the kernel's shape. Offsets are from the kernel's center.
-fn Kernel.pairs(self, stride: Int) -> List<Pair> {
-  side = 2 * @reach + 1
-  var pairs = List<Pair>()
-  for y in 0..side {
-    row = @weights[y * side..][..side]
-    first = row.find_where(weight => weight != 0) else continue
-    for x in first..side by 2 {
-      (left, right) = (row[x], if x + 1 < side { row[x + 1] } else { 0 })
-      if left != 0 or right != 0 {
-        pairs.push(Pair { offset: (y - @reach) * stride + x - @reach, left, right })
-      }
-    }
-  }
-
-  pairs
-}
-
-// The margin that an excerpt needs, since the last pair of a row may stick out by a pixel.
-pub fn Kernel.margin(self) -> Size { @reach + 1 }
-
-// Returns the filtered excerpt, row by row and without its margin.
-pub simd fn Kernel.apply(self, source: Excerpt) -> List<i16> {
-  require source.margin >= @margin()
-
-  pairs = @pairs(source.stride)
-  var out = List<i16>()
-  out.reserve(source.width * source.height)
-  for y in 0..source.height {
-    for x in 0..source.width by lanes {
-      center = source.index(x, y)
-
-      // A 32-bit lane covers two 16-bit samples, so even and odd pixels are summed separately.
-      // The sums can't wrap, since they're at most 255 times the whole weight.
-      var even = [i32(whole_weight / 2); lanes / 2], odd = [i32(whole_weight / 2); lanes / 2]
-      for pair in pairs {
-        run = source.samples[center + pair.offset..][..lanes + 1]
-        for k in 0..lanes / 2 { even[k] = even[k] +% pair.weigh(run[2 * k], run[2 * k + 1]) }
-        for k in 0..lanes / 2 {
-          odd[k] = odd[k] +% pair.weigh(run[2 * k + 1], run[2 * k + 2])
-        }
-      }
-
-      var tones = [i16(0); lanes]
-      for k in 0..lanes / 2 {
-        tones[2 * k] = i16.wrap(even[k] >> weight_bits)
-        tones[2 * k + 1] = i16.wrap(odd[k] >> weight_bits)
-      }
-
-      out.extend(tones)
-    }
-  }
-
-  out
-}
-
-inline fn Pair.weigh(self, left: i16, right: i16) -> i32 {
-  i32(left) * i32(@left) +% i32(right) * i32(@right)
 }

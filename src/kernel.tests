@@ -1,13 +1,12 @@
-import ./picture { Picture, Rect }
+import ./filter { Filter }
+import ./picture { Picture }
 import ./press { blank_page, mean, print_tint, rect, roughness, samples_in, square_screen }
 
-fn filtered(kernel: Kernel, page: Picture, channel: Size, area: Rect) -> List<u8> {
-  source = Excerpt(page, channel, area, kernel.margin())
-  rows = kernel.apply(source).chunks(source.width).map(row => copy row[..area.width()])
-  rows.flat_map(row => row.map(tone => u8(tone)))
+fn filtered(kernel: Kernel, page: Picture) -> List<u8> {
+  Filter(kernel, page.channels).apply(page, page.bounds())
 }
 
-// The plain version of `Excerpt.new` and `Kernel.apply` together, for one pixel.
+// The plain version of `Filter.apply`, for one pixel.
 fn plain_average(kernel: Kernel, page: Picture, channel: Size, x: Int, y: Int) -> Int {
   side = 2 * kernel.reach + 1
   var sum = 0
@@ -29,7 +28,7 @@ fn bounced(position: Int, size: Int) -> Int {
   at
 }
 
-type Width = Int where 1 <= it <= 140
+type Width = Int where 1 <= it <= 420
 type Height = Int where 1 <= it <= 4
 type Tenths = Int where 20 <= it <= 240
 
@@ -41,18 +40,18 @@ test "the vector filter agrees with the plain one" (
   degrees: u8,
 ) {
   page = press.static_page(width, height, if is_color { 3 } else { 1 }, seed: degrees)
-  channel = Int(degrees) % page.channels
   kernel = Kernel.one_repeat(square_screen(F64(spacing) / 10.0, F64(degrees)))
   expect kernel.weights.all(weight => weight >= 0)
-  for at, tone in filtered(kernel, page, channel, page.bounds()) {
-    expect tone == plain_average(kernel, page, channel, at % width, at / width)
+  for at, tone in filtered(kernel, page) {
+    (pixel, channel) = (at / page.channels, at % page.channels)
+    expect tone == plain_average(kernel, page, channel, pixel % width, pixel / width)
   }
 }
 
 test "an even tone comes out the same" (tone: u8, spacing: Tenths, degrees: u8) {
   page = Picture { width: 1, height: 1, channels: 1, samples: [tone] }
   kernel = Kernel.one_repeat(square_screen(F64(spacing) / 10.0, F64(degrees)))
-  expect filtered(kernel, page, 0, page.bounds()) == [tone]
+  expect filtered(kernel, page) == [tone]
 }
 
 test "averaging over one repeat cancels the dots, and keeps their tone" {
@@ -60,7 +59,7 @@ test "averaging over one repeat cancels the dots, and keeps their tone" {
   var page = blank_page(100, 100)
   print_tint(edit page, page.bounds(), screen, each(0.2, 0.5))
 
-  smooth = Picture { ..page, samples: filtered(Kernel.one_repeat(screen), page, 0, page.bounds()) }
+  smooth = Picture { ..page, samples: filtered(Kernel.one_repeat(screen), page) }
   expect roughness(samples_in(smooth, rect(14, 14, 72, 72))) < 2.0
   expect mean(smooth.samples).is_near(mean(page.samples), 1.0)
 }

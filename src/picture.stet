@@ -51,7 +51,7 @@ fn copy_mirrored(row: [u8], channels: Channels, left: Int, edit out: [u8]) {
   }
 }
 
-pub fn mirrored(position: Int, size: Int) -> Int {
+fn mirrored(position: Int, size: Int) -> Int {
   require size > 0
   claim 0 <= result < size
   claim if 0 <= position < size { result == position }
