@@ -1,9 +1,10 @@
 // Divides a page into square cells of about one dot each, and says what's printed in each.
 import arrays
-import parallel
+import cores
 import ./kernel { Blend }
 import ./mask { Mask }
-import ./picture { Picture, Rect }
+import ./picture { Rect }
+import ./scan { Scan }
 import ./screen { Screen }
 import ./strip { Strip }
 
@@ -19,10 +20,10 @@ pub fn cell_size(screen: Screen) -> Size {
 
 // The tone below which a pixel counts as ink. It goes by the page's lighter pixels, since old paper
 // is seldom white.
-pub fn ink_threshold(gray: Picture) -> Int {
+pub fn ink_threshold(scan: Scan) -> Int {
   var counts = [0; 256]
-  for y in 0..gray.height by 16 {
-    for tone in gray.row(y) { counts[Int(tone)] += 1 }
+  for part in cores.map(scan.bounds.bands(16 * sample_step), band => sample_tones(scan, band)) {
+    for tone in 0..256 { counts[tone] += part[tone] }
   }
 
   var paper = 255, lighter = counts[255]
@@ -35,14 +36,33 @@ pub fn ink_threshold(gray: Picture) -> Int {
   paper * 4 / 5
 }
 
+// One row in this many is enough to tell the paper's tone.
+const sample_step = 16
+
+// How many pixels have each tone.
+fn sample_tones(scan: Scan, band: Rect) -> [Int; 256] {
+  // Neighbors often have the same tone, and would wait for each other's count.
+  var counts = [[0; 256]; 4]
+  for y in band.top..band.bottom by sample_step {
+    row = scan.read_gray(Rect { ..band, top: y, bottom: y + 1 })
+    for x, tone in row.samples { counts[x & 3][Int(tone)] += 1 }
+  }
+
+  for tone in 0..256 {
+    counts[0][tone] += counts[1][tone] + counts[2][tone] + counts[3][tone]
+  }
+
+  counts[0]
+}
+
 // Cells are classified in bands of about this many rows of pixels, each on any core.
 const band_height = 64
 
 // `window` is measured in cells from the page's corner.
-pub fn classify(gray: Picture, ink_below: Int, screen: Screen, window: Rect) -> Contents {
+pub fn classify(scan: Scan, ink_below: Int, screen: Screen, window: Rect) -> Contents {
   size = cell_size(screen)
-  bands = parallel.map(window.bands(band_height.ceil_div(size)), band => {
-    classify_band(gray, ink_below, screen, band)
+  bands = cores.map(window.bands(band_height.ceil_div(size)), band => {
+    classify_band(scan, ink_below, screen, band)
   })
 
   var contents = Contents { printed: Mask.empty(window), dotted: Mask.empty(window) }
@@ -56,7 +76,7 @@ pub fn classify(gray: Picture, ink_below: Int, screen: Screen, window: Rect) -> 
 
 // Copies that are moved half a step in opposite directions are a whole step apart, and
 // interpolation has softened both alike.
-fn classify_band(gray: Picture, ink_below: Int, screen: Screen, band: Rect) -> Contents {
+fn classify_band(scan: Scan, ink_below: Int, screen: Screen, band: Rect) -> Contents {
   size = cell_size(screen)
   shifts = arrays.map([screen.u, -screen.u, screen.v, -screen.v], step => Blend(step.scale(0.5)))
   margin = shifts.map(shift => shift.reach()).max() else panic("no shifts")
@@ -64,7 +84,7 @@ fn classify_band(gray: Picture, ink_below: Int, screen: Screen, band: Rect) -> C
 
   var strip = Strip(size, area.width(), margin, shifts)
   var tones = List.filled(strip.stride * (area.height() + 2 * margin), u8(0))
-  gray.copy_block(area.left - margin, area.top - margin, strip.stride, edit tones)
+  scan.read_gray(area.grown(margin)).copy_block(area.grown(margin), strip.stride, edit tones)
 
   var contents = Contents { printed: Mask.empty(band), dotted: Mask.empty(band) }
   for y in band.top..band.bottom {

@@ -1,3 +1,4 @@
+import ./picture { Picture }
 import ./plain/cells as plain
 import ./press { add_grain, blank_page, print_hatching, print_tint, print_type, rect }
 import ./press { square_screen }
@@ -5,7 +6,7 @@ import ./press { square_screen }
 // The share of the cells in the middle of a 120-pixel page that have this content.
 fn share(content: plain.Content, page: Picture, screen: Screen) -> F64 {
   window = Rect { left: 1, top: 1, right: 120 / cell_size(screen) - 1, bottom: 8 }
-  contents = classify(page, 188, screen, window)
+  contents = classify(Scan.of(page), 188, screen, window)
   (all, printed) = (window.width() * window.height(), contents.printed.size())
   count = match content {
     :blank => all - printed
@@ -20,13 +21,12 @@ type Tenths = Int where 20 <= it <= 350
 
 test "cells are classified as the plain version does" (seed: u32, spacing: Tenths, degrees: u8) {
   screen = square_screen(F64(spacing) / 10.0, F64(degrees))
-  color = press.jumbled_page(150, seed)
-  var page = if color.channels == 1 { color } else { color.to_gray() }
+  var page = press.in_gray(press.jumbled_page(150, seed))
   press.print_photograph(edit page, rect(0, 0, 50, page.height), screen, 0.5, 0.7)
 
   window = page.bounds().in_cells(cell_size(screen))
   expected = plain.classify(page, 188, screen, window)
-  expect classify(page, 188, screen, window) == Contents {
+  expect classify(Scan.of(page), 188, screen, window) == Contents {
     printed: press.mask_of(window, (x, y) => expected[window.index(x, y)] is not :blank),
     dotted: press.mask_of(window, (x, y) => expected[window.index(x, y)] is :dotted),
   }
@@ -67,5 +67,5 @@ test "type is hardly ever dotted" {
 test "ink is judged against the paper" {
   var page = Picture { ..blank_page(100, 100), samples: List.filled(10_000, u8(150)) }
   press.print(edit page, rect(0, 0, 80, 100), (_, _) => true)
-  expect ink_threshold(page) == 120
+  expect ink_threshold(Scan.of(page)) == 120
 }

@@ -1,64 +1,40 @@
-// The whole job for one page: find the photographs, and smooth them.
+// Finds a page's photographs, from what the survey has read.
 import ./cells
-import ./filter { Filter }
-import ./kernel { Kernel }
-import ./lettering { restore_lettering }
 import ./mask { Mask, is_among }
 import ./outline { Outline, find_outline }
-import ./picture { Picture, Rect }
+import ./photograph { Photograph, Region }
+import ./picture { Rect }
+import ./scan { Scan }
 import ./screen { Screen }
 import ./shifts { tile_size }
 import ./survey { Reading, survey }
 
-// `area` is the rectangle around a photograph, in pixels.
-pub data Region { area: Rect, screen: Screen }
-
-data Photograph { region: Region, outline: Outline }
-
-// Returns the regions that were treated, from the top of the page down.
-pub fn descreen(edit page: Picture) -> List<Region> {
-  // Pixels outside the listed regions are copied exactly.
-  claim page.is_same_outside(old page, result.map(region => region.area))
-
-  photographs = if page.channels == 1 {
-    find_photographs(page)
-  } else {
-    find_photographs(page.to_gray())
-  }
-
-  var regions = List<Region>()
-  for photograph in photographs {
-    invariant page.is_same_outside(old page, regions.map(region => region.area))
-
-    page.paste(photograph.region.area, smoothed(page, photograph))
-    regions.push(photograph.region)
-  }
-
-  regions
-}
-
-fn find_photographs(gray: Picture) -> List<Photograph> {
-  readings = survey(gray)
-  ink_below = cells.ink_threshold(gray)
+// Returns them from the top of the page down.
+pub fn find_photographs(scan: Scan) -> List<Photograph> {
+  readings = survey(scan)
+  ink_below = cells.ink_threshold(scan)
 
   var outlines = List<Outline>(), regions = List<Region>()
   for reading in readings {
     if outlines.any(outline => is_inside(reading, outline)) { continue }
-    outline = find_outline(gray, ink_below, reading, outlines, () => {
+    outline = find_outline(scan, ink_below, reading, outlines, () => {
       likely_area(reading, readings, outlines)
     }) else continue
 
     bounds = outline.cover.bounds() else panic("an outline covers nothing")
-    area = bounds.scaled(outline.cell_size).within(gray.bounds())
+    area = bounds.scaled(outline.cell_size).within(scan.bounds)
     regions.push(Region { area, screen: measured_screen(reading, readings, outline) })
     outlines.push(outline)
   }
 
   for i in 0..outlines.size { outlines[i].make_way_for(outlines[i + 1..]) }
 
-  var photographs = List<Photograph>()
-  for i, outline in take outlines { photographs.push(Photograph { region: regions[i], outline }) }
-  photographs.sort_by(found => (found.region.area.top, found.region.area.left))
+  var order = List.filled_by(regions.size, at => at), photographs = List<Photograph>()
+  order.sort_by(at => (regions[at].area.top, regions[at].area.left))
+  for at in order {
+    photographs.push(Photograph(scan, regions[at], outlines[at], photographs))
+  }
+
   photographs
 }
 
@@ -89,48 +65,4 @@ fn measured_screen(first: Reading, readings: [Reading], outline: Outline) -> Scr
 fn is_inside(reading: Reading, outline: Outline) -> Bool {
   Rect { left, top, right, bottom } = reading.tile
   outline.has_dots_near((left + right) / 2, (top + bottom) / 2)
-}
-
-// Rows are filtered in bands of this many, each on any core.
-const band_height = 64
-
-// Returns the new samples of the photograph's rectangle. Those outside its outline are unchanged.
-fn smoothed(page: Picture, photograph: Photograph) -> List<u8> {
-  area = photograph.region.area
-  filter = Filter(Kernel.one_repeat(photograph.region.screen), page.channels)
-  stride = area.width() * page.channels
-
-  var patch = List.filled(stride * area.height(), u8(0))
-  patch.parallel_chunks(stride * band_height, (start, edit out) => {
-    top = area.top + start / stride
-    smooth_band(
-      page,
-      filter,
-      photograph.outline,
-      Rect { ..area, top, bottom: top + out.size / stride },
-      edit out,
-    )
-  })
-
-  restore_lettering(page, photograph.outline, area, edit patch)
-  patch
-}
-
-fn smooth_band(page: Picture, filter: Filter, outline: Outline, band: Rect, edit out: [u8]) {
-  stride = band.width() * page.channels
-  for y in 0..band.height() {
-    out[y * stride..][..stride].copy_from(
-      page.row(band.top + y)[band.left * page.channels..][..stride]
-    )
-  }
-
-  tones = filter.apply(page, band)
-  for run in outline.runs_in(band) {
-    for y in run.top..run.bottom {
-      (start, end) = (band.index(run.left, y), band.index(run.right, y))
-      out[start * page.channels..end * page.channels].copy_from(
-        tones[start * page.channels..end * page.channels]
-      )
-    }
-  }
 }

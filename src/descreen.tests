@@ -1,11 +1,18 @@
+import ./picture { Picture }
 import ./plain/descreen as plain
 import ./press { add_grain, blank_page, mean, print_hatching, print_tint, print_type, rect }
 import ./press { roughness, samples_in, square_screen }
 
 // Every page that a test passes here is also compared with the plain version's.
 fn descreened(scan: Picture) -> (Picture, List<Region>) {
-  var page = copy scan, plain_page = copy scan
-  regions = descreen(edit page)
+  source = Scan.of(scan)
+  photographs = find_photographs(source)
+  var samples = List<u8>(), plain_page = copy scan
+  for band in scan.bounds().bands(37) {
+    samples.extend(photograph.render(source, photographs, band).rows(band.top, band.bottom))
+  }
+
+  (page, regions) = (Picture { ..scan, samples }, photographs.map(each => each.region))
   plain_regions = plain.descreen(edit plain_page)
   expect regions == plain_regions.map(region => Region { area: region.area, screen: region.screen })
   expect page == plain_page

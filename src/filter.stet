@@ -76,9 +76,11 @@ pub fn Filter.apply(self, page: Picture, area: Rect) -> List<u8> {
   var stacks = List.filled(4 * stride * rows, i8(0))
   var out = List.filled(out_stride * area.height(), u8(0))
   for start in 0..out_stride by strip_size {
-    page.copy_block(area.left + start / @channels - @reach, area.top - @reach, @width, edit samples)
+    end = min(start + strip_size, out_stride)
+    strip = Rect { ..area, left: area.left + start / @channels, right: area.left + end / @channels }
+    page.copy_block(strip.grown(@reach), stride, edit samples)
     stack(samples, stride, edit stacks)
-    for x in start..min(start + strip_size, out_stride) by block_size {
+    for x in start..end by block_size {
       @apply_to_blocks(stacks[4 * (x - start)..], x, out_stride, edit out)
     }
   }

@@ -2,97 +2,194 @@
 //
 // In a photograph, there's no telling a letter from a detail that's made of dots. But a tint has
 // one tone, so whatever strays from that tone is lettering.
-import ./mask { Cell, Mask, size_of }
+import cores
+import ./mask { Mask, Run, size_of }
 import ./outline { Outline }
-import ./picture { Picture, Rect }
+import ./picture { Channels, Picture, Rect }
 
 // A smoothed tint stays within this many levels of its tone.
 const evenness = 12
 
 // Where the smoothed page is this far from the tint's tone, the scan's own pixels are used in full.
 const sure_stroke = 40
+const share_range = sure_stroke - evenness
 
 // A moire can stray from the tone as well, but not by this much. Sharpening it would shift the
 // tone.
 const solid_stroke = 64
 
-// `patch` is the smoothed version of `area`. Nothing changes unless the outline is of an even tint.
-pub fn restore_lettering(scan: Picture, outline: Outline, area: Rect, edit patch: [u8]) {
-  tones = tint_tones(outline, area, scan.channels, patch) else return
+// `tones` has the tint's tone in each channel, and `marks` has the cells to make sharp again.
+pub type Lettering { tones: List<u8>, cell_size: Size, marks: Mask }
+
+// The tint is looked at in bands of about this many rows of pixels, each on any core.
+const band_height = 64
+
+// Returns none unless the outline is of an even tint that surrounds something. `smoothed` returns
+// any part of `area`, as the filter leaves it.
+pub fn find_lettering(
+  outline: Outline,
+  area: Rect,
+  channels: Channels,
+  smoothed: concurrent fn(Rect) -> Picture,
+) -> Lettering? {
+  size = outline.cell_size
+  cells = area.in_cells(size)
+  centers = outline.dots.shrunk()
+  total = centers.size()
+  if total == 0 { return none }
+
+  // A few rows are enough to show that most photographs have too many strays, whatever the tone.
+  sample = Tally.of_all(cores.map(cells.bands(16), band => {
+    y = (band.top + band.bottom) / 2
+    middle = Rect { ..area, top: y * size + size / 2, bottom: y * size + size / 2 + 1 }
+    if area.contains(middle) {
+      Tally(smoothed(middle), centers, size, y, y + 1)
+    } else {
+      Tally.empty()
+    }
+  }))
+
+  if List.filled_by(256, tone => tone).all(tone => sample.is_uneven(0, tone, total)) { return none }
 
   // The tint's own edges aren't lettering, so only what its dots surround counts.
-  undotted = Mask.full(outline.cover.window).without(outline.dots)
   inner = outline.cover.shrunk()
-  marks = undotted.parts_where(part => {
-    inner.count_in(part) == size_of(part) and part.any(run => {
-      cells = Rect { left: run.left, top: run.y, right: run.right, bottom: run.y + 1 }
-      has_stroke(cells.scaled(outline.cell_size).within(area), tones, area, patch)
+  undotted = Mask.full(inner.window).without(outline.dots)
+  surrounded = undotted.parts_where(part => inner.count_in(part) == size_of(part))
+  if surrounded.size() == 0 { return none }
+
+  bands = cores.map(cells.bands(band_height.ceil_div(size)), band => {
+    patch = smoothed(band.scaled(size).within(area))
+    (Tally(patch, centers, size, band.top, band.bottom), extremes(patch, surrounded, size, band))
+  })
+
+  tally = Tally.of_all(bands.map(band => band.0))
+  tones = List.filled_by(channels, channel => tally.average(channel))
+  for channel, tone in tones {
+    if tally.is_uneven(channel, tone, total) { return none }
+  }
+
+  var strokes = Mask.empty(inner.window)
+  for (_, runs) in bands {
+    for each in runs {
+      if each.has_stroke(tones) { strokes.add(each.run) }
+    }
+  }
+
+  marks = surrounded.parts_where(part => strokes.count_in(part) > 0).grown()
+  Lettering { tones, cell_size: size, marks }
+}
+
+// How many cells have each tone at their center, for one channel after another.
+type Tally { counts: List<Int> }
+
+fn Tally.empty() -> Tally { Tally { counts: List.filled(3 * 256, 0) } }
+
+// Counts the rows of cells from `top` up to `bottom`.
+fn Tally.new(patch: Picture, cells: Mask, size: Size, top: Int, bottom: Int) -> Tally {
+  var tally = Tally.empty()
+  for y in top..bottom {
+    cells.each_run_in(y, run => {
+      row = patch.run(y * size + size / 2, run.left * size + size / 2, run.right * size)
+      for at in 0..row.size by size * patch.channels {
+        for channel in 0..patch.channels { tally.counts[channel * 256 + row[at + channel]] += 1 }
+      }
     })
-  })
+  }
 
-  marks.grown().each_cell((x, y) => {
-    restore_cell(scan, pixels_of((x, y), outline, area), tones, area, edit patch)
-  })
+  tally
 }
 
-fn pixels_of(cell: Cell, outline: Outline, area: Rect) -> Rect {
-  (x, y) = cell
-  Rect { left: x, top: y, right: x + 1, bottom: y + 1 }.scaled(outline.cell_size).within(area)
+fn Tally.of_all(parts: [Tally]) -> Tally {
+  var tally = Tally.empty()
+  for part in parts {
+    for at, count in part.counts { tally.counts[at] += count }
+  }
+
+  tally
 }
 
-fn has_stroke(cell: Rect, tones: [u8], area: Rect, patch: [u8]) -> Bool {
-  for y in cell.top..cell.bottom {
-    row = patch[area.index(cell.left, y) * tones.size..][..cell.width() * tones.size]
-    for at, sample in row {
-      if (Int(sample) - tones[at % tones.size]).abs() >= solid_stroke { return true }
+fn Tally.of_channel(self, channel: Int) -> [Int] { @counts[channel * 256..][..256] }
+
+fn Tally.average(self, channel: Int) -> u8 {
+  var sum = 0
+  for tone, count in @of_channel(channel) { sum += tone * count }
+  u8(sum / @of_channel(channel).sum())
+}
+
+// Whether more than a fiftieth of a tint's `total` cells are known to stray from the tone.
+fn Tally.is_uneven(self, channel: Int, tone: Int, total: Int) -> Bool {
+  counts = @of_channel(channel)
+  50 * (counts.sum() - counts[max(tone - evenness, 0)..min(tone + evenness + 1, 256)].sum()) > total
+}
+
+// The range of tones in a run of cells, for each channel.
+data Extremes { run: Run, darkest: [u8; 3], lightest: [u8; 3] }
+
+simd fn extremes(patch: Picture, cells: Mask, size: Size, band: Rect) -> List<Extremes> {
+  var found = List<Extremes>()
+  var darkest = List.filled(patch.stride(), u8(0)), lightest = List.filled(patch.stride(), u8(0))
+  for y in band.top..band.bottom {
+    darkest.fill(255)
+    lightest.fill(0)
+    for row_number in y * size..min((y + 1) * size, patch.bounds().bottom) {
+      row = patch.row(row_number)[..darkest.size]
+      for at in 0..row.size { darkest[at] = min(darkest[at], row[at]) }
+      for at in 0..row.size { lightest[at] = max(lightest[at], row[at]) }
+    }
+
+    cells.each_run_in(y, run => {
+      var each = Extremes { run, darkest: [255; 3], lightest: [0; 3] }
+      for channel in 0..patch.channels {
+        for x in run.left * size - patch.left..run.right * size - patch.left {
+          each.darkest[channel] = min(each.darkest[channel], darkest[x * patch.channels + channel])
+          each.lightest[channel] =
+            max(each.lightest[channel], lightest[x * patch.channels + channel])
+        }
+      }
+
+      found.push(each)
+    })
+  }
+
+  found
+}
+
+fn Extremes.has_stroke(self, tones: [u8]) -> Bool {
+  for channel, tone in tones {
+    if max(Int(tone) - @darkest[channel], Int(@lightest[channel]) - tone) >= solid_stroke {
+      return true
     }
   }
 
   false
 }
 
-// Returns the tint's tone in each channel, or none if its dotted parts aren't even.
-fn tint_tones(outline: Outline, area: Rect, channels: Int, patch: [u8]) -> List<u8>? {
-  size = outline.cell_size
-  var centers = List<Int>()
-  outline.dots.shrunk().each_cell((x, y) => {
-    centers.push(area.index(x * size + size / 2, y * size + size / 2))
+// `patch` is the smoothed version of a part of `scan`.
+pub fn Lettering.restore(self, scan: Picture, edit patch: Picture) {
+  tints = List.filled_by(patch.stride(), at => @tones[at % @tones.size])
+  @marks.each_rect_in(patch.bounds(), @cell_size, rect => {
+    for y in rect.top..rect.bottom {
+      restore_run(
+        scan.run(y, rect.left, rect.right),
+        tints,
+        edit patch.run(y, rect.left, rect.right),
+      )
+    }
   })
-
-  if centers.is_empty() { return none }
-
-  var tones = List<u8>()
-  for channel in 0..channels {
-    samples = centers.map(center => patch[center * channels + channel])
-    tone = u8(samples.sum(sample => Int(sample)) / samples.size)
-    strays = samples.count(sample => (Int(sample) - tone).abs() > evenness)
-    if 50 * strays > samples.size { return none }
-    tones.push(tone)
-  }
-
-  tones
 }
 
-fn restore_cell(scan: Picture, cell: Rect, tones: [u8], area: Rect, edit patch: [u8]) {
-  for y in cell.top..cell.bottom {
-    row = scan.row(y)
-    for x in cell.left..cell.right {
-      for channel, tone in tones {
-        edit sample = patch[area.index(x, y) * tones.size + channel]
-        sample = restored(row[x * tones.size + channel], sample, tone)
-      }
-    }
-  }
+simd fn restore_run(scanned: [u8], tints: [u8], edit smooth: [u8]) {
+  require scanned.size == smooth.size, tints.size >= smooth.size
+
+  for at in 0..smooth.size { smooth[at] = restored(scanned[at], smooth[at], tints[at]) }
 }
 
 // Beside a dark stroke, the paper between the dots becomes the tint and the ink stays as it was
 // scanned. Beside a light stroke, it's the other way around.
-fn restored(scanned: u8, smooth: u8, tint: u8) -> u8 {
-  departure = (Int(smooth) - tint).abs()
-  if departure <= evenness / 2 { return smooth }
-
+inline fn restored(scanned: u8, smooth: u8, tint: u8) -> u8 {
+  departure = max(smooth, tint) - min(smooth, tint)
   sharp = if smooth < tint { min(scanned, tint) } else { max(scanned, tint) }
-  range = sure_stroke - evenness
-  share = (departure - evenness).clamp(0, range)
-  u8((Int(sharp) * share + Int(tint) * (range - share) + range / 2) / range)
+  share = u16(departure.clamp(evenness, sure_stroke) - evenness)
+  mixed = (u16(sharp) * share + u16(tint) * (share_range - share) + share_range / 2) / share_range
+  if departure <= evenness / 2 { smooth } else { u8(mixed) }
 }

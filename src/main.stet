@@ -2,11 +2,13 @@
 //
 // The command line and the files. Everything else works on pictures in memory.
 import cli
+import cores
 import io
 import system
-import ./descreen { Region, descreen }
+import ./descreen { find_photographs }
 import ./netpbm
-import ./picture { Picture }
+import ./photograph { Photograph, Region, render }
+import ./scan { Scan }
 
 // Smooths away the printed dots in a scanned page's photographs, and lists the regions treated.
 data Options {
@@ -22,17 +24,20 @@ const bad_scan = 1
 const bad_arguments = 2
 const lost_output = 3
 
-fn read_page(scan: Path) -> Picture {
+fn read_page(scan: Path) -> Scan {
   file = io.read(scan) catch e { fail Failure { exit_code: bad_arguments, message: "{e}" } }
-  netpbm.decode(file) catch problem {
+  Scan.of(netpbm.decode(file)) catch problem {
     fail Failure { exit_code: bad_scan, message: "can't use the scan: {problem.message}" }
   }
 }
 
-fn save_page(page: Picture, out: Path) {
+fn save_page(scan: Scan, photographs: [Photograph], out: Path) {
   io.save_with(out, add => {
-    add(netpbm.header(page))
-    add(page.samples)
+    add(netpbm.header(scan.bounds, scan.channels))
+    for batch in scan.bounds.bands(64).chunks(8) {
+      pieces = cores.map(batch, band => render(scan, photographs, band))
+      for at, band in batch { add(pieces[at].rows(band.top, band.bottom)) }
+    }
   })
 }
 
@@ -52,15 +57,15 @@ fn run(options: Options) {
   // Nothing is saved until OUT has been found to be another file than the scan.
   claim before io.save_with(out, _, _) { io.is_same_file(options.scan.path(), out) returned false }
 
-  var page = read_page(options.scan.path())
+  scan = read_page(options.scan.path())
   {
     if io.is_same_file(options.scan.path(), options.out.path()) {
       fail Failure { exit_code: bad_arguments, message: "OUT would overwrite the scan" }
     }
 
-    regions = descreen(edit page)
-    save_page(page, options.out.path())
-    io.write_stdout(region_list(regions))
+    photographs = find_photographs(scan)
+    save_page(scan, photographs, options.out.path())
+    io.write_stdout(region_list(photographs.map(photograph => photograph.region)))
   } catch io.Error(e) {
     fail Failure { exit_code: lost_output, message: "{e}" }
   }

@@ -22,7 +22,7 @@ test "a photograph is smoothed and listed" with scenarios {
   var scan = press.blank_page(170, 160)
   press.print_tint(edit scan, press.rect(20, 10, 130, 135), press.square_screen(5.0, 0.0), 0.4)
   with_tool(() => {
-    write_file("scan.pgm", concat([netpbm.header(scan), scan.samples]))
+    write_file("scan.pgm", concat([netpbm.header(scan.bounds(), 1), scan.samples]))
     expect run_command("scan.pgm out.pgm")
       == CommandResult { stdout: "{heading}15\t5\t140\t145\t5.00\t0.0\n" }
 

@@ -11,6 +11,8 @@ pub type Mask { pub readonly window: Rect, stride: Size, words: List<u64> }
 // The cells of a row from `left` up to, but not including, `right`.
 pub data Run { y: Int, left: Int, right: Int }
 
+pub fn Run.cells(self) -> Rect { Rect { left: @left, top: @y, right: @right, bottom: @y + 1 } }
+
 pub fn Mask.empty(window: Rect) -> Mask {
   stride = window.in_cells(64).width() + 1
   Mask { window, stride, words: List.filled(stride * (window.height() + 2) + 1, u64(0)) }
@@ -294,6 +296,17 @@ pub fn Mask.each_cell(self, visit: fn(Int, Int)) {
   for y in @window.top..@window.bottom {
     @each_run_in(y, run => {
       for x in run.left..run.right { visit(x, y) }
+    })
+  }
+}
+
+// Visits the set's pixels in `area`, as a rectangle for each run of cells that are `size` wide.
+pub fn Mask.each_rect_in(self, area: Rect, size: Size, visit: fn(Rect)) {
+  cells = area.in_cells(size)
+  for y in cells.top..cells.bottom {
+    @each_run_in(y, run => {
+      pixels = run.cells().scaled(size)
+      if pixels.overlaps(area) { visit(pixels.within(area)) }
     })
   }
 }

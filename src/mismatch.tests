@@ -21,8 +21,7 @@ test "the vector comparison agrees with a plain one" (dx: WholeShift, dy: Downwa
 }
 
 test "pits and heights are the plain version's, to the last bit" (seed: u32, x: i8, y: i8) {
-  color = press.jumbled_page(120, seed)
-  page = if color.channels == 1 { color } else { color.to_gray() }
+  page = press.in_gray(press.jumbled_page(120, seed))
   side = each(64, 32)
   tile = rect(Int(seed) % page.width, Int(seed) / 7 % page.height, side, side)
   (mismatch, expected) = (Mismatch(page, tile), plain.Mismatch(page, tile))

@@ -1,5 +1,5 @@
 // Reads and writes the binary Netpbm formats: PBM (P4), PGM (P5) and PPM (P6).
-import ./picture { Channels, Length, Picture }
+import ./picture { Channels, Length, Picture, Rect }
 
 pub table Problem | message: Str {
   not_netpbm      | "it isn't a binary PGM, PPM or PBM file, so convert it to one first"
@@ -50,9 +50,9 @@ pub fn decode(take file: List<u8>) -> Picture {
 }
 
 // A file is this header, followed by the picture's samples.
-pub fn header(picture: Picture) -> Text {
-  magic = if picture.channels == 1 { "P5" } else { "P6" }
-  "{magic}\n{picture.width} {picture.height}\n255\n"
+pub fn header(page: Rect, channels: Channels) -> Text {
+  magic = if channels == 1 { "P5" } else { "P6" }
+  "{magic}\n{page.width()} {page.height()}\n255\n"
 }
 
 fn read_number(file: [u8], edit at: Size) -> Int {

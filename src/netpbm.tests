@@ -12,7 +12,7 @@ test "a picture reads back as it was written" (width: Short, height: Short, is_c
   channels = if is_color { 3 } else { 1 }
   samples = List.filled_by(width * channels * height, _ => u8(Sim.below(256)))
   picture = Picture { width, height, channels, samples }
-  expect decoded(concat([header(picture), picture.samples])) == picture
+  expect decoded(concat([header(picture.bounds(), channels), picture.samples])) == picture
 }
 
 test "a header may have comments and any blanks" {

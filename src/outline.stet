@@ -1,7 +1,8 @@
 // Follows the dots outward from a measured tile, to the edges of the photograph that it's in.
 import ./cells { Contents }
 import ./mask { Mask, is_among, size_of }
-import ./picture { Picture, Rect }
+import ./picture { Rect }
+import ./scan { Scan }
 import ./survey { Reading }
 
 // Both masks are of cells that are `cell_size` pixels wide.
@@ -25,20 +26,20 @@ const border = 2 + max_overhang + 2
 //
 // `likely_area` is a guess at the photograph's pixels, which affects only how long this takes.
 pub fn find_outline(
-  gray: Picture,
+  scan: Scan,
   ink_below: Int,
   reading: Reading,
   earlier: [Outline],
   likely_area: fn() -> Rect,
 ) -> Outline? {
   cell_size = cells.cell_size(reading.screen)
-  page = gray.bounds().in_cells(cell_size)
+  page = scan.bounds.in_cells(cell_size)
   tile = reading.tile.in_cells(cell_size)
 
   // The photograph's size isn't known yet, so the window doubles on each side that it runs into.
   // That overshoots a lot, so cells are classified only as far out as they could matter.
   var window = tile.grown(tile.width()).within(page)
-  var known = classified(gray, ink_below, reading, window, earlier)
+  var known = classified(scan, ink_below, reading, window, earlier)
   loop {
     limit = known.printed.window
     scene = Scene(known, window.within(limit))
@@ -47,7 +48,7 @@ pub fn find_outline(
     if not limit.contains(wanted) {
       likely = likely_area().in_cells(cell_size).grown(border + max_overhang).joined(limit)
       wider = widened_toward(likely, wanted, 2).within(page)
-      known = classified(gray, ink_below, reading, wider, earlier)
+      known = classified(scan, ink_below, reading, wider, earlier)
       continue
     }
 
@@ -61,13 +62,13 @@ pub fn find_outline(
 }
 
 fn classified(
-  gray: Picture,
+  scan: Scan,
   ink_below: Int,
   reading: Reading,
   window: Rect,
   earlier: [Outline],
 ) -> Contents {
-  Contents { printed, dotted } = take cells.classify(gray, ink_below, reading.screen, window)
+  Contents { printed, dotted } = take cells.classify(scan, ink_below, reading.screen, window)
   Contents { printed, dotted: apart_from(earlier, dotted, cells.cell_size(reading.screen)) }
 }
 
@@ -76,20 +77,6 @@ pub fn Outline.has_dots_near(self, x: Int, y: Int) -> Bool {
   (column, row) = (x / @cell_size, y / @cell_size)
   if not @dots.window.has(column, row) { return false }
   [-1, 0, 1].any(dy => [-1, 0, 1].any(dx => @dots.has(column + dx, row + dy)))
-}
-
-// The covered pixels of `area`, as a rectangle for each unbroken run of cells in a row.
-pub fn Outline.runs_in(self, area: Rect) -> List<Rect> {
-  window = area.in_cells(@cell_size)
-  var runs = List<Rect>()
-  for y in window.top..window.bottom {
-    @cover.each_run_in(y, run => {
-      cells = Rect { left: run.left, top: y, right: run.right, bottom: y + 1 }
-      runs.push(cells.scaled(@cell_size).within(area))
-    })
-  }
-
-  runs
 }
 
 // Leaves out of the cover any photograph that's set into this one, with a screen of its own.

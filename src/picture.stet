@@ -6,24 +6,55 @@ pub type Length = Int where 1 <= it < 1 << 31
 // One sample for each gray pixel, or three for red, green and blue.
 pub type Channels = Int where it == 1 or it == 3
 
-// The samples go row by row from the top left corner. 0 is black, and 255 is white.
-pub data Picture { width: Length, height: Length, channels: Channels, samples: List<u8> }
-  where samples.size == width * channels * height
+// The samples go row by row from the top left corner, which is at `left` and `top` on the page. All
+// positions are the page's. 0 is black, and 255 is white.
+pub data Picture {
+  width: Length,
+  height: Length,
+  channels: Channels,
+  samples: List<u8>,
+  left: Position = 0,
+  top: Position = 0,
+} where samples.size == width * channels * height
+
+type Position = Int where 0 <= it < 1 << 31
+
+pub fn Picture.at(area: Rect, channels: Channels, take samples: List<u8>) -> Picture {
+  Picture {
+    width: area.width(),
+    height: area.height(),
+    channels,
+    samples,
+    left: area.left,
+    top: area.top,
+  }
+}
 
 // The number of samples in a row.
 pub fn Picture.stride(self) -> Int { @width * @channels }
 
-pub fn Picture.row(self, y: Int) -> [u8] { @samples[y * @stride()..][..@stride()] }
+pub fn Picture.row(self, y: Int) -> [u8] { @rows(y, y + 1) }
 
-// Fills `out` with rows of `width` pixels. Whatever lies beyond the picture's edge is filled in
-// with its mirror image. That keeps the average tone near the edge, which repeating a pixel
-// wouldn't.
-pub inline fn Picture.copy_block(self, left: Int, top: Int, width: Size, edit out: [u8]) {
-  run = width * @channels
-  is_inside = 0 <= left and left + width <= @width
-  for y in 0..out.size / run {
-    row = @row(mirrored(top + y, @height))
-    edit to = out[y * run..][..run]
+pub fn Picture.rows(self, top: Int, bottom: Int) -> [u8] {
+  @samples[(top - @top) * @stride()..(bottom - @top) * @stride()]
+}
+
+// The samples of a row from column `left` up to `right`.
+pub inline fn Picture.run(self, y: Int, left: Int, right: Int) -> edit [u8] {
+  @samples[(y - @top) * @stride()..][..@stride()][
+    (left - @left) * @channels..(right - @left) * @channels
+  ]
+}
+
+// Copies `area` into rows that are `stride` samples apart. Whatever lies beyond the picture's edge
+// is filled in with its mirror image. That keeps the average tone near the edge, which repeating
+// the last pixel wouldn't.
+pub fn Picture.copy_block(self, area: Rect, stride: Size, edit out: [u8]) {
+  (left, run) = (area.left - @left, area.width() * @channels)
+  is_inside = 0 <= left and left + area.width() <= @width
+  for y in 0..area.height() {
+    row = @row(@top + mirrored(area.top + y - @top, @height))
+    edit to = out[y * stride..][..run]
     if is_inside {
       to.copy_from(row[left * @channels..][..run])
     } else {
@@ -69,30 +100,15 @@ test mirrored {
   9, 1  => 0
 }
 
-// Mixes the colors, since finding the dots needs only one channel.
-pub fn Picture.to_gray(self) -> Picture {
-  require @channels == 3
-
-  var samples = List.filled(@width * @height, u8(0))
-  samples.parallel_chunks(@width, (start, edit out) => mix_colors(@row(start / @width), edit out))
-  Picture { width: @width, height: @height, channels: 1, samples }
-}
-
-simd fn mix_colors(row: [u8], edit out: [u8]) {
-  require row.size == 3 * out.size
-
-  for x in 0..out.size {
-    out[x] = u8((u16(row[3 * x]) + 2 * u16(row[3 * x + 1]) + row[3 * x + 2] + 2) / 4)
-  }
-}
-
 // The pixels from `left` and `top` up to, but not including, `right` and `bottom`.
 pub data Rect { left: Int, top: Int, right: Int, bottom: Int } where left <= right and top <= bottom
 
 pub fn Rect.width(self) -> Int { @right - @left }
 pub fn Rect.height(self) -> Int { @bottom - @top }
 
-pub fn Picture.bounds(self) -> Rect { Rect { left: 0, top: 0, right: @width, bottom: @height } }
+pub fn Picture.bounds(self) -> Rect {
+  Rect { left: @left, top: @top, right: @left + @width, bottom: @top + @height }
+}
 
 pub fn Rect.has(self, x: Int, y: Int) -> Bool { @left <= x < @right and @top <= y < @bottom }
 
@@ -112,6 +128,16 @@ pub fn Rect.within(self, limit: Rect) -> Rect {
     right: @right.clamp(limit.left, limit.right),
     bottom: @bottom.clamp(limit.top, limit.bottom),
   }
+}
+
+// The part that's inside `limit`, with all that the rest mirrors there.
+pub fn Rect.mirrored_into(self, limit: Rect) -> Rect {
+  Rect {
+    left: min(@left, 2 * limit.right - @right),
+    top: min(@top, 2 * limit.bottom - @bottom),
+    right: max(@right, 2 * limit.left - @left),
+    bottom: max(@bottom, 2 * limit.top - @top),
+  }.within(limit)
 }
 
 pub fn Rect.contains(self, other: Rect) -> Bool { other.within(self) == other }
@@ -152,14 +178,15 @@ pub fn Rect.index(self, x: Int, y: Int) -> Int { (y - @top) * @width() + x - @le
 
 // Replaces the pixels of `area` with the samples of `patch`, which go row by row.
 pub fn Picture.paste(edit self, area: Rect, patch: [u8]) {
-  require 0 <= area.left, area.right <= @width, 0 <= area.top, area.bottom <= @height
-  claim @is_same_outside(old self, [area])
+  require @left <= area.left, area.right <= @left + @width
+  require @top <= area.top, area.bottom <= @top + @height
+  tested claim @is_same_outside(old self, [area])
 
   run = area.width() * @channels
   for y in area.top..area.bottom {
     invariant @is_same_outside(old self, [area])
 
-    start = y * @stride() + area.left * @channels
+    start = (y - @top) * @stride() + (area.left - @left) * @channels
     @samples[start..start + run].copy_from(patch[(y - area.top) * run..][..run])
   }
 }
@@ -169,10 +196,13 @@ pub spec fn Picture.is_same_outside(self, other: Picture, areas: [Rect]) -> Bool
   @width == other.width
     and @height == other.height
     and @channels == other.channels
+    and @left == other.left
+    and @top == other.top
     and every y in 0..@height {
       every x in 0..@width {
         every channel in 0..@channels {
-          areas.any(area => area.has(x, y)) or @sample(x, y, channel) == other.sample(x, y, channel)
+          areas.any(area => area.has(@left + x, @top + y))
+            or @sample(x, y, channel) == other.sample(x, y, channel)
         }
       }
     }

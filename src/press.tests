@@ -4,6 +4,7 @@ import random
 import vectors { vec2 }
 import ./mask { Mask }
 import ./picture { Picture, Rect }
+import ./scan { Scan }
 import ./screen { Screen }
 
 pub const paper = 235
@@ -141,6 +142,8 @@ pub fn print_photograph(edit page: Picture, area: Rect, screen: Screen, darkness
     }
   }
 }
+
+pub fn in_gray(page: Picture) -> Picture { Scan.of(page).read_gray(page.bounds()) }
 
 pub fn yellowed(gray: Picture) -> Picture {
   var samples = List<u8>()

@@ -33,7 +33,7 @@ pub simd fn compare_shifts(gray: Picture, tile: Rect) -> [[F32; lanes]; shifts_a
 
   simd512.enable()
   side: Side = tile.width()
-  copies = Copies(gray, tile.left - margin, tile.top - margin)
+  copies = Copies(gray, tile.grown(margin))
   (firsts, seconds) = copies.own_terms(side)
 
   // The area is a power of two, so this divides exactly.
@@ -60,9 +60,9 @@ pub simd fn compare_shifts(gray: Picture, tile: Rect) -> [[F32; lanes]; shifts_a
   means
 }
 
-inline fn Copies.new(gray: Picture, left: Int, top: Int) -> Copies {
+inline fn Copies.new(gray: Picture, area: Rect) -> Copies {
   var plain = List.filled(stride * stride, u8(0))
-  gray.copy_block(left, top, stride, edit plain)
+  gray.copy_block(area, stride, edit plain)
   Copies { signed: plain.map(tone => i8(i16(tone) - 128)), plain }
 }
 

@@ -1,11 +1,12 @@
 // Goes over a page tile by tile, and measures the screen wherever there are clear dots.
-import parallel
+import cores
 import vectors { Vec2, vec2 }
 import ./evidence { Evidence }
 import ./mismatch { Mismatch, Pit, max_shift }
 import ./picture { Picture, Rect }
+import ./scan { Scan }
 import ./screen { Screen }
-import ./shifts { tile_size }
+import ./shifts { margin, tile_size }
 
 // The smaller `blur` is, the better the screen was measured.
 pub data Reading { tile: Rect, screen: Screen, blur: F64 }
@@ -15,36 +16,76 @@ const max_blur = 0.4
 
 // Returns the clearest readings first, but all fine screens before coarse ones. Halving the page,
 // to look for coarse dots, can turn fine ones into a moire that looks like a screen of its own.
-pub fn survey(gray: Picture) -> List<Reading> {
-  require gray.channels == 1
+pub fn survey(scan: Scan) -> List<Reading> {
+  bands = cores.map(List.filled_by(band_count(scan.bounds), at => at), band => {
+    tiles = tiles_in_band(scan.bounds, band)
+    view = View(scan, tiles)
+    tiles.filter_map(tile => view.read(tile).map(reading => (tile.is_coarse, reading)))
+  })
 
-  coarse = read_tiles(halved(gray)).filter_map(reading => reading.doubled())
-  read_tiles(gray) + coarse.filter(reading => is_coarse_screen(reading.screen))
+  found = bands.flatten().sorted_by(((is_coarse, reading)) => (is_coarse, reading.blur))
+  found.map(((_, reading)) => reading)
+}
+
+// A coarse tile is one of the half-size page.
+data Tile { is_coarse: Bool, row: Int, column: Int }
+
+// A band is a row of coarse tiles, and the two rows of fine ones in the same place.
+fn band_count(page: Rect) -> Int { page.height().ceil_div(2 * tile_size) }
+
+fn tiles_in_band(page: Rect, band: Int) -> List<Tile> {
+  var tiles = List<Tile>()
+  for (is_coarse, row) in [(false, 2 * band), (false, 2 * band + 1), (true, band)] {
+    sheet = if is_coarse { page.in_cells(2) } else { page }
+
+    // A sliver would repeat only because it's mirrored at its edges.
+    if min(sheet.width(), sheet.height()) <= max_shift or row * tile_size >= sheet.height() {
+      continue
+    }
+
+    for column in 0..sheet.width().ceil_div(tile_size) {
+      tiles.push(Tile { is_coarse, row, column })
+    }
+  }
+
+  tiles
+}
+
+// Its pixels on the page, or on the half-size page. One that would stick out is moved back.
+fn Tile.area(self, page: Rect) -> Rect {
+  sheet = if @is_coarse { page.in_cells(2) } else { page }
+  left = min(@column * tile_size, max(sheet.width() - tile_size, 0))
+  top = min(@row * tile_size, max(sheet.height() - tile_size, 0))
+  Rect { left, top, right: left + tile_size, bottom: top + tile_size }
+}
+
+// As much of the page as it takes to read some tiles.
+type View { page: Rect, gray: Picture, half: Picture }
+
+fn View.new(scan: Scan, tiles: [Tile]) -> View {
+  var needed: Rect? = none
+  for tile in tiles {
+    area = tile.area(scan.bounds).grown(margin).scaled(if tile.is_coarse { 2 } else { 1 })
+    needed = area.joined(needed else area)
+  }
+
+  // Halving takes whole pairs of pixels.
+  pairs = (needed else Rect { left: 0, top: 0, right: 1, bottom: 1 }).in_cells(2)
+  gray = scan.read_gray(pairs.scaled(2).within(scan.bounds))
+  View { page: scan.bounds, half: halved(gray), gray }
+}
+
+fn View.read(self, tile: Tile) -> Reading? {
+  if not tile.is_coarse { return read_tile_or_quarter(@gray, tile.area(@page)) }
+
+  reading = try (try read_tile_or_quarter(@half, tile.area(@page))).doubled()
+  if is_coarse_screen(reading.screen) { reading } else { none }
 }
 
 // At this size, a table of small type can repeat almost squarely, so "almost" isn't enough.
 fn is_coarse_screen(screen: Screen) -> Bool {
   (a, b) = (screen.u.length(), screen.v.length())
   screen.spacing() > F64(max_shift - 1) and max(a, b) < 1.1 * min(a, b)
-}
-
-fn read_tiles(gray: Picture) -> List<Reading> {
-  // A sliver would repeat only because it's mirrored at its edges.
-  if min(gray.width, gray.height) <= max_shift { return [] }
-
-  columns = gray.width.ceil_div(tile_size)
-  readings = parallel.filled_by(columns * gray.height.ceil_div(tile_size), at => {
-    read_tile_or_quarter(gray, tile_at(gray, at % columns, at / columns))
-  })
-
-  readings.filter_map(reading => reading).sorted_by(reading => reading.blur)
-}
-
-// A tile that would stick out is moved back onto the page.
-fn tile_at(gray: Picture, column: Int, row: Int) -> Rect {
-  left = min(column * tile_size, max(gray.width - tile_size, 0))
-  top = min(row * tile_size, max(gray.height - tile_size, 0))
-  Rect { left, top, right: left + tile_size, bottom: top + tile_size }
 }
 
 // An edge or a detail may spoil a tile that has dots, and still miss one of its quarters.
@@ -107,7 +148,7 @@ fn is_mostly_paper(gray: Picture, tile: Rect) -> Bool {
   area = tile.within(gray.bounds())
   var darkest = 255, lightest = 0, total = 0
   for y in area.top..area.bottom {
-    for tone in gray.row(y)[area.left..area.right] {
+    for tone in gray.run(y, area.left, area.right) {
       (darkest, lightest, total) = (min(darkest, tone), max(lightest, tone), total + tone)
     }
   }
@@ -146,14 +187,16 @@ fn refined(rough: Screen, pits: [Pit]) -> Screen? {
 
 // Each pixel is the average of four. An odd last row or column counts twice.
 fn halved(gray: Picture) -> Picture {
-  (width, height) = (gray.width.ceil_div(2), gray.height.ceil_div(2))
-  var samples = List.filled(width * height, u8(0))
-  samples.parallel_chunks(width, (start, edit out) => {
-    y = 2 * (start / width)
-    halve_rows(gray.row(y), gray.row(min(y + 1, gray.height - 1)), edit out)
-  })
+  require gray.left % 2 == 0, gray.top % 2 == 0
 
-  Picture { width, height, channels: 1, samples }
+  area = gray.bounds().in_cells(2)
+  var samples = List.filled(area.width() * area.height(), u8(0))
+  for y in area.top..area.bottom {
+    edit out = samples[area.index(area.left, y)..][..area.width()]
+    halve_rows(gray.row(2 * y), gray.row(min(2 * y + 1, gray.bounds().bottom - 1)), edit out)
+  }
+
+  Picture.at(area, 1, samples)
 }
 
 simd fn halve_rows(upper: [u8], lower: [u8], edit out: [u8]) {

@@ -1,5 +1,7 @@
 import ./press { add_grain, blank_page, print_hatching, print_tint, print_type, square_screen }
 
+fn surveyed(page: Picture) -> List<Reading> { survey(Scan.of(page)) }
+
 // Whether each step of the true screen is one of the measured screen's, to within `error` of it.
 fn is_measured(truth: Screen, measured: Screen, error: F64) -> Bool {
   steps = [measured.u, measured.v, measured.u + measured.v, measured.u - measured.v]
@@ -13,7 +15,7 @@ fn clearest_reading(screen: Screen, darkness: F64) -> Screen {
   var page = blank_page(160, 160)
   print_tint(edit page, page.bounds(), screen, darkness)
   add_grain(edit page, 1)
-  survey(page).first()?.screen else panic("no dots were found")
+  surveyed(page).first()?.screen else panic("no dots were found")
 }
 
 type Tenths = Int where 30 <= it <= 235
@@ -42,7 +44,7 @@ test "hatching repeats in only one direction" (spacing: Tenths, degrees: Degrees
   var page = blank_page(160, 160)
   print_hatching(edit page, page.bounds(), F64(spacing) / 10.0, F64(degrees))
   add_grain(edit page, degrees)
-  expect survey(page).is_empty()
+  expect surveyed(page).is_empty()
 }
 
 type MeshTenths = Int where 60 <= it <= 240
@@ -55,7 +57,7 @@ test "a mesh of thin lines is a drawing" (spacing: MeshTenths, degrees: Degrees)
     min(steps.x.floor_mod(1.0), steps.y.floor_mod(1.0)) < 0.12
   })
 
-  expect survey(page).is_empty()
+  expect surveyed(page).is_empty()
 }
 
 test "square dots aren't a mesh" {
@@ -66,7 +68,7 @@ test "square dots aren't a mesh" {
     max(steps.x.floor_mod(1.0), steps.y.floor_mod(1.0)) < side
   })
 
-  expect survey(page).any(reading => is_measured(screen, reading.screen, 0.02))
+  expect surveyed(page).any(reading => is_measured(screen, reading.screen, 0.02))
 }
 
 type Stroke = Int where 8 <= it <= 60
@@ -75,17 +77,17 @@ test "lines of type have no screen" (stroke: Stroke, is_one_letter: Bool, seed: 
   var page = blank_page(160, 160)
   letters = if is_one_letter { 1 } else { press.all_letters }
   print_type(edit page, page.bounds(), F64(stroke) / 10.0, letters, seed)
-  expect survey(page).is_empty()
+  expect surveyed(page).is_empty()
 }
 
 test "the leader dots of a tightly set table have no screen" {
   var page = blank_page(160, 160)
   print_tint(edit page, page.bounds(), Screen { u: vec2(14.0, 0.0), v: vec2(0.0, 16.7) }, 0.15)
-  expect survey(page).is_empty()
+  expect surveyed(page).is_empty()
 }
 
 test "static has no screen" (width: u8, height: u8) {
-  expect survey(press.static_page(Int(width) + 1, Int(height) + 1, 1, width)).is_empty()
+  expect surveyed(press.static_page(Int(width) + 1, Int(height) + 1, 1, width)).is_empty()
 }
 
 test "halving averages each four pixels" {
@@ -93,14 +95,16 @@ test "halving averages each four pixels" {
   expect halved(page) == Picture { width: 2, height: 2, channels: 1, samples: [6, 10, 2, 255] }
 }
 
-test "a sliver of a page has no screen" { expect survey(press.static_page(4, 2, 1, 3)).is_empty() }
+test "a sliver of a page has no screen" {
+  expect surveyed(press.static_page(4, 2, 1, 3)).is_empty()
+}
 
 test "neither pits along a trench nor the moire of fine lines make a screen" {
   (spacing, degrees) = each((8.3, 5), (3.3, 3))
   var page = blank_page(160, 160)
   print_hatching(edit page, page.bounds(), spacing, F64(degrees))
   add_grain(edit page, degrees)
-  expect survey(page).is_empty()
+  expect surveyed(page).is_empty()
 }
 
 test "a coarse screen that's nearly level is measured" {
