@@ -6,6 +6,7 @@ import cores
 import ./mask { Mask, Run, size_of }
 import ./outline { Outline }
 import ./picture { Channels, Picture, Rect }
+import ./scan { Disturbed }
 
 // A smoothed tint stays within this many levels of its tone.
 const evenness = 12
@@ -30,7 +31,7 @@ pub fn find_lettering(
   outline: Outline,
   area: Rect,
   channels: Channels,
-  smoothed: concurrent fn(Rect) -> Picture,
+  smoothed: concurrent fn(Rect) -> Picture fails Disturbed,
 ) -> Lettering? {
   size = outline.cell_size
   cells = area.in_cells(size)

@@ -7,8 +7,8 @@ import io
 import system
 import ./descreen { find_photographs }
 import ./netpbm
-import ./photograph { Photograph, Region, render }
-import ./scan { Scan }
+import ./photograph { Region, render }
+import ./scan { Disturbed, Scan }
 
 // Smooths away the printed dots in a scanned page's photographs, and lists the regions treated.
 data Options {
@@ -24,21 +24,26 @@ const bad_scan = 1
 const bad_arguments = 2
 const lost_output = 3
 
-fn read_page(scan: Path) -> Scan {
+fn read_whole(scan: Path) -> Scan {
   file = io.read(scan) catch e { fail Failure { exit_code: bad_arguments, message: "{e}" } }
   Scan.of(netpbm.decode(file)) catch problem {
     fail Failure { exit_code: bad_scan, message: "can't use the scan: {problem.message}" }
   }
 }
 
-fn save_page(scan: Scan, photographs: [Photograph], out: Path) {
+fn save_page(scan: Scan, out: Path) -> List<Region> {
+  photographs = find_photographs(scan)
   io.save_with(out, add => {
     add(netpbm.header(scan.bounds, scan.channels))
     for batch in scan.bounds.bands(64).chunks(8) {
       pieces = cores.map(batch, band => render(scan, photographs, band))
       for at, band in batch { add(pieces[at].rows(band.top, band.bottom)) }
     }
+
+    scan.confirm_unchanged()
   })
+
+  photographs.map(photograph => photograph.region)
 }
 
 fn region_list(regions: [Region]) -> Text {
@@ -57,15 +62,20 @@ fn run(options: Options) {
   // Nothing is saved until OUT has been found to be another file than the scan.
   claim before io.save_with(out, _, _) { io.is_same_file(options.scan.path(), out) returned false }
 
-  scan = read_page(options.scan.path())
+  scan = Scan.open(options.scan.path()) else read_whole(options.scan.path())
   {
     if io.is_same_file(options.scan.path(), options.out.path()) {
       fail Failure { exit_code: bad_arguments, message: "OUT would overwrite the scan" }
     }
 
-    photographs = find_photographs(scan)
-    save_page(scan, photographs, options.out.path())
-    io.write_stdout(region_list(photographs.map(photograph => photograph.region)))
+    regions = save_page(scan, options.out.path()) catch Disturbed(_) {
+      // Reading it whole either gets one version of the file, or says what's wrong with it.
+      save_page(read_whole(options.scan.path()), options.out.path()) catch Disturbed(_) {
+        panic("a page in memory was disturbed")
+      }
+    }
+
+    io.write_stdout(region_list(regions))
   } catch io.Error(e) {
     fail Failure { exit_code: lost_output, message: "{e}" }
   }

@@ -19,9 +19,11 @@ const blank = ascii_set(" \t\r\n")
 const digits = ascii_set("0123456789")
 const line_ends = ascii_set("\r\n")
 
-// A bitmap becomes a gray picture, since its smoothed photographs will need the tones in between.
-pub fn decode(take file: List<u8>) -> Picture {
-  claim never panics
+// `size` is the header's own, in bytes.
+data Header { format: Format, width: Length, height: Length, size: Size }
+
+fn read_header(file: [u8]) -> Header {
+  claim if succeeds { result.size <= file.size }
 
   format: Format = match file[..] {
     ['P', '4', ..] => :bitmap
@@ -38,16 +40,41 @@ pub fn decode(take file: List<u8>) -> Picture {
   // Exactly one blank ends the header, because the first sample may look like another.
   skip_comment(file, edit at)
   if at == file.size or not blank.has(file[at]) { fail Problem.bad_header }
-  file.remove_range(0, at + 1)
+  Header { format, width, height, size: at + 1 }
+}
+
+// A bitmap becomes a gray picture, since its smoothed photographs will need the tones in between.
+pub fn decode(take file: List<u8>) -> Picture {
+  claim never panics
+
+  Header { format, width, height, size } = read_header(file)
+  file.remove_range(0, size)
 
   row_size = if format is :bitmap { width.ceil_div(8) } else { width * format.channels }
   if file.size / row_size < height { fail Problem.truncated }
-  if not file[row_size * height..].trim().is_empty() { fail Problem.trailing_data }
+  if not is_padding(file[row_size * height..]) { fail Problem.trailing_data }
   file.truncate(row_size * height)
 
   samples = if format is :bitmap { unpack_bits(file, width, height) } else { take file }
   Picture { width, height, channels: format.channels, samples }
 }
+
+// Where a file's samples are. They go from `start` up to `end`, row by row.
+pub data Layout { width: Length, height: Length, channels: Channels, start: Size, end: Size }
+
+// Finds the samples from a file's first bytes and its size. Returns none if they can't be read in
+// place, or if anything is amiss, which `decode` can explain.
+pub fn locate(head: [u8], file_size: Size) -> Layout? {
+  claim never panics
+
+  Header { format, width, height, size } = read_header(head) catch _ { return none }
+  row_size = width * format.channels
+  if format is :bitmap or (file_size - size) / row_size < height { return none }
+  Layout { width, height, channels: format.channels, start: size, end: size + row_size * height }
+}
+
+// Whether these bytes may follow the last pixel.
+pub fn is_padding(rest: [u8]) -> Bool { rest.trim().is_empty() }
 
 // A file is this header, followed by the picture's samples.
 pub fn header(page: Rect, channels: Channels) -> Text {

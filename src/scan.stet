@@ -1,21 +1,80 @@
 // The scanned page, which is looked at a piece at a time.
+//
+// A piece is read from the file each time that it's needed. The system has the file in its cache,
+// so that's about as fast as keeping a copy, and takes far less memory.
+import io
 import cpu/simd512
+import ./netpbm
 import ./picture { Channels, Picture, Rect }
 
-pub type Scan { pub readonly bounds: Rect, pub readonly channels: Channels, page: Picture }
+pub type Scan { pub readonly bounds: Rect, pub readonly channels: Channels, source: Source }
+
+// `start` is where the samples begin, and `stat` is from before anything was read.
+type Source = in_memory(List<u8>) | in_file(file: io.File, start: Size, stat: io.Stat)
+
+// The file couldn't be read any more, or isn't what it was when it was opened.
+pub data Disturbed {}
 
 pub fn Scan.of(take page: Picture) -> Scan {
-  Scan { bounds: page.bounds(), channels: page.channels, page }
+  Scan { bounds: page.bounds(), channels: page.channels, source: :in_memory(take page.samples) }
 }
+
+// A file with a longer header than this, or more blanks after its last pixel, is read whole.
+const max_extra_bytes = 4096
+
+// Returns none unless it's an ordinary file with a gray or color page, and nothing is wrong with
+// it.
+pub fn Scan.open(path: Path) -> Scan? {
+  {
+    // Opening a pipe only to look at it would lose what's written to it.
+    if io.stat(path)?.kind != :file { return none }
+
+    file = io.open(path)
+    stat = file.stat()
+    size = try Size.of(stat.size)
+    layout = try netpbm.locate(try file.read_exact(0, min(size, max_extra_bytes)), size)
+    if size - layout.end > max_extra_bytes { return none }
+    if not netpbm.is_padding(try file.read_exact(layout.end, size - layout.end)) { return none }
+
+    bounds = Rect { left: 0, top: 0, right: layout.width, bottom: layout.height }
+    Scan { bounds, channels: layout.channels, source: :in_file(file, layout.start, stat) }
+  } catch _ {
+    none
+  }
+}
+
+// Fails if the pieces that were read might not all be of one page.
+pub fn Scan.confirm_unchanged(self) {
+  :in_file(file, _, stat) = @source else return
+  if (file.stat() catch _ { fail Disturbed {} }) != stat { fail Disturbed {} }
+}
+
+// A call on the system takes about as long as copying this many bytes.
+const bytes_per_call = 4096
 
 // Returns a piece of the page that has all of `area`. If that sticks out of the page, the piece has
 // whatever is mirrored there, so `Picture.copy_block` gives the same as it would for the whole
 // page.
 pub fn Scan.read(self, area: Rect) -> Picture {
   piece = area.mirrored_into(@bounds)
+  if (@bounds.width() - piece.width()) * @channels <= bytes_per_call {
+    rows = Rect { ..@bounds, top: piece.top, bottom: piece.bottom }
+    return Picture.at(rows, @channels, @samples_from(0, rows.top, rows.width() * rows.height()))
+  }
+
   var samples = List<u8>()
-  for y in piece.top..piece.bottom { samples.extend(@page.run(y, piece.left, piece.right)) }
+  samples.reserve(piece.width() * piece.height() * @channels)
+  for y in piece.top..piece.bottom { samples.extend(@samples_from(piece.left, y, piece.width())) }
   Picture.at(piece, @channels, samples)
+}
+
+fn Scan.samples_from(self, x: Int, y: Int, pixels: Size) -> List<u8> {
+  (at, count) = (@bounds.index(x, y) * @channels, pixels * @channels)
+  match @source {
+    :in_memory(samples) => copy samples[at..][..count]
+    :in_file(file, start, _) => (file.read_exact(start + at, count) catch _ { none })
+      else fail Disturbed {}
+  }
 }
 
 // Like `read`, but it mixes the colors, since finding the dots needs only one channel.

@@ -27,3 +27,9 @@ grep -q 'no such file or folder' err
 
 expect_exit 0 "$PROGRAM" --help
 grep -q usage out
+
+# A pipe can't be read a piece at a time.
+mkfifo pipe.pgm
+cat scan.pgm > pipe.pgm &
+expect_exit 0 "$PROGRAM" pipe.pgm piped.pgm
+cmp scan.pgm piped.pgm
