@@ -1,68 +1,134 @@
-// Finds a page's photographs, from what the survey has read.
-import ./cells
-import ./mask { Mask, is_among }
-import ./outline { Outline, find_outline }
-import ./photograph { Photograph, Region }
+// The whole job for one page: find the photographs, and write the page with them smoothed.
+import cores
+import io
+import ./photograph { Photograph, Region, is_rendered_alike, render }
 import ./picture { Rect }
 import ./scan { Scan }
-import ./screen { Screen }
-import ./shifts { tile_size }
-import ./survey { Reading, survey }
+import ./search { Search }
+import ./survey { Reading, Tile, read_tiles, skim }
 
-// Returns them from the top of the page down.
-pub fn find_photographs(scan: Scan) -> List<Photograph> {
-  readings = survey(scan)
-  ink_below = cells.ink_threshold(scan)
+// The new page is made this many rows at a time, which divides the survey's bands.
+const band_height = 64
 
-  var outlines = List<Outline>(), regions = List<Region>()
-  for reading in readings {
-    if outlines.any(outline => is_inside(reading, outline)) { continue }
-    outline = find_outline(scan, ink_below, reading, outlines, () => {
-      likely_area(reading, readings, outlines)
-    }) else continue
-
-    bounds = outline.cover.bounds() else panic("an outline covers nothing")
-    area = bounds.scaled(outline.cell_size).within(scan.bounds)
-    regions.push(Region { area, screen: measured_screen(reading, readings, outline) })
-    outlines.push(outline)
+// Passes `add` the new page's samples in order, once the whole page has been surveyed. Returns the
+// regions that were treated, from the top of the page down.
+pub fn descreen_in_order(scan: Scan, add: fn([u8]) fails io.Error) -> List<Region> {
+  var search = Search()
+  _ = search.add(scan, survey.survey(scan))
+  photographs = search.photographs(scan, search.regions(scan.bounds))
+  for batch in scan.bounds.bands(band_height).chunks(8) {
+    pieces = cores.map(batch, band => render(scan, photographs, band))
+    for at, band in batch { add(pieces[at].rows(band.top, band.bottom)) }
   }
 
-  for i in 0..outlines.size { outlines[i].make_way_for(outlines[i + 1..]) }
+  photographs.map(photograph => photograph.region)
+}
 
-  var order = List.filled_by(regions.size, at => at), photographs = List<Photograph>()
-  order.sort_by(at => (regions[at].area.top, regions[at].area.left))
-  for at in order {
-    photographs.push(Photograph(scan, regions[at], outlines[at], photographs))
+// Gives the same page and regions, but starts writing as soon as it can guess what the page will
+// be. Most tiles have no dots, so they're surveyed while the disk works. If they do hold a
+// surprise, the rows that it affects are written again.
+//
+// `write` gets the number of a row, and the samples of some rows from there on.
+pub fn descreen(scan: Scan, write: concurrent fn(Int, [u8]) fails io.Error) -> List<Region> {
+  // A band that has no dots is most likely to stay as it is.
+  skims = cores.map(scan.bounds.bands(survey.band_height), band => {
+    found = skim(scan, band)
+    if found.readings.is_empty() {
+      for rows in band.bands(band_height) { write_band(scan, [], rows, write) }
+    }
+
+    found
+  })
+
+  var search = Search()
+  _ = search.add(scan, skims.flat_map(found => found.readings))
+
+  // One more reading from inside a photograph would change its filter a little, and so all its
+  // rows.
+  var inside = List<Job>(), outside = List<Job>()
+  for found in skims {
+    var curious = List<Tile>(), others = List<Tile>()
+    for tile in found.unread {
+      if search.is_curious_about(tile, scan.bounds) {
+        curious.push(tile)
+      } else {
+        others.push(tile)
+      }
+    }
+
+    if not curious.is_empty() { inside.push(:read(curious)) }
+    if not others.is_empty() { outside.push(:read(others)) }
   }
 
-  photographs
-}
+  _ = search.add(scan, run(scan, [], inside, write))
+  guessed_regions = search.regions(scan.bounds)
+  guess = search.photographs(scan, guessed_regions)
+  unwritten = writes(scan, band => {
+    not (skims[band.top / survey.band_height].readings.is_empty()
+      and is_rendered_alike([], guess, band))
+  })
 
-// The rectangle around the tiles that have about the same screen, and lead up to this one.
-fn likely_area(first: Reading, readings: [Reading], earlier: [Outline]) -> Rect {
-  spacing = first.screen.spacing()
-  var tiles = List<Rect>(), window = first.tile.in_cells(tile_size)
-  for reading in readings {
-    if (reading.screen.spacing() - spacing).abs() > 0.1 * spacing { continue }
-    if earlier.any(outline => is_inside(reading, outline)) { continue }
-    tile = reading.tile.in_cells(tile_size)
-    window = window.joined(tile)
-    tiles.push(tile)
+  late = run(scan, guess, interleaved(unwritten, outside), write)
+  if late.is_empty() { return guess.map(photograph => photograph.region) }
+
+  is_outlined_again = search.add(scan, late)
+  regions = search.regions(scan.bounds)
+  if not is_outlined_again and regions == guessed_regions {
+    return guess.map(photograph => photograph.region)
   }
 
-  var alike = Mask.empty(window)
-  for tile in tiles { alike.add_all(tile) }
-  start = (first.tile.left / tile_size, first.tile.top / tile_size)
-  bounds = alike.parts_where(part => is_among(start, part)).bounds() else panic("no first tile")
-  bounds.scaled(tile_size)
+  photographs = search.photographs(scan, regions)
+  _ = run(
+    scan,
+    photographs,
+    writes(scan, band => not is_rendered_alike(guess, photographs, band)),
+    write,
+  )
+  photographs.map(photograph => photograph.region)
 }
 
-fn measured_screen(first: Reading, readings: [Reading], outline: Outline) -> Screen {
-  inside = readings.filter(reading => is_inside(reading, outline))
-  first.screen.refined_by(inside.sorted_by(reading => reading.blur).map(reading => reading.screen))
+type Job = read(List<Tile>) | write(Rect)
+
+fn writes(scan: Scan, is_due: fn(Rect) -> Bool) -> List<Job> {
+  scan.bounds.bands(band_height).filter(is_due).map(band => Job.write(band))
 }
 
-fn is_inside(reading: Reading, outline: Outline) -> Bool {
-  Rect { left, top, right, bottom } = reading.tile
-  outline.has_dots_near((left + right) / 2, (top + bottom) / 2)
+// Only one core can write at a time, so the others are given tiles to read meanwhile. A third of
+// those are kept for last, while the disk catches up.
+fn interleaved(take writing: List<Job>, take reading: List<Job>) -> List<Job> {
+  var jobs = List<(Int, Job)>()
+  (write_count, read_count) = (writing.size, reading.size)
+  for at, job in take writing { jobs.push((2 * at * read_count, job)) }
+  for at, job in take reading { jobs.push((3 * at * write_count, job)) }
+  jobs.sort_by(((turn, _)) => turn)
+  jobs.map(((_, job)) => job)
+}
+
+// Returns whatever the jobs read.
+fn run(
+  scan: Scan,
+  photographs: [Photograph],
+  jobs: [Job],
+  write: concurrent fn(Int, [u8]) fails io.Error,
+) -> List<Reading> {
+  cores
+    .map(jobs, job => {
+      match job {
+        :read(tiles) => read_tiles(scan, tiles)
+        :write(band) => {
+          write_band(scan, photographs, band, write)
+          List<Reading>()
+        }
+      }
+    })
+    .flatten()
+}
+
+fn write_band(
+  scan: Scan,
+  photographs: [Photograph],
+  band: Rect,
+  write: fn(Int, [u8]) fails io.Error,
+) {
+  write(band.top, render(scan, photographs, band).rows(band.top, band.bottom))
 }

@@ -3,16 +3,25 @@ import ./plain/descreen as plain
 import ./press { add_grain, blank_page, mean, print_hatching, print_tint, print_type, rect }
 import ./press { roughness, samples_in, square_screen }
 
+locked port Sheet = Rows { write, samples }
+
+type Rows { rows: Map<Int, List<u8>> = Map() }
+
+fn Rows.write(edit self, top: Int, samples: [u8]) { @rows[top] = copy samples }
+
+fn Rows.samples(self) -> List<u8> {
+  @rows.entry_list().sorted_by(entry => entry.key).flat_map(entry => entry.value)
+}
+
 // Every page that a test passes here is also compared with the plain version's.
 fn descreened(scan: Picture) -> (Picture, List<Region>) {
   source = Scan.of(scan)
-  photographs = find_photographs(source)
-  var samples = List<u8>(), plain_page = copy scan
-  for band in scan.bounds().bands(37) {
-    samples.extend(photograph.render(source, photographs, band).rows(band.top, band.bottom))
+  (regions, samples) = with Sheet = Rows {} {
+    (descreen(source, (top, rows) => Sheet.write(top, rows)), Sheet.samples())
   }
 
-  (page, regions) = (Picture { ..scan, samples }, photographs.map(each => each.region))
+  page = Picture { ..scan, samples }
+  var plain_page = copy scan
   plain_regions = plain.descreen(edit plain_page)
   expect regions == plain_regions.map(region => Region { area: region.area, screen: region.screen })
   expect page == plain_page
@@ -35,6 +44,30 @@ test "a jumbled page comes out as the plain version's does" (seed: u32) {
   scan = press.jumbled_page(360, seed)
   (page, regions) = descreened(scan)
   expect is_copied_outside(scan, page, regions)
+}
+
+test "a photograph that skimming misses is found later, and its rows are written again" {
+  var scan = blank_page(500, 300)
+  press.print_photograph(edit scan, rect(5, 5, 100, 110), square_screen(5.0, 45.0), 0.4, 0.2)
+  missed = rect(330, 10, 100, each(100, 121))
+  press.print_photograph(edit scan, missed, square_screen(6.0, 15.0), 0.5, 0.2)
+  skimmed = skim(Scan.of(scan), rect(0, 0, 500, 128))
+  expect not skimmed.readings.any(reading => reading.tile.overlaps(missed))
+
+  expect descreened(scan).1.size == 2
+}
+
+test "a wide page comes out the same in order, or with guesses" (seed: u32) {
+  set_time_limit(120s)
+  var scan = blank_page(900, 140)
+  for i in 0..3 {
+    part = press.in_gray(press.jumbled_page(140, Int(seed) + i))
+    scan.paste(rect(300 * i + Int(seed) % 150, 0, part.width, part.height), part.samples)
+  }
+
+  var samples = List<u8>()
+  regions = descreen_in_order(Scan.of(scan), rows => samples.extend(rows))
+  expect descreened(scan) == (Picture { ..scan, samples }, regions)
 }
 
 fn shrunk(area: Rect, by: Int) -> Rect {

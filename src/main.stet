@@ -2,12 +2,12 @@
 //
 // The command line and the files. Everything else works on pictures in memory.
 import cli
-import cores
 import io
 import system
-import ./descreen { find_photographs }
+import ./descreen { descreen, descreen_in_order }
+import ./draft { Draft }
 import ./netpbm
-import ./photograph { Region, render }
+import ./photograph { Region }
 import ./scan { Disturbed, Scan }
 
 // Smooths away the printed dots in a scanned page's photographs, and lists the regions treated.
@@ -32,18 +32,28 @@ fn read_whole(scan: Path) -> Scan {
 }
 
 fn save_page(scan: Scan, out: Path) -> List<Region> {
-  photographs = find_photographs(scan)
-  io.save_with(out, add => {
-    add(netpbm.header(scan.bounds, scan.channels))
-    for batch in scan.bounds.bands(64).chunks(8) {
-      pieces = cores.map(batch, band => render(scan, photographs, band))
-      for at, band in batch { add(pieces[at].rows(band.top, band.bottom)) }
-    }
+  header = netpbm.header(scan.bounds, scan.channels)
+  draft = Draft.beside(out) else return save_in_order(scan, header, out)
+  draft.save(() => {
+    draft.write_at(0, header)
+    regions = descreen(scan, (row, samples) => {
+      draft.write_at(header.size + scan.bounds.index(0, row) * scan.channels, samples)
+    })
 
+    scan.confirm_unchanged()
+    regions
+  })
+}
+
+fn save_in_order(scan: Scan, header: Str, out: Path) -> List<Region> {
+  var regions = List<Region>()
+  io.save_with(out, add => {
+    add(header)
+    regions = descreen_in_order(scan, add)
     scan.confirm_unchanged()
   })
 
-  photographs.map(photograph => photograph.region)
+  regions
 }
 
 fn region_list(regions: [Region]) -> Text {
@@ -61,6 +71,7 @@ fn region_list(regions: [Region]) -> Text {
 fn run(options: Options) {
   // Nothing is saved until OUT has been found to be another file than the scan.
   claim before io.save_with(out, _, _) { io.is_same_file(options.scan.path(), out) returned false }
+  claim before Draft.beside(out) { io.is_same_file(options.scan.path(), out) returned false }
 
   scan = Scan.open(options.scan.path()) else read_whole(options.scan.path())
   {

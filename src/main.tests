@@ -56,3 +56,11 @@ test "each failure has its exit code, and leaves OUT alone" with scenarios {
 test "whatever fails, OUT is the old file or the whole new page" with scenarios {
   with_tool(() => check_all_or_nothing("in.pgm old.pgm"))
 }
+
+test "the same holds when a page's rows are written by several cores" with scenarios {
+  scan = press.static_page(12, 300, 1, seed: 1)
+  with_tool(() => {
+    write_file("scan.pgm", concat([netpbm.header(scan.bounds(), 1), scan.samples]))
+    check_all_or_nothing("scan.pgm old.pgm")
+  })
+}

@@ -43,21 +43,40 @@ pub fn Photograph.new(
 // Returns a piece of the page that has `wanted`, with the photographs smoothed there. What it has
 // besides may be smoothed or not.
 pub fn render(scan: Scan, photographs: [Photograph], wanted: Rect) -> Picture {
-  // A filter reads around what it changes, so earlier photographs may be needed a little further
-  // out.
-  var needed: List<Rect> = [wanted], whole = wanted
-  var parts = List<(Int, Rect)>()
+  parts = parts_for(photographs, wanted)
+  var whole = wanted
+  for (at, part) in parts {
+    whole = whole.joined(part.grown(photographs[at].filter.reach))
+  }
+
+  var piece = scan.read(whole)
+  smooth_parts(edit piece, photographs, parts)
+  piece
+}
+
+// Whether `render` is sure to give the same pixels in `wanted` with either list.
+pub fn is_rendered_alike(these: [Photograph], those: [Photograph], wanted: Rect) -> Bool {
+  (ours, theirs) = (parts_for(these, wanted), parts_for(those, wanted))
+  if ours.size != theirs.size { return false }
+  for i in 0..ours.size {
+    if these[ours[i].0] != those[theirs[i].0] { return false }
+  }
+
+  true
+}
+
+// The photographs that affect `wanted`, by their indexes, each with the part of it that does.
+fn parts_for(photographs: [Photograph], wanted: Rect) -> List<(Int, Rect)> {
+  // A filter reads around what it changes, so earlier photographs may be needed further out.
+  var needed: List<Rect> = [wanted], parts = List<(Int, Rect)>()
   for at, photograph in reverse photographs {
     part = part_within(photograph.region.area, needed) else continue
     parts.push((at, part))
     needed.push(part.grown(photograph.filter.reach))
-    whole = whole.joined(part.grown(photograph.filter.reach))
   }
 
-  var piece = scan.read(whole)
   parts.reverse()
-  smooth_parts(edit piece, photographs, parts)
-  piece
+  parts
 }
 
 // The rectangle around all that `area` shares with the others.
@@ -70,7 +89,6 @@ fn part_within(area: Rect, others: [Rect]) -> Rect? {
   part?.within(area)
 }
 
-// Each part is an index into `photographs`, and a rectangle to smooth.
 fn smooth_parts(edit piece: Picture, photographs: [Photograph], parts: [(Int, Rect)]) {
   // Pixels outside the listed regions are copied exactly.
   tested claim piece.is_same_outside(old piece, photographs.map(each => each.region.area))

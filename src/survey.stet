@@ -8,55 +8,131 @@ import ./scan { Scan }
 import ./screen { Screen }
 import ./shifts { margin, tile_size }
 
-// The smaller `blur` is, the better the screen was measured.
-pub data Reading { tile: Rect, screen: Screen, blur: F64 }
+// The smaller `blur` is, the better the screen was measured. `source` is the tile that was read, of
+// which `tile` has the pixels, or a quarter of them.
+pub data Reading {
+  tile: Rect,
+  screen: Screen,
+  blur: F64,
+  source: Tile = Tile { is_coarse: false, row: 0, column: 0 },
+}
+
+// A coarse tile is one of the half-size page.
+pub data Tile { is_coarse: Bool, row: i32, column: i32 }
+
+// The clearest readings come first, but all fine screens before coarse ones. Halving the page, to
+// look for coarse dots, can turn fine ones into a moire that looks like a screen of its own.
+pub fn Reading.rank(self) -> (Bool, F64, i32, i32) {
+  (@source.is_coarse, @blur, @source.row, @source.column)
+}
 
 // A tile has to be clear to be measured, and a photograph only needs one such tile.
 const max_blur = 0.4
 
-// Returns the clearest readings first, but all fine screens before coarse ones. Halving the page,
-// to look for coarse dots, can turn fine ones into a moire that looks like a screen of its own.
+// A band is a row of coarse tiles, and the two rows of fine ones in the same place.
+pub const band_height = 2 * tile_size
+
+// Reads every tile, and returns the readings by rank.
 pub fn survey(scan: Scan) -> List<Reading> {
-  bands = cores.map(List.filled_by(band_count(scan.bounds), at => at), band => {
-    tiles = tiles_in_band(scan.bounds, band)
-    view = View(scan, tiles)
-    tiles.filter_map(tile => view.read(tile).map(reading => (tile.is_coarse, reading)))
+  readings = cores.map(scan.bounds.bands(band_height), band => {
+    read_tiles(scan, rows_of_tiles(scan.bounds, band).flatten())
   })
 
-  found = bands.flatten().sorted_by(((is_coarse, reading)) => (is_coarse, reading.blur))
-  found.map(((_, reading)) => reading)
+  readings.flatten().sorted_by(reading => reading.rank())
 }
 
-// A coarse tile is one of the half-size page.
-data Tile { is_coarse: Bool, row: Int, column: Int }
+// The tiles should be of one band.
+pub fn read_tiles(scan: Scan, tiles: [Tile]) -> List<Reading> {
+  view = View(scan, tiles)
+  tiles.filter_map(tile => view.read(tile))
+}
 
-// A band is a row of coarse tiles, and the two rows of fine ones in the same place.
-fn band_count(page: Rect) -> Int { page.height().ceil_div(2 * tile_size) }
+pub data Skim { readings: List<Reading>, unread: List<Tile> }
 
-fn tiles_in_band(page: Rect, band: Int) -> List<Tile> {
-  var tiles = List<Tile>()
-  for (is_coarse, row) in [(false, 2 * band), (false, 2 * band + 1), (true, band)] {
-    sheet = if is_coarse { page.in_cells(2) } else { page }
+// Skimming tries one tile in this many, and follows the dots from there until it misses twice.
+const skim_step = 8
+const max_misses = 2
 
-    // A sliver would repeat only because it's mirrored at its edges.
-    if min(sheet.width(), sheet.height()) <= max_shift or row * tile_size >= sheet.height() {
-      continue
+// Reads most of a band's dotted tiles, and few of the others. If it finds no dots, it reads them
+// all.
+pub fn skim(scan: Scan, band: Rect) -> Skim {
+  rows = rows_of_tiles(scan.bounds, band)
+  view = View(scan, rows.flatten())
+  var readings = List<Reading>(), unread = List<Tile>()
+  for tiles in rows {
+    var is_read = List.filled(tiles.size, false)
+
+    // Each row starts at another column, so that no narrow photograph is missed in all of them.
+    for start in 3 * Int(tiles[0].row) % skim_step..tiles.size by skim_step {
+      if is_read[start] { continue }
+      is_read[start] = true
+      readings.push(view.read(tiles[start]) else continue)
+      for direction in [-1, 1] {
+        var at = start + direction, misses = 0
+        while misses < max_misses and 0 <= at < tiles.size and not is_read[at] {
+          is_read[at] = true
+          misses += 1
+          if view.read(tiles[at]) is some(reading) {
+            readings.push(reading)
+            misses = 0
+          }
+
+          at += direction
+        }
+      }
     }
 
-    for column in 0..sheet.width().ceil_div(tile_size) {
-      tiles.push(Tile { is_coarse, row, column })
+    for at, tile in tiles {
+      if not is_read[at] { unread.push(tile) }
     }
   }
 
-  tiles
+  if readings.is_empty() {
+    Skim { readings: unread.filter_map(tile => view.read(tile)), unread: [] }
+  } else {
+    Skim { readings, unread }
+  }
+}
+
+fn rows_of_tiles(page: Rect, band: Rect) -> List<List<Tile>> {
+  first = band.top / tile_size
+  var rows = List<List<Tile>>()
+  for (is_coarse, row) in [(false, first), (false, first + 1), (true, first / 2)] {
+    sheet = if is_coarse { page.in_cells(2) } else { page }
+
+    // A sliver would repeat only because it's mirrored at its edges.
+    if min(sheet.width(), sheet.height()) > max_shift and row * tile_size < sheet.height() {
+      rows.push(List.filled_by(sheet.width().ceil_div(tile_size), column => Tile {
+        is_coarse,
+        row: i32(row),
+        column: i32(column),
+      }))
+    }
+  }
+
+  rows
 }
 
 // Its pixels on the page, or on the half-size page. One that would stick out is moved back.
 fn Tile.area(self, page: Rect) -> Rect {
   sheet = if @is_coarse { page.in_cells(2) } else { page }
-  left = min(@column * tile_size, max(sheet.width() - tile_size, 0))
-  top = min(@row * tile_size, max(sheet.height() - tile_size, 0))
+  left = min(Int(@column) * tile_size, max(sheet.width() - tile_size, 0))
+  top = min(Int(@row) * tile_size, max(sheet.height() - tile_size, 0))
   Rect { left, top, right: left + tile_size, bottom: top + tile_size }
+}
+
+// Where a reading of this tile could have its center.
+pub fn Tile.middle(self, page: Rect) -> Rect {
+  Rect { left, top, right, bottom } = @area(page)
+  inset = tile_size / 4
+  middle = Rect {
+    left: left + inset,
+    top: top + inset,
+    right: right - inset,
+    bottom: bottom - inset,
+  }
+
+  middle.scaled(if @is_coarse { 2 } else { 1 })
 }
 
 // As much of the page as it takes to read some tiles.
@@ -76,10 +152,12 @@ fn View.new(scan: Scan, tiles: [Tile]) -> View {
 }
 
 fn View.read(self, tile: Tile) -> Reading? {
-  if not tile.is_coarse { return read_tile_or_quarter(@gray, tile.area(@page)) }
+  found = try read_tile_or_quarter(if tile.is_coarse { @half } else { @gray }, tile.area(@page))
+  reading = Reading { ..found, source: tile }
+  if not tile.is_coarse { return reading }
 
-  reading = try (try read_tile_or_quarter(@half, tile.area(@page))).doubled()
-  if is_coarse_screen(reading.screen) { reading } else { none }
+  coarse = try reading.doubled()
+  if is_coarse_screen(coarse.screen) { coarse } else { none }
 }
 
 // At this size, a table of small type can repeat almost squarely, so "almost" isn't enough.
@@ -212,5 +290,5 @@ simd fn halve_rows(upper: [u8], lower: [u8], edit out: [u8]) {
 }
 
 fn Reading.doubled(self) -> Reading? {
-  Reading { tile: @tile.scaled(2), screen: try @screen.scaled(2.0), blur: @blur }
+  Reading { ..self, tile: @tile.scaled(2), screen: try @screen.scaled(2.0) }
 }

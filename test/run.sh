@@ -33,3 +33,18 @@ mkfifo pipe.pgm
 cat scan.pgm > pipe.pgm &
 expect_exit 0 "$PROGRAM" pipe.pgm piped.pgm
 cmp scan.pgm piped.pgm
+
+# A link at OUT is followed, an old file keeps its mode, and nothing else is left behind.
+mkdir pages
+echo old > pages/old.pgm
+chmod 640 pages/old.pgm
+ln -s old.pgm pages/link.pgm
+expect_exit 0 "$PROGRAM" scan.pgm pages/link.pgm
+test -L pages/link.pgm
+cmp scan.pgm pages/old.pgm
+expect_exit 0 "$PROGRAM" scan.pgm pages/old.pgm
+ls -l pages/old.pgm | grep -q '^-rw-r-----'
+test "$(ls -A pages | wc -l)" -eq 2
+
+expect_exit 0 "$PROGRAM" scan.pgm /dev/null
+expect_exit 3 "$PROGRAM" scan.pgm pages
