@@ -102,23 +102,74 @@ pub fn Mismatch.roundness(self) -> F64 {
 
 pub data Pit { shift: Shift, mismatch: F64 }
 
+// Ripples on a plateau are low points too, but no lower than the way there. A pit's mismatch is
+// below this share of the one halfway to it.
+const max_depth = 0.7
+
 // Returns one of each two opposite pits, the nearest first.
 pub simd fn Mismatch.pits(self) -> List<Pit> {
   simd512.enable()
-
-  // Most tiles have only ripples, so the pits are counted out before they're sorted.
+  deep_below = max_depth * @far_ceiling()
   var found = List<(Pit, Int)>()
   for x in 1 - half_reach..half_reach {
     var lowest = u64(@lowest_in_column(x) & ((1 << half_reach) - if x > 0 { 1 } else { 2 }))
     while lowest != 0 {
       y = masks.first_set_bit(lowest)
       lowest = masks.clear_first_set_bit(lowest)
+      if max(x.abs(), y) > near_reach and @floor_near(x, y) > deep_below { continue }
       if @pit_near(x, y) is some(pit) { found.push((pit, y)) }
     }
   }
 
   found.sort_by(((pit, y)) => (pit.shift.length_squared(), y))
   found.map(((pit, _)) => pit)
+}
+
+// Blank paper has about a hundred ripples. Those that are more than this many half pixels away can
+// be ruled out without being measured, by comparing `floor_near` with `far_ceiling`.
+const near_reach = 10
+
+// No pit at this sample is lower. Its bowl curves up, and its bottom is within a step on each axis.
+inline fn Mismatch.floor_near(self, x: Int, y: Int) -> F64 {
+  Bowl { height, slope, .. } = @bowl(x, y)
+  height - slope.x.abs() - slope.y.abs()
+}
+
+// Nothing is this high halfway to a pit that's beyond `near_reach`.
+inline fn Mismatch.far_ceiling(self) -> F64 {
+  var outer = [F32(0); lanes], inner = [F32(0); lanes]
+  for x in -max_shift - 1..=max_shift + 1 {
+    heights = @ceilings_in_column(x)
+    if x.abs() >= near_reach / 2 {
+      for y in 0..lanes { outer[y] = greatest(outer[y], heights[y]) }
+    } else {
+      for y in 0..lanes { inner[y] = greatest(inner[y], heights[y]) }
+    }
+  }
+
+  var ceiling = F32(0)
+  for y in 0..=max_shift + 1 { ceiling = greatest(ceiling, outer[y]) }
+  for y in near_reach / 2..=max_shift + 1 { ceiling = greatest(ceiling, inner[y]) }
+
+  // That adds far more than rounding can have lost.
+  1.01 * F64(ceiling) + 0.1
+}
+
+// The most that each sample's bowl can reach within half a step. There a neighbor at the side has a
+// weight of at most 3/8, and one at a corner 1/16.
+inline fn Mismatch.ceilings_in_column(self, x: Int) -> Column {
+  samples = @by_half_pixels[(x - 1 + half_reach) * column_size..][..3 * column_size]
+  (left, middle, right) = (samples, samples[column_size..], samples[2 * column_size..])
+  var heights = [F32(0); lanes]
+  for y in 0..lanes {
+    here = middle[y + 1]
+    across = (left[y + 1] - here).abs() + (right[y + 1] - here).abs()
+    down = (middle[y] - here).abs() + (middle[y + 2] - here).abs()
+    twist = (left[y] - right[y]).abs() + (left[y + 2] - right[y + 2]).abs()
+    heights[y] = here + 0.375 * (across + down) + 0.0625 * twist
+  }
+
+  heights
 }
 
 // A bit for each sample that's lower than its neighbors. Of two equal ones, only the first counts.
@@ -132,9 +183,13 @@ inline fn Mismatch.lowest_in_column(self, x: Int) -> u32 {
   })
 }
 
-// Unlike `min`, this is one instruction, since it needn't handle a NaN.
+// Unlike `min` and `max`, these are one instruction, since they needn't handle a NaN.
 inline fn least(a: F32, b: F32) -> F32 {
   if a < b { a } else { b }
+}
+
+inline fn greatest(a: F32, b: F32) -> F32 {
+  if a > b { a } else { b }
 }
 
 inline fn Mismatch.pit_near(self, x: Int, y: Int) -> Pit? {
@@ -142,8 +197,7 @@ inline fn Mismatch.pit_near(self, x: Int, y: Int) -> Pit? {
   step = try bowl.bottom()
   pit = Pit { shift: (vec2(F64(x), F64(y)) + step).scale(0.5), mismatch: bowl.height_at(step) }
 
-  // Ripples on a plateau are low points too, but no lower than the way there.
-  if pit.mismatch < 0.7 * @at(pit.shift.scale(0.5)) { pit } else { none }
+  if pit.mismatch < max_depth * @at(pit.shift.scale(0.5)) { pit } else { none }
 }
 
 // The quadratic surface through a sample and its neighbors. Steps from it are in half pixels.

@@ -52,3 +52,19 @@ test "dots leave pits at their neighbors, to a fraction of a pixel" {
 test "blank paper has no pits" {
   expect Mismatch(blank_page(1, 1), rect(0, 0, 64, 64)).pits().is_empty()
 }
+
+test "the bounds that rule out ripples hold for every low point" (seed: u32) {
+  page = each(press.in_gray(press.jumbled_page(120, seed)), static_page(80, 80, 1, seed))
+  tile = rect(Int(seed) % page.width, Int(seed) / 7 % page.height, 64, 64)
+  mismatch = Mismatch(page, tile)
+  ceiling = mismatch.far_ceiling()
+  for x in 1 - half_reach..half_reach {
+    for y in 0..half_reach {
+      if (mismatch.lowest_in_column(x) >> y) & 1 == 0 { continue }
+      step = mismatch.bowl(x, y).bottom() else continue
+      expect mismatch.bowl(x, y).height_at(step) >= mismatch.floor_near(x, y) - 0.001
+      halfway = (vec2(F64(x), F64(y)) + step).scale(0.25)
+      expect max(x.abs(), y) <= near_reach or mismatch.at(halfway) < ceiling
+    }
+  }
+}

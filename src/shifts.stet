@@ -62,8 +62,19 @@ pub simd fn compare_shifts(gray: Picture, tile: Rect) -> [[F32; lanes]; shifts_a
 
 inline fn Copies.new(gray: Picture, area: Rect) -> Copies {
   var plain = List.filled(stride * stride, u8(0))
-  gray.copy_block(area, stride, edit plain)
-  Copies { signed: plain.map(tone => i8(i16(tone) - 128)), plain }
+  if area.width() == stride and gray.bounds().contains(area) {
+    // With a constant width, each row is two loads, and the processor fetches many rows at once.
+    (samples, width) = (gray.samples[gray.bounds().index(area.left, area.top)..], gray.width)
+    for y in 0..stride {
+      plain[y * stride..][..stride].copy_from(samples[y * width..][..stride])
+    }
+  } else {
+    gray.copy_block(area, stride, edit plain)
+  }
+
+  var signed = List.filled(stride * stride, i8(0))
+  for at in 0..stride * stride { signed[at] = i8(i16(plain[at]) - 128) }
+  Copies { plain, signed }
 }
 
 // Where a copy of the tile begins in the rows of `Copies`.

@@ -1,6 +1,7 @@
 // Goes over a page tile by tile, and measures the screen wherever there are clear dots.
 import cores
 import vectors { Vec2, vec2 }
+import cpu/simd512
 import ./evidence { Evidence }
 import ./mismatch { Mismatch, Pit, max_shift }
 import ./picture { Picture, Rect }
@@ -280,6 +281,7 @@ fn halved(gray: Picture) -> Picture {
 simd fn halve_rows(upper: [u8], lower: [u8], edit out: [u8]) {
   require lower.size == upper.size, out.size == (upper.size + 1) / 2
 
+  simd512.enable()
   for x in 0..upper.size / 2 {
     out[x] = u8((u16(upper[2 * x]) + upper[2 * x + 1] + lower[2 * x] + lower[2 * x + 1] + 2) / 4)
   }
