@@ -3,7 +3,7 @@ import arrays
 import cores
 import ./kernel { Blend }
 import ./mask { Mask }
-import ./picture { Rect }
+import ./picture { Picture, Rect }
 import ./scan { Scan }
 import ./screen { Screen }
 import ./strip { Strip }
@@ -62,7 +62,7 @@ const band_height = 64
 pub fn classify(scan: Scan, ink_below: Int, screen: Screen, window: Rect) -> Contents {
   size = cell_size(screen)
   bands = cores.map(window.bands(band_height.ceil_div(size)), band => {
-    classify_band(scan, ink_below, screen, band)
+    classify_piece(scan.read_gray(pixels_for(screen, band)), ink_below, screen, band)
   })
 
   var contents = Contents { printed: Mask.empty(window), dotted: Mask.empty(window) }
@@ -74,25 +74,27 @@ pub fn classify(scan: Scan, ink_below: Int, screen: Screen, window: Rect) -> Con
   contents
 }
 
+// The pixels that it takes to classify the cells. No shift reaches as far as half a cell and two
+// more.
+pub fn pixels_for(screen: Screen, window: Rect) -> Rect {
+  size = cell_size(screen)
+  window.scaled(size).grown(size / 2 + 2)
+}
+
+// Like `classify`, on one core, for a piece that has the `pixels_for` the window.
+//
 // Copies that are moved half a step in opposite directions are a whole step apart, and
 // interpolation has softened both alike.
-fn classify_band(scan: Scan, ink_below: Int, screen: Screen, band: Rect) -> Contents {
+pub fn classify_piece(gray: Picture, ink_below: Int, screen: Screen, window: Rect) -> Contents {
   size = cell_size(screen)
   shifts = arrays.map([screen.u, -screen.u, screen.v, -screen.v], step => Blend(step.scale(0.5)))
-  margin = shifts.map(shift => shift.reach()).max() else panic("no shifts")
-  area = band.scaled(size)
-
-  var strip = Strip(size, area.width(), margin, shifts)
-  var tones = List.filled(strip.stride * (area.height() + 2 * margin), u8(0))
-  scan.read_gray(area.grown(margin)).copy_block(area.grown(margin), strip.stride, edit tones)
-
-  var contents = Contents { printed: Mask.empty(band), dotted: Mask.empty(band) }
-  for y in band.top..band.bottom {
-    strip.measure(tones[(y - band.top) * size * strip.stride..])
-    contents.dotted.set_row(y, x => strip.is_dotted(x - band.left))
-    contents.printed.set_row(y, x => strip.darkest(x - band.left) < ink_below)
+  var strip = Strip(size, window.width() * size, shifts)
+  var printed = Mask.empty(window), dotted = Mask.empty(window)
+  for row in window.bands(1) {
+    strip.measure(gray, row.scaled(size))
+    dotted.set_row(row.top, x => strip.is_dotted(x - row.left))
+    printed.set_row(row.top, x => strip.darkest(x - row.left) < ink_below)
   }
 
-  contents.printed = contents.printed.union(contents.dotted)
-  contents
+  Contents { printed: printed.union(dotted), dotted }
 }

@@ -47,11 +47,11 @@ test "a jumbled page comes out as the plain version's does" (seed: u32) {
 }
 
 test "a photograph that skimming misses is found later, and its rows are written again" {
-  var scan = blank_page(500, 300)
+  var scan = blank_page(600, 260)
   press.print_photograph(edit scan, rect(5, 5, 100, 110), square_screen(5.0, 45.0), 0.4, 0.2)
-  missed = rect(330, 10, 100, each(100, 121))
+  missed = rect(395, 10, 100, each(100, 121))
   press.print_photograph(edit scan, missed, square_screen(6.0, 15.0), 0.5, 0.2)
-  skimmed = skim(Scan.of(scan), rect(0, 0, 500, 128))
+  skimmed = skim(Scan.of(scan), rect(0, 0, 600, 128))
   expect not skimmed.readings.any(reading => reading.tile.overlaps(missed))
 
   expect descreened(scan).1.size == 2

@@ -1,7 +1,7 @@
 // Follows the dots outward from a measured tile, to the edges of the photograph that it's in.
 import ./cells { Contents }
 import ./mask { Mask, is_among, size_of }
-import ./picture { Rect }
+import ./picture { Picture, Rect }
 import ./scan { Scan }
 import ./survey { Reading }
 
@@ -24,13 +24,14 @@ const border = 2 + max_overhang + 2
 
 // Returns none if there are too few dots at the tile, apart from those of `earlier` outlines.
 //
-// `likely_area` is a guess at the photograph's pixels, which affects only how long this takes.
+// `likely_area` guesses at the photograph's pixels, given how many of its guesses have been too
+// small. It affects only how long this takes.
 pub fn find_outline(
   scan: Scan,
   ink_below: Int,
   reading: Reading,
   earlier: [Outline],
-  likely_area: fn() -> Rect,
+  likely_area: fn(Size) -> Rect,
 ) -> Outline? {
   cell_size = cells.cell_size(reading.screen)
   page = scan.bounds.in_cells(cell_size)
@@ -40,15 +41,17 @@ pub fn find_outline(
   // That overshoots a lot, so cells are classified only as far out as they could matter.
   var window = tile.grown(tile.width()).within(page)
   var known = classified(scan, ink_below, reading, window, earlier)
+  var misses: Size = 0
   loop {
     limit = known.printed.window
     scene = Scene(known, window.within(limit))
     (body, reach) = try scene.body_at(tile)
     wanted = reach.grown(border).within(window)
     if not limit.contains(wanted) {
-      likely = likely_area().in_cells(cell_size).grown(border + max_overhang).joined(limit)
+      likely = likely_area(misses).in_cells(cell_size).grown(border + max_overhang).joined(limit)
       wider = widened_toward(likely, wanted, 2).within(page)
       known = classified(scan, ink_below, reading, wider, earlier)
+      misses += 1
       continue
     }
 
@@ -59,6 +62,25 @@ pub fn find_outline(
 
     window = widened_toward(window, needed, 1).within(page)
   }
+}
+
+// The pixels that `has_start` looks at.
+pub fn start_pixels(reading: Reading, page: Rect) -> Rect {
+  cells.pixels_for(reading.screen, start_window(reading, page))
+}
+
+fn start_window(reading: Reading, page: Rect) -> Rect {
+  size = cells.cell_size(reading.screen)
+  reading.tile.in_cells(size).grown(1).within(page.in_cells(size))
+}
+
+// A quick test, from a piece that has the `start_pixels`. If it's false, `find_outline` would
+// return none, with these earlier outlines or with more.
+pub fn has_start(gray: Picture, page: Rect, reading: Reading, earlier: [Outline]) -> Bool {
+  (size, window) = (cells.cell_size(reading.screen), start_window(reading, page))
+  Contents { printed, dotted } = take cells.classify_piece(gray, 0, reading.screen, window)
+  scene = Scene(Contents { printed, dotted: apart_from(earlier, dotted, size) }, window)
+  scene.dotted.nearest_in(reading.tile.in_cells(size)) is not none
 }
 
 fn classified(
@@ -86,8 +108,7 @@ pub fn Outline.make_way_for(edit self, later: [Outline]) {
 
 fn apart_from(others: [Outline], take mask: Mask, size: Size) -> Mask {
   for other in others {
-    dots = other.dots.bounds() else continue
-    mask.retain_in(dots.grown(1).scaled(other.cell_size).in_cells(size), (x, y) => {
+    mask.retain_in(other.dots.window.scaled(other.cell_size).in_cells(size), (x, y) => {
       not other.has_dots_near(x * size + size / 2, y * size + size / 2)
     })
   }

@@ -8,8 +8,9 @@ const screen = square_screen(5.0, 45.0)
 // The outline mustn't depend on the guess, whether that's far too small or far too large.
 fn outline_at(page: Picture, left: Int, top: Int, earlier: [Outline] = []) -> Outline? {
   reading = Reading { tile: rect(left, top, 64, 64), screen, blur: 0.0 }
-  outline = find_outline(Scan.of(page), 188, reading, earlier, () => reading.tile)
-  expect outline == find_outline(Scan.of(page), 188, reading, earlier, () => page.bounds())
+  outline = find_outline(Scan.of(page), 188, reading, earlier, _ => reading.tile)
+  expect outline == find_outline(Scan.of(page), 188, reading, earlier, _ => page.bounds())
+  expect outline is none or has_start(page, page.bounds(), reading, earlier)
   outline
 }
 

@@ -1,7 +1,8 @@
 // Finds a page's photographs from the survey's readings, which may arrive a few at a time.
+import cores
 import ./cells
 import ./mask { Mask, is_among }
-import ./outline { Outline, find_outline }
+import ./outline { Outline, find_outline, has_start, start_pixels }
 import ./photograph { Photograph, Region }
 import ./picture { Rect }
 import ./scan { Scan }
@@ -35,9 +36,20 @@ pub fn Search.add(edit self, scan: Scan, more: [Reading]) -> Bool {
 
   @firsts.clear()
   @outlines.clear()
-  for reading in @readings {
-    @outlines.push(@start_outline(scan, ink_below, reading) else continue)
-    @firsts.push(reading)
+
+  // The tiles along a photograph's edges come last, and nearly all fail. So once one has, the
+  // others are given a quick test on all cores.
+  var has_starts: List<Bool?> = List.filled(@readings.size, none)
+  var screened_outlines = 0
+  for at, reading in @readings {
+    if has_starts[at] == false or is_inside_any(reading, @outlines) { continue }
+    if @start_outline(scan, ink_below, reading) is some(outline) {
+      @outlines.push(outline)
+      @firsts.push(reading)
+    } else if screened_outlines < @outlines.size {
+      screen_edges(scan, @readings[at + 1..], @outlines, edit has_starts[at + 1..])
+      screened_outlines = @outlines.size
+    }
   }
 
   true
@@ -45,8 +57,38 @@ pub fn Search.add(edit self, scan: Scan, more: [Reading]) -> Bool {
 
 fn Search.start_outline(self, scan: Scan, ink_below: Int, reading: Reading) -> Outline? {
   earlier = @outlines[..@firsts.partition_point(first => first.rank() < reading.rank())]
-  if earlier.any(outline => is_inside(reading, outline)) { return none }
-  find_outline(scan, ink_below, reading, earlier, () => likely_area(reading, @readings, earlier))
+  if is_inside_any(reading, earlier) { return none }
+  find_outline(
+    scan,
+    ink_below,
+    reading,
+    earlier,
+    misses => likely_area(reading, @readings, earlier, misses),
+  )
+}
+
+// Fills in `has_starts` for the readings that are beside an outline, and haven't been tested yet.
+fn screen_edges(scan: Scan, readings: [Reading], outlines: [Outline], edit has_starts: [Bool?]) {
+  var edges = List<Int>()
+  for at, reading in readings {
+    if has_starts[at] is not none or is_inside_any(reading, outlines) { continue }
+    if outlines.any(outline => has_dots_at_corner(outline, reading.tile)) { edges.push(at) }
+  }
+
+  // Tiles in one row share a piece.
+  rows = edges.group_by(at => readings[at].tile.top / tile_size).values()
+  answers = cores.map(rows, row => {
+    var area = start_pixels(readings[row[0]], scan.bounds)
+    for at in row { area = area.joined(start_pixels(readings[at], scan.bounds)) }
+    gray = scan.read_gray(area)
+    row.map(at => (at, has_start(gray, scan.bounds, readings[at], outlines)))
+  })
+
+  for (at, answer) in answers.flatten() { has_starts[at] = answer }
+}
+
+fn has_dots_at_corner(outline: Outline, area: Rect) -> Bool {
+  [area.left, area.right].any(x => [area.top, area.bottom].any(y => outline.has_dots_near(x, y)))
 }
 
 // A coarse tile can't measure a screen that's finer than this many pixels.
@@ -54,12 +96,9 @@ const min_coarse_cell = 10
 
 // Whether reading the tile would probably change the measurement of a photograph's screen.
 pub fn Search.is_curious_about(self, tile: Tile, page: Rect) -> Bool {
-  Rect { left, top, right, bottom } = tile.middle(page)
   @outlines.any(outline => {
     (outline.cell_size >= min_coarse_cell or not tile.is_coarse)
-      and [(left, top), (right, top), (left, bottom), (right, bottom)].any(
-        ((x, y)) => outline.has_dots_near(x, y)
-      )
+      and has_dots_at_corner(outline, tile.middle(page))
   })
 }
 
@@ -87,12 +126,14 @@ pub fn Search.photographs(self, scan: Scan, regions: [Region]) -> List<Photograp
 }
 
 // The rectangle around the tiles that have about the same screen, and lead up to this one.
-fn likely_area(first: Reading, readings: [Reading], earlier: [Outline]) -> Rect {
+// Lettering and shadows leave gaps, which it bridges if it has missed already, or would be very
+// small.
+fn likely_area(first: Reading, readings: [Reading], earlier: [Outline], misses: Size) -> Rect {
   spacing = first.screen.spacing()
   var tiles = List<Rect>(), window = first.tile.in_cells(tile_size)
   for reading in readings {
     if (reading.screen.spacing() - spacing).abs() > 0.1 * spacing { continue }
-    if earlier.any(outline => is_inside(reading, outline)) { continue }
+    if is_inside_any(reading, earlier) { continue }
     tile = reading.tile.in_cells(tile_size)
     window = window.joined(tile)
     tiles.push(tile)
@@ -101,13 +142,26 @@ fn likely_area(first: Reading, readings: [Reading], earlier: [Outline]) -> Rect 
   var alike = Mask.empty(window)
   for tile in tiles { alike.add_all(tile) }
   start = (first.tile.left / tile_size, first.tile.top / tile_size)
-  bounds = alike.parts_where(part => is_among(start, part)).bounds() else panic("no first tile")
+  var bridged = copy alike
+  for _ in 0..misses { bridged = bridged.grown() }
+  var group = bridged.parts_where(part => is_among(start, part))
+  if group.size() < min_likely_tiles {
+    group = bridged.grown().parts_where(part => is_among(start, part))
+  }
+
+  bounds = group.intersection(alike).bounds() else panic("no first tile")
   bounds.scaled(tile_size)
 }
+
+const min_likely_tiles = 100
 
 fn measured_screen(first: Reading, readings: [Reading], outline: Outline) -> Screen {
   inside = readings.filter(reading => is_inside(reading, outline))
   first.screen.refined_by(inside.sorted_by(reading => reading.blur).map(reading => reading.screen))
+}
+
+fn is_inside_any(reading: Reading, outlines: [Outline]) -> Bool {
+  outlines.any(outline => is_inside(reading, outline))
 }
 
 fn is_inside(reading: Reading, outline: Outline) -> Bool {

@@ -7,6 +7,7 @@ import cpu/simd512
 import ./evidence { CellTotals }
 import ./kernel { Blend, weight_bits }
 import ./lanes { Sums, lanes, zeros }
+import ./picture { Picture, Rect }
 
 // The five squared differences of `CellTotals`, and the darkest tone.
 const measures = 6
@@ -23,7 +24,7 @@ type Offset = Int where 0 <= it < 1 << 40
 pub type Strip {
   size: Offset,
   width: Offset,
-  pub readonly stride: Offset,
+  margin: Size,
   layout: Layout,
   tones: List<i16>,    // with a margin all around
   columns: List<i32>,  // a row for each measure, with what each column of pixels comes to
@@ -36,7 +37,8 @@ pub type Strip {
 type Layout { stride: Offset, span: Offset, here: Offset, starts: [Offset; 4], shifts: [Blend; 4] }
 
 // `size` is a cell's side, and `shifts` make the copies that are ahead, behind, left and right.
-pub fn Strip.new(size: Size, pixels_across: Size, margin: Size, shifts: [Blend; 4]) -> Strip {
+pub fn Strip.new(size: Size, pixels_across: Size, shifts: [Blend; 4]) -> Strip {
+  margin = shifts.map(shift => shift.reach()).max() else panic("no shifts")
   width = pixels_across.round_up(2 * lanes)
   stride = (width + 2 * margin + 2).round_up(2 * lanes)
   here = margin * stride + margin
@@ -45,7 +47,7 @@ pub fn Strip.new(size: Size, pixels_across: Size, margin: Size, shifts: [Blend; 
   Strip {
     size,
     width,
-    stride,
+    margin,
     layout: Layout { stride, span, here, starts, shifts },
     tones: List.filled(stride * (size + 2 * margin + 1), i16(0)),
     columns: List.filled(measures * (width + size), i32(0)),
@@ -54,9 +56,18 @@ pub fn Strip.new(size: Size, pixels_across: Size, margin: Size, shifts: [Blend; 
   }
 }
 
-// `bytes` has the row of cells with its margin, in rows of `stride` pixels.
-pub fn Strip.measure(edit self, bytes: [u8]) {
-  widen(bytes[..@tones.size - @stride], edit @tones[..@tones.size - @stride])
+// `cells` has the pixels of a row of cells.
+pub fn Strip.measure(edit self, gray: Picture, cells: Rect) {
+  area = cells.grown(@margin)
+  if gray.bounds().contains(area) {
+    widen(gray, area, @layout.stride, edit @tones)
+  } else {
+    var mirrored = List.filled(area.width() * area.height(), u8(0))
+    gray.copy_block(area, area.width(), edit mirrored)
+    origin = Rect { left: 0, top: 0, right: area.width(), bottom: area.height() }
+    widen(Picture.at(origin, 1, mirrored), origin, @layout.stride, edit @tones)
+  }
+
   measure_columns(@tones, @layout, @size, @width, edit @columns)
   judge(@columns, @size, edit @leeways, edit @darkests)
 }
@@ -79,11 +90,13 @@ inline fn totals_of(pixels: i32, sum: fn(Int) -> i32) -> CellTotals {
   CellTotals { on_dots: (sum(0), sum(1)), halfway: (sum(2), sum(3), sum(4)), pixels }
 }
 
-simd fn widen(bytes: [u8], edit tones: [i16]) {
-  require tones.size == bytes.size
-
+simd fn widen(gray: Picture, area: Rect, stride: Size, edit tones: [i16]) {
   simd512.enable()
-  for at in 0..bytes.size { tones[at] = i16(bytes[at]) << scale_bits }
+  for y in area.top..area.bottom {
+    bytes = gray.run(y, area.left, area.right)
+    edit row = tones[(y - area.top) * stride..][..bytes.size]
+    for x in 0..bytes.size { row[x] = i16(bytes[x]) << scale_bits }
+  }
 }
 
 inline fn Layout.is_in_span(self) -> Bool {

@@ -36,7 +36,7 @@ pub const band_height = 2 * tile_size
 // Reads every tile, and returns the readings by rank.
 pub fn survey(scan: Scan) -> List<Reading> {
   readings = cores.map(scan.bounds.bands(band_height), band => {
-    read_tiles(scan, rows_of_tiles(scan.bounds, band).flatten())
+    read_tiles(scan, tiles_in(scan.bounds, band))
   })
 
   readings.flatten().sorted_by(reading => reading.rank())
@@ -50,68 +50,58 @@ pub fn read_tiles(scan: Scan, tiles: [Tile]) -> List<Reading> {
 
 pub data Skim { readings: List<Reading>, unread: List<Tile> }
 
-// Skimming tries one tile in this many, and follows the dots from there until it misses twice.
+// Skimming tries one tile in this many, and then all that are within `skim_reach` columns of any
+// dots.
 const skim_step = 8
-const max_misses = 2
+const skim_reach = 3
 
 // Reads most of a band's dotted tiles, and few of the others. If it finds no dots, it reads them
 // all.
 pub fn skim(scan: Scan, band: Rect) -> Skim {
-  rows = rows_of_tiles(scan.bounds, band)
-  view = View(scan, rows.flatten())
-  var readings = List<Reading>(), unread = List<Tile>()
-  for tiles in rows {
-    var is_read = List.filled(tiles.size, false)
+  var unread = tiles_in(scan.bounds, band), readings = List<Reading>()
+  view = View(scan, unread)
 
-    // Each row starts at another column, so that no narrow photograph is missed in all of them.
-    for start in 3 * Int(tiles[0].row) % skim_step..tiles.size by skim_step {
-      if is_read[start] { continue }
-      is_read[start] = true
-      readings.push(view.read(tiles[start]) else continue)
-      for direction in [-1, 1] {
-        var at = start + direction, misses = 0
-        while misses < max_misses and 0 <= at < tiles.size and not is_read[at] {
-          is_read[at] = true
-          misses += 1
-          if view.read(tiles[at]) is some(reading) {
-            readings.push(reading)
-            misses = 0
-          }
-
-          at += direction
-        }
-      }
-    }
-
-    for at, tile in tiles {
-      if not is_read[at] { unread.push(tile) }
-    }
+  // Each row starts at another column, so that a narrow photograph isn't missed in all of them.
+  var next =
+    take_where(edit unread, tile => (Int(tile.column) + 3 * Int(tile.row)) % skim_step == 0)
+  while not next.is_empty() {
+    found = next.filter_map(tile => view.read(tile))
+    readings.extend(found)
+    next = take_where(edit unread, tile => {
+      readings.is_empty() or found.any(reading => is_in_reach(tile, reading.source))
+    })
   }
 
-  if readings.is_empty() {
-    Skim { readings: unread.filter_map(tile => view.read(tile)), unread: [] }
-  } else {
-    Skim { readings, unread }
-  }
+  Skim { readings, unread }
 }
 
-fn rows_of_tiles(page: Rect, band: Rect) -> List<List<Tile>> {
+fn is_in_reach(a: Tile, b: Tile) -> Bool {
+  a.is_coarse == b.is_coarse and (a.column - b.column).abs() <= skim_reach
+}
+
+fn take_where(edit tiles: List<Tile>, is_wanted: fn(Tile) -> Bool) -> List<Tile> {
+  wanted = tiles.filter(is_wanted)
+  tiles.retain(tile => not is_wanted(tile))
+  wanted
+}
+
+fn tiles_in(page: Rect, band: Rect) -> List<Tile> {
   first = band.top / tile_size
-  var rows = List<List<Tile>>()
+  var tiles = List<Tile>()
   for (is_coarse, row) in [(false, first), (false, first + 1), (true, first / 2)] {
     sheet = if is_coarse { page.in_cells(2) } else { page }
 
     // A sliver would repeat only because it's mirrored at its edges.
-    if min(sheet.width(), sheet.height()) > max_shift and row * tile_size < sheet.height() {
-      rows.push(List.filled_by(sheet.width().ceil_div(tile_size), column => Tile {
-        is_coarse,
-        row: i32(row),
-        column: i32(column),
-      }))
+    if min(sheet.width(), sheet.height()) <= max_shift or row * tile_size >= sheet.height() {
+      continue
+    }
+
+    for column in 0..sheet.width().ceil_div(tile_size) {
+      tiles.push(Tile { is_coarse, row: i32(row), column: i32(column) })
     }
   }
 
-  rows
+  tiles
 }
 
 // Its pixels on the page, or on the half-size page. One that would stick out is moved back.
