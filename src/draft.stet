@@ -23,8 +23,12 @@ pub fn Draft.beside(path: Path) -> Draft? {
   Draft { path, folder, file }
 }
 
+// Writing is quicker once the space has been set aside. If it can't be, the writes will say why.
+pub fn Draft.reserve(self, size: Size) { _ = Disk.reserve(@file, 0, size) }
+
 pub fn Draft.write_at(self, at: Size, bytes: [u8]) {
   @file.write_at(at, bytes) catch reason { fail io.error(@path, reason) }
+  _ = tasks.yield_now()  // This lets the next sync start.
 }
 
 // Puts the draft in its place once `fill` has written it. If either fails, the old file stays.
@@ -46,11 +50,15 @@ pub fn Draft.save<R: Owned, E>(self, fill: fn() -> R fails E) -> R {
   }
 }
 
-const sync_pause = 1ms
+// A sync that's quicker than this had little to do, so the next one can wait for as long.
+const sync_pause = 3ms
 
 // If one of these fails, so does every later write or sync.
 fn Draft.keep_syncing(self) {
-  while tasks.sleep(sync_pause) is :woke {
+  var pause = sync_pause
+  while tasks.sleep(pause) is :woke {
+    start = Clock.monotonic()
     _ = tasks.uncanceled(forever, () => Disk.sync_yielding(@file, false))
+    pause = if Clock.monotonic() - start < sync_pause { sync_pause } else { 0s }
   }
 }

@@ -35,6 +35,7 @@ fn save_page(scan: Scan, out: Path) -> List<Region> {
   header = netpbm.header(scan.bounds, scan.channels)
   draft = Draft.beside(out) else return save_in_order(scan, header, out)
   draft.save(() => {
+    draft.reserve(header.size + scan.bounds.index(0, scan.bounds.bottom) * scan.channels)
     draft.write_at(0, header)
     regions = descreen(scan, (row, samples) => {
       draft.write_at(header.size + scan.bounds.index(0, row) * scan.channels, samples)

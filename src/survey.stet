@@ -55,8 +55,7 @@ pub data Skim { readings: List<Reading>, unread: List<Tile> }
 const skim_step = 8
 const skim_reach = 3
 
-// Reads most of a band's dotted tiles, and few of the others. If it finds no dots, it reads them
-// all.
+// Reads most of a band's dotted tiles, and few of the others.
 pub fn skim(scan: Scan, band: Rect) -> Skim {
   var unread = tiles_in(scan.bounds, band), readings = List<Reading>()
   view = View(scan, unread)
@@ -67,9 +66,7 @@ pub fn skim(scan: Scan, band: Rect) -> Skim {
   while not next.is_empty() {
     found = next.filter_map(tile => view.read(tile))
     readings.extend(found)
-    next = take_where(edit unread, tile => {
-      readings.is_empty() or found.any(reading => is_in_reach(tile, reading.source))
-    })
+    next = take_where(edit unread, tile => found.any(each => is_in_reach(tile, each.source)))
   }
 
   Skim { readings, unread }
