@@ -56,43 +56,61 @@ const bytes_per_call = 4096
 // whatever is mirrored there, so `Picture.copy_block` gives the same as it would for the whole
 // page.
 pub fn Scan.read(self, area: Rect) -> Picture {
-  piece = area.mirrored_into(@bounds)
-  if (@bounds.width() - piece.width()) * @channels <= bytes_per_call {
-    rows = Rect { ..@bounds, top: piece.top, bottom: piece.bottom }
-    return Picture.at(rows, @channels, @samples_from(0, rows.top, rows.width() * rows.height()))
-  }
-
+  piece = @widened(area.mirrored_into(@bounds))
   var samples = List<u8>()
   samples.reserve(piece.width() * piece.height() * @channels)
-  for y in piece.top..piece.bottom { samples.extend(@samples_from(piece.left, y, piece.width())) }
+  for band in @in_chunks(piece) { @append(band, edit samples) }
   Picture.at(piece, @channels, samples)
-}
-
-fn Scan.samples_from(self, x: Int, y: Int, pixels: Size) -> List<u8> {
-  (at, count) = (@bounds.index(x, y) * @channels, pixels * @channels)
-  match @source {
-    :in_memory(samples) => copy samples[at..][..count]
-    :in_file(file, start, _) => (file.read_exact(start + at, count) catch _ { none })
-      else fail Disturbed {}
-  }
 }
 
 // Like `read`, but it mixes the colors, since finding the dots needs only one channel.
 pub fn Scan.read_gray(self, area: Rect) -> Picture {
   if @channels == 1 { return @read(area) }
 
-  // A few rows at a time stay in the cache.
   piece = area.mirrored_into(@bounds)
-  var samples = List.filled(piece.width() * piece.height(), u8(0))
-  for band in piece.bands(8) {
-    color = @read(band)
+  var samples = List<u8>(), color = List<u8>()
+  samples.reserve(piece.width() * piece.height())
+  for band in @in_chunks(@widened(piece)) {
+    color.clear()
+    @append(band, edit color)
     for y in band.top..band.bottom {
-      edit out = samples[piece.index(piece.left, y)..][..piece.width()]
-      mix_colors(color.run(y, piece.left, piece.right), edit out)
+      samples.grow_by(piece.width(), 0)
+      row = color[3 * band.index(piece.left, y)..][..3 * piece.width()]
+      mix_colors(row, edit samples[piece.index(piece.left, y)..])
     }
   }
 
   Picture.at(piece, 1, samples)
+}
+
+// Whole rows can be read together.
+fn Scan.widened(self, piece: Rect) -> Rect {
+  is_wide = (@bounds.width() - piece.width()) * @channels <= bytes_per_call
+  if is_wide { Rect { ..@bounds, top: piece.top, bottom: piece.bottom } } else { piece }
+}
+
+// A buffer is zeroed before it's read into, so it's best done in chunks that stay in the cache.
+const chunk_size = 64 * 1024
+
+fn Scan.in_chunks(self, piece: Rect) -> List<Rect> {
+  piece.bands(
+    if piece.width() < @bounds.width() { 1 } else { chunk_size.ceil_div(piece.width() * @channels) }
+  )
+}
+
+// `chunk` is a part of one row, or whole rows.
+fn Scan.append(self, chunk: Rect, edit samples: List<u8>) {
+  at = @bounds.index(chunk.left, chunk.top) * @channels
+  count = chunk.width() * chunk.height() * @channels
+  match @source {
+    :in_memory(page) => samples.extend(page[at..][..count])
+    :in_file(file, start, _) => {
+      end = samples.size
+      samples.grow_by(count, 0)
+      got = file.read_at(start + at, edit samples[end..]) catch _ { fail Disturbed {} }
+      if got < count { fail Disturbed {} }
+    }
+  }
 }
 
 simd fn mix_colors(row: [u8], edit out: [u8]) {
