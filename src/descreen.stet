@@ -7,8 +7,10 @@ import ./scan { Scan }
 import ./search { Search }
 import ./survey { Reading, Tile, read_tiles, skim }
 
-// The new page is made this many rows at a time, which divides the survey's bands.
-const band_height = 64
+// The new page is made a few rows at a time. Their number divides the survey's bands.
+fn bands_of(scan: Scan, area: Rect) -> List<Rect> {
+  area.bands(if scan.bounds.width() * scan.channels <= 8192 { 64 } else { 32 })
+}
 
 // Passes `add` the new page's samples in order, once the whole page has been surveyed. Returns the
 // regions that were treated, from the top of the page down.
@@ -16,7 +18,7 @@ pub fn descreen_in_order(scan: Scan, add: fn([u8]) fails io.Error) -> List<Regio
   var search = Search()
   _ = search.add(scan, survey.survey(scan))
   photographs = search.photographs(scan, search.regions(scan.bounds))
-  for batch in scan.bounds.bands(band_height).chunks(8) {
+  for batch in bands_of(scan, scan.bounds).chunks(8) {
     pieces = cores.map(batch, band => render(scan, photographs, band))
     for at, band in batch { add(pieces[at].rows(band.top, band.bottom)) }
   }
@@ -34,7 +36,7 @@ pub fn descreen(scan: Scan, write: concurrent fn(Int, [u8]) fails io.Error) -> L
   skims = cores.map(scan.bounds.bands(survey.band_height), band => {
     found = skim(scan, band)
     if found.readings.is_empty() {
-      for rows in band.bands(band_height) { write_band(scan, [], rows, write) }
+      for rows in bands_of(scan, band) { write_band(scan, [], rows, write) }
     }
 
     found
@@ -90,16 +92,16 @@ pub fn descreen(scan: Scan, write: concurrent fn(Int, [u8]) fails io.Error) -> L
 type Job = read(List<Tile>) | write(Rect)
 
 fn writes(scan: Scan, is_due: fn(Rect) -> Bool) -> List<Job> {
-  scan.bounds.bands(band_height).filter(is_due).map(band => Job.write(band))
+  bands_of(scan, scan.bounds).filter(is_due).map(band => Job.write(band))
 }
 
-// Only one core can write at a time, so the others are given tiles to read meanwhile. A third of
+// Only one core can write at a time, so the others are given tiles to read meanwhile. Half of
 // those are kept for last, while the disk catches up.
 fn interleaved(take writing: List<Job>, take reading: List<Job>) -> List<Job> {
   var jobs = List<(Int, Job)>()
   (write_count, read_count) = (writing.size, reading.size)
-  for at, job in take writing { jobs.push((2 * at * read_count, job)) }
-  for at, job in take reading { jobs.push((3 * at * write_count, job)) }
+  for at, job in take writing { jobs.push((at * read_count, job)) }
+  for at, job in take reading { jobs.push((2 * at * write_count, job)) }
   jobs.sort_by(((turn, _)) => turn)
   jobs.map(((_, job)) => job)
 }

@@ -44,8 +44,21 @@ pub fn survey(scan: Scan) -> List<Reading> {
 
 // The tiles should be of one band.
 pub fn read_tiles(scan: Scan, tiles: [Tile]) -> List<Reading> {
-  view = View(scan, tiles)
-  tiles.filter_map(tile => view.read(tile))
+  in_blocks(tiles).flat_map(block => {
+    view = View(scan, block)
+    block.filter_map(tile => view.read(tile))
+  })
+}
+
+// A band is looked at this many pixels at a time, so that a wide one stays in the cache.
+const block_width = 80 * tile_size
+
+fn in_blocks(tiles: [Tile]) -> List<List<Tile>> {
+  tiles
+    .group_by(
+      tile => Int(tile.column) * tile_size * (if tile.is_coarse { 2 } else { 1 }) / block_width
+    )
+    .values()
 }
 
 pub data Skim { readings: List<Reading>, unread: List<Tile> }
@@ -57,7 +70,15 @@ const skim_reach = 3
 
 // Reads most of a band's dotted tiles, and few of the others.
 pub fn skim(scan: Scan, band: Rect) -> Skim {
-  var unread = tiles_in(scan.bounds, band), readings = List<Reading>()
+  parts = in_blocks(tiles_in(scan.bounds, band)).map(block => skim_block(scan, block))
+  Skim {
+    readings: parts.flat_map(part => part.readings),
+    unread: parts.flat_map(part => part.unread),
+  }
+}
+
+fn skim_block(scan: Scan, take unread: List<Tile>) -> Skim {
+  var readings = List<Reading>()
   view = View(scan, unread)
 
   // Each row starts at another column, so that a narrow photograph isn't missed in all of them.
