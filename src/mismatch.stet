@@ -81,15 +81,17 @@ inline fn Mismatch.around(self, x: Int, y: Int) -> [F32] {
   @by_half_pixels[(x - 1 + half_reach) * column_size + y..][..2 * column_size + 3]
 }
 
-// The mismatch at any shift of up to `max_shift`.
+// The mismatch at any shift of up to `max_shift` and a half, which is as far as a pit can be.
 pub fn Mismatch.at(self, shift: Shift) -> F64 {
   (x, y) = (nearest_half(shift.x), nearest_half(shift.y))
   step = shift.scale(2.0) - vec2(F64(x), F64(y))
   if y < 0 { @bowl(-x, -y).reversed().height_at(step) } else { @bowl(x, y).height_at(step) }
 }
 
+// The outermost samples have no neighbors to make a bowl with, so the next ones stand in for them.
 fn nearest_half(pixels: F64) -> Int {
-  (2.0 * pixels).round().to_int(-2 * max_shift, 2 * max_shift) else panic("too far a shift")
+  nearest = (2.0 * pixels).round().to_int(-half_reach, half_reach) else panic("too far a shift")
+  nearest.clamp(1 - half_reach, half_reach - 1)
 }
 
 // How fast the mismatch starts to grow in its slowest direction, as a share of its fastest. That's

@@ -111,3 +111,9 @@ test "a coarse screen that's nearly level is measured" {
   screen = square_screen(23.4, 3.0)
   expect is_measured(screen, clearest_reading(screen, 0.15), 0.02)
 }
+
+// Halfway along both steps is then just over `max_shift` away, which used to panic.
+test "a screen at the very edge of the search is measured" {
+  screen = square_screen(17.35, 45.0)
+  expect is_measured(screen, clearest_reading(screen, each(0.3, 0.5)), 0.02)
+}
