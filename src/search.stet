@@ -47,7 +47,13 @@ pub fn Search.add(edit self, scan: Scan, more: [Reading]) -> Bool {
       @outlines.push(outline)
       @firsts.push(reading)
     } else if screened_outlines < @outlines.size {
-      screen_edges(scan, @readings[at + 1..], @outlines, edit has_starts[at + 1..])
+      screen_edges(
+        scan,
+        @readings[at + 1..],
+        @outlines,
+        screened_outlines,
+        edit has_starts[at + 1..],
+      )
       screened_outlines = @outlines.size
     }
   }
@@ -67,12 +73,23 @@ fn Search.start_outline(self, scan: Scan, ink_below: Int, reading: Reading) -> O
   )
 }
 
-// Fills in `has_starts` for the readings that are beside an outline, and haven't been tested yet.
-fn screen_edges(scan: Scan, readings: [Reading], outlines: [Outline], edit has_starts: [Bool?]) {
+// Fills in `has_starts` for the readings that are in or beside an outline, from number `first_new`
+// on.
+fn screen_edges(
+  scan: Scan,
+  readings: [Reading],
+  outlines: [Outline],
+  first_new: Size,
+  edit has_starts: [Bool?],
+) {
   var edges = List<Int>()
   for at, reading in readings {
-    if has_starts[at] is not none or is_inside_any(reading, outlines) { continue }
-    if outlines.any(outline => has_dots_at_corner(outline, reading.tile)) { edges.push(at) }
+    if has_starts[at] is not none { continue }
+    if is_inside_any(reading, outlines[first_new..]) {
+      has_starts[at] = false
+    } else if outlines[first_new..].any(outline => has_dots_at_corner(outline, reading.tile)) {
+      edges.push(at)
+    }
   }
 
   // Tiles in one row share a piece.
@@ -129,11 +146,20 @@ pub fn Search.photographs(self, scan: Scan, regions: [Region]) -> List<Photograp
 // Lettering and shadows leave gaps, which it bridges if it has missed already, or would be very
 // small.
 fn likely_area(first: Reading, readings: [Reading], earlier: [Outline], misses: Size) -> Rect {
+  // On a page of many small portraits, each leads up to all the others. But they're of a size.
+  limit = if earlier.size < usual_photographs {
+    none
+  } else {
+    last = earlier[earlier.size - 1]
+    size = last.dots.window.scaled(last.cell_size)
+    first.tile.grown(max(size.width(), size.height()) * (1 + 2 * misses) / 2)
+  }
+
   spacing = first.screen.spacing()
   var tiles = List<Rect>(), window = first.tile.in_cells(tile_size)
   for reading in readings {
     if (reading.screen.spacing() - spacing).abs() > 0.1 * spacing { continue }
-    if is_inside_any(reading, earlier) { continue }
+    if limit?.overlaps(reading.tile) == false or is_inside_any(reading, earlier) { continue }
     tile = reading.tile.in_cells(tile_size)
     window = window.joined(tile)
     tiles.push(tile)
@@ -154,6 +180,7 @@ fn likely_area(first: Reading, readings: [Reading], earlier: [Outline], misses: 
 }
 
 const min_likely_tiles = 100
+const usual_photographs = 5
 
 fn measured_screen(first: Reading, readings: [Reading], outline: Outline) -> Screen {
   inside = readings.filter(reading => is_inside(reading, outline))
