@@ -91,7 +91,7 @@ fn part_within(area: Rect, others: [Rect]) -> Rect? {
 
 fn smooth_parts(edit piece: Picture, photographs: [Photograph], parts: [(Int, Rect)]) {
   // Pixels outside the listed regions are copied exactly.
-  tested claim piece.is_same_outside(old piece, photographs.map(each => each.region.area))
+  claim piece.is_same_outside(old piece, photographs.map(each => each.region.area))
 
   for (at, part) in parts {
     invariant piece.is_same_outside(old piece, photographs.map(each => each.region.area))

@@ -180,7 +180,7 @@ pub fn Rect.index(self, x: Int, y: Int) -> Int { (y - @top) * @width() + x - @le
 pub fn Picture.paste(edit self, area: Rect, patch: [u8]) {
   require @left <= area.left, area.right <= @left + @width
   require @top <= area.top, area.bottom <= @top + @height
-  tested claim @is_same_outside(old self, [area])
+  claim @is_same_outside(old self, [area])
 
   run = area.width() * @channels
   for y in area.top..area.bottom {
