@@ -1,5 +1,4 @@
 // Divides a page into square cells of about one dot each, and says what's printed in each.
-import arrays
 import cores
 import ./kernel { Blend }
 import ./mask { Mask }
@@ -87,7 +86,8 @@ pub fn pixels_for(screen: Screen, window: Rect) -> Rect {
 // interpolation has softened both alike.
 pub fn classify_piece(gray: Picture, ink_below: Int, screen: Screen, window: Rect) -> Contents {
   size = cell_size(screen)
-  shifts = arrays.map([screen.u, -screen.u, screen.v, -screen.v], step => Blend(step.scale(0.5)))
+  (u, v) = (screen.u.scale(0.5), screen.v.scale(0.5))
+  shifts = [Blend(u), Blend(-u), Blend(v), Blend(-v)]
   var strip = Strip(size, window.width() * size, shifts)
   var printed = Mask.empty(window), dotted = Mask.empty(window)
   for row in window.bands(1) {

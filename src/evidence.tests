@@ -1,5 +1,3 @@
-import arrays
-
 fn accepts(on_dots: (F64, F64), halfway: (F64, F64, F64)) -> Bool {
   Evidence { on_dots, halfway }.repeats_both_ways(0.4)
 }
@@ -21,7 +19,7 @@ test "a cell's leeway agrees with the rule" (totals: [Total; 5], side: Total) {
   pixels = (side + 4) * (side + 4)
   scale = each(1, 6, 24, 2000) * pixels
   for worst in 0..=30 {
-    [a, b, c, d, e] = arrays.map(totals, total => i32(total * scale))
+    [a, b, c, d, e] = totals.map(total => i32(total * scale))[..] else panic("there are five")
     cell = CellTotals {
       on_dots: (min(a, b), i32(worst * scale)),
       halfway: (c, d, e),

@@ -1,8 +1,6 @@
 // The vector loops that compare a row of cells with four shifted copies of itself.
 //
 // No sum here can wrap, since each pixel of a cell adds at most 255 * 255.
-import arrays
-import hint
 import cpu/simd512
 import ./evidence { CellTotals }
 import ./kernel { Blend, weight_bits }
@@ -42,7 +40,8 @@ pub fn Strip.new(size: Size, pixels_across: Size, shifts: [Blend; 4]) -> Strip {
   width = pixels_across.round_up(2 * lanes)
   stride = (width + 2 * margin + 2).round_up(2 * lanes)
   here = margin * stride + margin
-  starts: [Offset; 4] = arrays.map(shifts, shift => Offset(here + shift.y * stride + shift.x))
+  var starts: [Offset; 4] = [0; 4]
+  for i, shift in shifts { starts[i] = here + shift.y * stride + shift.x }
   span = 2 * here + stride + 2 * lanes
   Strip {
     size,
@@ -80,7 +79,6 @@ pub inline fn Strip.is_dotted(self, cell: Int) -> Bool {
 }
 
 fn Strip.is_just_dotted(self, cell: Int) -> Bool {
-  hint.cold_path()
   totals_of(i32(@size * @size), measure => {
     i32(@columns[measure * (@width + @size) + cell * @size..][..@size].sum())
   }).repeats_both_ways()
@@ -240,8 +238,16 @@ simd fn judge(columns: [i32], size: Offset, edit leeways: [i32], edit darkests: 
   for x in 0..leeways.size - lanes + 1 by lanes {
     var sums = [zeros; measures]
     sums[darkest_measure] = [255; lanes]
-    rows =
-      arrays.map([0, 1, 2, 3, 4, 5], measure => columns[measure * stride + x..][..size + lanes])
+    (near, span) = (columns[x..], size + lanes)
+    rows = [
+      near[..span],
+      near[stride..][..span],
+      near[2 * stride..][..span],
+      near[3 * stride..][..span],
+      near[4 * stride..][..span],
+      near[5 * stride..][..span],
+    ]
+
     for column in 0..size {
       for measure in 0..measures {
         next = rows[measure][column..][..lanes]
