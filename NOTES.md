@@ -24,3 +24,4 @@
 - A patch of fewer than about 7 by 7 dots is left alone. One of under about 20 by 20 may be missed if its dots are coarse and faint.
 - Moire that the scanner has already made stays, as in a black-and-white scan of fine dots.
 - An existing OUT is replaced. A file that holds several pages is refused, and a header's comments aren't copied.
+- If the scan changes or can't be read partway through a run, the job starts again from one whole reading of it.
