@@ -5,7 +5,8 @@ import io
 import system { Disk, OpenFile }
 import tasks
 
-// A hidden file beside the one that it will replace.
+// A hidden file beside the one that it will replace. Its folder has to stay open as long as it
+// does.
 pub type Draft { path: Path, folder: OpenFile, file: OpenFile }
 
 // Returns none for a link or a device, or if anything goes wrong. `io.save_with` knows what to do

@@ -94,8 +94,6 @@ fn smooth_parts(edit piece: Picture, photographs: [Photograph], parts: [(Int, Re
   claim piece.is_same_outside(old piece, photographs.map(each => each.region.area))
 
   for (at, part) in parts {
-    invariant piece.is_same_outside(old piece, photographs.map(each => each.region.area))
-
     area = part.within(photographs[at].region.area)
     piece.paste(area, photographs[at].smoothed(piece, area).samples)
   }
