@@ -34,8 +34,16 @@ pub fn Draft.write_at(self, at: Size, bytes: [u8]) {
 
 // Puts the draft in its place once `fill` has written it. If either fails, the old file stays.
 pub fn Draft.save<R: Owned, E>(self, fill: fn() -> R fails E) -> R {
+  // The old file is replaced only after the last write has been synced, and no sync has failed.
+  claim before Disk.publish(_, _, _) {
+    Draft.fill_while_syncing returned _ and OpenFile.sync returned _
+  }
+
+  claim before OpenFile.sync(_) { Draft.fill_while_syncing returned _ }
+  claim if succeeds { Disk.publish returned :done and io.sync_parent returned _ }
+
   {
-    filled = tasks.cancel_when(fill, () => @keep_syncing())
+    filled = @fill_while_syncing(fill)
     @file.sync() catch reason { fail io.error(@path, reason) }
     match Disk.publish(@file, false, false) {
       :done => {}
@@ -51,15 +59,39 @@ pub fn Draft.save<R: Owned, E>(self, fill: fn() -> R fails E) -> R {
   }
 }
 
+fn Draft.fill_while_syncing<R: Owned, E>(self, fill: fn() -> R fails E) -> R {
+  claim if succeeds { Draft.keep_syncing returned _ }
+
+  (filled, _) = tasks.all(
+    () => {
+      filled = fill()
+      tasks.cancel_siblings()
+      filled
+    },
+    () => @keep_syncing(),
+  )
+
+  filled
+}
+
 // A sync that's quicker than this had little to do, so the next one can wait for as long.
 const sync_pause = 3ms
 
-// If one of these fails, so does every later write or sync.
+// Returns once it's canceled. A sync that fails may have lost what it was to save.
 fn Draft.keep_syncing(self) {
+  claim if succeeds {
+    every Disk.sync_yielding(_, _) returned outcome { outcome is :done }
+  }
+
   var pause = sync_pause
   while tasks.sleep(pause) is :woke {
     start = Clock.monotonic()
-    _ = tasks.uncanceled(forever, () => Disk.sync_yielding(@file, false))
+    match tasks.uncanceled(forever, () => Disk.sync_yielding(@file, false)) {
+      :done => {}
+      :failed(reason) => fail io.error(@path, reason)
+      else => fail io.error(@path, :other)
+    }
+
     pause = if Clock.monotonic() - start < sync_pause { sync_pause } else { 0s }
   }
 }
