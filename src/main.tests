@@ -1,6 +1,11 @@
 // These tests run the real main on a simulated machine.
+import file_details
+import sim
+import tasks
 import server/scenarios { CommandResult, check_all_or_nothing, read_file, read_file_bytes }
-import server/scenarios { run_command, write_file }
+import server/scenarios { main_host, run_command, write_file }
+import ./picture { Picture }
+import ./plain/descreen as plain
 import ./press
 
 const heading = "x\ty\twidth\theight\tspacing\tangle\n"
@@ -9,6 +14,10 @@ const tiny_page = "P5\n2 2\n255\nabcd"
 fn with_tool(scene: fn()) {
   files: [(Str, [u8])] = [("in.pgm", tiny_page), ("old.pgm", "old"), ("cut.pgm", "P5 2 2 255\nab")]
   scenarios.run(main, autostart: false, files: files, scene)
+}
+
+fn encoded(page: Picture) -> List<u8> {
+  concat([netpbm.header(page.bounds(), page.channels), page.samples])
 }
 
 test "a page without photographs is copied" with scenarios {
@@ -22,7 +31,7 @@ test "a photograph is smoothed and listed" with scenarios {
   var scan = press.blank_page(170, 160)
   press.print_tint(edit scan, press.rect(20, 10, 130, 135), press.square_screen(5.0, 0.0), 0.4)
   with_tool(() => {
-    write_file("scan.pgm", concat([netpbm.header(scan.bounds(), 1), scan.samples]))
+    write_file("scan.pgm", encoded(scan))
     expect run_command("scan.pgm out.pgm")
       == CommandResult { stdout: "{heading}15\t5\t140\t145\t5.00\t0.0\n" }
 
@@ -60,7 +69,88 @@ test "whatever fails, OUT is the old file or the whole new page" with scenarios 
 test "the same holds when a page's rows are written by several cores" with scenarios {
   scan = press.static_page(12, 300, 1, seed: 1)
   with_tool(() => {
-    write_file("scan.pgm", concat([netpbm.header(scan.bounds(), 1), scan.samples]))
+    write_file("scan.pgm", encoded(scan))
     check_all_or_nothing("scan.pgm old.pgm")
+  })
+}
+
+// What the plain version lists and writes.
+fn outcome(scan: Picture) -> (CommandResult, List<u8>?) {
+  var page = copy scan
+  regions = plain.descreen(edit page).map(each => Region { area: each.area, screen: each.screen })
+  (CommandResult { stdout: region_list(regions) }, encoded(page))
+}
+
+// Runs the command once for each of its file operations, with the scan rewritten in place just
+// before that one. Returns how each run ended, and what OUT then held.
+fn runs_with_change(before: [u8], after: [u8], out: Str) -> List<(CommandResult, List<u8>?)> {
+  // A page is saved through a link by other code than usual.
+  main_host().run_function(() => {
+    file_details.make_symlink("old.pgm", "link.pgm") catch e { panic("{e}") }
+  })
+
+  var runs = List<(CommandResult, List<u8>?)>()
+  loop {
+    write_file("scan.pgm", before)
+    write_file("old.pgm", "old")
+    (result, change) = sim.pause_at_file_operation(
+      runs.size + 1,
+      1m,
+      () => run_command("scan.pgm {out}"),
+      _ => {
+        _ = tasks.sleep(1s)
+        main_host().run_function(() => rewrite("scan.pgm", after))
+      },
+    )
+
+    if change is none { return runs }
+    runs.push((result, read_file_bytes("old.pgm")))
+  }
+}
+
+fn rewrite(path: Path, contents: [u8]) {
+  {
+    file = io.open_to_write(path)
+    file.write_at(0, contents)
+    file.resize(contents.size)
+  } catch e {
+    panic("{e}")
+  }
+}
+
+test "a scan that changes during a run gives one version's page and list" with scenarios {
+  set_time_limit(120s)
+  before = press.static_page(64, 140, 1, seed: 1)
+  var after = press.blank_page(64, each(140, 70))
+  press.print_photograph(
+    edit after,
+    press.rect(0, 5, 64, 60),
+    press.square_screen(5.0, 0.0),
+    0.4,
+    0.0,
+  )
+  (first, second) = (outcome(before), outcome(after))
+  expect second.0.stdout != heading
+
+  with_tool(() => {
+    var runs = runs_with_change(encoded(before), encoded(after), each("old.pgm", "link.pgm"))
+
+    // The change is missed only once the last of the scan has been read.
+    expect runs.count(run => run == second) > 10
+    runs.dedup()
+    expect runs == [second, first]
+  })
+}
+
+test "a scan that's cut short during a run is refused, and OUT is left alone" with scenarios {
+  scan = encoded(press.static_page(12, 300, 1, seed: 1))
+  stderr = "undot: can't use the scan: it ends before its last pixel\n"
+  with_tool(() => {
+    var runs = runs_with_change(scan, scan[..2000], each("old.pgm", "link.pgm"))
+    runs.dedup()
+    expect runs == [
+      (CommandResult { exit_code: 1, stderr }, copy "old".bytes),
+      (CommandResult { stdout: heading }, scan),
+    ]
   })
 }
