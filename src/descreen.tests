@@ -1,7 +1,9 @@
+import vectors
 import ./picture { Picture }
 import ./plain/descreen as plain
 import ./press { add_grain, blank_page, mean, print_hatching, print_tint, print_type, rect }
 import ./press { roughness, samples_in, square_screen }
+import ./screen { Screen }
 
 locked port Sheet = Rows { write, samples }
 
@@ -90,16 +92,20 @@ fn check_even_tint(tenths: Int, degrees: Int, darkness: Int, left: Int, top: Int
   var scan = blank_page(side + 40, side + 40)
   print_tint(edit scan, tint, screen, F64(darkness) / 100.0)
   add_grain(edit scan, left)
+  check_tint(scan, tint, screen, F64(degrees), 0.01)
+}
 
+// The listed spacing may be off by `error`, as a share of it.
+fn check_tint(scan: Picture, tint: Rect, screen: Screen, degrees: F64, error: F64) {
   (page, regions) = descreened(scan)
   expect regions.size == 1
   Region { area, screen: measured } = regions[0]
   expect is_copied_outside(scan, page, regions)
-  expect measured.spacing().is_near(screen.spacing(), 0.01 * screen.spacing())
-  expect angle_between(measured.degrees(), F64(degrees)) < 1.0
+  expect measured.spacing().is_near(screen.spacing(), error * screen.spacing())
+  expect angle_between(measured.degrees(), degrees) < 1.0
   expect mean(samples_in(page, area)).is_near(mean(samples_in(scan, area)), 1.0)
 
-  inside = shrunk(tint, tenths / 10 + 1)
+  inside = shrunk(tint, (screen.spacing() + 1.001).to_int_clamped(0, 100))
   expect roughness(samples_in(page, inside)) < 0.15 * roughness(samples_in(scan, inside))
 }
 
@@ -117,6 +123,78 @@ test "an even tint is listed, loses its dots and keeps its tone" (
 test "a small, dark tint is found though no tile lies wholly on it" {
   check_even_tint(158, 51, 74, 12, 10)
   check_even_tint(123, 0, 84, 0, 5)
+}
+
+fn check_oval_tint(side: Int, spacing: F64, degrees: F64, darkness: F64, ovalness: F64) {
+  (tint, screen) = (rect(20, 20, side, side), square_screen(spacing, degrees))
+  var scan = blank_page(side + 40, side + 40)
+  press.print(edit scan, tint, (x, y) => press.is_oval_dot(screen, x, y, darkness, ovalness))
+  add_grain(edit scan, side)
+
+  // An oval's pit is long and shallow, so its bottom is harder to place than a round dot's.
+  check_tint(scan, tint, screen, degrees, 0.02)
+}
+
+test "oval dots are found where they join in chains" {
+  set_time_limit(120s)
+  check_oval_tint(400, 7.06, 45.0, each(0.3, 0.5, 0.7), 2.0)
+}
+
+test "a small patch of coarse chains is found in a quarter of a tile" {
+  check_oval_tint(210, 14.0, 69.0, 0.53, 2.0)
+  check_oval_tint(190, 12.7, 87.0, 0.57, 1.5)
+}
+
+type OvalTenths = Int where 57 <= it <= 140
+type OvalnessTenths = Int where 12 <= it <= 20
+
+test "a tint of oval dots is listed, loses its dots and keeps its tone" (
+  tenths: OvalTenths,
+  degrees: Degrees,
+  darkness: Percent,
+  ovalness: OvalnessTenths,
+) {
+  set_time_limit(120s)
+  (spacing, share) = (F64(tenths) / 10.0, F64(darkness) / 100.0)
+  check_oval_tint(max(130, 3 * tenths / 2), spacing, F64(degrees), share, F64(ovalness) / 10.0)
+}
+
+test "a photograph of oval dots is one region, through all its tones" {
+  (photograph, screen) = (rect(20, 20, 300, 120), square_screen(7.06, 45.0))
+  var scan = blank_page(340, 160)
+  press.print(edit scan, photograph, (x, y) => {
+    press.is_oval_dot(screen, x, y, min(0.15 + x / 500.0, 0.5), 2.0)
+  })
+
+  (page, regions) = descreened(scan)
+  expect regions.size == 1 and regions[0].area.contains(photograph)
+  expect roughness(samples_in(page, rect(200, 30, 110, 100))) < 3.0
+}
+
+test "hatching that touches a photograph isn't taken for chains of its dots" {
+  (spacing, degrees) = (each(4.0, 5.0, 7.06), each(15.0, 45.0))
+  var scan = blank_page(260, 130)
+  print_tint(edit scan, rect(10, 10, 110, 110), square_screen(spacing, degrees), 0.4)
+  print_hatching(edit scan, rect(120, 10, 130, 110), spacing, degrees)
+
+  beyond = rect(180, 0, 80, 130)
+  expect samples_in(descreened(scan).0, beyond) == samples_in(scan, beyond)
+}
+
+type Step = Int where 1 <= it <= 10
+
+// Each line then has its pixel steps just where the last one had, so they lie on a square lattice.
+test "nor is hatching that's in step with the pixels" (across: Step, down: Step) {
+  (step, is_bitmap) = (vectors.vec2(F64(across + 5), F64(down)), each(false, true))
+  var page = blank_page(100, 100)
+  print_hatching(edit page, page.bounds(), step.length(), step.y.atan2(step.x).to_degrees())
+  if is_bitmap {
+    for edit tone in page.samples {
+      tone = if tone < 130 { 0 } else { 255 }
+    }
+  }
+
+  expect descreened(page) == (page, [])
 }
 
 // A scan in pure black and white has a strong moire, and its finest dots may not be found at all.

@@ -9,18 +9,28 @@ pub data Evidence {
 // A smaller difference than this is the grain of the paper, or a trace of compression.
 const min_contrast = 24.0
 
+// `max_blur` is how large the mismatch from dot to dot may be, as a share of the least one halfway.
+// `min_balance` is how small that may be, as a share of the greatest.
+pub data Limits { max_blur: F64, min_balance: F64 }
+
+// A tile has to be clear to be measured, and a photograph only needs one such tile.
+pub const for_dots = Limits { max_blur: 0.4, min_balance: 0.2 }
+
+// In middle tones, oval dots join in chains, which differ little halfway along. To be told from
+// lines, they have to match all the better from dot to dot.
+pub const for_chains = Limits { max_blur: 0.15, min_balance: 0.07 }
+
 // Copies have to match from dot to dot, and differ halfway, whichever way that is. If a pattern
 // repeats in only one direction and matches at both whole steps, it matches at a halfway one too.
-// `max_blur` is how large the first mismatch may be, as a share of the second.
-pub fn Evidence.repeats_both_ways(self, max_blur: F64) -> Bool {
+pub fn Evidence.repeats_both_ways(self, limits: Limits) -> Bool {
   // Anything that fails to repeat in one of the directions is refused, however well it repeats in
   // the other.
-  claim if @on_dots.0 > max_blur * @least_halfway() { not result }
-  claim if @on_dots.1 > max_blur * @least_halfway() { not result }
+  claim if @on_dots.0 > limits.max_blur * @least_halfway() { not result }
+  claim if @on_dots.1 > limits.max_blur * @least_halfway() { not result }
 
-  @worst_on_dots() <= max_blur * @least_halfway()
+  @worst_on_dots() <= limits.max_blur * @least_halfway()
     and @least_halfway() - @worst_on_dots() >= min_contrast
-    and @least_halfway() >= 0.2 * @most_halfway()
+    and @least_halfway() >= limits.min_balance * @most_halfway()
 }
 
 fn Evidence.worst_on_dots(self) -> F64 { max(@on_dots.0, @on_dots.1) }
@@ -33,21 +43,30 @@ pub data CellTotals { on_dots: (i32, i32), halfway: (i32, i32, i32), pixels: i32
 // One cell is little to go by, so the rule is looser than for a tile, and callers ignore strays.
 const max_cell_blur = 0.6
 
+// The greatest halfway mismatch may be this many times the least. That lets chains through, except
+// in the smallest cells, where interpolating makes lines look just like them.
+inline fn CellTotals.max_imbalance(self) -> i32 {
+  if @pixels >= 25 { 10 } else { 5 }
+}
+
 pub fn CellTotals.repeats_both_ways(self) -> Bool {
   pixels = F64(@pixels)
   Evidence {
     on_dots: (F64(@on_dots.0) / pixels, F64(@on_dots.1) / pixels),
     halfway: (F64(@halfway.0) / pixels, F64(@halfway.1) / pixels, F64(@halfway.2) / pixels),
-  }.repeats_both_ways(max_cell_blur)
+  }.repeats_both_ways(Limits { max_blur: max_cell_blur, min_balance: 1.0 / F64(@max_imbalance()) })
 }
 
 // The same rule in whole numbers, for vector loops. It's above 0 if the cell repeats both ways, and
 // below 0 if it doesn't. At 0, rounding decides, so ask `repeats_both_ways`.
 //
-// Nothing wraps for a cell of up to 80 by 80 pixels, which is twice the largest.
+// Nothing wraps for a cell of up to 57 by 57 pixels, and the largest is about 36.
 pub inline fn CellTotals.leeway(self) -> i32 {
   worst = max(@on_dots.0, @on_dots.1)
   least = min(@halfway.0, min(@halfway.1, @halfway.2))
   most = max(@halfway.0, max(@halfway.1, @halfway.2))
-  min(3 *% least -% 5 *% worst, min(least -% worst -% 24 *% @pixels, 5 *% least -% most))
+  min(
+    3 *% least -% 5 *% worst,
+    min(least -% worst -% 24 *% @pixels, @max_imbalance() *% least -% most),
+  )
 }

@@ -1,5 +1,5 @@
 fn accepts(on_dots: (F64, F64), halfway: (F64, F64, F64)) -> Bool {
-  Evidence { on_dots, halfway }.repeats_both_ways(0.4)
+  Evidence { on_dots, halfway }.repeats_both_ways(for_dots)
 }
 
 test accepts {

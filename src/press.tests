@@ -63,6 +63,14 @@ pub fn is_dot(screen: Screen, x: F64, y: F64, darkness: F64) -> Bool {
   (tau * a).cos() + (tau * b).cos() > 2.0 - 4.0 * darkness
 }
 
+// Oval dots join in chains along `u` well before they touch sideways. With an `ovalness` of 2, they
+// do so from a darkness of a third to two thirds.
+pub fn is_oval_dot(screen: Screen, x: F64, y: F64, darkness: F64, ovalness: F64) -> Bool {
+  steps = screen.steps_in(vec2(x, y))
+  wave = (tau * steps.x).cos() + ovalness * (tau * steps.y).cos()
+  wave > (1.0 + ovalness) * (1.0 - 2.0 * darkness)
+}
+
 pub fn print_tint(edit page: Picture, area: Rect, screen: Screen, darkness: F64) {
   print(edit page, area, (x, y) => is_dot(screen, x, y, darkness))
 }

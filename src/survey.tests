@@ -47,6 +47,16 @@ test "hatching repeats in only one direction" (spacing: Tenths, degrees: Degrees
   expect surveyed(page).is_empty()
 }
 
+test "a ruled table with bold lines one way and fine ones the other is a drawing" {
+  spacing = each(8.0, 11.0, 17.0)
+  var page = blank_page(160, 160)
+  press.print(edit page, page.bounds(), (x, y) => {
+    (y / spacing).floor_mod(1.0) < 0.2 or (x / spacing).floor_mod(1.0) < 0.06
+  })
+
+  expect surveyed(page).is_empty()
+}
+
 type MeshTenths = Int where 60 <= it <= 240
 
 test "a mesh of thin lines is a drawing" (spacing: MeshTenths, degrees: Degrees) {

@@ -1,6 +1,6 @@
 // Divides a page into square cells of about one dot each, and says what's printed in each.
 import parallel
-import ../evidence { Evidence }
+import ../evidence { Evidence, Limits }
 import ./excerpt { Excerpt }
 import ./kernel { Kernel }
 import ../picture { Picture, Rect }
@@ -65,13 +65,15 @@ fn classify_strip(gray: Picture, ink_below: Int, shifts: [Kernel], strip: Rect) 
   diagonal = mismatches(ahead, left, strip)
   darkest = darkest_tones(here, strip)
 
+  // Oval dots may have joined in chains, but in the smallest cells those can't be told from lines.
+  min_balance = if strip.height() >= 5 { 0.1 } else { 0.2 }
   List.filled_by(darkest.size, x => {
     evidence = Evidence {
       on_dots: (along_u[x], along_v[x]),
       halfway: (half_u[x], half_v[x], diagonal[x]),
     }
 
-    if evidence.repeats_both_ways(max_blur) {
+    if evidence.repeats_both_ways(Limits { max_blur, min_balance }) {
       Content.dotted
     } else if darkest[x] < ink_below {
       Content.inked

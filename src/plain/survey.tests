@@ -1,16 +1,13 @@
 // Goes over a page tile by tile, and measures the screen wherever there are clear dots.
 import parallel
 import vectors { Vec2, vec2 }
-import ../evidence { Evidence }
+import ../evidence { Evidence, for_chains, for_dots }
 import ./mismatch { Mismatch, Pit, max_shift, tile_size }
 import ../picture { Picture, Rect }
 import ../screen { Screen }
 
 // The smaller `blur` is, the better the screen was measured.
 pub data Reading { tile: Rect, screen: Screen, blur: F64 }
-
-// A tile has to be clear to be measured, and a photograph only needs one such tile.
-const max_blur = 0.4
 
 // Returns the clearest readings first, but all fine screens before coarse ones. Halving the page,
 // to look for coarse dots, can turn fine ones into a moire that looks like a screen of its own.
@@ -67,14 +64,18 @@ fn read_tile(gray: Picture, tile: Rect) -> (Reading, Bool)? {
   mismatch = Mismatch(gray, tile)
 
   // Lines that are only a few pixels apart beat against the pixels, and seem to repeat both ways.
-  if mismatch.roundness() < 0.3 { return none }
+  // They aren't round, but nor are chains of oval dots.
+  roundness = mismatch.roundness()
+  if roundness < 0.1 { return none }
 
   // Ripples on a plateau are pits too, but no lower than the way there.
   pits = mismatch.pits().filter(pit => pit.mismatch < 0.7 * mismatch.at(pit.shift.scale(0.5)))
   first = try pits.first()
   second = try pits.first_where(pit => is_across(first, pit))
   rough = try Screen.from_steps(first.shift, second.shift)
-  if is_mesh(mismatch, rough) and is_mostly_paper(gray, tile) { return none }
+
+  // Large square dots leave a mesh too, but it's a mesh of paper.
+  if is_mesh(mismatch, rough) and has_less_ink(gray, tile, 40) { return none }
 
   (a, b, c) = rough.halfway_shifts()
   evidence = Evidence {
@@ -86,7 +87,29 @@ fn read_tile(gray: Picture, tile: Rect) -> (Reading, Bool)? {
   // Near an edge, interpolating can even take a pit below 0.
   blur = pits.sum(pit => pit.mismatch.abs()) / F64(pits.size) / evidence.least_halfway()
   reading = Reading { tile, screen: try refined(rough, pits), blur }
-  (reading, evidence.repeats_both_ways(max_blur))
+  are_dots = roundness >= 0.3 and evidence.repeats_both_ways(for_dots)
+  (reading, are_dots or (evidence.repeats_both_ways(for_chains) and could_be_chains(gray, reading)))
+}
+
+// The pixel steps along slanting lines can repeat just as chains do, if the lines are fine or the
+// scan is pure black and white. And a drawing has less ink than it takes to join dots.
+fn could_be_chains(gray: Picture, reading: Reading) -> Bool {
+  (u, v) = (reading.screen.u, reading.screen.v)
+  (a, b) = (u.length(), v.length())
+  min(a, b) >= 5.5
+    and max(a, b) < 1.05 * min(a, b)
+    and u.dot(v).abs() < 0.05 * a * b
+    and not has_less_ink(gray, reading.tile, 30)
+    and has_grays(gray, reading.tile)
+}
+
+fn has_grays(gray: Picture, tile: Rect) -> Bool {
+  area = tile.within(gray.bounds())
+  for y in area.top..area.bottom {
+    if gray.row(y)[area.left..area.right].any(tone => 0 < tone < 255) { return true }
+  }
+
+  false
 }
 
 // Graph paper and cross-hatching repeat in two directions too. Half a step along one set of thin
@@ -102,8 +125,8 @@ fn is_mesh(mismatch: Mismatch, screen: Screen) -> Bool {
   })
 }
 
-// Large square dots leave a mesh too, but it's a mesh of paper.
-fn is_mostly_paper(gray: Picture, tile: Rect) -> Bool {
+// Whether the tile's average is less than `percent` of the way from its paper to its ink.
+fn has_less_ink(gray: Picture, tile: Rect, percent: Int) -> Bool {
   area = tile.within(gray.bounds())
   var darkest = 255, lightest = 0, total = 0
   for y in area.top..area.bottom {
@@ -112,8 +135,7 @@ fn is_mostly_paper(gray: Picture, tile: Rect) -> Bool {
     }
   }
 
-  // The average is within 40% of the way from paper to ink.
-  5 * total > (2 * darkest + 3 * lightest) * area.width() * area.height()
+  100 * total > (percent * darkest + (100 - percent) * lightest) * area.width() * area.height()
 }
 
 // Whether two pits lie more than 30 degrees out of line.
