@@ -168,6 +168,14 @@ pub fn Rect.in_cells(self, size: Size) -> Rect {
 
 // Cuts it into bands of `height` rows. The last may have fewer.
 pub fn Rect.bands(self, height: Size) -> List<Rect> {
+  claim height > 0 and result.size == @height().ceil_div(height)
+  claim every i, band in result {
+    band.left == @left
+      and band.right == @right
+      and band.top == @top + i * height
+      and band.bottom == min(band.top + height, @bottom)
+  }
+
   List.filled_by(@height().ceil_div(height), i => {
     Rect { ..self, top: @top + i * height, bottom: min(@top + (i + 1) * height, @bottom) }
   })
@@ -206,6 +214,28 @@ pub spec fn Picture.is_same_outside(self, other: Picture, areas: [Rect]) -> Bool
         }
       }
     }
+}
+
+// Whether each row is what the page has in the same place. The page's rows have `stride` samples.
+pub spec fn Picture.is_cut_from(self, page: [u8], stride: Int) -> Bool {
+  has_rows(@samples, @height, @width * @channels, page, @top * stride + @left * @channels, stride)
+}
+
+// Whether `samples` begins with `count` rows of `size`, which the page has `stride` apart from
+// `start` on.
+pub spec fn has_rows(
+  samples: [u8],
+  count: Int,
+  size: Int,
+  page: [u8],
+  start: Int,
+  stride: Int,
+) -> Bool {
+  every y in 0..count {
+    every at in 0..size {
+      samples.get(y * size + at) == page.get(start + y * stride + at)
+    }
+  }
 }
 
 spec fn Picture.sample(self, x: Int, y: Int, channel: Int) -> u8? {

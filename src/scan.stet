@@ -5,9 +5,10 @@
 import io
 import cpu/simd512
 import ./netpbm
-import ./picture { Channels, Picture, Rect }
+import ./picture { Channels, Picture, Rect, has_rows }
 
 pub type Scan { pub readonly bounds: Rect, pub readonly channels: Channels, source: Source }
+  claim @bounds.left == 0 and @bounds.top == 0 and @bounds.right > 0 and @bounds.bottom > 0
 
 // `start` is where the samples begin, and `stat` is from before anything was read.
 type Source = in_memory(List<u8>) | in_file(file: io.File, start: Size, stat: io.Stat)
@@ -15,7 +16,31 @@ type Source = in_memory(List<u8>) | in_file(file: io.File, start: Size, stat: io
 // The file couldn't be read any more, or isn't what it was when it was opened.
 pub data Disturbed {}
 
+// Whether all that has been read of the scan agrees with `file`. A proof can't know that a file
+// stays as it is, so claims about the scan's pixels have this as their condition.
+pub spec fn Scan.is_read_from(self, file: [u8]) -> Bool {
+  match @source {
+    :in_memory(_) => true
+    :in_file(opened, _, _) => io.holds(opened.name, file)
+  }
+}
+
+// The page's samples, row by row.
+pub spec fn Scan.samples(self, file: [u8]) -> [u8] {
+  match @source {
+    :in_memory(page) => page
+    :in_file(_, start, _) => file[min(start, file.size)..]
+  }
+}
+
+// The number of samples in a row.
+pub fn Scan.stride(self) -> Int { @bounds.width() * @channels }
+
 pub fn Scan.of(take page: Picture) -> Scan {
+  require page.left == 0, page.top == 0
+  claim every file: List<u8> { result.samples(file) == page.samples }
+  claim result.bounds == page.bounds() and result.channels == page.channels
+
   Scan { bounds: page.bounds(), channels: page.channels, source: :in_memory(take page.samples) }
 }
 
@@ -56,10 +81,46 @@ const bytes_per_call = 4096
 // whatever is mirrored there, so `Picture.copy_block` gives the same as it would for the whole
 // page.
 pub fn Scan.read(self, area: Rect) -> Picture {
+  claim if succeeds {
+    result.channels == @channels
+      and @bounds.contains(result.bounds())
+      and result.bounds().contains(area.within(@bounds))
+  }
+
+  // Each of its rows comes from the right place.
+  claim every file: List<u8> {
+    if succeeds and @is_read_from(file) { result.is_cut_from(@samples(file), @stride()) }
+  }
+
   piece = @widened(area.mirrored_into(@bounds))
   var samples = List<u8>()
   samples.reserve(piece.width() * piece.height() * @channels)
-  for band in @in_chunks(piece) { @append(band, edit samples) }
+  spec size = piece.width() * @channels
+  spec start = piece.top * @stride() + piece.left * @channels
+  spec var rows = 0
+  chunks = @in_chunks(piece)
+  for done, band in chunks {
+    invariant rows >= 0 and samples.size == rows * size
+    invariant piece.top + rows == if done < chunks.size { chunks[done].top } else { piece.bottom }
+    invariant every file: List<u8> {
+      if @is_read_from(file) {
+        has_rows(samples, rows, size, @samples(file), start, @stride())
+      }
+    }
+
+    spec before = samples
+    @append(band, edit samples)
+    prove every file: List<u8> {
+      if @is_read_from(file) {
+        has_rows(samples, rows + band.height(), size, @samples(file), start, @stride())
+      }
+    } by {
+      more_rows(before, samples, rows, band.height(), size, @samples(file), start, @stride())
+    }
+
+    spec rows += band.height()
+  }
+
   Picture.at(piece, @channels, samples)
 }
 
@@ -100,6 +161,21 @@ fn Scan.in_chunks(self, piece: Rect) -> List<Rect> {
 
 // `chunk` is a part of one row, or whole rows.
 fn Scan.append(self, chunk: Rect, edit samples: List<u8>) {
+  spec added = chunk.width() * @channels * chunk.height()
+  spec from = chunk.top * @stride() + chunk.left * @channels
+  proved require chunk.left >= 0, chunk.top >= 0
+  claim if succeeds {
+    samples.size == old samples.size + added and (old samples).is_prefix_of(samples)
+  }
+
+  claim every file: List<u8> {
+    if succeeds and @is_read_from(file) {
+      every i in 0..added {
+        samples.get(old samples.size + i) == @samples(file).get(from + i)
+      }
+    }
+  }
+
   at = @bounds.index(chunk.left, chunk.top) * @channels
   count = chunk.width() * chunk.height() * @channels
   match @source {
@@ -109,6 +185,42 @@ fn Scan.append(self, chunk: Rect, edit samples: List<u8>) {
       samples.grow_by(count, 0)
       got = file.read_at(start + at, edit samples[end..]) catch _ { fail Disturbed {} }
       if got < count { fail Disturbed {} }
+    }
+  }
+}
+
+// One row, or whole rows, are a single run of the page.
+proof fn more_rows(
+  before: [u8],
+  after: [u8],
+  rows: Int,
+  more: Int,
+  size: Int,
+  page: [u8],
+  start: Int,
+  stride: Int,
+) {
+  require rows >= 0, more >= 0, size >= 0, more <= 1 or size == stride
+  require before.size == rows * size, before.is_prefix_of(after)
+  require has_rows(before, rows, size, page, start, stride)
+  require every i in 0..size * more {
+    after.get(before.size + i) == page.get(start + rows * stride + i)
+  }
+
+  claim has_rows(after, rows + more, size, page, start, stride)
+
+  prove every y in 0..rows + more {
+    every at in 0..size {
+      after.get(y * size + at) == page.get(start + y * stride + at)
+    }
+  } by {
+    if y < rows {
+      prove (y + 1) * size <= rows * size
+    } else {
+      i = (y - rows) * size + at
+      prove (y - rows + 1) * size <= more * size
+      prove (y - rows) * size == (y - rows) * stride
+      prove after.get(before.size + i) == page.get(start + rows * stride + i)
     }
   }
 }

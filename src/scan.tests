@@ -42,3 +42,22 @@ test "a file that changes while it's open is noticed" {
   expect scan.confirm_unchanged() fails Disturbed {}
   expect scan.read(scan.bounds) fails Disturbed {}
 }
+
+type Blanks = Int where 0 <= it <= 3
+
+test "a file that's read in place has the page that reading it whole gives" (
+  width: Small,
+  height: Small,
+  blanks: Blanks,
+) {
+  page = static_page(width, height, each(1, 3), seed: width)
+  (magic, gap) = (if page.channels == 1 { "P5" } else { "P6" }, " ".repeat(blanks))
+  comment = each("", "# 7 7\n", "#{"x".repeat(4080)}\n")
+  file = concat(["{magic}\n{comment}{gap}{width} {gap}{height}\n255\n", page.samples, gap])
+  expect netpbm.decode(copy file) == page
+
+  // A header that ends beyond the first bytes is left to be read whole.
+  scan = opened(file)
+  expect (scan is none) == (file.size - page.samples.size - blanks > max_extra_bytes)
+  if scan is some(found) { expect found.read(found.bounds) == page }
+}
