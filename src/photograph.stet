@@ -11,12 +11,32 @@ import ./screen { Screen }
 // `area` is the rectangle around a photograph, in pixels.
 pub data Region { area: Rect, screen: Screen }
 
+// Whether they'd be listed alike.
+pub spec fn Region.is_like(self, other: Region) -> Bool {
+  @area == other.area and (@screen == other.screen or identical(@screen, other.screen))
+}
+
+// Whether the two lists have the same regions, of those that reach into `band`.
+pub spec fn are_same_in(band: Rect, these: [Region], those: [Region]) -> Bool {
+  are_among(band, these, those) and are_among(band, those, these)
+}
+
+spec fn are_among(band: Rect, these: [Region], those: [Region]) -> Bool {
+  every ours in these {
+    not ours.area.overlaps(band) or any theirs in those { ours.is_like(theirs) }
+  }
+}
+
 pub type Photograph {
   pub readonly region: Region,
   cell_size: Size,
   uncovered: Mask,  // the cells that are left as they are
   filter: Filter,
   lettering: Lettering? = none,
+}
+
+pub spec fn regions_of(photographs: [Photograph]) -> [Region] {
+  photographs.map(each => each.region)
 }
 
 // Photographs are smoothed one after another, which matters where they touch.
@@ -43,19 +63,59 @@ pub fn Photograph.new(
 // Returns a piece of the page that has `wanted`, with the photographs smoothed there. What it has
 // besides may be smoothed or not.
 pub fn render(scan: Scan, photographs: [Photograph], wanted: Rect) -> Picture {
+  claim if succeeds {
+    result.channels == scan.channels
+      and scan.bounds.contains(result.bounds())
+      and result.bounds().contains(wanted.within(scan.bounds))
+  }
+
+  // Outside the photographs' regions, the piece is the scan.
+  claim every file: List<u8> {
+    if succeeds and scan.is_read_from(file) {
+      result.is_page_outside(
+        scan.samples(file),
+        scan.stride(),
+        photographs.map(each => each.region.area),
+      )
+    }
+  }
+
   parts = parts_for(photographs, wanted)
   var whole = wanted
   for (at, part) in parts {
+    invariant whole.contains(wanted)
+
     whole = whole.joined(part.grown(photographs[at].filter.reach))
   }
 
   var piece = scan.read(whole)
+  spec scanned = piece
   smooth_parts(edit piece, photographs, parts)
+  prove every file: List<u8> {
+    if scan.is_read_from(file) {
+      piece.is_page_outside(
+        scan.samples(file),
+        scan.stride(),
+        photographs.map(each => each.region.area),
+      )
+    }
+  } by {
+    picture.edited_cut(
+      scanned,
+      piece,
+      scan.samples(file),
+      scan.stride(),
+      photographs.map(each => each.region.area),
+    )
+  }
+
   piece
 }
 
 // Whether `render` is sure to give the same pixels in `wanted` with either list.
 pub fn is_rendered_alike(these: [Photograph], those: [Photograph], wanted: Rect) -> Bool {
+  claim if result { are_same_in(wanted, regions_of(these), regions_of(those)) }
+
   (ours, theirs) = (parts_for(these, wanted), parts_for(those, wanted))
   if ours.size != theirs.size { return false }
   for i in 0..ours.size {
@@ -67,9 +127,20 @@ pub fn is_rendered_alike(these: [Photograph], those: [Photograph], wanted: Rect)
 
 // The photographs that affect `wanted`, by their indexes, each with the part of it that does.
 fn parts_for(photographs: [Photograph], wanted: Rect) -> List<(Int, Rect)> {
+  claim every part in result { 0 <= part.0 < photographs.size }
+  claim every at, photograph in photographs {
+    not photograph.region.area.overlaps(wanted) or any part in result { part.0 == at }
+  }
+
   // A filter reads around what it changes, so earlier photographs may be needed further out.
   var needed: List<Rect> = [wanted], parts = List<(Int, Rect)>()
   for at, photograph in reverse photographs {
+    invariant needed.size > 0 and needed[0] == wanted
+    invariant every part in parts { 0 <= part.0 < photographs.size }
+    invariant every done in at..photographs.size {
+      not photographs[done].region.area.overlaps(wanted) or any part in parts { part.0 == done }
+    }
+
     part = part_within(photograph.region.area, needed) else continue
     parts.push((at, part))
     needed.push(part.grown(photograph.filter.reach))
@@ -81,6 +152,8 @@ fn parts_for(photographs: [Photograph], wanted: Rect) -> List<(Int, Rect)> {
 
 // The rectangle around all that `area` shares with the others.
 fn part_within(area: Rect, others: [Rect]) -> Rect? {
+  claim (result is none) == every other in others { not other.overlaps(area) }
+
   var part: Rect? = none
   for other in others {
     if other.overlaps(area) { part = (part else other).joined(other) }

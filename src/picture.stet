@@ -221,6 +221,38 @@ pub spec fn Picture.is_cut_from(self, page: [u8], stride: Int) -> Bool {
   has_rows(@samples, @height, @width * @channels, page, @top * stride + @left * @channels, stride)
 }
 
+// Whether each pixel that's in none of the areas is what the page has in the same place.
+pub spec fn Picture.is_page_outside(self, page: [u8], stride: Int, areas: [Rect]) -> Bool {
+  every y in 0..@height {
+    every x in 0..@width {
+      every channel in 0..@channels {
+        areas.any(area => area.has(@left + x, @top + y))
+          or @sample(x, y, channel)
+            == page.get((@top + y) * stride + (@left + x) * @channels + channel)
+      }
+    }
+  }
+}
+
+pub proof fn edited_cut(cut: Picture, edited: Picture, page: [u8], stride: Int, areas: [Rect]) {
+  require cut.is_cut_from(page, stride), edited.is_same_outside(cut, areas)
+  claim edited.is_page_outside(page, stride, areas)
+
+  prove every y in 0..cut.height {
+    every x in 0..cut.width {
+      every channel in 0..cut.channels {
+        cut.sample(x, y, channel)
+          == page.get((cut.top + y) * stride + (cut.left + x) * cut.channels + channel)
+      }
+    }
+  } by {
+    at = x * cut.channels + channel
+    prove 0 <= at < cut.width * cut.channels
+    prove cut.samples.get(y * (cut.width * cut.channels) + at)
+      == page.get(cut.top * stride + cut.left * cut.channels + y * stride + at)
+  }
+}
+
 // Whether `samples` begins with `count` rows of `size`, which the page has `stride` apart from
 // `start` on.
 pub spec fn has_rows(
