@@ -1,15 +1,67 @@
 // The whole job for one page: find the photographs, and write the page with them smoothed.
 import cores
 import io
-import ./photograph { Photograph, Region, is_rendered_alike, render }
-import ./picture { Rect }
+import ./photograph { Photograph, Region, are_same_in, is_rendered_alike, regions_of, render }
+import ./picture { Picture, Rect }
 import ./scan { Scan }
 import ./search { Search }
-import ./survey { Reading, Tile, read_tiles, skim }
+import ./sheet { Origin, Sheet }
+import ./survey { Reading, Skim, Tile, read_tiles, skim }
 
 // The new page is made a few rows at a time. Their number divides the survey's bands.
+fn band_height(scan: Scan) -> Int {
+  if scan.stride() <= 8192 { 64 } else { 32 }
+}
+
 fn bands_of(scan: Scan, area: Rect) -> List<Rect> {
-  area.bands(if scan.bounds.width() * scan.channels <= 8192 { 64 } else { 32 })
+  proved require area == scan.bounds or is_band(scan, area, survey.band_height)
+  claim every band in result { is_band(scan, band, band_height(scan)) }
+  claim every band: Rect {
+    not (is_band(scan, band, band_height(scan)) and area.top <= band.top < area.bottom)
+      or result.has(band)
+  }
+
+  bands = area.bands(band_height(scan))
+  prove every band: Rect {
+    not (is_band(scan, band, band_height(scan)) and area.top <= band.top < area.bottom)
+      or bands.get((band.top - area.top) / band_height(scan)) == band
+  } by {
+    cases band_height(scan) == 64
+  }
+
+  bands
+}
+
+// Whether it's one of the bands that the page is cut into.
+spec fn is_band(scan: Scan, band: Rect, height: Int) -> Bool {
+  height > 0
+    and band.left == 0
+    and band.right == scan.bounds.right
+    and 0 <= band.top < scan.bounds.bottom
+    and band.top % height == 0
+    and band.bottom == min(band.top + height, scan.bounds.bottom)
+}
+
+// Whether `rows` has every pixel of the band, and those outside the regions are the scan's.
+spec fn is_copied_outside(
+  regions: [Region],
+  scan: Scan,
+  file: [u8],
+  band: Rect,
+  rows: [u8],
+) -> Bool {
+  opaque
+
+  stride = scan.bounds.right * scan.channels
+  rows.size == (band.bottom - band.top) * stride and every y in band.top..band.bottom {
+    every x in 0..scan.bounds.right {
+      every channel in 0..scan.channels {
+        regions.any(region => region.area.has(x, y))
+          or rows.get((y - band.top) * stride + x * scan.channels + channel)
+            == scan.samples(file).get(y * stride + x * scan.channels + channel)
+      }
+    }
+  }
 }
 
 // Passes `add` the new page's samples in order, once the whole page has been surveyed. Returns the
@@ -30,24 +82,141 @@ pub fn descreen_in_order(scan: Scan, add: fn([u8]) fails io.Error) -> List<Regio
 // be. Most tiles have no dots, so they're surveyed while the disk works. If they do hold a
 // surprise, the rows that it affects are written again.
 //
-// `write` gets the number of a row, and the samples of some rows from there on.
-pub fn descreen(scan: Scan, write: concurrent fn(Int, [u8]) fails io.Error) -> List<Region> {
-  // A band that has no dots is most likely to stay as it is.
-  skims = cores.map(scan.bounds.bands(survey.band_height), band => {
-    found = skim(scan, band)
-    if found.readings.is_empty() {
-      for rows in bands_of(scan, band) { write_band(scan, [], rows, write) }
+// A write has the number of its round, and each round ends before the next begins.
+pub fn descreen(scan: Scan, sheet: Sheet) -> List<Region> {
+  proved require sheet.stride == scan.stride()
+
+  // Every row of the page is written, and nothing else.
+  claim if succeeds {
+    every y in 0..scan.bounds.bottom {
+      any Sheet.write(_, band, _, _) returned _ { band.top <= y < band.bottom }
+    }
+  }
+
+  claim if succeeds {
+    every Sheet.write(_, band, _, _) returned _ { is_band(scan, band, band_height(scan)) }
+  }
+
+  // The regions that are listed are those of the photographs that were last written.
+  claim if succeeds { last_writes_show(result) }
+
+  // Outside those regions, what was last written is the scan.
+  claim every file: List<u8> {
+    if succeeds and scan.is_read_from(file) {
+      every Sheet.write(_, band, rows, origin) returned _ {
+        is_copied_outside(result, scan, file, band, rows) or is_written_again(band, origin.round)
+      }
+    }
+  }
+
+  claim before run(_, _, _, _, round) { skim_and_write returned _ and round == run.calls.size + 1 }
+
+  skims = skim_and_write(scan, sheet)
+  var search = Search()
+  outside = search_ahead(edit search, scan, skims)
+  guessed_regions = search.regions(scan.bounds)
+  var photographs = search.photographs(scan, guessed_regions)
+  spec guess = regions_of(photographs)
+  unwritten = writes(scan, [], photographs, skims.map(found => found.readings.is_empty()))
+  jobs = interleaved(unwritten, outside.map(tiles => Job.read(tiles)))
+  late = run(scan, sheet, photographs, jobs, round: 1)
+
+  // The page is now whole, as it would be with the guess.
+  prove every y in 0..scan.bounds.bottom {
+    any Sheet.write(_, band, _, _) returned _ { band.top <= y < band.bottom }
+  } by {
+    wanted = band_around(scan, y, band_height(scan))
+    prove is_band(scan, wanted, band_height(scan)) and wanted.top <= y < wanted.bottom
+    prove jobs.has(:write(wanted)) or skims[wanted.top / survey.band_height].readings.is_empty()
+    prove any Sheet.write(_, band, _, _) returned _ { band == wanted }
+  }
+
+  prove every band: Rect { are_same_in(band, guess, guess) } by {
+    photograph.same_as_itself(band, guess)
+  }
+
+  prove every Sheet.write(_, band, _, origin) returned _ {
+    is_band(scan, band, band_height(scan))
+      and origin.round <= 1
+      and (are_same_in(band, origin.regions, guess)
+        or (origin.round == 0 and jobs.has(:write(band))))
+  }
+
+  prove last_writes_show(guess)
+
+  if revised(edit search, scan, late, guessed_regions) is some(better) {
+    spec listed = regions_of(better)
+    outdated = writes(scan, photographs, better, List.filled(skims.size, true))
+    prove every band: Rect {
+      every used: List<Region> {
+        if are_same_in(band, used, guess) and are_same_in(band, guess, listed) {
+          are_same_in(band, used, listed)
+        }
+      }
+    } by {
+      photograph.same_in_turn(band, used, guess, listed)
     }
 
-    found
-  })
+    prove every band: Rect { are_same_in(band, listed, listed) } by {
+      photograph.same_as_itself(band, listed)
+    }
 
-  var search = Search()
+    prove every Sheet.write(_, band, _, origin) returned _ {
+      are_same_in(band, origin.regions, listed)
+        or (origin.round <= 1 and outdated.has(:write(band)))
+        or (origin.round == 0 and jobs.has(:write(band)))
+    }
+
+    _ = run(scan, sheet, better, outdated, round: 2)
+    prove every band: Rect { not outdated.has(:write(band)) or is_written_again(band, 1) }
+    prove every Sheet.write(_, band, _, origin) returned _ {
+      are_same_in(band, origin.regions, listed)
+        or (origin.round <= 1 and outdated.has(:write(band)))
+        or (origin.round == 0 and jobs.has(:write(band)))
+    }
+
+    prove every band: Rect { not jobs.has(:write(band)) or is_written_again(band, 0) }
+    prove last_writes_show(listed)
+    photographs = better
+  }
+
+  prove last_writes_show(regions_of(photographs))
+  prove every file: List<u8> {
+    if scan.is_read_from(file) {
+      every Sheet.write(_, band, rows, origin) returned _ {
+        is_copied_outside(origin.regions, scan, file, band, rows)
+      }
+    }
+  }
+
+  prove every Sheet.write(_, band, _, _) returned _ { is_band(scan, band, band_height(scan)) }
+  photographs.map(each => each.region)
+}
+
+// Whether the band has been written in a later round than this one.
+spec fn is_written_again(band: Rect, round: Int) -> Bool {
+  any Sheet.write(_, again, _, later) returned _ { again == band and later.round > round }
+}
+
+spec fn last_writes_show(regions: [Region]) -> Bool {
+  every Sheet.write(_, band, _, origin) returned _ {
+    are_same_in(band, origin.regions, regions) or is_written_again(band, origin.round)
+  }
+}
+
+spec fn band_around(scan: Scan, y: Int, height: Int) -> Rect {
+  require 0 <= y < scan.bounds.bottom, height > 0
+
+  top = y - y % height
+  Rect { ..scan.bounds, top, bottom: min(top + height, scan.bounds.bottom) }
+}
+
+// Adds what skimming found. One more reading from inside a photograph would change its filter a
+// little, and so all its rows, so the unread tiles there are added too. Returns the others.
+fn search_ahead(edit search: Search, scan: Scan, skims: [Skim]) -> List<List<Tile>> {
   _ = search.add(scan, skims.flat_map(found => found.readings))
 
-  // One more reading from inside a photograph would change its filter a little, and so all its
-  // rows.
-  var inside = List<Job>(), outside = List<Job>()
+  var inside = List<List<Tile>>(), outside = List<List<Tile>>()
   for found in skims {
     var curious = List<Tile>(), others = List<Tile>()
     for tile in found.unread {
@@ -58,67 +227,206 @@ pub fn descreen(scan: Scan, write: concurrent fn(Int, [u8]) fails io.Error) -> L
       }
     }
 
-    if not curious.is_empty() { inside.push(:read(curious)) }
-    if not others.is_empty() { outside.push(:read(others)) }
+    if not curious.is_empty() { inside.push(curious) }
+    if not others.is_empty() { outside.push(others) }
   }
 
-  _ = search.add(scan, run(scan, [], inside, write))
-  guessed_regions = search.regions(scan.bounds)
-  guess = search.photographs(scan, guessed_regions)
-  unwritten = writes(scan, band => {
-    not (skims[band.top / survey.band_height].readings.is_empty()
-      and is_rendered_alike([], guess, band))
-  })
+  _ = search.add(scan, cores.map(inside, tiles => read_tiles(scan, tiles)).flatten())
+  outside
+}
 
-  late = run(scan, guess, interleaved(unwritten, outside), write)
-  if late.is_empty() { return guess.map(photograph => photograph.region) }
+// Returns the photographs with the `late` readings, or none if the guess was right.
+fn revised(
+  edit search: Search,
+  scan: Scan,
+  late: [Reading],
+  guessed: [Region],
+) -> List<Photograph>? {
+  if late.is_empty() { return none }
 
   is_outlined_again = search.add(scan, late)
   regions = search.regions(scan.bounds)
-  if not is_outlined_again and regions == guessed_regions {
-    return guess.map(photograph => photograph.region)
+  if not is_outlined_again and regions == guessed { return none }
+  search.photographs(scan, regions)
+}
+
+// This is round 0. A band that has no dots is most likely to stay as it is.
+fn skim_and_write(scan: Scan, sheet: Sheet) -> List<Skim> {
+  proved require sheet.stride == scan.stride()
+  claim if succeeds {
+    result.size == scan.bounds.bottom.ceil_div(survey.band_height)
   }
 
-  photographs = search.photographs(scan, regions)
-  _ = run(
-    scan,
-    photographs,
-    writes(scan, band => not is_rendered_alike(guess, photographs, band)),
-    write,
-  )
-  photographs.map(photograph => photograph.region)
+  claim every file: List<u8> {
+    if scan.is_read_from(file) {
+      every Sheet.write(_, band, rows, _) returned _ {
+        is_copied_outside([], scan, file, band, rows)
+      }
+    }
+  }
+
+  claim every Sheet.write(_, band, _, origin) returned _ {
+    is_band(scan, band, band_height(scan)) and origin.round == 0 and identical(origin.regions, [])
+  }
+
+  claim if succeeds {
+    every wanted: Rect {
+      not is_band(scan, wanted, band_height(scan))
+        or not result[wanted.top / survey.band_height].readings.is_empty()
+        or any Sheet.write(_, band, _, _) returned _ { band == wanted }
+    }
+  }
+
+  cores.map(scan.bounds.bands(survey.band_height), band => skim_band(scan, sheet, band))
+}
+
+fn skim_band(scan: Scan, sheet: Sheet, wide: Rect) -> Skim {
+  proved require sheet.stride == scan.stride(), is_band(scan, wide, survey.band_height)
+  claim every file: List<u8> {
+    if scan.is_read_from(file) {
+      every Sheet.write(_, band, rows, _) returned _ {
+        is_copied_outside([], scan, file, band, rows)
+      }
+    }
+  }
+
+  claim every Sheet.write(_, band, _, origin) returned _ {
+    is_band(scan, band, band_height(scan)) and origin.round == 0 and identical(origin.regions, [])
+  }
+
+  claim if succeeds and result.readings.is_empty() {
+    every wanted: Rect {
+      not (is_band(scan, wanted, band_height(scan)) and wide.top <= wanted.top < wide.bottom)
+        or any Sheet.write(_, band, _, _) returned _ { band == wanted }
+    }
+  }
+
+  found = skim(scan, wide)
+  if found.readings.is_empty() {
+    bands = bands_of(scan, wide)
+    for done, band in bands {
+      invariant every each in bands[..done] {
+        any Sheet.write(_, written, _, _) returned _ { written == each }
+      }
+
+      write_band(scan, sheet, [], band, round: 0)
+    }
+  }
+
+  found
 }
 
 type Job = read(List<Tile>) | write(Rect)
 
-fn writes(scan: Scan, is_due: fn(Rect) -> Bool) -> List<Job> {
-  bands_of(scan, scan.bounds).filter(is_due).map(band => Job.write(band))
+// What it takes for the page to show the `later` photographs. `are_written` says which of the
+// survey's bands it has so far, with the `earlier` ones.
+fn writes(
+  scan: Scan,
+  earlier: [Photograph],
+  later: [Photograph],
+  are_written: [Bool],
+) -> List<Job> {
+  proved require are_written.size == scan.bounds.bottom.ceil_div(survey.band_height)
+  claim every job in result {
+    job is :write(band) and is_band(scan, band, band_height(scan))
+  }
+
+  claim every band: Rect {
+    not is_band(scan, band, band_height(scan))
+      or result.has(:write(band))
+      or (are_written[band.top / survey.band_height]
+        and are_same_in(band, regions_of(earlier), regions_of(later)))
+  }
+
+  var jobs = List<Job>()
+  bands = bands_of(scan, scan.bounds)
+  for done, band in bands {
+    invariant every job in jobs {
+      job is :write(each) and is_band(scan, each, band_height(scan))
+    }
+
+    invariant every each in bands[..done] {
+      jobs.has(:write(each))
+        or (are_written[each.top / survey.band_height]
+          and are_same_in(each, regions_of(earlier), regions_of(later)))
+    }
+
+    is_written = are_written[band.top / survey.band_height]
+    if not (is_written and is_rendered_alike(earlier, later, band)) { jobs.push(:write(band)) }
+  }
+
+  jobs
 }
 
 // Only one core can write at a time, so the others are given tiles to read meanwhile. Half of
 // those are kept for last, while the disk catches up.
 fn interleaved(take writing: List<Job>, take reading: List<Job>) -> List<Job> {
+  claim every band: Rect {
+    result.has(:write(band)) == (writing.has(:write(band)) or reading.has(:write(band)))
+  }
+
   var jobs = List<(Int, Job)>()
   (write_count, read_count) = (writing.size, reading.size)
-  for at, job in take writing { jobs.push((at * read_count, job)) }
-  for at, job in take reading { jobs.push((2 * at * write_count, job)) }
+  for at, job in take writing {
+    invariant jobs.map(each => each.1) == (old writing)[..at]
+
+    jobs.push((at * read_count, job))
+  }
+
+  for at, job in take reading {
+    invariant jobs.map(each => each.1) == old writing + (old reading)[..at]
+
+    jobs.push((2 * at * write_count, job))
+  }
+
+  spec unsorted = jobs
   jobs.sort_by(((turn, _)) => turn)
+  prove is_permutation(jobs.map(each => each.1), unsorted.map(each => each.1))
   jobs.map(((_, job)) => job)
 }
 
 // Returns whatever the jobs read.
 fn run(
   scan: Scan,
+  sheet: Sheet,
   photographs: [Photograph],
   jobs: [Job],
-  write: concurrent fn(Int, [u8]) fails io.Error,
+  round: Int,
 ) -> List<Reading> {
+  proved require sheet.stride == scan.stride()
+  proved require every job in jobs {
+    if job is :write(band) { is_band(scan, band, band_height(scan)) }
+  }
+
+  claim every file: List<u8> {
+    if scan.is_read_from(file) {
+      every Sheet.write(_, band, rows, origin) returned _ {
+        is_copied_outside(origin.regions, scan, file, band, rows)
+      }
+    }
+  }
+
+  claim every Sheet.write(_, band, _, origin) returned _ {
+    jobs.has(:write(band))
+      and origin.round == round
+      and identical(origin.regions, regions_of(photographs))
+  }
+
+  claim if succeeds {
+    every wanted: Rect {
+      not jobs.has(:write(wanted))
+        or any Sheet.write(_, band, _, origin) returned _ {
+          band == wanted and origin.round == round
+        }
+    }
+  }
+
   cores
     .map(jobs, job => {
       match job {
         :read(tiles) => read_tiles(scan, tiles)
         :write(band) => {
-          write_band(scan, photographs, band, write)
+          write_band(scan, sheet, photographs, band, round)
           List<Reading>()
         }
       }
@@ -126,11 +434,127 @@ fn run(
     .flatten()
 }
 
-fn write_band(
-  scan: Scan,
+fn write_band(scan: Scan, sheet: Sheet, photographs: [Photograph], band: Rect, round: Int) {
+  proved require sheet.stride == scan.stride(), is_band(scan, band, band_height(scan))
+  claim every file: List<u8> {
+    if scan.is_read_from(file) {
+      every Sheet.write(_, _, rows, _) returned _ {
+        is_copied_outside(regions_of(photographs), scan, file, band, rows)
+      }
+    }
+  }
+
+  claim every Sheet.write(_, written, _, origin) returned _ {
+    written == band and origin.round == round and identical(origin.regions, regions_of(photographs))
+  }
+
+  claim if succeeds { Sheet.write returned _ }
+
+  piece = render_band(scan, photographs, band)
+  origin: ProofOnly<Origin> = proof_only(Origin { round, regions: regions_of(photographs) })
+  sheet.write(band, piece.rows(band.top, band.bottom), origin)
+}
+
+// Returns a piece that has the band's rows, and perhaps others.
+fn render_band(scan: Scan, photographs: [Photograph], band: Rect) -> Picture {
+  proved require is_band(scan, band, band_height(scan))
+  claim if succeeds {
+    result.top <= band.top
+      and band.bottom <= result.top + result.height
+      and result.stride() == scan.stride()
+  }
+
+  claim every file: List<u8> {
+    if succeeds and scan.is_read_from(file) {
+      is_copied_outside(
+        regions_of(photographs),
+        scan,
+        file,
+        band,
+        result.rows(band.top, band.bottom),
+      )
+    }
+  }
+
+  piece = render(scan, photographs, band)
+  prove every file: List<u8> {
+    if scan.is_read_from(file) {
+      is_copied_outside(
+        regions_of(photographs),
+        scan,
+        file,
+        band,
+        piece.rows(band.top, band.bottom),
+      )
+    }
+  } by {
+    rows_are_copied(piece, photographs, scan, file, band)
+  }
+
+  piece
+}
+
+proof fn rows_are_copied(
+  piece: Picture,
   photographs: [Photograph],
+  scan: Scan,
+  file: [u8],
   band: Rect,
-  write: fn(Int, [u8]) fails io.Error,
 ) {
-  write(band.top, render(scan, photographs, band).rows(band.top, band.bottom))
+  spec stride = scan.bounds.right * scan.channels
+  spec (from, to) = ((band.top - piece.top) * stride, (band.bottom - piece.top) * stride)
+
+  require piece.left == 0, piece.width == scan.bounds.right, piece.channels == scan.channels
+  require piece.top <= band.top, band.bottom <= piece.top + piece.height
+  require piece.is_page_outside(
+    scan.samples(file),
+    stride,
+    photographs.map(each => each.region.area),
+  )
+
+  claim 0 <= from <= to <= piece.samples.size
+  claim is_copied_outside(regions_of(photographs), scan, file, band, piece.samples[from..to])
+
+  prove 0 <= from <= to <= piece.samples.size
+  rows = piece.samples[from..to]
+  prove every y in band.top..band.bottom {
+    every x in 0..scan.bounds.right {
+      every channel in 0..scan.channels {
+        regions_of(photographs).any(region => region.area.has(x, y))
+          or rows.get((y - band.top) * stride + x * scan.channels + channel)
+            == scan.samples(file).get(y * stride + x * scan.channels + channel)
+      }
+    }
+  } by {
+    prove 0 <= x * scan.channels + channel < stride
+    prove 0 <= (y - band.top) * stride and (y - band.top + 1) * stride <= to - from
+    prove rows.get((y - band.top) * stride + x * scan.channels + channel)
+      == piece.sample(x, y - piece.top, channel)
+    prove not photographs.map(each => each.region.area).any(area => area.has(x, y))
+  }
+}
+
+// Only the regions that reach into a band matter to it.
+proof fn copied_outside_either(
+  these: [Region],
+  those: [Region],
+  scan: Scan,
+  file: [u8],
+  band: Rect,
+  rows: [u8],
+) {
+  require band.left == 0, band.right == scan.bounds.right
+  require is_copied_outside(these, scan, file, band, rows), are_same_in(band, these, those)
+
+  about is_copied_outside(these, scan, file, band, rows),
+    is_copied_outside(those, scan, file, band, rows)
+  claim is_copied_outside(those, scan, file, band, rows)
+
+  unfold is_copied_outside(these, scan, file, band, rows)
+  unfold is_copied_outside(those, scan, file, band, rows)
+  prove every y in band.top..band.bottom {
+    every x in 0..scan.bounds.right {
+      not these.any(region => region.area.has(x, y)) or those.any(region => region.area.has(x, y))
+    }
+  }
 }

@@ -1,28 +1,19 @@
+import system { FakeDisk }
 import vectors
-import ./picture { Picture }
+import ./draft { Draft }
+import ./netpbm
 import ./plain/descreen as plain
 import ./press { add_grain, blank_page, mean, print_hatching, print_tint, print_type, rect }
 import ./press { roughness, samples_in, square_screen }
 import ./screen { Screen }
 
-locked port Sheet = Rows { write, samples }
-
-type Rows { rows: Map<Int, List<u8>> = Map() }
-
-fn Rows.write(edit self, top: Int, samples: [u8]) { @rows[top] = copy samples }
-
-fn Rows.samples(self) -> List<u8> {
-  @rows.entry_list().sorted_by(entry => entry.key).flat_map(entry => entry.value)
-}
+with Fs, Disk, FileInfo, FileControl = FakeDisk.new()
 
 // Every page that a test passes here is also compared with the plain version's.
 fn descreened(scan: Picture) -> (Picture, List<Region>) {
-  source = Scan.of(scan)
-  (regions, samples) = with Sheet = Rows {} {
-    (descreen(source, (top, rows) => Sheet.write(top, rows)), Sheet.samples())
-  }
-
-  page = Picture { ..scan, samples }
+  (source, draft) = (Scan.of(scan), Draft.beside("page") else panic("there's no draft"))
+  regions = draft.save(() => descreen(source, Sheet(draft, source)))
+  page = netpbm.decode(io.read("page"))
   var plain_page = copy scan
   plain_regions = plain.descreen(edit plain_page)
   expect regions == plain_regions.map(region => Region { area: region.area, screen: region.screen })
@@ -30,7 +21,7 @@ fn descreened(scan: Picture) -> (Picture, List<Region>) {
   (page, regions)
 }
 
-fn is_copied_outside(scan: Picture, page: Picture, regions: [Region]) -> Bool {
+fn is_unchanged_outside(scan: Picture, page: Picture, regions: [Region]) -> Bool {
   for at, sample in scan.samples {
     (x, y) = (at / scan.channels % scan.width, at / scan.channels / scan.width)
     if page.samples[at] != sample and not regions.any(region => region.area.has(x, y)) {
@@ -45,7 +36,7 @@ test "a jumbled page comes out as the plain version's does" (seed: u32) {
   set_time_limit(120s)
   scan = press.jumbled_page(360, seed)
   (page, regions) = descreened(scan)
-  expect is_copied_outside(scan, page, regions)
+  expect is_unchanged_outside(scan, page, regions)
 }
 
 test "a photograph that skimming misses is found later, and its rows are written again" {
@@ -57,6 +48,12 @@ test "a photograph that skimming misses is found later, and its rows are written
   expect not skimmed.readings.any(reading => reading.tile.overlaps(missed))
 
   expect descreened(scan).1.size == 2
+}
+
+// Its bands are half as high, so a skim's band has four of them.
+test "every row of a very wide page is written" {
+  scan = press.static_page(2731, each(1, 33), 3, seed: 1)
+  expect descreened(scan) == (scan, [])
 }
 
 test "a wide page comes out the same in order, or with guesses" (seed: u32) {
@@ -100,7 +97,7 @@ fn check_tint(scan: Picture, tint: Rect, screen: Screen, degrees: F64, error: F6
   (page, regions) = descreened(scan)
   expect regions.size == 1
   Region { area, screen: measured } = regions[0]
-  expect is_copied_outside(scan, page, regions)
+  expect is_unchanged_outside(scan, page, regions)
   expect measured.spacing().is_near(screen.spacing(), error * screen.spacing())
   expect angle_between(measured.degrees(), degrees) < 1.0
   expect mean(samples_in(page, area)).is_near(mean(samples_in(scan, area)), 1.0)
@@ -208,7 +205,7 @@ fn check_bitmap_tone(tenths: Int, degrees: Int, darkness: Int) -> List<Region> {
 
   scan = Picture { width: 200, height: 200, channels: 1, samples }
   (page, regions) = descreened(scan)
-  expect is_copied_outside(scan, page, regions)
+  expect is_unchanged_outside(scan, page, regions)
   for region in regions {
     expect mean(samples_in(page, region.area)).is_near(mean(samples_in(scan, region.area)), 1.0)
   }
@@ -268,7 +265,7 @@ test "a newsletter's photographs are smoothed, and its type and drawings aren't 
 
   (page, regions) = descreened(scan)
   expect regions.map(region => region.screen.spacing().to_fixed(1)) == ["4.2", "6.5"]
-  expect is_copied_outside(scan, page, regions)
+  expect is_unchanged_outside(scan, page, regions)
   for area in [caption, column, drawing] { expect samples_in(page, area) == samples_in(scan, area) }
   for area in [
     rect(80, 60, 16, 40),
@@ -330,7 +327,7 @@ test "each color of a yellowed page keeps its own tone" {
   scan = press.yellowed(gray)
 
   (page, regions) = descreened(scan)
-  expect regions.size == 1 and is_copied_outside(scan, page, regions)
+  expect regions.size == 1 and is_unchanged_outside(scan, page, regions)
   for channel in 0..3 {
     expect mean(channel_in(page, channel, page.bounds()))
       .is_near(mean(channel_in(scan, channel, page.bounds())), 0.5)

@@ -28,6 +28,9 @@ pub fn Draft.beside(path: Path) -> Draft? {
 pub fn Draft.reserve(self, size: Size) { _ = Disk.reserve(@file, 0, size) }
 
 pub fn Draft.write_at(self, at: Size, bytes: [u8]) {
+  claim before Disk.write_at(_, to, data) { to == at and data == bytes }
+  claim if succeeds { Disk.write_at returned :done }
+
   @file.write_at(at, bytes) catch reason { fail io.error(@path, reason) }
   _ = tasks.yield_now()  // This lets the next sync start.
 }

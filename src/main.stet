@@ -9,6 +9,7 @@ import ./draft { Draft }
 import ./netpbm
 import ./photograph { Region }
 import ./scan { Disturbed, Scan }
+import ./sheet { Sheet }
 
 // Smooths away the printed dots in a scanned page's photographs, and lists the regions treated.
 data Options {
@@ -32,24 +33,18 @@ fn read_whole(scan: Path) -> Scan {
 }
 
 fn save_page(scan: Scan, out: Path) -> List<Region> {
-  header = netpbm.header(scan.bounds, scan.channels)
-  draft = Draft.beside(out) else return save_in_order(scan, header, out)
+  draft = Draft.beside(out) else return save_in_order(scan, out)
   draft.save(() => {
-    draft.reserve(header.size + scan.bounds.index(0, scan.bounds.bottom) * scan.channels)
-    draft.write_at(0, header)
-    regions = descreen(scan, (row, samples) => {
-      draft.write_at(header.size + scan.bounds.index(0, row) * scan.channels, samples)
-    })
-
+    regions = descreen(scan, Sheet(draft, scan))
     scan.confirm_unchanged()
     regions
   })
 }
 
-fn save_in_order(scan: Scan, header: Str, out: Path) -> List<Region> {
+fn save_in_order(scan: Scan, out: Path) -> List<Region> {
   var regions = List<Region>()
   io.save_with(out, add => {
-    add(header)
+    add(netpbm.header(scan.bounds, scan.channels))
     regions = descreen_in_order(scan, add)
     scan.confirm_unchanged()
   })

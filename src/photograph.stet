@@ -18,7 +18,19 @@ pub spec fn Region.is_like(self, other: Region) -> Bool {
 
 // Whether the two lists have the same regions, of those that reach into `band`.
 pub spec fn are_same_in(band: Rect, these: [Region], those: [Region]) -> Bool {
+  opaque
+
   are_among(band, these, those) and are_among(band, those, these)
+}
+
+pub proof fn same_as_itself(band: Rect, regions: [Region]) {
+  claim are_same_in(band, regions, regions)
+}
+
+pub proof fn same_in_turn(band: Rect, first: [Region], second: [Region], third: [Region]) {
+  claim if are_same_in(band, first, second) and are_same_in(band, second, third) {
+    are_same_in(band, first, third)
+  }
 }
 
 spec fn are_among(band: Rect, these: [Region], those: [Region]) -> Bool {

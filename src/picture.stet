@@ -270,6 +270,6 @@ pub spec fn has_rows(
   }
 }
 
-spec fn Picture.sample(self, x: Int, y: Int, channel: Int) -> u8? {
+pub spec fn Picture.sample(self, x: Int, y: Int, channel: Int) -> u8? {
   @samples.get(y * (@width * @channels) + x * @channels + channel)
 }
