@@ -67,15 +67,96 @@ spec fn is_copied_outside(
 // Passes `add` the new page's samples in order, once the whole page has been surveyed. Returns the
 // regions that were treated, from the top of the page down.
 pub fn descreen_in_order(scan: Scan, add: fn([u8]) fails io.Error) -> List<Region> {
-  var search = Search()
-  _ = search.add(scan, survey.survey(scan))
-  photographs = search.photographs(scan, search.regions(scan.bounds))
-  for batch in bands_of(scan, scan.bounds).chunks(8) {
-    pieces = cores.map(batch, band => render(scan, photographs, band))
-    for at, band in batch { add(pieces[at].rows(band.top, band.bottom)) }
+  claim add_bands.calls.size <= 1
+  claim if succeeds { add_bands returned _ }
+
+  // Outside the listed regions, it's the scan.
+  claim every file: List<u8> {
+    if succeeds and scan.is_read_from(file) {
+      every note_added(band, rows) returned _ { is_copied_outside(result, scan, file, band, rows) }
+    }
   }
 
-  photographs.map(photograph => photograph.region)
+  photographs = search_all(scan)
+  add_bands(scan, photographs, add)
+  photographs.map(each => each.region)
+}
+
+fn add_bands(scan: Scan, photographs: [Photograph], add: fn([u8]) fails io.Error) {
+  // Each band is added once, from the top down.
+  claim before note_added(band, _) {
+    is_band(scan, band, band_height(scan)) and band.top == note_added.calls.size * band_height(scan)
+  }
+
+  claim if succeeds {
+    note_added.calls.size == scan.bounds.bottom.ceil_div(band_height(scan))
+  }
+
+  claim every file: List<u8> {
+    if succeeds and scan.is_read_from(file) {
+      every note_added(band, rows) returned _ {
+        is_copied_outside(regions_of(photographs), scan, file, band, rows)
+      }
+    }
+  }
+
+  bands = scan.bounds.bands(band_height(scan))
+  prove every band in bands { is_band(scan, band, band_height(scan)) } by {
+    cases band_height(scan) == 64
+  }
+
+  var done = 0
+  while done < bands.size {
+    invariant 0 <= done <= bands.size and note_added.calls.size == done
+    invariant every file: List<u8> {
+      if scan.is_read_from(file) {
+        every note_added(band, rows) returned _ {
+          is_copied_outside(regions_of(photographs), scan, file, band, rows)
+        }
+      }
+    }
+
+    batch = bands[done..min(done + 8, bands.size)]
+    rows_of = render_bands(scan, photographs, batch)
+    for at, band in batch {
+      invariant note_added.calls.size == done + at
+      invariant every file: List<u8> {
+        if scan.is_read_from(file) {
+          every note_added(added, rows) returned _ {
+            is_copied_outside(regions_of(photographs), scan, file, added, rows)
+          }
+        }
+      }
+
+      note_added(band, rows_of[at])
+      add(rows_of[at])
+    }
+
+    done += batch.size
+  }
+}
+
+fn render_bands(scan: Scan, photographs: [Photograph], bands: [Rect]) -> List<List<u8>> {
+  proved require every band in bands { is_band(scan, band, band_height(scan)) }
+  claim if succeeds { result.size == bands.size }
+  claim every file: List<u8> {
+    if succeeds and scan.is_read_from(file) {
+      every at, band in bands {
+        is_copied_outside(regions_of(photographs), scan, file, band, result[at])
+      }
+    }
+  }
+
+  cores.map(bands, band => copy render_band(scan, photographs, band).rows(band.top, band.bottom))
+}
+
+// Claims can't name the calls of a parameter, so this is called beside each call of `add`.
+fn note_added(_band: Rect, _rows: [u8]) {}
+
+fn search_all(scan: Scan) -> List<Photograph> {
+  var search = Search()
+  _ = search.add(scan, survey.survey(scan))
+  search.photographs(scan, search.regions(scan.bounds))
 }
 
 // Gives the same page and regions, but starts writing as soon as it can guess what the page will
@@ -457,15 +538,15 @@ fn write_band(scan: Scan, sheet: Sheet, photographs: [Photograph], band: Rect, r
 
 // Returns a piece that has the band's rows, and perhaps others.
 fn render_band(scan: Scan, photographs: [Photograph], band: Rect) -> Picture {
-  proved require is_band(scan, band, band_height(scan))
-  claim if succeeds {
+  spec is_whole = is_band(scan, band, band_height(scan))
+  claim if succeeds and is_whole {
     result.top <= band.top
       and band.bottom <= result.top + result.height
       and result.stride() == scan.stride()
   }
 
   claim every file: List<u8> {
-    if succeeds and scan.is_read_from(file) {
+    if succeeds and is_whole and scan.is_read_from(file) {
       is_copied_outside(
         regions_of(photographs),
         scan,
@@ -478,7 +559,7 @@ fn render_band(scan: Scan, photographs: [Photograph], band: Rect) -> Picture {
 
   piece = render(scan, photographs, band)
   prove every file: List<u8> {
-    if scan.is_read_from(file) {
+    if is_whole and scan.is_read_from(file) {
       is_copied_outside(
         regions_of(photographs),
         scan,

@@ -37,29 +37,34 @@ pub fn Draft.write_at(self, at: Size, bytes: [u8]) {
 
 // Puts the draft in its place once `fill` has written it. If either fails, the old file stays.
 pub fn Draft.save<R: Owned, E>(self, fill: fn() -> R fails E) -> R {
-  // The old file is replaced only after the last write has been synced, and no sync has failed.
-  claim before Disk.publish(_, _, _) {
-    Draft.fill_while_syncing returned _ and OpenFile.sync returned _
-  }
-
-  claim before OpenFile.sync(_) { Draft.fill_while_syncing returned _ }
-  claim if succeeds { Disk.publish returned :done and io.sync_parent returned _ }
+  // The old file is replaced only once `fill` has ended, and no sync has failed meanwhile.
+  claim before Draft.publish(_) { Draft.fill_while_syncing returned _ }
+  claim if succeeds { Draft.publish returned _ }
 
   {
     filled = @fill_while_syncing(fill)
-    @file.sync() catch reason { fail io.error(@path, reason) }
-    match Disk.publish(@file, false, false) {
-      :done => {}
-      :failed(reason) => fail io.error(@path, reason)
-      else => fail io.error(@path, :other)
-    }
-
-    io.sync_parent(@path)
+    @publish()
     filled
   } catch e {
     _ = Disk.unlink(@file)
     fail e
   }
+}
+
+fn Draft.publish(self) {
+  // Its bytes are durable before it takes the name, and the name is durable before it returns.
+  claim before Disk.publish(_, _, _) { OpenFile.sync returned _ }
+  claim before io.sync_parent(_) { Disk.publish returned :done }
+  claim if succeeds { io.sync_parent returned _ }
+
+  @file.sync() catch reason { fail io.error(@path, reason) }
+  match Disk.publish(@file, false, false) {
+    :done => {}
+    :failed(reason) => fail io.error(@path, reason)
+    else => fail io.error(@path, :other)
+  }
+
+  io.sync_parent(@path)
 }
 
 fn Draft.fill_while_syncing<R: Owned, E>(self, fill: fn() -> R fails E) -> R {

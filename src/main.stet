@@ -33,6 +33,20 @@ fn read_whole(scan: Path) -> Scan {
 }
 
 fn save_page(scan: Scan, out: Path) -> List<Region> {
+  // Nothing else writes to the page.
+  claim never uses Draft.write_at except [Sheet.new, Sheet.write]
+  claim never uses Sheet.write except [descreen]
+  claim descreen.descreen.calls.size <= 1
+
+  // OUT is replaced only by a finished page, from a scan that was then found not to have changed.
+  claim before Draft.publish(_) { descreen returned _ and Scan.confirm_unchanged returned _ }
+  claim before Scan.confirm_unchanged(_) { descreen returned _ or descreen_in_order returned _ }
+  claim if succeeds {
+    Scan.confirm_unchanged returned _
+      and ((last descreen returned found and identical(found, result))
+        or (last descreen_in_order returned found and identical(found, result)))
+  }
+
   draft = Draft.beside(out) else return save_in_order(scan, out)
   draft.save(() => {
     regions = descreen(scan, Sheet(draft, scan))
@@ -68,6 +82,13 @@ fn run(options: Options) {
   // Nothing is saved until OUT has been found to be another file than the scan.
   claim before io.save_with(out, _, _) { io.is_same_file(options.scan.path(), out) returned false }
   claim before Draft.beside(out) { io.is_same_file(options.scan.path(), out) returned false }
+
+  // The list that's printed is that of the page that was saved, even after a fresh start.
+  claim before io.write_stdout(list) {
+    last save_page returned regions and list == region_list(regions)
+  }
+
+  claim if succeeds { io.write_stdout returned _ }
 
   scan = Scan.open(options.scan.path()) else read_whole(options.scan.path())
   {
