@@ -16,7 +16,8 @@ fn descreened(scan: Picture) -> (Picture, List<Region>) {
   page = netpbm.decode(io.read("page"))
   var plain_page = copy scan
   plain_regions = plain.descreen(edit plain_page)
-  expect regions == plain_regions.map(region => Region { area: region.area, screen: region.screen })
+  expect regions.map(each => (each.area, each.screen))
+    == plain_regions.map(each => (each.area, each.screen))
   expect page == plain_page
   (page, regions)
 }
@@ -96,7 +97,7 @@ fn check_even_tint(tenths: Int, degrees: Int, darkness: Int, left: Int, top: Int
 fn check_tint(scan: Picture, tint: Rect, screen: Screen, degrees: F64, error: F64) {
   (page, regions) = descreened(scan)
   expect regions.size == 1
-  Region { area, screen: measured } = regions[0]
+  Region { area, screen: measured, .. } = regions[0]
   expect is_unchanged_outside(scan, page, regions)
   expect measured.spacing().is_near(screen.spacing(), error * screen.spacing())
   expect angle_between(measured.degrees(), degrees) < 1.0

@@ -33,6 +33,15 @@ pub fn Evidence.repeats_both_ways(self, limits: Limits) -> Bool {
     and @least_halfway() >= limits.min_balance * @most_halfway()
 }
 
+// Whether, in each direction, a copy that's a whole step away has at most this share of the
+// mismatch of any that's halfway, and less of it by more than the paper's grain.
+pub spec fn Evidence.is_clear_both_ways(self, share: F64) -> Bool {
+  least = min(@halfway.0, min(@halfway.1, @halfway.2))
+  @on_dots.0 <= share * least
+    and @on_dots.1 <= share * least
+    and least - max(@on_dots.0, @on_dots.1) >= 24.0
+}
+
 fn Evidence.worst_on_dots(self) -> F64 { max(@on_dots.0, @on_dots.1) }
 pub fn Evidence.least_halfway(self) -> F64 { min(@halfway.0, min(@halfway.1, @halfway.2)) }
 fn Evidence.most_halfway(self) -> F64 { max(@halfway.0, max(@halfway.1, @halfway.2)) }

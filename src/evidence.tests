@@ -12,6 +12,16 @@ test accepts {
   (0.0, 0.0), (0.0, 0.0, 0.0)           => false
 }
 
+fn accepts_as_chains(on_dots: (F64, F64), halfway: (F64, F64, F64)) -> Bool {
+  Evidence { on_dots, halfway }.repeats_both_ways(for_chains)
+}
+
+test accepts_as_chains {
+  (10.0, 20.0), (1500.0, 9000.0, 10_000.0)  => true
+  (10.0, 300.0), (1500.0, 9000.0, 10_000.0) => false  // Dots could match this poorly, but not chains.
+  (0.0, 0.0), (600.0, 9000.0, 10_000.0)     => false  // These are lines.
+}
+
 // Small totals make ties common.
 type Total = Int where 0 <= it <= 30
 

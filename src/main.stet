@@ -10,6 +10,8 @@ import ./netpbm
 import ./photograph { Region }
 import ./scan { Disturbed, Scan }
 import ./sheet { Sheet }
+import ./sighting
+import ./survey
 
 // Smooths away the printed dots in a scanned page's photographs, and lists the regions treated.
 data Options {
@@ -89,6 +91,13 @@ fn run(options: Options) {
   }
 
   claim if succeeds { io.write_stdout returned _ }
+
+  // Every region in it was seen to repeat in two directions, and only a tile's reading can say so.
+  claim every save_page(_, _) returned regions {
+    every region in regions { region.repeats_both_ways() }
+  }
+
+  claim never uses sighting.Sighting.of except [survey.read_tile]
 
   scan = Scan.open(options.scan.path()) else read_whole(options.scan.path())
   {

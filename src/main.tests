@@ -77,8 +77,14 @@ test "the same holds when a page's rows are written by several cores" with scena
 // What the plain version lists and writes.
 fn outcome(scan: Picture) -> (CommandResult, List<u8>?) {
   var page = copy scan
-  regions = plain.descreen(edit page).map(each => Region { area: each.area, screen: each.screen })
-  (CommandResult { stdout: region_list(regions) }, encoded(page))
+  var stdout = copy heading
+  for region in plain.descreen(edit page) {
+    (area, screen) = (region.area, region.screen)
+    stdout += "{area.left}\t{area.top}\t{area.width()}\t{area.height()}\t"
+    stdout += "{screen.spacing().to_fixed(2)}\t{screen.degrees().to_fixed(1)}\n"
+  }
+
+  (CommandResult { stdout }, encoded(page))
 }
 
 // Runs the command once for each of its file operations, with the scan rewritten in place just
@@ -125,7 +131,7 @@ test "a scan that changes during a run gives one version's page and list" with s
   press.print_photograph(
     edit after,
     press.rect(0, 5, 64, 60),
-    press.square_screen(5.0, 0.0),
+    press.square_screen(5.0, 30.0),
     0.4,
     0.0,
   )

@@ -1,3 +1,5 @@
+import ./evidence { Evidence, for_dots }
+import ./sighting { Sighting }
 import ./picture { Picture }
 import ./plain/outline as plain
 import ./plain/survey as plain_survey
@@ -7,7 +9,9 @@ const screen = square_screen(5.0, 45.0)
 
 // The outline mustn't depend on the guess, whether that's far too small or far too large.
 fn outline_at(page: Picture, left: Int, top: Int, earlier: [Outline] = []) -> Outline? {
-  reading = Reading { tile: rect(left, top, 64, 64), screen, blur: 0.0 }
+  perfect = Evidence { on_dots: (0.0, 0.0), halfway: (1000.0, 1000.0, 1000.0) }
+  sighting = Sighting.of(screen, perfect, for_dots) else panic("it wasn't accepted")
+  reading = Reading { tile: rect(left, top, 64, 64), screen, blur: 0.0, sighting }
   outline = find_outline(Scan.of(page), 188, reading, earlier, _ => reading.tile)
   expect outline == find_outline(Scan.of(page), 188, reading, earlier, _ => page.bounds())
   expect outline is none or has_start(page, page.bounds(), reading, earlier)

@@ -7,9 +7,21 @@ import ./outline { Outline }
 import ./picture { Picture, Rect }
 import ./scan { Scan }
 import ./screen { Screen }
+import ./sighting { Sighting }
 
-// `area` is the rectangle around a photograph, in pixels.
-pub data Region { area: Rect, screen: Screen }
+// `area` is the rectangle around a photograph, in pixels. `sighting` is from the tile that it was
+// outlined from.
+pub data Region { area: Rect, screen: Screen, tile: Rect, sighting: Sighting }
+  where area.overlaps(tile)
+
+// Whether its screen has two directions, and a tile of it was seen to repeat in two.
+pub spec fn Region.repeats_both_ways(self) -> Bool {
+  @screen.has_two_directions()
+    and @area.overlaps(@tile)
+    and @sighting.steps.has_two_directions()
+    and @sighting.evidence.is_clear_both_ways(@sighting.max_blur)
+    and @sighting.max_blur <= 0.4
+}
 
 // Whether they'd be listed alike.
 pub spec fn Region.is_like(self, other: Region) -> Bool {
@@ -131,10 +143,20 @@ pub fn is_rendered_alike(these: [Photograph], those: [Photograph], wanted: Rect)
   (ours, theirs) = (parts_for(these, wanted), parts_for(those, wanted))
   if ours.size != theirs.size { return false }
   for i in 0..ours.size {
-    if these[ours[i].0] != those[theirs[i].0] { return false }
+    if not these[ours[i].0].is_like(those[theirs[i].0]) { return false }
   }
 
   true
+}
+
+// It doesn't matter which tile they were found from.
+fn Photograph.is_like(self, other: Photograph) -> Bool {
+  @region.area == other.region.area
+    and @region.screen == other.region.screen
+    and @cell_size == other.cell_size
+    and @uncovered == other.uncovered
+    and @filter == other.filter
+    and @lettering == other.lettering
 }
 
 // The photographs that affect `wanted`, by their indexes, each with the part of it that does.

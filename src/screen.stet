@@ -15,12 +15,31 @@ const max_elongation = 1.3
 // The cosine of 56 degrees, which lets a hexagonal screen through.
 const max_cosine = 0.56
 
+// No search looks as far as this many pixels, and the sums over a cell rely on that.
+pub const max_step = 48
+
 fn is_dot_lattice(u: Shift, v: Shift) -> Bool {
   (a, b) = (u.length(), v.length())
-  a < max_elongation * b and b < max_elongation * a and u.dot(v).abs() < max_cosine * a * b
+  is_step(u)
+    and is_step(v)
+    and a < max_elongation * b
+    and b < max_elongation * a
+    and u.dot(v).abs() < max_cosine * a * b
+}
+
+fn is_step(step: Shift) -> Bool {
+  step.x.abs() <= F64(max_step) and step.y.abs() <= F64(max_step) and step.length() <= F64(max_step)
+}
+
+// Whether the steps are at least 56 degrees out of line. Then neither is 0, or a multiple of the
+// other.
+pub spec fn Screen.has_two_directions(self) -> Bool {
+  @u.dot(@v).abs() < 0.56 * @u.length() * @v.length()
 }
 
 pub fn Screen.from_steps(u: Shift, v: Shift) -> Screen? {
+  claim if result is some(screen) { identical(screen.u, u) and identical(screen.v, v) }
+
   if is_dot_lattice(u, v) { Screen { u, v } } else { none }
 }
 

@@ -7,6 +7,11 @@ test "steps in one direction, or a typewriter's, make no screen" {
   expect Screen.from_steps(vec2(F64.nan(), 0.0), vec2(0.0, 5.0)) is none
 }
 
+test "steps that are longer than any search reaches make no screen" {
+  expect Screen.from_steps(vec2(48.0, 0.0), vec2(0.0, 48.0)) is not none
+  expect Screen.from_steps(vec2(40.0, 40.0), vec2(-40.0, 40.0)) is none
+}
+
 test "the angle is counterclockwise as the page is seen, whichever steps describe it" {
   (u, v) = (vec2(4.0, -3.0), vec2(3.0, 4.0))
   screen = each(Screen { u, v }, Screen { u: -v, v: u }, Screen { u: -u, v: -v })

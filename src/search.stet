@@ -122,10 +122,11 @@ pub fn Search.is_curious_about(self, tile: Tile, page: Rect) -> Bool {
 // Returns a region for each outline.
 pub fn Search.regions(self, page: Rect) -> List<Region> {
   List.filled_by(@outlines.size, at => {
-    outline = @outlines[at]
+    (outline, first) = (@outlines[at], @firsts[at])
     bounds = outline.cover.bounds() else panic("an outline covers nothing")
     area = bounds.scaled(outline.cell_size).within(page)
-    Region { area, screen: measured_screen(@firsts[at], @readings, outline) }
+    screen = measured_screen(first, @readings, outline)
+    Region { area, screen, tile: first.tile, sighting: first.sighting }
   })
 }
 

@@ -8,6 +8,7 @@ import ./picture { Picture, Rect }
 import ./scan { Scan }
 import ./screen { Screen }
 import ./shifts { margin, tile_size }
+import ./sighting { Sighting }
 
 // The smaller `blur` is, the better the screen was measured. `source` is the tile that was read, of
 // which `tile` has the pixels, or a quarter of them.
@@ -15,6 +16,7 @@ pub data Reading {
   tile: Rect,
   screen: Screen,
   blur: F64,
+  sighting: Sighting,
   source: Tile = Tile { is_coarse: false, row: 0, column: 0 },
 }
 
@@ -174,22 +176,27 @@ fn is_coarse_screen(screen: Screen) -> Bool {
 
 // An edge or a detail may spoil a tile that has dots, and still miss one of its quarters.
 fn read_tile_or_quarter(gray: Picture, tile: Rect) -> Reading? {
-  (whole, is_clear) = try read_tile(gray, tile)
-  if is_clear { return whole }
+  if (try read_tile(gray, tile)) is :clear(whole) { return whole }
 
   half = tile_size / 2
   for top in tile.top..tile.bottom by half {
     for left in tile.left..tile.right by half {
       quarter = Rect { left, top, right: left + half, bottom: top + half }
-      if read_tile(gray, quarter) is some((reading, true)) { return reading }
+      if read_tile(gray, quarter) is some(:clear(reading)) { return reading }
     }
   }
 
   none
 }
 
-// Returns the screen that the tile's pits suggest, and whether the evidence for it is good enough.
-fn read_tile(gray: Picture, tile: Rect) -> (Reading, Bool)? {
+type Verdict = clear(Reading) | unclear
+
+// Returns none unless the tile's pits suggest a screen.
+fn read_tile(gray: Picture, tile: Rect) -> Verdict? {
+  claim if result is some(:clear(reading)) {
+    reading.tile == tile and is_measured_in(Mismatch(gray, tile), reading.sighting)
+  }
+
   mismatch = Mismatch(gray, tile)
 
   // Lines that are only a few pixels apart beat against the pixels, and seem to repeat both ways.
@@ -211,24 +218,45 @@ fn read_tile(gray: Picture, tile: Rect) -> (Reading, Bool)? {
     halfway: (mismatch.at(a), mismatch.at(b), mismatch.at(c)),
   }
 
+  screen = try refined(rough, pits)
+  as_dots = if roundness >= 0.3 { Sighting.of(rough, evidence, for_dots) } else { none }
+  sighting = match as_dots {
+    some(seen) => seen
+    none => {
+      seen = Sighting.of(rough, evidence, for_chains) else return :unclear
+      if could_be_chains(gray, tile, screen) { seen } else { return :unclear }
+    }
+  }
+
   // The far pits count most in the measurement, and are the first that an edge pulls out of place.
   // Near an edge, interpolating can even take a pit below 0.
   blur = pits.sum(pit => pit.mismatch.abs()) / F64(pits.size) / evidence.least_halfway()
-  reading = Reading { tile, screen: try refined(rough, pits), blur }
-  are_dots = roundness >= 0.3 and evidence.repeats_both_ways(for_dots)
-  (reading, are_dots or (evidence.repeats_both_ways(for_chains) and could_be_chains(gray, reading)))
+  :clear(Reading { tile, screen, blur, sighting })
+}
+
+// Whether the steps are two of the pits, and the evidence is the mismatch there and halfway there.
+spec fn is_measured_in(mismatch: Mismatch, sighting: Sighting) -> Bool {
+  (steps, evidence) = (sighting.steps, sighting.evidence)
+  (a, b, c) = steps.halfway_shifts()
+  (any pit in mismatch.pits() {
+    identical(pit, Pit { shift: steps.u, mismatch: evidence.on_dots.0 })
+  })
+    and (any pit in mismatch.pits() {
+      identical(pit, Pit { shift: steps.v, mismatch: evidence.on_dots.1 })
+    })
+    and identical(evidence.halfway, (mismatch.at(a), mismatch.at(b), mismatch.at(c)))
 }
 
 // The pixel steps along slanting lines can repeat just as chains do, if the lines are fine or the
 // scan is pure black and white. And a drawing has less ink than it takes to join dots.
-fn could_be_chains(gray: Picture, reading: Reading) -> Bool {
-  (u, v) = (reading.screen.u, reading.screen.v)
+fn could_be_chains(gray: Picture, tile: Rect, screen: Screen) -> Bool {
+  (u, v) = (screen.u, screen.v)
   (a, b) = (u.length(), v.length())
   min(a, b) >= 5.5
     and max(a, b) < 1.05 * min(a, b)
     and u.dot(v).abs() < 0.05 * a * b
-    and not has_less_ink(gray, reading.tile, 30)
-    and has_grays(gray, reading.tile)
+    and not has_less_ink(gray, tile, 30)
+    and has_grays(gray, tile)
 }
 
 fn has_grays(gray: Picture, tile: Rect) -> Bool {
