@@ -5,14 +5,14 @@ import ./mask { Mask }
 import ./picture { Picture, Rect }
 import ./scan { Scan }
 import ./screen { Screen }
-import ./strip { Strip }
+import ./strip { CellSize, Strip }
 
 // `dotted` is dots of the screen in question. `printed` also has anything else: type, a line,
 // another screen, or a part of a photograph that's too dark or too detailed to show its dots.
 pub data Contents { printed: Mask, dotted: Mask }
 
 // A cell's side in pixels. The filter reaches less far than this.
-pub fn cell_size(screen: Screen) -> Size {
+pub fn cell_size(screen: Screen) -> CellSize {
   longest = max(screen.u.length(), screen.v.length())
   max(longest.round().to_int() else panic("a screen isn't finite"), 4)
 }

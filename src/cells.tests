@@ -32,6 +32,15 @@ test "cells are classified as the plain version does" (seed: u32, spacing: Tenth
   }
 }
 
+test "the largest cell is judged right, in pure black and white" {
+  screen = square_screen(48.0, 0.0)
+  samples =
+    List.filled_by(144 * 144, at => if at % 48 < 24 and at / 144 % 48 < 24 { u8(0) } else { 255 })
+  page = Picture { width: 144, height: 144, channels: 1, samples }
+  expect plain.classify(page, 188, screen, rect(1, 1, 1, 1)) == [:dotted]
+  expect classify(Scan.of(page), 188, screen, rect(1, 1, 1, 1)).dotted.has(1, 1)
+}
+
 test "a tint's cells are dotted, but not with another screen's dots" {
   (spacing, degrees) = (each(2.6, 3.53, 7.0, 11.4), each(0.0, 15.0, 45.0))
   var page = blank_page(120, 120)

@@ -1,4 +1,5 @@
 // The rule that tells dots from everything else.
+import ./screen { max_step }
 
 // How much an area differs from shifted copies of itself, as mean squared differences.
 pub data Evidence {
@@ -66,11 +67,34 @@ pub fn CellTotals.repeats_both_ways(self) -> Bool {
   }.repeats_both_ways(Limits { max_blur: max_cell_blur, min_balance: 1.0 / F64(@max_imbalance()) })
 }
 
-// The same rule in whole numbers, for vector loops. It's above 0 if the cell repeats both ways, and
-// below 0 if it doesn't. At 0, rounding decides, so ask `repeats_both_ways`.
-//
-// Nothing wraps for a cell of up to 57 by 57 pixels, and the largest is about 36.
+// The most that one pixel adds to a total.
+pub const max_square = 255 * 255
+
+// Whether these could be the totals of a cell, which is at most `max_step` pixels wide.
+pub spec fn CellTotals.is_in_range(self) -> Bool {
+  1 <= @pixels <= max_step * max_step
+    and [@on_dots.0, @on_dots.1, @halfway.0, @halfway.1, @halfway.2].all(total => {
+      0 <= total <= max_square * @pixels
+    })
+}
+
+// Whether, in each direction, a whole step has at most 3/5 of the mismatch of every half step, and
+// 24 less for each pixel.
+pub spec fn CellTotals.is_clear_both_ways(self) -> Bool {
+  [@on_dots.0, @on_dots.1].all(on_dot => {
+    [@halfway.0, @halfway.1, @halfway.2].all(between => {
+      5 * on_dot <= 3 * between and between - on_dot >= 24 * @pixels
+    })
+  })
+}
+
+// The same rule in whole numbers, for vector loops. At 0, rounding decides, so ask
+// `repeats_both_ways`.
 pub inline fn CellTotals.leeway(self) -> i32 {
+  // Within this range, nothing wraps.
+  proved require @is_in_range()
+  claim result == @exact_leeway()
+
   worst = max(@on_dots.0, @on_dots.1)
   least = min(@halfway.0, min(@halfway.1, @halfway.2))
   most = max(@halfway.0, max(@halfway.1, @halfway.2))
@@ -78,4 +102,65 @@ pub inline fn CellTotals.leeway(self) -> i32 {
     3 *% least -% 5 *% worst,
     min(least -% worst -% 24 *% @pixels, @max_imbalance() *% least -% most),
   )
+}
+
+pub spec fn CellTotals.exact_leeway(self) -> Int {
+  worst = max(@on_dots.0, @on_dots.1)
+  least = min(@halfway.0, min(@halfway.1, @halfway.2))
+  most = max(@halfway.0, max(@halfway.1, @halfway.2))
+  min(3 * least - 5 * worst, min(least - worst - 24 * @pixels, @max_imbalance() * least - most))
+}
+
+// The two forms of the rule agree, and neither accepts a cell that repeats in only one direction.
+pub proof fn leeway_is_the_rule(cell: CellTotals) {
+  require cell.is_in_range()
+  claim if cell.exact_leeway() > 0 { cell.repeats_both_ways() }
+  claim if cell.exact_leeway() < 0 { not cell.repeats_both_ways() }
+  claim if cell.exact_leeway() >= 0 { cell.is_clear_both_ways() }
+
+  pixels = F64(cell.pixels)
+  worst = max(cell.on_dots.0, cell.on_dots.1)
+  least = min(cell.halfway.0, min(cell.halfway.1, cell.halfway.2))
+  most = max(cell.halfway.0, max(cell.halfway.1, cell.halfway.2))
+  prove max(F64(cell.on_dots.0) / pixels, F64(cell.on_dots.1) / pixels) == F64(worst) / pixels by {
+    larger_mean(cell.on_dots.0, cell.on_dots.1, cell.pixels)
+  }
+
+  larger_mean(cell.halfway.1, cell.halfway.2, cell.pixels)
+  larger_mean(cell.halfway.0, min(cell.halfway.1, cell.halfway.2), cell.pixels)
+  larger_mean(cell.halfway.0, max(cell.halfway.1, cell.halfway.2), cell.pixels)
+  means_compare_alike(worst, least, most, cell.pixels)
+  prove if 5 * worst > 3 * least { not cell.repeats_both_ways() }
+  prove if least - worst < 24 * cell.pixels { not cell.repeats_both_ways() }
+  prove if cell.pixels >= 25 and 10 * least < most { not cell.repeats_both_ways() }
+  prove if cell.pixels < 25 and 5 * least < most { not cell.repeats_both_ways() }
+}
+
+proof fn larger_mean(a: i32, b: i32, pixels: i32) {
+  spec (first, second) = (F64(a) / F64(pixels), F64(b) / F64(pixels))
+
+  require 1 <= pixels <= max_step * max_step, 0 <= a <= 150_000_000, 0 <= b <= 150_000_000
+
+  claim identical(max(first, second), F64(max(a, b)) / F64(pixels))
+  claim identical(min(first, second), F64(min(a, b)) / F64(pixels))
+
+  prove if a < b { first < second }
+  prove if b < a { second < first }
+}
+
+// Totals that differ at all differ by far more than dividing them can lose.
+proof fn means_compare_alike(worst: i32, least: i32, most: i32, pixels: i32) {
+  spec (w, l, m) = (F64(worst) / F64(pixels), F64(least) / F64(pixels), F64(most) / F64(pixels))
+
+  require 1 <= pixels <= max_step * max_step
+  require 0 <= worst <= 150_000_000, 0 <= least <= 150_000_000, 0 <= most <= 150_000_000
+
+  claim if 5 * worst < 3 * least { w <= 0.6 * l }
+  claim if 5 * worst > 3 * least { w > 0.6 * l }
+  claim if least - worst > 24 * pixels { l - w >= 24.0 }
+  claim if least - worst < 24 * pixels { l - w < 24.0 }
+  claim if 5 * least > most { l >= 0.2 * m }
+  claim if 5 * least < most { l < 0.2 * m }
+  claim if 10 * least > most { l >= 0.1 * m }
+  claim if 10 * least < most { l < 0.1 * m }
 }

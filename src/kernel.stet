@@ -10,6 +10,8 @@ const whole_weight = 1 << weight_bits
 pub type Kernel { pub readonly reach: Size, weights: List<i16> }
   // A kernel neither lightens nor darkens.
   claim @weights.sum() == whole_weight
+  claim every weight in @weights { weight >= 0 }
+  claim @weights.size == (2 * @reach + 1) * (2 * @reach + 1)
 
 // `x` and `y` count from the square's corner.
 pub fn Kernel.weight(self, x: Int, y: Int) -> i16 { @weights[y * (2 * @reach + 1) + x] }
@@ -27,6 +29,11 @@ pub fn Kernel.one_repeat(screen: Screen) -> Kernel {
 // Makes a copy that's moved by a fraction of a pixel or more. It weighs 2 by 2 pixels, row by row,
 // of which the first is `x` pixels to the right and `y` down.
 pub data Blend { x: Int, y: Int, weights: [i16; 4] }
+  where weights[0] >= 0
+    and weights[1] >= 0
+    and weights[2] >= 0
+    and weights[3] >= 0
+    and weights[0] + weights[1] + weights[2] + weights[3] == whole_weight
 
 pub fn Blend.new(shift: Shift) -> Blend {
   (x, y) = (in_steps(shift.x), in_steps(shift.y))
@@ -75,13 +82,17 @@ fn in_steps(pixels: F64) -> Int {
 // Scales the shares to weights. Rounding the running total, and not each weight, loses nothing.
 fn apportion(shares: [u32]) -> List<i16> {
   claim result.sum() == whole_weight
+  claim result.size == shares.size and every weight in result { weight >= 0 }
 
   total = shares.sum(share => Int(share))
   if total <= 0 { panic("a kernel has no shares") }
 
   var weights = List<i16>(), running = 0, given = 0
-  for share in shares[..shares.size - 1] {
-    invariant weights.sum() == given
+  for done, share in shares[..shares.size - 1] {
+    invariant weights.sum() == given and weights.size == done
+    invariant every weight in weights { weight >= 0 }
+    invariant running == shares[..done].sum(each => Int(each)) and 0 <= running <= total
+    invariant given == (running * whole_weight + total / 2) / total and 0 <= given <= whole_weight
 
     running += share
     due = (running * whole_weight + total / 2) / total

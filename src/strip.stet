@@ -1,11 +1,12 @@
 // The vector loops that compare a row of cells with four shifted copies of itself.
 //
-// No sum here can wrap, since each pixel of a cell adds at most 255 * 255.
+// The claims show that no sum here wraps, since each pixel of a cell adds at most 255 * 255.
 import cpu/simd512
-import ./evidence { CellTotals }
+import ./evidence { CellTotals, max_square }
 import ./kernel { Blend, weight_bits }
 import ./lanes { Sums, lanes, zeros }
 import ./picture { Picture, Rect }
+import ./screen { max_step }
 
 // The five squared differences of `CellTotals`, and the darkest tone.
 const measures = 6
@@ -17,10 +18,13 @@ const scale_bits = 16 - weight_bits
 // A position in a strip. A page's rows are below 2^31 pixels, and a strip has few of them.
 type Offset = Int where 0 <= it < 1 << 40
 
+// A cell's side in pixels.
+pub type CellSize = Int where 1 <= it <= max_step
+
 // Scratch space, which is used for one row of cells after another. Its rows are padded, so that
 // whole vectors can be read from any column.
 pub type Strip {
-  size: Offset,
+  size: CellSize,
   width: Offset,
   margin: Size,
   layout: Layout,
@@ -29,13 +33,57 @@ pub type Strip {
   leeways: List<i32>,  // of a cell that would begin at each column
   darkests: List<i32>,
 }
+  claim are_tones(@tones) and are_totals(@columns, @size)
+  claim @width % lanes == 0
+    and @leeways.size == @width
+    and @columns.size == measures * (@width + @size)
+  claim every x, leeway in @leeways {
+    leeway == 0 or is_leeway_at(leeway, @columns, @width, @size, x)
+  }
+
+spec fn are_tones(tones: [i16]) -> Bool {
+  every tone in tones { 0 <= tone <= 255 << scale_bits }
+}
+
+// Whether each could be a sum over this many pixels.
+spec fn are_totals(totals: [i32], pixels: Int) -> Bool {
+  every total in totals { 0 <= total <= pixels * max_square }
+}
+
+spec fn run_total(columns: [i32], start: Int, count: Int) -> Int {
+  if count <= 0 { return 0 }
+  run_total(columns, start, count - 1) + (columns.get(start + count - 1) else 0)
+}
+
+// What a measure comes to, over the cell that begins at column `x`.
+spec fn total_at(columns: [i32], width: Int, size: Int, measure: Int, x: Int) -> Int {
+  run_total(columns, measure * (width + size) + x, size)
+}
+
+spec fn is_leeway_at(leeway: Int, columns: [i32], width: Int, size: Int, x: Int) -> Bool {
+  opaque
+
+  any cell: CellTotals {
+    is_cell_at(cell, columns, width, size, x) and leeway == cell.exact_leeway()
+  }
+}
+
+spec fn is_cell_at(cell: CellTotals, columns: [i32], width: Int, size: Int, x: Int) -> Bool {
+  cell.is_in_range()
+    and cell.pixels == size * size
+    and cell.on_dots.0 == total_at(columns, width, size, 0, x)
+    and cell.on_dots.1 == total_at(columns, width, size, 1, x)
+    and cell.halfway.0 == total_at(columns, width, size, 2, x)
+    and cell.halfway.1 == total_at(columns, width, size, 3, x)
+    and cell.halfway.2 == total_at(columns, width, size, 4, x)
+}
 
 // Where a pixel and its four copies are read from, counting from the corner of its margin. Two rows
 // of a vector's pixels take `span` tones in all.
 type Layout { stride: Offset, span: Offset, here: Offset, starts: [Offset; 4], shifts: [Blend; 4] }
 
 // `size` is a cell's side, and `shifts` make the copies that are ahead, behind, left and right.
-pub fn Strip.new(size: Size, pixels_across: Size, shifts: [Blend; 4]) -> Strip {
+pub fn Strip.new(size: CellSize, pixels_across: Size, shifts: [Blend; 4]) -> Strip {
   margin = shifts.map(shift => shift.reach()).max() else panic("no shifts")
   width = pixels_across.round_up(2 * lanes)
   stride = (width + 2 * margin + 2).round_up(2 * lanes)
@@ -74,14 +122,50 @@ pub fn Strip.measure(edit self, gray: Picture, cells: Rect) {
 pub inline fn Strip.darkest(self, cell: Int) -> Int { @darkests[cell * @size] }
 
 pub inline fn Strip.is_dotted(self, cell: Int) -> Bool {
+  require 0 <= cell * @size < @width
+
+  // A cell is dotted just when its totals pass the rule, in the form that tiles use.
+  claim result == @totals(cell).repeats_both_ways()
+  claim if result { @totals(cell).is_clear_both_ways() }
+
   leeway = @leeways[cell * @size]
-  if leeway == 0 { @is_just_dotted(cell) } else { leeway > 0 }
+  prove every totals: CellTotals {
+    if is_cell_at(totals, @columns, @width, @size, cell * @size) {
+      (leeway == 0 or totals.repeats_both_ways() == (leeway > 0))
+        and (totals.is_clear_both_ways() or not totals.repeats_both_ways())
+    }
+  } by {
+    unfold is_leeway_at(leeway, @columns, @width, @size, cell * @size)
+    prove leeway == 0 or leeway == totals.exact_leeway()
+    evidence.leeway_is_the_rule(totals)
+  }
+
+  if leeway == 0 { @totals(cell).repeats_both_ways() } else { leeway > 0 }
 }
 
-fn Strip.is_just_dotted(self, cell: Int) -> Bool {
-  totals_of(i32(@size * @size), measure => {
-    i32(@columns[measure * (@width + @size) + cell * @size..][..@size].sum())
-  }).repeats_both_ways()
+fn Strip.totals(self, cell: Int) -> CellTotals {
+  require 0 <= cell * @size < @width
+  claim never panics
+  claim is_cell_at(result, @columns, @width, @size, cell * @size)
+
+  totals_of(i32(@size * @size), measure => @total(measure, cell * @size))
+}
+
+fn Strip.total(self, measure: Int, x: Int) -> i32 {
+  require 0 <= measure < measures, 0 <= x < @width
+  claim never panics
+  claim result == total_at(@columns, @width, @size, measure, x)
+  claim 0 <= result <= @size * @size * max_square
+
+  var sum = 0
+  for column in 0..@size {
+    invariant sum == run_total(@columns, measure * (@width + @size) + x, column)
+    invariant 0 <= sum <= column * @size * max_square
+
+    sum += @columns[measure * (@width + @size) + x + column]
+  }
+
+  i32(sum)
 }
 
 inline fn totals_of(pixels: i32, sum: fn(Int) -> i32) -> CellTotals {
@@ -89,8 +173,13 @@ inline fn totals_of(pixels: i32, sum: fn(Int) -> i32) -> CellTotals {
 }
 
 simd fn widen(gray: Picture, area: Rect, stride: Size, edit tones: [i16]) {
+  proved require are_tones(tones)
+  claim are_tones(tones)
+
   simd512.enable()
   for y in area.top..area.bottom {
+    invariant are_tones(tones)
+
     bytes = gray.run(y, area.left, area.right)
     edit row = tones[(y - area.top) * stride..][..bytes.size]
     for x in 0..bytes.size { row[x] = i16(bytes[x]) << scale_bits }
@@ -109,20 +198,28 @@ inline fn Layout.is_in_span(self) -> Bool {
 simd fn measure_columns(
   tones: [i16],
   layout: Layout,
-  size: Offset,
+  size: CellSize,
   width: Offset,
   edit out: [i32],
 ) {
   require layout.is_in_span()
+  proved require are_tones(tones), are_totals(out, size)
+  claim are_totals(out, size)
 
   // A 32-bit lane covers two 16-bit tones, so even and odd columns are measured separately.
   simd512.enable()
   for x in 0..width by 2 * lanes {
+    invariant are_totals(out, size)
+
     even = measure_every_other(tones[x..], layout, size)
     odd = measure_every_other(tones[x + 1..], layout, size)
     for measure in 0..measures {
+      invariant are_totals(out, size)
+
       edit row = out[measure * (width + size) + x..][..2 * lanes]
       for k in 0..lanes {
+        invariant are_totals(row, size)
+
         (row[2 * k], row[2 * k + 1]) = (even[measure][k], odd[measure][k])
       }
     }
@@ -132,19 +229,46 @@ simd fn measure_columns(
 // A pixel and the one below it, for each of 16 columns.
 type TwoRows = [i16; 2 * lanes]
 
-inline fn measure_every_other(tones: [i16], layout: Layout, height: Size) -> [Sums; measures] {
+spec fn are_bytes(tones: [i16]) -> Bool {
+  every tone in tones { 0 <= tone <= 255 }
+}
+
+spec fn are_rows(rows: TwoRows, has_second: Bool) -> Bool {
+  are_bytes(rows) and (has_second or every k in 0..lanes { rows[2 * k + 1] == 255 })
+}
+
+inline fn measure_every_other(tones: [i16], layout: Layout, height: CellSize) -> [Sums; measures] {
   require layout.is_in_span()
+  proved require are_tones(tones)
+  claim every sums in result { are_totals(sums, height) }
 
   var sums = [zeros; measures], darkest = [i16(255); 2 * lanes]
-  var rest = tones, rows_left = height
+  var rest = tones, rows_left: Int = height
   while rows_left >= 2 {
-    measure_rows(rest[..layout.span], layout, true, edit sums, edit darkest)
+    invariant 0 <= rows_left <= height and are_tones(rest) and are_bytes(darkest)
+    invariant every each in sums { are_totals(each, height - rows_left) }
+
+    measure_rows(
+      rest[..layout.span],
+      layout,
+      true,
+      edit sums,
+      edit darkest,
+      proof_only(height - rows_left),
+    )
     rest = rest[2 * layout.stride..]
     rows_left -= 2
   }
 
   if rows_left == 1 {
-    measure_rows(rest[..layout.span], layout, false, edit sums, edit darkest)
+    measure_rows(
+      rest[..layout.span],
+      layout,
+      false,
+      edit sums,
+      edit darkest,
+      proof_only(height - 1),
+    )
   }
 
   for k in 0..lanes {
@@ -161,8 +285,15 @@ inline fn measure_rows(
   has_second: Bool,
   edit sums: [Sums; measures],
   edit darkest: TwoRows,
+  _rows_done: ProofOnly<Int>,
 ) {
   require tones.size == layout.span, layout.is_in_span()
+  proved require are_tones(tones), are_bytes(darkest), 0 <= _rows_done <= max_step
+  proved require every each in sums { are_totals(each, _rows_done) }
+  claim are_bytes(darkest)
+  claim every each in sums {
+    are_totals(each, _rows_done + if has_second { 2 } else { 1 })
+  }
 
   ahead = shifted(tones[layout.starts[0]..], layout.stride, layout.shifts[0], has_second)
   behind = shifted(tones[layout.starts[1]..], layout.stride, layout.shifts[1], has_second)
@@ -178,6 +309,7 @@ inline fn measure_rows(
 
   for k in 0..2 * lanes { here[k] >>= scale_bits }
   for k in 0..2 * lanes { darkest[k] = min(darkest[k], here[k]) }
+  prove are_rows(here, has_second)
   add_squares(edit sums[0], ahead, behind)
   add_squares(edit sums[1], left, right)
   add_squares(edit sums[2], here, ahead)
@@ -187,6 +319,8 @@ inline fn measure_rows(
 
 inline fn shifted(tones: [i16], stride: Offset, blend: Blend, has_second: Bool) -> TwoRows {
   require tones.size >= 2 * stride + 2 * lanes
+  proved require are_tones(tones)
+  claim are_rows(result, has_second)
 
   upper = blended(tones, tones[stride..], blend)
   lower = if has_second {
@@ -205,6 +339,8 @@ inline fn shifted(tones: [i16], stride: Offset, blend: Blend, has_second: Bool) 
 
 inline fn blended(upper: [i16], lower: [i16], blend: Blend) -> Sums {
   require upper.size >= 2 * lanes, lower.size >= 2 * lanes
+  proved require are_tones(upper), are_tones(lower)
+  claim every sum in result { 0 <= sum < 256 << 16 }
 
   var sums = [i32(1 << 15); lanes]
   add_weighted(edit sums, upper, blend.weights[0], blend.weights[1])
@@ -214,6 +350,11 @@ inline fn blended(upper: [i16], lower: [i16], blend: Blend) -> Sums {
 
 inline fn add_weighted(edit sums: Sums, pairs: [i16], left: i16, right: i16) {
   require pairs.size >= 2 * lanes
+  proved require are_tones(pairs), left >= 0, right >= 0
+  proved require every sum in sums { 0 <= sum < 1 << 30 }
+  claim every k in 0..lanes {
+    0 <= sums[k] - (old sums)[k] <= (255 << scale_bits) * (left + right)
+  }
 
   for k in 0..lanes {
     sums[k] = sums[k] +% (i32(pairs[2 * k]) * i32(left) +% i32(pairs[2 * k + 1]) * i32(right))
@@ -221,6 +362,11 @@ inline fn add_weighted(edit sums: Sums, pairs: [i16], left: i16, right: i16) {
 }
 
 inline fn add_squares(edit sums: Sums, a: TwoRows, b: TwoRows) {
+  proved require are_bytes(a), are_bytes(b), every sum in sums { 0 <= sum < 1 << 30 }
+  claim every k in 0..lanes {
+    0 <= sums[k] - (old sums)[k] <= max_square * if a[2 * k + 1] == b[2 * k + 1] { 1 } else { 2 }
+  }
+
   var differences = [i16(0); 2 * lanes]
   for k in 0..2 * lanes { differences[k] = a[k] -% b[k] }
   for k in 0..lanes {
@@ -230,12 +376,19 @@ inline fn add_squares(edit sums: Sums, a: TwoRows, b: TwoRows) {
 }
 
 // Judging a cell at every column takes less time than picking out the columns where cells begin.
-simd fn judge(columns: [i32], size: Offset, edit leeways: [i32], edit darkests: [i32]) {
+simd fn judge(columns: [i32], size: CellSize, edit leeways: [i32], edit darkests: [i32]) {
   require darkests.size == leeways.size
+  proved require are_totals(columns, size), leeways.size % lanes == 0
+  claim every x, leeway in leeways { is_leeway_at(leeway, columns, leeways.size, size, x) }
 
   simd512.enable()
   (stride, pixels) = (leeways.size + size, i32(size * size))
-  for x in 0..leeways.size - lanes + 1 by lanes {
+  for block in 0..leeways.size / lanes {
+    invariant every done in 0..block * lanes {
+      is_leeway_at(leeways[done], columns, leeways.size, size, done)
+    }
+
+    x = block * lanes
     var sums = [zeros; measures]
     sums[darkest_measure] = [255; lanes]
     (near, span) = (columns[x..], size + lanes)
@@ -249,26 +402,45 @@ simd fn judge(columns: [i32], size: Offset, edit leeways: [i32], edit darkests: 
     ]
 
     for column in 0..size {
-      for measure in 0..measures {
-        next = rows[measure][column..][..lanes]
-        for k in 0..lanes {
-          sum = sums[measure][k]
-          sums[measure][k] = if measure == darkest_measure {
-            min(sum, next[k])
-          } else {
-            sum +% next[k]
-          }
+      invariant every measure in 0..darkest_measure {
+        every k in 0..lanes {
+          sums[measure][k] == run_total(columns, measure * stride + x + k, column)
+            and 0 <= sums[measure][k] <= column * size * max_square
         }
       }
+
+      add_column(rows, column, edit sums)
     }
 
     var leeway = zeros
     for k in 0..lanes {
-      leeway[k] = totals_of(pixels, measure => sums[measure][k]).leeway()
+      invariant every done in 0..k {
+        is_leeway_at(leeway[done], columns, leeways.size, size, x + done)
+      }
+
+      cell = totals_of(pixels, measure => sums[measure][k])
+      prove is_cell_at(cell, columns, leeways.size, size, x + k)
+      leeway[k] = cell.leeway()
     }
 
     leeways[x..][..lanes].copy_from(leeway)
 
     darkests[x..][..lanes].copy_from(sums[darkest_measure])
+  }
+}
+
+inline fn add_column(rows: [[i32]; measures], column: Size, edit sums: [Sums; measures]) {
+  claim every measure in 0..darkest_measure {
+    every k in 0..lanes {
+      sums[measure][k] == (old sums)[measure][k] +% rows[measure][column + k]
+    }
+  }
+
+  for measure in 0..measures {
+    next = rows[measure][column..][..lanes]
+    for k in 0..lanes {
+      sum = sums[measure][k]
+      sums[measure][k] = if measure == darkest_measure { min(sum, next[k]) } else { sum +% next[k] }
+    }
   }
 }
