@@ -105,6 +105,21 @@ fn check_tint(scan: Picture, tint: Rect, screen: Screen, degrees: F64, error: F6
 
   inside = shrunk(tint, (screen.spacing() + 1.001).to_int_clamped(0, 100))
   expect roughness(samples_in(page, inside)) < 0.15 * roughness(samples_in(scan, inside))
+  expect tapered_mean(page, inside).is_near(tapered_mean(scan, inside), 1.0)
+}
+
+// Counts an area's middle most, so that it doesn't matter which dots its edges cut through.
+fn tapered_mean(page: Picture, area: Rect) -> F64 {
+  var total = 0.0, weights = 0.0
+  for y in area.top..area.bottom {
+    for x in area.left..area.right {
+      weight = F64((x - area.left) * (area.right - x) * (y - area.top) * (area.bottom - y)).powi(2)
+      total += weight * F64(page.row(y)[x])
+      weights += weight
+    }
+  }
+
+  total / weights
 }
 
 test "an even tint is listed, loses its dots and keeps its tone" (

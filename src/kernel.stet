@@ -16,6 +16,63 @@ pub type Kernel { pub readonly reach: Size, weights: List<i16> }
 // `x` and `y` count from the square's corner.
 pub fn Kernel.weight(self, x: Int, y: Int) -> i16 { @weights[y * (2 * @reach + 1) + x] }
 
+// Like `weight`, but 0 outside the square.
+pub spec fn Kernel.at(self, x: Int, y: Int) -> Int {
+  claim 0 <= result <= 32_767
+
+  side = 2 * @reach + 1
+  if 0 <= x < side and 0 <= y < side { @weights.get(y * side + x) else 0 } else { 0 }
+}
+
+// The total of a column's first weights.
+pub spec fn Kernel.column_weight(self, x: Int, rows: Int) -> Int {
+  if rows <= 0 { 0 } else { @column_weight(x, rows - 1) + @at(x, rows - 1) }
+}
+
+pub spec fn Kernel.corner_weight(self, columns: Int, rows: Int) -> Int {
+  if columns <= 0 {
+    0
+  } else {
+    @corner_weight(columns - 1, rows) + @column_weight(columns - 1, rows)
+  }
+}
+
+// The weights add up to one by columns too.
+pub proof fn weights_add_up(kernel: Kernel) {
+  claim kernel.corner_weight(2 * kernel.reach + 1, 2 * kernel.reach + 1) == 16_384
+
+  rows_add_up(kernel, 2 * kernel.reach + 1)
+}
+
+proof fn rows_add_up(kernel: Kernel, rows: Int) {
+  spec side = 2 * kernel.reach + 1
+
+  require 0 <= rows <= side
+
+  claim 0 <= rows * side <= kernel.weights.size
+  claim kernel.corner_weight(side, rows) == kernel.weights[..rows * side].sum()
+
+  if rows > 0 {
+    rows_add_up(kernel, rows - 1)
+    row_adds_up(kernel, rows - 1, side)
+  } else {
+    prove every columns in 0..side + 1 { kernel.corner_weight(columns, 0) == 0 }
+  }
+}
+
+proof fn row_adds_up(kernel: Kernel, y: Int, columns: Int) {
+  spec side = 2 * kernel.reach + 1
+
+  require 0 <= y < side, 0 <= columns <= side
+
+  claim 0 <= y * side and y * side + columns <= kernel.weights.size
+  claim kernel.corner_weight(columns, y + 1) - kernel.corner_weight(columns, y)
+    == kernel.weights[..y * side + columns].sum() - kernel.weights[..y * side].sum()
+
+  prove (y + 1) * side <= side * side
+  if columns > 0 { row_adds_up(kernel, y, columns - 1) }
+}
+
 // Averages over one repeat of the screen. Wherever a repeat is put, it covers exactly one dot's
 // worth of ink, so this cancels dots of any shape while blurring as little as it can.
 pub fn Kernel.one_repeat(screen: Screen) -> Kernel {

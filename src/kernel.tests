@@ -63,3 +63,19 @@ test "averaging over one repeat cancels the dots, and keeps their tone" {
   expect roughness(samples_in(smooth, rect(14, 14, 72, 72))) < 2.0
   expect mean(smooth.samples).is_near(mean(page.samples), 1.0)
 }
+
+// This is the condition of `tone.even_area_keeps_its_tone`, which would say little if no tint met
+// it.
+test "moving an area of an even tint by the filter's reach changes its tone by under half a level" {
+  screen = square_screen(each(4.2, 7.06), each(15.0, 45.0))
+  reach = Kernel.one_repeat(screen).reach
+  var page = blank_page(150 + 2 * reach, 150 + 2 * reach)
+  print_tint(edit page, page.bounds(), screen, 0.4)
+
+  tone = mean(samples_in(page, rect(reach, reach, 150, 150)))
+  for y in 0..=2 * reach {
+    for x in 0..=2 * reach {
+      expect mean(samples_in(page, rect(x, y, 150, 150))).is_near(tone, 0.5)
+    }
+  }
+}

@@ -11,6 +11,7 @@ pub const zeros: Sums = [0; lanes]
 // Adds four products of neighboring bytes to each lane.
 pub inline fn add_products(edit sums: Sums, a: [u8], b: [i8]) {
   require a.size >= 4 * lanes, b.size >= 4 * lanes
+  claim has_products(old sums, sums, a, b)
 
   for k in 0..lanes {
     first = i32(a[4 * k]) * i32(b[4 * k]) + i32(a[4 * k + 1]) * i32(b[4 * k + 1])
@@ -18,6 +19,23 @@ pub inline fn add_products(edit sums: Sums, a: [u8], b: [i8]) {
       +% (first + i32(a[4 * k + 2]) * i32(b[4 * k + 2]) + i32(a[4 * k + 3]) * i32(b[4 * k + 3]))
   }
 }
+
+pub spec fn has_products(before: Sums, after: Sums, a: [u8], b: [i8]) -> Bool {
+  require a.size >= 4 * lanes, b.size >= 4 * lanes
+
+  every k in 0..lanes {
+    is_wrapped(
+      after[k],
+      before[k]
+        + a[4 * k] * Int(b[4 * k])
+        + a[4 * k + 1] * Int(b[4 * k + 1])
+        + a[4 * k + 2] * Int(b[4 * k + 2])
+        + a[4 * k + 3] * Int(b[4 * k + 3]),
+    )
+  }
+}
+
+pub spec fn is_wrapped(sum: Int, exact: Int) -> Bool { (sum - exact) % (1 << 32) == 0 }
 
 pub inline fn plus(a: Sums, b: Sums) -> Sums {
   var out = zeros

@@ -78,7 +78,7 @@ pub fn Photograph.new(
   }
 
   lettering = find_lettering(outline, region.area, scan.channels, part => {
-    bare.smoothed(render(scan, earlier, part.grown(bare.filter.reach)), part)
+    bare.smoothed(render(scan, earlier, part.grown(bare.filter.reach())), part)
   })
 
   Photograph { ..bare, lettering }
@@ -109,7 +109,7 @@ pub fn render(scan: Scan, photographs: [Photograph], wanted: Rect) -> Picture {
   for (at, part) in parts {
     invariant whole.contains(wanted)
 
-    whole = whole.joined(part.grown(photographs[at].filter.reach))
+    whole = whole.joined(part.grown(photographs[at].filter.reach()))
   }
 
   var piece = scan.read(whole)
@@ -177,7 +177,7 @@ fn parts_for(photographs: [Photograph], wanted: Rect) -> List<(Int, Rect)> {
 
     part = part_within(photograph.region.area, needed) else continue
     parts.push((at, part))
-    needed.push(part.grown(photograph.filter.reach))
+    needed.push(part.grown(photograph.filter.reach()))
   }
 
   parts.reverse()

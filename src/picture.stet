@@ -46,13 +46,47 @@ pub inline fn Picture.run(self, y: Int, left: Int, right: Int) -> edit [u8] {
   ]
 }
 
+// The sample at a position on the page, where `column` counts samples and not pixels. Beyond the
+// picture's edges, it's the mirror image's.
+pub spec fn Picture.tone(self, column: Int, y: Int) -> Int {
+  opaque
+
+  claim 0 <= result <= 255
+
+  row = mirror_of(y - @top, @height) * (@width * @channels)
+  @samples.get(row + in_row(column - @left * @channels, @width, @channels)) else 0
+}
+
+spec fn in_row(column: Int, width: Int, channels: Int) -> Int {
+  require width > 0, channels > 0
+
+  mirror_of(column.floor_div(channels), width) * channels + column.floor_mod(channels)
+}
+
+spec fn mirror_of(position: Int, size: Int) -> Int {
+  opaque
+
+  require size > 0
+  claim 0 <= result < size
+  claim if 0 <= position < size { result == position }
+
+  folded = position.floor_mod(2 * size)
+  if folded < size { folded } else { 2 * size - 1 - folded }
+}
+
 // Copies `area` into rows that are `stride` samples apart. Whatever lies beyond the picture's edge
 // is filled in with its mirror image. That keeps the average tone near the edge, which repeating
 // the last pixel wouldn't.
 pub fn Picture.copy_block(self, area: Rect, stride: Size, edit out: [u8]) {
+  spec size = area.width() * @channels
+  claim if size <= stride { @has_block(area, area.height(), stride, out) }
+
   (left, run) = (area.left - @left, area.width() * @channels)
   is_inside = 0 <= left and left + area.width() <= @width
   for y in 0..area.height() {
+    invariant size > stride or @has_block(area, y, stride, out)
+
+    spec before = out
     row = @row(@top + mirrored(area.top + y - @top, @height))
     edit to = out[y * stride..][..run]
     if is_inside {
@@ -60,10 +94,42 @@ pub fn Picture.copy_block(self, area: Rect, stride: Size, edit out: [u8]) {
     } else {
       copy_mirrored(row, @channels, left, edit to)
     }
+
+    prove every at in 0..run {
+      to[at] == row.get(in_row(left * @channels + at, @width, @channels))
+    } by {
+      cases @channels == 1
+    }
+
+    prove every at in 0..run {
+      out[y * stride + at] == @tone(area.left * @channels + at, area.top + y)
+    } by {
+      unfold @tone(area.left * @channels + at, area.top + y)
+    }
+
+    prove size > stride or every done in 0..y {
+      every at in 0..run {
+        out.get(done * stride + at) == before.get(done * stride + at)
+      }
+    }
+  }
+}
+
+// Whether `out` has the area's first rows, `stride` samples apart.
+pub spec fn Picture.has_block(self, area: Rect, rows: Int, stride: Int, out: [u8]) -> Bool {
+  every y in 0..rows {
+    every at in 0..(area.right - area.left) * @channels {
+      Int(out.get(y * stride + at) else 0) == @tone(area.left * @channels + at, area.top + y)
+    }
   }
 }
 
 fn copy_mirrored(row: [u8], channels: Channels, left: Int, edit out: [u8]) {
+  proved require row.size >= channels, out.size % channels == 0
+  claim every at in 0..out.size {
+    out[at] == row.get(in_row(left * channels + at, row.size / channels, channels))
+  }
+
   (width, count) = (row.size / channels, out.size / channels)
   first_inside = (-left).clamp(0, count)
   end_inside = (width - left).clamp(first_inside, count)
@@ -72,18 +138,62 @@ fn copy_mirrored(row: [u8], channels: Channels, left: Int, edit out: [u8]) {
     out[first_inside * channels..end_inside * channels].copy_from(inside)
   }
 
-  for (from, to) in [(0, first_inside), (end_inside, count)] {
-    for x in from..to {
-      source = mirrored(left + x, width)
-      for channel in 0..channels {
-        out[x * channels + channel] = row[source * channels + channel]
+  prove every at in first_inside * channels..end_inside * channels {
+    out[at] == row.get(in_row(left * channels + at, width, channels))
+  } by {
+    cases channels == 1
+  }
+
+  copy_by_pixels(row, channels, left, 0, first_inside, edit out)
+  copy_by_pixels(row, channels, left, end_inside, count, edit out)
+}
+
+// Fills in the pixels of `out` from `from` up to `to`.
+fn copy_by_pixels(row: [u8], channels: Channels, left: Int, from: Int, to: Int, edit out: [u8]) {
+  spec width = row.size / channels
+  proved require row.size >= channels, 0 <= from <= to
+  claim every at in 0..out.size {
+    if from * channels <= at < to * channels {
+      out[at] == row.get(in_row(left * channels + at, width, channels))
+    } else {
+      out[at] == (old out)[at]
+    }
+  }
+
+  for x in from..to {
+    invariant every at in 0..out.size {
+      if from * channels <= at < x * channels {
+        out[at] == row.get(in_row(left * channels + at, width, channels))
+      } else {
+        out[at] == (old out)[at]
       }
+    }
+
+    source = mirrored(left + x, row.size / channels)
+    prove every at in x * channels..(x + 1) * channels {
+      in_row(left * channels + at, width, channels) == source * channels + at - x * channels
+    } by {
+      cases channels == 1
+    }
+
+    spec before = out
+    for channel in 0..channels {
+      invariant every at in 0..out.size {
+        if x * channels <= at < x * channels + channel {
+          out[at] == row.get(source * channels + at - x * channels)
+        } else {
+          out[at] == before[at]
+        }
+      }
+
+      out[x * channels + channel] = row[source * channels + channel]
     }
   }
 }
 
 fn mirrored(position: Int, size: Int) -> Int {
   require size > 0
+  claim result == mirror_of(position, size)
   claim 0 <= result < size
   claim if 0 <= position < size { result == position }
 
