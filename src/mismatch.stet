@@ -7,8 +7,8 @@ import vectors { vec2 }
 import cpu/simd512
 import ./lanes { lanes }
 import ./picture { Picture, Rect }
-import ./screen { Shift }
-import ./shifts { compare_shifts, reach, shifts_across }
+import ./screen { Shift, is_within }
+import ./shifts { compare_shifts, is_tile, reach, shifts_across }
 
 // Pits are looked for up to this many pixels away, along each axis. Interpolating between whole
 // shifts takes three more of them on each side.
@@ -31,6 +31,9 @@ pub type Mismatch { by_half_pixels: List<F32> }
 
 // The tile is a whole one, or a quarter of one.
 pub fn Mismatch.new(gray: Picture, tile: Rect) -> Mismatch {
+  require gray.channels == 1, is_tile(tile)
+  claim never panics
+
   Mismatch { by_half_pixels: interpolated(compare_shifts(gray, tile)) }
 }
 
@@ -83,6 +86,9 @@ inline fn Mismatch.around(self, x: Int, y: Int) -> [F32] {
 
 // The mismatch at any shift of up to `max_shift` and a half, which is as far as a pit can be.
 pub fn Mismatch.at(self, shift: Shift) -> F64 {
+  require is_within(shift, 12.7)
+  claim never panics
+
   (x, y) = (nearest_half(shift.x), nearest_half(shift.y))
   step = shift.scale(2.0) - vec2(F64(x), F64(y))
   if y < 0 { @bowl(-x, -y).reversed().height_at(step) } else { @bowl(x, y).height_at(step) }
@@ -90,6 +96,9 @@ pub fn Mismatch.at(self, shift: Shift) -> F64 {
 
 // The outermost samples have no neighbors to make a bowl with, so the next ones stand in for them.
 fn nearest_half(pixels: F64) -> Int {
+  require pixels.abs() <= 12.7
+  claim never panics
+
   nearest = (2.0 * pixels).round().to_int(-half_reach, half_reach) else panic("too far a shift")
   nearest.clamp(1 - half_reach, half_reach - 1)
 }
@@ -110,12 +119,22 @@ const max_depth = 0.7
 
 // Returns one of each two opposite pits, the nearest first.
 pub simd fn Mismatch.pits(self) -> List<Pit> {
+  claim never panics
+  claim every pit in result { is_within(pit.shift, 12.6) }
+
   simd512.enable()
   deep_below = max_depth * @far_ceiling()
   var found = List<(Pit, Int)>()
   for x in 1 - half_reach..half_reach {
+    invariant every each in found { is_within(each.0.shift, 12.6) }
+    invariant found.size <= 64 * (x + half_reach)
+
     var lowest = u64(@lowest_in_column(x) & ((1 << half_reach) - if x > 0 { 1 } else { 2 }))
     while lowest != 0 {
+      invariant every each in found { is_within(each.0.shift, 12.6) }
+      invariant lowest < 1 << half_reach
+      invariant found.size + lowest.count_ones() <= 64 * (x + half_reach + 1)
+
       y = masks.first_set_bit(lowest)
       lowest = masks.clear_first_set_bit(lowest)
       if max(x.abs(), y) > near_reach and @floor_near(x, y) > deep_below { continue }
@@ -176,6 +195,9 @@ inline fn Mismatch.ceilings_in_column(self, x: Int) -> Column {
 
 // A bit for each sample that's lower than its neighbors. Of two equal ones, only the first counts.
 inline fn Mismatch.lowest_in_column(self, x: Int) -> u32 {
+  require 1 - half_reach <= x < half_reach
+  claim never panics
+
   samples = @by_half_pixels[(x - 1 + half_reach) * column_size..][..3 * column_size + 2]
   (left, middle, right) = (samples, samples[column_size..], samples[2 * column_size..])
   masks.bitmask_x32(y => {
@@ -195,6 +217,10 @@ inline fn greatest(a: F32, b: F32) -> F32 {
 }
 
 inline fn Mismatch.pit_near(self, x: Int, y: Int) -> Pit? {
+  require 1 - half_reach <= x < half_reach, 0 <= y < half_reach
+  claim never panics
+  claim if result is some(pit) { is_within(pit.shift, 12.6) }
+
   bowl = @bowl(x, y)
   step = try bowl.bottom()
   pit = Pit { shift: (vec2(F64(x), F64(y)) + step).scale(0.5), mismatch: bowl.height_at(step) }

@@ -46,6 +46,7 @@ fn read_header(file: [u8]) -> Header {
 // A bitmap becomes a gray picture, since its smoothed photographs will need the tones in between.
 pub fn decode(take file: List<u8>) -> Picture {
   claim never panics
+  claim if succeeds { result.left == 0 and result.top == 0 }
 
   Header { format, width, height, size } = read_header(file)
   file.remove_range(0, size)

@@ -79,6 +79,9 @@ spec fn mirror_of(position: Int, size: Int) -> Int {
 // the last pixel wouldn't.
 pub fn Picture.copy_block(self, area: Rect, stride: Size, edit out: [u8]) {
   spec size = area.width() * @channels
+  require area.is_near_page()
+  require area.height() == 0 or (area.height() - 1) * stride + area.width() * @channels <= out.size
+  claim never panics
   claim if size <= stride { @has_block(area, area.height(), stride, out) }
 
   (left, run) = (area.left - @left, area.width() * @channels)
@@ -125,7 +128,8 @@ pub spec fn Picture.has_block(self, area: Rect, rows: Int, stride: Int, out: [u8
 }
 
 fn copy_mirrored(row: [u8], channels: Channels, left: Int, edit out: [u8]) {
-  proved require row.size >= channels, out.size % channels == 0
+  proved require row.size >= channels, out.size % channels == 0, left.abs() <= 1 << 34
+  claim never panics
   claim every at in 0..out.size {
     out[at] == row.get(in_row(left * channels + at, row.size / channels, channels))
   }
@@ -151,7 +155,11 @@ fn copy_mirrored(row: [u8], channels: Channels, left: Int, edit out: [u8]) {
 // Fills in the pixels of `out` from `from` up to `to`.
 fn copy_by_pixels(row: [u8], channels: Channels, left: Int, from: Int, to: Int, edit out: [u8]) {
   spec width = row.size / channels
-  proved require row.size >= channels, 0 <= from <= to
+  proved require row.size >= channels,
+    0 <= from <= to,
+    to * channels <= out.size,
+    left.abs() <= 1 << 34
+  claim never panics
   claim every at in 0..out.size {
     if from * channels <= at < to * channels {
       out[at] == row.get(in_row(left * channels + at, width, channels))
@@ -212,6 +220,15 @@ test mirrored {
 
 // The pixels from `left` and `top` up to, but not including, `right` and `bottom`.
 pub data Rect { left: Int, top: Int, right: Int, bottom: Int } where left <= right and top <= bottom
+
+// Whether it's close enough to any page that arithmetic on it can't overflow.
+pub fn Rect.is_near_page(self) -> Bool {
+  -(1 << 33) <= @left and -(1 << 33) <= @top and @right <= 1 << 33 and @bottom <= 1 << 33
+}
+
+pub fn is_page(area: Rect) -> Bool {
+  area.left == 0 and area.top == 0 and 0 < area.right < 1 << 31 and 0 < area.bottom < 1 << 31
+}
 
 pub fn Rect.width(self) -> Int { @right - @left }
 pub fn Rect.height(self) -> Int { @bottom - @top }

@@ -28,7 +28,12 @@ fn is_dot_lattice(u: Shift, v: Shift) -> Bool {
 }
 
 fn is_step(step: Shift) -> Bool {
-  step.x.abs() <= F64(max_step) and step.y.abs() <= F64(max_step) and step.length() <= F64(max_step)
+  is_within(step, F64(max_step)) and step.length() <= F64(max_step)
+}
+
+// Whether it's at most this many pixels along each axis.
+pub inline fn is_within(shift: Shift, pixels: F64) -> Bool {
+  shift.x.abs() <= pixels and shift.y.abs() <= pixels
 }
 
 // Whether the steps are at least 56 degrees out of line. Then neither is 0, or a multiple of the
@@ -57,6 +62,11 @@ pub fn Screen.steps_in(self, shift: Shift) -> Vec2<F64> {
 
 // The shifts halfway to a dot's neighbors, where a copy should match worst.
 pub fn Screen.halfway_shifts(self) -> (Shift, Shift, Shift) {
+  // They're no further out than the steps are, apart from rounding.
+  claim if is_within(@u, 12.6) and is_within(@v, 12.6) {
+    is_within(result.0, 12.7) and is_within(result.1, 12.7) and is_within(result.2, 12.7)
+  }
+
   diagonal = if @u.dot(@v) > 0.0 { @u - @v } else { @u + @v }
   (@u.scale(0.5), @v.scale(0.5), diagonal.scale(0.5))
 }

@@ -22,6 +22,16 @@ const stride = tile_size + 2 * margin
 // A whole tile, or a quarter of one.
 type Side = Int where it == tile_size or it == tile_size / 2
 
+// Whether it's one of those, at a place that a page could have.
+pub fn is_tile(tile: Rect) -> Bool {
+  0 <= tile.left
+    and 0 <= tile.top
+    and tile.right <= 1 << 32
+    and tile.bottom <= 1 << 32
+    and tile.width() == tile.height()
+    and (tile.width() == tile_size or tile.width() == tile_size / 2)
+}
+
 // The tile and its margin, as they are and less 128.
 type Copies { plain: List<u8>, signed: List<i8> }
   where plain.size == stride * stride and signed.size == stride * stride
@@ -29,7 +39,8 @@ type Copies { plain: List<u8>, signed: List<i8> }
 // Returns the mean squared differences, with the one for (dx, dy) at [dx + reach][dy]. Opposite
 // shifts compare the same pixels, so those that go up are left out.
 pub simd fn compare_shifts(gray: Picture, tile: Rect) -> [[F32; lanes]; shifts_across] {
-  require tile.width() == tile.height()
+  require gray.channels == 1, is_tile(tile)
+  claim never panics
 
   simd512.enable()
   side: Side = tile.width()

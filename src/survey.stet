@@ -4,10 +4,10 @@ import vectors { Vec2, vec2 }
 import cpu/simd512
 import ./evidence { Evidence, for_chains, for_dots }
 import ./mismatch { Mismatch, Pit, max_shift }
-import ./picture { Picture, Rect }
+import ./picture { Picture, Rect, is_page }
 import ./scan { Scan }
-import ./screen { Screen }
-import ./shifts { margin, tile_size }
+import ./screen { Screen, is_within }
+import ./shifts { is_tile, margin, tile_size }
 import ./sighting { Sighting }
 
 // The smaller `blur` is, the better the screen was measured. `source` is the tile that was read, of
@@ -21,7 +21,7 @@ pub data Reading {
 }
 
 // A coarse tile is one of the half-size page.
-pub data Tile { is_coarse: Bool, row: i32, column: i32 }
+pub data Tile { is_coarse: Bool, row: i32, column: i32 } where row >= 0 and column >= 0
 
 // The clearest readings come first, but all fine screens before coarse ones. Halving the page, to
 // look for coarse dots, can turn fine ones into a moire that looks like a screen of its own.
@@ -145,6 +145,7 @@ pub fn Tile.middle(self, page: Rect) -> Rect {
 
 // As much of the page as it takes to read some tiles.
 type View { page: Rect, gray: Picture, half: Picture }
+  where gray.channels == 1 and half.channels == 1 and is_page(page)
 
 fn View.new(scan: Scan, tiles: [Tile]) -> View {
   var needed: Rect? = none
@@ -160,6 +161,8 @@ fn View.new(scan: Scan, tiles: [Tile]) -> View {
 }
 
 fn View.read(self, tile: Tile) -> Reading? {
+  claim never panics
+
   found = try read_tile_or_quarter(if tile.is_coarse { @half } else { @gray }, tile.area(@page))
   reading = Reading { ..found, source: tile }
   if not tile.is_coarse { return reading }
@@ -176,6 +179,10 @@ fn is_coarse_screen(screen: Screen) -> Bool {
 
 // An edge or a detail may spoil a tile that has dots, and still miss one of its quarters.
 fn read_tile_or_quarter(gray: Picture, tile: Rect) -> Reading? {
+  require gray.channels == 1, is_tile(tile), tile.width() == tile_size
+  claim never panics
+  claim if result is some(reading) { is_tile(reading.tile) }
+
   if (try read_tile(gray, tile)) is :clear(whole) { return whole }
 
   half = tile_size / 2
@@ -193,6 +200,8 @@ type Verdict = clear(Reading) | unclear
 
 // Returns none unless the tile's pits suggest a screen.
 fn read_tile(gray: Picture, tile: Rect) -> Verdict? {
+  require gray.channels == 1, is_tile(tile)
+  claim never panics
   claim if result is some(:clear(reading)) {
     reading.tile == tile and is_measured_in(Mismatch(gray, tile), reading.sighting)
   }
@@ -213,6 +222,7 @@ fn read_tile(gray: Picture, tile: Rect) -> Verdict? {
   if is_mesh(mismatch, rough) and has_less_ink(gray, tile, 40) { return none }
 
   (a, b, c) = rough.halfway_shifts()
+  prove is_within(rough.u, 12.6) and is_within(rough.v, 12.6)
   evidence = Evidence {
     on_dots: (first.mismatch, second.mismatch),
     halfway: (mismatch.at(a), mismatch.at(b), mismatch.at(c)),
@@ -250,6 +260,9 @@ spec fn is_measured_in(mismatch: Mismatch, sighting: Sighting) -> Bool {
 // The pixel steps along slanting lines can repeat just as chains do, if the lines are fine or the
 // scan is pure black and white. And a drawing has less ink than it takes to join dots.
 fn could_be_chains(gray: Picture, tile: Rect, screen: Screen) -> Bool {
+  require gray.channels == 1, is_tile(tile)
+  claim never panics
+
   (u, v) = (screen.u, screen.v)
   (a, b) = (u.length(), v.length())
   min(a, b) >= 5.5
@@ -260,6 +273,8 @@ fn could_be_chains(gray: Picture, tile: Rect, screen: Screen) -> Bool {
 }
 
 fn has_grays(gray: Picture, tile: Rect) -> Bool {
+  claim never panics
+
   area = tile.within(gray.bounds())
   for y in area.top..area.bottom {
     if gray.run(y, area.left, area.right).any(tone => 0 < tone < 255) { return true }
@@ -272,6 +287,9 @@ fn has_grays(gray: Picture, tile: Rect) -> Bool {
 // lines leaves that set matching, and a mere quarter step sideways then spoils it completely. Dots
 // are fatter, so their mismatch grows gradually.
 fn is_mesh(mismatch: Mismatch, screen: Screen) -> Bool {
+  require is_within(screen.u, 12.6), is_within(screen.v, 12.6)
+  claim never panics
+
   [(screen.u, screen.v), (screen.v, screen.u)].all(((along, across)) => {
     half_step = along.scale(0.5)
     on_line = mismatch.at(half_step)
@@ -283,10 +301,21 @@ fn is_mesh(mismatch: Mismatch, screen: Screen) -> Bool {
 
 // Whether the tile's average is less than `percent` of the way from its paper to its ink.
 fn has_less_ink(gray: Picture, tile: Rect, percent: Int) -> Bool {
+  require gray.channels == 1, is_tile(tile), 0 <= percent <= 100
+  claim never panics
+
   area = tile.within(gray.bounds())
   var darkest = 255, lightest = 0, total = 0
   for y in area.top..area.bottom {
-    for tone in gray.run(y, area.left, area.right) {
+    invariant 0 <= darkest <= 255
+      and 0 <= lightest <= 255
+      and 0 <= total <= 255 * tile_size * (y - area.top)
+
+    for x, tone in gray.run(y, area.left, area.right) {
+      invariant 0 <= darkest <= 255
+        and 0 <= lightest <= 255
+        and 0 <= total <= 255 * (tile_size * (y - area.top) + x)
+
       (darkest, lightest, total) = (min(darkest, tone), max(lightest, tone), total + tone)
     }
   }
@@ -324,7 +353,9 @@ fn refined(rough: Screen, pits: [Pit]) -> Screen? {
 
 // Each pixel is the average of four. An odd last row or column counts twice.
 fn halved(gray: Picture) -> Picture {
-  require gray.left % 2 == 0, gray.top % 2 == 0
+  require gray.channels == 1, gray.left % 2 == 0, gray.top % 2 == 0
+  claim never panics
+  claim result.channels == 1
 
   area = gray.bounds().in_cells(2)
   var samples = List.filled(area.width() * area.height(), u8(0))
