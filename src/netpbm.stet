@@ -67,6 +67,10 @@ pub data Layout { width: Length, height: Length, channels: Channels, start: Size
 // place, or if anything is amiss, which `decode` can explain.
 pub fn locate(head: [u8], file_size: Size) -> Layout? {
   claim never panics
+  claim if result is some(found) {
+    found.end == found.start + found.width * found.channels * found.height
+      and found.end <= file_size
+  }
 
   Header { format, width, height, size } = read_header(head) catch _ { return none }
   row_size = width * format.channels

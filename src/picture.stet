@@ -237,6 +237,8 @@ pub fn Picture.bounds(self) -> Rect {
   Rect { left: @left, top: @top, right: @left + @width, bottom: @top + @height }
 }
 
+pub fn Rect.is_empty(self) -> Bool { @left == @right or @top == @bottom }
+
 pub fn Rect.has(self, x: Int, y: Int) -> Bool { @left <= x < @right and @top <= y < @bottom }
 
 pub fn Rect.grown(self, by: Size) -> Rect {

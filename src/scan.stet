@@ -5,10 +5,14 @@
 import io
 import cpu/simd512
 import ./netpbm
-import ./picture { Channels, Picture, Rect, has_rows }
+import ./picture { Channels, Picture, Rect, has_rows, is_page }
 
 pub type Scan { pub readonly bounds: Rect, pub readonly channels: Channels, source: Source }
-  claim @bounds.left == 0 and @bounds.top == 0 and @bounds.right > 0 and @bounds.bottom > 0
+  claim is_page(@bounds)
+  claim match @source {
+    :in_memory(page) => page.size == @bounds.right * @channels * @bounds.bottom
+    :in_file(_, start, _) => start + @bounds.right * @channels * @bounds.bottom <= 1 << 56
+  }
 
 // `start` is where the samples begin, and `stat` is from before anything was read.
 type Source = in_memory(List<u8>) | in_file(file: io.File, start: Size, stat: io.Stat)
@@ -50,6 +54,8 @@ const max_extra_bytes = 4096
 // Returns none unless it's an ordinary file with a gray or color page, and nothing is wrong with
 // it.
 pub fn Scan.open(path: Path) -> Scan? {
+  claim never panics
+
   {
     // Opening a pipe only to look at it would lose what's written to it.
     if io.stat(path)?.kind != :file { return none }
@@ -77,10 +83,18 @@ pub fn Scan.confirm_unchanged(self) {
 // A call on the system takes about as long as copying this many bytes.
 const bytes_per_call = 4096
 
+// Whether the area has any of the page's pixels, or of their mirror images.
+pub fn Scan.can_read(self, area: Rect) -> Bool {
+  area.is_near_page() and not area.mirrored_into(@bounds).is_empty()
+}
+
 // Returns a piece of the page that has all of `area`. If that sticks out of the page, the piece has
 // whatever is mirrored there, so `Picture.copy_block` gives the same as it would for the whole
 // page.
 pub fn Scan.read(self, area: Rect) -> Picture {
+  require @can_read(area)
+  claim never panics
+  claim if succeeds { result.bounds() == @widened(area.mirrored_into(@bounds)) }
   claim if succeeds {
     result.channels == @channels
       and @bounds.contains(result.bounds())
@@ -126,15 +140,32 @@ pub fn Scan.read(self, area: Rect) -> Picture {
 
 // Like `read`, but it mixes the colors, since finding the dots needs only one channel.
 pub fn Scan.read_gray(self, area: Rect) -> Picture {
+  require @can_read(area)
+  claim never panics
+  claim if succeeds {
+    result.channels == 1 and result.top == area.mirrored_into(@bounds).top
+  }
+
+  claim if succeeds {
+    result.left == 0 or result.left == area.mirrored_into(@bounds).left
+  }
+
   if @channels == 1 { return @read(area) }
 
   piece = area.mirrored_into(@bounds)
   var samples = List<u8>(), color = List<u8>()
   samples.reserve(piece.width() * piece.height())
-  for band in @in_chunks(@widened(piece)) {
+  chunks = @in_chunks(@widened(piece))
+  for done, band in chunks {
+    invariant samples.size
+      == ((if done < chunks.size { chunks[done].top } else { piece.bottom }) - piece.top)
+        * piece.width()
+
     color.clear()
     @append(band, edit color)
     for y in band.top..band.bottom {
+      invariant samples.size == (y - piece.top) * piece.width()
+
       samples.grow_by(piece.width(), 0)
       row = color[3 * band.index(piece.left, y)..][..3 * piece.width()]
       mix_colors(row, edit samples[piece.index(piece.left, y)..])
@@ -163,7 +194,7 @@ fn Scan.in_chunks(self, piece: Rect) -> List<Rect> {
 fn Scan.append(self, chunk: Rect, edit samples: List<u8>) {
   spec added = chunk.width() * @channels * chunk.height()
   spec from = chunk.top * @stride() + chunk.left * @channels
-  proved require chunk.left >= 0, chunk.top >= 0
+  proved require @bounds.contains(chunk), chunk.height() == 1 or chunk.width() == @bounds.width()
   claim if succeeds {
     samples.size == old samples.size + added and (old samples).is_prefix_of(samples)
   }

@@ -83,6 +83,8 @@ fn direction(step: Shift) -> F64 { (-step.y).atan2(step.x).to_degrees() }
 // Replaces a rough screen with the consensus of the measurements that are of the same screen. Edges
 // and details skew a measurement, so only the clearest quarter of them have a say.
 pub fn Screen.refined_by(self, clearest_first: [Screen]) -> Screen {
+  claim never panics
+
   // The same screen may have been described by other steps, such as `-v` and `u`.
   steps = clearest_first.map(other => (other.nearest_dot(@u), other.nearest_dot(@v)))
   agreeing = steps.filter(((u, v)) => max((u - @u).length(), (v - @v).length()) < 0.1 * @spacing())

@@ -34,6 +34,8 @@ pub const band_height = 2 * tile_size
 
 // Reads every tile, and returns the readings by rank.
 pub fn survey(scan: Scan) -> List<Reading> {
+  claim never panics
+
   readings = cores.map(scan.bounds.bands(band_height), band => {
     read_tiles(scan, tiles_in(scan.bounds, band))
   })
@@ -43,6 +45,8 @@ pub fn survey(scan: Scan) -> List<Reading> {
 
 // The tiles should be of one band.
 pub fn read_tiles(scan: Scan, tiles: [Tile]) -> List<Reading> {
+  claim never panics
+
   in_blocks(tiles).flat_map(block => {
     view = View(scan, block)
     block.filter_map(tile => view.read(tile))
@@ -69,6 +73,9 @@ const skim_reach = 3
 
 // Reads most of a band's dotted tiles, and few of the others.
 pub fn skim(scan: Scan, band: Rect) -> Skim {
+  require scan.bounds.contains(band)
+  claim never panics
+
   parts = in_blocks(tiles_in(scan.bounds, band)).map(block => skim_block(scan, block))
   Skim {
     readings: parts.flat_map(part => part.readings),
@@ -148,8 +155,14 @@ type View { page: Rect, gray: Picture, half: Picture }
   where gray.channels == 1 and half.channels == 1 and is_page(page)
 
 fn View.new(scan: Scan, tiles: [Tile]) -> View {
+  claim never panics
+
   var needed: Rect? = none
   for tile in tiles {
+    invariant if needed is some(all) {
+      all.is_near_page() and all.overlaps(scan.bounds) and not all.is_empty()
+    }
+
     area = tile.area(scan.bounds).grown(margin).scaled(if tile.is_coarse { 2 } else { 1 })
     needed = area.joined(needed else area)
   }
