@@ -390,7 +390,7 @@ fn skim_band(scan: Scan, sheet: Sheet, wide: Rect) -> Skim {
         any Sheet.write(_, written, _, _) returned _ { written == each }
       }
 
-      write_band(scan, sheet, [], band, round: 0)
+      _ = run_job(scan, sheet, [], :write(band), round: 0)
     }
   }
 
@@ -502,38 +502,43 @@ fn run(
     }
   }
 
-  cores
-    .map(jobs, job => {
-      match job {
-        :read(tiles) => read_tiles(scan, tiles)
-        :write(band) => {
-          write_band(scan, sheet, photographs, band, round)
-          List<Reading>()
-        }
-      }
-    })
-    .flatten()
+  cores.map(jobs, job => run_job(scan, sheet, photographs, job, round)).flatten()
 }
 
-fn write_band(scan: Scan, sheet: Sheet, photographs: [Photograph], band: Rect, round: Int) {
-  proved require sheet.stride == scan.stride(), is_band(scan, band, band_height(scan))
+fn run_job(
+  scan: Scan,
+  sheet: Sheet,
+  photographs: [Photograph],
+  job: Job,
+  round: Int,
+) -> List<Reading> {
+  proved require sheet.stride == scan.stride()
+  proved require if job is :write(band) { is_band(scan, band, band_height(scan)) }
   claim every file: List<u8> {
     if scan.is_read_from(file) {
-      every Sheet.write(_, _, rows, _) returned _ {
-        is_copied_outside(regions_of(photographs), scan, file, band, rows)
+      every Sheet.write(_, band, rows, origin) returned _ {
+        is_copied_outside(origin.regions, scan, file, band, rows)
       }
     }
   }
 
-  claim every Sheet.write(_, written, _, origin) returned _ {
-    written == band and origin.round == round and identical(origin.regions, regions_of(photographs))
+  claim every Sheet.write(_, band, _, origin) returned _ {
+    job == :write(band)
+      and origin.round == round
+      and identical(origin.regions, regions_of(photographs))
   }
 
-  claim if succeeds { Sheet.write returned _ }
+  claim if succeeds and job is :write(_) { Sheet.write returned _ }
 
-  piece = render_band(scan, photographs, band)
-  origin: ProofOnly<Origin> = proof_only(Origin { round, regions: regions_of(photographs) })
-  sheet.write(band, piece.rows(band.top, band.bottom), origin)
+  match job {
+    :read(tiles) => read_tiles(scan, tiles)
+    :write(band) => {
+      piece = render_band(scan, photographs, band)
+      origin: ProofOnly<Origin> = proof_only(Origin { round, regions: regions_of(photographs) })
+      sheet.write(band, piece.rows(band.top, band.bottom), origin)
+      []
+    }
+  }
 }
 
 // Returns a piece that has the band's rows, and perhaps others.

@@ -7,7 +7,7 @@ part proofs/filter
 import cpu/simd512
 import ./kernel { Kernel, weight_bits, weights_add_up }
 import ./lanes { Sums, add_products, has_products, is_wrapped, lanes, zeros }
-import ./picture { Channels, Picture, Rect }
+import ./picture { Channels, Picture, Rect, is_on_a_page }
 import ./tone { moved_tone, smoothed_tone, weigh, weigh_alike, weigh_between }
 
 // The samples in a row that are summed in registers together.
@@ -28,11 +28,14 @@ pub type Filter {
   high: List<Quad>,
   low: List<Quad>,
 }
-  claim @stride >= strip_size + 2 * @kernel.reach * @channels
+  claim strip_size + 2 * @kernel.reach * @channels <= @stride <= 1024
+  claim every quad in @high { reaches_at_most(quad, @kernel, @stride, @channels) }
+  claim every quad in @low { reaches_at_most(quad, @kernel, @stride, @channels) }
   claim are_quads_of(@high, @kernel, true, 2 * @kernel.reach + 1, 0, @stride, @channels)
   claim are_quads_of(@low, @kernel, false, 2 * @kernel.reach + 1, 0, @stride, @channels)
 
 pub fn Filter.new(kernel: Kernel, channels: Channels) -> Filter {
+  claim never panics
   claim identical(result.kernel, kernel)
 
   stride = (strip_size / channels + 2 * kernel.reach).round_up(lanes) * channels
@@ -49,6 +52,9 @@ pub fn Filter.reach(self) -> Size { @kernel.reach }
 
 // Leaves out the zeros around the kernel's shape.
 fn quads(kernel: Kernel, is_high: Bool, stride: Size, channels: Channels) -> List<Quad> {
+  require stride <= 1024
+  claim never panics
+  claim every quad in result { reaches_at_most(quad, kernel, stride, channels) }
   claim are_quads_of(result, kernel, is_high, 2 * kernel.reach + 1, 0, stride, channels)
 
   side = 2 * kernel.reach + 1
@@ -56,11 +62,16 @@ fn quads(kernel: Kernel, is_high: Bool, stride: Size, channels: Channels) -> Lis
   proof no_quads(kernel, is_high, stride, channels)
   for x in 0..side {
     invariant are_quads_of(found, kernel, is_high, x, 0, stride, channels)
+    invariant found.size <= 128 * x
+      and every quad in found { reaches_at_most(quad, kernel, stride, channels) }
 
     column = column_of_bytes(kernel, is_high, x)
     var y = 0
     while y <= side {
       invariant y >= 0 and are_quads_of(found, kernel, is_high, x, y, stride, channels)
+      invariant y <= side + 4
+        and found.size <= 128 * x + y
+        and every quad in found { reaches_at_most(quad, kernel, stride, channels) }
 
       if column[y] == 0 and column[y + 1] == 0 {
         proof skipped_row(found, kernel, is_high, x, y, stride, channels)
@@ -100,7 +111,9 @@ fn column_of_bytes(kernel: Kernel, is_high: Bool, x: Int) -> List<u8> {
 
 // Returns the filtered samples of `area`, row by row.
 pub fn Filter.apply(self, page: Picture, area: Rect) -> List<u8> {
-  require page.channels == @channels
+  require page.channels == @channels, is_on_a_page(area)
+  require area.width() * @channels * area.height() <= 1 << 48
+  claim never panics
 
   // Each is the kernel's weighted average of the page there, to the nearest level.
   claim result.size == area.width() * page.channels * area.height()
@@ -178,6 +191,8 @@ pub spec fn Filter.has_smoothed(self, page: Picture, area: Rect, columns: Int, o
 // Puts each sample together with the three below it. They're made signed, by taking off 128.
 simd fn stack(samples: [u8], stride: Size, edit stacks: [i8]) {
   proved require stacks.size % 4 == 0
+  proved require samples.size >= 3 * stride + stacks.size / 4
+  claim never panics
   claim are_stacks_of(stacks, samples, 0, stride)
 
   simd512.enable()
@@ -214,6 +229,8 @@ simd fn Filter.apply_to_blocks(
   proved require x < out_stride,
     0 <= _from <= strip_size,
     are_stacks_of(stacks, _samples, _from, @stride)
+  proved require stacks.size >= @stacks_for((out.size / out_stride).round_up(2))
+  claim never panics
   claim @has_blocks(old out, out, x, out_stride, out.size / out_stride, _samples, _from)
 
   simd512.enable()
@@ -222,6 +239,7 @@ simd fn Filter.apply_to_blocks(
     invariant @has_blocks(old out, out, x, out_stride, min(2 * pair, height), _samples, _from)
 
     y = 2 * pair
+    prove (y + 2) * @stride <= height.round_up(2) * @stride
     sums =
       @block_sums(stacks[4 * y * @stride..], proof_only(_samples), proof_only(_from + y * @stride))
     for row in 0..2 {
@@ -243,7 +261,8 @@ inline fn Filter.block_sums(
   _samples: ProofOnly<List<u8>>,
   _from: ProofOnly<Int>,
 ) -> [Sums; 2 * vectors] {
-  proved require are_stacks_of(stacks, _samples, _from, @stride)
+  proved require are_stacks_of(stacks, _samples, _from, @stride), stacks.size >= @stacks_for(2)
+  claim never panics
   claim every i in 0..2 * vectors {
     every k in 0..lanes {
       0 <= result[i][k] < 256 * 16_384
@@ -324,6 +343,8 @@ inline fn add_quads(
   _stride: ProofOnly<Int>,
 ) {
   proved require are_stacks_of(stacks, _samples, _from, _stride)
+  proved require every quad in quads { quad.offset + 4 * block_size <= stacks.size }
+  claim never panics
   claim has_added(old sums, sums, quads, _samples, _from, _stride)
 
   for done, quad in quads {

@@ -226,6 +226,11 @@ pub fn Rect.is_near_page(self) -> Bool {
   -(1 << 33) <= @left and -(1 << 33) <= @top and @right <= 1 << 33 and @bottom <= 1 << 33
 }
 
+// Whether it's where some page could have it, even if it sticks out by a cell or a tile.
+pub fn is_on_a_page(area: Rect) -> Bool {
+  0 <= area.left and 0 <= area.top and area.right <= 1 << 32 and area.bottom <= 1 << 32
+}
+
 pub fn is_page(area: Rect) -> Bool {
   area.left == 0 and area.top == 0 and 0 < area.right < 1 << 31 and 0 < area.bottom < 1 << 31
 }

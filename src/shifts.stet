@@ -7,7 +7,7 @@
 // No total here can wrap, since none is above 2 * 64 * 64 * 255 * 255.
 import cpu/simd512
 import ./lanes { Sums, add_products, half_totals, lanes, minus, plus, transposed, zeros }
-import ./picture { Picture, Rect }
+import ./picture { Picture, Rect, is_on_a_page }
 
 pub const tile_size = 64
 
@@ -24,10 +24,7 @@ type Side = Int where it == tile_size or it == tile_size / 2
 
 // Whether it's one of those, at a place that a page could have.
 pub fn is_tile(tile: Rect) -> Bool {
-  0 <= tile.left
-    and 0 <= tile.top
-    and tile.right <= 1 << 32
-    and tile.bottom <= 1 << 32
+  is_on_a_page(tile)
     and tile.width() == tile.height()
     and (tile.width() == tile_size or tile.width() == tile_size / 2)
 }

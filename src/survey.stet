@@ -152,10 +152,11 @@ pub fn Tile.middle(self, page: Rect) -> Rect {
 
 // As much of the page as it takes to read some tiles.
 type View { page: Rect, gray: Picture, half: Picture }
-  where gray.channels == 1 and half.channels == 1 and is_page(page)
+  claim @gray.channels == 1 and @half.channels == 1 and is_page(@page)
 
 fn View.new(scan: Scan, tiles: [Tile]) -> View {
   claim never panics
+  claim if succeeds { result.page == scan.bounds }
 
   var needed: Rect? = none
   for tile in tiles {
@@ -368,7 +369,7 @@ fn refined(rough: Screen, pits: [Pit]) -> Screen? {
 fn halved(gray: Picture) -> Picture {
   require gray.channels == 1, gray.left % 2 == 0, gray.top % 2 == 0
   claim never panics
-  claim result.channels == 1
+  claim result.channels == 1 and result.bounds() == gray.bounds().in_cells(2)
 
   area = gray.bounds().in_cells(2)
   var samples = List.filled(area.width() * area.height(), u8(0))

@@ -620,3 +620,13 @@ proof fn added_blocks(
     }
   }
 }
+
+// A quad begins in the kernel's square, or in the row below it.
+spec fn reaches_at_most(quad: Quad, kernel: Kernel, stride: Int, channels: Int) -> Bool {
+  quad.offset <= 4 * ((2 * kernel.reach + 1) * stride + 2 * kernel.reach * channels)
+}
+
+// How many bytes of stacks it takes to filter one block of an even number of rows.
+spec fn Filter.stacks_for(self, rows: Int) -> Int {
+  4 * ((rows + 2 * @kernel.reach - 1) * @stride + 2 * @kernel.reach * @channels + block_size)
+}
