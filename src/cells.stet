@@ -2,10 +2,10 @@
 import cores
 import ./kernel { Blend }
 import ./mask { Mask }
-import ./picture { Picture, Rect }
+import ./picture { Picture, Rect, is_on_a_page }
 import ./scan { Scan }
 import ./screen { Screen }
-import ./strip { CellSize, Strip }
+import ./strip { CellSize, Strip, max_across }
 
 // `dotted` is dots of the screen in question. `printed` also has anything else: type, a line,
 // another screen, or a part of a photograph that's too dark or too detailed to show its dots.
@@ -13,6 +13,8 @@ pub data Contents { printed: Mask, dotted: Mask }
 
 // A cell's side in pixels. The filter reaches less far than this.
 pub fn cell_size(screen: Screen) -> CellSize {
+  claim never panics
+
   longest = max(screen.u.length(), screen.v.length())
   max(longest.round().to_int() else panic("a screen isn't finite"), 4)
 }
@@ -85,12 +87,19 @@ pub fn pixels_for(screen: Screen, window: Rect) -> Rect {
 // Copies that are moved half a step in opposite directions are a whole step apart, and
 // interpolation has softened both alike.
 pub fn classify_piece(gray: Picture, ink_below: Int, screen: Screen, window: Rect) -> Contents {
+  require gray.channels == 1, is_on_a_page(window), is_on_a_page(window.scaled(cell_size(screen)))
+  require window.width() * cell_size(screen) <= max_across
+  claim never panics
+
   size = cell_size(screen)
   (u, v) = (screen.u.scale(0.5), screen.v.scale(0.5))
   shifts = [Blend(u), Blend(-u), Blend(v), Blend(-v)]
   var strip = Strip(size, window.width() * size, shifts)
   var printed = Mask.empty(window), dotted = Mask.empty(window)
   for row in window.bands(1) {
+    invariant strip.size == size and strip.width >= window.width() * size
+    invariant printed.window == window and dotted.window == window
+
     strip.measure(gray, row.scaled(size))
     dotted.set_row(row.top, x => strip.is_dotted(x - row.left))
     printed.set_row(row.top, x => strip.darkest(x - row.left) < ink_below)

@@ -7,6 +7,9 @@ pub type Cell = (Int, Int)
 // Only cells inside `window` can be in the set. Column x is bit x % 64 of a word. An empty word
 // comes before each row and an empty row above and below, so every word has neighbors to look at.
 pub type Mask { pub readonly window: Rect, stride: Size, words: List<u64> }
+  claim @window.is_near_page()
+    and @stride == @window.right.ceil_div(64) - @window.left.floor_div(64) + 1
+  claim @words.size == @stride * (@window.bottom - @window.top + 2) + 1
 
 // The cells of a row from `left` up to, but not including, `right`.
 pub data Run { y: Int, left: Int, right: Int }
@@ -14,6 +17,9 @@ pub data Run { y: Int, left: Int, right: Int }
 pub fn Run.cells(self) -> Rect { Rect { left: @left, top: @y, right: @right, bottom: @y + 1 } }
 
 pub fn Mask.empty(window: Rect) -> Mask {
+  require window.is_near_page()
+  claim result.window == window
+
   stride = window.in_cells(64).width() + 1
   Mask { window, stride, words: List.filled(stride * (window.height() + 2) + 1, u64(0)) }
 }
@@ -55,6 +61,8 @@ pub inline fn Mask.set_row(edit self, y: Int, is_in: fn(Int) -> Bool) {
 
   var x = @window.left
   while x < @window.right {
+    invariant @window == old @window and x >= @window.left
+
     end = min((x | 63) + 1, @window.right)
     var word: u64 = 0
     for column in x..end { word |= u64(is_in(column)) << (column & 63) }
@@ -105,7 +113,14 @@ pub fn Mask.seen_through(self, window: Rect) -> Mask {
 }
 
 pub simd fn Mask.intersection(self, other: Mask) -> Mask { @combined(other, (a, b) => a & b) }
-pub simd fn Mask.union(self, other: Mask) -> Mask { @combined(other, (a, b) => a | b) }
+
+pub simd fn Mask.union(self, other: Mask) -> Mask {
+  require other.window == @window
+  claim never panics
+
+  @combined(other, (a, b) => a | b)
+}
+
 pub simd fn Mask.without(self, other: Mask) -> Mask { @combined(other, (a, b) => a & ~b) }
 
 inline fn Mask.combined(self, other: Mask, combine: fn(u64, u64) -> u64) -> Mask {

@@ -302,7 +302,9 @@ pub fn Rect.in_cells(self, size: Size) -> Rect {
 
 // Cuts it into bands of `height` rows. The last may have fewer.
 pub fn Rect.bands(self, height: Size) -> List<Rect> {
-  claim height > 0 and result.size == @height().ceil_div(height)
+  require height > 0, height <= 1 << 32, @is_near_page()
+  claim never panics
+  claim result.size == @height().ceil_div(height)
   claim every i, band in result {
     band.left == @left
       and band.right == @right

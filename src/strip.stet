@@ -5,7 +5,7 @@ import cpu/simd512
 import ./evidence { CellTotals, max_square }
 import ./kernel { Blend, weight_bits }
 import ./lanes { Sums, lanes, zeros }
-import ./picture { Picture, Rect }
+import ./picture { Picture, Rect, is_on_a_page }
 import ./screen { max_step }
 
 // The five squared differences of `CellTotals`, and the darkest tone.
@@ -18,14 +18,17 @@ const scale_bits = 16 - weight_bits
 // A position in a strip. A page's rows are below 2^31 pixels, and a strip has few of them.
 type Offset = Int where 0 <= it < 1 << 40
 
+// With its margins, a strip has to be narrow enough to be a picture.
+pub const max_across = (1 << 31) - 128
+
 // A cell's side in pixels.
 pub type CellSize = Int where 1 <= it <= max_step
 
 // Scratch space, which is used for one row of cells after another. Its rows are padded, so that
 // whole vectors can be read from any column.
 pub type Strip {
-  size: CellSize,
-  width: Offset,
+  pub readonly size: CellSize,
+  pub readonly width: Offset,
   margin: Size,
   layout: Layout,
   tones: List<i16>,    // with a margin all around
@@ -33,10 +36,15 @@ pub type Strip {
   leeways: List<i32>,  // of a cell that would begin at each column
   darkests: List<i32>,
 }
+  claim @layout.is_in_span()
+    and 1 <= @margin <= 51
+    and @width <= 1 << 33
+    and @darkests.size == @width
+  claim @width % (2 * lanes) == 0 and @width + 2 * @margin + 2 <= @layout.stride <= 1 << 34
+  claim @layout.span == (2 * @margin + 1) * @layout.stride + 2 * @margin + 2 * lanes
+  claim @tones.size == @layout.stride * (@size + 2 * @margin + 1)
   claim are_tones(@tones) and are_totals(@columns, @size)
-  claim @width % lanes == 0
-    and @leeways.size == @width
-    and @columns.size == measures * (@width + @size)
+  claim @leeways.size == @width and @columns.size == measures * (@width + @size)
   claim every x, leeway in @leeways {
     leeway == 0 or is_leeway_at(leeway, @columns, @width, @size, x)
   }
@@ -84,6 +92,10 @@ type Layout { stride: Offset, span: Offset, here: Offset, starts: [Offset; 4], s
 
 // `size` is a cell's side, and `shifts` make the copies that are ahead, behind, left and right.
 pub fn Strip.new(size: CellSize, pixels_across: Size, shifts: [Blend; 4]) -> Strip {
+  require pixels_across <= 1 << 32
+  claim never panics
+  claim result.size == size and result.width >= pixels_across
+
   margin = shifts.map(shift => shift.reach()).max() else panic("no shifts")
   width = pixels_across.round_up(2 * lanes)
   stride = (width + 2 * margin + 2).round_up(2 * lanes)
@@ -105,6 +117,11 @@ pub fn Strip.new(size: CellSize, pixels_across: Size, shifts: [Blend; 4]) -> Str
 
 // `cells` has the pixels of a row of cells.
 pub fn Strip.measure(edit self, gray: Picture, cells: Rect) {
+  require gray.channels == 1, is_on_a_page(cells), cells.height() == @size, cells.width() <= @width
+  require cells.width() <= max_across
+  claim never panics
+  claim @size == old @size and @width == old @width
+
   area = cells.grown(@margin)
   if gray.bounds().contains(area) {
     widen(gray, area, @layout.stride, edit @tones)
@@ -119,10 +136,16 @@ pub fn Strip.measure(edit self, gray: Picture, cells: Rect) {
   judge(@columns, @size, edit @leeways, edit @darkests)
 }
 
-pub inline fn Strip.darkest(self, cell: Int) -> Int { @darkests[cell * @size] }
+pub inline fn Strip.darkest(self, cell: Int) -> Int {
+  require 0 <= cell * @size < @width
+  claim never panics
+
+  @darkests[cell * @size]
+}
 
 pub inline fn Strip.is_dotted(self, cell: Int) -> Bool {
   require 0 <= cell * @size < @width
+  claim never panics
 
   // A cell is dotted just when its totals pass the rule, in the form that tiles use.
   claim result == @totals(cell).repeats_both_ways()
@@ -173,7 +196,9 @@ inline fn totals_of(pixels: i32, sum: fn(Int) -> i32) -> CellTotals {
 }
 
 simd fn widen(gray: Picture, area: Rect, stride: Size, edit tones: [i16]) {
-  proved require are_tones(tones)
+  proved require are_tones(tones), gray.channels == 1, gray.bounds().contains(area)
+  proved require area.width() <= stride, area.height() * stride <= tones.size
+  claim never panics
   claim are_tones(tones)
 
   simd512.enable()
@@ -204,6 +229,10 @@ simd fn measure_columns(
 ) {
   require layout.is_in_span()
   proved require are_tones(tones), are_totals(out, size)
+  proved require width % (2 * lanes) == 0, out.size == measures * (width + size)
+  proved require width == 0
+    or width - 2 * lanes + 1 + (size - 1) * layout.stride + layout.span <= tones.size
+  claim never panics
   claim are_totals(out, size)
 
   // A 32-bit lane covers two 16-bit tones, so even and odd columns are measured separately.
@@ -240,6 +269,8 @@ spec fn are_rows(rows: TwoRows, has_second: Bool) -> Bool {
 inline fn measure_every_other(tones: [i16], layout: Layout, height: CellSize) -> [Sums; measures] {
   require layout.is_in_span()
   proved require are_tones(tones)
+  proved require (height - 1) * layout.stride + layout.span <= tones.size
+  claim never panics
   claim every sums in result { are_totals(sums, height) }
 
   var sums = [zeros; measures], darkest = [i16(255); 2 * lanes]
@@ -247,6 +278,7 @@ inline fn measure_every_other(tones: [i16], layout: Layout, height: CellSize) ->
   while rows_left >= 2 {
     invariant 0 <= rows_left <= height and are_tones(rest) and are_bytes(darkest)
     invariant every each in sums { are_totals(each, height - rows_left) }
+    invariant rest.size == tones.size - (height - rows_left) * layout.stride
 
     measure_rows(
       rest[..layout.span],
@@ -379,6 +411,8 @@ inline fn add_squares(edit sums: Sums, a: TwoRows, b: TwoRows) {
 simd fn judge(columns: [i32], size: CellSize, edit leeways: [i32], edit darkests: [i32]) {
   require darkests.size == leeways.size
   proved require are_totals(columns, size), leeways.size % lanes == 0
+  proved require columns.size == measures * (leeways.size + size)
+  claim never panics
   claim every x, leeway in leeways { is_leeway_at(leeway, columns, leeways.size, size, x) }
 
   simd512.enable()
