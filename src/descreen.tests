@@ -337,6 +337,16 @@ test "a page of any size or shape is handled" (width: u8, height: u8, is_color: 
   expect descreened(scan) == (scan, [])
 }
 
+const narrow_page: [u8] = embed "samples/narrow.pgm"
+
+// It's 31 pixels high, and its dots are clearest in a quarter of a tile that's wholly below it.
+test "a region isn't outlined from a mirror image beyond the page's edge" {
+  scan = netpbm.decode(copy narrow_page)
+  (page, regions) = descreened(scan)
+  expect is_unchanged_outside(scan, page, regions)
+  expect survey.survey(Scan.of(scan)).all(reading => reading.tile.overlaps(scan.bounds()))
+}
+
 test "each color of a yellowed page keeps its own tone" {
   var gray = blank_page(150, 120)
   print_tint(edit gray, rect(25, 15, 100, 90), square_screen(5.3, 30.0), 0.4)

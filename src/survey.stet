@@ -203,6 +203,9 @@ fn read_tile_or_quarter(gray: Picture, tile: Rect) -> Reading? {
   for top in tile.top..tile.bottom by half {
     for left in tile.left..tile.right by half {
       quarter = Rect { left, top, right: left + half, bottom: top + half }
+
+      // On a narrow page, a quarter may have nothing but a mirror image.
+      if not quarter.overlaps(gray.bounds()) { continue }
       if read_tile(gray, quarter) is some(:clear(reading)) { return reading }
     }
   }
