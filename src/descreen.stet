@@ -194,12 +194,12 @@ pub fn descreen(scan: Scan, sheet: Sheet) -> List<Region> {
 
   skims = skim_and_write(scan, sheet)
   var search = Search()
-  outside = search_ahead(edit search, scan, skims)
-  guessed_regions = search.regions(scan.bounds)
-  var photographs = search.photographs(scan, guessed_regions)
+  Guess { regions: guessed_regions, photographs: first, unread } =
+    take guess_from(edit search, scan, skims)
+  var photographs = take first
   spec guess = regions_of(photographs)
   unwritten = writes(scan, [], photographs, skims.map(found => found.readings.is_empty()))
-  jobs = interleaved(unwritten, outside.map(tiles => Job.read(tiles)))
+  jobs = interleaved(unwritten, unread.map(tiles => Job.read(tiles)))
   late = run(scan, sheet, photographs, jobs, round: 1)
 
   // The page is now whole, as it would be with the guess.
@@ -292,9 +292,14 @@ spec fn band_around(scan: Scan, y: Int, height: Int) -> Rect {
   Rect { ..scan.bounds, top, bottom: min(top + height, scan.bounds.bottom) }
 }
 
+// `regions` are in the search's order, and `unread` has the tiles that are left, by bands.
+type Guess { regions: List<Region>, photographs: List<Photograph>, unread: List<List<Tile>> }
+
 // Adds what skimming found. One more reading from inside a photograph would change its filter a
-// little, and so all its rows, so the unread tiles there are added too. Returns the others.
-fn search_ahead(edit search: Search, scan: Scan, skims: [Skim]) -> List<List<Tile>> {
+// little, and so all its rows, so the unread tiles there are added too.
+fn guess_from(edit search: Search, scan: Scan, skims: [Skim]) -> Guess {
+  claim if succeeds { result.photographs.size == result.regions.size }
+
   _ = search.add(scan, skims.flat_map(found => found.readings))
 
   var inside = List<List<Tile>>(), outside = List<List<Tile>>()
@@ -313,7 +318,8 @@ fn search_ahead(edit search: Search, scan: Scan, skims: [Skim]) -> List<List<Til
   }
 
   _ = search.add(scan, cores.map(inside, tiles => read_tiles(scan, tiles)).flatten())
-  outside
+  regions = search.regions(scan.bounds)
+  Guess { photographs: search.photographs(scan, regions), regions, unread: outside }
 }
 
 // Returns the photographs with the `late` readings, or none if the guess was right.
@@ -323,6 +329,8 @@ fn revised(
   late: [Reading],
   guessed: [Region],
 ) -> List<Photograph>? {
+  claim if succeeds and late.is_empty() { result is none }
+
   if late.is_empty() { return none }
 
   is_outlined_again = search.add(scan, late)

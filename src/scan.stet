@@ -129,6 +129,9 @@ pub fn Scan.read(self, area: Rect) -> Picture {
         has_rows(samples, rows + band.height(), size, @samples(file), start, @stride())
       }
     } by {
+      prove band.left == piece.left and band.right == piece.right and band.top == piece.top + rows
+      prove band.top * @stride() + band.left * @channels == start + rows * @stride()
+      prove band.height() <= 1 or size == @stride()
       more_rows(before, samples, rows, band.height(), size, @samples(file), start, @stride())
     }
 
