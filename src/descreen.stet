@@ -1,4 +1,6 @@
 // The whole job for one page: find the photographs, and write the page with them smoothed.
+part proofs/descreen
+
 import cores
 import io
 import ./photograph { Photograph, Region, are_same_in, is_rendered_alike, regions_of, render }
@@ -283,13 +285,6 @@ spec fn last_writes_show(regions: [Region]) -> Bool {
   every Sheet.write(_, band, _, origin) returned _ {
     are_same_in(band, origin.regions, regions) or is_written_again(band, origin.round)
   }
-}
-
-spec fn band_around(scan: Scan, y: Int, height: Int) -> Rect {
-  require 0 <= y < scan.bounds.bottom, height > 0
-
-  top = y - y % height
-  Rect { ..scan.bounds, top, bottom: min(top + height, scan.bounds.bottom) }
 }
 
 // `regions` are in the search's order, and `unread` has the tiles that are left, by bands.
@@ -586,69 +581,4 @@ fn render_band(scan: Scan, photographs: [Photograph], band: Rect) -> Picture {
   }
 
   piece
-}
-
-proof fn rows_are_copied(
-  piece: Picture,
-  photographs: [Photograph],
-  scan: Scan,
-  file: [u8],
-  band: Rect,
-) {
-  spec stride = scan.bounds.right * scan.channels
-  spec (from, to) = ((band.top - piece.top) * stride, (band.bottom - piece.top) * stride)
-
-  require piece.left == 0, piece.width == scan.bounds.right, piece.channels == scan.channels
-  require piece.top <= band.top, band.bottom <= piece.top + piece.height
-  require piece.is_page_outside(
-    scan.samples(file),
-    stride,
-    photographs.map(each => each.region.area),
-  )
-
-  claim 0 <= from <= to <= piece.samples.size
-  claim is_copied_outside(regions_of(photographs), scan, file, band, piece.samples[from..to])
-
-  prove 0 <= from <= to <= piece.samples.size
-  rows = piece.samples[from..to]
-  prove every y in band.top..band.bottom {
-    every x in 0..scan.bounds.right {
-      every channel in 0..scan.channels {
-        regions_of(photographs).any(region => region.area.has(x, y))
-          or rows.get((y - band.top) * stride + x * scan.channels + channel)
-            == scan.samples(file).get(y * stride + x * scan.channels + channel)
-      }
-    }
-  } by {
-    prove 0 <= x * scan.channels + channel < stride
-    prove 0 <= (y - band.top) * stride and (y - band.top + 1) * stride <= to - from
-    prove rows.get((y - band.top) * stride + x * scan.channels + channel)
-      == piece.sample(x, y - piece.top, channel)
-    prove not photographs.map(each => each.region.area).any(area => area.has(x, y))
-  }
-}
-
-// Only the regions that reach into a band matter to it.
-proof fn copied_outside_either(
-  these: [Region],
-  those: [Region],
-  scan: Scan,
-  file: [u8],
-  band: Rect,
-  rows: [u8],
-) {
-  require band.left == 0, band.right == scan.bounds.right
-  require is_copied_outside(these, scan, file, band, rows), are_same_in(band, these, those)
-
-  about is_copied_outside(these, scan, file, band, rows),
-    is_copied_outside(those, scan, file, band, rows)
-  claim is_copied_outside(those, scan, file, band, rows)
-
-  unfold is_copied_outside(these, scan, file, band, rows)
-  unfold is_copied_outside(those, scan, file, band, rows)
-  prove every y in band.top..band.bottom {
-    every x in 0..scan.bounds.right {
-      not these.any(region => region.area.has(x, y)) or those.any(region => region.area.has(x, y))
-    }
-  }
 }
