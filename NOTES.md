@@ -3,6 +3,7 @@
 ## Open questions
 - **Which files do the scanners write?** The spec names no format. The program reads Netpbm, which is lossless. TIFF, PNG, JPEG and 16-bit scans have to be converted first.
 - **Over what area is the tone kept?** It's kept over the listed region, and inside the dotted area. The edge is softened by about one dot, so a little of its ink moves onto the paper beside it, which the region includes.
+- **When are chains of oval dots lines?** Once their necks are too slight, nothing tells them from hatching, and rule 2 wins: an even tint of them is left dotted. A real scan would show whether the limit is in the right place.
 - **Are any photographs in full color?** One screen is measured for each photograph. That suits one ink on any paper, but four inks at four angles aren't provided for.
 - **Can a caption be printed over a photograph?** It's softened with the photograph, since it can't be told from a detail. So is one on solid ink between two photographs that have the same screen.
 
@@ -26,4 +27,4 @@
 - In a black-and-white scan, hatching that's fine enough to break up into dashes can be taken for dots.
 - Moire that the scanner has already made stays, as in a black-and-white scan of fine dots.
 - An existing OUT is replaced. A file that holds several pages is refused, and a header's comments aren't copied.
-- If the scan changes or can't be read partway through a run, the job starts again from one whole reading of it.
+- If the scan changes or can't be read partway through a run, the job starts again from one whole reading of it. A change is noticed by the file's size and time, so one that keeps both is missed.
