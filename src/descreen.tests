@@ -138,6 +138,10 @@ test "a small, dark tint is found though no tile lies wholly on it" {
   check_even_tint(123, 0, 84, 0, 5)
 }
 
+test "a small patch of coarse dots isn't measured short, though every tile lies across its edge" {
+  check_even_tint(124, 0, 65, 8, 11)
+}
+
 fn check_oval_tint(side: Int, spacing: F64, degrees: F64, darkness: F64, ovalness: F64) {
   (tint, screen) = (rect(20, 20, side, side), square_screen(spacing, degrees))
   var scan = blank_page(side + 40, side + 40)

@@ -177,7 +177,11 @@ fn View.new(scan: Scan, tiles: [Tile]) -> View {
 fn View.read(self, tile: Tile) -> Reading? {
   claim never panics
 
-  found = try read_tile_or_quarter(if tile.is_coarse { @half } else { @gray }, tile.area(@page))
+  found = try read_tile_or_quarter(
+    if tile.is_coarse { @half } else { @gray },
+    tile.area(@page),
+    tile.is_coarse,
+  )
   reading = Reading { ..found, source: tile }
   if not tile.is_coarse { return reading }
 
@@ -192,12 +196,16 @@ fn is_coarse_screen(screen: Screen) -> Bool {
 }
 
 // An edge or a detail may spoil a tile that has dots, and still miss one of its quarters.
-fn read_tile_or_quarter(gray: Picture, tile: Rect) -> Reading? {
+fn read_tile_or_quarter(gray: Picture, tile: Rect, is_coarse: Bool) -> Reading? {
   require gray.channels == 1, is_tile(tile), tile.width() == tile_size
   claim never panics
   claim if result is some(reading) { is_tile(reading.tile) }
 
-  if (try read_tile(gray, tile)) is :clear(whole) { return whole }
+  whole: Reading? = match try read_tile(gray, tile) {
+    :clear(reading) if is_coarse and may_be_skewed(reading) => reading
+    :clear(reading) => return reading
+    :unclear => none
+  }
 
   half = tile_size / 2
   for top in tile.top..tile.bottom by half {
@@ -206,11 +214,23 @@ fn read_tile_or_quarter(gray: Picture, tile: Rect) -> Reading? {
 
       // On a narrow page, a quarter may have nothing but a mirror image.
       if not quarter.overlaps(gray.bounds()) { continue }
-      if read_tile(gray, quarter) is some(:clear(reading)) { return reading }
+      if read_tile(gray, quarter) is some(:clear(reading)) and is_better(reading, whole) {
+        return reading
+      }
     }
   }
 
-  none
+  whole
+}
+
+fn is_better(quarter: Reading, whole: Reading?) -> Bool {
+  if whole is some(reading) { quarter.blur < 0.25 * reading.blur } else { true }
+}
+
+// A tile that's clear enough to count may still lie across an edge, which makes it measure short. A
+// small patch of coarse dots has no other tiles to outvote it.
+fn may_be_skewed(reading: Reading) -> Bool {
+  reading.blur > 0.1 and 2.0 * reading.screen.spacing() > F64(max_shift - 1)
 }
 
 type Verdict = clear(Reading) | unclear

@@ -14,8 +14,8 @@ pub data Reading { tile: Rect, screen: Screen, blur: F64 }
 pub fn survey(gray: Picture) -> List<Reading> {
   require gray.channels == 1
 
-  coarse = read_tiles(halved(gray)).filter_map(reading => reading.doubled())
-  read_tiles(gray) + coarse.filter(reading => is_coarse_screen(reading.screen))
+  coarse = read_tiles(halved(gray), is_coarse: true).filter_map(reading => reading.doubled())
+  read_tiles(gray, is_coarse: false) + coarse.filter(reading => is_coarse_screen(reading.screen))
 }
 
 // At this size, a table of small type can repeat almost squarely, so "almost" isn't enough.
@@ -24,13 +24,13 @@ fn is_coarse_screen(screen: Screen) -> Bool {
   screen.spacing() > F64(max_shift - 1) and max(a, b) < 1.1 * min(a, b)
 }
 
-fn read_tiles(gray: Picture) -> List<Reading> {
+fn read_tiles(gray: Picture, is_coarse: Bool) -> List<Reading> {
   // A sliver would repeat only because it's mirrored at its edges.
   if min(gray.width, gray.height) <= max_shift { return [] }
 
   columns = gray.width.ceil_div(tile_size)
   readings = parallel.filled_by(columns * gray.height.ceil_div(tile_size), at => {
-    read_tile_or_quarter(gray, tile_at(gray, at % columns, at / columns))
+    read_tile_or_quarter(gray, tile_at(gray, at % columns, at / columns), is_coarse)
   })
 
   readings.filter_map(reading => reading).sorted_by(reading => reading.blur)
@@ -44,9 +44,9 @@ fn tile_at(gray: Picture, column: Int, row: Int) -> Rect {
 }
 
 // An edge or a detail may spoil a tile that has dots, and still miss one of its quarters.
-fn read_tile_or_quarter(gray: Picture, tile: Rect) -> Reading? {
+fn read_tile_or_quarter(gray: Picture, tile: Rect, is_coarse: Bool) -> Reading? {
   (whole, is_clear) = try read_tile(gray, tile)
-  if is_clear { return whole }
+  if is_clear and not (is_coarse and may_be_skewed(whole)) { return whole }
 
   half = tile_size / 2
   for top in tile.top..tile.bottom by half {
@@ -55,11 +55,20 @@ fn read_tile_or_quarter(gray: Picture, tile: Rect) -> Reading? {
 
       // On a narrow page, a quarter may have nothing but a mirror image.
       if not quarter.overlaps(gray.bounds()) { continue }
-      if read_tile(gray, quarter) is some((reading, true)) { return reading }
+      if read_tile(gray, quarter) is some((reading, true))
+          and (not is_clear or reading.blur < 0.25 * whole.blur) {
+        return reading
+      }
     }
   }
 
-  none
+  if is_clear { whole } else { none }
+}
+
+// A tile that's clear enough to count may still lie across an edge, which makes it measure short. A
+// small patch of coarse dots has no other tiles to outvote it.
+fn may_be_skewed(reading: Reading) -> Bool {
+  reading.blur > 0.1 and 2.0 * reading.screen.spacing() > F64(max_shift - 1)
 }
 
 // Returns the screen that the tile's pits suggest, and whether the evidence for it is good enough.
