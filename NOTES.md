@@ -22,7 +22,7 @@
 - Lettering over an even tint is kept sharp if its strokes are solid, and it's a few dots in from the tint's edge.
 - The pattern has to be about square or hexagonal, which a typewriter's columns and lines aren't. A block of one character that's repeated as closely down as across, within 24 pixels, is taken for dots.
 - Graph paper and cross-hatching are left alone if their lines are thin and at least 6 pixels apart.
-- A patch of fewer than about 7 by 7 dots is left alone. One of under about 20 by 20 may be missed if its dots are coarse and faint.
+- A patch of fewer than about 7 by 7 dots is left alone. One of under about 20 by 20 may be missed if its dots are coarse and faint. One of under about 150 pixels can have its spacing listed up to 2% short.
 - Oval dots that have joined in chains are told from lines only in a gray or color scan, at 5.5 pixels apart or more, and while the chains still have clear necks. Otherwise an even tint of them is left alone. The spacing of oval dots can be listed up to 2% off.
 - In a black-and-white scan, hatching that's fine enough to break up into dashes can be taken for dots.
 - Moire that the scanner has already made stays, as in a black-and-white scan of fine dots.

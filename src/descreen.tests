@@ -5,6 +5,7 @@ import ./netpbm
 import ./plain/descreen as plain
 import ./press { add_grain, blank_page, mean, print_hatching, print_tint, print_type, rect }
 import ./press { roughness, samples_in, square_screen }
+import ./shifts
 import ./screen { Screen }
 
 with Fs, Disk, FileInfo, FileControl = FakeDisk.new()
@@ -90,7 +91,10 @@ fn check_even_tint(tenths: Int, degrees: Int, darkness: Int, left: Int, top: Int
   var scan = blank_page(side + 40, side + 40)
   print_tint(edit scan, tint, screen, F64(darkness) / 100.0)
   add_grain(edit scan, left)
-  check_tint(scan, tint, screen, F64(degrees), 0.01)
+
+  // Without a tile whose shifted copies all stay on the tint, its edge skews every measurement.
+  has_clear_tile = tint.contains(rect(64, 64, 64, 64).grown(shifts.margin))
+  check_tint(scan, tint, screen, F64(degrees), if has_clear_tile { 0.01 } else { 0.02 })
 }
 
 // The listed spacing may be off by `error`, as a share of it.
@@ -140,6 +144,10 @@ test "a small, dark tint is found though no tile lies wholly on it" {
 
 test "a small patch of coarse dots isn't measured short, though every tile lies across its edge" {
   check_even_tint(124, 0, 65, 8, 11)
+}
+
+test "a patch that's too small for a clear tile is still measured and smoothed" {
+  check_even_tint(81, 0, 72, 1, 1)
 }
 
 fn check_oval_tint(side: Int, spacing: F64, degrees: F64, darkness: F64, ovalness: F64) {
