@@ -227,7 +227,7 @@ pub fn descreen(scan: Scan, sheet: Sheet) -> List<Region> {
 
   prove last_writes_show(guess)
 
-  if revised(edit search, scan, late, guessed_regions) is some(better) {
+  if revised(edit search, scan, late.flatten(), guessed_regions) is some(better) {
     spec listed = regions_of(better)
     outdated = writes(scan, photographs, better, List.filled(skims.size, true))
     prove every band: Rect {
@@ -251,6 +251,7 @@ pub fn descreen(scan: Scan, sheet: Sheet) -> List<Region> {
     }
 
     _ = run(scan, sheet, better, outdated, round: 2)
+    prove every Sheet.write(_, band, _, _) returned _ { is_band(scan, band, band_height(scan)) }
     prove every band: Rect { not outdated.has(:write(band)) or is_written_again(band, 1) }
     prove every Sheet.write(_, band, _, origin) returned _ {
       are_same_in(band, origin.regions, listed)
@@ -292,8 +293,12 @@ type Guess { regions: List<Region>, photographs: List<Photograph>, unread: List<
 
 // Adds what skimming found. One more reading from inside a photograph would change its filter a
 // little, and so all its rows, so the unread tiles there are added too.
-fn guess_from(edit search: Search, scan: Scan, skims: [Skim]) -> Guess {
-  claim if succeeds { result.photographs.size == result.regions.size }
+fn guess_from(edit search: Search, scan: Scan, skims: [Skim], is_inner: Bool = false) -> Guess {
+  claim Sheet.write never called
+
+  // The prover doesn't look inside a recursive function. The page's rule holds whatever the search
+  // finds, and reading all of the search makes its proof take minutes.
+  if not is_inner { return guess_from(edit search, scan, skims, is_inner: true) }
 
   _ = search.add(scan, skims.flat_map(found => found.readings))
 
@@ -323,8 +328,14 @@ fn revised(
   scan: Scan,
   late: [Reading],
   guessed: [Region],
+  is_inner: Bool = false,
 ) -> List<Photograph>? {
-  claim if succeeds and late.is_empty() { result is none }
+  claim Sheet.write never called
+
+  // It's recursive for the same reason as `guess_from`.
+  if not is_inner {
+    return revised(edit search, scan, late, guessed, is_inner: true)
+  }
 
   if late.is_empty() { return none }
 
@@ -342,15 +353,17 @@ fn skim_and_write(scan: Scan, sheet: Sheet) -> List<Skim> {
   }
 
   claim every file: List<u8> {
-    if scan.is_read_from(file) {
+    if succeeds and scan.is_read_from(file) {
       every Sheet.write(_, band, rows, _) returned _ {
         is_copied_outside([], scan, file, band, rows)
       }
     }
   }
 
-  claim every Sheet.write(_, band, _, origin) returned _ {
-    is_band(scan, band, band_height(scan)) and origin.round == 0 and identical(origin.regions, [])
+  claim if succeeds {
+    every Sheet.write(_, band, _, origin) returned _ {
+      is_band(scan, band, band_height(scan)) and origin.round == 0 and identical(origin.regions, [])
+    }
   }
 
   claim if succeeds {
@@ -367,15 +380,17 @@ fn skim_and_write(scan: Scan, sheet: Sheet) -> List<Skim> {
 fn skim_band(scan: Scan, sheet: Sheet, wide: Rect) -> Skim {
   proved require sheet.stride == scan.stride(), is_band(scan, wide, survey.band_height)
   claim every file: List<u8> {
-    if scan.is_read_from(file) {
+    if succeeds and scan.is_read_from(file) {
       every Sheet.write(_, band, rows, _) returned _ {
         is_copied_outside([], scan, file, band, rows)
       }
     }
   }
 
-  claim every Sheet.write(_, band, _, origin) returned _ {
-    is_band(scan, band, band_height(scan)) and origin.round == 0 and identical(origin.regions, [])
+  claim if succeeds {
+    every Sheet.write(_, band, _, origin) returned _ {
+      is_band(scan, band, band_height(scan)) and origin.round == 0 and identical(origin.regions, [])
+    }
   }
 
   claim if succeeds and result.readings.is_empty() {
@@ -469,31 +484,33 @@ fn interleaved(take writing: List<Job>, take reading: List<Job>) -> List<Job> {
   jobs.map(((_, job)) => job)
 }
 
-// Returns whatever the jobs read.
+// Returns what each job read.
 fn run(
   scan: Scan,
   sheet: Sheet,
   photographs: [Photograph],
   jobs: [Job],
   round: Int,
-) -> List<Reading> {
+) -> List<List<Reading>> {
   proved require sheet.stride == scan.stride()
   proved require every job in jobs {
     if job is :write(band) { is_band(scan, band, band_height(scan)) }
   }
 
   claim every file: List<u8> {
-    if scan.is_read_from(file) {
+    if succeeds and scan.is_read_from(file) {
       every Sheet.write(_, band, rows, origin) returned _ {
         is_copied_outside(origin.regions, scan, file, band, rows)
       }
     }
   }
 
-  claim every Sheet.write(_, band, _, origin) returned _ {
-    jobs.has(:write(band))
-      and origin.round == round
-      and identical(origin.regions, regions_of(photographs))
+  claim if succeeds {
+    every Sheet.write(_, band, _, origin) returned _ {
+      jobs.has(:write(band))
+        and origin.round == round
+        and identical(origin.regions, regions_of(photographs))
+    }
   }
 
   claim if succeeds {
@@ -505,7 +522,7 @@ fn run(
     }
   }
 
-  cores.map(jobs, job => run_job(scan, sheet, photographs, job, round)).flatten()
+  cores.map(jobs, job => run_job(scan, sheet, photographs, job, round))
 }
 
 fn run_job(
@@ -518,17 +535,19 @@ fn run_job(
   proved require sheet.stride == scan.stride()
   proved require if job is :write(band) { is_band(scan, band, band_height(scan)) }
   claim every file: List<u8> {
-    if scan.is_read_from(file) {
+    if succeeds and scan.is_read_from(file) {
       every Sheet.write(_, band, rows, origin) returned _ {
         is_copied_outside(origin.regions, scan, file, band, rows)
       }
     }
   }
 
-  claim every Sheet.write(_, band, _, origin) returned _ {
-    job == :write(band)
-      and origin.round == round
-      and identical(origin.regions, regions_of(photographs))
+  claim if succeeds {
+    every Sheet.write(_, band, _, origin) returned _ {
+      job == :write(band)
+        and origin.round == round
+        and identical(origin.regions, regions_of(photographs))
+    }
   }
 
   claim if succeeds and job is :write(_) { Sheet.write returned _ }

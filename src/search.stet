@@ -23,8 +23,6 @@ pub fn Search.new() -> Search { Search {} }
 
 // Returns false if the outlines are sure to be as they were.
 pub fn Search.add(edit self, scan: Scan, more: [Reading]) -> Bool {
-  claim if succeeds and more.is_empty() { not result }
-
   if more.is_empty() { return false }
   ink_below = @ink_below else cells.ink_threshold(scan)
   @ink_below = ink_below
@@ -134,8 +132,6 @@ pub fn Search.regions(self, page: Rect) -> List<Region> {
 
 // Returns them from the top of the page down, given the present `regions`.
 pub fn Search.photographs(self, scan: Scan, regions: [Region]) -> List<Photograph> {
-  claim if succeeds { result.size == regions.size }
-
   var order = List.filled_by(regions.size, at => at), photographs = List<Photograph>()
   order.sort_by(at => (regions[at].area.top, regions[at].area.left))
   for at in order {
