@@ -27,8 +27,6 @@ fn bands_of(scan: Scan, area: Rect) -> List<Rect> {
   prove every band: Rect {
     not (is_band(scan, band, band_height(scan)) and area.top <= band.top < area.bottom)
       or bands.get((band.top - area.top) / band_height(scan)) == band
-  } by {
-    cases band_height(scan) == 64
   }
 
   bands
@@ -103,9 +101,6 @@ fn add_bands(scan: Scan, photographs: [Photograph], add: fn([u8]) fails io.Error
   }
 
   bands = scan.bounds.bands(band_height(scan))
-  prove every band in bands { is_band(scan, band, band_height(scan)) } by {
-    cases band_height(scan) == 64
-  }
 
   var done = 0
   while done < bands.size {
@@ -122,13 +117,6 @@ fn add_bands(scan: Scan, photographs: [Photograph], add: fn([u8]) fails io.Error
     rows_of = render_bands(scan, photographs, batch)
     for at, band in batch {
       invariant note_added.calls.size == done + at
-      invariant every file: List<u8> {
-        if scan.is_read_from(file) {
-          every note_added(added, rows) returned _ {
-            is_copied_outside(regions_of(photographs), scan, file, added, rows)
-          }
-        }
-      }
 
       note_added(band, rows_of[at])
       add(rows_of[at])
@@ -440,10 +428,6 @@ fn writes(
   var jobs = List<Job>()
   bands = bands_of(scan, scan.bounds)
   for done, band in bands {
-    invariant every job in jobs {
-      job is :write(each) and is_band(scan, each, band_height(scan))
-    }
-
     invariant every each in bands[..done] {
       jobs.has(:write(each))
         or (are_written[each.top / survey.band_height]
@@ -466,11 +450,7 @@ fn interleaved(take writing: List<Job>, take reading: List<Job>) -> List<Job> {
 
   var jobs = List<(Int, Job)>()
   (write_count, read_count) = (writing.size, reading.size)
-  for at, job in take writing {
-    invariant jobs.map(each => each.1) == (old writing)[..at]
-
-    jobs.push((at * read_count, job))
-  }
+  for at, job in take writing { jobs.push((at * read_count, job)) }
 
   for at, job in take reading {
     invariant jobs.map(each => each.1) == old writing + (old reading)[..at]
@@ -478,9 +458,7 @@ fn interleaved(take writing: List<Job>, take reading: List<Job>) -> List<Job> {
     jobs.push((2 * at * write_count, job))
   }
 
-  spec unsorted = jobs
   jobs.sort_by(((turn, _)) => turn)
-  prove is_permutation(jobs.map(each => each.1), unsorted.map(each => each.1))
   jobs.map(((_, job)) => job)
 }
 

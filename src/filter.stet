@@ -59,7 +59,6 @@ fn quads(kernel: Kernel, is_high: Bool, stride: Size, channels: Channels) -> Lis
 
   side = 2 * kernel.reach + 1
   var found = List<Quad>()
-  proof no_quads(kernel, is_high, stride, channels)
   for x in 0..side {
     invariant are_quads_of(found, kernel, is_high, x, 0, stride, channels)
     invariant found.size <= 128 * x
@@ -74,7 +73,6 @@ fn quads(kernel: Kernel, is_high: Bool, stride: Size, channels: Channels) -> Lis
         and every quad in found { reaches_at_most(quad, kernel, stride, channels) }
 
       if column[y] == 0 and column[y + 1] == 0 {
-        proof skipped_row(found, kernel, is_high, x, y, stride, channels)
         y += 1
         continue
       }
@@ -200,8 +198,6 @@ simd fn stack(samples: [u8], stride: Size, edit stacks: [i8]) {
   (first, second) = (samples[..count], samples[stride..][..count])
   (third, fourth) = (samples[2 * stride..][..count], samples[3 * stride..][..count])
   for at in 0..count {
-    invariant are_stacks_of(stacks[..4 * at], samples, 0, stride)
-
     stacks[4 * at] = signed(first[at])
     stacks[4 * at + 1] = signed(second[at])
     stacks[4 * at + 2] = signed(third[at])
@@ -236,10 +232,10 @@ simd fn Filter.apply_to_blocks(
   simd512.enable()
   height = out.size / out_stride
   for pair in 0..height.ceil_div(2) {
+    // The rows above have their block, and nothing else has changed.
     invariant @has_blocks(old out, out, x, out_stride, min(2 * pair, height), _samples, _from)
 
     y = 2 * pair
-    prove (y + 2) * @stride <= height.round_up(2) * @stride
     sums =
       @block_sums(stacks[4 * y * @stride..], proof_only(_samples), proof_only(_from + y * @stride))
     for row in 0..2 {
@@ -348,6 +344,7 @@ inline fn add_quads(
   claim has_added(old sums, sums, quads, _samples, _from, _stride)
 
   for done, quad in quads {
+    // Each lane has the products of the quads so far, apart from wrapping.
     invariant has_added(old sums, sums, quads[..done], _samples, _from, _stride)
 
     spec before = sums

@@ -70,7 +70,6 @@ proof fn row_adds_up(kernel: Kernel, y: Int, columns: Int) {
   claim kernel.corner_weight(columns, y + 1) - kernel.corner_weight(columns, y)
     == kernel.weights[..y * side + columns].sum() - kernel.weights[..y * side].sum()
 
-  prove (y + 1) * side <= side * side
   if columns > 0 { row_adds_up(kernel, y, columns - 1) }
 }
 
@@ -170,7 +169,6 @@ fn add_point(edit shares: [u32], side: Size, x: Size, y: Size, _most: ProofOnly<
 
   at = y / pixel_steps * side + x / pixel_steps
   corners = corner_shares(x % pixel_steps, y % pixel_steps)
-  prove (y / pixel_steps + 2) * side <= side * side
   shares[at] += corners[0]
   shares[at + 1] += corners[1]
   shares[at + side] += corners[2]
@@ -202,8 +200,6 @@ fn apportion(shares: [u32]) -> List<i16> {
 
   var weights = List<i16>(), running = 0, given = 0
   for done, share in shares[..shares.size - 1] {
-    invariant weights.sum() == given and weights.size == done
-    invariant every weight in weights { weight >= 0 }
     invariant running == shares[..done].sum(each => Int(each)) and 0 <= running <= total
     invariant given == (running * whole_weight + total / 2) / total and 0 <= given <= whole_weight
 

@@ -107,8 +107,6 @@ pub fn render(scan: Scan, photographs: [Photograph], wanted: Rect) -> Picture {
   parts = parts_for(photographs, wanted)
   var whole = wanted
   for (at, part) in parts {
-    invariant whole.contains(wanted)
-
     whole = whole.joined(part.grown(photographs[at].filter.reach()))
   }
 
@@ -169,12 +167,6 @@ fn parts_for(photographs: [Photograph], wanted: Rect) -> List<(Int, Rect)> {
   // A filter reads around what it changes, so earlier photographs may be needed further out.
   var needed: List<Rect> = [wanted], parts = List<(Int, Rect)>()
   for at, photograph in reverse photographs {
-    invariant needed.size > 0 and needed[0] == wanted
-    invariant every part in parts { 0 <= part.0 < photographs.size }
-    invariant every done in at..photographs.size {
-      not photographs[done].region.area.overlaps(wanted) or any part in parts { part.0 == done }
-    }
-
     part = part_within(photograph.region.area, needed) else continue
     parts.push((at, part))
     needed.push(part.grown(photograph.filter.reach()))

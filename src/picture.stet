@@ -87,9 +87,6 @@ pub fn Picture.copy_block(self, area: Rect, stride: Size, edit out: [u8]) {
   (left, run) = (area.left - @left, area.width() * @channels)
   is_inside = 0 <= left and left + area.width() <= @width
   for y in 0..area.height() {
-    invariant size > stride or @has_block(area, y, stride, out)
-
-    spec before = out
     row = @row(@top + mirrored(area.top + y - @top, @height))
     edit to = out[y * stride..][..run]
     if is_inside {
@@ -100,20 +97,12 @@ pub fn Picture.copy_block(self, area: Rect, stride: Size, edit out: [u8]) {
 
     prove every at in 0..run {
       to[at] == row.get(in_row(left * @channels + at, @width, @channels))
-    } by {
-      cases @channels == 1
     }
 
     prove every at in 0..run {
       out[y * stride + at] == @tone(area.left * @channels + at, area.top + y)
     } by {
       unfold @tone(area.left * @channels + at, area.top + y)
-    }
-
-    prove size > stride or every done in 0..y {
-      every at in 0..run {
-        out.get(done * stride + at) == before.get(done * stride + at)
-      }
     }
   }
 }
@@ -142,12 +131,6 @@ fn copy_mirrored(row: [u8], channels: Channels, left: Int, edit out: [u8]) {
     out[first_inside * channels..end_inside * channels].copy_from(inside)
   }
 
-  prove every at in first_inside * channels..end_inside * channels {
-    out[at] == row.get(in_row(left * channels + at, width, channels))
-  } by {
-    cases channels == 1
-  }
-
   copy_by_pixels(row, channels, left, 0, first_inside, edit out)
   copy_by_pixels(row, channels, left, end_inside, count, edit out)
 }
@@ -169,31 +152,9 @@ fn copy_by_pixels(row: [u8], channels: Channels, left: Int, from: Int, to: Int, 
   }
 
   for x in from..to {
-    invariant every at in 0..out.size {
-      if from * channels <= at < x * channels {
-        out[at] == row.get(in_row(left * channels + at, width, channels))
-      } else {
-        out[at] == (old out)[at]
-      }
-    }
-
     source = mirrored(left + x, row.size / channels)
-    prove every at in x * channels..(x + 1) * channels {
-      in_row(left * channels + at, width, channels) == source * channels + at - x * channels
-    } by {
-      cases channels == 1
-    }
 
-    spec before = out
     for channel in 0..channels {
-      invariant every at in 0..out.size {
-        if x * channels <= at < x * channels + channel {
-          out[at] == row.get(source * channels + at - x * channels)
-        } else {
-          out[at] == before[at]
-        }
-      }
-
       out[x * channels + channel] = row[source * channels + channel]
     }
   }
@@ -373,20 +334,6 @@ pub spec fn Picture.is_page_outside(self, page: [u8], stride: Int, areas: [Rect]
 pub proof fn edited_cut(cut: Picture, edited: Picture, page: [u8], stride: Int, areas: [Rect]) {
   require cut.is_cut_from(page, stride), edited.is_same_outside(cut, areas)
   claim edited.is_page_outside(page, stride, areas)
-
-  prove every y in 0..cut.height {
-    every x in 0..cut.width {
-      every channel in 0..cut.channels {
-        cut.sample(x, y, channel)
-          == page.get((cut.top + y) * stride + (cut.left + x) * cut.channels + channel)
-      }
-    }
-  } by {
-    at = x * cut.channels + channel
-    prove 0 <= at < cut.width * cut.channels
-    prove cut.samples.get(y * (cut.width * cut.channels) + at)
-      == page.get(cut.top * stride + cut.left * cut.channels + y * stride + at)
-  }
 }
 
 // Whether `samples` begins with `count` rows of `size`, which the page has `stride` apart from

@@ -159,7 +159,6 @@ pub inline fn Strip.is_dotted(self, cell: Int) -> Bool {
     }
   } by {
     unfold is_leeway_at(leeway, @columns, @width, @size, cell * @size)
-    prove leeway == 0 or leeway == totals.exact_leeway()
     evidence.leeway_is_the_rule(totals)
   }
 
@@ -203,8 +202,6 @@ simd fn widen(gray: Picture, area: Rect, stride: Size, edit tones: [i16]) {
 
   simd512.enable()
   for y in area.top..area.bottom {
-    invariant are_tones(tones)
-
     bytes = gray.run(y, area.left, area.right)
     edit row = tones[(y - area.top) * stride..][..bytes.size]
     for x in 0..bytes.size { row[x] = i16(bytes[x]) << scale_bits }
@@ -238,17 +235,11 @@ simd fn measure_columns(
   // A 32-bit lane covers two 16-bit tones, so even and odd columns are measured separately.
   simd512.enable()
   for x in 0..width by 2 * lanes {
-    invariant are_totals(out, size)
-
     even = measure_every_other(tones[x..], layout, size)
     odd = measure_every_other(tones[x + 1..], layout, size)
     for measure in 0..measures {
-      invariant are_totals(out, size)
-
       edit row = out[measure * (width + size) + x..][..2 * lanes]
       for k in 0..lanes {
-        invariant are_totals(row, size)
-
         (row[2 * k], row[2 * k + 1]) = (even[measure][k], odd[measure][k])
       }
     }
@@ -277,7 +268,6 @@ inline fn measure_every_other(tones: [i16], layout: Layout, height: CellSize) ->
   var rest = tones, rows_left: Int = height
   while rows_left >= 2 {
     invariant 0 <= rows_left <= height and are_tones(rest) and are_bytes(darkest)
-    invariant every each in sums { are_totals(each, height - rows_left) }
     invariant rest.size == tones.size - (height - rows_left) * layout.stride
 
     measure_rows(

@@ -259,7 +259,6 @@ fn read_tile(gray: Picture, tile: Rect) -> Verdict? {
   if is_mesh(mismatch, rough) and has_less_ink(gray, tile, 40) { return none }
 
   (a, b, c) = rough.halfway_shifts()
-  prove is_within(rough.u, 12.6) and is_within(rough.v, 12.6)
   evidence = Evidence {
     on_dots: (first.mismatch, second.mismatch),
     halfway: (mismatch.at(a), mismatch.at(b), mismatch.at(c)),

@@ -153,10 +153,6 @@ proof fn rounds_by_half(kernel: Kernel, page: Picture, area: [(Int, Int)]) {
       (x, y) => moved_tone(kernel, page, last, x, y),
       (x, y) => moved_total(kernel, page, area, x, y),
     )
-    prove area == rest + [last]
-    prove after
-      == rest.sum(sample => smoothed_tone(kernel, page, sample.0, sample.1))
-        + smoothed_tone(kernel, page, last.0, last.1)
     weigh_alike(
       kernel,
       (x, y) => moved_tone(kernel, page, last, x, y),

@@ -29,7 +29,6 @@ proof fn rows_are_copied(
   claim 0 <= from <= to <= piece.samples.size
   claim is_copied_outside(regions_of(photographs), scan, file, band, piece.samples[from..to])
 
-  prove 0 <= from <= to <= piece.samples.size
   rows = piece.samples[from..to]
   prove every y in band.top..band.bottom {
     every x in 0..scan.bounds.right {
@@ -40,8 +39,6 @@ proof fn rows_are_copied(
       }
     }
   } by {
-    prove 0 <= x * scan.channels + channel < stride
-    prove 0 <= (y - band.top) * stride and (y - band.top + 1) * stride <= to - from
     prove rows.get((y - band.top) * stride + x * scan.channels + channel)
       == piece.sample(x, y - piece.top, channel)
     prove not photographs.map(each => each.region.area).any(area => area.has(x, y))
@@ -65,10 +62,4 @@ proof fn copied_outside_either(
   claim is_copied_outside(those, scan, file, band, rows)
 
   unfold is_copied_outside(these, scan, file, band, rows)
-  unfold is_copied_outside(those, scan, file, band, rows)
-  prove every y in band.top..band.bottom {
-    every x in 0..scan.bounds.right {
-      not these.any(region => region.area.has(x, y)) or those.any(region => region.area.has(x, y))
-    }
-  }
 }

@@ -108,30 +108,6 @@ spec fn agrees_at(
       + column_total(kernel, is_high, x, y - row, place.samples, top + x * channels, stride)
 }
 
-proof fn no_quads(kernel: Kernel, is_high: Bool, stride: Int, channels: Int) {
-  claim are_quads_of([], kernel, is_high, 0, 0, stride, channels)
-}
-
-proof fn skipped_row(
-  quads: [Quad],
-  kernel: Kernel,
-  is_high: Bool,
-  x: Int,
-  y: Int,
-  stride: Int,
-  channels: Int,
-) {
-  require y >= 0, are_quads_of(quads, kernel, is_high, x, y, stride, channels)
-  require byte_at(kernel, is_high, x, y - 1) == 0, byte_at(kernel, is_high, x, y) == 0
-  claim are_quads_of(quads, kernel, is_high, x, y + 1, stride, channels)
-
-  prove every place: Place {
-    agrees_at(quads, kernel, is_high, x, y + 1, stride, channels, place)
-  } by {
-    prove agrees_at(quads, kernel, is_high, x, y, stride, channels, place)
-  }
-}
-
 proof fn four_rows(
   kernel: Kernel,
   is_high: Bool,
@@ -148,8 +124,6 @@ proof fn four_rows(
       + weighted_at(byte_at(kernel, is_high, x, y + 1), samples, at + y * stride + stride)
       + weighted_at(byte_at(kernel, is_high, x, y + 2), samples, at + y * stride + 2 * stride)
       + weighted_at(byte_at(kernel, is_high, x, y + 3), samples, at + y * stride + 3 * stride)
-
-  unfold column_total(kernel, is_high, x, y + 4, samples, at, stride) 4
 }
 
 proof fn added_quad(
@@ -174,31 +148,11 @@ proof fn added_quad(
   prove every place: Place {
     agrees_at(quads + [quad], kernel, is_high, x, y + 4, stride, channels, place)
   } by {
-    prove agrees_at(quads, kernel, is_high, x, y, stride, channels, place)
-    prove (quads + [quad])[..quads.size] == quads
     if place.is_lower {
       four_rows(kernel, is_high, x, y - 1, place.samples, place.at + stride + x * channels, stride)
     } else {
       four_rows(kernel, is_high, x, y, place.samples, place.at + x * channels, stride)
     }
-  }
-}
-
-proof fn rows_below(
-  kernel: Kernel,
-  is_high: Bool,
-  x: Int,
-  rows: Int,
-  samples: [u8],
-  at: Int,
-  stride: Int,
-) {
-  require rows >= 2 * kernel.reach + 1
-  claim column_total(kernel, is_high, x, rows, samples, at, stride)
-    == column_total(kernel, is_high, x, 2 * kernel.reach + 1, samples, at, stride)
-
-  if rows > 2 * kernel.reach + 1 {
-    rows_below(kernel, is_high, x, rows - 1, samples, at, stride)
   }
 }
 
@@ -215,14 +169,6 @@ proof fn finished_column(
     y > 2 * kernel.reach + 1,
     are_quads_of(quads, kernel, is_high, x, y, stride, channels)
   claim are_quads_of(quads, kernel, is_high, x + 1, 0, stride, channels)
-
-  prove every place: Place {
-    agrees_at(quads, kernel, is_high, x + 1, 0, stride, channels, place)
-  } by {
-    prove agrees_at(quads, kernel, is_high, x, y, stride, channels, place)
-    rows_below(kernel, is_high, x, y, place.samples, place.at + x * channels, stride)
-    rows_below(kernel, is_high, x, y - 1, place.samples, place.at + stride + x * channels, stride)
-  }
 }
 
 // The two bytes together are the weight, and the samples get their 128 back.
@@ -253,9 +199,6 @@ proof fn bytes_of_weight(weight: Int, samples: [u8], at: Int, tone: Int) {
       + weighted_at(weight % 256, samples, at)
       + 128 * weight
     == weight * tone
-
-  unfold weighted_at(weight / 256, samples, at)
-  unfold weighted_at(weight % 256, samples, at)
 }
 
 proof fn bytes_of_columns(
@@ -361,24 +304,12 @@ proof fn average_in_block(
 
   (at, center) =
     (y * filter.stride + column, ((block.left + reach) * channels + column, block.top + reach + y))
-  prove every dx in 0..2 * reach + 1 {
-    every dy in 0..2 * reach + 1 {
-      filter.sample_under(samples, at, dx, dy) == moved_tone(filter.kernel, page, center, dx, dy)
-    }
-  } by {
-    across = column + dx * channels
-    prove 0 <= across < (block.right - block.left) * channels
-    prove Int(samples.get((y + dy) * filter.stride + across) else 0)
-      == page.tone(block.left * channels + across, block.top + y + dy)
-  }
 
   weigh_alike(
     filter.kernel,
     (dx, dy) => filter.sample_under(samples, at, dx, dy),
     (dx, dy) => moved_tone(filter.kernel, page, center, dx, dy),
   )
-  unfold filter.average_at(samples, at)
-  unfold smoothed_tone(filter.kernel, page, center.0, center.1)
 }
 
 // Where the kernel's corner is for lane `k` of vector `i`, if that's in the upper row.
@@ -415,13 +346,6 @@ proof fn products_of_quad(
   require has_products(before, after, repeats, block[4 * lanes * (i % vectors)..])
 
   claim has_quad(before, after, quad, i, block)
-
-  prove every k in 0..lanes {
-    is_wrapped(after[k], before[k] + quad_product(quad, i, k, block))
-  } by {
-    prove repeats[4 * k] == weights[0] and repeats[4 * k + 1] == weights[1]
-    prove repeats[4 * k + 2] == weights[2] and repeats[4 * k + 3] == weights[3]
-  }
 }
 
 spec fn has_added(
@@ -457,15 +381,9 @@ proof fn quad_in_stacks(
     == quad_total(quad, i / vectors, samples, lane_at(from, i, k), stride)
 
   (at, first) = (quad.offset + 4 * lane_at(0, i, k), lane_at(from, i, k) + quad.offset / 4)
-  weights = if i < vectors { quad.for_upper } else { quad.for_lower }
   prove stacks[at] == signed_at(samples, first)
   prove stacks[at + 1] == signed_at(samples, first + stride)
-  prove stacks[at + 2] == signed_at(samples, first + 2 * stride)
   prove stacks[at + 3] == signed_at(samples, first + 3 * stride)
-  unfold weighted_at(weights[0], samples, first)
-  unfold weighted_at(weights[1], samples, first + stride)
-  unfold weighted_at(weights[2], samples, first + 2 * stride)
-  unfold weighted_at(weights[3], samples, first + 3 * stride)
 }
 
 proof fn added_one(
@@ -497,22 +415,8 @@ proof fn added_one(
       )
     }
   } by {
-    block = stacks[quads[done].offset..][..4 * block_size]
-    unfold has_quad(before[i], after[i], quads[done], i, block)
     quad_in_stacks(quads[done], i, k, stacks, samples, from, stride)
-    prove quads[..done + 1][..done] == quads[..done]
-    wrapped_in_turn(
-      before[i][k],
-      after[i][k],
-      first[i][k] + quads_total(quads[..done], i / vectors, samples, lane_at(from, i, k), stride),
-      quad_product(quads[done], i, k, block),
-    )
   }
-}
-
-proof fn wrapped_in_turn(before: Int, after: Int, exact: Int, more: Int) {
-  require is_wrapped(before, exact), is_wrapped(after, before + more)
-  claim is_wrapped(after, exact + more)
 }
 
 proof fn wrapped_twice(highs: i32, shifted: i32, sum: i32, high: Int, low: Int) {
@@ -572,12 +476,6 @@ proof fn stored_row(
   }
 
   claim filter.has_blocks(first, after, x, out_stride, row + 1, samples, from)
-
-  prove every y in 0..first.size / out_stride {
-    (y + 1) * out_stride <= first.size
-      and (y >= row or (y + 1) * out_stride <= row * out_stride)
-      and (y <= row or (row + 1) * out_stride <= y * out_stride)
-  }
 }
 
 proof fn added_blocks(
@@ -604,21 +502,6 @@ proof fn added_blocks(
   }
 
   claim filter.has_smoothed(page, area, end, after)
-
-  prove every y in 0..height {
-    every column in 0..end {
-      after.get(y * out_stride + column) is some(tone)
-        and tone
-          == smoothed_tone(filter.kernel, page, area.left * page.channels + column, area.top + y)
-    }
-  } by {
-    if column < x {
-      prove after.get(y * out_stride + column) == before.get(y * out_stride + column)
-    } else {
-      prove filter.average_at(samples, x - start + y * filter.stride + column - x)
-        == filter.average_at(samples, y * filter.stride + column - start)
-    }
-  }
 }
 
 // A quad begins in the kernel's square, or in the row below it.
