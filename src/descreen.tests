@@ -308,6 +308,34 @@ test "a newsletter's photographs are smoothed, and its type and drawings aren't 
   expect page.row(80)[54] > page.row(80)[45] + 100
 }
 
+// Two photographs with a caption between them. A solid shadow cuts the first in two, and the last
+// `lid` columns are the scanner's white lid.
+fn check_caption(screen: Screen, ink: Int, lid: Int, paper_at: fn(Int) -> Int) {
+  (upper, caption, lower) =
+    (rect(20, 20, 220, 100), rect(20, 145, 220, 40), rect(20, 210, 220, 100))
+  var scan = blank_page(260 + lid, 330)
+  for area in [upper, lower] { press.print_photograph(edit scan, area, screen, 0.45, 0.1) }
+  press.print_photograph(edit scan, rect(140, 20, 50, 100), screen, 2.0, 0.0)
+  print_type(edit scan, caption, 2.0, press.all_letters, 1)
+  press.retone(edit scan, ink, x => if x < 260 { paper_at(x) } else { 249 })
+  add_grain(edit scan, 1)
+
+  (page, regions) = descreened(scan)
+  expect samples_in(page, caption) == samples_in(scan, caption)
+  expect regions.size == 2
+  for at, area in [upper, lower] {
+    expect regions[at].area.contains(area) and area.grown(20).contains(regions[at].area)
+  }
+}
+
+test "a caption on yellowed paper stays sharp, with the scanner's white lid beside the page" {
+  check_caption(square_screen(7.06, 45.0), 25, 40, _ => 190)
+}
+
+test "so does one on a page that darkens toward the binding" {
+  check_caption(square_screen(7.06, 45.0), 25, 0, x => 160 + x * 75 / 260)
+}
+
 test "lettering over an even tint stays sharp" {
   lettering = rect(40, 90, 120, 30)
   var scan = blank_page(200, 170), type_alone = blank_page(200, 170)

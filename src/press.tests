@@ -109,6 +109,13 @@ pub fn print_type(edit page: Picture, area: Rect, stroke: F64, letters: Int, see
   })
 }
 
+// Changes the tone of the ink, and that of the paper in each column.
+pub fn retone(edit page: Picture, new_ink: Int, new_paper: fn(Int) -> Int) {
+  for at, edit tone in page.samples {
+    tone = u8(new_ink + (Int(tone) - ink) * (new_paper(at % page.width) - new_ink) / (paper - ink))
+  }
+}
+
 // Adds the grain of paper and the noise of a scanner.
 pub fn add_grain(edit page: Picture, seed: Int) {
   var rng = random.new(seed)
