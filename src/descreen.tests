@@ -336,6 +336,27 @@ test "so does one on a page that darkens toward the binding" {
   check_caption(square_screen(7.06, 45.0), 25, 0, x => 160 + x * 75 / 260)
 }
 
+type FineTenths = Int where 35 <= it <= 80
+type InkTone = Int where 10 <= it <= 130
+
+// The paper's tone, as a percentage of the way from the ink's to white.
+type Lightness = Int where 55 <= it <= 100
+
+test "whatever the tones of ink, paper and lid, photographs are whole and a caption is untouched" (
+  tenths: FineTenths,
+  degrees: Degrees,
+  ink: InkTone,
+  left: Lightness,
+  right: Lightness,
+  has_lid: Bool,
+) {
+  set_time_limit(120s)
+  screen = square_screen(F64(tenths) / 10.0, F64(degrees))
+  check_caption(screen, ink, if has_lid { 40 } else { 0 }, x => {
+    ink + (249 - ink) * (left * (260 - x) + right * x) / (100 * 260)
+  })
+}
+
 test "lettering over an even tint stays sharp" {
   lettering = rect(40, 90, 120, 30)
   var scan = blank_page(200, 170), type_alone = blank_page(200, 170)
