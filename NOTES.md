@@ -19,6 +19,8 @@
 - A region is the rectangle around a photograph, and only the photograph's own shape changes. So text can wrap around an oval, and regions can overlap.
 - Regions are listed from the top down, and then from the left. Angles are below 90 degrees.
 - A caption needs about two dots' width of paper between it and the photograph. A frame or a line that touches the photograph is softened for up to eight dots' width.
+- Paper may be yellowed, unevenly lit or darker than the scanner's lid. But where it's darker than about halfway from the scan's black to its white, or dim and very grainy, it's taken for ink, and captions between photographs are softened.
+- A photograph can be split at its solid shadows, and keep some dots there, if its ink is much paler than the scan's black, or if nine tenths of the scan is a dark background.
 - Lettering over an even tint is kept sharp if its strokes are solid, and it's a few dots in from the tint's edge.
 - The pattern has to be about square or hexagonal, which a typewriter's columns and lines aren't. A block of one character that's repeated as closely down as across, within 24 pixels, is taken for dots.
 - Graph paper and cross-hatching are left alone if their lines are thin and at least 6 pixels apart.

@@ -19,25 +19,35 @@ pub fn cell_size(screen: Screen) -> CellSize {
   max(longest.round().to_int() else panic("a screen isn't finite"), 4)
 }
 
-// The tone below which a pixel counts as ink. It goes by the page's lighter pixels, since old paper
-// is seldom white.
-pub fn ink_threshold(scan: Scan) -> Int {
+// A cell with nothing darker than `ink_below` is blank, and one with anything darker than
+// `solid_below` is printed. In between, it's blank if it's flat, because paper can be that dark
+// where it's yellowed or poorly lit.
+pub data Thresholds { ink_below: Int, solid_below: Int }
+
+// They go by the scan's own white and black, since old paper is seldom white, and ink fades.
+pub fn Thresholds.of(scan: Scan) -> Thresholds {
   var counts = [0; 256]
   for part in cores.map(scan.bounds.bands(16 * sample_step), band => sample_tones(scan, band)) {
     for tone in 0..256 { counts[tone] += part[tone] }
   }
 
-  var paper = 255, lighter = counts[255]
-  lightest_tenth = counts.sum().ceil_div(10)
-  while lighter < lightest_tenth {
-    paper -= 1
-    lighter += counts[paper]
-  }
-
-  paper * 4 / 5
+  white = 255 - tones_before(counts.reversed(), counts.sum().ceil_div(10))
+  black = tones_before(counts, counts.sum().ceil_div(1000))
+  Thresholds { ink_below: white * 4 / 5, solid_below: black + (white - black) * 2 / 5 }
 }
 
-// One row in this many is enough to tell the paper's tone.
+// How many tones come before the one at which the count reaches `pixels`.
+fn tones_before(counts: [Int], pixels: Int) -> Int {
+  var tone = 0, seen = counts[0]
+  while seen < pixels {
+    tone += 1
+    seen += counts[tone]
+  }
+
+  tone
+}
+
+// One row in this many is enough to tell white and black.
 const sample_step = 16
 
 // How many pixels have each tone.
@@ -60,10 +70,10 @@ fn sample_tones(scan: Scan, band: Rect) -> [Int; 256] {
 const band_height = 64
 
 // `window` is measured in cells from the page's corner.
-pub fn classify(scan: Scan, ink_below: Int, screen: Screen, window: Rect) -> Contents {
+pub fn classify(scan: Scan, thresholds: Thresholds, screen: Screen, window: Rect) -> Contents {
   size = cell_size(screen)
   bands = cores.map(window.bands(band_height.ceil_div(size)), band => {
-    classify_piece(scan.read_gray(pixels_for(screen, band)), ink_below, screen, band)
+    classify_piece(scan.read_gray(pixels_for(screen, band)), thresholds, screen, band)
   })
 
   var contents = Contents { printed: Mask.empty(window), dotted: Mask.empty(window) }
@@ -86,7 +96,12 @@ pub fn pixels_for(screen: Screen, window: Rect) -> Rect {
 //
 // Copies that are moved half a step in opposite directions are a whole step apart, and
 // interpolation has softened both alike.
-pub fn classify_piece(gray: Picture, ink_below: Int, screen: Screen, window: Rect) -> Contents {
+pub fn classify_piece(
+  gray: Picture,
+  thresholds: Thresholds,
+  screen: Screen,
+  window: Rect,
+) -> Contents {
   require gray.channels == 1, is_on_a_page(window), is_on_a_page(window.scaled(cell_size(screen)))
   require window.width() * cell_size(screen) <= max_across
   claim never panics
@@ -102,8 +117,30 @@ pub fn classify_piece(gray: Picture, ink_below: Int, screen: Screen, window: Rec
 
     strip.measure(gray, row.scaled(size))
     dotted.set_row(row.top, x => strip.is_dotted(x - row.left))
-    printed.set_row(row.top, x => strip.darkest(x - row.left) < ink_below)
+    printed.set_row(row.top, x => {
+      darkest = strip.darkest(x - row.left)
+      darkest < thresholds.ink_below
+        and (darkest < thresholds.solid_below
+          or strip.is_dotted(x - row.left)
+          or not is_flat(gray, Rect { ..row, left: x, right: x + 1 }.scaled(size)))
+    })
   }
 
   Contents { printed: printed.union(dotted), dotted }
+}
+
+// Whether its tones are within a sixth of the lightest, as the grain of paper is.
+fn is_flat(gray: Picture, cell: Rect) -> Bool {
+  require gray.channels == 1
+  claim never panics
+
+  area = cell.within(gray.bounds())
+  var darkest = u8(255), lightest = u8(0)
+  for y in area.top..area.bottom {
+    for tone in gray.run(y, area.left, area.right) {
+      (darkest, lightest) = (min(darkest, tone), max(lightest, tone))
+    }
+  }
+
+  6 * Int(darkest) >= 5 * Int(lightest)
 }

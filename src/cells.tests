@@ -3,10 +3,13 @@ import ./plain/cells as plain
 import ./press { add_grain, blank_page, print_hatching, print_tint, print_type, rect }
 import ./press { square_screen }
 
+const thresholds = Thresholds { ink_below: 188, solid_below: 109 }
+const plain_thresholds = plain.Thresholds { ink_below: 188, solid_below: 109 }
+
 // The share of the cells in the middle of a 120-pixel page that have this content.
 fn share(content: plain.Content, page: Picture, screen: Screen) -> F64 {
   window = Rect { left: 1, top: 1, right: 120 / cell_size(screen) - 1, bottom: 8 }
-  contents = classify(Scan.of(page), 188, screen, window)
+  contents = classify(Scan.of(page), thresholds, screen, window)
   (all, printed) = (window.width() * window.height(), contents.printed.size())
   count = match content {
     :blank => all - printed
@@ -25,8 +28,8 @@ test "cells are classified as the plain version does" (seed: u32, spacing: Tenth
   press.print_photograph(edit page, rect(0, 0, 50, page.height), screen, 0.5, 0.7)
 
   window = page.bounds().in_cells(cell_size(screen))
-  expected = plain.classify(page, 188, screen, window)
-  expect classify(Scan.of(page), 188, screen, window) == Contents {
+  expected = plain.classify(page, plain_thresholds, screen, window)
+  expect classify(Scan.of(page), thresholds, screen, window) == Contents {
     printed: press.mask_of(window, (x, y) => expected[window.index(x, y)] is not :blank),
     dotted: press.mask_of(window, (x, y) => expected[window.index(x, y)] is :dotted),
   }
@@ -37,8 +40,8 @@ test "the largest cell is judged right, in pure black and white" {
   samples =
     List.filled_by(144 * 144, at => if at % 48 < 24 and at / 144 % 48 < 24 { u8(0) } else { 255 })
   page = Picture { width: 144, height: 144, channels: 1, samples }
-  expect plain.classify(page, 188, screen, rect(1, 1, 1, 1)) == [:dotted]
-  expect classify(Scan.of(page), 188, screen, rect(1, 1, 1, 1)).dotted.has(1, 1)
+  expect plain.classify(page, plain_thresholds, screen, rect(1, 1, 1, 1)) == [:dotted]
+  expect classify(Scan.of(page), thresholds, screen, rect(1, 1, 1, 1)).dotted.has(1, 1)
 }
 
 test "a tint's cells are dotted, but not with another screen's dots" {
@@ -76,5 +79,5 @@ test "type is hardly ever dotted" {
 test "ink is judged against the paper" {
   var page = Picture { ..blank_page(100, 100), samples: List.filled(10_000, u8(150)) }
   press.print(edit page, rect(0, 0, 80, 100), (_, _) => true)
-  expect ink_threshold(Scan.of(page)) == 120
+  expect Thresholds.of(Scan.of(page)) == Thresholds { ink_below: 120, solid_below: 75 }
 }

@@ -1,5 +1,5 @@
 // Follows the dots outward from a measured tile, to the edges of the photograph that it's in.
-import ./cells { Contents }
+import ./cells { Contents, Thresholds }
 import ./mask { Mask, is_among, size_of }
 import ./picture { Picture, Rect }
 import ./scan { Scan }
@@ -28,7 +28,7 @@ const border = 2 + max_overhang + 2
 // small. It affects only how long this takes.
 pub fn find_outline(
   scan: Scan,
-  ink_below: Int,
+  thresholds: Thresholds,
   reading: Reading,
   earlier: [Outline],
   likely_area: fn(Size) -> Rect,
@@ -40,7 +40,7 @@ pub fn find_outline(
   // The photograph's size isn't known yet, so the window doubles on each side that it runs into.
   // That overshoots a lot, so cells are classified only as far out as they could matter.
   var window = tile.grown(tile.width()).within(page)
-  var known = classified(scan, ink_below, reading, window, earlier)
+  var known = classified(scan, thresholds, reading, window, earlier)
   var misses: Size = 0
   loop {
     limit = known.printed.window
@@ -50,7 +50,7 @@ pub fn find_outline(
     if not limit.contains(wanted) {
       likely = likely_area(misses).in_cells(cell_size).grown(border + max_overhang).joined(limit)
       wider = widened_toward(likely, wanted, 2).within(page)
-      known = classified(scan, ink_below, reading, wider, earlier)
+      known = classified(scan, thresholds, reading, wider, earlier)
       misses += 1
       continue
     }
@@ -78,19 +78,20 @@ fn start_window(reading: Reading, page: Rect) -> Rect {
 // return none, with these earlier outlines or with more.
 pub fn has_start(gray: Picture, page: Rect, reading: Reading, earlier: [Outline]) -> Bool {
   (size, window) = (cells.cell_size(reading.screen), start_window(reading, page))
-  Contents { printed, dotted } = take cells.classify_piece(gray, 0, reading.screen, window)
+  no_ink = Thresholds { ink_below: 0, solid_below: 0 }
+  Contents { printed, dotted } = take cells.classify_piece(gray, no_ink, reading.screen, window)
   scene = Scene(Contents { printed, dotted: apart_from(earlier, dotted, size) }, window)
   scene.dotted.nearest_in(reading.tile.in_cells(size)) is not none
 }
 
 fn classified(
   scan: Scan,
-  ink_below: Int,
+  thresholds: Thresholds,
   reading: Reading,
   window: Rect,
   earlier: [Outline],
 ) -> Contents {
-  Contents { printed, dotted } = take cells.classify(scan, ink_below, reading.screen, window)
+  Contents { printed, dotted } = take cells.classify(scan, thresholds, reading.screen, window)
   Contents { printed, dotted: apart_from(earlier, dotted, cells.cell_size(reading.screen)) }
 }
 

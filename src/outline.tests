@@ -1,19 +1,21 @@
 import ./evidence { Evidence, for_dots }
 import ./sighting { Sighting }
 import ./picture { Picture }
+import ./plain/cells as plain_cells
 import ./plain/outline as plain
 import ./plain/survey as plain_survey
 import ./press { blank_page, print_hatching, print_tint, print_type, rect, square_screen }
 
 const screen = square_screen(5.0, 45.0)
+const thresholds = Thresholds { ink_below: 188, solid_below: 109 }
 
 // The outline mustn't depend on the guess, whether that's far too small or far too large.
 fn outline_at(page: Picture, left: Int, top: Int, earlier: [Outline] = []) -> Outline? {
   perfect = Evidence { on_dots: (0.0, 0.0), halfway: (1000.0, 1000.0, 1000.0) }
   sighting = Sighting.of(screen, perfect, for_dots) else panic("it wasn't accepted")
   reading = Reading { tile: rect(left, top, 64, 64), screen, blur: 0.0, sighting }
-  outline = find_outline(Scan.of(page), 188, reading, earlier, _ => reading.tile)
-  expect outline == find_outline(Scan.of(page), 188, reading, earlier, _ => page.bounds())
+  outline = find_outline(Scan.of(page), thresholds, reading, earlier, _ => reading.tile)
+  expect outline == find_outline(Scan.of(page), thresholds, reading, earlier, _ => page.bounds())
   expect outline is none or has_start(page, page.bounds(), reading, earlier)
   outline
 }
@@ -107,7 +109,8 @@ test "dots that lead from a highlight to far outside are judged as the plain ver
 
   print_tint(edit page, rect(90, 115, each(200, 600), 30), screen, 0.5)
   reading = plain_survey.Reading { tile: rect(0, 0, 64, 64), screen, blur: 0.0 }
-  expected = plain.find_outline(page, 188, reading, []) else panic("nothing was outlined")
+  expected = plain.find_outline(page, plain_cells.thresholds_of(page), reading, [])
+    else panic("nothing was outlined")
   expect covered(outline_at(page, 0, 0), page.bounds())
     == press.mask_of(page.bounds(), (x, y) => expected.cover.has(x / 5, y / 5))
 }

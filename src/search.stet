@@ -1,6 +1,6 @@
 // Finds a page's photographs from the survey's readings, which may arrive a few at a time.
 import cores
-import ./cells
+import ./cells { Thresholds }
 import ./mask { Mask, is_among }
 import ./outline { Outline, find_outline, has_start, start_pixels }
 import ./photograph { Photograph, Region }
@@ -13,9 +13,9 @@ import ./survey { Reading, Tile }
 // Readings are tried by rank, and each that isn't in an outline yet may start one. The outlines are
 // always those that this would give for all the readings so far, in whatever order they came.
 pub type Search {
-  ink_below: Int? = none,        // which a page without readings never needs
-  readings: List<Reading> = [],  // by rank
-  firsts: List<Reading> = [],    // the one that started each outline
+  thresholds: Thresholds? = none,  // which a page without readings never needs
+  readings: List<Reading> = [],    // by rank
+  firsts: List<Reading> = [],      // the one that started each outline
   outlines: List<Outline> = [],
 }
 
@@ -24,13 +24,13 @@ pub fn Search.new() -> Search { Search {} }
 // Returns false if the outlines are sure to be as they were.
 pub fn Search.add(edit self, scan: Scan, more: [Reading]) -> Bool {
   if more.is_empty() { return false }
-  ink_below = @ink_below else cells.ink_threshold(scan)
-  @ink_below = ink_below
+  thresholds = @thresholds else Thresholds.of(scan)
+  @thresholds = thresholds
 
   had_readings = not @readings.is_empty()
   @readings.extend(more)
   @readings.sort_by(reading => reading.rank())
-  if had_readings and more.all(reading => @start_outline(scan, ink_below, reading) is none) {
+  if had_readings and more.all(reading => @start_outline(scan, thresholds, reading) is none) {
     return false
   }
 
@@ -43,7 +43,7 @@ pub fn Search.add(edit self, scan: Scan, more: [Reading]) -> Bool {
   var screened_outlines = 0
   for at, reading in @readings {
     if has_starts[at] == false or is_inside_any(reading, @outlines) { continue }
-    if @start_outline(scan, ink_below, reading) is some(outline) {
+    if @start_outline(scan, thresholds, reading) is some(outline) {
       @outlines.push(outline)
       @firsts.push(reading)
     } else if screened_outlines < @outlines.size {
@@ -61,12 +61,12 @@ pub fn Search.add(edit self, scan: Scan, more: [Reading]) -> Bool {
   true
 }
 
-fn Search.start_outline(self, scan: Scan, ink_below: Int, reading: Reading) -> Outline? {
+fn Search.start_outline(self, scan: Scan, thresholds: Thresholds, reading: Reading) -> Outline? {
   earlier = @outlines[..@firsts.partition_point(first => first.rank() < reading.rank())]
   if is_inside_any(reading, earlier) { return none }
   find_outline(
     scan,
-    ink_below,
+    thresholds,
     reading,
     earlier,
     misses => likely_area(reading, @readings, earlier, misses),

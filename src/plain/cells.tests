@@ -19,31 +19,33 @@ pub fn cell_size(screen: Screen) -> Size {
   max(longest.round().to_int() else panic("a screen isn't finite"), 4)
 }
 
-// The tone below which a pixel counts as ink. It goes by the page's lighter pixels, since old paper
-// is seldom white.
-pub fn ink_threshold(gray: Picture) -> Int {
-  var counts = [0; 256]
-  for y in 0..gray.height by 16 {
-    for tone in gray.row(y) { counts[Int(tone)] += 1 }
-  }
+// A cell with nothing darker than `ink_below` is blank, and one with anything darker than
+// `solid_below` is inked. In between, it's blank if it's flat.
+pub data Thresholds { ink_below: Int, solid_below: Int }
 
-  var paper = 255, lighter = counts[255]
-  lightest_tenth = counts.sum().ceil_div(10)
-  while lighter < lightest_tenth {
-    paper -= 1
-    lighter += counts[paper]
-  }
+// They go by the scan's own white and black, since old paper is seldom white, and ink fades.
+pub fn thresholds_of(gray: Picture) -> Thresholds {
+  var tones = List<u8>()
+  for y in 0..gray.height by 16 { tones.extend(gray.row(y)) }
+  tones.sort()
 
-  paper * 4 / 5
+  white = Int(tones[tones.size - tones.size.ceil_div(10)])
+  black = Int(tones[tones.size.ceil_div(1000) - 1])
+  Thresholds { ink_below: white * 4 / 5, solid_below: black + (white - black) * 2 / 5 }
 }
 
 // Returns the contents of `window` row by row. It's measured in cells from the page's corner.
-pub fn classify(gray: Picture, ink_below: Int, screen: Screen, window: Rect) -> List<Content> {
+pub fn classify(
+  gray: Picture,
+  thresholds: Thresholds,
+  screen: Screen,
+  window: Rect,
+) -> List<Content> {
   size = cell_size(screen)
   shifts = [screen.u, -screen.u, screen.v, -screen.v].map(step => Kernel.shifted(step.scale(0.5)))
   rows = parallel.filled_by(window.height(), y => {
     strip = Rect { ..window, top: window.top + y, bottom: window.top + y + 1 }
-    classify_strip(gray, ink_below, shifts, strip.scaled(size))
+    classify_strip(gray, thresholds, shifts, strip.scaled(size))
   })
 
   rows.flat_map(row => row)
@@ -51,7 +53,12 @@ pub fn classify(gray: Picture, ink_below: Int, screen: Screen, window: Rect) -> 
 
 // The strip is one cell high. Copies that are moved half a step in opposite directions are a whole
 // step apart, and interpolation has softened both alike.
-fn classify_strip(gray: Picture, ink_below: Int, shifts: [Kernel], strip: Rect) -> List<Content> {
+fn classify_strip(
+  gray: Picture,
+  thresholds: Thresholds,
+  shifts: [Kernel],
+  strip: Rect,
+) -> List<Content> {
   margin = shifts.map(shift => shift.margin()).max() else panic("no shifts")
   source = Excerpt(gray, 0, strip, margin)
   here = source.without_margin()
@@ -73,14 +80,25 @@ fn classify_strip(gray: Picture, ink_below: Int, shifts: [Kernel], strip: Rect) 
       halfway: (half_u[x], half_v[x], diagonal[x]),
     }
 
+    left_edge = strip.left + x * strip.height()
+    cell = Rect { ..strip, left: left_edge, right: left_edge + strip.height() }
     if evidence.repeats_both_ways(Limits { max_blur, min_balance }) {
       Content.dotted
-    } else if darkest[x] < ink_below {
-      Content.inked
-    } else {
+    } else if darkest[x] >= thresholds.ink_below {
       Content.blank
+    } else if darkest[x] >= thresholds.solid_below and is_flat(gray, cell.within(gray.bounds())) {
+      Content.blank
+    } else {
+      Content.inked
     }
   })
+}
+
+fn is_flat(gray: Picture, cell: Rect) -> Bool {
+  var tones = List<u8>()
+  for y in cell.top..cell.bottom { tones.extend(gray.row(y)[cell.left..cell.right]) }
+  lightest = tones.max() else panic("a cell is empty")
+  tones.all(tone => 6 * Int(tone) >= 5 * Int(lightest))
 }
 
 // The mean squared difference between two copies of a strip, for each of its cells.

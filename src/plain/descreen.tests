@@ -40,12 +40,12 @@ fn to_gray(page: Picture) -> Picture {
 
 fn find_photographs(gray: Picture) -> List<Photograph> {
   readings = survey(gray)
-  ink_below = cells.ink_threshold(gray)
+  thresholds = cells.thresholds_of(gray)
 
   var outlines = List<Outline>(), regions = List<Region>()
   for reading in readings {
     if outlines.any(outline => is_inside(reading, outline)) { continue }
-    outline = find_outline(gray, ink_below, reading, outlines) else continue
+    outline = find_outline(gray, thresholds, reading, outlines) else continue
     bounds = outline.cover.bounds() else panic("an outline covers nothing")
     area = bounds.scaled(outline.cell_size).within(gray.bounds())
     regions.push(Region { area, screen: measured_screen(reading, readings, outline) })

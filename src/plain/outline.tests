@@ -1,5 +1,5 @@
 // Follows the dots outward from a measured tile, to the edges of the photograph that it's in.
-import ./cells
+import ./cells { Thresholds }
 import ./mask { Mask }
 import ../picture { Picture, Rect }
 import ./survey { Reading }
@@ -24,7 +24,7 @@ const border = 2 + max_overhang + 2
 // Returns none if there are too few dots at the tile, apart from those of `earlier` outlines.
 pub fn find_outline(
   gray: Picture,
-  ink_below: Int,
+  thresholds: Thresholds,
   reading: Reading,
   earlier: [Outline],
 ) -> Outline? {
@@ -35,7 +35,7 @@ pub fn find_outline(
   // The photograph's size isn't known yet, so the window doubles on each side that it runs into.
   var window = tile.grown(tile.width()).within(page)
   loop {
-    scene = Scene(gray, ink_below, reading, window, earlier)
+    scene = Scene(gray, thresholds, reading, window, earlier)
     body = try scene.body_at(tile)
     needed = (try body.bounds()).grown(border).within(page)
     if needed.within(window) == needed { return scene.outline(body, cell_size) }
@@ -99,13 +99,13 @@ data Scene { printed: Mask, seem_dotted: Mask, dotted: Mask }
 
 fn Scene.new(
   gray: Picture,
-  ink_below: Int,
+  thresholds: Thresholds,
   reading: Reading,
   window: Rect,
   earlier: [Outline],
 ) -> Scene {
   size = cells.cell_size(reading.screen)
-  contents = cells.classify(gray, ink_below, reading.screen, window)
+  contents = cells.classify(gray, thresholds, reading.screen, window)
   printed = Mask(window, (x, y) => contents[window.index(x, y)] is not :blank)
   repeating = Mask(window, (x, y) => contents[window.index(x, y)] is :dotted)
   dotted = apart_from(earlier, repeating, size)
