@@ -373,6 +373,35 @@ test "lettering over an even tint stays sharp" {
   }
 }
 
+// Prints what's on `artwork` over a tint, in black, or in white if the tint is a dark one.
+fn shaded_box(artwork: Picture, tint: Rect, screen: Screen, darkness: F64) -> Picture {
+  var scan = blank_page(artwork.width, artwork.height)
+  press.print_photograph(edit scan, tint, screen, darkness, 0.0)
+  color = if darkness <= 0.5 { press.ink } else { press.paper }
+  for at, edit tone in scan.samples {
+    inked = press.paper - Int(artwork.samples[at])
+    tone = u8(tone + (color - Int(tone)) * inked / (press.paper - press.ink))
+  }
+
+  add_grain(edit scan, 1)
+  scan
+}
+
+fn check_lettered_tone(spacing: F64, degrees: F64, darkness: F64, stroke: F64) {
+  var artwork = blank_page(300, 300)
+  print_type(edit artwork, rect(50, 130, 200, 120), stroke, press.all_letters, 1)
+  scan = shaded_box(artwork, rect(10, 10, 280, 280), square_screen(spacing, degrees), darkness)
+
+  (page, regions) = descreened(scan)
+  expect regions.size == 1
+  area = regions[0].area
+  expect mean(samples_in(page, area)).is_near(mean(samples_in(scan, area)), 1.0)
+}
+
+test "a shaded box keeps its tone when its lettering is made sharp" {
+  check_lettered_tone(7.06, 45.0, each(0.4, 0.6), 5.0)
+}
+
 test "a photograph that's set into a tint is smoothed with its own screen" {
   (outer, inner) = (square_screen(4.0, 0.0), square_screen(7.0, 30.0))
   var scan = blank_page(260, 260)
