@@ -402,6 +402,18 @@ test "a shaded box keeps its tone when its lettering is made sharp" {
   check_lettered_tone(7.06, 45.0, each(0.4, 0.6), 5.0)
 }
 
+type StrokeTenths = Int where 20 <= it <= 80
+
+test "any shaded box keeps its tone, with lettering of any size" (
+  tenths: FineTenths,
+  degrees: Degrees,
+  darkness: Percent,
+  stroke: StrokeTenths,
+) {
+  set_time_limit(120s)
+  check_lettered_tone(F64(tenths) / 10.0, F64(degrees), F64(darkness) / 100.0, F64(stroke) / 10.0)
+}
+
 test "a photograph that's set into a tint is smoothed with its own screen" {
   (outer, inner) = (square_screen(4.0, 0.0), square_screen(7.0, 30.0))
   var scan = blank_page(260, 260)
