@@ -185,12 +185,11 @@ simd fn restore_run(scanned: [u8], tints: [u8], edit smooth: [u8]) {
   for at in 0..smooth.size { smooth[at] = restored(scanned[at], smooth[at], tints[at]) }
 }
 
-// Beside a dark stroke, the paper between the dots becomes the tint and the ink stays as it was
-// scanned. Beside a light stroke, it's the other way around.
+// Close to a stroke, the scan's own pixels take over from the tint. A dot there can't be told from
+// the stroke, so the paper beside it has to stay as well, or the tone would move.
 inline fn restored(scanned: u8, smooth: u8, tint: u8) -> u8 {
   departure = max(smooth, tint) - min(smooth, tint)
-  sharp = if smooth < tint { min(scanned, tint) } else { max(scanned, tint) }
   share = u16(departure.clamp(evenness, sure_stroke) - evenness)
-  mixed = (u16(sharp) * share + u16(tint) * (share_range - share) + share_range / 2) / share_range
+  mixed = (u16(scanned) * share + u16(tint) * (share_range - share) + share_range / 2) / share_range
   if departure <= evenness / 2 { smooth } else { u8(mixed) }
 }

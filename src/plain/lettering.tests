@@ -84,14 +84,13 @@ fn restore_cell(scan: Picture, cell: Rect, tones: [u8], area: Rect, edit patch: 
   }
 }
 
-// Beside a dark stroke, the paper between the dots becomes the tint and the ink stays as it was
-// scanned. Beside a light stroke, it's the other way around.
+// Close to a stroke, the scan's own pixels take over from the tint. A dot there can't be told from
+// the stroke, so the paper beside it has to stay as well, or the tone would move.
 fn restored(scanned: u8, smooth: u8, tint: u8) -> u8 {
   departure = (Int(smooth) - tint).abs()
   if departure <= evenness / 2 { return smooth }
 
-  sharp = if smooth < tint { min(scanned, tint) } else { max(scanned, tint) }
   range = sure_stroke - evenness
   share = (departure - evenness).clamp(0, range)
-  u8((Int(sharp) * share + Int(tint) * (range - share) + range / 2) / range)
+  u8((Int(scanned) * share + Int(tint) * (range - share) + range / 2) / range)
 }
