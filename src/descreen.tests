@@ -414,6 +414,40 @@ test "any shaded box keeps its tone, with lettering of any size" (
   check_lettered_tone(F64(tenths) / 10.0, F64(degrees), F64(darkness) / 100.0, F64(stroke) / 10.0)
 }
 
+// A shaded table, with a black rule from edge to edge between its lines of type or its letters.
+// Its strokes are about a dot wide, since hairlines aren't told from the tint.
+fn check_ruled_table(spacing: F64, degrees: F64, darkness: F64, is_ruled_down: Bool) {
+  stroke = spacing.ceil().to_int_clamped(1, 8)
+  lettering = rect(50, 100, 24 * stroke, 17 * stroke)
+  rule = if is_ruled_down {
+    rect(50 + 11 * stroke, 10, stroke, 280)
+  } else {
+    rect(10, 100 + 8 * stroke, 280, stroke)
+  }
+
+  var artwork = blank_page(300, 300)
+  print_type(edit artwork, lettering, F64(stroke), press.all_letters, 1)
+  var scan = shaded_box(artwork, rect(10, 10, 280, 280), square_screen(spacing, degrees), darkness)
+  press.print(edit scan, rule, (_, _) => true)
+
+  (page, _) = descreened(scan)
+  bare = rect(25, 25, 50, 50)
+  expect roughness(samples_in(page, bare)) < 0.15 * roughness(samples_in(scan, bare))
+
+  // The filter alone changes strokes by over 20 levels on average. Their corners are still rounded.
+  (before, after) = (samples_in(scan, lettering), samples_in(page, lettering))
+  var changes = List<u8>()
+  for at, tone in samples_in(artwork, lettering) {
+    if tone == press.ink { changes.push(u8((Int(after[at]) - before[at]).abs())) }
+  }
+
+  expect mean(changes) < 4.0
+}
+
+test "the lettering of a shaded table stays sharp, though its rules reach the tint's edge" {
+  check_ruled_table(6.0, 45.0, 0.25, is_ruled_down: false)
+}
+
 test "a photograph that's set into a tint is smoothed with its own screen" {
   (outer, inner) = (square_screen(4.0, 0.0), square_screen(7.0, 30.0))
   var scan = blank_page(260, 260)
