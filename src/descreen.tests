@@ -448,6 +448,16 @@ test "the lettering of a shaded table stays sharp, though its rules reach the ti
   check_ruled_table(6.0, 45.0, 0.25, is_ruled_down: false)
 }
 
+test "lettering well inside any tint stays sharp, whatever it's joined to" (
+  tenths: FineTenths,
+  degrees: Degrees,
+  darkness: Percent,
+  is_ruled_down: Bool,
+) {
+  set_time_limit(120s)
+  check_ruled_table(F64(tenths) / 10.0, F64(degrees), F64(darkness) / 100.0, is_ruled_down)
+}
+
 test "a photograph that's set into a tint is smoothed with its own screen" {
   (outer, inner) = (square_screen(4.0, 0.0), square_screen(7.0, 30.0))
   var scan = blank_page(260, 260)
