@@ -21,7 +21,7 @@
 - A caption needs about two dots' width of paper between it and the photograph. A frame or a line that touches the photograph is softened for up to eight dots' width.
 - Paper may be yellowed, unevenly lit or darker than the scanner's lid. But where it's darker than about halfway from the scan's black to its white, or dim and very grainy, it's taken for ink, and captions between photographs are softened.
 - A photograph can be split at its solid shadows, and keep some dots there, if its ink is much paler than the scan's black, or if nine tenths of the scan is a dark background.
-- Lettering over an even tint is kept sharp if its strokes are solid, and it's a few dots in from the tint's edge. The scan's dots stay for about half a dot's width around each stroke.
+- Lettering over an even tint is kept sharp if it's about four dots in from the tint's edge, and its strokes stand out: half a dot wide on a light tint, or a whole one on a middle tone. Hairlines are softened. The scan's dots stay for about half a dot's width around each stroke.
 - The pattern has to be about square or hexagonal, which a typewriter's columns and lines aren't. A block of one character that's repeated as closely down as across, within 24 pixels, is taken for dots.
 - Graph paper and cross-hatching are left alone if their lines are thin and at least 6 pixels apart.
 - A patch of fewer than about 7 by 7 dots is left alone. One of under about 20 by 20 may be missed if its dots are coarse and faint. One of under about 150 pixels can have its spacing listed up to 2% short.

@@ -19,6 +19,9 @@ const share_range = sure_stroke - evenness
 // tone.
 const solid_stroke = 64
 
+// A tint's edge disturbs this many of the outermost cells that are covered.
+const edge_cells = 4
+
 // `tones` has the tint's tone in each channel, and `marks` has the cells to make sharp again.
 pub type Lettering { tones: List<u8>, cell_size: Size, marks: Mask }
 
@@ -52,10 +55,14 @@ pub fn find_lettering(
 
   if List.filled_by(256, tone => tone).all(tone => sample.is_uneven(0, tone, total)) { return none }
 
-  // The tint's own edges aren't lettering, so only what its dots surround counts.
+  // The tint's own edges aren't lettering, so only what its dots surround counts, and what's well
+  // inside them, since a rule can join lettering to an edge.
   inner = outline.cover.shrunk()
   undotted = Mask.full(inner.window).without(outline.dots)
-  surrounded = undotted.parts_where(part => inner.count_in(part) == size_of(part))
+  var core = copy inner
+  for _ in 1..edge_cells { core = core.shrunk() }
+  enclosed = undotted.parts_where(part => inner.count_in(part) == size_of(part))
+  surrounded = enclosed.union(undotted.intersection(core))
   if surrounded.size() == 0 { return none }
 
   bands = cores.map(cells.bands(band_height.ceil_div(size)), band => {

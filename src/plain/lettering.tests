@@ -16,17 +16,23 @@ const sure_stroke = 40
 // tone.
 const solid_stroke = 64
 
+// A tint's edge disturbs this many of the outermost cells that are covered.
+const edge_cells = 4
+
 // `patch` is the smoothed version of `area`. Nothing changes unless the outline is of an even tint.
 pub fn restore_lettering(scan: Picture, outline: Outline, area: Rect, edit patch: [u8]) {
   tones = tint_tones(outline, area, scan.channels, patch) else return
 
-  // The tint's own edges aren't lettering, so only what its dots surround counts.
+  // The tint's own edges aren't lettering, so only what its dots surround counts, and what's well
+  // inside them, since a rule can join lettering to an edge.
   window = outline.cover.window
   undotted = Mask(window, (x, y) => not outline.dots.has(x, y))
   inner = outline.cover.crowded(9)
-  marks = undotted.parts_where(part => {
-    inner.count_in(part) == part.size
-      and part.any(cell => has_stroke(pixels_of(cell, outline, area), tones, area, patch))
+  var core = copy outline.cover
+  for _ in 0..edge_cells { core = core.crowded(9) }
+  enclosed = undotted.parts_where(part => inner.count_in(part) == part.size)
+  marks = enclosed.union(undotted.intersection(core)).parts_where(part => {
+    part.any(cell => has_stroke(pixels_of(cell, outline, area), tones, area, patch))
   })
 
   marks.grown().each_cell((x, y) => {
