@@ -81,6 +81,18 @@ pub fn print_hatching(edit page: Picture, area: Rect, spacing: F64, degrees: F64
   print(edit page, area, (x, y) => vec2(x, y).dot(across).floor_mod(1.0) < 0.35)
 }
 
+// Two sets of lines, each a tenth as wide as they're apart, with a margin of paper.
+pub fn cross_hatching(spacing: F64, degrees: F64, crossing: F64, inset: Int) -> Picture {
+  sets = [degrees, degrees + crossing].map(angle => square_screen(1.0 / spacing, angle).v)
+  var page = blank_page(200, 200)
+  print(edit page, rect(inset, inset, 160, 160), (x, y) => {
+    sets.any(across => vec2(x, y).dot(across).floor_mod(1.0) < 0.1)
+  })
+
+  add_grain(edit page, inset)
+  page
+}
+
 // Letters of 5 by 7 squares, row by row.
 const font: List<Text> = [
   ".###. #...# #...# ##### #...# #...# #...#",
@@ -114,6 +126,23 @@ pub fn retone(edit page: Picture, new_ink: Int, new_paper: fn(Int) -> Int) {
   for at, edit tone in page.samples {
     tone = u8(new_ink + (Int(tone) - ink) * (new_paper(at % page.width) - new_ink) / (paper - ink))
   }
+}
+
+// Blurs it as a scanner's lens does, by about a pixel each way.
+pub fn softened(page: Picture) -> Picture {
+  samples = List.filled_by(page.samples.size, at => {
+    var total = 8
+    for (dy, down) in [(-1, 1), (0, 2), (1, 1)] {
+      row = page.row((at / page.width + dy).clamp(0, page.height - 1))
+      for (dx, across) in [(-1, 1), (0, 2), (1, 1)] {
+        total += down * across * row[(at % page.width + dx).clamp(0, page.width - 1)]
+      }
+    }
+
+    u8(total / 16)
+  })
+
+  Picture { ..page, samples }
 }
 
 // Adds the grain of paper and the noise of a scanner.

@@ -70,6 +70,14 @@ test "a mesh of thin lines is a drawing" (spacing: MeshTenths, degrees: Degrees)
   expect surveyed(page).is_empty()
 }
 
+test "cross-hatching is a drawing, though its lines don't cross squarely" {
+  expect surveyed(press.softened(press.cross_hatching(12.0, 0.0, 60.0, 20))).is_empty()
+}
+
+test "graph paper is a drawing, though the scan is soft" {
+  expect surveyed(press.softened(press.cross_hatching(8.0, 45.0, 90.0, 20))).is_empty()
+}
+
 test "square dots aren't a mesh" {
   (screen, side) = (square_screen(8.0, each(0.0, 45.0)), each(0.3, 0.5, 0.6, 0.7, 0.85))
   var page = blank_page(100, 100)
