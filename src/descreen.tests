@@ -206,6 +206,20 @@ test "hatching that touches a photograph isn't taken for chains of its dots" {
   expect samples_in(descreened(scan).0, beyond) == samples_in(scan, beyond)
 }
 
+type OpenTenths = Int where 100 <= it <= 240
+type Crossing = Int where 60 <= it <= 90
+
+test "any open cross-hatching is left alone, in a sharp scan or a soft one" (
+  tenths: OpenTenths,
+  degrees: Degrees,
+  crossing: Crossing,
+  inset: Offset,
+) {
+  set_time_limit(120s)
+  drawing = press.cross_hatching(F64(tenths) / 10.0, F64(degrees), F64(crossing), inset)
+  for scan in [press.softened(drawing), drawing] { expect descreened(scan).1.size == 0 }
+}
+
 type Step = Int where 1 <= it <= 10
 
 // Each line then has its pixel steps just where the last one had, so they lie on a square lattice.
