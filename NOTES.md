@@ -23,7 +23,7 @@
 - A photograph can be split at its solid shadows, and keep some dots there, if its ink is much paler than the scan's black, or if nine tenths of the scan is a dark background.
 - Lettering over an even tint is kept sharp if it's about four dots in from the tint's edge, and its strokes stand out: half a dot wide on a light tint, or a whole one on a middle tone. Hairlines are softened. The scan's dots stay for about half a dot's width around each stroke.
 - The pattern has to be about square or hexagonal, which a typewriter's columns and lines aren't. A block of one character that's repeated as closely down as across, within 24 pixels, is taken for dots.
-- Graph paper and cross-hatching are left alone if their lines are thin and at least 6 pixels apart.
+- Graph paper and cross-hatching are left alone if their lines are at least 10 pixels apart, and as scanned are at most about a fifth as wide as that. In a very sharp scan, 6 pixels is enough. Heavier or finer meshes can be taken for dots.
 - A patch of fewer than about 7 by 7 dots is left alone. One of under about 20 by 20 may be missed if its dots are coarse and faint. One of under about 150 pixels can have its spacing listed up to 2% short.
 - Oval dots that have joined in chains are told from lines only in a gray or color scan, at 5.5 pixels apart or more, and while the chains still have clear necks. Otherwise an even tint of them is left alone. The spacing of oval dots can be listed up to 2% off.
 - In a black-and-white scan, hatching that's fine enough to break up into dashes can be taken for dots.

@@ -124,16 +124,31 @@ fn has_grays(gray: Picture, tile: Rect) -> Bool {
   false
 }
 
-// Graph paper and cross-hatching repeat in two directions too. Half a step along one set of thin
-// lines leaves that set matching, and a mere quarter step sideways then spoils it completely. Dots
-// are fatter, so their mismatch grows gradually.
+// Graph paper and cross-hatching repeat in two directions too. Unless the lines cross squarely, one
+// set of them may run along the diagonal of the steps that were found.
 fn is_mesh(mismatch: Mismatch, screen: Screen) -> Bool {
-  [(screen.u, screen.v), (screen.v, screen.u)].all(((along, across)) => {
-    half_step = along.scale(0.5)
-    on_line = mismatch.at(half_step)
-    beside = mismatch.at(half_step + across.scale(0.25))
-    between = mismatch.at(half_step + across.scale(0.5))
-    on_line < 0.7 * between and beside - on_line > 0.75 * (between - on_line)
+  (u, v, diagonal) = screen.halfway_shifts()
+  has_lines_along(mismatch, u, v, diagonal)
+    or has_lines_along(mismatch, u, diagonal, v)
+    or has_lines_along(mismatch, v, diagonal, u)
+}
+
+// Half a step along one set of thin lines leaves that set matching. Moving on toward the point
+// `between` the lines then spoils it, mostly in the first half of the way. Dots are fatter, so
+// their mismatch grows evenly.
+fn has_lines_along(mismatch: Mismatch, a: Vec2<F64>, b: Vec2<F64>, between: Vec2<F64>) -> Bool {
+  off_line = mismatch.at(between)
+  [(a, b), (b, a)].all(((along, other)) => {
+    // Opposite shifts match alike, and the way leads to the one that's `other` from here.
+    end = if (between - along).cross(other).abs() < (between + along).cross(other).abs() {
+      between
+    } else {
+      -between
+    }
+
+    on_line = mismatch.at(along)
+    beside = mismatch.at((along + end).scale(0.5))
+    on_line < 0.75 * off_line and beside - on_line > 0.6 * (off_line - on_line)
   })
 }
 
