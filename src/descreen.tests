@@ -236,6 +236,22 @@ test "nor is hatching that's in step with the pixels" (across: Step, down: Step)
   expect descreened(page) == (page, [])
 }
 
+// The scanner makes each pixel black if it's darker than `threshold`.
+fn check_bitmap_hatching(spacing: F64, degrees: F64, threshold: Int) {
+  var scan = blank_page(100, 100)
+  print_hatching(edit scan, scan.bounds(), spacing, degrees)
+  for edit tone in scan.samples {
+    tone = if tone < threshold { 0 } else { 255 }
+  }
+
+  expect descreened(scan).1.size == 0
+}
+
+test "fine hatching is left alone, though a black-and-white scan breaks it into dashes" {
+  check_bitmap_hatching(3.5, 70.0, 130)
+  check_bitmap_hatching(4.4, 37.0, 70)
+}
+
 // A scan in pure black and white has a strong moire, and its finest dots may not be found at all.
 fn check_bitmap_tone(tenths: Int, degrees: Int, darkness: Int) -> List<Region> {
   screen = square_screen(F64(tenths) / 10.0, F64(degrees))
