@@ -252,6 +252,19 @@ test "fine hatching is left alone, though a black-and-white scan breaks it into 
   check_bitmap_hatching(4.4, 37.0, 70)
 }
 
+type HatchTenths = Int where 30 <= it <= 55
+
+test "any fine hatching in black and white is left alone" (tenths: HatchTenths, degrees: Degrees) {
+  set_time_limit(120s)
+  spacing = F64(tenths) / 10.0
+
+  // If each line is a whole-pixel step from the last, its dashes can be a true square screen.
+  step = square_screen(spacing, F64(degrees)).u
+  if (step.x - step.x.round()).hypot(step.y - step.y.round()) < 0.1 { return }
+
+  for threshold in [70, 130, 190] { check_bitmap_hatching(spacing, F64(degrees), threshold) }
+}
+
 // A scan in pure black and white has a strong moire, and its finest dots may not be found at all.
 fn check_bitmap_tone(tenths: Int, degrees: Int, darkness: Int) -> List<Region> {
   screen = square_screen(F64(tenths) / 10.0, F64(degrees))
