@@ -26,7 +26,7 @@
 - Graph paper and cross-hatching are left alone if their lines are at least 10 pixels apart, and as scanned are at most about a fifth as wide as that. In a very sharp scan, 6 pixels is enough. Heavier or finer meshes can be taken for dots.
 - A patch of fewer than about 7 by 7 dots is left alone. One of under about 20 by 20 may be missed if its dots are coarse and faint. One of under about 150 pixels can have its spacing listed up to 2% short.
 - Oval dots that have joined in chains are told from lines only in a gray or color scan, at 5.5 pixels apart or more, and while the chains still have clear necks. Otherwise an even tint of them is left alone. The spacing of oval dots can be listed up to 2% off.
-- In a black-and-white scan, hatching that's fine enough to break up into dashes can be taken for dots.
+- In a black-and-white scan, the pattern has to be square, since fine hatching breaks up into dashes there. Those are still taken for dots if each line is a whole-pixel step from the last, such as 3 across and 1 down.
 - Moire that the scanner has already made stays, as in a black-and-white scan of fine dots.
 - An existing OUT is replaced. A file that holds several pages is refused, and a header's comments aren't copied.
 - If the scan changes or can't be read partway through a run, the job starts again from one whole reading of it. A change is noticed by the file's size and time, so one that keeps both is missed.

@@ -265,7 +265,8 @@ fn read_tile(gray: Picture, tile: Rect) -> Verdict? {
   }
 
   screen = try refined(rough, pits)
-  as_dots = if roundness >= 0.3 { Sighting.of(rough, evidence, for_dots) } else { none }
+  could_be_dots = roundness >= 0.3 and not could_be_dashes(gray, tile, screen)
+  as_dots = if could_be_dots { Sighting.of(rough, evidence, for_dots) } else { none }
   sighting = match as_dots {
     some(seen) => seen
     none => {
@@ -299,13 +300,24 @@ fn could_be_chains(gray: Picture, tile: Rect, screen: Screen) -> Bool {
   require gray.channels == 1, is_tile(tile)
   claim never panics
 
-  (u, v) = (screen.u, screen.v)
-  (a, b) = (u.length(), v.length())
-  min(a, b) >= 5.5
-    and max(a, b) < 1.05 * min(a, b)
-    and u.dot(v).abs() < 0.05 * a * b
+  min(screen.u.length(), screen.v.length()) >= 5.5
+    and is_square(screen)
     and not has_less_ink(gray, tile, 30)
     and has_grays(gray, tile)
+}
+
+// In pure black and white, fine lines break up into dashes. Those repeat in two directions, but
+// hardly ever squarely, as a printer's screen does.
+fn could_be_dashes(gray: Picture, tile: Rect, screen: Screen) -> Bool {
+  require gray.channels == 1, is_tile(tile)
+  claim never panics
+
+  not is_square(screen) and not has_grays(gray, tile)
+}
+
+fn is_square(screen: Screen) -> Bool {
+  (a, b) = (screen.u.length(), screen.v.length())
+  max(a, b) < 1.05 * min(a, b) and screen.u.dot(screen.v).abs() < 0.05 * a * b
 }
 
 fn has_grays(gray: Picture, tile: Rect) -> Bool {

@@ -99,20 +99,25 @@ fn read_tile(gray: Picture, tile: Rect) -> (Reading, Bool)? {
   // Near an edge, interpolating can even take a pit below 0.
   blur = pits.sum(pit => pit.mismatch.abs()) / F64(pits.size) / evidence.least_halfway()
   reading = Reading { tile, screen: try refined(rough, pits), blur }
-  are_dots = roundness >= 0.3 and evidence.repeats_both_ways(for_dots)
+
+  // In pure black and white, fine lines break up into dashes, which hardly ever repeat squarely.
+  could_be_dashes = not is_square(reading.screen) and not has_grays(gray, tile)
+  are_dots = roundness >= 0.3 and not could_be_dashes and evidence.repeats_both_ways(for_dots)
   (reading, are_dots or (evidence.repeats_both_ways(for_chains) and could_be_chains(gray, reading)))
 }
 
 // The pixel steps along slanting lines can repeat just as chains do, if the lines are fine or the
 // scan is pure black and white. And a drawing has less ink than it takes to join dots.
 fn could_be_chains(gray: Picture, reading: Reading) -> Bool {
-  (u, v) = (reading.screen.u, reading.screen.v)
-  (a, b) = (u.length(), v.length())
-  min(a, b) >= 5.5
-    and max(a, b) < 1.05 * min(a, b)
-    and u.dot(v).abs() < 0.05 * a * b
+  min(reading.screen.u.length(), reading.screen.v.length()) >= 5.5
+    and is_square(reading.screen)
     and not has_less_ink(gray, reading.tile, 30)
     and has_grays(gray, reading.tile)
+}
+
+fn is_square(screen: Screen) -> Bool {
+  (a, b) = (screen.u.length(), screen.v.length())
+  max(a, b) < 1.05 * min(a, b) and screen.u.dot(screen.v).abs() < 0.05 * a * b
 }
 
 fn has_grays(gray: Picture, tile: Rect) -> Bool {
