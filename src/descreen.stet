@@ -146,7 +146,7 @@ fn note_added(_band: Rect, _rows: [u8]) {}
 fn search_all(scan: Scan) -> List<Photograph> {
   var search = Search()
   _ = search.add(scan, survey.survey(scan))
-  search.photographs(scan, search.regions(scan.bounds))
+  search.photographs(scan, search.regions(scan))
 }
 
 // Gives the same page and regions, but starts writing as soon as it can guess what the page will
@@ -306,7 +306,7 @@ fn guess_from(edit search: Search, scan: Scan, skims: [Skim], is_inner: Bool = f
   }
 
   _ = search.add(scan, cores.map(inside, tiles => read_tiles(scan, tiles)).flatten())
-  regions = search.regions(scan.bounds)
+  regions = search.regions(scan)
   Guess { photographs: search.photographs(scan, regions), regions, unread: outside }
 }
 
@@ -328,7 +328,7 @@ fn revised(
   if late.is_empty() { return none }
 
   is_outlined_again = search.add(scan, late)
-  regions = search.regions(scan.bounds)
+  regions = search.regions(scan)
   if not is_outlined_again and regions == guessed { return none }
   search.photographs(scan, regions)
 }

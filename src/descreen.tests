@@ -5,7 +5,6 @@ import ./netpbm
 import ./plain/descreen as plain
 import ./press { add_grain, blank_page, mean, print_hatching, print_tint, print_type, rect }
 import ./press { roughness, samples_in, square_screen }
-import ./shifts
 import ./screen { Screen }
 
 with Fs, Disk, FileInfo, FileControl = FakeDisk.new()
@@ -91,10 +90,7 @@ fn check_even_tint(tenths: Int, degrees: Int, darkness: Int, left: Int, top: Int
   var scan = blank_page(side + 40, side + 40)
   print_tint(edit scan, tint, screen, F64(darkness) / 100.0)
   add_grain(edit scan, left)
-
-  // Without a tile whose shifted copies all stay on the tint, its edge skews every measurement.
-  has_clear_tile = tint.contains(rect(64, 64, 64, 64).grown(shifts.margin))
-  check_tint(scan, tint, screen, F64(degrees), if has_clear_tile { 0.01 } else { 0.02 })
+  check_tint(scan, tint, screen, F64(degrees), 0.01)
 }
 
 // The listed spacing may be off by `error`, as a share of it.
@@ -146,8 +142,12 @@ test "a small patch of coarse dots isn't measured short, though every tile lies 
   check_even_tint(124, 0, 65, 8, 11)
 }
 
-test "a patch that's too small for a clear tile is still measured and smoothed" {
+test "a patch that has no clear tile is measured at its middle, with fine dots or coarse" {
   check_even_tint(81, 0, 72, 1, 1)
+  check_even_tint(31, 19, 85, 2, 2)
+  check_even_tint(88, 79, 85, 1, 1)
+  check_even_tint(198, 47, 85, 22, 2)
+  check_even_tint(207, 41, 82, 0, 16)
 }
 
 fn check_oval_tint(side: Int, spacing: F64, degrees: F64, darkness: F64, ovalness: F64) {

@@ -7,8 +7,8 @@ import ./photograph { Photograph, Region }
 import ./picture { Rect }
 import ./scan { Scan }
 import ./screen { Screen }
-import ./shifts { tile_size }
-import ./survey { Reading, Tile }
+import ./shifts { margin, tile_size }
+import ./survey { Reading, Tile, read_middle }
 
 // Readings are tried by rank, and each that isn't in an outline yet may start one. The outlines are
 // always those that this would give for all the readings so far, in whatever order they came.
@@ -120,12 +120,12 @@ pub fn Search.is_curious_about(self, tile: Tile, page: Rect) -> Bool {
 }
 
 // Returns a region for each outline.
-pub fn Search.regions(self, page: Rect) -> List<Region> {
+pub fn Search.regions(self, scan: Scan) -> List<Region> {
   List.filled_by(@outlines.size, at => {
     (outline, first) = (@outlines[at], @firsts[at])
     bounds = outline.cover.bounds() else panic("an outline covers nothing")
-    area = bounds.scaled(outline.cell_size).within(page)
-    screen = measured_screen(first, @readings, outline)
+    area = bounds.scaled(outline.cell_size).within(scan.bounds)
+    screen = measured_screen(scan, first, @readings, outline)
     Region { area, screen, tile: first.tile, sighting: first.sighting }
   })
 }
@@ -183,9 +183,26 @@ fn likely_area(first: Reading, readings: [Reading], earlier: [Outline], misses: 
 const min_likely_tiles = 100
 const usual_photographs = 5
 
-fn measured_screen(first: Reading, readings: [Reading], outline: Outline) -> Screen {
-  inside = readings.filter(reading => is_inside(reading, outline))
-  first.screen.refined_by(inside.sorted_by(reading => reading.blur).map(reading => reading.screen))
+fn measured_screen(scan: Scan, first: Reading, readings: [Reading], outline: Outline) -> Screen {
+  inside = readings.filter(reading => is_inside(reading, outline)).sorted_by(each => each.blur)
+  voted = first.screen.refined_by(inside.map(reading => reading.screen))
+
+  cells = outline.dots.bounds() else panic("an outline has no dots")
+  patch = cells.scaled(outline.cell_size).within(scan.bounds)
+  if is_measured_well(patch, first, inside.first_items(inside.size.ceil_div(4))) { return voted }
+
+  // A detail at the middle can skew it as much as an edge does, but then it's much less clear.
+  middle = read_middle(scan, patch, first.source.is_coarse) else return voted
+  if middle.blur < 2.0 * first.blur { voted.refined_by([middle.screen]) } else { voted }
+}
+
+// In a small patch, even the clearest tiles may be only quarters, or lie across an edge and so
+// measure short. A large one has enough others to outvote those.
+fn is_measured_well(patch: Rect, first: Reading, clearest: [Reading]) -> Bool {
+  scale = if first.source.is_coarse { 2 } else { 1 }
+  min(patch.width(), patch.height()) >= 4 * tile_size * scale or clearest.all(reading => {
+    reading.tile.width() >= tile_size * scale and patch.contains(reading.tile.grown(margin * scale))
+  })
 }
 
 fn is_inside_any(reading: Reading, outlines: [Outline]) -> Bool {

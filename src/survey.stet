@@ -53,6 +53,28 @@ pub fn read_tiles(scan: Scan, tiles: [Tile]) -> List<Reading> {
   })
 }
 
+// Reads a tile that's centered on a patch. If that's unclear, or its shifted copies would come near
+// the patch's edges, it reads a quarter of one.
+pub fn read_middle(scan: Scan, patch: Rect, is_coarse: Bool) -> Reading? {
+  require scan.bounds.contains(patch)
+  claim never panics
+
+  scale = if is_coarse { 2 } else { 1 }
+  Rect { left, top, right, bottom } = patch.in_cells(scale)
+  for side in [tile_size, tile_size / 2] {
+    if min(right - left, bottom - top) < side + 3 * margin { continue }
+
+    (x, y) = ((left + right - side) / 2, (top + bottom - side) / 2)
+    tile = Rect { left: x, top: y, right: x + side, bottom: y + side }
+    view = View.around(scan, tile.grown(margin).scaled(scale))
+    if read_tile(if is_coarse { view.half } else { view.gray }, tile) is some(:clear(reading)) {
+      return if is_coarse { reading.doubled() } else { reading }
+    }
+  }
+
+  none
+}
+
 // A band is looked at this many pixels at a time, so that a wide one stays in the cache.
 const block_width = 80 * tile_size
 
@@ -168,9 +190,16 @@ fn View.new(scan: Scan, tiles: [Tile]) -> View {
     needed = area.joined(needed else area)
   }
 
+  View.around(scan, needed else Rect { left: 0, top: 0, right: 1, bottom: 1 })
+}
+
+fn View.around(scan: Scan, needed: Rect) -> View {
+  require needed.is_near_page(), needed.overlaps(scan.bounds), not needed.is_empty()
+  claim never panics
+  claim if succeeds { result.page == scan.bounds }
+
   // Halving takes whole pairs of pixels.
-  pairs = (needed else Rect { left: 0, top: 0, right: 1, bottom: 1 }).in_cells(2)
-  gray = scan.read_gray(pairs.scaled(2).within(scan.bounds))
+  gray = scan.read_gray(needed.in_cells(2).scaled(2).within(scan.bounds))
   View { page: scan.bounds, half: halved(gray), gray }
 }
 

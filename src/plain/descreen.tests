@@ -9,7 +9,7 @@ import ./lettering { restore_lettering }
 import ./outline { Outline, find_outline }
 import ../picture { Picture, Rect }
 import ../screen { Screen }
-import ./survey { Reading, survey }
+import ./survey { Reading, read_middle, survey }
 
 // `area` is the rectangle around a photograph, in pixels.
 pub data Region { area: Rect, screen: Screen }
@@ -48,7 +48,7 @@ fn find_photographs(gray: Picture) -> List<Photograph> {
     outline = find_outline(gray, thresholds, reading, outlines) else continue
     bounds = outline.cover.bounds() else panic("an outline covers nothing")
     area = bounds.scaled(outline.cell_size).within(gray.bounds())
-    regions.push(Region { area, screen: measured_screen(reading, readings, outline) })
+    regions.push(Region { area, screen: measured_screen(gray, reading, readings, outline) })
     outlines.push(outline)
   }
 
@@ -60,9 +60,24 @@ fn find_photographs(gray: Picture) -> List<Photograph> {
   photographs
 }
 
-fn measured_screen(first: Reading, readings: [Reading], outline: Outline) -> Screen {
-  inside = readings.filter(reading => is_inside(reading, outline))
-  first.screen.refined_by(inside.sorted_by(reading => reading.blur).map(reading => reading.screen))
+fn measured_screen(gray: Picture, first: Reading, readings: [Reading], outline: Outline) -> Screen {
+  inside = readings.filter(reading => is_inside(reading, outline)).sorted_by(each => each.blur)
+  voted = first.screen.refined_by(inside.map(reading => reading.screen))
+
+  // A small patch is measured at its middle, unless the clearest quarter of its readings are of
+  // whole tiles that are well inside it, or the middle is twice as blurry as its first reading.
+  dots = outline.dots.bounds() else panic("an outline has no dots")
+  patch = dots.scaled(outline.cell_size).within(gray.bounds())
+  (side, margin) = if first.is_coarse { (128, 16) } else { (64, 8) }
+  if patch.width() >= 4 * side and patch.height() >= 4 * side { return voted }
+
+  for voter in inside.first_items(inside.size.ceil_div(4)) {
+    if voter.tile.width() >= side and patch.contains(voter.tile.grown(margin)) { continue }
+    middle = read_middle(gray, patch, first.is_coarse) else break
+    if middle.blur < 2.0 * first.blur { return voted.refined_by([middle.screen]) }
+  }
+
+  voted
 }
 
 fn is_inside(reading: Reading, outline: Outline) -> Bool {

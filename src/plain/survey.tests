@@ -7,7 +7,7 @@ import ../picture { Picture, Rect }
 import ../screen { Screen }
 
 // The smaller `blur` is, the better the screen was measured.
-pub data Reading { tile: Rect, screen: Screen, blur: F64 }
+pub data Reading { tile: Rect, screen: Screen, blur: F64, is_coarse: Bool = false }
 
 // Returns the clearest readings first, but all fine screens before coarse ones. Halving the page,
 // to look for coarse dots, can turn fine ones into a moire that looks like a screen of its own.
@@ -16,6 +16,25 @@ pub fn survey(gray: Picture) -> List<Reading> {
 
   coarse = read_tiles(halved(gray), is_coarse: true).filter_map(reading => reading.doubled())
   read_tiles(gray, is_coarse: false) + coarse.filter(reading => is_coarse_screen(reading.screen))
+}
+
+// The first clear one of a tile and a quarter tile at the patch's middle. Each needs 12 pixels of
+// the patch on every side of it.
+pub fn read_middle(gray: Picture, patch: Rect, is_coarse: Bool) -> Reading? {
+  if is_coarse {
+    return read_middle(halved(gray), patch.in_cells(2), false)?.doubled()
+  }
+
+  for side in [tile_size, tile_size / 2] {
+    (spare_x, spare_y) = (patch.width() - side, patch.height() - side)
+    if spare_x < 24 or spare_y < 24 { continue }
+
+    (left, top) = (patch.left + spare_x / 2, patch.top + spare_y / 2)
+    tile = Rect { left, top, right: left + side, bottom: top + side }
+    if read_tile(gray, tile) is some((reading, true)) { return reading }
+  }
+
+  none
 }
 
 // At this size, a table of small type can repeat almost squarely, so "almost" isn't enough.
@@ -223,5 +242,5 @@ fn halve_rows(upper: [u8], lower: [u8], edit out: [u8]) {
 }
 
 fn Reading.doubled(self) -> Reading? {
-  Reading { tile: @tile.scaled(2), screen: try @screen.scaled(2.0), blur: @blur }
+  Reading { tile: @tile.scaled(2), screen: try @screen.scaled(2.0), blur: @blur, is_coarse: true }
 }
