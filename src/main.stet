@@ -6,8 +6,11 @@ import io
 import system
 import ./descreen { descreen, descreen_in_order }
 import ./draft { Draft }
+import ./flaw { Flaw }
+import ./format { Foreign, Format }
 import ./netpbm
 import ./photograph { Region }
+import ./png/reader as png_reader
 import ./scan { Disturbed, Scan }
 import ./sheet { Sheet }
 import ./sighting
@@ -15,7 +18,7 @@ import ./survey
 
 // Smooths away the printed dots in a scanned page's photographs, and lists the regions treated.
 data Options {
-  scan: cli.File,  // the scanned page, as a binary PGM, PPM or PBM file
+  scan: cli.File,  // the scanned page, as a PNG, or a binary PGM, PPM or PBM file
   out: cli.File,   // where to write the new page, as PGM, or as PPM if the scan is in color
 }
 
@@ -29,8 +32,19 @@ const lost_output = 3
 
 fn read_whole(scan: Path) -> Scan {
   file = io.read(scan) catch e { fail Failure { exit_code: bad_arguments, message: "{e}" } }
-  Scan.of(netpbm.decode(file)) catch problem {
-    fail Failure { exit_code: bad_scan, message: "can't use the scan: {problem.message}" }
+  {
+    Scan.of(match Format.of_contents(file) {
+      :netpbm => netpbm.decode(file)
+      :png => png_reader.decode(file)
+    })
+  } catch problem {
+    reason = match problem {
+      Foreign(format) => "it's a {format.name} file, so convert it to PNG first"
+      netpbm.Problem(found) => found.message
+      Flaw(flaw) => flaw.message()
+    }
+
+    fail Failure { exit_code: bad_scan, message: "can't use the scan: {reason}" }
   }
 }
 

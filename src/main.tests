@@ -62,6 +62,22 @@ test "each failure has its exit code, and leaves OUT alone" with scenarios {
   })
 }
 
+const tiny_png: [u8] = embed "samples/tiny.png"
+
+test "a scan's format is known by its contents" with scenarios {
+  with_tool(() => {
+    write_file("scan.pgm", tiny_png)
+    expect run_command("scan.pgm out.pgm") == CommandResult { stdout: heading }
+    expect read_file("out.pgm") == tiny_page
+
+    write_file("scan.png", [0xff, 0xd8, 0xff, 0xe0])
+    expect run_command("scan.png out.pgm") == CommandResult {
+      exit_code: 1,
+      stderr: "undot: can't use the scan: it's a JPEG file, so convert it to PNG first\n",
+    }
+  })
+}
+
 test "whatever fails, OUT is the old file or the whole new page" with scenarios {
   with_tool(() => check_all_or_nothing("in.pgm old.pgm"))
 }
