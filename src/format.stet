@@ -2,7 +2,7 @@
 
 pub type Format = netpbm | png
 
-// A format that's known, but can't be read.
+// A format that's known, but can't be read or written.
 pub data Foreign { name: Text }
 
 pub const png_signature: [u8] = [0x89, 'P', 'N', 'G', '\r', '\n', 0x1a, '\n']
@@ -23,4 +23,15 @@ pub fn Format.of_contents(head: [u8]) -> Format {
   }
 
   fail Foreign { name }
+}
+
+// Goes by the ending of the name that a file is to have.
+pub fn Format.for_name(name: Str) -> Format {
+  (_, some(ending)) = name.cut_last('.') else return :netpbm
+  match ending.lower_ascii() {
+    "png" => :png
+    "jpg" | "jpeg" => fail Foreign { name: "JPEG" }
+    "pdf" => fail Foreign { name: "PDF" }
+    else => :netpbm
+  }
 }

@@ -11,6 +11,7 @@ import ./format { Foreign, Format }
 import ./netpbm
 import ./photograph { Region }
 import ./png/reader as png_reader
+import ./png/writer as png_writer
 import ./scan { Disturbed, Scan }
 import ./sheet { Sheet }
 import ./sighting
@@ -19,7 +20,7 @@ import ./survey
 // Smooths away the printed dots in a scanned page's photographs, and lists the regions treated.
 data Options {
   scan: cli.File,  // the scanned page, as a PNG, or a binary PGM, PPM or PBM file
-  out: cli.File,   // where to write the new page, as PGM, or as PPM if the scan is in color
+  out: cli.File,   // where to write the new page, as PNG if it ends in .png, or else as PGM or PPM
 }
 
 Options is cli.Cli { scan as "SCAN", out as "OUT" }
@@ -82,6 +83,26 @@ fn save_in_order(scan: Scan, out: Path) -> List<Region> {
   regions
 }
 
+fn save_png(scan: Scan, out: Path) -> List<Region> {
+  var regions = List<Region>()
+  io.save_with(out, add => {
+    png_writer.write(scan.bounds, scan.channels, add, add_rows => {
+      regions = descreen_in_order(scan, add_rows)
+    })
+
+    scan.confirm_unchanged()
+  })
+
+  regions
+}
+
+fn save(scan: Scan, format: Format, out: Path) -> List<Region> {
+  match format {
+    :netpbm => save_page(scan, out)
+    :png => save_png(scan, out)
+  }
+}
+
 fn region_list(regions: [Region]) -> Text {
   var list = "x\ty\twidth\theight\tspacing\tangle\n"
   for region in regions {
@@ -100,18 +121,20 @@ fn run(options: Options) {
   claim before Draft.beside(out) { io.is_same_file(options.scan.path(), out) returned false }
 
   // The list that's printed is that of the page that was saved, even after a fresh start.
-  claim before io.write_stdout(list) {
-    last save_page returned regions and list == region_list(regions)
-  }
+  claim before io.write_stdout(list) { last save returned regions and list == region_list(regions) }
 
   claim if succeeds { io.write_stdout returned _ }
 
   // Every region in it was seen to repeat in two directions, and only a tile's reading can say so.
-  claim every save_page(_, _) returned regions {
+  claim every save(_, _, _) returned regions {
     every region in regions { region.repeats_both_ways() }
   }
 
   claim never uses sighting.Sighting.of except [survey.read_tile]
+
+  format = Format.for_name(options.out.text()) catch foreign {
+    fail Failure { exit_code: bad_arguments, message: "OUT can't be a {foreign.name} file" }
+  }
 
   scan = Scan.open(options.scan.path()) else read_whole(options.scan.path())
   {
@@ -119,9 +142,9 @@ fn run(options: Options) {
       fail Failure { exit_code: bad_arguments, message: "OUT would overwrite the scan" }
     }
 
-    regions = save_page(scan, options.out.path()) catch Disturbed(_) {
+    regions = save(scan, format, options.out.path()) catch Disturbed(_) {
       // Reading it whole either gets one version of the file, or says what's wrong with it.
-      save_page(read_whole(options.scan.path()), options.out.path()) catch Disturbed(_) {
+      save(read_whole(options.scan.path()), format, options.out.path()) catch Disturbed(_) {
         panic("a page in memory was disturbed")
       }
     }

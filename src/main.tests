@@ -12,7 +12,13 @@ const heading = "x\ty\twidth\theight\tspacing\tangle\n"
 const tiny_page = "P5\n2 2\n255\nabcd"
 
 fn with_tool(scene: fn()) {
-  files: [(Str, [u8])] = [("in.pgm", tiny_page), ("old.pgm", "old"), ("cut.pgm", "P5 2 2 255\nab")]
+  files: [(Str, [u8])] = [
+    ("in.pgm", tiny_page),
+    ("cut.pgm", "P5 2 2 255\nab"),
+    ("old.pgm", "old"),
+    ("old.png", "old"),
+  ]
+
   scenarios.run(main, autostart: false, files: files, scene)
 }
 
@@ -78,8 +84,21 @@ test "a scan's format is known by its contents" with scenarios {
   })
 }
 
+test "OUT's ending chooses its format" with scenarios {
+  with_tool(() => {
+    expect run_command("in.pgm out.PNG") == CommandResult { stdout: heading }
+    expect (read_file_bytes("out.PNG") else []).starts_with(format.png_signature)
+    expect run_command("out.PNG again") == CommandResult { stdout: heading }
+    expect read_file("again") == tiny_page
+
+    expect run_command("in.pgm page.jpg")
+      == CommandResult { exit_code: 2, stderr: "undot: OUT can't be a JPEG file\n" }
+    expect read_file("page.jpg") is none
+  })
+}
+
 test "whatever fails, OUT is the old file or the whole new page" with scenarios {
-  with_tool(() => check_all_or_nothing("in.pgm old.pgm"))
+  with_tool(() => check_all_or_nothing("in.pgm {each("old.pgm", "old.png")}"))
 }
 
 test "the same holds when a page's rows are written by several cores" with scenarios {

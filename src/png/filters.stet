@@ -22,6 +22,15 @@ inline fn Filter.guess(self, left: u8, above: u8, corner: u8) -> u8 {
   }
 }
 
+pub fn Filter.apply(self, row: [u8], above: [u8], step: Step, edit out: [u8]) {
+  require above.size == row.size, out.size == row.size
+
+  for at in 0..min(step, row.size) { out[at] = row[at] -% @guess(0, above[at], 0) }
+  for at in step..row.size {
+    out[at] = row[at] -% @guess(row[at - step], above[at], above[at - step])
+  }
+}
+
 pub fn Filter.undo(self, edit row: [u8], above: [u8], step: Step) {
   require above.size == row.size
 

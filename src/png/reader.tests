@@ -1,10 +1,6 @@
 import gzip
 import sim
-
-pub fn chunk(name: Str, body: [u8]) -> List<u8> {
-  named = concat([name, body])
-  concat([u32(body.size).be_bytes(), named, crc.crc32(0, named).be_bytes()])
-}
+import ./writer { chunk }
 
 pub fn deflated(bytes: [u8]) -> List<u8> {
   var packed = List<u8>()
