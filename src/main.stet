@@ -16,6 +16,7 @@ import ./scan { Disturbed, Scan }
 import ./sheet { Sheet }
 import ./sighting
 import ./survey
+import ./tags { Tags }
 
 // Smooths away the printed dots in a scanned page's photographs, and lists the regions treated.
 data Options {
@@ -31,13 +32,18 @@ const bad_scan = 1
 const bad_arguments = 2
 const lost_output = 3
 
-fn read_whole(scan: Path) -> Scan {
+data Page { scan: Scan, tags: Tags = Tags {} }
+
+fn read_whole(scan: Path) -> Page {
   file = io.read(scan) catch e { fail Failure { exit_code: bad_arguments, message: "{e}" } }
   {
-    Scan.of(match Format.of_contents(file) {
-      :netpbm => netpbm.decode(file)
-      :png => png_reader.decode(file)
-    })
+    match Format.of_contents(file) {
+      :netpbm => Page { scan: Scan.of(netpbm.decode(file)) }
+      :png => {
+        (picture, tags) = take png_reader.decode(file)
+        Page { scan: Scan.of(picture), tags }
+      }
+    }
   } catch problem {
     reason = match problem {
       Foreign(format) => "it's a {format.name} file, so convert it to PNG first"
@@ -83,10 +89,11 @@ fn save_in_order(scan: Scan, out: Path) -> List<Region> {
   regions
 }
 
-fn save_png(scan: Scan, out: Path) -> List<Region> {
+fn save_png(page: Page, out: Path) -> List<Region> {
+  Page { scan, tags } = page
   var regions = List<Region>()
   io.save_with(out, add => {
-    png_writer.write(scan.bounds, scan.channels, add, add_rows => {
+    png_writer.write(scan.bounds, scan.channels, tags, add, add_rows => {
       regions = descreen_in_order(scan, add_rows)
     })
 
@@ -96,10 +103,10 @@ fn save_png(scan: Scan, out: Path) -> List<Region> {
   regions
 }
 
-fn save(scan: Scan, format: Format, out: Path) -> List<Region> {
+fn save(page: Page, format: Format, out: Path) -> List<Region> {
   match format {
-    :netpbm => save_page(scan, out)
-    :png => save_png(scan, out)
+    :netpbm => save_page(page.scan, out)
+    :png => save_png(page, out)
   }
 }
 
@@ -136,13 +143,17 @@ fn run(options: Options) {
     fail Failure { exit_code: bad_arguments, message: "OUT can't be a {foreign.name} file" }
   }
 
-  scan = Scan.open(options.scan.path()) else read_whole(options.scan.path())
+  page = match Scan.open(options.scan.path()) {
+    some(scan) => Page { scan }
+    none => read_whole(options.scan.path())
+  }
+
   {
     if io.is_same_file(options.scan.path(), options.out.path()) {
       fail Failure { exit_code: bad_arguments, message: "OUT would overwrite the scan" }
     }
 
-    regions = save(scan, format, options.out.path()) catch Disturbed(_) {
+    regions = save(page, format, options.out.path()) catch Disturbed(_) {
       // Reading it whole either gets one version of the file, or says what's wrong with it.
       save(read_whole(options.scan.path()), format, options.out.path()) catch Disturbed(_) {
         panic("a page in memory was disturbed")

@@ -97,6 +97,15 @@ test "OUT's ending chooses its format" with scenarios {
   })
 }
 
+test "a PNG keeps its resolution and its profile" with scenarios {
+  with_tool(() => {
+    write_file("scan.png", tiny_png)
+    expect run_command("scan.png out.png") == CommandResult { stdout: heading }
+    written = read_file_bytes("out.png") else panic("no page was written")
+    expect png_reader.decode(written) == png_reader.decode(copy tiny_png)
+  })
+}
+
 test "whatever fails, OUT is the old file or the whole new page" with scenarios {
   with_tool(() => check_all_or_nothing("in.pgm {each("old.pgm", "old.png")}"))
 }

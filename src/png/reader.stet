@@ -1,10 +1,11 @@
 // Reads a PNG file.
 import crc
 import cursor
-import ../flaw { Extent, Flaw, Side }
+import ../flaw { Extent, Flaw, Side, max_pixels }
 import ../format { png_signature }
 import ../packing { Depth, inflate, sample_at }
 import ../picture { Channels, Picture }
+import ../tags { Resolution, Tags }
 import ./filters { Filter, Step }
 
 // A pixel has `samples` in the file, and `channels` on the page.
@@ -25,20 +26,19 @@ data Chunks {
   packed: List<u8> = [],
   palette: List<u8> = [],
   transparency: List<u8> = [],
+  tags: Tags = Tags {},
 }
 
-pub fn decode(take file: List<u8>) -> Picture {
+pub fn decode(take file: List<u8>) -> (Picture, Tags) {
   claim never panics
-  claim if succeeds { result.left == 0 and result.top == 0 }
-  claim if succeeds { result.width * result.height <= 500_000_000 }
+  claim if succeeds { result.0.left == 0 and result.0.top == 0 }
+  claim if succeeds { result.0.width * result.0.height <= 500_000_000 }
 
   chunks = read_chunks(file) catch cursor.Error(_) { fail Flaw.cut_short }
-  chunks.picture()
+  (chunks.picture(), take chunks.tags)
 }
 
 fn read_chunks(file: [u8]) -> Chunks {
-  claim terminates
-
   var rest = cursor.new(file)
   _ = rest.bytes(png_signature.size)
   (first, fields) = next_chunk(edit rest)
@@ -51,6 +51,8 @@ fn read_chunks(file: [u8]) -> Chunks {
       "IDAT" => chunks.packed.extend(body)
       "PLTE" => chunks.palette = copy body
       "tRNS" => chunks.transparency = copy body
+      "pHYs" => chunks.tags.resolution = read_resolution(body)
+      "iCCP" => if chunks.tags.profile.is_empty() { chunks.tags.profile = read_profile(body) }
       "IEND" => return chunks
       "IHDR" => fail Flaw.damaged("header")
 
@@ -83,6 +85,23 @@ fn read_header(fields: [u8]) -> Header {
 
   extent = Extent.of(fields.load_be32(0), fields.load_be32(4))
   Header { extent, kind, depth, is_interlaced: interlacing == 1 }
+}
+
+fn read_resolution(fields: [u8]) -> Resolution? {
+  if fields.size != 9 { fail Flaw.damaged("resolution") }
+
+  (across, down) = (fields.load_be32(0), fields.load_be32(4))
+  match fields[8] {
+    0 => Resolution.of((across, 1), (down, 1), :unknown)
+    1 => Resolution.of((across, 100), (down, 100), :centimeter)
+    else => none
+  }
+}
+
+// The profile's name and a 0 come first. It may be as large as a gray page.
+fn read_profile(body: [u8]) -> List<u8> {
+  packed = body.cut(0).1?.strip_prefix([0]) else fail Flaw.damaged("color profile")
+  inflate(packed, max_pixels, "color profile")
 }
 
 // The pixels are stored in one pass, or in seven. Each has those that are whole steps across and

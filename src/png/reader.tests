@@ -1,12 +1,5 @@
-import gzip
 import sim
-import ./writer { chunk }
-
-pub fn deflated(bytes: [u8]) -> List<u8> {
-  var packed = List<u8>()
-  gzip.Compressor.new(:zlib).compress_to(piece => packed.extend(piece), add => add(bytes))
-  packed
-}
+import ./writer { chunk, deflated }
 
 // `form` is the depth, the kind and the interlacing, and `extra` has the chunks before the pixels.
 fn png_of(width: u32, height: u32, form: (u8, u8, u8), extra: [u8], packed: [u8]) -> List<u8> {
@@ -24,7 +17,7 @@ fn png_of(width: u32, height: u32, form: (u8, u8, u8), extra: [u8], packed: [u8]
 
 // The samples of a page that has this one row.
 fn samples_of(width: u32, depth: u8, kind: u8, row: [u8], extra: [u8] = []) -> List<u8> {
-  decode(png_of(width, 1, (depth, kind, 0), extra, deflated(concat([[0], row])))).samples
+  decode(png_of(width, 1, (depth, kind, 0), extra, deflated(concat([[0], row])))).0.samples
 }
 
 test "gray of any depth goes from 0 to 255" {
@@ -64,7 +57,7 @@ test "one pixel that isn't opaque is refused" {
 
 test "each filter is undone" {
   rows: [u8] = [1, 10, 5, 250, 2, 1, 1, 1, 3, 1, 1, 1, 4, 1, 1, 1, 0, 3, 2, 1]
-  expect decode(png_of(3, 5, (8, 0, 0), [], deflated(rows))).samples
+  expect decode(png_of(3, 5, (8, 0, 0), [], deflated(rows))).0.samples
     == [10, 15, 9, 11, 16, 10, 6, 12, 12, 7, 13, 14, 3, 2, 1]
 }
 
@@ -85,7 +78,7 @@ test "an interlaced page of any size has each pixel in its place" (width: Short,
     }
   }
 
-  expect decode(png_of(u32(width), u32(height), (8, 0, 1), [], deflated(rows))).samples == samples
+  expect decode(png_of(u32(width), u32(height), (8, 0, 1), [], deflated(rows))).0.samples == samples
 }
 
 test "what isn't supported is named" {
@@ -115,4 +108,18 @@ test "a file that's cut anywhere, or has any byte changed, is refused" {
     changed[at] ^= 0x20
     expect decode(changed) fails :cut_short | :bad_checksum
   }
+}
+
+const tiny_png: [u8] = embed "../samples/tiny.png"
+
+test "a resolution and a profile are read, and a damaged one is refused" {
+  expect decode(copy tiny_png).1 == Tags {
+    resolution: Resolution.of((23622, 100), (11811, 100), :centimeter),
+    profile: copy "profile".bytes,
+  }
+
+  expect samples_of(1, 8, 0, [1], chunk("pHYs", [0])) fails :damaged("resolution")
+  expect samples_of(1, 8, 0, [1], chunk("iCCP", each("a", "a\0\0bcd"))) fails :damaged(
+    "color profile"
+  )
 }

@@ -4,6 +4,7 @@ import gzip
 import io
 import ../format { png_signature }
 import ../picture { Channels, Rect }
+import ../tags { Tags }
 import ./filters { Filter }
 
 // The pixels are cut into chunks of this many bytes.
@@ -14,12 +15,13 @@ const chunk_size = 1 << 16
 pub fn write<E>(
   page: Rect,
   channels: Channels,
+  tags: Tags,
   add: fn([u8]) fails io.Error,
   fill: fn(fn([u8]) fails io.Error) fails E | io.Error,
 ) fails E | io.Error {
   kind: u8 = if channels == 1 { 0 } else { 2 }
   size = concat([u32(page.width()).be_bytes(), u32(page.height()).be_bytes()])
-  add(concat([png_signature, chunk("IHDR", size + [8, kind, 0, 0, 0])]))
+  add(concat([png_signature, chunk("IHDR", size + [8, kind, 0, 0, 0]), tag_chunks(tags)]))
 
   var compressor = gzip.Compressor.new(:zlib), packed = List<u8>()
   var above = List.filled(page.width() * channels, u8(0))
@@ -34,6 +36,27 @@ pub fn write<E>(
 
   compressor.finish(edit packed)
   add(chunk("IDAT", packed) + chunk("IEND", ""))
+}
+
+fn tag_chunks(tags: Tags) -> List<u8> {
+  var chunks = List<u8>()
+  if not tags.profile.is_empty() {
+    chunks += chunk("iCCP", concat(["ICC profile", [0, 0], deflated(tags.profile)]))
+  }
+
+  if tags.resolution is some(resolution) {
+    (across, down) = resolution.in_whole_numbers()
+    unit: u8 = if resolution.unit is :unknown { 0 } else { 1 }
+    chunks += chunk("pHYs", concat([across.be_bytes(), down.be_bytes(), [unit]]))
+  }
+
+  chunks
+}
+
+pub fn deflated(bytes: [u8]) -> List<u8> {
+  var packed = List<u8>()
+  gzip.Compressor.new(:zlib).compress_to(piece => packed.extend(piece), add => add(bytes))
+  packed
 }
 
 pub fn chunk(name: Str, body: [u8]) -> List<u8> {
