@@ -1,6 +1,6 @@
 // Tells which format a file is in.
 
-pub type Format = netpbm | png
+pub type Format = netpbm | png | tiff
 
 // A format that's known, but can't be read or written.
 pub data Foreign { name: Text }
@@ -30,6 +30,7 @@ pub fn Format.for_name(name: Str) -> Format {
   (_, some(ending)) = name.cut_last('.') else return :netpbm
   match ending.lower_ascii() {
     "png" => :png
+    "tif" | "tiff" => :tiff
     "jpg" | "jpeg" => fail Foreign { name: "JPEG" }
     "pdf" => fail Foreign { name: "PDF" }
     else => :netpbm

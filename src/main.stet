@@ -17,11 +17,12 @@ import ./sheet { Sheet }
 import ./sighting
 import ./survey
 import ./tags { Tags }
+import ./tiff/writer as tiff_writer
 
 // Smooths away the printed dots in a scanned page's photographs, and lists the regions treated.
 data Options {
   scan: cli.File,  // the scanned page, as a PNG, or a binary PGM, PPM or PBM file
-  out: cli.File,   // where to write the new page, as PNG if it ends in .png, or else as PGM or PPM
+  out: cli.File,   // where to write the new page, as .png, .tif or .tiff, or else as PGM or PPM
 }
 
 Options is cli.Cli { scan as "SCAN", out as "OUT" }
@@ -38,7 +39,7 @@ fn read_whole(scan: Path) -> Page {
   file = io.read(scan) catch e { fail Failure { exit_code: bad_arguments, message: "{e}" } }
   {
     match Format.of_contents(file) {
-      :netpbm => Page { scan: Scan.of(netpbm.decode(file)) }
+      :netpbm | :tiff => Page { scan: Scan.of(netpbm.decode(file)) }
       :png => {
         (picture, tags) = take png_reader.decode(file)
         Page { scan: Scan.of(picture), tags }
@@ -103,10 +104,25 @@ fn save_png(page: Page, out: Path) -> List<Region> {
   regions
 }
 
+fn save_tiff(page: Page, out: Path) -> List<Region> {
+  Page { scan, tags } = page
+  var regions = List<Region>(), writer = tiff_writer.Writer()
+  io.save_with(out, add => {
+    add(writer.begin_page(scan.bounds, scan.channels, tags, is_last: true))
+    regions = descreen_in_order(scan, add)
+    scan.confirm_unchanged()
+  }) catch tiff_writer.TooLarge(_) {
+    fail Failure { exit_code: lost_output, message: "OUT would be too large for TIFF's 4 GB" }
+  }
+
+  regions
+}
+
 fn save(page: Page, format: Format, out: Path) -> List<Region> {
   match format {
     :netpbm => save_page(page.scan, out)
     :png => save_png(page, out)
+    :tiff => save_tiff(page, out)
   }
 }
 

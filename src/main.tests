@@ -17,6 +17,7 @@ fn with_tool(scene: fn()) {
     ("cut.pgm", "P5 2 2 255\nab"),
     ("old.pgm", "old"),
     ("old.png", "old"),
+    ("old.tif", "old"),
   ]
 
   scenarios.run(main, autostart: false, files: files, scene)
@@ -91,6 +92,9 @@ test "OUT's ending chooses its format" with scenarios {
     expect run_command("out.PNG again") == CommandResult { stdout: heading }
     expect read_file("again") == tiny_page
 
+    expect run_command("in.pgm out.tiff") == CommandResult { stdout: heading }
+    expect read_file_bytes("out.tiff") is some(['I', 'I', 42, 0, .., 'a', 'b', 'c', 'd'])
+
     expect run_command("in.pgm page.jpg")
       == CommandResult { exit_code: 2, stderr: "undot: OUT can't be a JPEG file\n" }
     expect read_file("page.jpg") is none
@@ -107,7 +111,7 @@ test "a PNG keeps its resolution and its profile" with scenarios {
 }
 
 test "whatever fails, OUT is the old file or the whole new page" with scenarios {
-  with_tool(() => check_all_or_nothing("in.pgm {each("old.pgm", "old.png")}"))
+  with_tool(() => check_all_or_nothing("in.pgm {each("old.pgm", "old.png", "old.tif")}"))
 }
 
 test "the same holds when a page's rows are written by several cores" with scenarios {

@@ -9,7 +9,11 @@ pub data Resolution { across: Ratio, down: Ratio, unit: Unit }
 pub data Ratio { pixels: u32, units: u32 } where pixels > 0 and units > 0
 
 // With an unknown unit, a resolution gives only the shape of a pixel.
-pub type Unit = unknown | inch | centimeter
+pub table Unit | tiff_code: u16 {
+  unknown      | 1
+  inch         | 2
+  centimeter   | 3
+}
 
 // Each is a number of pixels and a number of units. Some writers put 0 if they don't know.
 pub fn Resolution.of(across: (u32, u32), down: (u32, u32), unit: Unit) -> Resolution? {
