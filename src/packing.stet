@@ -1,6 +1,7 @@
 // Undoes the ways that PNG and TIFF pack their samples.
 import gzip
 import streams
+import cursor/bits
 import ./flaw { Flaw }
 
 // The number of bits in a sample.
@@ -32,4 +33,91 @@ pub fn inflate(packed: [u8], max_size: Size, part: Str) -> List<u8> {
   }
 
   bytes
+}
+
+// Returns the first `size` bytes of PackBits' runs.
+pub fn unpack_runs(packed: [u8], size: u32) -> List<u8> {
+  claim never panics
+  claim terminates
+  claim if succeeds { result.size == size }
+
+  var bytes = List<u8>(), at: Size = 0
+  while bytes.size < size {
+    decreases packed.size - at
+
+    count = Int(i8.wrap(packed.get(at) else fail Flaw.cut_short))
+    if count >= 0 {
+      bytes.extend(packed.slice(at + 1, at + 2 + count) else fail Flaw.cut_short)
+      at += 2 + count
+    } else if count > -128 {
+      bytes.grow_by(1 - count, packed.get(at + 1) else fail Flaw.cut_short)
+      at += 2
+    } else {
+      at += 1
+    }
+  }
+
+  bytes.truncate(size)
+  bytes
+}
+
+// A lower code of LZW stands for a byte, and a higher one for a string.
+const clear_code = 256
+const end_code = 257
+const first_string = 258
+const max_code_bits = 12
+
+// Returns the first `size` bytes of TIFF's LZW.
+pub fn unpack_lzw(packed: [u8], size: u32) -> List<u8> {
+  claim never panics
+  claim terminates
+  claim if succeeds { result.size == size }
+
+  var codes = bits.reader(packed), bytes = List<u8>()
+  if next_code(edit codes, 9) != clear_code { fail Flaw.damaged("pixel data") }
+
+  // Each string is what an earlier code gave, and the byte after that. So it's enough to know where
+  // each code's bytes began.
+  var starts = List<Size>()
+  while bytes.size < size {
+    invariant starts.size <= 1 << max_code_bits
+    invariant every start in starts { start < bytes.size }
+    invariant every at in 1..starts.size { starts[at - 1] < starts[at] }
+    decreases codes.remaining()
+
+    code = next_code(edit codes, min(u16(first_string + starts.size).bit_width(), max_code_bits))
+    if code == end_code { fail Flaw.cut_short }
+    if code == clear_code {
+      starts.clear()
+      continue
+    }
+
+    if starts.size < 1 << max_code_bits { starts.push(bytes.size) }
+    if code < clear_code {
+      bytes.push(u8(code))
+    } else {
+      string = code - first_string
+      [first, last] = starts.slice(string, string + 2) else fail Flaw.damaged("pixel data")
+      repeat(edit bytes, first, last)
+    }
+  }
+
+  bytes.truncate(size)
+  bytes
+}
+
+// The last byte may be the one that's added first.
+fn repeat(edit bytes: List<u8>, first: Size, last: Size) {
+  require first < last <= bytes.size
+  claim never panics
+  claim bytes.size > old bytes.size
+
+  end = bytes.size
+  bytes.grow_by(last - first, 0)
+  bytes.copy_items(first, end, last - first)
+  bytes.push(bytes[last])
+}
+
+inline fn next_code(edit codes: bits.Reader, width: Int) -> Int {
+  codes.unsigned(width) catch _ { fail Flaw.cut_short }
 }
