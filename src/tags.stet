@@ -1,7 +1,14 @@
 // What a page keeps besides its pixels.
 
 // `profile` is an ICC color profile, or empty if there's none.
-pub data Tags { resolution: Resolution? = none, profile: List<u8> = [] }
+pub data Tags {
+  resolution: Resolution? = none,
+  profile: List<u8> = [],
+  orientation: Orientation? = none,
+}
+
+// A TIFF's mark that its pixels are to be shown turned or mirrored.
+pub type Orientation = u16 where 2 <= it <= 8
 
 // The number of pixels to the unit, as TIFF has it, since that can hold any PNG's exactly.
 pub data Resolution { across: Ratio, down: Ratio, unit: Unit }

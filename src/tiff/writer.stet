@@ -61,6 +61,7 @@ fn fields_for(page: Rect, channels: Channels, tags: Tags, start: u32, count: u32
     fields.push(shorts(:resolution_unit, [resolution.unit.tiff_code]))
   }
 
+  if tags.orientation is some(mark) { fields.push(shorts(:orientation, [mark])) }
   if not tags.profile.is_empty() {
     fields.push(Field { tag: :profile, kind: :undefined, values: tags.profile })
   }
