@@ -1,4 +1,5 @@
 import random
+import ./tiff/maker { lzw }
 
 test "PackBits' own example unpacks" {
   packed: [u8] = [
@@ -8,30 +9,6 @@ test "PackBits' own example unpacks" {
   expect unpack_runs(packed, 24) == start + List.filled(10, 0xaa)
   expect unpack_runs(packed, 5) == start[..5]
   expect unpack_runs(packed[..each(0..packed.size)], 24) fails :cut_short
-}
-
-// The slow and obvious way to write TIFF's LZW.
-pub fn lzw(bytes: [u8]) -> List<u8> {
-  var out = bits.Writer.new(), known = Map<List<u8>, Int>(), width = 9, from = 0
-  out.put(256, width)
-  while from < bytes.size {
-    var to = from + 1
-    while to < bytes.size and known.has(bytes[from..to + 1]) { to += 1 }
-    out.put(known.get(bytes[from..to]) else Int(bytes[from]), width)
-
-    next = 258 + known.size
-    if to < bytes.size { known[copy bytes[from..to + 1]] = next }
-    if next is 511 | 1023 | 2047 { width += 1 }
-    if next == 4093 {
-      out.put(256, width)
-      (known, width) = (Map(), 9)
-    }
-
-    from = to
-  }
-
-  out.put(257, width)
-  out.finish()
 }
 
 fn nine_bit(codes: [Int]) -> List<u8> {

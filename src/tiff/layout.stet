@@ -26,6 +26,9 @@ pub data Layout {
   is_low_bit_first: Bool,
 }
 
+// The number of bytes in a block's row.
+pub fn Layout.row_size(self) -> Size { (@block.width * @pixels.bits).ceil_div(8) }
+
 // Fails, naming what's wrong, unless the page is of a kind that can be read.
 pub fn Layout.of(directory: Directory) -> Layout {
   claim never panics

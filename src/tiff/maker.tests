@@ -1,4 +1,5 @@
 // Makes the TIFF files that tests read. It shares no code with the program's own writer.
+import cursor/bits
 
 // Each field is a tag and its numbers. `blocks` are the strips or the tiles, as they're stored.
 pub data Image { fields: List<(u16, List<u32>)>, blocks: List<List<u8>> }
@@ -72,4 +73,28 @@ fn entry(tag: u16, numbers: [u32], is_big_endian: Bool, edit file: List<u8>) -> 
 fn ordered(number: Int, size: Int, is_big_endian: Bool) -> List<u8> {
   bytes = List.filled_by(size, at => u8.wrap(number >> (8 * at)))
   if is_big_endian { bytes.reversed() } else { bytes }
+}
+
+// The slow and obvious way to write TIFF's LZW.
+pub fn lzw(bytes: [u8]) -> List<u8> {
+  var out = bits.Writer.new(), known = Map<List<u8>, Int>(), width = 9, from = 0
+  out.put(256, width)
+  while from < bytes.size {
+    var to = from + 1
+    while to < bytes.size and known.has(bytes[from..to + 1]) { to += 1 }
+    out.put(known.get(bytes[from..to]) else Int(bytes[from]), width)
+
+    next = 258 + known.size
+    if to < bytes.size { known[copy bytes[from..to + 1]] = next }
+    if next is 511 | 1023 | 2047 { width += 1 }
+    if next == 4093 {
+      out.put(256, width)
+      (known, width) = (Map(), 9)
+    }
+
+    from = to
+  }
+
+  out.put(257, width)
+  out.finish()
 }
