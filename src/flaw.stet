@@ -2,7 +2,14 @@
 import ./picture { Length }
 
 // `unsupported` names what the file has, and `damaged` names the part of it that's wrong.
-pub type Flaw = unsupported(Text) | too_large | cut_short | bad_checksum | damaged(Text)
+pub type Flaw =
+  | unsupported(Text)
+  | too_large
+  | cut_short
+  | bad_checksum
+  | damaged(Text)
+  | circle
+  | no_pages
 
 pub fn Flaw.message(self) -> Text {
   match self {
@@ -11,6 +18,8 @@ pub fn Flaw.message(self) -> Text {
     :cut_short => "it's cut short"
     :bad_checksum => "it fails a checksum"
     :damaged(part) => "its {part} is damaged"
+    :circle => "its pages run in a circle"
+    :no_pages => "it has no pages"
   }
 }
 
