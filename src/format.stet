@@ -12,6 +12,7 @@ pub fn Format.of_contents(head: [u8]) -> Format {
   if head.starts_with(png_signature) { return :png }
 
   name = match head {
+    ['I', 'I', 42, 0, ..] | ['M', 'M', 0, 42, ..] => return :tiff
     [0xff, 0xd8, 0xff, ..] => "JPEG"
     [0, 0, 0, 12, 'j', 'P', ' ', ' ', ..] | [0xff, 0x4f, 0xff, 0x51, ..] => "JPEG 2000"
     ['%', 'P', 'D', 'F', ..] => "PDF"

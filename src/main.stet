@@ -6,23 +6,21 @@ import io
 import system
 import ./descreen { descreen, descreen_in_order }
 import ./draft { Draft }
-import ./flaw { Flaw }
-import ./format { Foreign, Format }
+import ./format { Format }
+import ./input { Input, Page, Unusable }
 import ./netpbm
 import ./photograph { Region }
-import ./png/reader as png_reader
 import ./png/writer as png_writer
 import ./scan { Disturbed, Scan }
 import ./sheet { Sheet }
 import ./sighting
 import ./survey
-import ./tags { Tags }
-import ./tiff/writer as tiff_writer
+import ./tiff/writer { TooLarge, Writer, max_file_size }
 
 // Smooths away the printed dots in a scanned page's photographs, and lists the regions treated.
 data Options {
-  scan: cli.File,  // the scanned page, as a PNG, or a binary PGM, PPM or PBM file
-  out: cli.File,   // where to write the new page, as .png, .tif or .tiff, or else as PGM or PPM
+  scan: cli.File,  // the scanned pages, as a TIFF, a PNG, or a binary PGM, PPM or PBM file
+  out: cli.File,   // where to write the new pages, as .png, .tif or .tiff, or else as PGM or PPM
 }
 
 Options is cli.Cli { scan as "SCAN", out as "OUT" }
@@ -33,27 +31,9 @@ const bad_scan = 1
 const bad_arguments = 2
 const lost_output = 3
 
-data Page { scan: Scan, tags: Tags = Tags {} }
-
-fn read_whole(scan: Path) -> Page {
+fn read_whole(scan: Path) -> Input {
   file = io.read(scan) catch e { fail Failure { exit_code: bad_arguments, message: "{e}" } }
-  {
-    match Format.of_contents(file) {
-      :netpbm | :tiff => Page { scan: Scan.of(netpbm.decode(file)) }
-      :png => {
-        (picture, tags) = take png_reader.decode(file)
-        Page { scan: Scan.of(picture), tags }
-      }
-    }
-  } catch problem {
-    reason = match problem {
-      Foreign(format) => "it's a {format.name} file, so convert it to PNG first"
-      netpbm.Problem(found) => found.message
-      Flaw(flaw) => flaw.message()
-    }
-
-    fail Failure { exit_code: bad_scan, message: "can't use the scan: {reason}" }
-  }
+  Input.decode(file)
 }
 
 fn save_page(scan: Scan, out: Path) -> List<Region> {
@@ -104,35 +84,50 @@ fn save_png(page: Page, out: Path) -> List<Region> {
   regions
 }
 
-fn save_tiff(page: Page, out: Path) -> List<Region> {
-  Page { scan, tags } = page
-  var regions = List<Region>(), writer = tiff_writer.Writer()
-  io.save_with(out, add => {
-    add(writer.begin_page(scan.bounds, scan.channels, tags, is_last: true))
-    regions = descreen_in_order(scan, add)
+// Each region comes with its page's number.
+data Listing { page_count: Int, rows: List<(Int, Region)> }
+
+fn save_tiff(input: Input, out: Path) -> Listing {
+  // This saves working through gigabytes that can't be kept. The writer has the exact limit.
+  if input is :several(_, totals) and totals.bytes > max_file_size { fail TooLarge {} }
+
+  page_count = input.page_count()
+  var rows = List<(Int, Region)>(), writer = Writer()
+  io.save_with(out, add => input.each_page((number, page) => {
+    Page { scan, tags } = page
+    add(writer.begin_page(scan.bounds, scan.channels, tags, is_last: number == page_count))
+    for region in descreen_in_order(scan, add) { rows.push((number, region)) }
     scan.confirm_unchanged()
-  }) catch tiff_writer.TooLarge(_) {
-    fail Failure { exit_code: lost_output, message: "OUT would be too large for TIFF's 4 GB" }
-  }
+  }))
 
-  regions
+  Listing { page_count, rows }
 }
 
-fn save(page: Page, format: Format, out: Path) -> List<Region> {
-  match format {
-    :netpbm => save_page(page.scan, out)
-    :png => save_png(page, out)
-    :tiff => save_tiff(page, out)
-  }
+fn save(input: Input, format: Format, out: Path) -> Listing {
+  if format is :tiff { return save_tiff(input, out) }
+
+  :one(page) = input else fail needs_tiff("has several pages")
+  if page.tags.orientation is not none { fail needs_tiff("is marked as turned or mirrored") }
+
+  regions = if format is :png { save_png(page, out) } else { save_page(page.scan, out) }
+  Listing { page_count: 1, rows: regions.map(region => (1, region)) }
 }
 
-fn region_list(regions: [Region]) -> Text {
-  var list = "x\ty\twidth\theight\tspacing\tangle\n"
-  for region in regions {
+fn needs_tiff(reason: Str) -> Failure {
+  message = "the scan {reason}, so OUT has to be a TIFF, ending in .tif or .tiff"
+  Failure { exit_code: bad_arguments, message }
+}
+
+fn region_list(listing: Listing) -> Text {
+  has_pages = listing.page_count > 1
+  var list = "x\ty\twidth\theight\tspacing\tangle"
+  list.add(if has_pages { "\tpage\n" } else { "\n" })
+  for (page, region) in listing.rows {
     (area, screen) = (region.area, region.screen)
     angle = screen.degrees().round_to(1).floor_mod(90.0)  // So 89.97 is listed as 0.0.
     list.add("{area.left}\t{area.top}\t{area.width()}\t{area.height()}\t")
-    list.add("{screen.spacing().to_fixed(2)}\t{angle.to_fixed(1)}\n")
+    list.add("{screen.spacing().to_fixed(2)}\t{angle.to_fixed(1)}")
+    list.add(if has_pages { "\t{page}\n" } else { "\n" })
   }
 
   list
@@ -143,14 +138,14 @@ fn run(options: Options) {
   claim before io.save_with(out, _, _) { io.is_same_file(options.scan.path(), out) returned false }
   claim before Draft.beside(out) { io.is_same_file(options.scan.path(), out) returned false }
 
-  // The list that's printed is that of the page that was saved, even after a fresh start.
-  claim before io.write_stdout(list) { last save returned regions and list == region_list(regions) }
+  // The list that's printed is that of the pages that were saved, even after a fresh start.
+  claim before io.write_stdout(list) { last save returned listing and list == region_list(listing) }
 
   claim if succeeds { io.write_stdout returned _ }
 
   // Every region in it was seen to repeat in two directions, and only a tile's reading can say so.
-  claim every save(_, _, _) returned regions {
-    every region in regions { region.repeats_both_ways() }
+  claim every save(_, _, _) returned listing {
+    every row in listing.rows { row.1.repeats_both_ways() }
   }
 
   claim never uses sighting.Sighting.of except [survey.read_tile]
@@ -159,26 +154,29 @@ fn run(options: Options) {
     fail Failure { exit_code: bad_arguments, message: "OUT can't be a {foreign.name} file" }
   }
 
-  page = match Scan.open(options.scan.path()) {
-    some(scan) => Page { scan }
-    none => read_whole(options.scan.path())
-  }
-
   {
+    input = Input.open(options.scan.path()) else read_whole(options.scan.path())
     if io.is_same_file(options.scan.path(), options.out.path()) {
       fail Failure { exit_code: bad_arguments, message: "OUT would overwrite the scan" }
     }
 
-    regions = save(page, format, options.out.path()) catch Disturbed(_) {
+    listing = save(input, format, options.out.path()) catch Disturbed(_) {
       // Reading it whole either gets one version of the file, or says what's wrong with it.
-      save(read_whole(options.scan.path()), format, options.out.path()) catch Disturbed(_) {
-        panic("a page in memory was disturbed")
-      }
+      save(read_whole(options.scan.path()), format, options.out.path())
     }
 
-    io.write_stdout(region_list(regions))
-  } catch io.Error(e) {
-    fail Failure { exit_code: lost_output, message: "{e}" }
+    io.write_stdout(region_list(listing))
+  } catch problem {
+    fail match problem {
+      Failure(failure) => failure
+      Unusable(scan) => Failure {
+        exit_code: bad_scan,
+        message: "can't use the scan: {scan.reason}",
+      }
+      TooLarge(_) => Failure { exit_code: lost_output, message: "OUT would be over TIFF's 4 GB" }
+      io.Error(e) => Failure { exit_code: lost_output, message: "{e}" }
+      Disturbed(_) => panic("a file in memory was disturbed")
+    }
   }
 }
 

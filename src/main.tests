@@ -6,7 +6,10 @@ import server/scenarios { CommandResult, check_all_or_nothing, read_file, read_f
 import server/scenarios { main_host, run_command, write_file }
 import ./picture { Picture }
 import ./plain/descreen as plain
+import ./png/reader as png_reader
 import ./press
+import ./tags { Resolution, Tags }
+import ./tiff/maker { Image, gray, tiff_of }
 
 const heading = "x\ty\twidth\theight\tspacing\tangle\n"
 const tiny_page = "P5\n2 2\n255\nabcd"
@@ -80,7 +83,7 @@ test "a scan's format is known by its contents" with scenarios {
     write_file("scan.png", [0xff, 0xd8, 0xff, 0xe0])
     expect run_command("scan.png out.pgm") == CommandResult {
       exit_code: 1,
-      stderr: "undot: can't use the scan: it's a JPEG file, so convert it to PNG first\n",
+      stderr: "undot: can't use the scan: it's a JPEG file, so convert it to TIFF or PNG first\n",
     }
   })
 }
@@ -141,6 +144,7 @@ fn runs_with_change(before: [u8], after: [u8], out: Str) -> List<(CommandResult,
   // A page is saved through a link by other code than usual.
   main_host().run_function(() => {
     file_details.make_symlink("old.pgm", "link.pgm") catch e { panic("{e}") }
+    file_details.make_symlink("old.pgm", "link.tif") catch e { panic("{e}") }
   })
 
   var runs = List<(CommandResult, List<u8>?)>()
@@ -206,5 +210,147 @@ test "a scan that's cut short during a run is refused, and OUT is left alone" wi
       (CommandResult { exit_code: 1, stderr }, copy "old".bytes),
       (CommandResult { stdout: heading }, scan),
     ]
+  })
+}
+
+// The pixels and the tags of each page in a file.
+fn pages_of(name: Str) -> List<(Picture, Tags)> {
+  var pages = List<(Picture, Tags)>()
+  {
+    Input.decode(read_file_bytes(name) else panic("there's no {name}"))
+      .each_page((_, page) => { pages.push((page.scan.read(page.scan.bounds), page.tags)) })
+  } catch _ {
+    panic("{name} can't be read")
+  }
+
+  pages
+}
+
+fn image_of(page: Picture) -> Image {
+  image = gray(u32(page.width), u32(page.height), page.samples)
+  if page.channels == 1 { image } else { image.and_tag(262, [2]).and_tag(277, [3]) }
+}
+
+fn small_photograph() -> Picture {
+  var scan = press.blank_page(64, 70)
+  press.print_photograph(
+    edit scan,
+    press.rect(0, 5, 64, 60),
+    press.square_screen(5.0, 30.0),
+    0.4,
+    0.0,
+  )
+  scan
+}
+
+test "the same pixels give the same list and page, whatever they come in or go out in"
+    with scenarios {
+  scan = each(small_photograph(), press.yellowed(small_photograph()))
+  (listed, some(written)) = outcome(scan) else never
+  expect listed.stdout != heading
+
+  var png = List<u8>()
+  png_writer.write(
+    scan.bounds(),
+    scan.channels,
+    Tags {},
+    bytes => png.extend(bytes),
+    add => { add(scan.samples) },
+  )
+
+  with_tool(() => {
+    for file in [encoded(scan), png, tiff_of([image_of(scan)])] {
+      write_file("scan", file)
+      for out in ["a.pnm", "a.png", "a.tif"] {
+        expect run_command("scan {out}") == listed
+        expect pages_of(out) == [(netpbm.decode(copy written), Tags {})]
+      }
+    }
+  })
+}
+
+test "each page of a TIFF is treated as if it were alone, and keeps its own tags" with scenarios {
+  (first, last) = (small_photograph(), press.yellowed(small_photograph()))
+  file = tiff_of([
+    image_of(first).and_tag(282, [600, 1]).and_tag(283, [300, 1]).and_tag(274, [6]),
+    gray(1, 1, "t").and_tag(254, [1]),
+    gray(3, 1, "abc"),
+    image_of(last).and_tag(34675, [1, 2, 3]),
+  ])
+
+  (alone, last_alone) = (outcome(first), outcome(last))
+  (row, last_row) = (alone.0.stdout.lines()[1], last_alone.0.stdout.lines()[1])
+  with_tool(() => {
+    write_file("scan.tif", file)
+    expect run_command("scan.tif out.tif")
+      == CommandResult { stdout: "{heading.trim()}\tpage\n{row}\t1\n{last_row}\t3\n" }
+
+    resolution = Resolution.of((600, 1), (300, 1), :inch)
+    expect pages_of("out.tif") == [
+      (netpbm.decode(alone.1 else []), Tags { resolution, orientation: 6 }),
+      (netpbm.decode(copy "P5 3 1 255\nabc".bytes), Tags {}),
+      (netpbm.decode(last_alone.1 else []), Tags { profile: [1, 2, 3] }),
+    ]
+  })
+}
+
+test "several pages, or a turned one, need a TIFF for OUT" with scenarios {
+  (images, reason): (List<Image>, Text) = each(
+    ([gray(1, 1, "a"), gray(1, 1, "b")], "has several pages"),
+    ([gray(1, 1, "a").and_tag(274, [2])], "is marked as turned or mirrored"),
+  )
+
+  stderr = "undot: the scan {reason}, so OUT has to be a TIFF, ending in .tif or .tiff\n"
+  with_tool(() => {
+    write_file("scan.tif", tiff_of(images))
+    for out in ["old.png", "old.pgm"] {
+      expect run_command("scan.tif {out}") == CommandResult { exit_code: 2, stderr }
+      expect read_file(out) == "old"
+    }
+  })
+}
+
+test "a refused TIFF prints no list and leaves OUT alone, even after a good page" with scenarios {
+  (good, largest) = (image_of(small_photograph()), gray(25_000, 20_000, ""))
+  (file, exit_code, message): (List<u8>, u8, Text) = each(
+    (tiff_of([good, gray(8, 4, "short")]), 1, "can't use the scan: page 2: it's cut short"),
+    (
+      tiff_of([gray(4, 4, "").and_tag(258, [16])]),
+      1,
+      "can't use the scan: page 1: it has 16-bit samples, which isn't supported",
+    ),
+    (tiff_of([good, good], is_circle: true), 1, "can't use the scan: its pages run in a circle"),
+    (tiff_of(List.filled(9, largest)), 3, "OUT would be over TIFF's 4 GB"),
+  )
+
+  with_tool(() => {
+    write_file("scan.tif", file)
+    expect run_command("scan.tif old.tif")
+      == CommandResult { exit_code, stderr: "undot: {message}\n" }
+    expect read_file("old.tif") == "old"
+  })
+}
+
+test "whatever fails, OUT is the old file or has every page" with scenarios {
+  set_time_limit(120s)
+  with_tool(() => {
+    write_file("scan.tif", tiff_of([gray(2, 1, "ab"), gray(1, 1, "c")]))
+    check_all_or_nothing("scan.tif old.tif")
+  })
+}
+
+test "a TIFF that changes during a run gives all of one version's pages" with scenarios {
+  set_time_limit(120s)
+  before = tiff_of([gray(2, 1, "ab"), gray(1, 1, "c")])
+  after = tiff_of(each([gray(2, 1, "AB"), gray(1, 1, "C")], [gray(1, 1, "A"), gray(1, 2, "BC")]))
+  with_tool(() => {
+    outcomes = [after, before].map(file => {
+      write_file("whole.tif", file)
+      (run_command("whole.tif out.tif"), read_file_bytes("out.tif"))
+    })
+
+    var runs = runs_with_change(before, after, "link.tif")
+    runs.dedup()
+    expect runs == outcomes
   })
 }

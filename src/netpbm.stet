@@ -2,7 +2,7 @@
 import ./picture { Channels, Length, Picture, Rect }
 
 pub table Problem | message: Str {
-  not_netpbm      | "it isn't a PNG, or a binary PGM, PPM or PBM file, so convert it to one first"
+  not_netpbm      | "it isn't a TIFF, a PNG or a binary PGM, PPM or PBM file, so convert it first"
   bad_header      | "its header is damaged"
   not_8_bits      | "its samples don't go from 0 to 255, so convert it to 8 bits first"
   truncated       | "it ends before its last pixel"
