@@ -1,0 +1,99 @@
+#!/usr/bin/env python3
+"""Runs the built program, $PROGRAM, on TIFF and PNG files, and reads what it writes."""
+import math
+import os
+import random
+import zlib
+
+from images import (HEADING, Page, gray_tags, guesses, load, make_tiff, read_png, read_tiff, save,
+                    undot)
+
+
+def expect(args, code, listing="", error=""):
+    run = undot(*args)
+    assert (run.returncode, run.stdout) == (code, listing) and error in run.stderr, run
+    assert os.path.exists(args[1]) == (code == 0)
+
+
+def check_smooth(page, width, height, dpi):
+    assert page._replace(samples=None) == Page(width, height, 1, None, dpi), page.dpi
+    inside = [tone for y in range(16, height - 16)
+              for tone in page.samples[y * width + 16:(y + 1) * width - 16]]
+    assert max(inside) - min(inside) <= 2
+
+
+def one_page():
+    corner = [bytes.fromhex(row) for row in
+              ["2828447d7d7d", "28284e7d7d7d", "444e697d7d7d", "7d7d7d694e44", "7d7d7d4e2828",
+               "7d7d7d442828"]]
+    fold = [min(at % 10, -at % 10) for at in range(256)]
+    samples = bytes(corner[y][x] for y in fold for x in fold)
+    save("scan.001", make_tiff([({**gray_tags(256, 256), 282: [600, 1], 283: [600, 1]}, [samples])]))
+
+    expect(["scan.001", "page.PNG"], 0, f"{HEADING}\n0\t0\t256\t256\t7.07\t45.0\n")
+    expect(["page.PNG", "again.tif"], 0, f"{HEADING}\n")
+    page = read_png(load("page.PNG"))
+    check_smooth(page, 256, 256, (600, 600))
+    assert read_tiff(load("again.tif")) == [page]
+
+
+def bitmap(width, dot, dpi):
+    strip = b"".join(bytes([bits]) * (width // 8) for bits in bytes.fromhex(dot)) * 4
+    tags = {258: [1], 262: [0], 278: [32], 282: [dpi[0], 1], 283: [dpi[1], 1]}
+    return {**gray_tags(width, 256), **tags}, [strip] * 8
+
+
+def several_pages():
+    def color(columns):
+        return bytes(sample for y in range(16) for x in columns
+                     for sample in ((100 + x, 70 + y, 48) if x < 24 else (0, 0, 0)))
+
+    tiled = {**gray_tags(24, 16), 258: [8, 8, 8], 262: [2], 277: [3], 322: [16], 323: [16]}
+    save("scan.tif", make_tiff([bitmap(256, "0000081c3e1c0800", (600, 600)),
+                                (tiled, [color(range(16)), color(range(16, 32))]),
+                                bitmap(320, "00083e3e7f3e3e08", (300, 600))], ">"))
+
+    expect(["scan.tif", "issue.tiff"], 0,
+           f"{HEADING}\tpage\n0\t0\t256\t256\t8.00\t0.0\t1\n0\t0\t320\t256\t8.00\t0.0\t3\n")
+    first, second, third = read_tiff(load("issue.tiff"))
+    check_smooth(first, 256, 256, (600, 600))
+    assert second == Page(24, 16, 3, color(range(24)), None)
+    check_smooth(third, 320, 256, (300, 600))
+    expect(["issue.tiff", "issue.png"], 2)
+
+
+def refusals():
+    pages = [(gray_tags(8, 4), [bytes(range(start, start + 32))]) for start in (64, 32)]
+    save("cut.tif", make_tiff(pages)[:-10])
+    expect(["cut.tif", "out.tif"], 1, error="page 2")
+    save("deep.tif", make_tiff([({**gray_tags(4, 4), 258: [16]}, [bytes(32)])]))
+    expect(["deep.tif", "out.tif"], 1, error="16")
+    save("circle.tif", make_tiff(pages, is_circle=True))
+    expect(["circle.tif", "out.tif"], 1)
+    save("scan.pgm", b"P5\n8 4\n255\n" + bytes(range(64, 96)))
+    expect(["scan.pgm", "page.jpg"], 2)
+
+
+def compression():
+    """Image editors take each row's smallest differences, and give them to zlib at level 6."""
+    rng, side = random.Random(1), 300
+    rows = [bytes(round(130 + 90 * math.sin(x / 90) * math.cos(y / 23)) + rng.randrange(3) + x % 3
+                  for x in range(3 * side)) for y in range(side)]
+    filtered, above = b"", bytes(3 + 3 * side)
+    for row in (bytes(3) + row for row in rows):
+        choices = zip(*([(row[x + 3] - guess + 128) % 256 - 128
+                         for guess in guesses(row[x], above[x + 3], above[x])]
+                        for x in range(3 * side)))
+        number, best = min(enumerate(choices), key=lambda choice: sum(map(abs, choice[1])))
+        filtered, above = filtered + bytes([number, *(each % 256 for each in best)]), row
+
+    save("scan.ppm", b"P6 %d %d 255\n" % (side, side) + b"".join(rows))
+    expect(["scan.ppm", "color.png"], 0, f"{HEADING}\n")
+    assert read_png(load("color.png")) == Page(side, side, 3, b"".join(rows), None)
+    assert len(load("color.png")) < 1.05 * len(zlib.compress(filtered, 6))
+
+
+one_page()
+several_pages()
+refusals()
+compression()
