@@ -88,6 +88,16 @@ fn save_png(page: Page, out: Path) -> List<Region> {
 data Listing { page_count: Int, rows: List<(Int, Region)> }
 
 fn save_tiff(input: Input, out: Path) -> Listing {
+  // Every page is begun and descreened, and only the last says that no more follow.
+  claim if succeeds {
+    Writer.begin_page.calls.size == input.page_count()
+      and descreen_in_order.calls.size == input.page_count()
+  }
+
+  claim before Writer.begin_page(_, _, _, _, is_last) {
+    is_last == (Writer.begin_page.calls.size + 1 == input.page_count())
+  }
+
   // This saves working through gigabytes that can't be kept. The writer has the exact limit.
   if input is :several(_, totals) and totals.bytes > max_file_size { fail TooLarge {} }
 
@@ -104,6 +114,11 @@ fn save_tiff(input: Input, out: Path) -> Listing {
 }
 
 fn save(input: Input, format: Format, out: Path) -> Listing {
+  // Nothing is saved in a format that would lose a page, or the mark that one is turned.
+  spec fits_any = input is :one(only) and only.tags.orientation is none
+  claim before io.save_with(_, _, _) { format is :tiff or fits_any }
+  claim before Draft.beside(_) { format is :netpbm and fits_any }
+
   if format is :tiff { return save_tiff(input, out) }
 
   :one(page) = input else fail needs_tiff("has several pages")

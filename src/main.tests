@@ -143,8 +143,9 @@ fn outcome(scan: Picture) -> (CommandResult, List<u8>?) {
 fn runs_with_change(before: [u8], after: [u8], out: Str) -> List<(CommandResult, List<u8>?)> {
   // A page is saved through a link by other code than usual.
   main_host().run_function(() => {
-    file_details.make_symlink("old.pgm", "link.pgm") catch e { panic("{e}") }
-    file_details.make_symlink("old.pgm", "link.tif") catch e { panic("{e}") }
+    for ending in ["pgm", "png", "tif"] {
+      file_details.make_symlink("old.pgm", "./link.{ending}") catch e { panic("{e}") }
+    }
   })
 
   var runs = List<(CommandResult, List<u8>?)>()
@@ -339,17 +340,24 @@ test "whatever fails, OUT is the old file or has every page" with scenarios {
   })
 }
 
-test "a TIFF that changes during a run gives all of one version's pages" with scenarios {
+test "a TIFF or a PNG gets all of one version of a scan that changes" with scenarios {
   set_time_limit(120s)
-  before = tiff_of([gray(2, 1, "ab"), gray(1, 1, "c")])
-  after = tiff_of(each([gray(2, 1, "AB"), gray(1, 1, "C")], [gray(1, 1, "A"), gray(1, 2, "BC")]))
+  pages = tiff_of([gray(2, 1, "ab"), gray(1, 1, "c")])
+  netpbms = (copy tiny_page.bytes, copy "P5\n2 2\n255\nABCD".bytes)
+  ((before, after), ending) = each(
+    ((pages, tiff_of([gray(2, 1, "AB"), gray(1, 1, "C")])), "tif"),
+    ((pages, tiff_of([gray(1, 1, "A"), gray(1, 2, "BC")])), "tif"),
+    (netpbms, "tif"),
+    (netpbms, "png"),
+  )
+
   with_tool(() => {
     outcomes = [after, before].map(file => {
-      write_file("whole.tif", file)
-      (run_command("whole.tif out.tif"), read_file_bytes("out.tif"))
+      write_file("whole", file)
+      (run_command("whole out.{ending}"), read_file_bytes("out.{ending}"))
     })
 
-    var runs = runs_with_change(before, after, "link.tif")
+    var runs = runs_with_change(before, after, "link.{ending}")
     runs.dedup()
     expect runs == outcomes
   })

@@ -25,12 +25,11 @@ pub fn Walk.new(tiff: Tiff) -> Walk {
 }
 
 // `bytes` is what their samples and their profiles come to.
-pub data Totals { pages: Int, bytes: i128 }
+pub data Totals { pages: Int, bytes: i128 } where pages > 0
 
 // Looks at every directory, so that most refusals come before any page is worked on.
 pub fn totals_of(tiff: Tiff) -> Totals {
   claim never panics
-  claim if succeeds { result.pages > 0 }
 
   var walk = Walk(tiff), bytes: i128 = 0
   while walk.next_page(tiff) is some((directory, layout)) {
