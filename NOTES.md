@@ -42,4 +42,4 @@
 - A resolution is kept only if it's given both across and down, and neither is 0. One with no unit stays a bare ratio. A PNG holds whole pixels per meter, so 600 dpi becomes 23,622, and goes on to a TIFF as 236.22 per centimeter.
 - A TIFF's orientation counts as a mark only if it's 2 to 8.
 - Netpbm has no place for a resolution or a profile, so it loses both.
-- If the scan changes or can't be read partway through a run, the job starts again from one whole reading of it. A change is noticed by the file's size and time, so one that keeps both is missed.
+- If the scan changes or can't be read partway through a run, the job starts again from one whole reading of it. Then, as through a pipe, all of a TIFF's bytes are in memory. A change is noticed by the file's size and time, so one that keeps both is missed.
