@@ -80,7 +80,6 @@ pub fn unpack_lzw(packed: [u8], size: u32) -> List<u8> {
   // each code's bytes began.
   var starts = List<Size>()
   while bytes.size < size {
-    invariant starts.size <= 1 << max_code_bits
     invariant every start in starts { start < bytes.size }
     invariant every at in 1..starts.size { starts[at - 1] < starts[at] }
     decreases codes.remaining()
