@@ -28,7 +28,7 @@
 - Lettering over an even tint is kept sharp if it's about four dots in from the tint's edge, and its strokes stand out: half a dot wide on a light tint, or a whole one on a middle tone. Hairlines are softened.
 - The pattern has to be about square or hexagonal, which a typewriter's columns and lines aren't. A block of one character that's repeated as closely down as across, within about 28 pixels, is taken for dots. If a screen isn't square, the listed spacing is the side of a square of one repeat's area.
 - Graph paper and cross-hatching are left alone if their lines are at least 10 pixels apart, and as scanned are at most about a fifth as wide as that. In a very sharp scan, 6 pixels is enough. Heavier or finer meshes can be taken for dots.
-- A patch of fewer than about 7 by 7 dots is left alone. One of under about 20 by 20 may be missed if its dots are coarse and faint. Round dots have their spacing listed within 1%, even in a small patch.
+- A patch of fewer than about 7 by 7 dots is left alone. One of under about 20 by 20 may be missed if its dots are coarse and faint, or rarely if they're coarse and about 38% dark. Round dots have their spacing listed within 1%, even in a small patch.
 - Oval dots that have joined in chains are told from lines only in a gray or color scan, at 5.5 pixels apart or more, and while the chains still have clear necks. Otherwise they count as lines, and an even tint of them is left alone, as it can be at 7 pixels in a soft scan. The spacing of oval dots can be listed up to 2% off.
 - In a black-and-white scan, the pattern has to be square, since fine hatching breaks up into dashes there. Those are still taken for dots if each line is a whole-pixel step from the last, such as 3 across and 1 down.
 - Moire that the scanner has already made stays, as in a black-and-white scan of fine dots.
