@@ -18,8 +18,8 @@
 ## Other rules
 - A region is the rectangle around a photograph, and only the photograph's own shape changes. So text can wrap around an oval, and regions can overlap.
 - Regions are listed from the top down, and then from the left. Angles are below 90 degrees.
-- The tone is kept over the listed region, and inside the dotted area. The edge is softened by about one dot, so a little of its ink moves onto the paper beside it, which the region includes. Two cases miss one level over the region: a small patch of coarse dots with a frame just beside it, by up to about 2, and a middle tint that's packed with bold type, by up to about 1.5.
-- Tone wins over clean edges, so on a tint the scan's dots stay for about half a dot's width around each stroke. On a middle tint, that shows as light specks.
+- The tone is kept over the listed region, and inside the dotted area. The edge is softened by about one dot, so a little of its ink moves onto the paper beside it, which the region includes. A small patch of coarse dots with a frame just beside it can miss one level over the region, by up to about 2.
+- Tone wins over clean edges, so on a tint the scan's dots stay for about half a dot's width around each stroke. On a middle tint, that shows as light specks. If the region's tone would still move by over a level, the lettering and what's just around it are made slightly lighter or darker to make up for that.
 - Lettering is softened on a photograph, on a box of two tones or one whose light falls by over a tenth, and on solid ink between two photographs that have the same screen.
 - One screen is measured for each photograph, so four-color printing is left out.
 - A caption needs about two dots' width of paper between it and the photograph. A frame or a line that touches the photograph is softened for up to eight dots' width.

@@ -445,6 +445,21 @@ test "a shaded box keeps its tone when its lettering is made sharp" {
   check_lettered_tone(7.06, 45.0, each(0.4, 0.6), 5.0)
 }
 
+test "it does so in gray or in color, though its strokes are in step with its dots" {
+  set_time_limit(120s)
+  var artwork = blank_page(300, 300)
+  print_type(edit artwork, rect(50, 130, 200, 120), 5.0, press.all_letters, 1)
+  gray = shaded_box(artwork, rect(10, 10, 280, 280), square_screen(5.0, 0.0), 0.31)
+  scan = each(gray, press.yellowed(gray))
+
+  (page, regions) = descreened(scan)
+  expect regions.size == 1
+  for channel in 0..scan.channels {
+    expect mean(channel_in(page, channel, regions[0].area))
+      .is_near(mean(channel_in(scan, channel, regions[0].area)), 1.0)
+  }
+}
+
 type StrokeTenths = Int where 20 <= it <= 80
 
 test "any shaded box keeps its tone, with lettering of any size" (

@@ -23,18 +23,20 @@ const solid_stroke = 64
 const edge_cells = 4
 
 // `tones` has the tint's tone in each channel, and `marks` has the cells to make sharp again.
-pub type Lettering { tones: List<u8>, cell_size: Size, marks: Mask }
+// `lifts` has the levels that are then added to those cells in each channel, which are seldom any.
+pub type Lettering { tones: List<u8>, cell_size: Size, marks: Mask, lifts: [Int; 3] = [0; 3] }
 
 // The tint is looked at in bands of about this many rows of pixels, each on any core.
 const band_height = 64
 
 // Returns none unless the outline is of an even tint that surrounds something. `smoothed` returns
-// any part of `area`, as the filter leaves it.
+// any part of `area` as the filter leaves it, and `unsmoothed` a piece that has it as it was.
 pub fn find_lettering(
   outline: Outline,
   area: Rect,
   channels: Channels,
   smoothed: concurrent fn(Rect) -> Picture fails Disturbed,
+  unsmoothed: concurrent fn(Rect) -> Picture fails Disturbed,
 ) -> Lettering? {
   size = outline.cell_size
   cells = area.in_cells(size)
@@ -84,7 +86,62 @@ pub fn find_lettering(
   }
 
   marks = surrounded.parts_where(part => strokes.count_in(part) > 0).grown()
-  Lettering { tones, cell_size: size, marks }
+  sharp = Lettering { tones, cell_size: size, marks }
+  if marks.size() == 0 { return sharp }
+
+  drifts =
+    cores.map(area.bands(band_height), band => sharp.drifts(unsmoothed(band), smoothed(band)))
+  var marked = 0, lifts = [0; 3]
+  marks.each_rect_in(area, size, rect => { marked += rect.width() * rect.height() })
+  for channel in 0..channels {
+    drift = Drift {
+      whole: drifts.sum(band => band[channel].whole),
+      sharpening: drifts.sum(band => band[channel].sharpening),
+    }
+
+    lifts[channel] = drift.lift(area.width() * area.height(), marked)
+  }
+
+  Lettering { ..sharp, lifts }
+}
+
+// How much a channel's total differs from the scan's, and how much of that sharpening did.
+data Drift { whole: Int, sharpening: Int }
+
+fn Lettering.drifts(self, scan: Picture, take patch: Picture) -> List<Drift> {
+  area = patch.bounds()
+  (scanned, soft) = (totals(scan, area), totals(patch, area))
+  @restore(scan, edit patch)
+  sharp = totals(patch, area)
+  List.filled_by(scan.channels, channel => {
+    Drift { whole: sharp[channel] - scanned[channel], sharpening: sharp[channel] - soft[channel] }
+  })
+}
+
+fn totals(picture: Picture, area: Rect) -> [Int; 3] {
+  var sums = [0; 3]
+  for y in area.top..area.bottom {
+    row = picture.run(y, area.left, area.right)
+    if picture.channels == 1 {
+      sums[0] += row.sum(tone => Int(tone))
+    } else {
+      for x in 0..area.width() {
+        for channel in 0..3 { sums[channel] += row[3 * x + channel] }
+      }
+    }
+  }
+
+  sums
+}
+
+// Where strokes are in step with the dots, what's kept beside them is mostly ink or mostly paper.
+// If the region's tone is then off by over a level, the `marked` pixels bring it back to three
+// quarters of one, as far as sharpening is to blame.
+fn Drift.lift(self, pixels: Int, marked: Int) -> Int {
+  if @whole.abs() <= pixels { return 0 }
+
+  excess = min(@whole.abs() - 3 * pixels / 4, max(@whole.sign() * @sharpening, 0))
+  -@whole.sign() * excess.ceil_div(marked)
 }
 
 // How many cells have each tone at their center, for one channel after another.
@@ -182,6 +239,11 @@ pub fn Lettering.restore(self, scan: Picture, edit patch: Picture) {
         tints,
         edit patch.run(y, rect.left, rect.right),
       )
+
+      if @lifts == [0; 3] { continue }
+      for at, edit tone in patch.run(y, rect.left, rect.right) {
+        tone = u8((tone + @lifts[at % @tones.size]).clamp(0, 255))
+      }
     }
   })
 }

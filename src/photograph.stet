@@ -77,9 +77,13 @@ pub fn Photograph.new(
     filter: Filter(Kernel.one_repeat(region.screen), scan.channels),
   }
 
-  lettering = find_lettering(outline, region.area, scan.channels, part => {
-    bare.smoothed(render(scan, earlier, part.grown(bare.filter.reach())), part)
-  })
+  lettering = find_lettering(
+    outline,
+    region.area,
+    scan.channels,
+    part => bare.smoothed(render(scan, earlier, part.grown(bare.filter.reach())), part),
+    part => render(scan, earlier, part),
+  )
 
   Photograph { ..bare, lettering }
 }

@@ -35,9 +35,47 @@ pub fn restore_lettering(scan: Picture, outline: Outline, area: Rect, edit patch
     part.any(cell => has_stroke(pixels_of(cell, outline, area), tones, area, patch))
   })
 
-  marks.grown().each_cell((x, y) => {
-    restore_cell(scan, pixels_of((x, y), outline, area), tones, area, edit patch)
-  })
+  var marked = List<Rect>()
+  marks.grown().each_cell((x, y) => marked.push(pixels_of((x, y), outline, area)))
+  soft = copy patch
+  for cell in marked { restore_cell(scan, cell, tones, area, edit patch) }
+  for channel in 0..scan.channels { keep_tone(scan, area, marked, channel, soft, edit patch) }
+}
+
+// If the region's tone has moved by over a level, the marked cells are made lighter or darker. That
+// stops once it's within three quarters of a level, or all that sharpening moved it is undone.
+fn keep_tone(
+  scan: Picture,
+  area: Rect,
+  marked: [Rect],
+  channel: Int,
+  soft: [u8],
+  edit patch: [u8],
+) {
+  var moved = 0, by_sharpening = 0, places = List<Int>()
+  for y in area.top..area.bottom {
+    for x in area.left..area.right {
+      at = area.index(x, y) * scan.channels + channel
+      moved += Int(patch[at]) - scan.row(y)[x * scan.channels + channel]
+      by_sharpening += Int(patch[at]) - soft[at]
+    }
+  }
+
+  pixels = area.width() * area.height()
+  if moved.abs() <= pixels { return }
+
+  for cell in marked {
+    for y in cell.top..cell.bottom {
+      for x in cell.left..cell.right { places.push(area.index(x, y) * scan.channels + channel) }
+    }
+  }
+
+  way = moved.sign()
+  while way * moved > 3 * pixels / 4 and way * by_sharpening > 0 {
+    for at in places { patch[at] = u8((patch[at] - way).clamp(0, 255)) }
+    moved -= way * places.size
+    by_sharpening -= way * places.size
+  }
 }
 
 fn pixels_of(cell: Cell, outline: Outline, area: Rect) -> Rect {
