@@ -1,9 +1,7 @@
 # Notes
 
 ## Open questions
-- **Is a PNG's sRGB, gamma or chromaticity chunk a color profile?** Only an ICC profile is taken for one. Those chunks are dropped with the other tags.
-- **Should a TIFF with a palette be read?** The ticket lists palettes only under PNG, so it's refused by name, as are 2-bit and 4-bit gray and an alpha channel.
-- **Does differencing apply to an uncompressed or PackBits TIFF?** It's undone wherever the page says that it was used, as the ticket reads. libtiff ignores the tag there.
+- **Is it enough that a split into an existing folder can be interrupted between two renames?** Rule 6 wants every page or none, but no disk replaces several files in one step, and replacing the whole folder would disturb its other files. So every page is finished first, and then they're renamed into place, which is undone if it fails. Only a kill or a power cut in that moment, or a disk that fails the undoing too, leaves some pages old and some new. Running the command again mends that.
 
 ## Rules that must always hold
 1. Every pixel outside the listed regions is copied exactly.
@@ -11,9 +9,11 @@
 3. Captions and line drawings beside a photograph stay sharp.
 4. An evenly dotted area keeps its average tone within one level.
 5. The dots are gone from a treated photograph, and the list gives their true spacing and angle.
-6. The scan itself is never overwritten. OUT gets every page or is left as it was, and a refused scan prints no list.
+6. The scan itself is never overwritten. OUT gets every page or is left as it was, and a refused scan prints no list. That goes for a split's folder too, apart from the open question.
 7. The same pixels give the same regions and the same new pixels, whatever format or page they arrive in or leave in.
 8. No file, however damaged, crashes or hangs the program.
+9. A split page's file has the pixels, resolution, profile and mark of turning that the page gets in one whole TIFF, as nearly as its format allows.
+10. A split never changes the folder's other files.
 
 ## Other rules
 - A region is the rectangle around a photograph, and only the photograph's own shape changes. So text can wrap around an oval, and regions can overlap.
@@ -33,11 +33,16 @@
 - In a black-and-white scan, the pattern has to be square, since fine hatching breaks up into dashes there. Those are still taken for dots if each line is a whole-pixel step from the last, such as 3 across and 1 down.
 - Moire that the scanner has already made stays, as in a black-and-white scan of fine dots.
 - The time grows faster than the number of photographs. A page with 150 takes about half a second, and one with 1,700 small patches about 3.
-- A run that's interrupted leaves a hidden file beside OUT, until OUT is next written.
+- A run that's interrupted leaves a hidden file or folder beside OUT, until OUT is next written. In a split's existing folder it leaves .undot-draft, a name that undot keeps for itself.
+- A split whose page would take the scan's own name gives exit 2, though the ticket says that such files are replaced, since rule 6 comes first.
+- A split replaces a link that has a page's name, and not the file that it leads to. A folder with a page's name gives exit 3. A page that's replaced keeps its permissions, and the later pages of an earlier, longer scan stay.
+- A split needs room for all the new pages beside the old ones. Two splits into an existing folder take turns, and if both are making it, one gives exit 3.
 - An existing OUT is replaced. A Netpbm file that holds several pages is refused, and a header's comments aren't copied.
 - A thumbnail is a TIFF image that's marked as a reduced copy. It isn't counted in page numbers, and may be of any kind. A TIFF with nothing else is refused.
 - A TIFF is cut short if any of its tags or strips reaches past its end, even one that would be dropped. Bytes after a PNG's last chunk are ignored, and so are an animation's other frames.
 - A TIFF counts as damaged if its parts overlap so that far more would be read than the file and its pages hold, or if one tile has over 500 million pixels. So does a PNG whose profile unpacks to over 500 MB.
+- A TIFF's mark of horizontal differencing counts only on an LZW or Deflate page. A TIFF with a palette is refused.
+- Only an ICC profile is a color profile, so a PNG's sRGB, gamma and chromaticity chunks are dropped.
 - RGB in separate planes is read, and so are bytes with their lowest bit first. BigTIFF is refused.
 - A resolution is kept only if it's given both across and down, and neither is 0. One with no unit stays a bare ratio. A PNG holds whole pixels per meter, so 600 dpi becomes 23,622, and goes on to a TIFF as 236.22 per centimeter.
 - A TIFF's orientation counts as a mark only if it's 2 to 8.
