@@ -22,19 +22,32 @@ def check_smooth(page, width, height, dpi):
     assert max(inside) - min(inside) <= 2
 
 
+def tint(*corner):
+    """Mirrors a quarter of one repeat, given as rows in hex, over 256 by 256 pixels."""
+    rows, repeat = [bytes.fromhex(row) for row in corner], 2 * (len(corner) - 1)
+    fold = [min(at % repeat, -at % repeat) for at in range(256)]
+    return bytes(rows[y][x] for y in fold for x in fold)
+
+
+FINE_TINT = tint("2828447d7d7d", "28284e7d7d7d", "444e697d7d7d", "7d7d7d694e44", "7d7d7d4e2828",
+                 "7d7d7d442828")
+
+
 def one_page():
-    corner = [bytes.fromhex(row) for row in
-              ["2828447d7d7d", "28284e7d7d7d", "444e697d7d7d", "7d7d7d694e44", "7d7d7d4e2828",
-               "7d7d7d442828"]]
-    fold = [min(at % 10, -at % 10) for at in range(256)]
-    samples = bytes(corner[y][x] for y in fold for x in fold)
-    save("scan.001", make_tiff([({**gray_tags(256, 256), 282: [600, 1], 283: [600, 1]}, [samples])]))
+    tags = {**gray_tags(256, 256), 282: [600, 1], 283: [600, 1]}
+    save("scan.001", make_tiff([(tags, [FINE_TINT])]))
 
     expect(["scan.001", "page.PNG"], 0, f"{HEADING}\n0\t0\t256\t256\t7.07\t45.0\n")
     expect(["page.PNG", "again.tif"], 0, f"{HEADING}\n")
     page = read_png(load("page.PNG"))
     check_smooth(page, 256, 256, (600, 600))
     assert read_tiff(load("again.tif")) == [page]
+
+
+def idle_mark_of_differencing():
+    save("marked.tif", make_tiff([({**gray_tags(256, 256), 317: [2]}, [FINE_TINT])]))
+    expect(["marked.tif", "page.png"], 0, f"{HEADING}\n0\t0\t256\t256\t7.07\t45.0\n")
+    check_smooth(read_png(load("page.png")), 256, 256, None)
 
 
 def bitmap(width, dot, dpi):
@@ -94,6 +107,7 @@ def compression():
 
 
 one_page()
+idle_mark_of_differencing()
 several_pages()
 refusals()
 compression()

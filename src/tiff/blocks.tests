@@ -20,7 +20,7 @@ data Form {
   tile_width: Short?,
   block_height: Short,
   is_zero_white: Bool,
-  is_differenced: Bool,
+  is_marked_differenced: Bool,
   is_low_bit_first: Bool,
 }
 
@@ -34,7 +34,8 @@ fn stored_row(page: Picture, form: Form, left: Int, y: Int, plane: Int) -> List<
     }
   }
 
-  if form.is_differenced {
+  // An uncompressed or PackBits page has plain samples, whatever its mark says.
+  if form.is_marked_differenced and form.compression is not :uncompressed | :packbits {
     step = if form.pixels is :color { 3 } else { 1 }
     for at in reverse step..row.size { row[at] = row[at] -% row[at - step] }
   }
@@ -51,7 +52,7 @@ fn stored(page: Picture, form: Form) -> Image {
     .and_tag(266, [1 + u32(form.is_low_bit_first)])
     .and_tag(277, [u32(page.channels)])
     .and_tag(284, [1 + u32(form.pixels is :color_planes)])
-    .and_tag(317, [1 + u32(form.is_differenced)])
+    .and_tag(317, [1 + u32(form.is_marked_differenced)])
     .and_tag(if form.tile_width is none { 278 } else { 323 }, [u32(form.block_height)])
   if form.tile_width is some(width) { image = image.and_tag(322, [u32(width)]) }
 
@@ -86,6 +87,19 @@ test "a page has the same pixels however it's stored" (width: Short, height: Sho
   samples = rng.bytes(width * channels * height).map(n => if is_bitmap { n / 128 * 255 } else { n })
   page = Picture { width, height, channels, samples }
   expect picture_in(tiff_of([stored(page, form)], is_big_endian: each(false, true))) == page
+}
+
+test "the mark of differencing counts only with LZW or Deflate" {
+  row: List<u8> = [10, 1, 2]
+  (code, block, samples): (u32, List<u8>, List<u8>) = each(
+    (1, row, row),
+    (32773, [2, 10, 1, 2], row),
+    (5, maker.lzw(row), [10, 11, 13]),
+    (8, deflated(row), [10, 11, 13]),
+  )
+
+  image = gray(3, 1, block).and_tag(259, [code]).and_tag(317, [2])
+  expect picture_in(tiff_of([image])).samples == samples
 }
 
 test "a strip may have more rows than the page, or padding after its stream" {

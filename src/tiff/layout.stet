@@ -42,7 +42,7 @@ pub fn Layout.of(directory: Directory) -> Layout {
     block: block_of(directory, page),
     compression,
     is_zero_white: photometric == 0,
-    is_differenced: is_second_way(directory, :predictor),
+    is_differenced: is_second_way(directory, :predictor) and compression is :lzw | :deflate,
     is_low_bit_first: is_second_way(directory, :fill_order),
   }
 }
