@@ -1,4 +1,4 @@
-// undot SCAN OUT
+// undot [--split png|tif] SCAN OUT
 //
 // The command line and the files. Everything else works on pictures in memory.
 import cli
@@ -6,6 +6,7 @@ import io
 import system
 import ./descreen { descreen, descreen_in_order }
 import ./draft { Draft }
+import ./folder { Ending }
 import ./format { Format }
 import ./input { Input, Page, Unusable }
 import ./netpbm
@@ -21,9 +22,13 @@ import ./tiff/writer { TooLarge, Writer, max_file_size }
 data Options {
   scan: cli.File,  // the scanned pages, as a TIFF, a PNG, or a binary PGM, PPM or PBM file
   out: cli.File,   // where to write the new pages, as .png, .tif or .tiff, or else as PGM or PPM
+  split: Ending?,  // make OUT a folder, with a file of this kind for each page
 }
 
-Options is cli.Cli { scan as "SCAN", out as "OUT" }
+Options is cli.Cli { scan as "SCAN", out as "OUT", split as "--split" }
+
+// OUT is one file, or a folder with a file for each page.
+type Output = whole(Format) | split(Ending)
 
 data Failure { exit_code: u8, message: Text }
 
@@ -70,17 +75,33 @@ fn save_in_order(scan: Scan, out: Path) -> List<Region> {
   regions
 }
 
-fn save_png(page: Page, out: Path) -> List<Region> {
+fn add_png(page: Page, add: fn([u8]) fails io.Error) -> List<Region> {
   Page { scan, tags } = page
   var regions = List<Region>()
-  io.save_with(out, add => {
-    png_writer.write(scan.bounds, scan.channels, tags, add, add_rows => {
-      regions = descreen_in_order(scan, add_rows)
-    })
-
-    scan.confirm_unchanged()
+  png_writer.write(scan.bounds, scan.channels, tags, add, add_rows => {
+    regions = descreen_in_order(scan, add_rows)
   })
 
+  scan.confirm_unchanged()
+  regions
+}
+
+fn save_png(page: Page, out: Path) -> List<Region> {
+  var regions = List<Region>()
+  io.save_with(out, add => { regions = add_png(page, add) })
+  regions
+}
+
+fn add_tiff_page(
+  page: Page,
+  edit writer: Writer,
+  is_last: Bool,
+  add: fn([u8]) fails io.Error,
+) -> List<Region> {
+  Page { scan, tags } = page
+  add(writer.begin_page(scan.bounds, scan.channels, tags, is_last))
+  regions = descreen_in_order(scan, add)
+  scan.confirm_unchanged()
   regions
 }
 
@@ -104,16 +125,14 @@ fn save_tiff(input: Input, out: Path) -> Listing {
   page_count = input.page_count()
   var rows = List<(Int, Region)>(), writer = Writer()
   io.save_with(out, add => input.each_page((number, page) => {
-    Page { scan, tags } = page
-    add(writer.begin_page(scan.bounds, scan.channels, tags, is_last: number == page_count))
-    for region in descreen_in_order(scan, add) { rows.push((number, region)) }
-    scan.confirm_unchanged()
+    regions = add_tiff_page(page, edit writer, number == page_count, add)
+    for region in regions { rows.push((number, region)) }
   }))
 
   Listing { page_count, rows }
 }
 
-fn save(input: Input, format: Format, out: Path) -> Listing {
+fn save_whole(input: Input, format: Format, out: Path) -> Listing {
   // Nothing is saved in a format that would lose a page, or the mark that one is turned.
   spec fits_any = input is :one(only) and only.tags.orientation is none
   claim before io.save_with(_, _, _) { format is :tiff or fits_any }
@@ -131,6 +150,48 @@ fn save(input: Input, format: Format, out: Path) -> Listing {
 fn needs_tiff(reason: Str) -> Failure {
   message = "the scan {reason}, so OUT has to be a TIFF, ending in .tif or .tiff"
   Failure { exit_code: bad_arguments, message }
+}
+
+fn add_lone_page(page: Page, ending: Ending, add: fn([u8]) fails io.Error) -> List<Region> {
+  if ending is :tif {
+    var writer = Writer()
+    return add_tiff_page(page, edit writer, true, add)
+  }
+
+  if page.tags.orientation is not none {
+    message = "the scan has a page that's marked as turned or mirrored, so it needs --split tif"
+    fail Failure { exit_code: bad_arguments, message }
+  }
+
+  add_png(page, add)
+}
+
+fn split_into_new(input: Input, ending: Ending, out: Path) -> Listing {
+  var rows = List<(Int, Region)>()
+  folder.create(out, (edit tree) => input.each_page((number, page) => {
+    folder.add_to_new(edit tree, folder.file_name(number, ending), add => {
+      for region in add_lone_page(page, ending, add) { rows.push((number, region)) }
+    })
+  }))
+
+  Listing { page_count: input.page_count(), rows }
+}
+
+fn save(input: Input, output: Output, options: Options) -> Listing {
+  match output {
+    :whole(format) => save_whole(input, format, options.out.path())
+    :split(ending) => split_into_new(input, ending, options.out.path())
+  }
+}
+
+fn Options.output(self) -> Output {
+  if @split is some(ending) { return :split(ending) }
+
+  format = Format.for_name(@out.text()) catch foreign {
+    fail Failure { exit_code: bad_arguments, message: "OUT can't be a {foreign.name} file" }
+  }
+
+  :whole(format)
 }
 
 fn region_list(listing: Listing) -> Text {
@@ -165,9 +226,7 @@ fn run(options: Options) {
 
   claim never uses sighting.Sighting.of except [survey.read_tile]
 
-  format = Format.for_name(options.out.text()) catch foreign {
-    fail Failure { exit_code: bad_arguments, message: "OUT can't be a {foreign.name} file" }
-  }
+  output = options.output()
 
   {
     input = Input.open(options.scan.path()) else read_whole(options.scan.path())
@@ -175,9 +234,9 @@ fn run(options: Options) {
       fail Failure { exit_code: bad_arguments, message: "OUT would overwrite the scan" }
     }
 
-    listing = save(input, format, options.out.path()) catch Disturbed(_) {
+    listing = save(input, output, options) catch Disturbed(_) {
       // Reading it whole either gets one version of the file, or says what's wrong with it.
-      save(read_whole(options.scan.path()), format, options.out.path())
+      save(read_whole(options.scan.path()), output, options)
     }
 
     io.write_stdout(region_list(listing))

@@ -362,3 +362,80 @@ test "a TIFF or a PNG gets all of one version of a scan that changes" with scena
     expect runs == outcomes
   })
 }
+
+// Everything at or below a path, even if it's hidden. A folder has no contents.
+fn tree_of(top: Path) -> List<(Text, List<u8>?)> {
+  var names = List<Text>()
+  main_host().run_function(() => {
+    names = (io.walk(top, _ => true) catch e { panic("{e}") }).map(entry => entry.name)
+  })
+
+  names.map(name => (name, read_file_bytes("{top}/{name}")))
+}
+
+fn names_in(top: Path) -> List<Text> { tree_of(top).map(entry => entry.0) }
+
+const two_pages = tiff_of([gray(2, 1, "ab"), gray(1, 1, "c")])
+
+test "a split gives the list of one whole TIFF, and each of its pages a file" with scenarios {
+  ending = each("png", "tif")
+  mark: u32 = if ending == "tif" { 6 } else { 1 }
+  file = tiff_of([
+    image_of(small_photograph())
+      .and_tag(282, [23622, 100])
+      .and_tag(283, [11811, 100])
+      .and_tag(296, [3]),
+    gray(1, 1, "t").and_tag(254, [1]),
+    gray(3, 1, "abc").and_tag(274, [mark]),
+    image_of(press.yellowed(small_photograph())).and_tag(34675, [1, 2, 3]),
+  ])
+
+  with_tool(() => {
+    write_file("scan.tif", file)
+    whole = run_command("scan.tif whole.tif")
+    expect whole.stdout.lines().size == 3
+    expect run_command("--split {ending} scan.tif pages") == whole
+
+    names = ["001.{ending}", "002.{ending}", "003.{ending}"]
+    expect names_in("pages") == names
+    expect names.flat_map(name => pages_of("pages/{name}")) == pages_of("whole.tif")
+  })
+}
+
+test "a single page can be split, into a folder with any ending" with scenarios {
+  (ending, out) = (each("png", "tif"), each("pages/", "a.jpg", "a.png"))
+  with_tool(() => {
+    expect run_command("--split {ending} in.pgm {out}") == CommandResult { stdout: heading }
+    expect run_command("in.pgm whole.{ending}").exit_code == 0
+    expect tree_of("./{out.trim_suffix("/")}")
+      == [("001.{ending}", read_file_bytes("whole.{ending}"))]
+  })
+}
+
+test "a split that's refused prints no list and changes nothing" with scenarios {
+  good = gray(2, 1, "ab")
+  (command, exit_code, message): (Text, u8, Text) = each(
+    ("{each("jpg", "tiff", "PNG", "p")} in.pgm pages", 2, "--split"),
+    ("png turned.tif pages", 2, "marked as turned or mirrored, so it needs --split tif"),
+    ("tif cut.tif pages", 1, "page 2: it's cut short"),
+    ("png in.pgm nowhere/pages", 3, "no such file or folder"),
+    ("png in.pgm old.pgm", 3, "old.pgm"),
+  )
+
+  with_tool(() => {
+    write_file("turned.tif", tiff_of([good, good.and_tag(274, [3])]))
+    write_file("cut.tif", tiff_of([good, gray(8, 4, "short")]))
+    before = tree_of(".")
+    result = run_command("--split {command}")
+    expect (result.exit_code, result.stdout) == (exit_code, "") and result.stderr.contains(message)
+    expect tree_of(".") == before
+  })
+}
+
+test "whatever fails, a new folder has every page or isn't there" with scenarios {
+  set_time_limit(120s)
+  with_tool(() => {
+    write_file("scan.tif", two_pages)
+    check_all_or_nothing("--split tif scan.tif pages")
+  })
+}
