@@ -177,10 +177,32 @@ fn split_into_new(input: Input, ending: Ending, out: Path) -> Listing {
   Listing { page_count: input.page_count(), rows }
 }
 
+fn split_into_existing(input: Input, ending: Ending, out: Path) -> Listing {
+  var rows = List<(Int, Region)>()
+  folder.update(out, ending, input.page_count(), opened => input.each_page((number, page) => {
+    folder.stage(opened, folder.file_name(number, ending), add => {
+      for region in add_lone_page(page, ending, add) { rows.push((number, region)) }
+    })
+  }))
+
+  Listing { page_count: input.page_count(), rows }
+}
+
+fn save_split(input: Input, ending: Ending, scan: Path, out: Path) -> Listing {
+  stat = io.stat(out) else return split_into_new(input, ending, out)
+  if stat.kind is not :folder { fail io.error(out, :not_folder) }
+  if folder.would_lose(scan, out, ending, input.page_count()) { fail overwrites_scan() }
+  split_into_existing(input, ending, out)
+}
+
+fn overwrites_scan() -> Failure {
+  Failure { exit_code: bad_arguments, message: "OUT would overwrite the scan" }
+}
+
 fn save(input: Input, output: Output, options: Options) -> Listing {
   match output {
     :whole(format) => save_whole(input, format, options.out.path())
-    :split(ending) => split_into_new(input, ending, options.out.path())
+    :split(ending) => save_split(input, ending, options.scan.path(), options.out.path())
   }
 }
 
@@ -230,8 +252,8 @@ fn run(options: Options) {
 
   {
     input = Input.open(options.scan.path()) else read_whole(options.scan.path())
-    if io.is_same_file(options.scan.path(), options.out.path()) {
-      fail Failure { exit_code: bad_arguments, message: "OUT would overwrite the scan" }
+    if output is :whole(_) and io.is_same_file(options.scan.path(), options.out.path()) {
+      fail overwrites_scan()
     }
 
     listing = save(input, output, options) catch Disturbed(_) {

@@ -3,7 +3,7 @@ import file_details
 import sim
 import tasks
 import server/scenarios { CommandResult, check_all_or_nothing, read_file, read_file_bytes }
-import server/scenarios { main_host, run_command, write_file }
+import server/scenarios { check_concurrent, main_host, run_command, write_file }
 import ./picture { Picture }
 import ./plain/descreen as plain
 import ./png/reader as png_reader
@@ -413,18 +413,23 @@ test "a single page can be split, into a folder with any ending" with scenarios 
 }
 
 test "a split that's refused prints no list and changes nothing" with scenarios {
-  good = gray(2, 1, "ab")
+  (good, out) = (gray(2, 1, "ab"), each("pages", "issue"))
   (command, exit_code, message): (Text, u8, Text) = each(
-    ("{each("jpg", "tiff", "PNG", "p")} in.pgm pages", 2, "--split"),
-    ("png turned.tif pages", 2, "marked as turned or mirrored, so it needs --split tif"),
-    ("tif cut.tif pages", 1, "page 2: it's cut short"),
+    ("{each("jpg", "tiff", "PNG", "p")} in.pgm {out}", 2, "--split"),
+    ("png turned.tif {out}", 2, "marked as turned or mirrored, so it needs --split tif"),
+    ("tif cut.tif {out}", 1, "page 2: it's cut short"),
     ("png in.pgm nowhere/pages", 3, "no such file or folder"),
-    ("png in.pgm old.pgm", 3, "old.pgm"),
+    ("png in.pgm {each("old.pgm", "in.pgm")}", 3, "it isn't a folder"),
+    ("tif turned.tif blocked", 3, "blocked/002.tif\": it's a folder"),
   )
 
   with_tool(() => {
     write_file("turned.tif", tiff_of([good, good.and_tag(274, [3])]))
     write_file("cut.tif", tiff_of([good, gray(8, 4, "short")]))
+    for name in ["issue/001.png", "issue/001.tif", "blocked/001.tif", "blocked/002.tif/a"] {
+      write_file(name, "old")
+    }
+
     before = tree_of(".")
     result = run_command("--split {command}")
     expect (result.exit_code, result.stdout) == (exit_code, "") and result.stderr.contains(message)
@@ -437,5 +442,66 @@ test "whatever fails, a new folder has every page or isn't there" with scenarios
   with_tool(() => {
     write_file("scan.tif", two_pages)
     check_all_or_nothing("--split tif scan.tif pages")
+  })
+}
+
+fn make_link(target: Path, at: Path) {
+  main_host().run_function(() => file_details.make_symlink(target, at) catch e { panic("{e}") })
+}
+
+test "a split replaces the files with its pages' names, and no others" with scenarios {
+  others = [".hidden", "000.tif", "0001.tif", "001.png", "003.tif", "more/001.tif", "notes.txt"]
+  with_tool(() => {
+    write_file("scan.tif", two_pages)
+    fresh = run_command("--split tif scan.tif fresh")
+    write_file("pages/001.tif", "old")
+    for name in others { write_file("pages/{name}", name) }
+    target: Path = each("notes.txt", "../old.tif", "../scan.tif", "more", "nowhere", "002.tif")
+    make_link(target, "pages/002.tif")
+    before = tree_of(".")
+
+    expect run_command("--split tif scan.tif pages") == fresh
+    expect tree_of(".") == before.map(((name, contents)) => match name {
+      "pages/001.tif" => (name, read_file_bytes("fresh/001.tif"))
+      "pages/002.tif" => (name, read_file_bytes("fresh/002.tif"))
+      else => (name, contents)
+    })
+  })
+}
+
+test "a split never overwrites the scan" with scenarios {
+  (stored, scan, link): (Text, Text, (Path, Path)?) = each(
+    ("pages/002.tif", "pages/002.tif", none),
+    ("pages/002.tif", "link", ("pages/002.tif", "link")),
+    ("pages/scan", "pages/001.tif", ("scan", "pages/001.tif")),
+    ("pages/.undot-draft/old/001.tif", "pages/.undot-draft/old/001.tif", none),
+  )
+
+  with_tool(() => {
+    write_file(stored, two_pages)
+    if link is some((target, at)) { make_link(target, at) }
+    before = tree_of(".")
+    expect run_command("--split tif {scan} pages")
+      == CommandResult { exit_code: 2, stderr: "undot: OUT would overwrite the scan\n" }
+    expect tree_of(".") == before
+  })
+}
+
+test "the scan may be one of the folder's other files" with scenarios {
+  with_tool(() => {
+    write_file("pages/003.tif", two_pages)
+    expect run_command("--split tif pages/003.tif pages").exit_code == 0
+    expect names_in("pages") == ["001.tif", "002.tif", "003.tif"]
+    expect read_file_bytes("pages/003.tif") == two_pages
+  })
+}
+
+test "two splits into one folder take turns" with scenarios {
+  set_time_limit(120s)
+  with_tool(() => {
+    write_file("first.tif", two_pages)
+    write_file("second.tif", tiff_of([gray(1, 1, "A"), gray(1, 2, "BC")]))
+    write_file("pages/001.tif", "old")
+    check_concurrent("--split tif first.tif pages", "--split tif second.tif pages")
   })
 }
