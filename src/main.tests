@@ -150,21 +150,26 @@ fn runs_with_change(before: [u8], after: [u8], out: Str) -> List<(CommandResult,
 
   var runs = List<(CommandResult, List<u8>?)>()
   loop {
-    write_file("scan.pgm", before)
     write_file("old.pgm", "old")
-    (result, change) = sim.pause_at_file_operation(
-      runs.size + 1,
-      1m,
-      () => run_command("scan.pgm {out}"),
-      _ => {
-        _ = tasks.sleep(1s)
-        main_host().run_function(() => rewrite("scan.pgm", after))
-      },
-    )
-
-    if change is none { return runs }
+    result = run_with_change(before, after, "scan.pgm {out}", runs.size + 1) else return runs
     runs.push((result, read_file_bytes("old.pgm")))
   }
+}
+
+// Returns none if the command ends before that file operation.
+fn run_with_change(before: [u8], after: [u8], command: Str, operation: Int) -> CommandResult? {
+  write_file("scan.pgm", before)
+  (result, change) = sim.pause_at_file_operation(
+    operation,
+    1m,
+    () => run_command(command),
+    _ => {
+      _ = tasks.sleep(1s)
+      main_host().run_function(() => rewrite("scan.pgm", after))
+    },
+  )
+
+  change.map(_ => result)
 }
 
 fn rewrite(path: Path, contents: [u8]) {
@@ -503,5 +508,33 @@ test "two splits into one folder take turns" with scenarios {
     write_file("second.tif", tiff_of([gray(1, 1, "A"), gray(1, 2, "BC")]))
     write_file("pages/001.tif", "old")
     check_concurrent("--split tif first.tif pages", "--split tif second.tif pages")
+  })
+}
+
+test "a split gets all of one version of a scan that changes" with scenarios {
+  set_time_limit(120s)
+  is_new = each(true, false)
+  (before, after): (List<u8>, List<u8>) = each(
+    (two_pages, tiff_of([gray(2, 1, "AB")])),
+    (copy tiny_page.bytes, copy "P5\n2 2\n255\nABCD".bytes),
+  )
+
+  with_tool(() => {
+    outcomes = [("after", after), ("before", before)].map(((name, file)) => {
+      write_file("whole", file)
+      (run_command("--split png whole {name}"), tree_of("./{name}"))
+    })
+
+    var runs = List<(CommandResult, List<(Text, List<u8>?)>)>()
+    loop {
+      out = "pages{runs.size}"
+      if not is_new { write_file("{out}/001.png", "old") }
+      result =
+        run_with_change(before, after, "--split png scan.pgm {out}", runs.size + 1) else break
+      runs.push((result, tree_of("./{out}")))
+    }
+
+    runs.dedup()
+    expect runs == outcomes
   })
 }
