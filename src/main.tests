@@ -442,6 +442,14 @@ test "a split that's refused prints no list and changes nothing" with scenarios 
   })
 }
 
+test "a split isn't refused because its pages come to over 4 GB together" with scenarios {
+  stderr = "undot: can't use the scan: page 1: it's cut short\n"
+  with_tool(() => {
+    write_file("scan.tif", tiff_of(List.filled(9, gray(25_000, 20_000, ""))))
+    expect run_command("--split tif scan.tif pages") == CommandResult { exit_code: 1, stderr }
+  })
+}
+
 test "whatever fails, a new folder has every page or isn't there" with scenarios {
   set_time_limit(120s)
   with_tool(() => {

@@ -12,7 +12,7 @@ from images import (HEADING, Page, gray_tags, guesses, load, make_tiff, read_png
 def expect(args, code, listing="", error=""):
     run = undot(*args)
     assert (run.returncode, run.stdout) == (code, listing) and error in run.stderr, run
-    assert os.path.exists(args[1]) == (code == 0)
+    assert os.path.exists(args[-1]) == (code == 0)
 
 
 def check_smooth(page, width, height, dpi):
@@ -66,13 +66,49 @@ def several_pages():
                                 (tiled, [color(range(16)), color(range(16, 32))]),
                                 bitmap(320, "00083e3e7f3e3e08", (300, 600))], ">"))
 
-    expect(["scan.tif", "issue.tiff"], 0,
-           f"{HEADING}\tpage\n0\t0\t256\t256\t8.00\t0.0\t1\n0\t0\t320\t256\t8.00\t0.0\t3\n")
+    listing = f"{HEADING}\tpage\n0\t0\t256\t256\t8.00\t0.0\t1\n0\t0\t320\t256\t8.00\t0.0\t3\n"
+    expect(["scan.tif", "issue.tiff"], 0, listing)
     first, second, third = read_tiff(load("issue.tiff"))
     check_smooth(first, 256, 256, (600, 600))
     assert second == Page(24, 16, 3, color(range(24)), None)
     check_smooth(third, 320, 256, (300, 600))
     expect(["issue.tiff", "issue.png"], 2)
+
+    expect(["--split", "png", "scan.tif", "issue"], 0, listing)
+    names = sorted(os.listdir("issue"))
+    assert names == ["001.png", "002.png", "003.png"]
+    assert [read_png(load(f"issue/{name}")) for name in names] == [first, second, third]
+    expect(["issue/003.png", "check.tif"], 0, f"{HEADING}\n")
+
+
+def split_over_old_pages():
+    coarse = tint("282828797d7d7d", "28282f797d7d7d", "282f4e797d7d7d", "79797979797979",
+                  "7d7d7d794e2f28", "7d7d7d792f2828", "7d7d7d79282828")
+    other = make_tiff([(gray_tags(256, 256), [FINE_TINT])])
+    save("scan.pgm", b"P5\n256 256\n255\n" + coarse)
+    os.mkdir("pages")
+    save("pages/001.tif", b"old\n")
+    save("pages/002.tif", other)
+    os.chmod("pages/001.tif", 0o640)
+
+    expect(["--split", "tif", "scan.pgm", "pages"], 0, f"{HEADING}\n0\t0\t256\t256\t8.49\t45.0\n")
+    assert sorted(os.listdir("pages")) == ["001.tif", "002.tif"] and load("pages/002.tif") == other
+    assert os.stat("pages/001.tif").st_mode & 0o777 == 0o640
+    (page,) = read_tiff(load("pages/001.tif"))
+    check_smooth(page, 256, 256, None)
+    expect(["pages/002.tif", "check.png"], 0, f"{HEADING}\n0\t0\t256\t256\t7.07\t45.0\n")
+
+
+def split_many_pages():
+    """The second run replaces the first's pages, though it's given their folder by a link."""
+    names = [f"{number:03}.tif" for number in range(1, 1002)]
+    os.symlink("many", "link")
+    for out, mark in ("many", b"a"), ("link", b"b"):
+        rows = [mark + name.encode() for name in names]
+        save("many.tif", make_tiff([(gray_tags(len(row), 1), [row]) for row in rows]))
+        assert undot("--split", "tif", "many.tif", out, seconds=120).stdout == f"{HEADING}\tpage\n"
+        assert set(os.listdir("many")) == set(names)
+        assert [read_tiff(load(f"many/{name}"))[0].samples for name in names] == rows
 
 
 def refusals():
@@ -85,6 +121,13 @@ def refusals():
     expect(["circle.tif", "out.tif"], 1)
     save("scan.pgm", b"P5\n8 4\n255\n" + bytes(range(64, 96)))
     expect(["scan.pgm", "page.jpg"], 2)
+
+    expect(["--split", "jpg", "scan.pgm", "out"], 2)
+    save("turned.tif", make_tiff([({**gray_tags(16, 16), 274: [6]}, [bytes(256)])]))
+    expect(["--split", "png", "turned.tif", "out"], 2, error="turned")
+    save("notes.txt", b"May 1962\n")
+    run = undot("--split", "png", "scan.pgm", "notes.txt")
+    assert (run.returncode, run.stdout, load("notes.txt")) == (3, "", b"May 1962\n"), run
 
 
 def compression():
@@ -109,5 +152,7 @@ def compression():
 one_page()
 idle_mark_of_differencing()
 several_pages()
+split_over_old_pages()
+split_many_pages()
 refusals()
 compression()
