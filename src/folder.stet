@@ -44,8 +44,24 @@ fn new_version(name: Str) -> Text { "{draft}/new/{name}" }
 
 fn old_version(name: Str) -> Text { "{draft}/old/{name}" }
 
+spec fn is_move_of(name: Str, from: Str, to: Str) -> Bool {
+  (to == name and (from == new_version(name) or from == old_version(name)))
+    or (from == name and to == old_version(name))
+}
+
 // Gives an existing folder the pages from 1 to `count`, once `fill` has staged them all.
 pub fn update<E>(out: Path, ending: Ending, count: Int, fill: fn(Folder) fails E | io.Error) {
+  // Outside the draft, nothing is moved, replaced or removed but under a page's name.
+  claim before Folder.rename(_, from, to, _, into) {
+    into is none and any number in 1..=count { is_move_of(file_name(number, ending), from, to) }
+  }
+
+  claim before Folder.remove(_, name, _) {
+    any number in 1..=count { name == file_name(number, ending) }
+  }
+
+  claim before Folder.remove_tree(_, name, _) { name == draft }
+
   folder = Folder.open_to_edit(out)
   _lock = folder.lock()
   io.sync_parent(out)  // The run that made the folder may not have got this far.

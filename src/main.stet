@@ -153,6 +153,20 @@ fn needs_tiff(reason: Str) -> Failure {
 }
 
 fn add_lone_page(page: Page, ending: Ending, add: fn([u8]) fails io.Error) -> List<Region> {
+  // The file is given the page's own size and tags, and a PNG never gets a page that's turned.
+  claim before Writer.begin_page(writer, bounds, channels, tags, is_last) {
+    ending is :tif
+      and writer.size == 0
+      and is_last
+      and (bounds, channels, tags) == (page.scan.bounds, page.scan.channels, page.tags)
+  }
+
+  claim before png_writer.write(bounds, channels, tags, _, _) {
+    ending is :png
+      and tags.orientation is none
+      and (bounds, channels, tags) == (page.scan.bounds, page.scan.channels, page.tags)
+  }
+
   if ending is :tif {
     var writer = Writer()
     return add_tiff_page(page, edit writer, true, add)
@@ -167,6 +181,12 @@ fn add_lone_page(page: Page, ending: Ending, add: fn([u8]) fails io.Error) -> Li
 }
 
 fn split_into_new(input: Input, ending: Ending, out: Path) -> Listing {
+  // Every page gets a file, named for its place in the scan.
+  claim if succeeds { folder.add_to_new.calls.size == input.page_count() }
+  claim before folder.add_to_new(_, name, _) {
+    name == folder.file_name(folder.add_to_new.calls.size + 1, ending)
+  }
+
   var rows = List<(Int, Region)>()
   folder.create(out, (edit tree) => input.each_page((number, page) => {
     folder.add_to_new(edit tree, folder.file_name(number, ending), add => {
@@ -178,6 +198,16 @@ fn split_into_new(input: Input, ending: Ending, out: Path) -> Listing {
 }
 
 fn split_into_existing(input: Input, ending: Ending, out: Path) -> Listing {
+  // Every page gets a file, and none is put in place until all have been staged.
+  claim if succeeds { folder.stage.calls.size == input.page_count() }
+  claim before folder.stage(_, name, _) {
+    name == folder.file_name(folder.stage.calls.size + 1, ending)
+  }
+
+  claim before io.Folder.rename(_, _, _, _, _) {
+    folder.stage.calls.size == input.page_count() and last folder.stage returned _
+  }
+
   var rows = List<(Int, Region)>()
   folder.update(out, ending, input.page_count(), opened => input.each_page((number, page) => {
     folder.stage(opened, folder.file_name(number, ending), add => {
@@ -235,6 +265,12 @@ fn run(options: Options) {
   // Nothing is saved until OUT has been found to be another file than the scan.
   claim before io.save_with(out, _, _) { io.is_same_file(options.scan.path(), out) returned false }
   claim before Draft.beside(out) { io.is_same_file(options.scan.path(), out) returned false }
+
+  // A split makes a folder where there was nothing, or replaces files that aren't the scan.
+  claim before folder.create(out, _) { io.stat(out) returned none }
+  claim before folder.update(out, ending, count, _) {
+    folder.would_lose(options.scan.path(), out, ending, count) returned false
+  }
 
   // The list that's printed is that of the pages that were saved, even after a fresh start.
   claim before io.write_stdout(list) { last save returned listing and list == region_list(listing) }
