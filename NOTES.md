@@ -1,7 +1,7 @@
 # Notes
 
 ## Open questions
-- **Is it enough that a split into an existing folder can be interrupted between two renames?** Rule 6 wants every page or none, but no disk replaces several files in one step, and replacing the whole folder would disturb its other files. So every page is finished first, and then they're renamed into place, which is undone if it fails. Only a kill or a power cut in that moment, or a disk that fails the undoing too, leaves some pages old and some new. Running the command again mends that.
+- **Is it enough that a split into an existing folder can be interrupted between two renames?** Rule 6 wants every page or none, but no disk replaces several files in one step, and replacing the whole folder would disturb its other files. So every page is finished first, and then they're renamed into place, which is undone if it fails. Only a kill or a power cut in that moment, or a disk that fails the undoing too, leaves some pages old and some new, or one missing on a disk without hard links. Running the command again mends that.
 
 ## Rules that must always hold
 1. Every pixel outside the listed regions is copied exactly.
