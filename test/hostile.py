@@ -37,7 +37,7 @@ def damaged_tiff():
     pages = [
         ({**gray_tags(4, 4), 258: [8, 8, 8], 262: [2], 277: [3], 317: [2]}, [pixels]),
         ({**gray_tags(4, 4), 262: [2], 277: [3], 284: [2]}, [pixels[:16]] * 3),
-        ({**gray_tags(20, 3), 259: [8], 322: [16], 323: [3]}, [zlib.compress(pixels)] * 2),
+        ({**gray_tags(20, 3), 259: [8], 317: [2], 322: [16], 323: [3]}, [zlib.compress(pixels)] * 2),
         ({**gray_tags(30, 12), 258: [1], 259: [32773], 278: [6]}, [b"\xfda\x13" + pixels[:20]] * 2),
         ({**gray_tags(8, 6), 259: [5]}, [int(lzw, 2).to_bytes(len(lzw) // 8, "big")]),
         ({**gray_tags(8, 6), 254: [1]}, [pixels]),
