@@ -536,6 +536,44 @@ test "a page of type is left alone" (stroke: Offset, seed: u8) {
   expect descreened(scan) == (scan, [])
 }
 
+type GridTenths = Int where 120 <= it <= 250
+type Skew = Int where -4 <= it <= 4
+type Height = Int where 50 <= it <= 85
+
+test "so is a table of mixed digits or letters, however close its rows are" (
+  tenths: GridTenths,
+  skew: Skew,
+  height: Height,
+  has_letters: Bool,
+  seed: u8,
+) {
+  set_time_limit(120s)
+  (grid, area) = (square_screen(F64(tenths) / 10.0, F64(skew)), rect(20, 20, tenths, tenths))
+  var table = blank_page(tenths + 40, tenths + 40)
+  press.print_table(edit table, area, grid, F64(height) / 100.0, has_letters, seed)
+  var soft = press.softened(table)
+  add_grain(edit soft, seed)
+  for scan in [table, soft] { expect descreened(scan).1.size == 0 }
+}
+
+test "but a photograph isn't, though its dots are on such a grid and differ in size" (
+  tenths: GridTenths,
+  skew: Skew,
+  darkness: Percent,
+) {
+  set_time_limit(120s)
+  (screen, area) = (square_screen(F64(tenths) * 0.094, F64(skew)), rect(20, 20, 300, 300))
+  var scan = blank_page(340, 340)
+  press.print(edit scan, area, (x, y) => {
+    swing = (x / screen.spacing() / 3.0).sin() * (y / screen.spacing() / 2.0).cos()
+    press.is_dot(screen, x, y, F64(darkness) / 100.0 + 0.12 * swing)
+  })
+
+  add_grain(edit scan, darkness)
+  (_, regions) = descreened(scan)
+  expect regions.size == 1 and regions[0].area.contains(area)
+}
+
 test "a page of any size or shape is handled" (width: u8, height: u8, is_color: Bool) {
   scan = press.static_page(Int(width) + 1, Int(height) + 1, if is_color { 3 } else { 1 }, width)
   expect descreened(scan) == (scan, [])

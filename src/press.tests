@@ -121,6 +121,36 @@ pub fn print_type(edit page: Picture, area: Rect, stroke: F64, letters: Int, see
   })
 }
 
+// Digits of 3 by 5 squares, with an octal digit for each row.
+const digits: List<Text> = [
+  "75557", "26227", "71747", "71717", "55711", "74717", "74757", "71111", "75757", "75717",
+]
+
+// Fills the area with mixed digits or letters, one at each point of the `grid`. They're `height`
+// as tall as they're apart.
+pub fn print_table(
+  edit page: Picture,
+  area: Rect,
+  grid: Screen,
+  height: F64,
+  has_letters: Bool,
+  seed: Int,
+) {
+  var rng = random.new(seed)
+  text = List.filled_by(997, _ => rng.below(if has_letters { all_letters - 1 } else { 10 }))
+  (across, down) = if has_letters { (5, 7) } else { (3, 5) }
+  print(edit page, area, (x, y) => {
+    steps = grid.steps_in(vec2(x - F64(area.left), y - F64(area.top)))
+    place = (61.0 * steps.y.floor() + steps.x.floor()).to_int() else panic("off the page")
+    inside = steps.map(step => step.floor_mod(1.0) * F64(down) / height)
+    (column, row) = (inside.x.to_int_clamped(0, across), inside.y.to_int_clamped(0, down))
+    character = text[place.floor_mod(text.size)]
+    if column == across or row == down { return false }
+    if has_letters { return font[character][row * 6 + column] == '#' }
+    (digits[character][row] >> (2 - column)) & 1 == 1
+  })
+}
+
 // Changes the tone of the ink, and that of the paper in each column.
 pub fn retone(edit page: Picture, new_ink: Int, new_paper: fn(Int) -> Int) {
   for at, edit tone in page.samples {
