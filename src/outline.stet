@@ -4,12 +4,14 @@ import ./mask { Mask, is_among, size_of }
 import ./picture { Picture, Rect }
 import ./scan { Scan }
 import ./survey { Reading }
+import ./typeset { is_typeset }
 
 // Both masks are of cells that are `cell_size` pixels wide.
 pub data Outline {
   cell_size: Size,
-  cover: Mask,  // what to smooth
-  dots: Mask,   // where the screen was seen, which no later outline may take
+  cover: Mask,            // what to smooth
+  dots: Mask,             // where the screen was seen, which no later outline may take
+  is_type: Bool = false,  // if so, nothing is smoothed, and the outline only keeps others away
 }
 
 // A few evenly spaced marks, such as a row of colons, aren't a photograph.
@@ -57,7 +59,10 @@ pub fn find_outline(
 
     needed = (try body.bounds()).grown(border).within(page)
     if window.contains(needed) {
-      return scene.seen_through(needed).outline(body.seen_through(needed), cell_size)
+      outline = try scene.seen_through(needed).outline(body.seen_through(needed), cell_size)
+      inside = outline.cover.shrunk().shrunk()
+      if not is_typeset(scan, reading.screen, outline.dots, inside) { return outline }
+      return Outline { ..outline, dots: outline.cover, is_type: true }
     }
 
     window = widened_toward(window, needed, 1).within(page)
@@ -104,7 +109,7 @@ pub fn Outline.has_dots_near(self, x: Int, y: Int) -> Bool {
 
 // Leaves out of the cover any photograph that's set into this one, with a screen of its own.
 pub fn Outline.make_way_for(edit self, later: [Outline]) {
-  @cover = apart_from(later, @cover, @cell_size)
+  @cover = apart_from(later.filter(other => not other.is_type), @cover, @cell_size)
 }
 
 fn apart_from(others: [Outline], take mask: Mask, size: Size) -> Mask {

@@ -95,7 +95,7 @@ pub fn Screen.refined_by(self, clearest_first: [Screen]) -> Screen {
     else self
 }
 
-fn Screen.nearest_dot(self, shift: Shift) -> Shift {
+pub fn Screen.nearest_dot(self, shift: Shift) -> Shift {
   steps = @steps_in(shift)
   @u.scale(steps.x.round()) + @v.scale(steps.y.round())
 }

@@ -119,9 +119,14 @@ pub fn Search.is_curious_about(self, tile: Tile, page: Rect) -> Bool {
   })
 }
 
-// Returns a region for each outline.
+// The numbers of the outlines that are of photographs.
+fn Search.treated(self) -> List<Int> {
+  List.filled_by(@outlines.size, at => at).filter(at => not @outlines[at].is_type)
+}
+
+// Returns a region for each of those outlines.
 pub fn Search.regions(self, scan: Scan) -> List<Region> {
-  List.filled_by(@outlines.size, at => {
+  @treated().map(at => {
     (outline, first) = (@outlines[at], @firsts[at])
     bounds = outline.cover.bounds() else panic("an outline covers nothing")
     area = bounds.scaled(outline.cell_size).within(scan.bounds)
@@ -134,9 +139,10 @@ pub fn Search.regions(self, scan: Scan) -> List<Region> {
 pub fn Search.photographs(self, scan: Scan, regions: [Region]) -> List<Photograph> {
   var order = List.filled_by(regions.size, at => at), photographs = List<Photograph>()
   order.sort_by(at => (regions[at].area.top, regions[at].area.left))
+  treated = @treated()
   for at in order {
-    var outline = copy @outlines[at]
-    outline.make_way_for(@outlines[at + 1..])
+    var outline = copy @outlines[treated[at]]
+    outline.make_way_for(@outlines[treated[at] + 1..])
     photographs.push(Photograph(scan, regions[at], outline, photographs))
   }
 

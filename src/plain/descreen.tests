@@ -55,7 +55,10 @@ fn find_photographs(gray: Picture) -> List<Photograph> {
   for i in 0..outlines.size { outlines[i].make_way_for(outlines[i + 1..]) }
 
   var photographs = List<Photograph>()
-  for i, outline in take outlines { photographs.push(Photograph { region: regions[i], outline }) }
+  for i, outline in take outlines {
+    if not outline.is_type { photographs.push(Photograph { region: regions[i], outline }) }
+  }
+
   photographs.sort_by(found => (found.region.area.top, found.region.area.left))
   photographs
 }

@@ -3,12 +3,14 @@ import ./cells { Thresholds }
 import ./mask { Mask }
 import ../picture { Picture, Rect }
 import ./survey { Reading }
+import ./typeset { is_typeset }
 
 // Both masks are of cells that are `cell_size` pixels wide.
 pub data Outline {
   cell_size: Size,
-  cover: Mask,  // what to smooth
-  dots: Mask,   // where the screen was seen, which no later outline may take
+  cover: Mask,            // what to smooth
+  dots: Mask,             // where the screen was seen, which no later outline may take
+  is_type: Bool = false,  // if so, nothing is smoothed, and the outline only keeps others away
 }
 
 // A few evenly spaced marks, such as a row of colons, aren't a photograph.
@@ -38,7 +40,13 @@ pub fn find_outline(
     scene = Scene(gray, thresholds, reading, window, earlier)
     body = try scene.body_at(tile)
     needed = (try body.bounds()).grown(border).within(page)
-    if needed.within(window) == needed { return scene.outline(body, cell_size) }
+    if needed.within(window) == needed {
+      outline = try scene.outline(body, cell_size)
+      inside = outline.cover.crowded(9).crowded(9)
+      if not is_typeset(gray, reading.screen, cell_size, outline.dots, inside) { return outline }
+      return Outline { ..outline, dots: outline.cover, is_type: true }
+    }
+
     window = doubled_toward(window, needed).within(page)
   }
 }
@@ -71,7 +79,7 @@ pub fn Outline.runs_in(self, area: Rect) -> List<Rect> {
 
 // Leaves out of the cover any photograph that's set into this one, with a screen of its own.
 pub fn Outline.make_way_for(edit self, later: [Outline]) {
-  @cover = apart_from(later, @cover, @cell_size)
+  @cover = apart_from(later.filter(other => not other.is_type), @cover, @cell_size)
 }
 
 fn apart_from(others: [Outline], take mask: Mask, size: Size) -> Mask {
