@@ -1,5 +1,6 @@
 #!/usr/bin/env python3
 """Runs the built program, $PROGRAM, on pages where it's hard to say what should be smoothed."""
+import math
 import os
 
 from images import HEADING, Page, load, read_png, save, undot
@@ -12,6 +13,13 @@ def sample(name):
 def drawn(width, height, tone):
     samples = bytes(round(tone(x, y)) for y in range(height) for x in range(width))
     return Page(width, height, 1, samples, None)
+
+
+def dots(x, y, spacing, dark):
+    """The tone of round dots at 45 degrees."""
+    k = math.pi * math.sqrt(2) / spacing
+    wave = (math.cos(k * (x + y)) + math.cos(k * (x - y))) / 2
+    return 235 - 205 * min(1, max(0, 2 * wave + 4 * dark - 1.5))
 
 
 def treat(scan):
@@ -51,4 +59,36 @@ def tables():
     assert lightest - darkest <= 2
 
 
+def check_region(region, area, spacing):
+    """Each side has to be within four dots of the area's."""
+    sides = [(x, y, x + width, y + height) for x, y, width, height in (region[:4], area)]
+    assert all(abs(a - b) <= 4 * spacing for a, b in zip(*sides)), region
+    assert abs(region[4] - spacing) < 0.01 * spacing and abs(region[5] - 45) < 1, region
+
+
+def pair():
+    page, regions = treat(drawn(800, 400, lambda x, y: dots(x, y, 7.06 if x < 400 else 6, 0.45)))
+    assert len(regions) == 2, regions
+    for region, left, spacing in zip(regions, [0, 400], [7.06, 6]):
+        check_region(region, (left, 0, 400, 400), spacing)
+        alone, _ = treat(drawn(800, 400, lambda x, y: dots(x, y, spacing, 0.45)))
+        inside = (429 if left else 10, 10, 361, 380)
+        assert all(abs(a - b) <= 1 for a, b in zip(tones(page, *inside), tones(alone, *inside)))
+
+
+def photograph_in_a_box():
+    def box(x, y):
+        if 500 <= y < 550 and 200 <= x < 700 and x % 40 < 7:
+            return 30
+        return dots(x, y, 7.06, 0.5) if 300 <= x < 600 and 100 <= y < 400 else dots(x, y, 9.23, 0.2)
+
+    page, regions = treat(drawn(900, 700, box))
+    assert len(regions) == 2, regions
+    check_region(regions[0], (0, 0, 900, 700), 9.23)
+    check_region(regions[1], (300, 100, 300, 300), 7.06)
+    assert all(tones(page, left, 500, 7, 50)[1] <= 36 for left in range(200, 700, 40))
+
+
 tables()
+pair()
+photograph_in_a_box()
