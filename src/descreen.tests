@@ -530,6 +530,103 @@ test "a photograph that's set into a tint is smoothed with its own screen" {
   expect roughness(inset) < 2.0 and mean(inset).is_near(F64(press.paper + press.ink) / 2.0, 1.0)
 }
 
+// The photograph has its own region and its true screen. Over four dots from its edge, it's
+// as smooth as it would be alone.
+fn check_beside(page: Picture, regions: [Region], area: Rect, screen: Screen, alone: Picture) {
+  reach = (4.0 * screen.spacing()).to_int_clamped(0, 100)
+  own = regions.filter(region => {
+    region.screen.spacing().is_near(screen.spacing(), 0.01 * screen.spacing())
+      and angle_between(region.screen.degrees(), screen.degrees()) < 1.0
+      and region.area.overlaps(area)
+  })
+
+  expect own.size == 1
+  inside = shrunk(area, reach)
+  expect area.grown(reach).contains(own[0].area) and own[0].area.contains(inside)
+  var changes = samples_in(page, inside)
+  for at, tone in samples_in(descreened(alone).0, inside) {
+    changes[at] = max(tone, changes[at]) - min(tone, changes[at])
+  }
+
+  expect changes.all(change => change <= 4)
+}
+
+// A second screen differs from the first in one of these ways.
+type Difference = finer | coarser | turned | far_coarser
+
+fn differing(spacing: F64, degrees: F64, difference: Difference) -> Screen {
+  match difference {
+    :finer => square_screen(spacing / 1.1, degrees)
+    :coarser => square_screen(spacing * 1.1, degrees)
+    :turned => square_screen(spacing, degrees + 7.0)
+    :far_coarser => square_screen(spacing * 1.5, degrees + 20.0)
+  }
+}
+
+fn photograph_alone(page: Rect, area: Rect, screen: Screen, darkness: Int) -> Picture {
+  var scan = blank_page(page.width(), page.height())
+  press.print_photograph(edit scan, area, screen, F64(darkness) / 100.0, 0.1)
+  scan
+}
+
+fn twenty_dots(screen: Screen) -> Int { (20.0 * screen.spacing()).ceil().to_int_clamped(0, 500) }
+
+type PairTenths = Int where 45 <= it <= 90
+type MiddlePercent = Int where 25 <= it <= 75
+type Gap = Int where 0 <= it <= 8
+
+test "any two photographs side by side get their own regions, if their screens differ" (
+  tenths: PairTenths,
+  degrees: Degrees,
+  difference: Difference,
+  darknesses: (MiddlePercent, MiddlePercent),
+  gap: Gap,
+  offset: Offset,
+) {
+  set_time_limit(120s)
+  first = square_screen(F64(tenths) / 10.0, F64(degrees))
+  second = differing(F64(tenths) / 10.0, F64(degrees), difference)
+  left = rect(offset, 10, twenty_dots(first), twenty_dots(first))
+  right = rect(left.right + gap, 10, twenty_dots(second), twenty_dots(second))
+  bounds = rect(0, 0, right.right + 20, max(left.bottom, right.bottom) + 20)
+  (a, b) = (
+    photograph_alone(bounds, left, first, darknesses.0),
+    photograph_alone(bounds, right, second, darknesses.1),
+  )
+
+  var scan = copy a
+  scan.paste(right, samples_in(b, right))
+  (page, regions) = descreened(scan)
+  expect regions.size == 2
+  check_beside(page, regions, left, first, a)
+  check_beside(page, regions, right, second, b)
+}
+
+test "so does any photograph in a shaded box" (
+  tenths: PairTenths,
+  degrees: Degrees,
+  difference: Difference,
+  darknesses: (MiddlePercent, MiddlePercent),
+  offset: Offset,
+) {
+  set_time_limit(120s)
+  inner = square_screen(F64(tenths) / 10.0, F64(degrees))
+  outer = differing(F64(tenths) / 10.0, F64(degrees), difference)
+  (side, frame) = (twenty_dots(inner), twenty_dots(outer) / 2)
+  (box, inset) =
+    (rect(offset, 0, side + 2 * frame, side + 2 * frame), rect(offset + frame, frame, side, side))
+  bounds = rect(0, 0, box.right + 10, box.bottom + 10)
+  alone = photograph_alone(bounds, inset, inner, darknesses.0)
+
+  var scan = blank_page(bounds.width(), bounds.height())
+  press.print_photograph(edit scan, box, outer, F64(darknesses.1) / 100.0, 0.0)
+  scan.paste(inset, samples_in(alone, inset))
+  (page, regions) = descreened(scan)
+  expect regions.size == 2 and regions[0].area.contains(box)
+  expect regions[0].screen.spacing().is_near(outer.spacing(), 0.01 * outer.spacing())
+  check_beside(page, regions, inset, inner, alone)
+}
+
 test "a page of type is left alone" (stroke: Offset, seed: u8) {
   var scan = blank_page(150, 150)
   print_type(edit scan, scan.bounds(), 1.0 + F64(stroke) / 10.0, press.all_letters, seed)
