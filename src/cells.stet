@@ -19,6 +19,11 @@ pub fn cell_size(screen: Screen) -> CellSize {
   max(longest.round().to_int() else panic("a screen isn't finite"), 4)
 }
 
+// The row or column of cells of another size that's under the middle of this one.
+pub fn under(cell: Int, size: Size, other_size: Size) -> Int {
+  (cell * size + size / 2) / other_size
+}
+
 // A cell with nothing darker than `ink_below` is blank, and one with anything darker than
 // `solid_below` is printed. In between, it's blank if it's flat, because paper can be that dark
 // where it's yellowed or poorly lit.

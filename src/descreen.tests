@@ -610,6 +610,20 @@ test "so does any photograph in a shaded box" (
   offset: Offset,
 ) {
   set_time_limit(120s)
+  check_inset(tenths, degrees, difference, darknesses, offset)
+}
+
+test "a box is measured truly, though every tile of it has some of its photograph" {
+  check_inset(45, 0, :finer, (25, 41), 0)
+}
+
+fn check_inset(
+  tenths: Int,
+  degrees: Int,
+  difference: Difference,
+  darknesses: (Int, Int),
+  offset: Int,
+) {
   inner = square_screen(F64(tenths) / 10.0, F64(degrees))
   outer = differing(F64(tenths) / 10.0, F64(degrees), difference)
   (side, frame) = (twenty_dots(inner), twenty_dots(outer) / 2)

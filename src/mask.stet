@@ -161,6 +161,31 @@ pub simd fn Mask.crowded(self) -> Mask {
   })
 }
 
+// How many of the set are within `reach` of each cell along both axes, row by row.
+pub fn Mask.counts_near(self, reach: Size) -> List<u8> {
+  require reach <= 7
+
+  var counts = List.filled(@window.width() * @window.height(), u8(0))
+  var columns = List.filled(@window.width() + 2 * reach, u8(0))
+  for y in @window.top - reach..@window.bottom {
+    @each_run_in(y + reach, run => {
+      for x in run.left..run.right { columns[x - @window.left + reach] += 1 }
+    })
+
+    @each_run_in(y - reach - 1, run => {
+      for x in run.left..run.right { columns[x - @window.left + reach] -= 1 }
+    })
+
+    if y < @window.top { continue }
+    edit row = counts[@window.index(@window.left, y)..][..@window.width()]
+    for dx in 0..=2 * reach {
+      for x in 0..row.size { row[x] += columns[x + dx] }
+    }
+  }
+
+  counts
+}
+
 // A count from 0 to 3 for each of 64 cells, as its ones and its twos.
 type Counts = (u64, u64)
 

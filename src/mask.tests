@@ -27,6 +27,10 @@ test "a set spans the gaps in its rows and its columns" {
   expect drawn("#..#. ..... #...#").spanned() == drawn("####. #.... #####")
 }
 
+test "the cells near each one are counted, as far as the window's edges" {
+  expect drawn("##... ..... ...#.").counts_near(1) == [2, 2, 1, 0, 0, 2, 2, 2, 1, 1, 0, 0, 1, 1, 1]
+}
+
 test "sets combine cell by cell" {
   (a, b) = (drawn("##.."), drawn("#.#."))
   expect (a.intersection(b), a.union(b), a.without(b))

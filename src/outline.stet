@@ -1,13 +1,18 @@
 // Follows the dots outward from a measured tile, to the edges of the photograph that it's in.
-import ./cells { Contents, Thresholds }
+import ./cells { Contents, Thresholds, under }
 import ./mask { Mask, is_among, size_of }
+import ./phases { steady_cells }
 import ./picture { Picture, Rect }
+import ./rivals { find_rivals, is_beaten_at, lost_to }
 import ./scan { Scan }
+import ./screen { Screen }
 import ./survey { Reading }
 import ./typeset { is_typeset }
 
 // Both masks are of cells that are `cell_size` pixels wide.
 pub data Outline {
+  first: Reading,  // the one that it was started from
+  has_join: Bool,  // whether it meets another outline's dots
   cell_size: Size,
   cover: Mask,            // what to smooth
   dots: Mask,             // where the screen was seen, which no later outline may take
@@ -24,17 +29,48 @@ const max_overhang = 6
 // more.
 const border = 2 + max_overhang + 2
 
-// Returns none if there are too few dots at the tile, apart from those of `earlier` outlines.
+// Returns the outline of the reading's photograph, and then those of other screens that it meets.
+// It has none if there are too few dots at the tile, apart from those of `earlier` outlines.
 //
-// `likely_area` guesses at the photograph's pixels, given how many of its guesses have been too
+// `likely_area` guesses at a photograph's pixels, given how many of its guesses have been too
 // small. It affects only how long this takes.
-pub fn find_outline(
+pub fn find_outlines(
   scan: Scan,
   thresholds: Thresholds,
   reading: Reading,
   earlier: [Outline],
+  likely_area: fn(Reading, Size) -> Rect,
+) -> List<Outline> {
+  var found = List<Outline>(), waiting: List<Reading> = [reading], done = 0
+  while done < waiting.size {
+    next = waiting[done]
+    done += 1
+    if earlier.any(each => each.has(next)) or found.any(each => each.has(next)) { continue }
+
+    others = Others { earlier, found }
+    scene =
+      scene_at(scan, thresholds, next, others, misses => likely_area(next, misses)) else continue
+    (outline, rivals) = scene.settled(scan, next)
+
+    // Rivals that lead nowhere aren't followed any further, so that this ends.
+    if done == 1 or outline is not none { waiting.extend(rivals) }
+    if outline is some(own) { found.push(own) }
+  }
+
+  found
+}
+
+// The outlines that have been made so far.
+data Others { earlier: [Outline], found: [Outline] }
+
+// All that's around the body at the reading's tile, or none if it has no dots.
+fn scene_at(
+  scan: Scan,
+  thresholds: Thresholds,
+  reading: Reading,
+  others: Others,
   likely_area: fn(Size) -> Rect,
-) -> Outline? {
+) -> Scene? {
   cell_size = cells.cell_size(reading.screen)
   page = scan.bounds.in_cells(cell_size)
   tile = reading.tile.in_cells(cell_size)
@@ -42,7 +78,7 @@ pub fn find_outline(
   // The photograph's size isn't known yet, so the window doubles on each side that it runs into.
   // That overshoots a lot, so cells are classified only as far out as they could matter.
   var window = tile.grown(tile.width()).within(page)
-  var known = classified(scan, thresholds, reading, window, earlier)
+  var known = classified(scan, thresholds, reading, window, others)
   var misses: Size = 0
   loop {
     limit = known.printed.window
@@ -52,19 +88,13 @@ pub fn find_outline(
     if not limit.contains(wanted) {
       likely = likely_area(misses).in_cells(cell_size).grown(border + max_overhang).joined(limit)
       wider = widened_toward(likely, wanted, 2).within(page)
-      known = classified(scan, thresholds, reading, wider, earlier)
+      known = classified(scan, thresholds, reading, wider, others)
       misses += 1
       continue
     }
 
     needed = (try body.bounds()).grown(border).within(page)
-    if window.contains(needed) {
-      outline = try scene.seen_through(needed).outline(body.seen_through(needed), cell_size)
-      inside = outline.cover.shrunk().shrunk()
-      if not is_typeset(scan, reading.screen, outline.dots, inside) { return outline }
-      return Outline { ..outline, dots: outline.cover, is_type: true }
-    }
-
+    if window.contains(needed) { return scene.seen_through(needed) }
     window = widened_toward(window, needed, 1).within(page)
   }
 }
@@ -85,19 +115,31 @@ pub fn has_start(gray: Picture, page: Rect, reading: Reading, earlier: [Outline]
   (size, window) = (cells.cell_size(reading.screen), start_window(reading, page))
   no_ink = Thresholds { ink_below: 0, solid_below: 0 }
   Contents { printed, dotted } = take cells.classify_piece(gray, no_ink, reading.screen, window)
-  scene = Scene(Contents { printed, dotted: apart_from(earlier, dotted, size) }, window)
+  ground = Ground { printed, dotted: apart_from(earlier, dotted, size), ceded: Mask.empty(window) }
+  scene = Scene(ground, window)
   scene.dotted.nearest_in(reading.tile.in_cells(size)) is not none
 }
+
+// A window's contents, less the cells that are `ceded` to other outlines.
+data Ground { printed: Mask, dotted: Mask, ceded: Mask }
 
 fn classified(
   scan: Scan,
   thresholds: Thresholds,
   reading: Reading,
   window: Rect,
-  earlier: [Outline],
-) -> Contents {
+  others: Others,
+) -> Ground {
   Contents { printed, dotted } = take cells.classify(scan, thresholds, reading.screen, window)
-  Contents { printed, dotted: apart_from(earlier, dotted, cells.cell_size(reading.screen)) }
+  size = cells.cell_size(reading.screen)
+  free = apart_from(others.found, apart_from(others.earlier, printed, size), size)
+  Ground { dotted: dotted.intersection(free), ceded: printed.without(free), printed: free }
+}
+
+// Whether the reading's tile is centered on its dots.
+pub fn Outline.has(self, reading: Reading) -> Bool {
+  Rect { left, top, right, bottom } = reading.tile
+  @has_dots_near((left + right) / 2, (top + bottom) / 2)
 }
 
 // Whether the pixel is in a dotted cell or beside one.
@@ -107,19 +149,41 @@ pub fn Outline.has_dots_near(self, x: Int, y: Int) -> Bool {
   [-1, 0, 1].any(dy => [-1, 0, 1].any(dx => @dots.has(column + dx, row + dy)))
 }
 
-// Leaves out of the cover any photograph that's set into this one, with a screen of its own.
-pub fn Outline.make_way_for(edit self, later: [Outline]) {
-  @cover = apart_from(later.filter(other => not other.is_type), @cover, @cell_size)
+// Its cover, less what `later` outlines cover. It keeps the rim of its own dots, unless that lies
+// on any far finer ones.
+pub fn Outline.cover_beside(self, earlier: [Outline], later: [Outline]) -> Mask {
+  var cover = copy @cover, own = @dots.grown().grown().intersection(@cover)
+  for other in later { remove(edit cover, @cell_size, other.cover, other.cell_size) }
+  cover = cover.union(own)
+  for others in [earlier, later] {
+    for other in others {
+      if not is_far_coarser(@cell_size, other.cell_size) { continue }
+      remove(edit cover, @cell_size, other.dots, other.cell_size)
+    }
+  }
+
+  cover.union(@dots)
 }
 
 fn apart_from(others: [Outline], take mask: Mask, size: Size) -> Mask {
   for other in others {
-    mask.retain_in(other.dots.window.scaled(other.cell_size).in_cells(size), (x, y) => {
-      not other.has_dots_near(x * size + size / 2, y * size + size / 2)
-    })
+    if not other.dots.window.scaled(other.cell_size).overlaps(mask.window.scaled(size)) { continue }
+
+    // The cells beside far coarser dots would reach well past the join.
+    taken = if is_far_coarser(other.cell_size, size) { copy other.dots } else { other.dots.grown() }
+    remove(edit mask, size, taken, other.cell_size)
   }
 
   mask
+}
+
+fn is_far_coarser(size: Size, other_size: Size) -> Bool { 2 * size >= 3 * other_size }
+
+// Removes the cells whose middles are in `taken`, which has cells of another size.
+fn remove(edit mask: Mask, size: Size, taken: Mask, taken_size: Size) {
+  mask.retain_in(taken.window.scaled(taken_size).in_cells(size), (x, y) => {
+    not taken.has(under(x, size, taken_size), under(y, size, taken_size))
+  })
 }
 
 // Adds its own size, divided by `divisor`, on each side where `needed` sticks out.
@@ -135,12 +199,18 @@ fn widened_toward(window: Rect, needed: Rect, divisor: Size) -> Rect {
 
 // What's printed in a window, seen with one screen in mind. The dotted cells are printed ones too.
 // `seem_dotted` also has the strays, of which type has a few, though hardly ever four together.
-data Scene { printed: Mask, seem_dotted: Mask, dotted: Mask }
+// What other screens have is `ceded`, and doesn't count as printed.
+data Scene { printed: Mask, seem_dotted: Mask, dotted: Mask, ceded: Mask }
 
-fn Scene.new(contents: Contents, window: Rect) -> Scene {
-  seem_dotted = contents.dotted.seen_through(window)
+fn Scene.new(ground: Ground, window: Rect) -> Scene {
+  seem_dotted = ground.dotted.seen_through(window)
   dotted = seem_dotted.intersection(seem_dotted.crowded())
-  Scene { printed: contents.printed.seen_through(window), seem_dotted, dotted }
+  Scene {
+    printed: ground.printed.seen_through(window),
+    seem_dotted,
+    dotted,
+    ceded: ground.ceded.seen_through(window),
+  }
 }
 
 fn Scene.seen_through(self, window: Rect) -> Scene {
@@ -148,6 +218,7 @@ fn Scene.seen_through(self, window: Rect) -> Scene {
     printed: @printed.seen_through(window),
     seem_dotted: @seem_dotted.seen_through(window),
     dotted: @dotted.seen_through(window),
+    ceded: @ceded.seen_through(window),
   }
 }
 
@@ -171,10 +242,58 @@ fn Scene.body_at(self, tile: Rect) -> (Mask, Rect)? {
   (joined.union(islands), try joined.union(cut_off).bounds())
 }
 
-fn Scene.outline(self, body: Mask, cell_size: Size) -> Outline? {
-  dots = body.intersection(@dotted)
-  if dots.size() < min_dotted_cells { return none }
+// Gives up the cells of any other screens, and outlines what's left. Returns their readings too.
+fn Scene.settled(self, scan: Scan, first: Reading) -> (Outline?, List<Reading>) {
+  (screen, cell_size) = (first.screen, cells.cell_size(first.screen))
+  (tile, window) = (first.tile.in_cells(cell_size), @printed.window)
+  (whole, _) = @body_at(tile) else panic("a scene has no body")
+  if whole.intersection(@dotted).size() < min_dotted_cells { return (none, []) }
 
+  bounds = whole.bounds() else panic("a body is empty")
+  steady = steady_cells(scan, screen, bounds).seen_through(window)
+  var rivals = List<Screen>(), leads = List<Reading>()
+  for rival in find_rivals(scan, screen, whole, @dotted, steady) {
+    is_known = rivals.any(each => each.is_like(rival.screen))
+    if not is_known and not is_beaten_at(scan, screen, rival) { continue }
+    if not is_known { rivals.push(rival.screen) }
+    leads.push(rival)
+  }
+
+  var scene = copy self
+  for rival in rivals {
+    scene = scene.without(lost_to(scan, screen, rival, bounds).seen_through(window))
+  }
+
+  (body, _) = scene.body_at(tile) else return (none, leads)
+  dots = body.intersection(scene.dotted)
+  if dots.size() < min_dotted_cells { return (none, leads) }
+
+  cover = scene.cover(body, dots)
+  has_join = cover.intersection(scene.ceded).size() > 0
+  is_type = is_typeset(scan, screen, dots, cover.shrunk().shrunk())
+  (
+    Outline {
+      first,
+      has_join,
+      cell_size,
+      cover,
+      dots: if is_type { cover } else { dots },
+      is_type,
+    },
+    leads,
+  )
+}
+
+fn Scene.without(self, lost: Mask) -> Scene {
+  Scene {
+    printed: @printed.without(lost),
+    seem_dotted: @seem_dotted.without(lost),
+    dotted: @dotted.without(lost),
+    ceded: @ceded.union(@printed.intersection(lost)),
+  }
+}
+
+fn Scene.cover(self, body: Mask, dots: Mask) -> Mask {
   // Ink that has no dots beyond it may be a heading or a dark border that the photograph touches.
   var inked = body.intersection(dots.spanned())
 
@@ -185,15 +304,14 @@ fn Scene.outline(self, body: Mask, cell_size: Size) -> Outline? {
   // The filter spreads those dots' ink a little way onto the paper. A fringe receives it, so that
   // the tone is kept, except where the fringe would pick up a blur of something else.
   fringe = inked.grown().without(@printed.without(inked).grown())
-
-  Outline { cell_size, cover: inked.union(fringe), dots }
+  inked.union(fringe)
 }
 
 fn Scene.overhangs(self, inked: Mask) -> Mask {
   touching = inked.grown()
   var near = copy touching
   for _ in 1..max_overhang { near = near.grown() }
-  @printed.without(inked).parts_where(part => {
+  @printed.union(@ceded).without(inked).parts_where(part => {
     touching.count_in(part) > 0 and near.count_in(part) == size_of(part)
   })
 }

@@ -6,18 +6,19 @@ import ./plain/outline as plain
 import ./plain/survey as plain_survey
 import ./press { blank_page, print_hatching, print_tint, print_type, rect, square_screen }
 
-const screen = square_screen(5.0, 45.0)
+const fine = square_screen(5.0, 45.0)
 const thresholds = Thresholds { ink_below: 188, solid_below: 109 }
 
 // The outline mustn't depend on the guess, whether that's far too small or far too large.
 fn outline_at(page: Picture, left: Int, top: Int, earlier: [Outline] = []) -> Outline? {
   perfect = Evidence { on_dots: (0.0, 0.0), halfway: (1000.0, 1000.0, 1000.0) }
-  sighting = Sighting.of(screen, perfect, for_dots) else panic("it wasn't accepted")
-  reading = Reading { tile: rect(left, top, 64, 64), screen, blur: 0.0, sighting }
-  outline = find_outline(Scan.of(page), thresholds, reading, earlier, _ => reading.tile)
-  expect outline == find_outline(Scan.of(page), thresholds, reading, earlier, _ => page.bounds())
-  expect outline is none or has_start(page, page.bounds(), reading, earlier)
-  outline
+  sighting = Sighting.of(fine, perfect, for_dots) else panic("it wasn't accepted")
+  reading = Reading { tile: rect(left, top, 64, 64), screen: fine, blur: 0.0, sighting }
+  found = find_outlines(Scan.of(page), thresholds, reading, earlier, (_, _) => reading.tile)
+  expect found
+    == find_outlines(Scan.of(page), thresholds, reading, earlier, (_, _) => page.bounds())
+  expect found.size <= 1 and (found.is_empty() or has_start(page, page.bounds(), reading, earlier))
+  found.first()
 }
 
 fn covered(outline: Outline?, area: Rect) -> Mask {
@@ -34,7 +35,7 @@ fn covers_none(outline: Outline?, area: Rect) -> Bool { covered(outline, area).s
 test "the outline reaches every edge of a photograph that's far larger than the tile" {
   photograph = rect(23, 31, 520, 90)
   var page = blank_page(600, 160)
-  print_tint(edit page, photograph, screen, each(0.15, 0.8))
+  print_tint(edit page, photograph, fine, each(0.15, 0.8))
 
   outline = outline_at(page, each(30, 470), 40)
   expect covers_all(outline, photograph)
@@ -43,7 +44,7 @@ test "the outline reaches every edge of a photograph that's far larger than the 
 
 test "a shadow is inside, but a caption, a drawing and a heading aren't" {
   var page = blank_page(300, 220)
-  print_tint(edit page, rect(20, 50, 180, 100), screen, 0.4)
+  print_tint(edit page, rect(20, 50, 180, 100), fine, 0.4)
   press.print(edit page, rect(100, 50, 40, 100), (_, _) => true)  // the shadow
   press.print(edit page, rect(20, 10, 180, 40), (_, _) => true)   // the heading's bar
   press.print(edit page, rect(200, 99, 40, 2), (_, _) => true)    // a line to the drawing
@@ -61,7 +62,7 @@ test "a caption on a white inset is left out" {
   var page = blank_page(220, 160)
   inset = rect(70, 60, 100, 40)
   press.print(edit page, page.bounds(), (x, y) => {
-    not (70.0 < x < 170.0 and 60.0 < y < 100.0) and press.is_dot(screen, x, y, 0.5)
+    not (70.0 < x < 170.0 and 60.0 < y < 100.0) and press.is_dot(fine, x, y, 0.5)
   })
 
   caption = rect(inset.left + 10, inset.top + 10, 80, 20)
@@ -74,7 +75,7 @@ test "dots that a highlight cuts off are inside" {
   var page = blank_page(200, 140)
   press.print(edit page, page.bounds(), (x, y) => {
     from_center = (x - 130.0).hypot(y - 70.0)
-    not (13.0 < from_center < 45.0) and press.is_dot(screen, x, y, 0.5)
+    not (13.0 < from_center < 45.0) and press.is_dot(fine, x, y, 0.5)
   })
 
   expect covers_all(outline_at(page, 0, 0), rect(120, 60, 20, 20))
@@ -82,7 +83,7 @@ test "dots that a highlight cuts off are inside" {
 
 test "a detail that sticks out a little is inside" {
   var page = blank_page(180, 120)
-  print_tint(edit page, rect(10, 10, 100, 100), screen, 0.4)
+  print_tint(edit page, rect(10, 10, 100, 100), fine, 0.4)
   detail = rect(110, 50, 35, 10)
   press.print(edit page, detail, (_, _) => true)
   expect covers_all(outline_at(page, 20, 20), detail)
@@ -90,27 +91,26 @@ test "a detail that sticks out a little is inside" {
 
 test "dots are outlined only once" {
   var page = blank_page(120, 120)
-  print_tint(edit page, rect(10, 10, 100, 100), screen, 0.4)
+  print_tint(edit page, rect(10, 10, 100, 100), fine, 0.4)
   first = outline_at(page, 10, 10) else panic("nothing was outlined")
   expect outline_at(page, 40, 40, [first]) is none
 }
 
 test "a few dots aren't a photograph" {
   var page = blank_page(100, 100)
-  print_tint(edit page, rect(30, 30, 22, 22), screen, 0.4)
+  print_tint(edit page, rect(30, 30, 22, 22), fine, 0.4)
   expect outline_at(page, 10, 10) is none
 }
 
 test "dots that lead from a highlight to far outside are judged as the plain version does" {
   var page = blank_page(700, 260)
   press.print(edit page, rect(0, 0, 250, 260), (x, y) => {
-    not (x > 60.0 and 100.0 < y < 160.0) and press.is_dot(screen, x, y, 0.5)
+    not (x > 60.0 and 100.0 < y < 160.0) and press.is_dot(fine, x, y, 0.5)
   })
 
-  print_tint(edit page, rect(90, 115, each(200, 600), 30), screen, 0.5)
-  reading = plain_survey.Reading { tile: rect(0, 0, 64, 64), screen, blur: 0.0 }
-  expected = plain.find_outline(page, plain_cells.thresholds_of(page), reading, [])
-    else panic("nothing was outlined")
+  print_tint(edit page, rect(90, 115, each(200, 600), 30), fine, 0.5)
+  reading = plain_survey.Reading { tile: rect(0, 0, 64, 64), screen: fine, blur: 0.0 }
+  expected = plain.find_outlines(page, plain_cells.thresholds_of(page), reading, [])[0]
   expect covered(outline_at(page, 0, 0), page.bounds())
     == press.mask_of(page.bounds(), (x, y) => expected.cover.has(x / 5, y / 5))
 }

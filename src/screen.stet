@@ -95,6 +95,17 @@ pub fn Screen.refined_by(self, clearest_first: [Screen]) -> Screen {
     else self
 }
 
+// How far the other screen's dots are from this one's after a step, as a share of that step. It's
+// measured from the finer of the two, since a coarse screen's dots may all be on a fine one's.
+pub fn Screen.distance_from(self, other: Screen) -> F64 {
+  (fine, coarse) = if @spacing() <= other.spacing() { (self, other) } else { (other, self) }
+  (u, v) = (coarse.nearest_dot(fine.u) - fine.u, coarse.nearest_dot(fine.v) - fine.v)
+  max(u.length(), v.length()) / fine.spacing()
+}
+
+// Whether they could be two measurements of one screen.
+pub fn Screen.is_like(self, other: Screen) -> Bool { @distance_from(other) < 0.05 }
+
 pub fn Screen.nearest_dot(self, shift: Shift) -> Shift {
   steps = @steps_in(shift)
   @u.scale(steps.x.round()) + @v.scale(steps.y.round())

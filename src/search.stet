@@ -2,7 +2,8 @@
 import cores
 import ./cells { Thresholds }
 import ./mask { Mask, is_among }
-import ./outline { Outline, find_outline, has_start, start_pixels }
+import ./outline { Outline, find_outlines, has_start, start_pixels }
+import ./phases { without_drift }
 import ./photograph { Photograph, Region }
 import ./picture { Rect }
 import ./scan { Scan }
@@ -15,7 +16,7 @@ import ./survey { Reading, Tile, read_middle }
 pub type Search {
   thresholds: Thresholds? = none,  // which a page without readings never needs
   readings: List<Reading> = [],    // by rank
-  firsts: List<Reading> = [],      // the one that started each outline
+  leads: List<Reading> = [],       // the one that led to each outline
   outlines: List<Outline> = [],
 }
 
@@ -30,11 +31,11 @@ pub fn Search.add(edit self, scan: Scan, more: [Reading]) -> Bool {
   had_readings = not @readings.is_empty()
   @readings.extend(more)
   @readings.sort_by(reading => reading.rank())
-  if had_readings and more.all(reading => @start_outline(scan, thresholds, reading) is none) {
+  if had_readings and more.all(reading => @start_outlines(scan, thresholds, reading).is_empty()) {
     return false
   }
 
-  @firsts.clear()
+  @leads.clear()
   @outlines.clear()
 
   // The tiles along a photograph's edges come last, and nearly all fail. So once one has, the
@@ -43,9 +44,10 @@ pub fn Search.add(edit self, scan: Scan, more: [Reading]) -> Bool {
   var screened_outlines = 0
   for at, reading in @readings {
     if has_starts[at] == false or is_inside_any(reading, @outlines) { continue }
-    if @start_outline(scan, thresholds, reading) is some(outline) {
-      @outlines.push(outline)
-      @firsts.push(reading)
+    found = @start_outlines(scan, thresholds, reading)
+    if not found.is_empty() {
+      @leads.grow_by(found.size, reading)
+      @outlines.append(found)
     } else if screened_outlines < @outlines.size {
       screen_edges(
         scan,
@@ -61,15 +63,19 @@ pub fn Search.add(edit self, scan: Scan, more: [Reading]) -> Bool {
   true
 }
 
-fn Search.start_outline(self, scan: Scan, thresholds: Thresholds, reading: Reading) -> Outline? {
-  earlier = @outlines[..@firsts.partition_point(first => first.rank() < reading.rank())]
-  if is_inside_any(reading, earlier) { return none }
-  find_outline(
+fn Search.start_outlines(
+  self,
+  scan: Scan,
+  thresholds: Thresholds,
+  reading: Reading,
+) -> List<Outline> {
+  earlier = @outlines[..@leads.partition_point(lead => lead.rank() < reading.rank())]
+  find_outlines(
     scan,
     thresholds,
     reading,
     earlier,
-    misses => likely_area(reading, @readings, earlier, misses),
+    (first, misses) => likely_area(first, @readings, earlier, misses),
   )
 }
 
@@ -119,19 +125,24 @@ pub fn Search.is_curious_about(self, tile: Tile, page: Rect) -> Bool {
   })
 }
 
-// The numbers of the outlines that are of photographs.
-fn Search.treated(self) -> List<Int> {
-  List.filled_by(@outlines.size, at => at).filter(at => not @outlines[at].is_type)
+// The outlines that are of photographs, once each has made way for the others.
+fn Search.treated(self) -> List<Outline> {
+  var treated = @outlines.filter(outline => not outline.is_type)
+  covers = List.filled_by(treated.size, at => {
+    treated[at].cover_beside(treated[..at], treated[at + 1..])
+  })
+
+  for at, cover in take covers { treated[at].cover = cover }
+  treated
 }
 
-// Returns a region for each of those outlines.
+// Returns a region for each of those.
 pub fn Search.regions(self, scan: Scan) -> List<Region> {
-  @treated().map(at => {
-    (outline, first) = (@outlines[at], @firsts[at])
+  @treated().map(outline => {
     bounds = outline.cover.bounds() else panic("an outline covers nothing")
     area = bounds.scaled(outline.cell_size).within(scan.bounds)
-    screen = measured_screen(scan, first, @readings, outline)
-    Region { area, screen, tile: first.tile, sighting: first.sighting }
+    screen = measured_screen(scan, @readings, outline)
+    Region { area, screen, tile: outline.first.tile, sighting: outline.first.sighting }
   })
 }
 
@@ -139,11 +150,9 @@ pub fn Search.regions(self, scan: Scan) -> List<Region> {
 pub fn Search.photographs(self, scan: Scan, regions: [Region]) -> List<Photograph> {
   var order = List.filled_by(regions.size, at => at), photographs = List<Photograph>()
   order.sort_by(at => (regions[at].area.top, regions[at].area.left))
-  treated = @treated()
+  outlines = @treated()
   for at in order {
-    var outline = copy @outlines[treated[at]]
-    outline.make_way_for(@outlines[treated[at] + 1..])
-    photographs.push(Photograph(scan, regions[at], outline, photographs))
+    photographs.push(Photograph(scan, regions[at], outlines[at], photographs))
   }
 
   photographs
@@ -163,7 +172,7 @@ fn likely_area(first: Reading, readings: [Reading], earlier: [Outline], misses: 
   }
 
   spacing = first.screen.spacing()
-  var tiles = List<Rect>(), window = first.tile.in_cells(tile_size)
+  var tiles: List<Rect> = [first.tile.in_cells(tile_size)], window = tiles[0]
   for reading in readings {
     if (reading.screen.spacing() - spacing).abs() > 0.1 * spacing { continue }
     if limit?.overlaps(reading.tile) == false or is_inside_any(reading, earlier) { continue }
@@ -189,8 +198,14 @@ fn likely_area(first: Reading, readings: [Reading], earlier: [Outline], misses: 
 const min_likely_tiles = 100
 const usual_photographs = 5
 
-fn measured_screen(scan: Scan, first: Reading, readings: [Reading], outline: Outline) -> Screen {
-  inside = readings.filter(reading => is_inside(reading, outline)).sorted_by(each => each.blur)
+fn measured_screen(scan: Scan, readings: [Reading], outline: Outline) -> Screen {
+  // Tiles that lie across a join measure a mixture of both screens.
+  first = outline.first
+  if outline.has_join {
+    return without_drift(scan, first.screen, outline.dots.shrunk())
+  }
+
+  inside = readings.filter(reading => outline.has(reading)).sorted_by(each => each.blur)
   voted = first.screen.refined_by(inside.map(reading => reading.screen))
 
   cells = outline.dots.bounds() else panic("an outline has no dots")
@@ -199,7 +214,11 @@ fn measured_screen(scan: Scan, first: Reading, readings: [Reading], outline: Out
 
   // A detail at the middle can skew it as much as an edge does, but then it's much less clear.
   middle = read_middle(scan, patch, first.source.is_coarse) else return voted
-  if middle.blur < 2.0 * first.blur { voted.refined_by([middle.screen]) } else { voted }
+  if middle.blur < 2.0 * first.blur and outline.has(middle) {
+    voted.refined_by([middle.screen])
+  } else {
+    voted
+  }
 }
 
 // In a small patch, even the clearest tiles may be only quarters, or lie across an edge and so
@@ -212,10 +231,5 @@ fn is_measured_well(patch: Rect, first: Reading, clearest: [Reading]) -> Bool {
 }
 
 fn is_inside_any(reading: Reading, outlines: [Outline]) -> Bool {
-  outlines.any(outline => is_inside(reading, outline))
-}
-
-fn is_inside(reading: Reading, outline: Outline) -> Bool {
-  Rect { left, top, right, bottom } = reading.tile
-  outline.has_dots_near((left + right) / 2, (top + bottom) / 2)
+  outlines.any(outline => outline.has(reading))
 }

@@ -75,6 +75,18 @@ pub fn read_middle(scan: Scan, patch: Rect, is_coarse: Bool) -> Reading? {
   none
 }
 
+// Reads the part of a patch that's around a spot, for fine dots or else for coarse ones.
+pub fn read_patch(scan: Scan, patch: Rect, spot: Rect) -> Reading? {
+  require scan.bounds.contains(patch)
+
+  reach = (tile_size + 3 * margin) / 2
+  if read_middle(scan, spot.grown(reach).within(patch), false) is some(fine) { return fine }
+
+  coarse = try read_middle(scan, spot.grown(2 * reach).within(patch), true)
+  source = Tile { ..coarse.source, is_coarse: true }
+  if is_coarse_screen(coarse.screen) { Reading { ..coarse, source } } else { none }
+}
+
 // A band is looked at this many pixels at a time, so that a wide one stays in the cache.
 const block_width = 80 * tile_size
 

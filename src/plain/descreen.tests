@@ -6,10 +6,11 @@ import ./cells
 import ./excerpt { Excerpt }
 import ./kernel { Kernel }
 import ./lettering { restore_lettering }
-import ./outline { Outline, find_outline }
+import ./outline { Outline, find_outlines }
 import ../picture { Picture, Rect }
 import ../screen { Screen }
 import ./survey { Reading, read_middle, survey }
+import ./waves { without_drift }
 
 // `area` is the rectangle around a photograph, in pixels.
 pub data Region { area: Rect, screen: Screen }
@@ -42,29 +43,31 @@ fn find_photographs(gray: Picture) -> List<Photograph> {
   readings = survey(gray)
   thresholds = cells.thresholds_of(gray)
 
-  var outlines = List<Outline>(), regions = List<Region>()
+  var outlines = List<Outline>(), photographs = List<Photograph>()
   for reading in readings {
-    if outlines.any(outline => is_inside(reading, outline)) { continue }
-    outline = find_outline(gray, thresholds, reading, outlines) else continue
-    bounds = outline.cover.bounds() else panic("an outline covers nothing")
-    area = bounds.scaled(outline.cell_size).within(gray.bounds())
-    regions.push(Region { area, screen: measured_screen(gray, reading, readings, outline) })
-    outlines.push(outline)
+    outlines.append(find_outlines(gray, thresholds, reading, outlines))
   }
 
-  for i in 0..outlines.size { outlines[i].make_way_for(outlines[i + 1..]) }
-
-  var photographs = List<Photograph>()
-  for i, outline in take outlines {
-    if not outline.is_type { photographs.push(Photograph { region: regions[i], outline }) }
+  outlines.retain(outline => not outline.is_type)
+  for i, outline in outlines {
+    cover = outline.cover_beside(outlines[..i], outlines[i + 1..])
+    bounds = cover.bounds() else panic("an outline covers nothing")
+    area = bounds.scaled(outline.cell_size).within(gray.bounds())
+    region = Region { area, screen: measured_screen(gray, readings, outline) }
+    photographs.push(Photograph { region, outline: Outline { ..outline, cover } })
   }
 
   photographs.sort_by(found => (found.region.area.top, found.region.area.left))
   photographs
 }
 
-fn measured_screen(gray: Picture, first: Reading, readings: [Reading], outline: Outline) -> Screen {
-  inside = readings.filter(reading => is_inside(reading, outline)).sorted_by(each => each.blur)
+fn measured_screen(gray: Picture, readings: [Reading], outline: Outline) -> Screen {
+  first = outline.first
+  if outline.has_join {
+    return without_drift(gray, first.screen, outline.dots.crowded(9))
+  }
+
+  inside = readings.filter(reading => outline.has(reading)).sorted_by(each => each.blur)
   voted = first.screen.refined_by(inside.map(reading => reading.screen))
 
   // A small patch is measured at its middle, unless the clearest quarter of its readings are of
@@ -77,15 +80,12 @@ fn measured_screen(gray: Picture, first: Reading, readings: [Reading], outline: 
   for voter in inside.first_items(inside.size.ceil_div(4)) {
     if voter.tile.width() >= side and patch.contains(voter.tile.grown(margin)) { continue }
     middle = read_middle(gray, patch, first.is_coarse) else break
-    if middle.blur < 2.0 * first.blur { return voted.refined_by([middle.screen]) }
+    if middle.blur < 2.0 * first.blur and outline.has(middle) {
+      return voted.refined_by([middle.screen])
+    }
   }
 
   voted
-}
-
-fn is_inside(reading: Reading, outline: Outline) -> Bool {
-  Rect { left, top, right, bottom } = reading.tile
-  outline.has_dots_near((left + right) / 2, (top + bottom) / 2)
 }
 
 // Rows are filtered in bands of this many, each on any core.

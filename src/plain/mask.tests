@@ -64,17 +64,22 @@ pub fn Mask.crowded(self, count: u8) -> Mask {
   Mask { window: @window, cells }
 }
 
-// Splits the set into parts whose cells touch, and keeps the parts that pass the test.
-pub fn Mask.parts_where(self, keep: fn([Cell]) -> Bool) -> Mask {
-  var unseen = copy self, kept = Mask(@window, (_, _) => false)
+// Splits the set into parts whose cells touch.
+pub fn Mask.parts(self) -> List<List<Cell>> {
+  var unseen = copy self, parts = List<List<Cell>>()
   @each_cell((x, y) => {
-    if unseen.has(x, y) {
-      part = unseen.remove_part((x, y))
-      if keep(part) {
-        for (each_x, each_y) in part { kept.cells[@window.index(each_x, each_y)] = true }
-      }
-    }
+    if unseen.has(x, y) { parts.push(unseen.remove_part((x, y))) }
   })
+
+  parts
+}
+
+pub fn Mask.parts_where(self, keep: fn([Cell]) -> Bool) -> Mask {
+  var kept = Mask(@window, (_, _) => false)
+  for part in @parts() {
+    if not keep(part) { continue }
+    for (x, y) in part { kept.cells[@window.index(x, y)] = true }
+  }
 
   kept
 }

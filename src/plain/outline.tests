@@ -1,12 +1,17 @@
 // Follows the dots outward from a measured tile, to the edges of the photograph that it's in.
-import ./cells { Thresholds }
+import ./cells { Thresholds, under }
 import ./mask { Mask }
 import ../picture { Picture, Rect }
+import ./rivals { find_rivals, is_beaten_at, lost_to }
+import ../screen { Screen }
 import ./survey { Reading }
 import ./typeset { is_typeset }
+import ./waves { steady_cells }
 
 // Both masks are of cells that are `cell_size` pixels wide.
 pub data Outline {
+  first: Reading,  // the one that it was started from
+  has_join: Bool,  // whether it meets another outline's dots
   cell_size: Size,
   cover: Mask,            // what to smooth
   dots: Mask,             // where the screen was seen, which no later outline may take
@@ -23,13 +28,30 @@ const max_overhang = 6
 // more.
 const border = 2 + max_overhang + 2
 
-// Returns none if there are too few dots at the tile, apart from those of `earlier` outlines.
-pub fn find_outline(
+// Returns the outline of the reading's photograph, and then those of other screens that it meets.
+// It has none if there are too few dots at the tile, apart from those of `earlier` outlines.
+pub fn find_outlines(
   gray: Picture,
   thresholds: Thresholds,
   reading: Reading,
   earlier: [Outline],
-) -> Outline? {
+) -> List<Outline> {
+  var all = copy earlier, waiting: List<Reading> = [reading], done = 0
+  while done < waiting.size {
+    next = waiting[done]
+    done += 1
+    if all.any(each => each.has(next)) { continue }
+
+    scene = scene_at(gray, thresholds, next, all) else continue
+    (outline, rivals) = scene.settled(gray, next)
+    if done == 1 or outline is not none { waiting.extend(rivals) }
+    if outline is some(own) { all.push(own) }
+  }
+
+  all.split_off(earlier.size)
+}
+
+fn scene_at(gray: Picture, thresholds: Thresholds, reading: Reading, earlier: [Outline]) -> Scene? {
   cell_size = cells.cell_size(reading.screen)
   page = gray.bounds().in_cells(cell_size)
   tile = reading.tile.in_cells(cell_size)
@@ -40,15 +62,15 @@ pub fn find_outline(
     scene = Scene(gray, thresholds, reading, window, earlier)
     body = try scene.body_at(tile)
     needed = (try body.bounds()).grown(border).within(page)
-    if needed.within(window) == needed {
-      outline = try scene.outline(body, cell_size)
-      inside = outline.cover.crowded(9).crowded(9)
-      if not is_typeset(gray, reading.screen, cell_size, outline.dots, inside) { return outline }
-      return Outline { ..outline, dots: outline.cover, is_type: true }
-    }
-
+    if needed.within(window) == needed { return Scene(gray, thresholds, reading, needed, earlier) }
     window = doubled_toward(window, needed).within(page)
   }
+}
+
+// Whether the reading's tile is centered on its dots.
+pub fn Outline.has(self, reading: Reading) -> Bool {
+  Rect { left, top, right, bottom } = reading.tile
+  @has_dots_near((left + right) / 2, (top + bottom) / 2)
 }
 
 // Whether the pixel is in a dotted cell or beside one.
@@ -77,19 +99,27 @@ pub fn Outline.runs_in(self, area: Rect) -> List<Rect> {
   runs
 }
 
-// Leaves out of the cover any photograph that's set into this one, with a screen of its own.
-pub fn Outline.make_way_for(edit self, later: [Outline]) {
-  @cover = apart_from(later.filter(other => not other.is_type), @cover, @cell_size)
+// Its cover, less what `later` outlines cover. It keeps the rim of its own dots, unless that lies
+// on any far finer ones.
+pub fn Outline.cover_beside(self, earlier: [Outline], later: [Outline]) -> Mask {
+  (size, rim) = (@cell_size, @dots.grown().grown())
+  finer = (earlier + later).filter(other => 2 * size >= 3 * other.cell_size)
+  Mask(@cover.window, (x, y) => {
+    is_covered = later.any(other => other.has_under(other.cover, x, y, size))
+    is_on_finer = finer.any(other => other.has_under(other.dots, x, y, size))
+    @dots.has(x, y) or (@cover.has(x, y) and not is_on_finer and (rim.has(x, y) or not is_covered))
+  })
 }
 
-fn apart_from(others: [Outline], take mask: Mask, size: Size) -> Mask {
-  for other in others {
-    if other.dots.window.scaled(other.cell_size).overlaps(mask.window.scaled(size)) {
-      mask.retain((x, y) => not other.has_dots_near(x * size + size / 2, y * size + size / 2))
-    }
-  }
+// Whether one of its masks has the middle of a cell of another size.
+fn Outline.has_under(self, mask: Mask, x: Int, y: Int, size: Size) -> Bool {
+  mask.has(under(x, size, @cell_size), under(y, size, @cell_size))
+}
 
-  mask
+// Whether a cell of another outline is on its dots, or beside them unless they're far coarser.
+fn Outline.holds(self, x: Int, y: Int, size: Size) -> Bool {
+  if 2 * @cell_size >= 3 * size { return @has_under(@dots, x, y, size) }
+  @has_dots_near(x * size + size / 2, y * size + size / 2)
 }
 
 fn doubled_toward(window: Rect, needed: Rect) -> Rect {
@@ -103,7 +133,8 @@ fn doubled_toward(window: Rect, needed: Rect) -> Rect {
 
 // What's printed in a window, seen with one screen in mind. The dotted cells are printed ones too.
 // `seem_dotted` also has the strays, of which type has a few, though hardly ever four together.
-data Scene { printed: Mask, seem_dotted: Mask, dotted: Mask }
+// What other screens have is `ceded`, and doesn't count as printed.
+data Scene { printed: Mask, seem_dotted: Mask, dotted: Mask, ceded: Mask }
 
 fn Scene.new(
   gray: Picture,
@@ -116,8 +147,47 @@ fn Scene.new(
   contents = cells.classify(gray, thresholds, reading.screen, window)
   printed = Mask(window, (x, y) => contents[window.index(x, y)] is not :blank)
   repeating = Mask(window, (x, y) => contents[window.index(x, y)] is :dotted)
-  dotted = apart_from(earlier, repeating, size)
-  Scene { printed, seem_dotted: dotted, dotted: dotted.intersection(dotted.crowded(4)) }
+  ceded =
+    printed.intersection(Mask(window, (x, y) => earlier.any(other => other.holds(x, y, size))))
+  seem_dotted = repeating.without(ceded)
+  dotted = seem_dotted.intersection(seem_dotted.crowded(4))
+  Scene { printed: printed.without(ceded), seem_dotted, dotted, ceded }
+}
+
+// Gives up the cells of any other screens, and outlines what's left. Returns their readings too.
+fn Scene.settled(self, gray: Picture, first: Reading) -> (Outline?, List<Reading>) {
+  (screen, cell_size) = (first.screen, cells.cell_size(first.screen))
+  (tile, window) = (first.tile.in_cells(cell_size), @printed.window)
+  whole = @body_at(tile) else panic("a scene has no body")
+  if whole.intersection(@dotted).size() < min_dotted_cells { return (none, []) }
+
+  var scene = copy self, rivals = List<Screen>(), leads = List<Reading>()
+  for rival in find_rivals(gray, screen, whole, @dotted, steady_cells(gray, screen, window)) {
+    if rivals.any(each => each.is_like(rival.screen)) {
+      leads.push(rival)
+    } else if is_beaten_at(gray, screen, rival) {
+      rivals.push(rival.screen)
+      leads.push(rival)
+      won = lost_to(gray, screen, rival.screen, whole.bounds() else panic("a body is empty"))
+      lost = Mask(window, (x, y) => won.has(x, y) and @printed.has(x, y))
+      scene = Scene {
+        printed: scene.printed.without(lost),
+        seem_dotted: scene.seem_dotted.without(lost),
+        dotted: scene.dotted.without(lost),
+        ceded: scene.ceded.union(lost),
+      }
+    }
+  }
+
+  body = scene.body_at(tile) else return (none, leads)
+  dots = body.intersection(scene.dotted)
+  if dots.size() < min_dotted_cells { return (none, leads) }
+
+  cover = scene.cover(body, dots)
+  has_join = cover.intersection(scene.ceded).size() > 0
+  is_type = is_typeset(gray, screen, cell_size, dots, cover.crowded(9).crowded(9))
+  held = if is_type { copy cover } else { dots }
+  (Outline { first, has_join, cell_size, cover, dots: held, is_type }, leads)
 }
 
 // The dots at the tile, and all that's joined to them by more dots or by broad ink, as in a shadow.
@@ -139,10 +209,7 @@ fn Scene.islands(self, gaps: Mask, body: Mask) -> Mask {
   })
 }
 
-fn Scene.outline(self, body: Mask, cell_size: Size) -> Outline? {
-  dots = body.intersection(@dotted)
-  if dots.size() < min_dotted_cells { return none }
-
+fn Scene.cover(self, body: Mask, dots: Mask) -> Mask {
   // Ink that has no dots beyond it may be a heading or a dark border that the photograph touches.
   var inked = body.intersection(dots.spanned())
 
@@ -153,15 +220,14 @@ fn Scene.outline(self, body: Mask, cell_size: Size) -> Outline? {
   // The filter spreads those dots' ink a little way onto the paper. A fringe receives it, so that
   // the tone is kept, except where the fringe would pick up a blur of something else.
   fringe = inked.grown().without(@printed.without(inked).grown())
-
-  Outline { cell_size, cover: inked.union(fringe), dots }
+  inked.union(fringe)
 }
 
 fn Scene.overhangs(self, inked: Mask) -> Mask {
   touching = inked.grown()
   var near = copy touching
   for _ in 1..max_overhang { near = near.grown() }
-  @printed.without(inked).parts_where(part => {
+  @printed.union(@ceded).without(inked).parts_where(part => {
     touching.count_in(part) > 0 and near.count_in(part) == part.size
   })
 }

@@ -37,6 +37,14 @@ pub fn read_middle(gray: Picture, patch: Rect, is_coarse: Bool) -> Reading? {
   none
 }
 
+// Reads the part of a patch that's around a spot, for fine dots or else for coarse ones.
+pub fn read_patch(gray: Picture, patch: Rect, spot: Rect) -> Reading? {
+  if read_middle(gray, spot.grown(44).within(patch), false) is some(fine) { return fine }
+
+  coarse = try read_middle(gray, spot.grown(88).within(patch), true)
+  if is_coarse_screen(coarse.screen) { coarse } else { none }
+}
+
 // At this size, a table of small type can repeat almost squarely, so "almost" isn't enough.
 fn is_coarse_screen(screen: Screen) -> Bool {
   (a, b) = (screen.u.length(), screen.v.length())

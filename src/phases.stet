@@ -1,0 +1,208 @@
+// Says where a screen's waves keep in step from cell to cell, as they do under its own dots.
+//
+// That takes more than one cell to tell. But unlike a comparison of shifted copies, it's strict
+// about the spacing and the angle, and isn't upset by what the dots show.
+import cores
+import math { tau }
+import vectors { vec2 }
+import cpu/simd512
+import ./cells
+import ./mask { Mask }
+import ./picture { Rect }
+import ./scan { Scan }
+import ./screen { Screen }
+import ./waves { Tuner }
+
+// Every cell gets about the same say: its arrow is made this long, unless it's as faint as grain.
+const unit = 64
+const grain: F32 = 1.5
+
+// A screen that's a tenth off drifts through a whole repeat in about twice this many cells.
+const steady_reach = 4
+
+// The cells whose two waves are both in step with those around them.
+pub fn steady_cells(scan: Scan, screen: Screen, window: Rect) -> Mask {
+  bands = in_bands(scan, screen, window, steady_reach, (band, waves) => {
+    (first, second) = (waves.0.are_steady(), waves.1.are_steady())
+    var steady = Mask.empty(band)
+    for y in band.top..band.bottom {
+      start = waves.0.window.index(0, y)
+      steady.set_row(y, x => first[start + x] & second[start + x])
+    }
+
+    steady
+  })
+
+  var steady = Mask.empty(window)
+  for band in bands { steady.add_rows(band) }
+  steady
+}
+
+// The crests are taken from this far around a cell, so that it's judged by the dots well inside a
+// photograph, even at a join.
+const strength_reach = 6
+
+// The strength of dots that are perfectly in step.
+pub const full_strength = 2 * unit
+
+// How far each cell's arrows go the way of those around it, row by row.
+pub fn strengths(scan: Scan, screen: Screen, window: Rect) -> List<i16> {
+  bands = in_bands(scan, screen, window, strength_reach, (band, waves) => {
+    (first, second) = (waves.0.strengths(), waves.1.strengths())
+    var both = List<i16>()
+    for y in band.top..band.bottom {
+      start = waves.0.window.index(0, y)
+      for at in start + band.left..start + band.right { both.push(first[at] + second[at]) }
+    }
+
+    both
+  })
+
+  bands.flatten()
+}
+
+// The drift is measured between cells that are this far apart.
+const drift_reach = 2
+
+// Corrects a screen that's slightly off, so that its crests don't drift over the cells of `dots`.
+pub fn without_drift(scan: Scan, screen: Screen, dots: Mask) -> Screen {
+  bands = in_bands(scan, screen, dots.window, drift_reach, (band, waves) => {
+    own = dots.seen_through(band)
+    [waves.0, waves.1].map(arrows => {
+      (arrows.turn(own, dots, drift_reach, 0), arrows.turn(own, dots, 0, drift_reach))
+    })
+  })
+
+  // How many of each wave's crests there are to a pixel, across and down.
+  (across, down) = (screen.steps_in(vec2(1.0, 0.0)), screen.steps_in(vec2(0.0, 1.0)))
+  rates = List.filled_by(2, wave => {
+    drift =
+      vec2(angle_of(bands.map(band => band[wave].0)), angle_of(bands.map(band => band[wave].1)))
+    vec2(across.component(wave), down.component(wave))
+      - drift.scale(1.0 / (tau * F64(drift_reach * cells.cell_size(screen))))
+  })
+
+  area = 1.0 / rates[0].cross(rates[1])
+  (u, v) = (vec2(rates[1].y, -rates[1].x), vec2(-rates[0].y, rates[0].x))
+  Screen.from_steps(u.scale(area), v.scale(area)) else screen
+}
+
+fn angle_of(turns: [(Int, Int)]) -> F64 {
+  F64(turns.sum(turn => turn.1)).atan2(F64(turns.sum(turn => turn.0)))
+}
+
+// Bands are this many cells high, and each is measured on any core.
+const band_height = 32
+
+fn in_bands<T: Copy + Owned>(
+  scan: Scan,
+  screen: Screen,
+  window: Rect,
+  reach: Size,
+  judge: concurrent fn(Rect, (Arrows, Arrows)) -> T,
+) -> List<T> {
+  tuner = Tuner(screen, scan.bounds, window.grown(reach))
+  cores.map(window.bands(band_height), band => {
+    waves = tuner.measure(scan, band.grown(reach))
+    judge(
+      band,
+      (
+        Arrows(waves.window, waves.across[0], waves.down[0]),
+        Arrows(waves.window, waves.across[1], waves.down[1]),
+      ),
+    )
+  })
+}
+
+// One wave's arrow in each cell of `window`, row by row.
+type Arrows { window: Rect, across: List<i16>, down: List<i16>, lengths: List<i16> }
+
+simd fn Arrows.new(window: Rect, across: [F32], down: [F32]) -> Arrows {
+  require down.size == across.size
+
+  simd512.enable()
+  var xs = List.filled(across.size, i16(0)), ys = List.filled(across.size, i16(0))
+  var lengths = List.filled(across.size, i16(0))
+  for at in 0..across.size {
+    square = across[at] * across[at] + down[at] * down[at]
+    scale = F32(unit) / (square + grain * grain).sqrt()
+    xs[at] = i16((across[at] * scale).to_int_clamped(-unit, unit))
+    ys[at] = i16((down[at] * scale).to_int_clamped(-unit, unit))
+    lengths[at] = i16((square.sqrt() * scale).to_int_clamped(0, unit))
+  }
+
+  Arrows { window, across: xs, down: ys, lengths }
+}
+
+// An arrow that shows how the arrows turn, from the cells of `from` to those of `to` a step away.
+fn Arrows.turn(self, from: Mask, to: Mask, dx: Int, dy: Int) -> (Int, Int) {
+  var along = 0, aside = 0
+  from.each_cell((x, y) => {
+    if not to.has(x + dx, y + dy) { return }
+    (a, b) = (@window.index(x, y), @window.index(x + dx, y + dy))
+    along += Int(@across[a]) * @across[b] + Int(@down[a]) * @down[b]
+    aside += Int(@across[a]) * @down[b] - Int(@down[a]) * @across[b]
+  })
+
+  (along, aside)
+}
+
+// The totals over a square around each cell, for those that are `reach` in from the window's edges.
+fn Arrows.summed(self, reach: Size) -> Arrows {
+  width = @window.width()
+  Arrows {
+    window: @window,
+    across: run_totals(run_totals(@across, width, reach), 1, reach),
+    down: run_totals(run_totals(@down, width, reach), 1, reach),
+    lengths: run_totals(run_totals(@lengths, width, reach), 1, reach),
+  }
+}
+
+// No total can wrap, since it's of at most 13 by 13 arrows.
+simd fn run_totals(values: [i16], step: Size, reach: Size) -> List<i16> {
+  simd512.enable()
+  var totals = List.filled(values.size, i16(0))
+  edit middle = totals[reach * step..values.size - reach * step]
+  for i in 0..=2 * reach {
+    next = values[i * step..][..middle.size]
+    for at in 0..middle.size { middle[at] = middle[at] +% next[at] }
+  }
+
+  totals
+}
+
+// The arrows around a cell have to add up to 3/5 of their lengths, and to be more than those of one
+// mark on bare paper. Its own has to go half a unit their way.
+simd fn Arrows.are_steady(self) -> List<Bool> {
+  simd512.enable()
+  (sums, size) = (@summed(steady_reach), @across.size)
+  (xs, ys, lengths) = (sums.across[..size], sums.down[..size], sums.lengths[..size])
+  (own_xs, own_ys) = (@across[..size], @down[..size])
+  var steady = List.filled(size, false)
+  for at in 0..size {
+    (x, y) = (F32(xs[at]), F32(ys[at]))
+    length = (x * x + y * y).sqrt()
+    steady[at] = (length >= 0.6 * F32(lengths[at]))
+      & (length >= F32(12 * unit))
+      & (F32(own_xs[at]) * x + F32(own_ys[at]) * y >= F32(unit / 2) * length)
+  }
+
+  steady
+}
+
+// Where the arrows around a cell add up to under a quarter of what they could, it counts for less.
+simd fn Arrows.strengths(self) -> List<i16> {
+  simd512.enable()
+  (sums, size, side) = (@summed(strength_reach), @across.size, 2 * strength_reach + 1)
+  (xs, ys) = (sums.across[..size], sums.down[..size])
+  (own_xs, own_ys) = (@across[..size], @down[..size])
+  var strengths = List.filled(size, i16(0))
+  for at in 0..size {
+    (x, y) = (F32(xs[at]), F32(ys[at]))
+    length = max((x * x + y * y).sqrt(), F32(side * side * unit / 4))
+    along = (F32(own_xs[at]) * x + F32(own_ys[at]) * y) / length
+    strengths[at] = i16(along.to_int_clamped(-unit, unit))
+  }
+
+  strengths
+}

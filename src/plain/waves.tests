@@ -1,0 +1,172 @@
+// Measures a screen's two waves in each cell, and says where they keep in step.
+//
+// Sums of floats are made in the tuned version's order, so that both round alike.
+import math { tau }
+import vectors { vec2 }
+import ./cells
+import ./mask { Mask }
+import ../picture { Picture, Rect }
+import ../screen { Screen }
+
+// A wave is an arrow, whose length is in levels of tone and whose direction is where its crests
+// lie.
+pub data Cell { waves: [(F32, F32); 2], tone: F32 }
+
+// Returns the cells of `window` row by row. Those beyond the page are all 0.
+pub fn measure(gray: Picture, screen: Screen, window: Rect) -> List<Cell> {
+  size = cells.cell_size(screen)
+  var found =
+    List.filled(window.width() * window.height(), Cell { waves: [(0.0, 0.0); 2], tone: 0.0 })
+  on_page = window.within(gray.bounds().in_cells(size))
+
+  // A cell counts half of each neighbor too, and its own middle most.
+  weights = List.filled_by(2 * size, at => {
+    F32((F64(size) - (F64(at - size) + 0.5).abs()) / F64(size * size))
+  })
+
+  left = on_page.left * size - size.ceil_div(2)
+  across = List.filled_by((on_page.width() + 1) * size, x => turns(screen, left + x, 0))
+  for row in on_page.top..on_page.bottom {
+    top = row * size - size.ceil_div(2)
+    var columns = List.filled(across.size, [F32(0); 5]), flat = [F32(0); 5]
+    for y, weight in weights {
+      (down, pixels) = (turns(screen, 0, top + y), gray.row(mirrored(top + y, gray.height)))
+      for part in 0..5 { flat[part] += weight * down[part] }
+      for x, edit column in columns {
+        tone = F32(pixels[mirrored(left + x, gray.width)])
+        for part in 0..5 { column[part] += weight * down[part] * tone }
+      }
+    }
+
+    for column in on_page.left..on_page.right {
+      var sums = [F32(0); 5], flat_across = [F32(0); 5]
+      for at, weight in weights {
+        x = (column - on_page.left) * size + at
+        for part, value in turned(columns[x], across[x]) { sums[part] += weight * value }
+        for part, turn in across[x] { flat_across[part] += weight * turn }
+      }
+
+      // What a flat tone would give is taken out.
+      leaks = turned(flat, flat_across)
+      net = List.filled_by(4, part => sums[part] - sums[4] * leaks[part])
+      found[window.index(column, row)] = Cell {
+        waves: [(net[0], net[1]), (net[2], net[3])],
+        tone: sums[4],
+      }
+    }
+  }
+
+  found
+}
+
+// The cosine and the sine of each wave, and 1 for the tone.
+fn turns(screen: Screen, x: Int, y: Int) -> [F32; 5] {
+  steps = screen.steps_in(vec2(F64(x), F64(y)))
+  (a, b) = (steps.x * tau, steps.y * tau)
+  [F32(a.cos()), F32(a.sin()), F32(b.cos()), F32(b.sin()), 1.0]
+}
+
+fn turned(a: [F32; 5], by: [F32; 5]) -> [F32; 5] {
+  [
+    a[0] * by[0] - a[1] * by[1],
+    a[0] * by[1] + a[1] * by[0],
+    a[2] * by[2] - a[3] * by[3],
+    a[2] * by[3] + a[3] * by[2],
+    a[4],
+  ]
+}
+
+fn mirrored(position: Int, size: Int) -> Int {
+  folded = position.floor_mod(2 * size)
+  min(folded, 2 * size - 1 - folded)
+}
+
+// A wave's arrow is made 64 long, unless it's as faint as grain.
+data Arrow { x: Int, y: Int, length: Int }
+
+fn arrow_of(wave: (F32, F32)) -> Arrow {
+  square = wave.0 * wave.0 + wave.1 * wave.1
+  scale = 64.0 / (square + 2.25).sqrt()
+  Arrow {
+    x: (wave.0 * scale).to_int_clamped(-64, 64),
+    y: (wave.1 * scale).to_int_clamped(-64, 64),
+    length: (square.sqrt() * scale).to_int_clamped(0, 64),
+  }
+}
+
+// For each cell of `window`, how far one wave's arrow goes along the sum of those within `reach`.
+// That's multiplied by the length of the sum, which follows it, and then comes their total length.
+fn agreements(cells_around: [Cell], wave: Int, window: Rect, reach: Int) -> List<(F32, F32, F32)> {
+  (arrows, around) = (cells_around.map(cell => arrow_of(cell.waves[wave])), window.grown(reach))
+  var found = List<(F32, F32, F32)>()
+  for y in window.top..window.bottom {
+    columns = List.filled_by(around.width(), x => {
+      total(
+        List.filled_by(2 * reach + 1, dy => arrows[around.index(around.left + x, y - reach + dy)])
+      )
+    })
+
+    for x in window.left..window.right {
+      (own, sum) = (arrows[around.index(x, y)], total(columns[x - window.left..][..2 * reach + 1]))
+      length = (F32(sum.x) * F32(sum.x) + F32(sum.y) * F32(sum.y)).sqrt()
+      found.push((F32(own.x * sum.x + own.y * sum.y), length, F32(sum.length)))
+    }
+  }
+
+  found
+}
+
+fn total(arrows: [Arrow]) -> Arrow {
+  var x = 0, y = 0, length = 0
+  for arrow in arrows {
+    (x, y, length) = (x + arrow.x, y + arrow.y, length + arrow.length)
+  }
+
+  Arrow { x, y, length }
+}
+
+// The cells whose two waves are both in step with those around them.
+pub fn steady_cells(gray: Picture, screen: Screen, window: Rect) -> Mask {
+  measured = measure(gray, screen, window.grown(4))
+  by_wave = [0, 1].map(wave => agreements(measured, wave, window, 4))
+  Mask(window, (x, y) => by_wave.all(each => {
+    (along, length, lengths) = each[window.index(x, y)]
+    length >= 0.6 * lengths and length >= 12.0 * 64.0 and along >= 32.0 * length
+  }))
+}
+
+// How far each cell's arrows go the way of those around it, row by row. At best, that's 128.
+pub fn strengths(gray: Picture, screen: Screen, window: Rect) -> List<Int> {
+  measured = measure(gray, screen, window.grown(6))
+  by_wave = [0, 1].map(wave => agreements(measured, wave, window, 6))
+  List.filled_by(window.width() * window.height(), at => by_wave.sum(each => {
+    (each[at].0 / max(each[at].1, 13.0 * 13.0 * 16.0)).to_int_clamped(-64, 64)
+  }))
+}
+
+// Corrects a screen that's slightly off, so that its crests don't drift over the cells of `dots`.
+pub fn without_drift(gray: Picture, screen: Screen, dots: Mask) -> Screen {
+  measured = measure(gray, screen, dots.window)
+
+  // How many of each wave's crests there are to a pixel, across and down.
+  rates = [0, 1].map(wave => {
+    by_axis = [(1, 0), (0, 1)].map(((dx, dy)) => {
+      var along = 0, aside = 0
+      dots.each_cell((x, y) => {
+        if not dots.has(x + 2 * dx, y + 2 * dy) { return }
+        a = arrow_of(measured[dots.window.index(x, y)].waves[wave])
+        b = arrow_of(measured[dots.window.index(x + 2 * dx, y + 2 * dy)].waves[wave])
+        (along, aside) = (along + a.x * b.x + a.y * b.y, aside + a.x * b.y - a.y * b.x)
+      })
+
+      drift = F64(aside).atan2(F64(along)) * (1.0 / (tau * F64(2 * cells.cell_size(screen))))
+      screen.steps_in(vec2(F64(dx), F64(dy))).component(wave) - drift
+    })
+
+    vec2(by_axis[0], by_axis[1])
+  })
+
+  area = 1.0 / rates[0].cross(rates[1])
+  (u, v) = (vec2(rates[1].y, -rates[1].x), vec2(-rates[0].y, rates[0].x))
+  Screen.from_steps(u.scale(area), v.scale(area)) else screen
+}
