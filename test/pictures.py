@@ -89,6 +89,33 @@ def photograph_in_a_box():
     assert all(tones(page, left, 500, 7, 50)[1] <= 36 for left in range(200, 700, 40))
 
 
+def photograph(detail):
+    """800 by 600 pixels at 50, 50. It has gentle shading wherever `detail` gives no darkness."""
+    def tone(x, y):
+        if not (50 <= x < 850 and 50 <= y < 650):
+            return 235
+        return dots(x, y, 4.51, detail(x, y) or 0.35 + 0.15 * math.sin(x / 70) * math.cos(y / 50))
+
+    return drawn(900, 700, tone)
+
+
+def windows():
+    def wall(x, y):
+        if 300 <= x < 600 and 200 <= y < 500:
+            return 0.85 if x % 18 < 9 and y % 18 < 18 * 0.6 else 0.2
+
+    page, regions = treat(photograph(wall))
+    assert len(regions) == 1 and regions[0][4] == 4.51, regions
+    darkest, lightest = tones(page, 350, 250, 200, 200)
+    assert darkest < 70 and lightest > 195
+
+    page, regions = treat(sample("wall"))
+    assert regions == [(0, 0, 512, 512, 4.24, 45)], regions
+    darkest, lightest = tones(page, 180, 180, 150, 150)
+    assert darkest < 25 and lightest > 100
+
+
 tables()
 pair()
 photograph_in_a_box()
+windows()
