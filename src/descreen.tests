@@ -1,6 +1,8 @@
 import system { FakeDisk }
 import vectors
 import ./draft { Draft }
+import ./filter { Filter }
+import ./kernel { Kernel }
 import ./netpbm
 import ./plain/descreen as plain
 import ./press { add_grain, blank_page, mean, print_hatching, print_tint, print_type, rect }
@@ -639,6 +641,48 @@ fn check_inset(
   expect regions.size == 2 and regions[0].area.contains(box)
   expect regions[0].screen.spacing().is_near(outer.spacing(), 0.01 * outer.spacing())
   check_beside(page, regions, inset, inner, alone)
+}
+
+// The page is one region, and all through `area` it's the scan's average over one of the screen's
+// repeats. So it has no dots, and has lost nothing that's larger than they are.
+fn check_only_dots_go(scan: Picture, photograph: Rect, area: Rect, screen: Screen) {
+  (page, regions) = descreened(scan)
+  expect regions.size == 1 and regions[0].area.contains(photograph)
+  expect regions[0].screen.spacing().is_near(screen.spacing(), 0.01 * screen.spacing())
+
+  averages = Filter(Kernel.one_repeat(screen), 1).apply(scan, area)
+  var worst = 0
+  for at, tone in samples_in(page, area) { worst = max(worst, (Int(tone) - averages[at]).abs()) }
+  expect worst <= 6
+}
+
+// A photograph of 300 by 300 pixels at 20, 20, with gentle shading outside the `detail`.
+fn detailed_photograph(screen: Screen, detail: Rect, darkness: fn(F64, F64) -> F64) -> Picture {
+  var scan = blank_page(340, 340)
+  press.print_photograph(edit scan, rect(20, 20, 300, 300), screen, 0.4, 0.1)
+  scan.paste(detail, List.filled(detail.width() * detail.height(), u8(press.paper)))
+  press.print(edit scan, detail, (x, y) => press.is_dot(screen, x, y, darkness(x, y)))
+  add_grain(edit scan, 1)
+  scan
+}
+
+type DetailTenths = Int where 35 <= it <= 70
+type Apart = Int where 25 <= it <= 60  // in tenths of a dot
+
+test "whatever grid a photograph shows, it's part of the picture" (
+  tenths: DetailTenths,
+  degrees: Degrees,
+  apart: Apart,
+  is_checked: Bool,
+) {
+  set_time_limit(120s)
+  (screen, period) = (square_screen(F64(tenths) / 10.0, F64(degrees)), F64(tenths * apart) / 100.0)
+  scan = detailed_photograph(screen, rect(90, 90, 190, 190), (x, y) => {
+    (across, down) = ((x / period).floor_mod(1.0) < 0.5, (y / period).floor_mod(1.0) < 0.55)
+    if (if is_checked { across != down } else { across and down }) { 0.8 } else { 0.2 }
+  })
+
+  check_only_dots_go(scan, rect(20, 20, 300, 300), rect(30, 30, 280, 280), screen)
 }
 
 test "a page of type is left alone" (stroke: Offset, seed: u8) {
