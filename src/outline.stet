@@ -3,7 +3,7 @@ import ./cells { Contents, Thresholds, under }
 import ./mask { Mask, is_among, size_of }
 import ./phases { steady_cells }
 import ./picture { Picture, Rect }
-import ./rivals { find_rivals, is_beaten_at, lost_to }
+import ./rivals { could_print, find_rivals, is_beaten_at, lost_to }
 import ./scan { Scan }
 import ./screen { Screen }
 import ./survey { Reading }
@@ -50,7 +50,7 @@ pub fn find_outlines(
     others = Others { earlier, found }
     scene =
       scene_at(scan, thresholds, next, others, misses => likely_area(next, misses)) else continue
-    (outline, rivals) = scene.settled(scan, next)
+    (outline, rivals) = scene.settled(scan, next, others)
 
     // Rivals that lead nowhere aren't followed any further, so that this ends.
     if done == 1 or outline is not none { waiting.extend(rivals) }
@@ -140,6 +140,13 @@ fn classified(
 pub fn Outline.has(self, reading: Reading) -> Bool {
   Rect { left, top, right, bottom } = reading.tile
   @has_dots_near((left + right) / 2, (top + bottom) / 2)
+}
+
+// Whether a pattern in this area may be a detail of its photograph, such as a wall of windows.
+fn Outline.could_have_printed(self, pattern: Screen, area: Rect) -> Bool {
+  not @is_type
+    and could_print(@first.screen, pattern)
+    and @cover.window.scaled(@cell_size).overlaps(area)
 }
 
 // Whether the pixel is in a dotted cell or beside one.
@@ -243,7 +250,7 @@ fn Scene.body_at(self, tile: Rect) -> (Mask, Rect)? {
 }
 
 // Gives up the cells of any other screens, and outlines what's left. Returns their readings too.
-fn Scene.settled(self, scan: Scan, first: Reading) -> (Outline?, List<Reading>) {
+fn Scene.settled(self, scan: Scan, first: Reading, others: Others) -> (Outline?, List<Reading>) {
   (screen, cell_size) = (first.screen, cells.cell_size(first.screen))
   (tile, window) = (first.tile.in_cells(cell_size), @printed.window)
   (whole, _) = @body_at(tile) else panic("a scene has no body")
@@ -251,17 +258,23 @@ fn Scene.settled(self, scan: Scan, first: Reading) -> (Outline?, List<Reading>) 
 
   bounds = whole.bounds() else panic("a body is empty")
   steady = steady_cells(scan, screen, bounds).seen_through(window)
-  var rivals = List<Screen>(), leads = List<Reading>()
+  var rivals = List<Reading>(), leads = List<Reading>()
+  for outlines in [others.earlier, others.found] {
+    for other in outlines {
+      if other.could_have_printed(screen, bounds.scaled(cell_size)) { rivals.push(other.first) }
+    }
+  }
+
   for rival in find_rivals(scan, screen, whole, @dotted, steady) {
-    is_known = rivals.any(each => each.is_like(rival.screen))
-    if not is_known and not is_beaten_at(scan, screen, rival) { continue }
-    if not is_known { rivals.push(rival.screen) }
+    is_known = rivals.any(each => each.screen.is_like(rival.screen))
+    if not is_known and not is_beaten_at(scan, first, rival) { continue }
+    if not is_known { rivals.push(rival) }
     leads.push(rival)
   }
 
   var scene = copy self
   for rival in rivals {
-    scene = scene.without(lost_to(scan, screen, rival, bounds).seen_through(window))
+    scene = scene.without(lost_to(scan, first, rival, bounds).seen_through(window))
   }
 
   (body, _) = scene.body_at(tile) else return (none, leads)

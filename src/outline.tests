@@ -109,7 +109,7 @@ test "dots that lead from a highlight to far outside are judged as the plain ver
   })
 
   print_tint(edit page, rect(90, 115, each(200, 600), 30), fine, 0.5)
-  reading = plain_survey.Reading { tile: rect(0, 0, 64, 64), screen: fine, blur: 0.0 }
+  reading = plain_survey.Reading { tile: rect(0, 0, 64, 64), screen: fine, blur: 0.0, height: 11.0 }
   expected = plain.find_outlines(page, plain_cells.thresholds_of(page), reading, [])[0]
   expect covered(outline_at(page, 0, 0), page.bounds())
     == press.mask_of(page.bounds(), (x, y) => expected.cover.has(x / 5, y / 5))

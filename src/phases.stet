@@ -11,7 +11,7 @@ import ./mask { Mask }
 import ./picture { Rect }
 import ./scan { Scan }
 import ./screen { Screen }
-import ./waves { Tuner }
+import ./waves { Tuner, Waves }
 
 // Every cell gets about the same say: its arrow is made this long, unless it's as faint as grain.
 const unit = 64
@@ -22,20 +22,45 @@ const steady_reach = 4
 
 // The cells whose two waves are both in step with those around them.
 pub fn steady_cells(scan: Scan, screen: Screen, window: Rect) -> Mask {
-  bands = in_bands(scan, screen, window, steady_reach, (band, waves) => {
-    (first, second) = (waves.0.are_steady(), waves.1.are_steady())
-    var steady = Mask.empty(band)
+  where_both(scan, screen, window, steady_reach, (waves, wave) => Arrows(waves, wave).are_steady())
+}
+
+// The cells around which both waves average at least this many levels. That's blind to whatever
+// else is there, however strong, but it's slow to notice an edge.
+pub fn cells_with_waves(scan: Scan, screen: Screen, window: Rect, levels: F64) -> Mask {
+  side = 2 * strength_reach + 1
+  where_both(scan, screen, window, strength_reach, (waves, wave) => {
+    [xs, ys] = [waves.across[wave], waves.down[wave]].map(parts => {
+      halves = parts.map(part => i16((2.0 * part).to_int_clamped(-190, 190)))
+      square_totals(halves, waves.window.width(), strength_reach)
+    }) else panic("an arrow has two parts")
+
+    List.filled_by(xs.size, at => F64(xs[at]).hypot(F64(ys[at])) >= levels * F64(2 * side * side))
+  })
+}
+
+// `passes` says whether each cell of the waves passes for one of the two.
+fn where_both(
+  scan: Scan,
+  screen: Screen,
+  window: Rect,
+  reach: Size,
+  passes: concurrent fn(Waves, Int) -> List<Bool>,
+) -> Mask {
+  bands = in_bands(scan, screen, window, reach, (band, waves) => {
+    (first, second) = (passes(waves, 0), passes(waves, 1))
+    var rows = Mask.empty(band)
     for y in band.top..band.bottom {
-      start = waves.0.window.index(0, y)
-      steady.set_row(y, x => first[start + x] & second[start + x])
+      start = waves.window.index(0, y)
+      rows.set_row(y, x => first[start + x] & second[start + x])
     }
 
-    steady
+    rows
   })
 
-  var steady = Mask.empty(window)
-  for band in bands { steady.add_rows(band) }
-  steady
+  var both = Mask.empty(window)
+  for band in bands { both.add_rows(band) }
+  both
 }
 
 // The crests are taken from this far around a cell, so that it's judged by the dots well inside a
@@ -48,10 +73,10 @@ pub const full_strength = 2 * unit
 // How far each cell's arrows go the way of those around it, row by row.
 pub fn strengths(scan: Scan, screen: Screen, window: Rect) -> List<i16> {
   bands = in_bands(scan, screen, window, strength_reach, (band, waves) => {
-    (first, second) = (waves.0.strengths(), waves.1.strengths())
+    (first, second) = (Arrows(waves, 0).strengths(), Arrows(waves, 1).strengths())
     var both = List<i16>()
     for y in band.top..band.bottom {
-      start = waves.0.window.index(0, y)
+      start = waves.window.index(0, y)
       for at in start + band.left..start + band.right { both.push(first[at] + second[at]) }
     }
 
@@ -68,7 +93,7 @@ const drift_reach = 2
 pub fn without_drift(scan: Scan, screen: Screen, dots: Mask) -> Screen {
   bands = in_bands(scan, screen, dots.window, drift_reach, (band, waves) => {
     own = dots.seen_through(band)
-    [waves.0, waves.1].map(arrows => {
+    [Arrows(waves, 0), Arrows(waves, 1)].map(arrows => {
       (arrows.turn(own, dots, drift_reach, 0), arrows.turn(own, dots, 0, drift_reach))
     })
   })
@@ -99,28 +124,19 @@ fn in_bands<T: Copy + Owned>(
   screen: Screen,
   window: Rect,
   reach: Size,
-  judge: concurrent fn(Rect, (Arrows, Arrows)) -> T,
+  judge: concurrent fn(Rect, Waves) -> T,
 ) -> List<T> {
   tuner = Tuner(screen, scan.bounds, window.grown(reach))
-  cores.map(window.bands(band_height), band => {
-    waves = tuner.measure(scan, band.grown(reach))
-    judge(
-      band,
-      (
-        Arrows(waves.window, waves.across[0], waves.down[0]),
-        Arrows(waves.window, waves.across[1], waves.down[1]),
-      ),
-    )
-  })
+  cores.map(window.bands(band_height), band => judge(band, tuner.measure(scan, band.grown(reach))))
 }
 
 // One wave's arrow in each cell of `window`, row by row.
 type Arrows { window: Rect, across: List<i16>, down: List<i16>, lengths: List<i16> }
 
-simd fn Arrows.new(window: Rect, across: [F32], down: [F32]) -> Arrows {
-  require down.size == across.size
-
+simd fn Arrows.new(waves: Waves, wave: Int) -> Arrows {
   simd512.enable()
+  across = waves.across[wave][..]
+  down = waves.down[wave][..across.size]
   var xs = List.filled(across.size, i16(0)), ys = List.filled(across.size, i16(0))
   var lengths = List.filled(across.size, i16(0))
   for at in 0..across.size {
@@ -131,7 +147,7 @@ simd fn Arrows.new(window: Rect, across: [F32], down: [F32]) -> Arrows {
     lengths[at] = i16((square.sqrt() * scale).to_int_clamped(0, unit))
   }
 
-  Arrows { window, across: xs, down: ys, lengths }
+  Arrows { window: waves.window, across: xs, down: ys, lengths }
 }
 
 // An arrow that shows how the arrows turn, from the cells of `from` to those of `to` a step away.
@@ -152,13 +168,17 @@ fn Arrows.summed(self, reach: Size) -> Arrows {
   width = @window.width()
   Arrows {
     window: @window,
-    across: run_totals(run_totals(@across, width, reach), 1, reach),
-    down: run_totals(run_totals(@down, width, reach), 1, reach),
-    lengths: run_totals(run_totals(@lengths, width, reach), 1, reach),
+    across: square_totals(@across, width, reach),
+    down: square_totals(@down, width, reach),
+    lengths: square_totals(@lengths, width, reach),
   }
 }
 
-// No total can wrap, since it's of at most 13 by 13 arrows.
+fn square_totals(values: [i16], width: Size, reach: Size) -> List<i16> {
+  run_totals(run_totals(values, width, reach), 1, reach)
+}
+
+// No total can wrap, since it's of at most 13 by 13 values, each within 190 of 0.
 simd fn run_totals(values: [i16], step: Size, reach: Size) -> List<i16> {
   simd512.enable()
   var totals = List.filled(values.size, i16(0))

@@ -5,7 +5,7 @@
 import cores
 import ./cells { under }
 import ./mask { Mask, Run, size_of }
-import ./phases { full_strength, strengths }
+import ./phases { cells_with_waves, full_strength, strengths }
 import ./picture { Rect }
 import ./scan { Scan }
 import ./screen { Screen }
@@ -64,12 +64,30 @@ fn spread_over(part: [Run], most: Int) -> List<Rect> {
 }
 
 // Whether the rival's screen would win its own tile from this one.
-pub fn is_beaten_at(scan: Scan, screen: Screen, rival: Reading) -> Bool {
-  size = cells.cell_size(screen)
+pub fn is_beaten_at(scan: Scan, own: Reading, rival: Reading) -> Bool {
+  size = cells.cell_size(own.screen)
   tile = rival.tile.within(scan.bounds).in_cells(size)
   around = tile.grown(2 * vote_reach).within(scan.bounds.in_cells(size))
-  2 * lost_to(scan, screen, rival.screen, around).seen_through(tile).size()
-    > tile.width() * tile.height()
+  2 * lost_to(scan, own, rival, around).seen_through(tile).size() > tile.width() * tile.height()
+}
+
+// The cells of `window` that are the rival's. They're settled in the cells of the finer screen, so
+// that both screens get the same answer.
+pub fn lost_to(scan: Scan, own: Reading, rival: Reading, window: Rect) -> Mask {
+  is_finer = own.screen.spacing() < rival.screen.spacing()
+  (fine, coarse) = if is_finer { (own, rival) } else { (rival, own) }
+  (size, fine_size) = (cells.cell_size(own.screen), cells.cell_size(fine.screen))
+  grid = window.scaled(size).in_cells(fine_size)
+  (for_fine, for_coarse) = shared_out(scan, fine.screen, coarse.screen, grid)
+  details = details_in(scan, fine, coarse.screen, for_coarse)
+  won = if is_finer { for_coarse.without(details) } else { for_fine.union(details) }
+
+  var lost = Mask.empty(window)
+  for y in window.top..window.bottom {
+    lost.set_row(y, x => won.has(under(x, size, fine_size), under(y, size, fine_size)))
+  }
+
+  lost
 }
 
 // A cell goes the way of most of those that are this near, which straightens the join.
@@ -80,48 +98,71 @@ const min_strength = full_strength * 2 / 5
 const min_votes = 6
 const min_cells = 64
 
-// The cells of `window` where the rival's waves are the stronger. Votes are taken in the cells of
-// the finer screen, so that both screens get the same answer.
-pub fn lost_to(scan: Scan, screen: Screen, rival: Screen, window: Rect) -> Mask {
-  is_finer = screen.spacing() < rival.spacing()
-  (fine, coarse) = if is_finer { (screen, rival) } else { (rival, screen) }
-  (size, fine_size, coarse_size) =
-    (cells.cell_size(screen), cells.cell_size(fine), cells.cell_size(coarse))
-  fine_window = window.scaled(size).in_cells(fine_size)
-  coarse_window = fine_window.scaled(fine_size).in_cells(coarse_size)
-  (fines, coarses) = (strengths(scan, fine, fine_window), strengths(scan, coarse, coarse_window))
+// The cells where the fine screen's waves are the stronger, and those where the coarse one's are.
+fn shared_out(scan: Scan, fine: Screen, coarse: Screen, grid: Rect) -> (Mask, Mask) {
+  (size, coarse_size) = (cells.cell_size(fine), cells.cell_size(coarse))
+  coarse_grid = grid.scaled(size).in_cells(coarse_size)
+  (fines, coarses) = (strengths(scan, fine, grid), strengths(scan, coarse, coarse_grid))
 
-  var ours = Mask.empty(fine_window), theirs = Mask.empty(fine_window)
-  for y in fine_window.top..fine_window.bottom {
-    votes = List.filled_by(fine_window.width(), at => {
-      x = fine_window.left + at
-      (column, row) = (under(x, fine_size, coarse_size), under(y, fine_size, coarse_size))
-      for_fine = vote(fines[fine_window.index(x, y)], coarses[coarse_window.index(column, row)])
-      if is_finer { for_fine } else { -for_fine }
+  var for_fine = Mask.empty(grid), for_coarse = Mask.empty(grid)
+  for y in grid.top..grid.bottom {
+    row = under(y, size, coarse_size)
+    pairs = List.filled_by(grid.width(), at => {
+      x = grid.left + at
+      (fines[grid.index(x, y)], coarses[coarse_grid.index(under(x, size, coarse_size), row)])
     })
 
-    ours.set_row(y, x => votes[x - fine_window.left] > 0)
-    theirs.set_row(y, x => votes[x - fine_window.left] < 0)
+    for_fine.set_row(y, x => beats(pairs[x - grid.left].0, pairs[x - grid.left].1))
+    for_coarse.set_row(y, x => beats(pairs[x - grid.left].1, pairs[x - grid.left].0))
   }
 
-  (for_us, for_them) = (ours.counts_near(vote_reach), theirs.counts_near(vote_reach))
-  for y in fine_window.top..fine_window.bottom {
-    theirs.set_row(y, x => {
-      at = fine_window.index(x, y)
-      for_them[at] > for_us[at] and for_them[at] >= min_votes
-    })
-  }
-
-  won = theirs.parts_where(part => size_of(part) >= min_cells)
-  var lost = Mask.empty(window)
-  for y in window.top..window.bottom {
-    lost.set_row(y, x => won.has(under(x, size, fine_size), under(y, size, fine_size)))
-  }
-
-  lost
+  (a, b) = (for_fine.counts_near(vote_reach), for_coarse.counts_near(vote_reach))
+  (majority(grid, a, b), majority(grid, b, a))
 }
 
-// It's 1 for the finer screen, -1 for the coarser and 0 for neither.
-fn vote(fine: Int, coarse: Int) -> Int {
-  if max(fine, coarse) < min_strength { 0 } else { (fine - coarse).sign() }
+fn beats(strength: Int, other: Int) -> Bool { strength > other and strength >= min_strength }
+
+fn majority(grid: Rect, votes: [u8], against: [u8]) -> Mask {
+  var won = Mask.empty(grid)
+  for y in grid.top..grid.bottom {
+    won.set_row(y, x => {
+      at = grid.index(x, y)
+      votes[at] > against[at] and votes[at] >= min_votes
+    })
+  }
+
+  won.parts_where(part => size_of(part) >= min_cells)
+}
+
+// Whether the coarse pattern could be a part of a picture that's printed in the fine one's dots.
+pub fn could_print(fine: Screen, coarse: Screen) -> Bool {
+  coarse.spacing() >= 1.45 * fine.spacing()
+}
+
+// The parts of a coarse pattern, such as a wall of windows, that have the fine dots all through.
+fn details_in(scan: Scan, fine: Reading, coarse: Screen, pattern: Mask) -> Mask {
+  if not could_print(fine.screen, coarse) or pattern.size() == 0 {
+    return Mask.empty(pattern.window)
+  }
+
+  // A wave's mismatch at half a step is eight times the square of its height.
+  height = (fine.sighting.evidence.least_halfway() / 8.0).sqrt()
+  least = height * (min_share + overtones(fine.screen, coarse))
+  dotted = cells_with_waves(scan, fine.screen, pattern.window, least)
+  pattern.parts_where(part => 6 * dotted.count_in(part) > 5 * size_of(part))
+}
+
+// Even in a detail's highlights and shadows, the waves have this share of their usual height.
+const min_share = 0.1
+
+// Coarse dots make finer waves as well, which fit any screen whose dots they all lie on. This is
+// about how high those are, as a share of a middle tone's own.
+fn overtones(fine: Screen, coarse: Screen) -> F64 {
+  offset = max(
+    (coarse.u - fine.nearest_dot(coarse.u)).length(),
+    (coarse.v - fine.nearest_dot(coarse.v)).length(),
+  )
+
+  fit = max(1.0 - (offset / coarse.spacing() / 0.07).powi(2), 0.0)
+  0.6 * fit * (fine.spacing() / coarse.spacing()).pow(1.5)
 }

@@ -2,8 +2,7 @@
 import ./cells { Thresholds, under }
 import ./mask { Mask }
 import ../picture { Picture, Rect }
-import ./rivals { find_rivals, is_beaten_at, lost_to }
-import ../screen { Screen }
+import ./rivals { could_print, find_rivals, is_beaten_at, lost_to }
 import ./survey { Reading }
 import ./typeset { is_typeset }
 import ./waves { steady_cells }
@@ -43,7 +42,7 @@ pub fn find_outlines(
     if all.any(each => each.has(next)) { continue }
 
     scene = scene_at(gray, thresholds, next, all) else continue
-    (outline, rivals) = scene.settled(gray, next)
+    (outline, rivals) = scene.settled(gray, next, all)
     if done == 1 or outline is not none { waiting.extend(rivals) }
     if outline is some(own) { all.push(own) }
   }
@@ -155,28 +154,43 @@ fn Scene.new(
 }
 
 // Gives up the cells of any other screens, and outlines what's left. Returns their readings too.
-fn Scene.settled(self, gray: Picture, first: Reading) -> (Outline?, List<Reading>) {
+fn Scene.settled(
+  self,
+  gray: Picture,
+  first: Reading,
+  earlier: [Outline],
+) -> (Outline?, List<Reading>) {
   (screen, cell_size) = (first.screen, cells.cell_size(first.screen))
   (tile, window) = (first.tile.in_cells(cell_size), @printed.window)
   whole = @body_at(tile) else panic("a scene has no body")
   if whole.intersection(@dotted).size() < min_dotted_cells { return (none, []) }
 
-  var scene = copy self, rivals = List<Screen>(), leads = List<Reading>()
-  for rival in find_rivals(gray, screen, whole, @dotted, steady_cells(gray, screen, window)) {
-    if rivals.any(each => each.is_like(rival.screen)) {
-      leads.push(rival)
-    } else if is_beaten_at(gray, screen, rival) {
-      rivals.push(rival.screen)
-      leads.push(rival)
-      won = lost_to(gray, screen, rival.screen, whole.bounds() else panic("a body is empty"))
-      lost = Mask(window, (x, y) => won.has(x, y) and @printed.has(x, y))
-      scene = Scene {
-        printed: scene.printed.without(lost),
-        seem_dotted: scene.seem_dotted.without(lost),
-        dotted: scene.dotted.without(lost),
-        ceded: scene.ceded.union(lost),
-      }
+  // The pattern may be a detail of a finer photograph.
+  bounds = whole.bounds() else panic("a body is empty")
+  var rivals = List<Reading>(), leads = List<Reading>()
+  for other in earlier {
+    is_near = other.cover.window.scaled(other.cell_size).overlaps(bounds.scaled(cell_size))
+    if is_near and not other.is_type and could_print(other.first.screen, screen) {
+      rivals.push(other.first)
     }
+  }
+
+  for rival in find_rivals(gray, screen, whole, @dotted, steady_cells(gray, screen, window)) {
+    if rivals.any(each => each.screen.is_like(rival.screen)) {
+      leads.push(rival)
+    } else if is_beaten_at(gray, first, rival) {
+      rivals.push(rival)
+      leads.push(rival)
+    }
+  }
+
+  won = rivals.map(rival => lost_to(gray, first, rival, bounds))
+  lost = Mask(window, (x, y) => @printed.has(x, y) and won.any(each => each.has(x, y)))
+  scene = Scene {
+    printed: @printed.without(lost),
+    seem_dotted: @seem_dotted.without(lost),
+    dotted: @dotted.without(lost),
+    ceded: @ceded.union(lost),
   }
 
   body = scene.body_at(tile) else return (none, leads)

@@ -4,7 +4,7 @@ import ./mask { Cell, Mask }
 import ../picture { Picture, Rect }
 import ../screen { Screen }
 import ./survey { Reading, read_patch }
-import ./waves { strengths }
+import ./waves { cells_with_waves, strengths }
 
 // Reads the screens in the broad parts of `body` where this one's dots aren't `steady`. Returns the
 // fine ones first, and then the clearest.
@@ -60,46 +60,69 @@ fn runs_of(part: [Cell]) -> List<Rect> {
 }
 
 // Whether the rival's screen would win most of its own tile from this one.
-pub fn is_beaten_at(gray: Picture, screen: Screen, rival: Reading) -> Bool {
-  tile = rival.tile.within(gray.bounds()).in_cells(cell_size(screen))
-  around = tile.grown(6).within(gray.bounds().in_cells(cell_size(screen)))
-  lost = lost_to(gray, screen, rival.screen, around)
+pub fn is_beaten_at(gray: Picture, own: Reading, rival: Reading) -> Bool {
+  tile = rival.tile.within(gray.bounds()).in_cells(cell_size(own.screen))
+  around = tile.grown(6).within(gray.bounds().in_cells(cell_size(own.screen)))
+  lost = lost_to(gray, own, rival, around)
   2 * Mask(tile, (x, y) => lost.has(x, y)).size() > tile.width() * tile.height()
 }
 
-// The cells of `window` where the rival's waves are the stronger. Each of the finer screen's cells
-// has a vote, and goes the way of most of the 7 by 7 around it.
-pub fn lost_to(gray: Picture, screen: Screen, rival: Screen, window: Rect) -> Mask {
-  is_finer = screen.spacing() < rival.spacing()
-  (fine, coarse) = if is_finer { (screen, rival) } else { (rival, screen) }
-  (size, fine_size, coarse_size) = (cell_size(screen), cell_size(fine), cell_size(coarse))
+// The cells of `window` that are the rival's. Each of the finer screen's cells votes for the
+// stronger waves.
+pub fn lost_to(gray: Picture, own: Reading, rival: Reading, window: Rect) -> Mask {
+  is_finer = own.screen.spacing() < rival.screen.spacing()
+  finer = if is_finer { own } else { rival }
+  (fine, coarse) = (finer.screen, if is_finer { rival.screen } else { own.screen })
+  (size, fine_size, coarse_size) = (cell_size(own.screen), cell_size(fine), cell_size(coarse))
   grid = window.scaled(size).in_cells(fine_size)
   coarse_grid = grid.scaled(fine_size).in_cells(coarse_size)
   (fines, coarses) = (strengths(gray, fine, grid), strengths(gray, coarse, coarse_grid))
 
-  // It's 1 for the rival, and -1 for this screen.
+  // It's 1 for the fine screen, and -1 for the coarse one.
   var votes = List<Int>()
   Mask(grid, (_, _) => true).each_cell((x, y) => {
-    a = fines[grid.index(x, y)]
-    b = coarses[
-      coarse_grid.index(under(x, fine_size, coarse_size), under(y, fine_size, coarse_size))
-    ]
-    for_fine = if max(a, b) < 51 { 0 } else { (a - b).sign() }
-    votes.push(if is_finer { -for_fine } else { for_fine })
+    (column, row) = (under(x, fine_size, coarse_size), under(y, fine_size, coarse_size))
+    (a, b) = (fines[grid.index(x, y)], coarses[coarse_grid.index(column, row)])
+    votes.push(if max(a, b) < 51 { 0 } else { (a - b).sign() })
   })
 
+  // A coarse pattern that has the fine dots all through is a part of their picture.
+  pattern = won_by(-1, votes, grid)
+  var details = Mask(grid, (_, _) => false)
+  if could_print(fine, coarse) {
+    dotted = cells_with_waves(gray, fine, grid, finer.height * (0.1 + overtones(fine, coarse)))
+    details = pattern.parts_where(part => 6 * dotted.count_in(part) > 5 * part.size)
+  }
+
+  won = if is_finer { pattern.without(details) } else { won_by(1, votes, grid).union(details) }
+  Mask(window, (x, y) => won.has(under(x, size, fine_size), under(y, size, fine_size)))
+}
+
+// A cell goes the way of most of the 7 by 7 around it.
+fn won_by(side: Int, votes: [Int], grid: Rect) -> Mask {
   majority = Mask(grid, (x, y) => {
     near = Rect { left: x - 3, top: y - 3, right: x + 4, bottom: y + 4 }.within(grid)
-    var lead = 0, for_rival = 0
+    var lead = 0, in_favor = 0
     for row in near.top..near.bottom {
       for vote in votes[grid.index(near.left, row)..][..near.width()] {
-        (lead, for_rival) = (lead + vote, for_rival + max(vote, 0))
+        (lead, in_favor) = (lead + side * vote, in_favor + Int(vote == side))
       }
     }
 
-    lead > 0 and for_rival >= 6
+    lead > 0 and in_favor >= 6
   })
 
-  won = majority.parts_where(part => part.size >= 64)
-  Mask(window, (x, y) => won.has(under(x, size, fine_size), under(y, size, fine_size)))
+  majority.parts_where(part => part.size >= 64)
+}
+
+pub fn could_print(fine: Screen, coarse: Screen) -> Bool {
+  coarse.spacing() >= 1.45 * fine.spacing()
+}
+
+// The finer waves that coarse dots make, as a share of a middle tone's own.
+fn overtones(fine: Screen, coarse: Screen) -> F64 {
+  offsets = [coarse.u, coarse.v].map(step => (step - fine.nearest_dot(step)).length())
+  drift = max(offsets[0], offsets[1]) / coarse.spacing()
+  if drift >= 0.07 { return 0.0 }
+  0.6 * (1.0 - (drift / 0.07).powi(2)) * (fine.spacing() / coarse.spacing()).pow(1.5)
 }

@@ -6,8 +6,8 @@ import ./mismatch { Mismatch, Pit, max_shift, tile_size }
 import ../picture { Picture, Rect }
 import ../screen { Screen }
 
-// The smaller `blur` is, the better the screen was measured.
-pub data Reading { tile: Rect, screen: Screen, blur: F64, is_coarse: Bool = false }
+// The smaller `blur` is, the better the screen was measured. `height` is that of its weaker wave.
+pub data Reading { tile: Rect, screen: Screen, blur: F64, height: F64, is_coarse: Bool = false }
 
 // Returns the clearest readings first, but all fine screens before coarse ones. Halving the page,
 // to look for coarse dots, can turn fine ones into a moire that looks like a screen of its own.
@@ -125,7 +125,12 @@ fn read_tile(gray: Picture, tile: Rect) -> (Reading, Bool)? {
   // The far pits count most in the measurement, and are the first that an edge pulls out of place.
   // Near an edge, interpolating can even take a pit below 0.
   blur = pits.sum(pit => pit.mismatch.abs()) / F64(pits.size) / evidence.least_halfway()
-  reading = Reading { tile, screen: try refined(rough, pits), blur }
+  reading = Reading {
+    tile,
+    screen: try refined(rough, pits),
+    blur,
+    height: (evidence.least_halfway() / 8.0).sqrt(),
+  }
 
   // In pure black and white, fine lines break up into dashes, which hardly ever repeat squarely.
   could_be_dashes = not is_square(reading.screen) and not has_grays(gray, tile)
@@ -250,5 +255,5 @@ fn halve_rows(upper: [u8], lower: [u8], edit out: [u8]) {
 }
 
 fn Reading.doubled(self) -> Reading? {
-  Reading { tile: @tile.scaled(2), screen: try @screen.scaled(2.0), blur: @blur, is_coarse: true }
+  Reading { ..self, tile: @tile.scaled(2), screen: try @screen.scaled(2.0), is_coarse: true }
 }

@@ -97,23 +97,30 @@ fn arrow_of(wave: (F32, F32)) -> Arrow {
 // For each cell of `window`, how far one wave's arrow goes along the sum of those within `reach`.
 // That's multiplied by the length of the sum, which follows it, and then comes their total length.
 fn agreements(cells_around: [Cell], wave: Int, window: Rect, reach: Int) -> List<(F32, F32, F32)> {
-  (arrows, around) = (cells_around.map(cell => arrow_of(cell.waves[wave])), window.grown(reach))
+  arrows = cells_around.map(cell => arrow_of(cell.waves[wave]))
   var found = List<(F32, F32, F32)>()
-  for y in window.top..window.bottom {
-    columns = List.filled_by(around.width(), x => {
-      total(
-        List.filled_by(2 * reach + 1, dy => arrows[around.index(around.left + x, y - reach + dy)])
-      )
-    })
-
-    for x in window.left..window.right {
-      (own, sum) = (arrows[around.index(x, y)], total(columns[x - window.left..][..2 * reach + 1]))
-      length = (F32(sum.x) * F32(sum.x) + F32(sum.y) * F32(sum.y)).sqrt()
-      found.push((F32(own.x * sum.x + own.y * sum.y), length, F32(sum.length)))
-    }
+  for at, sum in totals_near(window, reach, arrows) {
+    (x, y) = (window.left + at % window.width(), window.top + at / window.width())
+    own = arrows[window.grown(reach).index(x, y)]
+    length = (F32(sum.x) * F32(sum.x) + F32(sum.y) * F32(sum.y)).sqrt()
+    found.push((F32(own.x * sum.x + own.y * sum.y), length, F32(sum.length)))
   }
 
   found
+}
+
+// For each cell of `window`, the total of the arrows within `reach`. They extend that far beyond
+// it.
+fn totals_near(window: Rect, reach: Int, arrows: [Arrow]) -> List<Arrow> {
+  (width, side) = (window.width() + 2 * reach, 2 * reach + 1)
+  var totals = List<Arrow>()
+  for y in 0..window.height() {
+    columns =
+      List.filled_by(width, x => total(List.filled_by(side, dy => arrows[(y + dy) * width + x])))
+    for x in 0..window.width() { totals.push(total(columns[x..][..side])) }
+  }
+
+  totals
 }
 
 fn total(arrows: [Arrow]) -> Arrow {
@@ -132,6 +139,26 @@ pub fn steady_cells(gray: Picture, screen: Screen, window: Rect) -> Mask {
   Mask(window, (x, y) => by_wave.all(each => {
     (along, length, lengths) = each[window.index(x, y)]
     length >= 0.6 * lengths and length >= 12.0 * 64.0 and along >= 32.0 * length
+  }))
+}
+
+// The cells around which both waves average at least this many levels, over 13 by 13 cells.
+pub fn cells_with_waves(gray: Picture, screen: Screen, window: Rect, levels: F64) -> Mask {
+  measured = measure(gray, screen, window.grown(6))
+  by_wave = [0, 1].map(wave => {
+    totals_near(window, 6, measured.map(cell => {
+      (x, y) = cell.waves[wave]
+      Arrow {
+        x: (2.0 * x).to_int_clamped(-190, 190),
+        y: (2.0 * y).to_int_clamped(-190, 190),
+        length: 0,
+      }
+    }))
+  })
+
+  Mask(window, (x, y) => by_wave.all(totals => {
+    sum = totals[window.index(x, y)]
+    F64(sum.x).hypot(F64(sum.y)) >= levels * (2.0 * 13.0 * 13.0)
   }))
 }
 
