@@ -115,7 +115,25 @@ def windows():
     assert darkest < 25 and lightest > 100
 
 
+def check_steps(page, left, top, width, height, contrast):
+    """Each row has to be even, and the rows have to differ."""
+    rows = [tones(page, left, y, width, 1) for y in range(top, top + height)]
+    assert all(lightest - darkest <= contrast // 4 for darkest, lightest in rows), rows
+    assert max(rows)[0] - min(rows)[1] >= contrast
+
+
+def steps():
+    page, regions = treat(photograph(lambda x, y: y >= 350 and (0.75 if y % 14 < 7 else 0.25)))
+    assert [region[:5] for region in regions] == [(45, 45, 810, 610, 4.51)], regions
+    check_steps(page, 55, 355, 790, 290, 100)
+
+    page, regions = treat(sample("stairs"))
+    assert regions == [(0, 0, 384, 384, 4.24, 45)], regions
+    check_steps(page, 5, 200, 374, 180, 60)
+
+
 tables()
 pair()
 photograph_in_a_box()
 windows()
+steps()
