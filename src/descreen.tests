@@ -644,8 +644,9 @@ fn check_inset(
 }
 
 // The page is one region, and all through `area` it's the scan's average over one of the screen's
-// repeats. So it has no dots, and has lost nothing that's larger than they are.
-fn check_only_dots_go(scan: Picture, photograph: Rect, area: Rect, screen: Screen) {
+// repeats. So it has no dots, and has lost nothing that's larger than they are. Returns the
+// region's area.
+fn check_only_dots_go(scan: Picture, photograph: Rect, area: Rect, screen: Screen) -> Rect {
   (page, regions) = descreened(scan)
   expect regions.size == 1 and regions[0].area.contains(photograph)
   expect regions[0].screen.spacing().is_near(screen.spacing(), 0.01 * screen.spacing())
@@ -654,6 +655,7 @@ fn check_only_dots_go(scan: Picture, photograph: Rect, area: Rect, screen: Scree
   var worst = 0
   for at, tone in samples_in(page, area) { worst = max(worst, (Int(tone) - averages[at]).abs()) }
   expect worst <= 6
+  regions[0].area
 }
 
 // A photograph of 300 by 300 pixels at 20, 20, with gentle shading outside the `detail`.
@@ -682,7 +684,34 @@ test "whatever grid a photograph shows, it's part of the picture" (
     if (if is_checked { across != down } else { across and down }) { 0.8 } else { 0.2 }
   })
 
-  check_only_dots_go(scan, rect(20, 20, 300, 300), rect(30, 30, 280, 280), screen)
+  _ = check_only_dots_go(scan, rect(20, 20, 300, 300), rect(30, 30, 280, 280), screen)
+}
+
+type StripeApart = Int where 30 <= it <= 60  // in tenths of a dot
+type Slant = Int where 0 <= it < 180
+
+test "detail loses its dots right up to a photograph's edge, but hatching there stays sharp" (
+  tenths: DetailTenths,
+  degrees: Degrees,
+  apart: StripeApart,
+  slant: Slant,
+  is_soft: Bool,
+) {
+  set_time_limit(120s)
+  (screen, period) = (square_screen(F64(tenths) / 10.0, F64(degrees)), F64(tenths * apart) / 100.0)
+  across = square_screen(1.0 / period, F64(slant)).v
+  photograph = detailed_photograph(screen, rect(20, 170, 300, 150), (x, y) => {
+    if vectors.vec2(x, y).dot(across).floor_mod(1.0) < 0.5 { 0.75 } else { 0.25 }
+  })
+
+  // The hatching has the same stripes in solid ink, and touches the photograph.
+  var sharp = blank_page(340, 440)
+  sharp.paste(photograph.bounds(), photograph.samples)
+  print_hatching(edit sharp, rect(20, 320, 300, 110), period, F64(slant))
+  scan = if is_soft { press.softened(sharp) } else { sharp }
+
+  region = check_only_dots_go(scan, rect(20, 20, 300, 300), rect(30, 30, 280, 280), screen)
+  expect region.bottom <= 320 + tenths
 }
 
 test "a page of type is left alone" (stroke: Offset, seed: u8) {
