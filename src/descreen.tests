@@ -714,6 +714,21 @@ test "detail loses its dots right up to a photograph's edge, but hatching there 
   expect region.bottom <= 320 + tenths
 }
 
+test "hatching isn't taken for detail, though it's in step with the photograph's dots" {
+  set_time_limit(120s)
+  (period, gap, is_crossed) = each((7.06, 0, false), (14.12, 22, true), (21.18, 0, true))
+  var scan = blank_page(340, 440)
+  press.print_photograph(edit scan, rect(20, 20, 300, 300), square_screen(7.06, 45.0), 0.4, 0.1)
+  Screen { u, v } = square_screen(1.0 / period, 45.0)
+  press.print(edit scan, rect(20, 320 + gap, 300, 90), (x, y) => {
+    point = vectors.vec2(x, y)
+    point.dot(u).floor_mod(1.0) < 0.2 or (is_crossed and point.dot(v).floor_mod(1.0) < 0.2)
+  })
+
+  (_, regions) = descreened(scan)
+  expect regions.size == 1 and regions[0].area.bottom <= 320 + 5 * 7
+}
+
 test "a page of type is left alone" (stroke: Offset, seed: u8) {
   var scan = blank_page(150, 150)
   print_type(edit scan, scan.bounds(), 1.0 + F64(stroke) / 10.0, press.all_letters, seed)

@@ -40,7 +40,7 @@ pub fn find_lettering(
 ) -> Lettering? {
   size = outline.cell_size
   cells = area.in_cells(size)
-  centers = outline.dots.shrunk()
+  centers = outline.clear.shrunk()
   total = centers.size()
   if total == 0 { return none }
 
@@ -60,7 +60,7 @@ pub fn find_lettering(
   // The tint's own edges aren't lettering, so only what its dots surround counts, and what's well
   // inside them, since a rule can join lettering to an edge.
   inner = outline.cover.shrunk()
-  undotted = Mask.full(inner.window).without(outline.dots)
+  undotted = Mask.full(inner.window).without(outline.clear)
   var core = copy inner
   for _ in 1..edge_cells { core = core.shrunk() }
   enclosed = undotted.parts_where(part => inner.count_in(part) == size_of(part))

@@ -1,7 +1,7 @@
 // Follows the dots outward from a measured tile, to the edges of the photograph that it's in.
 import ./cells { Contents, Thresholds, under }
-import ./mask { Mask, is_among, size_of }
-import ./phases { steady_cells }
+import ./mask { Mask, Run, is_among, size_of }
+import ./phases { even_cells, steady_cells }
 import ./picture { Picture, Rect }
 import ./rivals { could_print, find_rivals, is_beaten_at, lost_to }
 import ./scan { Scan }
@@ -9,13 +9,14 @@ import ./screen { Screen }
 import ./survey { Reading }
 import ./typeset { is_typeset }
 
-// Both masks are of cells that are `cell_size` pixels wide.
+// The masks are of cells that are `cell_size` pixels wide.
 pub data Outline {
   first: Reading,  // the one that it was started from
   has_join: Bool,  // whether it meets another outline's dots
   cell_size: Size,
   cover: Mask,            // what to smooth
-  dots: Mask,             // where the screen was seen, which no later outline may take
+  clear: Mask,            // where its dots are plain to see
+  dots: Mask,             // those and its fine detail, which no later outline may take
   is_type: Bool = false,  // if so, nothing is smoothed, and the outline only keeps others away
 }
 
@@ -48,8 +49,9 @@ pub fn find_outlines(
     if earlier.any(each => each.has(next)) or found.any(each => each.has(next)) { continue }
 
     others = Others { earlier, found }
-    scene =
+    plain =
       scene_at(scan, thresholds, next, others, misses => likely_area(next, misses)) else continue
+    scene = with_detail(scan, thresholds, next, others, plain) else continue
     (outline, rivals) = scene.settled(scan, next, others)
 
     // Rivals that lead nowhere aren't followed any further, so that this ends.
@@ -96,6 +98,32 @@ fn scene_at(
     needed = (try body.bounds()).grown(border).within(page)
     if window.contains(needed) { return scene.seen_through(needed) }
     window = widened_toward(window, needed, 1).within(page)
+  }
+}
+
+// Adds the dots that fine detail hides, and widens the scene if those lead any further. Returns
+// none if it has too few others.
+fn with_detail(
+  scan: Scan,
+  thresholds: Thresholds,
+  reading: Reading,
+  others: Others,
+  take scene: Scene,
+) -> Scene? {
+  size = cells.cell_size(reading.screen)
+  (page, tile) = (scan.bounds.in_cells(size), reading.tile.in_cells(size))
+  if (try scene.body_at(tile)).0.intersection(scene.dotted).size() < min_dotted_cells {
+    return none
+  }
+
+  loop {
+    window = scene.printed.window
+    scene.add_detail(scan, reading.screen)
+    needed = (try (try scene.body_at(tile)).0.bounds()).grown(border).within(page)
+    if window.contains(needed) { return scene }
+
+    wider = widened_toward(window, needed, 1).within(page)
+    scene = Scene(classified(scan, thresholds, reading, wider, others), wider)
   }
 }
 
@@ -207,7 +235,15 @@ fn widened_toward(window: Rect, needed: Rect, divisor: Size) -> Rect {
 // What's printed in a window, seen with one screen in mind. The dotted cells are printed ones too.
 // `seem_dotted` also has the strays, of which type has a few, though hardly ever four together.
 // What other screens have is `ceded`, and doesn't count as printed.
-data Scene { printed: Mask, seem_dotted: Mask, dotted: Mask, ceded: Mask }
+// `detail` has dots that only their `steady` waves show.
+data Scene {
+  printed: Mask,
+  seem_dotted: Mask,
+  dotted: Mask,
+  ceded: Mask,
+  steady: Mask,
+  detail: Mask,
+}
 
 fn Scene.new(ground: Ground, window: Rect) -> Scene {
   seem_dotted = ground.dotted.seen_through(window)
@@ -217,7 +253,36 @@ fn Scene.new(ground: Ground, window: Rect) -> Scene {
     seem_dotted,
     dotted,
     ceded: ground.ceded.seen_through(window),
+    steady: Mask.empty(window),
+    detail: Mask.empty(window),
   }
+}
+
+// Where a picture changes from dot to dot, shifted copies of it don't match.
+fn Scene.add_detail(edit self, scan: Scan, screen: Screen) {
+  window = @printed.window
+  @steady = steady_cells(scan, screen, window)
+
+  // The edge of a broad, dotted area is found more exactly without the waves.
+  plain = @dotted.shrunk()
+  var hidden = @steady.intersection(@printed).without(plain.grown().grown().grown())
+  bounds = (hidden.crowded().bounds() else return).grown(1).within(window)
+  hidden = hidden.intersection(even_cells(scan, screen, bounds).seen_through(window))
+  @detail = hidden.intersection(hidden.crowded())
+
+  // White stripes of up to four dots cut off the ones between them, so they count as printed.
+  stripes =
+    @printed.parts_where(part => { is_thin(part) and 2 * @detail.count_in(part) > size_of(part) })
+
+  between = @detail.union(@dotted).grown().grown().shrunk().shrunk()
+  @printed = @printed.union(between.intersection(stripes.grown().grown()).without(@ceded))
+}
+
+// Whether it's at most about six cells thick.
+fn is_thin(part: [Run]) -> Bool {
+  var bounds = part[0].cells()
+  for run in part { bounds = bounds.joined(run.cells()) }
+  size_of(part) <= 6 * (bounds.width() + bounds.height())
 }
 
 fn Scene.seen_through(self, window: Rect) -> Scene {
@@ -226,6 +291,8 @@ fn Scene.seen_through(self, window: Rect) -> Scene {
     seem_dotted: @seem_dotted.seen_through(window),
     dotted: @dotted.seen_through(window),
     ceded: @ceded.seen_through(window),
+    steady: @steady.seen_through(window),
+    detail: @detail.seen_through(window),
   }
 }
 
@@ -237,7 +304,7 @@ fn Scene.seen_through(self, window: Rect) -> Scene {
 fn Scene.body_at(self, tile: Rect) -> (Mask, Rect)? {
   start = try @dotted.nearest_in(tile)
   broad = @printed.shrunk().grown()
-  passable = @dotted.grown().intersection(@printed).union(broad)
+  passable = @dotted.union(@detail).grown().intersection(@printed).union(broad)
   joined = passable.parts_where(part => is_among(start, part))
 
   // Islands are dots that a bleached highlight cuts off, such as the eyes in a pale face. A caption
@@ -254,10 +321,7 @@ fn Scene.settled(self, scan: Scan, first: Reading, others: Others) -> (Outline?,
   (screen, cell_size) = (first.screen, cells.cell_size(first.screen))
   (tile, window) = (first.tile.in_cells(cell_size), @printed.window)
   (whole, _) = @body_at(tile) else panic("a scene has no body")
-  if whole.intersection(@dotted).size() < min_dotted_cells { return (none, []) }
-
   bounds = whole.bounds() else panic("a body is empty")
-  steady = steady_cells(scan, screen, bounds).seen_through(window)
   var rivals = List<Reading>(), leads = List<Reading>()
   for outlines in [others.earlier, others.found] {
     for other in outlines {
@@ -265,7 +329,7 @@ fn Scene.settled(self, scan: Scan, first: Reading, others: Others) -> (Outline?,
     }
   }
 
-  for rival in find_rivals(scan, screen, whole, @dotted, steady) {
+  for rival in find_rivals(scan, screen, whole, @dotted, @steady) {
     is_known = rivals.any(each => each.screen.is_like(rival.screen))
     if not is_known and not is_beaten_at(scan, first, rival) { continue }
     if not is_known { rivals.push(rival) }
@@ -274,22 +338,24 @@ fn Scene.settled(self, scan: Scan, first: Reading, others: Others) -> (Outline?,
 
   var scene = copy self
   for rival in rivals {
-    scene = scene.without(lost_to(scan, first, rival, bounds).seen_through(window))
+    scene.cede(lost_to(scan, first, rival, bounds).seen_through(window))
   }
 
   (body, _) = scene.body_at(tile) else return (none, leads)
-  dots = body.intersection(scene.dotted)
-  if dots.size() < min_dotted_cells { return (none, leads) }
+  clear = body.intersection(scene.dotted)
+  if clear.size() < min_dotted_cells { return (none, leads) }
 
+  dots = clear.union(body.intersection(scene.detail))
   cover = scene.cover(body, dots)
   has_join = cover.intersection(scene.ceded).size() > 0
-  is_type = is_typeset(scan, screen, dots, cover.shrunk().shrunk())
+  is_type = is_typeset(scan, screen, clear, cover.shrunk().shrunk())
   (
     Outline {
       first,
       has_join,
       cell_size,
       cover,
+      clear,
       dots: if is_type { cover } else { dots },
       is_type,
     },
@@ -297,13 +363,12 @@ fn Scene.settled(self, scan: Scan, first: Reading, others: Others) -> (Outline?,
   )
 }
 
-fn Scene.without(self, lost: Mask) -> Scene {
-  Scene {
-    printed: @printed.without(lost),
-    seem_dotted: @seem_dotted.without(lost),
-    dotted: @dotted.without(lost),
-    ceded: @ceded.union(@printed.intersection(lost)),
-  }
+fn Scene.cede(edit self, lost: Mask) {
+  @ceded = @ceded.union(@printed.intersection(lost))
+  @printed = @printed.without(lost)
+  @seem_dotted = @seem_dotted.without(lost)
+  @dotted = @dotted.without(lost)
+  @detail = @detail.without(lost)
 }
 
 fn Scene.cover(self, body: Mask, dots: Mask) -> Mask {

@@ -22,7 +22,9 @@ const steady_reach = 4
 
 // The cells whose two waves are both in step with those around them.
 pub fn steady_cells(scan: Scan, screen: Screen, window: Rect) -> Mask {
-  where_both(scan, screen, window, steady_reach, (waves, wave) => Arrows(waves, wave).are_steady())
+  where_both(scan, screen, window, steady_reach + 1, (waves, wave) => {
+    Arrows(waves, wave).are_steady(Arrows.softened(waves, wave))
+  })
 }
 
 // The cells around which both waves average at least this many levels. That's blind to whatever
@@ -39,6 +41,28 @@ pub fn cells_with_waves(scan: Scan, screen: Screen, window: Rect, levels: F64) -
   })
 }
 
+// The cells around which the weaker wave is 2/5 of the stronger, cell by cell. A dot makes both at
+// once, but a line makes only one, even in hatching that's in step with the screen.
+pub fn even_cells(scan: Scan, screen: Screen, window: Rect) -> Mask {
+  where_true(scan, screen, window, steady_reach, waves => {
+    var weaker = List.filled(waves.tones.size, i16(0))
+    var stronger = List.filled(waves.tones.size, i16(0))
+    for at in 0..weaker.size {
+      (first, second) = (half_levels(waves, 0, at), half_levels(waves, 1, at))
+      (weaker[at], stronger[at]) = (min(first, second), max(first, second))
+    }
+
+    weaker = square_totals(weaker, waves.window.width(), steady_reach)
+    stronger = square_totals(stronger, waves.window.width(), steady_reach)
+    List.filled_by(weaker.size, at => 5 * Int(weaker[at]) >= 2 * Int(stronger[at]))
+  })
+}
+
+fn half_levels(waves: Waves, wave: Int, at: Size) -> i16 {
+  (x, y) = (waves.across[wave][at], waves.down[wave][at])
+  i16((2.0 * (x * x + y * y).sqrt()).to_int_clamped(0, 190))
+}
+
 // `passes` says whether each cell of the waves passes for one of the two.
 fn where_both(
   scan: Scan,
@@ -47,20 +71,34 @@ fn where_both(
   reach: Size,
   passes: concurrent fn(Waves, Int) -> List<Bool>,
 ) -> Mask {
+  where_true(scan, screen, window, reach, waves => {
+    var both = passes(waves, 0)
+    for at, second in passes(waves, 1) { both[at] &= second }
+    both
+  })
+}
+
+fn where_true(
+  scan: Scan,
+  screen: Screen,
+  window: Rect,
+  reach: Size,
+  judge: concurrent fn(Waves) -> List<Bool>,
+) -> Mask {
   bands = in_bands(scan, screen, window, reach, (band, waves) => {
-    (first, second) = (passes(waves, 0), passes(waves, 1))
+    passed = judge(waves)
     var rows = Mask.empty(band)
     for y in band.top..band.bottom {
       start = waves.window.index(0, y)
-      rows.set_row(y, x => first[start + x] & second[start + x])
+      rows.set_row(y, x => passed[start + x])
     }
 
     rows
   })
 
-  var both = Mask.empty(window)
-  for band in bands { both.add_rows(band) }
-  both
+  var all = Mask.empty(window)
+  for band in bands { all.add_rows(band) }
+  all
 }
 
 // The crests are taken from this far around a cell, so that it's judged by the dots well inside a
@@ -133,10 +171,37 @@ fn in_bands<T: Copy + Owned>(
 // One wave's arrow in each cell of `window`, row by row.
 type Arrows { window: Rect, across: List<i16>, down: List<i16>, lengths: List<i16> }
 
-simd fn Arrows.new(waves: Waves, wave: Int) -> Arrows {
+fn Arrows.new(waves: Waves, wave: Int) -> Arrows {
+  Arrows.of(waves.window, waves.across[wave], waves.down[wave])
+}
+
+// Strong detail shakes the waves from cell to cell, but evens out over 3 by 3 of them.
+fn Arrows.softened(waves: Waves, wave: Int) -> Arrows {
+  width = waves.window.width()
+  Arrows.of(
+    waves.window,
+    means_of_three(means_of_three(waves.across[wave], width), 1),
+    means_of_three(means_of_three(waves.down[wave], width), 1),
+  )
+}
+
+simd fn means_of_three(values: [F32], step: Size) -> List<F32> {
   simd512.enable()
-  across = waves.across[wave][..]
-  down = waves.down[wave][..across.size]
+  var means = List.filled(values.size, F32(0))
+  edit middle = means[step..values.size - step]
+  (before, here, after) =
+    (values[..middle.size], values[step..][..middle.size], values[2 * step..][..middle.size])
+  for at in 0..middle.size {
+    middle[at] = (before[at] + here[at] + after[at]) * (1.0 / 3.0)
+  }
+
+  means
+}
+
+simd fn Arrows.of(window: Rect, across: [F32], down: [F32]) -> Arrows {
+  require down.size == across.size
+
+  simd512.enable()
   var xs = List.filled(across.size, i16(0)), ys = List.filled(across.size, i16(0))
   var lengths = List.filled(across.size, i16(0))
   for at in 0..across.size {
@@ -147,7 +212,7 @@ simd fn Arrows.new(waves: Waves, wave: Int) -> Arrows {
     lengths[at] = i16((square.sqrt() * scale).to_int_clamped(0, unit))
   }
 
-  Arrows { window: waves.window, across: xs, down: ys, lengths }
+  Arrows { window, across: xs, down: ys, lengths }
 }
 
 // An arrow that shows how the arrows turn, from the cells of `from` to those of `to` a step away.
@@ -191,18 +256,18 @@ simd fn run_totals(values: [i16], step: Size, reach: Size) -> List<i16> {
   totals
 }
 
-// The arrows around a cell have to add up to 3/5 of their lengths, and to be more than those of one
-// mark on bare paper. Its own has to go half a unit their way.
-simd fn Arrows.are_steady(self) -> List<Bool> {
+// The softened arrows around a cell have to add up to 7/10 of their lengths, and to be more than
+// those of one mark on bare paper. Its own has to go half a unit their way.
+simd fn Arrows.are_steady(self, softened: Arrows) -> List<Bool> {
   simd512.enable()
-  (sums, size) = (@summed(steady_reach), @across.size)
+  (sums, size) = (softened.summed(steady_reach), @across.size)
   (xs, ys, lengths) = (sums.across[..size], sums.down[..size], sums.lengths[..size])
   (own_xs, own_ys) = (@across[..size], @down[..size])
   var steady = List.filled(size, false)
   for at in 0..size {
     (x, y) = (F32(xs[at]), F32(ys[at]))
     length = (x * x + y * y).sqrt()
-    steady[at] = (length >= 0.6 * F32(lengths[at]))
+    steady[at] = (length >= 0.7 * F32(lengths[at]))
       & (length >= F32(12 * unit))
       & (F32(own_xs[at]) * x + F32(own_ys[at]) * y >= F32(unit / 2) * length)
   }

@@ -208,7 +208,7 @@ fn measured_screen(scan: Scan, readings: [Reading], outline: Outline) -> Screen 
   inside = readings.filter(reading => outline.has(reading)).sorted_by(each => each.blur)
   voted = first.screen.refined_by(inside.map(reading => reading.screen))
 
-  cells = outline.dots.bounds() else panic("an outline has no dots")
+  cells = outline.clear.bounds() else panic("an outline has no dots")
   patch = cells.scaled(outline.cell_size).within(scan.bounds)
   if is_measured_well(patch, first, inside.first_items(inside.size.ceil_div(4))) { return voted }
 

@@ -72,7 +72,7 @@ fn measured_screen(gray: Picture, readings: [Reading], outline: Outline) -> Scre
 
   // A small patch is measured at its middle, unless the clearest quarter of its readings are of
   // whole tiles that are well inside it, or the middle is twice as blurry as its first reading.
-  dots = outline.dots.bounds() else panic("an outline has no dots")
+  dots = outline.clear.bounds() else panic("an outline has no dots")
   patch = dots.scaled(outline.cell_size).within(gray.bounds())
   (side, margin) = if first.is_coarse { (128, 16) } else { (64, 8) }
   if patch.width() >= 4 * side and patch.height() >= 4 * side { return voted }

@@ -26,7 +26,7 @@ pub fn restore_lettering(scan: Picture, outline: Outline, area: Rect, edit patch
   // The tint's own edges aren't lettering, so only what its dots surround counts, and what's well
   // inside them, since a rule can join lettering to an edge.
   window = outline.cover.window
-  undotted = Mask(window, (x, y) => not outline.dots.has(x, y))
+  undotted = Mask(window, (x, y) => not outline.clear.has(x, y))
   inner = outline.cover.crowded(9)
   var core = copy outline.cover
   for _ in 0..edge_cells { core = core.crowded(9) }
@@ -98,7 +98,7 @@ fn has_stroke(cell: Rect, tones: [u8], area: Rect, patch: [u8]) -> Bool {
 fn tint_tones(outline: Outline, area: Rect, channels: Int, patch: [u8]) -> List<u8>? {
   size = outline.cell_size
   var centers = List<Int>()
-  outline.dots.crowded(9).each_cell((x, y) => {
+  outline.clear.crowded(9).each_cell((x, y) => {
     centers.push(area.index(x * size + size / 2, y * size + size / 2))
   })
 

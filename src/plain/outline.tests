@@ -1,19 +1,21 @@
 // Follows the dots outward from a measured tile, to the edges of the photograph that it's in.
 import ./cells { Thresholds, under }
-import ./mask { Mask }
+import ./mask { Cell, Mask }
 import ../picture { Picture, Rect }
 import ./rivals { could_print, find_rivals, is_beaten_at, lost_to }
+import ../screen { Screen }
 import ./survey { Reading }
 import ./typeset { is_typeset }
-import ./waves { steady_cells }
+import ./waves { even_cells, steady_cells }
 
-// Both masks are of cells that are `cell_size` pixels wide.
+// The masks are of cells that are `cell_size` pixels wide.
 pub data Outline {
   first: Reading,  // the one that it was started from
   has_join: Bool,  // whether it meets another outline's dots
   cell_size: Size,
   cover: Mask,            // what to smooth
-  dots: Mask,             // where the screen was seen, which no later outline may take
+  clear: Mask,            // where its dots are plain to see
+  dots: Mask,             // those and its fine detail, which no later outline may take
   is_type: Bool = false,  // if so, nothing is smoothed, and the outline only keeps others away
 }
 
@@ -41,7 +43,8 @@ pub fn find_outlines(
     done += 1
     if all.any(each => each.has(next)) { continue }
 
-    scene = scene_at(gray, thresholds, next, all) else continue
+    plain = scene_at(gray, thresholds, next, all) else continue
+    scene = with_detail(gray, thresholds, next, all, plain) else continue
     (outline, rivals) = scene.settled(gray, next, all)
     if done == 1 or outline is not none { waiting.extend(rivals) }
     if outline is some(own) { all.push(own) }
@@ -63,6 +66,28 @@ fn scene_at(gray: Picture, thresholds: Thresholds, reading: Reading, earlier: [O
     needed = (try body.bounds()).grown(border).within(page)
     if needed.within(window) == needed { return Scene(gray, thresholds, reading, needed, earlier) }
     window = doubled_toward(window, needed).within(page)
+  }
+}
+
+// Adds the dots that fine detail hides, and widens the scene if those lead any further. Returns
+// none if it has too few others.
+fn with_detail(
+  gray: Picture,
+  thresholds: Thresholds,
+  reading: Reading,
+  earlier: [Outline],
+  take scene: Scene,
+) -> Scene? {
+  cell_size = cells.cell_size(reading.screen)
+  (page, tile) = (gray.bounds().in_cells(cell_size), reading.tile.in_cells(cell_size))
+  if (try scene.body_at(tile)).intersection(scene.dotted).size() < min_dotted_cells { return none }
+
+  loop {
+    window = scene.printed.window
+    scene.add_detail(gray, reading.screen)
+    needed = (try (try scene.body_at(tile)).bounds()).grown(border).within(page)
+    if needed.within(window) == needed { return scene }
+    scene = Scene(gray, thresholds, reading, doubled_toward(window, needed).within(page), earlier)
   }
 }
 
@@ -133,7 +158,8 @@ fn doubled_toward(window: Rect, needed: Rect) -> Rect {
 // What's printed in a window, seen with one screen in mind. The dotted cells are printed ones too.
 // `seem_dotted` also has the strays, of which type has a few, though hardly ever four together.
 // What other screens have is `ceded`, and doesn't count as printed.
-data Scene { printed: Mask, seem_dotted: Mask, dotted: Mask, ceded: Mask }
+// `detail` has dots that only their waves show.
+data Scene { printed: Mask, seem_dotted: Mask, dotted: Mask, ceded: Mask, detail: Mask }
 
 fn Scene.new(
   gray: Picture,
@@ -150,7 +176,27 @@ fn Scene.new(
     printed.intersection(Mask(window, (x, y) => earlier.any(other => other.holds(x, y, size))))
   seem_dotted = repeating.without(ceded)
   dotted = seem_dotted.intersection(seem_dotted.crowded(4))
-  Scene { printed: printed.without(ceded), seem_dotted, dotted, ceded }
+  detail = Mask(window, (_, _) => false)
+  Scene { printed: printed.without(ceded), seem_dotted, dotted, ceded, detail }
+}
+
+fn Scene.add_detail(edit self, gray: Picture, screen: Screen) {
+  window = @printed.window
+  hidden = steady_cells(gray, screen, window)
+    .intersection(even_cells(gray, screen, window))
+    .intersection(@printed)
+    .without(@dotted.crowded(9).grown().grown().grown())
+  @detail = hidden.intersection(hidden.crowded(4))
+
+  // White stripes of up to four dots cut off the ones between them, so they count as printed.
+  stripes = @printed.parts_where(part => is_thin(part) and 2 * @detail.count_in(part) > part.size)
+  between = @detail.union(@dotted).grown().grown().crowded(9).crowded(9)
+  @printed = @printed.union(between.intersection(stripes.grown().grown()).without(@ceded))
+}
+
+fn is_thin(part: [Cell]) -> Bool {
+  (xs, ys) = (part.map(cell => cell.0).sorted(), part.map(cell => cell.1).sorted())
+  part.size <= 6 * (xs[part.size - 1] - xs[0] + 1 + ys[part.size - 1] - ys[0] + 1)
 }
 
 // Gives up the cells of any other screens, and outlines what's left. Returns their readings too.
@@ -163,7 +209,6 @@ fn Scene.settled(
   (screen, cell_size) = (first.screen, cells.cell_size(first.screen))
   (tile, window) = (first.tile.in_cells(cell_size), @printed.window)
   whole = @body_at(tile) else panic("a scene has no body")
-  if whole.intersection(@dotted).size() < min_dotted_cells { return (none, []) }
 
   // The pattern may be a detail of a finer photograph.
   bounds = whole.bounds() else panic("a body is empty")
@@ -191,17 +236,19 @@ fn Scene.settled(
     seem_dotted: @seem_dotted.without(lost),
     dotted: @dotted.without(lost),
     ceded: @ceded.union(lost),
+    detail: @detail.without(lost),
   }
 
   body = scene.body_at(tile) else return (none, leads)
-  dots = body.intersection(scene.dotted)
-  if dots.size() < min_dotted_cells { return (none, leads) }
+  clear = body.intersection(scene.dotted)
+  if clear.size() < min_dotted_cells { return (none, leads) }
 
+  dots = clear.union(body.intersection(scene.detail))
   cover = scene.cover(body, dots)
   has_join = cover.intersection(scene.ceded).size() > 0
-  is_type = is_typeset(gray, screen, cell_size, dots, cover.crowded(9).crowded(9))
+  is_type = is_typeset(gray, screen, cell_size, clear, cover.crowded(9).crowded(9))
   held = if is_type { copy cover } else { dots }
-  (Outline { first, has_join, cell_size, cover, dots: held, is_type }, leads)
+  (Outline { first, has_join, cell_size, cover, clear, dots: held, is_type }, leads)
 }
 
 // The dots at the tile, and all that's joined to them by more dots or by broad ink, as in a shadow.
@@ -209,7 +256,7 @@ fn Scene.settled(
 fn Scene.body_at(self, tile: Rect) -> Mask? {
   start = try @dotted.nearest_in(tile)
   broad = @printed.crowded(9).grown()
-  passable = @dotted.grown().intersection(@printed).union(broad)
+  passable = @dotted.union(@detail).grown().intersection(@printed).union(broad)
   joined = passable.parts_where(part => part.has(start))
   dots = joined.intersection(@dotted)
   joined.union(@islands(dots.spanned().without(joined), joined))

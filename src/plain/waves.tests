@@ -94,16 +94,17 @@ fn arrow_of(wave: (F32, F32)) -> Arrow {
   }
 }
 
+fn length_of(sum: Arrow) -> F32 { (F32(sum.x) * F32(sum.x) + F32(sum.y) * F32(sum.y)).sqrt() }
+
 // For each cell of `window`, how far one wave's arrow goes along the sum of those within `reach`.
-// That's multiplied by the length of the sum, which follows it, and then comes their total length.
-fn agreements(cells_around: [Cell], wave: Int, window: Rect, reach: Int) -> List<(F32, F32, F32)> {
+// That's multiplied by the length of the sum, which follows it.
+fn agreements(cells_around: [Cell], wave: Int, window: Rect, reach: Int) -> List<(F32, F32)> {
   arrows = cells_around.map(cell => arrow_of(cell.waves[wave]))
-  var found = List<(F32, F32, F32)>()
+  var found = List<(F32, F32)>()
   for at, sum in totals_near(window, reach, arrows) {
     (x, y) = (window.left + at % window.width(), window.top + at / window.width())
     own = arrows[window.grown(reach).index(x, y)]
-    length = (F32(sum.x) * F32(sum.x) + F32(sum.y) * F32(sum.y)).sqrt()
-    found.push((F32(own.x * sum.x + own.y * sum.y), length, F32(sum.length)))
+    found.push((F32(own.x * sum.x + own.y * sum.y), length_of(sum)))
   }
 
   found
@@ -134,12 +135,48 @@ fn total(arrows: [Arrow]) -> Arrow {
 
 // The cells whose two waves are both in step with those around them.
 pub fn steady_cells(gray: Picture, screen: Screen, window: Rect) -> Mask {
-  measured = measure(gray, screen, window.grown(4))
-  by_wave = [0, 1].map(wave => agreements(measured, wave, window, 4))
-  Mask(window, (x, y) => by_wave.all(each => {
-    (along, length, lengths) = each[window.index(x, y)]
-    length >= 0.6 * lengths and length >= 12.0 * 64.0 and along >= 32.0 * length
+  (around, wider) = (window.grown(4), window.grown(5))
+  measured = measure(gray, screen, wider)
+  by_wave = [0, 1].map(wave => {
+    var softened = List<Arrow>()
+    for y in around.top..around.bottom {
+      for x in around.left..around.right {
+        columns = [x - 1, x, x + 1].map(column => {
+          mean_of_three(
+            [y - 1, y, y + 1].map(row => measured[wider.index(column, row)].waves[wave])
+          )
+        })
+
+        softened.push(arrow_of(mean_of_three(columns)))
+      }
+    }
+
+    sums = totals_near(window, 4, softened)
+    Mask(window, (x, y) => {
+      (own, sum) = (arrow_of(measured[wider.index(x, y)].waves[wave]), sums[window.index(x, y)])
+      length = length_of(sum)
+      length >= 0.7 * F32(sum.length)
+        and length >= 12.0 * 64.0
+        and F32(own.x * sum.x + own.y * sum.y) >= 32.0 * length
+    })
+  })
+
+  by_wave[0].intersection(by_wave[1])
+}
+
+fn mean_of_three(waves: [(F32, F32)]) -> (F32, F32) {
+  third: F32 = 1.0 / 3.0
+  ((waves[0].0 + waves[1].0 + waves[2].0) * third, (waves[0].1 + waves[1].1 + waves[2].1) * third)
+}
+
+// The cells around which the weaker wave is 2/5 of the stronger, cell by cell.
+pub fn even_cells(gray: Picture, screen: Screen, window: Rect) -> Mask {
+  totals = totals_near(window, 4, measure(gray, screen, window.grown(4)).map(cell => {
+    halves = cell.waves.map(((x, y)) => (2.0 * (x * x + y * y).sqrt()).to_int_clamped(0, 190))
+    Arrow { x: min(halves[0], halves[1]), y: max(halves[0], halves[1]), length: 0 }
   }))
+
+  Mask(window, (x, y) => 5 * totals[window.index(x, y)].x >= 2 * totals[window.index(x, y)].y)
 }
 
 // The cells around which both waves average at least this many levels, over 13 by 13 cells.
