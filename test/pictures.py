@@ -132,8 +132,24 @@ def steps():
     check_steps(page, 5, 200, 374, 180, 60)
 
 
+def plane():
+    def sky(x, y):
+        is_plane = (abs(x - 500) < 120 and abs(y - 350) < 12) or (abs(x - 520) < 12 and abs(y - 350) < 90)
+        return dots(x, y, 7.06, 0.6 if is_plane else 0.25)
+
+    page, _ = treat(drawn(1000, 700, sky))
+    darkest, lightest = tones(page, 400, 345, 90, 10)
+    assert 97 <= darkest and lightest <= 105, (darkest, lightest)
+
+    page, regions = treat(sample("plane"))
+    assert regions == [(0, 0, 400, 320, 7.07, 45)], regions
+    darkest, lightest = tones(page, 160, 156, 30, 8)
+    assert 42 <= darkest and lightest <= 49, (darkest, lightest)
+
+
 tables()
 pair()
 photograph_in_a_box()
 windows()
 steps()
+plane()
