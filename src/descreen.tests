@@ -729,6 +729,34 @@ test "hatching isn't taken for detail, though it's in step with the photograph's
   expect regions.size == 1 and regions[0].area.bottom <= 320 + 5 * 7
 }
 
+type SkyPercent = Int where 15 <= it <= 45
+type SubjectPercent = Int where 55 <= it <= 85
+type Wide = Int where 30 <= it <= 60  // in tenths of a dot
+
+test "any subject in an even sky loses its dots, if it's three dots wide" (
+  tenths: DetailTenths,
+  degrees: Degrees,
+  sky: SkyPercent,
+  subject: SubjectPercent,
+  wide: Wide,
+  slant: Slant,
+  is_night: Bool,
+) {
+  set_time_limit(120s)
+  (screen, axes) = (square_screen(F64(tenths) / 10.0, F64(degrees)), square_screen(1.0, F64(slant)))
+  var scan = blank_page(340, 340)
+  press.print(edit scan, rect(20, 20, 300, 300), (x, y) => {
+    point = vectors.vec2(x - 170.0, y - 170.0)
+    (a, b) = (point.dot(axes.u).abs(), point.dot(axes.v).abs())
+    is_subject = min(a, b) < F64(tenths * wide) / 200.0 and max(a, b) < F64(tenths)
+    darkness = F64(if is_subject { subject } else { sky }) / 100.0
+    press.is_dot(screen, x, y, if is_night { 1.0 - darkness } else { darkness })
+  })
+
+  add_grain(edit scan, 1)
+  _ = check_only_dots_go(scan, rect(20, 20, 300, 300), rect(30, 30, 280, 280), screen)
+}
+
 test "a page of type is left alone" (stroke: Offset, seed: u8) {
   var scan = blank_page(150, 150)
   print_type(edit scan, scan.bounds(), 1.0 + F64(stroke) / 10.0, press.all_letters, seed)
