@@ -1,12 +1,14 @@
 // Keeps lettering sharp where it's printed over an even tint, as in a shaded box.
 //
 // In a photograph, there's no telling a letter from a detail that's made of dots. But a tint has
-// one tone, so whatever strays from that tone is lettering.
+// one tone, so whatever strays from that tone is lettering, unless it's printed in the same dots.
 import cores
 import ./mask { Mask, Run, size_of }
 import ./outline { Outline }
-import ./picture { Channels, Picture, Rect }
-import ./scan { Disturbed }
+import ./picture { Picture, Rect }
+import ./scan { Disturbed, Scan }
+import ./screen { Screen }
+import ./subjects { subjects_among }
 
 // A smoothed tint stays within this many levels of its tone.
 const evenness = 12
@@ -32,13 +34,14 @@ const band_height = 64
 // Returns none unless the outline is of an even tint that surrounds something. `smoothed` returns
 // any part of `area` as the filter leaves it, and `unsmoothed` a piece that has it as it was.
 pub fn find_lettering(
+  scan: Scan,
+  screen: Screen,
   outline: Outline,
   area: Rect,
-  channels: Channels,
   smoothed: concurrent fn(Rect) -> Picture fails Disturbed,
   unsmoothed: concurrent fn(Rect) -> Picture fails Disturbed,
 ) -> Lettering? {
-  size = outline.cell_size
+  (size, channels) = (outline.cell_size, scan.channels)
   cells = area.in_cells(size)
   centers = outline.clear.shrunk()
   total = centers.size()
@@ -85,7 +88,10 @@ pub fn find_lettering(
     }
   }
 
-  marks = surrounded.parts_where(part => strokes.count_in(part) > 0).grown()
+  strays = surrounded.parts_where(part => strokes.count_in(part) > 0).grown()
+  gray = if channels == 1 { Int(tones[0]) } else { (tones[0] + 2 * Int(tones[1]) + tones[2]) / 4 }
+  subjects = subjects_among(scan, screen, strays.grown().intersection(inner), F64(gray))
+  marks = strays.without(subjects)
   sharp = Lettering { tones, cell_size: size, marks }
   if marks.size() == 0 { return sharp }
 

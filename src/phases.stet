@@ -4,12 +4,12 @@
 // about the spacing and the angle, and isn't upset by what the dots show.
 import cores
 import math { tau }
-import vectors { vec2 }
+import vectors { Vec2, vec2 }
 import cpu/simd512
 import ./cells
-import ./mask { Mask }
+import ./mask { Mask, Run }
 import ./picture { Rect }
-import ./scan { Scan }
+import ./scan { Disturbed, Scan }
 import ./screen { Screen }
 import ./waves { Tuner, Waves }
 
@@ -124,6 +124,56 @@ pub fn strengths(scan: Scan, screen: Screen, window: Rect) -> List<i16> {
   bands.flatten()
 }
 
+// The scan's tone at the middle of a hole or a dot in a cell, and its average `around` that point.
+pub data Spot { cell: Run, middle: F64, around: F64 }
+
+// Returns a spot for each of the `wanted` cells: a hole if it's darker than `tint`, or else a dot.
+pub fn spots(scan: Scan, screen: Screen, wanted: Mask, tint: F64) -> List<Spot> {
+  size = cells.cell_size(screen)
+  bands = in_bands(scan, screen, wanted.bounds() else return [], strength_reach, (band, waves) => {
+    sums = [0, 1].map(wave => Arrows(waves, wave).summed(strength_reach))
+    gray = scan.read_gray(band.scaled(size).grown(size))
+    var found = List<Spot>()
+    wanted.seen_through(band).each_cell((x, y) => {
+      at = waves.window.index(x, y)
+      turn = if F64(waves.tones[at]) < tint { 0.0 } else { 0.5 }
+      origin = screen.u.scale(sums[0].angle_at(at) / tau + turn)
+        + screen.v.scale(sums[1].angle_at(at) / tau + turn)
+      center = vec2(F64(x * size + size / 2) - 0.5, F64(y * size + size / 2) - 0.5)
+      point = origin + screen.nearest_dot(center - origin)
+      found.push(Spot {
+        cell: Run { y, left: x, right: x + 1 },
+        middle: blended(point, gray.bounds(), (i, j) => F64(gray.run(j, i, i + 1)[0])),
+        around: blended(
+          vec2(F64(x), F64(y)) + (point - center).scale(1.0 / F64(size)),
+          waves.window.within(scan.bounds.in_cells(size)),
+          (i, j) => F64(waves.tones[waves.window.index(i, j)]),
+        ),
+      })
+    })
+
+    found
+  })
+
+  bands.flatten()
+}
+
+fn Arrows.angle_at(self, at: Int) -> F64 { F64(@down[at]).atan2(F64(@across[at])) }
+
+// Interpolates between the four whole points around it, or the nearest ones in `bounds`.
+fn blended(point: Vec2<F64>, bounds: Rect, tone_at: fn(Int, Int) -> F64) -> F64 {
+  var tone = 0.0
+  for y in [point.y.floor(), point.y.floor() + 1.0] {
+    for x in [point.x.floor(), point.x.floor() + 1.0] {
+      share = (1.0 - (x - point.x).abs()) * (1.0 - (y - point.y).abs())
+      column = x.to_int_clamped(bounds.left, bounds.right - 1)
+      tone += share * tone_at(column, y.to_int_clamped(bounds.top, bounds.bottom - 1))
+    }
+  }
+
+  tone
+}
+
 // The drift is measured between cells that are this far apart.
 const drift_reach = 2
 
@@ -162,7 +212,7 @@ fn in_bands<T: Copy + Owned>(
   screen: Screen,
   window: Rect,
   reach: Size,
-  judge: concurrent fn(Rect, Waves) -> T,
+  judge: concurrent fn(Rect, Waves) -> T fails Disturbed,
 ) -> List<T> {
   tuner = Tuner(screen, scan.bounds, window.grown(reach))
   cores.map(window.bands(band_height), band => judge(band, tuner.measure(scan, band.grown(reach))))

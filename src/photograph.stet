@@ -78,9 +78,10 @@ pub fn Photograph.new(
   }
 
   lettering = find_lettering(
+    scan,
+    region.screen,
     outline,
     region.area,
-    scan.channels,
     part => bare.smoothed(render(scan, earlier, part.grown(bare.filter.reach())), part),
     part => render(scan, earlier, part),
   )

@@ -19,15 +19,10 @@ data Photograph { region: Region, outline: Outline }
 
 // Returns the regions that were treated, from the top of the page down.
 pub fn descreen(edit page: Picture) -> List<Region> {
-  photographs = if page.channels == 1 {
-    find_photographs(page)
-  } else {
-    find_photographs(to_gray(page))
-  }
-
+  gray = if page.channels == 1 { copy page } else { to_gray(page) }
   var regions = List<Region>()
-  for photograph in photographs {
-    page.paste(photograph.region.area, smoothed(page, photograph))
+  for photograph in find_photographs(gray) {
+    page.paste(photograph.region.area, smoothed(page, gray, photograph))
     regions.push(photograph.region)
   }
 
@@ -92,7 +87,7 @@ fn measured_screen(gray: Picture, readings: [Reading], outline: Outline) -> Scre
 const band_height = 32
 
 // Returns the new samples of the photograph's rectangle. Those outside its outline are unchanged.
-fn smoothed(page: Picture, photograph: Photograph) -> List<u8> {
+fn smoothed(page: Picture, gray: Picture, photograph: Photograph) -> List<u8> {
   area = photograph.region.area
   kernel = Kernel.one_repeat(photograph.region.screen)
   stride = area.width() * page.channels
@@ -109,7 +104,7 @@ fn smoothed(page: Picture, photograph: Photograph) -> List<u8> {
     )
   })
 
-  restore_lettering(page, photograph.outline, area, edit patch)
+  restore_lettering(page, gray, photograph.region.screen, photograph.outline, area, edit patch)
   patch
 }
 

@@ -1,10 +1,12 @@
 // Keeps lettering sharp where it's printed over an even tint, as in a shaded box.
 //
 // In a photograph, there's no telling a letter from a detail that's made of dots. But a tint has
-// one tone, so whatever strays from that tone is lettering.
+// one tone, so whatever strays from that tone is lettering, unless it's printed in the same dots.
 import ./mask { Cell, Mask }
 import ./outline { Outline }
 import ../picture { Picture, Rect }
+import ../screen { Screen }
+import ./subjects { subjects_among }
 
 // A smoothed tint stays within this many levels of its tone.
 const evenness = 12
@@ -20,7 +22,15 @@ const solid_stroke = 64
 const edge_cells = 4
 
 // `patch` is the smoothed version of `area`. Nothing changes unless the outline is of an even tint.
-pub fn restore_lettering(scan: Picture, outline: Outline, area: Rect, edit patch: [u8]) {
+// `gray` is the page before any of it was smoothed.
+pub fn restore_lettering(
+  scan: Picture,
+  gray: Picture,
+  screen: Screen,
+  outline: Outline,
+  area: Rect,
+  edit patch: [u8],
+) {
   tones = tint_tones(outline, area, scan.channels, patch) else return
 
   // The tint's own edges aren't lettering, so only what its dots surround counts, and what's well
@@ -31,12 +41,22 @@ pub fn restore_lettering(scan: Picture, outline: Outline, area: Rect, edit patch
   var core = copy outline.cover
   for _ in 0..edge_cells { core = core.crowded(9) }
   enclosed = undotted.parts_where(part => inner.count_in(part) == part.size)
-  marks = enclosed.union(undotted.intersection(core)).parts_where(part => {
+  strokes = enclosed.union(undotted.intersection(core)).parts_where(part => {
     part.any(cell => has_stroke(pixels_of(cell, outline, area), tones, area, patch))
   })
 
+  tint = if tones.size == 1 {
+    Int(tones[0])
+  } else {
+    (Int(tones[0]) + 2 * Int(tones[1]) + tones[2]) / 4
+  }
+
+  subjects = subjects_among(gray, screen, strokes.grown().grown().intersection(inner), F64(tint))
+
   var marked = List<Rect>()
-  marks.grown().each_cell((x, y) => marked.push(pixels_of((x, y), outline, area)))
+  strokes.grown()
+    .without(subjects)
+    .each_cell((x, y) => marked.push(pixels_of((x, y), outline, area)))
   soft = copy patch
   for cell in marked { restore_cell(scan, cell, tones, area, edit patch) }
   for channel in 0..scan.channels { keep_tone(scan, area, marked, channel, soft, edit patch) }

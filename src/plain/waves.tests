@@ -208,6 +208,17 @@ pub fn strengths(gray: Picture, screen: Screen, window: Rect) -> List<Int> {
   }))
 }
 
+// The angles of the two waves' crests, over 13 by 13 cells around each cell, row by row.
+pub fn crests(gray: Picture, screen: Screen, window: Rect) -> List<(F64, F64)> {
+  measured = measure(gray, screen, window.grown(6))
+  angles = [0, 1].map(wave => {
+    sums = totals_near(window, 6, measured.map(cell => arrow_of(cell.waves[wave])))
+    sums.map(sum => F64(sum.y).atan2(F64(sum.x)))
+  })
+
+  List.filled_by(angles[0].size, at => (angles[0][at], angles[1][at]))
+}
+
 // Corrects a screen that's slightly off, so that its crests don't drift over the cells of `dots`.
 pub fn without_drift(gray: Picture, screen: Screen, dots: Mask) -> Screen {
   measured = measure(gray, screen, dots.window)

@@ -1,0 +1,45 @@
+// Tells a subject that's printed in an even background's own dots from solid lettering on a tint.
+//
+// A subject is darker because its dots are larger, so the holes between them stay open. Solid ink
+// covers its share of the holes. For a subject or lettering that's lighter, dots and holes swap.
+import ./mask { Mask }
+import ./phases { Spot, spots }
+import ./scan { Scan }
+import ./screen { Screen }
+
+// Only spots where the tone is this many levels from the tint's have a say.
+const min_departure = 40.0
+
+// An open hole is at least this many levels lighter than what's around it.
+const min_contrast = 3.0
+
+// The cells of subjects, in and around the `marks`. `tint` is the gray of the background.
+pub fn subjects_among(scan: Scan, screen: Screen, marks: Mask, tint: F64) -> Mask {
+  var open = Mask.empty(marks.window), covered = Mask.empty(marks.window)
+  var darker = Mask.empty(marks.window)
+  for Spot { cell, middle, around } in spots(scan, screen, marks, tint) {
+    if (around - tint).abs() < min_departure { continue }
+    if around < tint { darker.add(cell) }
+    contrast = if around < tint { middle - around } else { around - middle }
+    if contrast >= min_contrast { open.add(cell) } else { covered.add(cell) }
+  }
+
+  // Either side will do, since a subject's highlights may be bare paper, or its shadows solid ink.
+  subjects = parts_voted_for(marks, open.intersection(darker), covered.intersection(darker))
+    .union(parts_voted_for(marks, open.without(darker), covered.without(darker)))
+
+  // A subject may be joined to lettering that outvotes it.
+  cores = open.shrunk().without(covered.grown().grown().grown())
+  subjects.union(cores.grown().grown().grown().grown())
+}
+
+// A small letter or a thin rule can miss the holes by chance. So it takes four open ones together,
+// or many that are spread over an area.
+fn parts_voted_for(marks: Mask, open: Mask, covered: Mask) -> Mask {
+  (together, spread) = (open.crowded(), open.grown().shrunk().shrunk())
+  marks.parts_where(part => {
+    count = open.count_in(part)
+    count >= 3 * covered.count_in(part)
+      and (together.count_in(part) > 0 or (count >= 24 and spread.count_in(part) > 0))
+  })
+}
