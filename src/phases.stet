@@ -124,10 +124,14 @@ pub fn strengths(scan: Scan, screen: Screen, window: Rect) -> List<i16> {
   bands.flatten()
 }
 
+// A cell that's within this many levels of a tint's tone is a part of it.
+const same_tone = 20.0
+
 // The scan's tone at the middle of a hole or a dot in a cell, and its average `around` that point.
 pub data Spot { cell: Run, middle: F64, around: F64 }
 
-// Returns a spot for each of the `wanted` cells: a hole if it's darker than `tint`, or else a dot.
+// Returns a hole for each of the `wanted` cells that's clearly darker than `tint`, and a dot for
+// each that's clearly lighter.
 pub fn spots(scan: Scan, screen: Screen, wanted: Mask, tint: F64) -> List<Spot> {
   size = cells.cell_size(screen)
   bands = in_bands(scan, screen, wanted.bounds() else return [], strength_reach, (band, waves) => {
@@ -136,6 +140,7 @@ pub fn spots(scan: Scan, screen: Screen, wanted: Mask, tint: F64) -> List<Spot> 
     var found = List<Spot>()
     wanted.seen_through(band).each_cell((x, y) => {
       at = waves.window.index(x, y)
+      if (F64(waves.tones[at]) - tint).abs() < same_tone { return }
       turn = if F64(waves.tones[at]) < tint { 0.0 } else { 0.5 }
       origin = screen.u.scale(sums[0].angle_at(at) / tau + turn)
         + screen.v.scale(sums[1].angle_at(at) / tau + turn)
@@ -298,9 +303,10 @@ simd fn run_totals(values: [i16], step: Size, reach: Size) -> List<i16> {
   simd512.enable()
   var totals = List.filled(values.size, i16(0))
   edit middle = totals[reach * step..values.size - reach * step]
-  for i in 0..=2 * reach {
-    next = values[i * step..][..middle.size]
-    for at in 0..middle.size { middle[at] = middle[at] +% next[at] }
+  middle.copy_from(values[..middle.size])
+  for i in 1..=2 * reach by 2 {
+    (next, after) = (values[i * step..][..middle.size], values[(i + 1) * step..][..middle.size])
+    for at in 0..middle.size { middle[at] = middle[at] +% next[at] +% after[at] }
   }
 
   totals

@@ -63,8 +63,13 @@ const band_height = 96
 
 // `window` has the columns that the tuner was made for.
 pub fn Tuner.measure(self, scan: Scan, window: Rect) -> Waves {
-  blank = List.filled(window.width() * window.height(), F32(0))
-  var waves = Waves { window, across: [blank, blank], down: [blank, blank], tones: blank }
+  var waves = Waves {
+    window,
+    across: [zeros(window), zeros(window)],
+    down: [zeros(window), zeros(window)],
+    tones: zeros(window),
+  }
+
   var columns = List.filled(parts * @width, F32(0)), sums = List.filled(parts * @width, F32(0))
   var pixels = List<u8>()
   for band in window.within(scan.bounds.in_cells(@size)).bands(band_height.ceil_div(@size)) {
@@ -90,8 +95,10 @@ pub fn Tuner.measure(self, scan: Scan, window: Rect) -> Waves {
   waves
 }
 
+fn zeros(window: Rect) -> List<F32> { List.filled(window.width() * window.height(), F32(0)) }
+
 // A cell isn't quite one repeat wide, so even a flat tone `leak`s into its waves, and is taken out.
-fn Tuner.store(self, sums: [F32], leak: [F32; parts], y: Int, edit waves: Waves) {
+simd fn Tuner.store(self, sums: [F32], leak: [F32; parts], y: Int, edit waves: Waves) {
   (start, count) = (waves.window.index(@left, y), @right - @left)
   tones = sums[tone_part * @width..]
   for x in 0..count { waves.tones[start + x] = tones[x * @size] }
@@ -121,7 +128,9 @@ simd fn weigh_rows(pixels: [u8], weights: [[F32; parts]], turns: [F32], edit out
     for y, weight in weights {
       row = pixels[y * width + x..][..lanes]
       for part in 0..parts {
-        for k in 0..lanes { sums[part][k] += weight[part] * F32(row[k]) }
+        for k in 0..lanes {
+          sums[part][k] = weight[part].mul_add(F32(row[k]), sums[part][k])
+        }
       }
     }
 
@@ -144,14 +153,13 @@ simd fn weigh_columns(columns: [F32], weights: [F32], edit out: [F32]) {
   (width, span) = (out.size / parts, weights.size + lanes - 1)
   for x in 0..width - span + 1 by lanes {
     var sums = [[F32(0); lanes]; parts]
-    for part in 0..parts {
-      near = columns[part * width + x..][..span]
-      for at, weight in weights {
-        row = near[at..][..lanes]
-        for k in 0..lanes { sums[part][k] += weight * row[k] }
+    for at, weight in weights {
+      for part in 0..parts {
+        row = columns[part * width + x + at..][..lanes]
+        for k in 0..lanes { sums[part][k] = weight.mul_add(row[k], sums[part][k]) }
       }
-
-      out[part * width + x..][..lanes].copy_from(sums[part])
     }
+
+    for part in 0..parts { out[part * width + x..][..lanes].copy_from(sums[part]) }
   }
 }

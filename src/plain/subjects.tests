@@ -51,7 +51,8 @@ fn votes_in(gray: Picture, screen: Screen, window: Rect, tint: F64) -> List<Vote
     around = between(in_cells, known, (i, j) => tones[known.index(i, j)])
 
     is_open = if around < tint { middle - around >= 3.0 } else { around - middle >= 3.0 }
-    votes.push(Vote { departure: around - tint, is_open })
+    is_tint = (tones[known.index(x, y)] - tint).abs() < 20.0
+    votes.push(Vote { departure: if is_tint { 0.0 } else { around - tint }, is_open })
   }
 
   votes

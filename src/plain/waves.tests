@@ -34,7 +34,9 @@ pub fn measure(gray: Picture, screen: Screen, window: Rect) -> List<Cell> {
       for part in 0..5 { flat[part] += weight * down[part] }
       for x, edit column in columns {
         tone = F32(pixels[mirrored(left + x, gray.width)])
-        for part in 0..5 { column[part] += weight * down[part] * tone }
+        for part in 0..5 {
+          column[part] = (weight * down[part]).mul_add(tone, column[part])
+        }
       }
     }
 
@@ -42,8 +44,11 @@ pub fn measure(gray: Picture, screen: Screen, window: Rect) -> List<Cell> {
       var sums = [F32(0); 5], flat_across = [F32(0); 5]
       for at, weight in weights {
         x = (column - on_page.left) * size + at
-        for part, value in turned(columns[x], across[x]) { sums[part] += weight * value }
-        for part, turn in across[x] { flat_across[part] += weight * turn }
+        for part, value in turned(columns[x], across[x]) {
+          sums[part] = weight.mul_add(value, sums[part])
+        }
+
+        for part, turn in across[x] { flat_across[part] = weight.mul_add(turn, flat_across[part]) }
       }
 
       // What a flat tone would give is taken out.
