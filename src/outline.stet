@@ -1,7 +1,7 @@
 // Follows the dots outward from a measured tile, to the edges of the photograph that it's in.
 import ./cells { Contents, Thresholds, under }
 import ./mask { Mask, Run, is_among, size_of }
-import ./phases { even_cells, steady_cells }
+import ./phases { drifting_rows, even_cells, probe_step, steady_cells }
 import ./picture { Picture, Rect }
 import ./rivals { could_print, find_rivals, is_beaten_at, lost_to }
 import ./scan { Scan }
@@ -112,14 +112,15 @@ fn with_detail(
 ) -> Scene? {
   size = cells.cell_size(reading.screen)
   (page, tile) = (scan.bounds.in_cells(size), reading.tile.in_cells(size))
-  if (try scene.body_at(tile)).0.intersection(scene.dotted).size() < min_dotted_cells {
-    return none
-  }
+  (body, _) = try scene.body_at(tile)
+  if body.intersection(scene.dotted).size() < min_dotted_cells { return none }
 
   loop {
     window = scene.printed.window
-    scene.add_detail(scan, reading.screen)
-    needed = (try (try scene.body_at(tile)).0.bounds()).grown(border).within(page)
+    scene.add_detail(scan, reading.screen, body.seen_through(window))
+    is_as_it_was = scene.detail.size() == 0 and window == body.window
+    bounds = if is_as_it_was { body.bounds() } else { (try scene.body_at(tile)).0.bounds() }
+    needed = (try bounds).grown(border).within(page)
     if window.contains(needed) { return scene }
 
     wider = widened_toward(window, needed, 1).within(page)
@@ -259,16 +260,24 @@ fn Scene.new(ground: Ground, window: Rect) -> Scene {
 }
 
 // Where a picture changes from dot to dot, shifted copies of it don't match.
-fn Scene.add_detail(edit self, scan: Scan, screen: Screen) {
-  window = @printed.window
-  @steady = steady_cells(scan, screen, window)
-
+fn Scene.add_detail(edit self, scan: Scan, screen: Screen, body: Mask) {
   // The edge of a broad, dotted area is found more exactly without the waves.
-  plain = @dotted.shrunk()
-  var hidden = @steady.intersection(@printed).without(plain.grown().grown().grown())
-  bounds = (hidden.crowded().bounds() else return).grown(1).within(window)
-  hidden = hidden.intersection(even_cells(scan, screen, bounds).seen_through(window))
+  near =
+    @printed.grown().grown().parts_where(part => body.count_in(part) > 0).intersection(@printed)
+  unclear = near.without(@dotted.shrunk().grown().grown().grown())
+
+  // The waves take a while to measure, so plain dots are supposed steady unless a probe says not.
+  var doubtful = unclear.intersection(unclear.crowded())
+  for y in drifting_rows(scan, screen, near) {
+    rows = Rect { ..near.window, top: y - probe_step(screen), bottom: y + probe_step(screen) + 1 }
+    doubtful.add_all(rows.within(near.window))
+  }
+
+  steady = steady_cells(scan, screen, doubtful.intersection(near))
+  @steady = steady.union(@dotted.without(doubtful))
+  hidden = even_cells(scan, screen, steady.intersection(unclear))
   @detail = hidden.intersection(hidden.crowded())
+  if @detail.size() == 0 { return }
 
   // White stripes of up to four dots cut off the ones between them, so they count as printed.
   stripes =
@@ -329,7 +338,9 @@ fn Scene.settled(self, scan: Scan, first: Reading, others: Others) -> (Outline?,
     }
   }
 
-  for rival in find_rivals(scan, screen, whole, @dotted, @steady) {
+  // Coarse dots that pass for detail have paper between them, which would hide their breadth.
+  searched = whole.union(whole.intersection(@detail).grown().grown())
+  for rival in find_rivals(scan, screen, searched, @dotted, @steady) {
     is_known = rivals.any(each => each.screen.is_like(rival.screen))
     if not is_known and not is_beaten_at(scan, first, rival) { continue }
     if not is_known { rivals.push(rival) }
@@ -341,7 +352,7 @@ fn Scene.settled(self, scan: Scan, first: Reading, others: Others) -> (Outline?,
     scene.cede(lost_to(scan, first, rival, bounds).seen_through(window))
   }
 
-  (body, _) = scene.body_at(tile) else return (none, leads)
+  body = if rivals.is_empty() { whole } else { (scene.body_at(tile) else return (none, leads)).0 }
   clear = body.intersection(scene.dotted)
   if clear.size() < min_dotted_cells { return (none, leads) }
 

@@ -20,9 +20,36 @@ const grain: F32 = 1.5
 // A screen that's a tenth off drifts through a whole repeat in about twice this many cells.
 const steady_reach = 4
 
-// The cells whose two waves are both in step with those around them.
-pub fn steady_cells(scan: Scan, screen: Screen, window: Rect) -> Mask {
-  where_both(scan, screen, window, steady_reach + 1, (waves, wave) => {
+// One row in this many is enough to come upon another photograph's screen, even a far finer one.
+pub fn probe_step(screen: Screen) -> Size {
+  if cells.cell_size(screen) < 8 { 8 } else { 4 }
+}
+
+// Those of the probed rows in which a wave drifts or fades at four of the `printed` cells in
+// succession.
+pub fn drifting_rows(scan: Scan, screen: Screen, printed: Mask) -> List<Int> {
+  window = (printed.bounds() else return []).grown(steady_reach + 1)
+  rows = window.bands(1).filter(row => row.top % probe_step(screen) == 0)
+  tuner = Tuner(screen, scan.bounds, window)
+  drift = cores.map(rows, row => {
+    waves = tuner.measure(scan, row)
+    sums = [0, 1].map(wave => Arrows(waves, wave).summed_across(steady_reach + 1))
+    var count = 0
+    for x in row.left..row.right {
+      drifts = printed.has(x, row.top) and sums.any(each => each.fall_short_at(x - row.left))
+      count = if drifts { count + 1 } else { 0 }
+      if count == 4 { return row.top }
+    }
+
+    none
+  })
+
+  drift.filter_map(row => row)
+}
+
+// The cells whose two waves are both in step with those around them, of those that are `wanted`.
+pub fn steady_cells(scan: Scan, screen: Screen, wanted: Mask) -> Mask {
+  where_both(scan, screen, wanted, steady_reach + 1, (waves, wave) => {
     Arrows(waves, wave).are_steady(Arrows.softened(waves, wave))
   })
 }
@@ -31,7 +58,7 @@ pub fn steady_cells(scan: Scan, screen: Screen, window: Rect) -> Mask {
 // else is there, however strong, but it's slow to notice an edge.
 pub fn cells_with_waves(scan: Scan, screen: Screen, window: Rect, levels: F64) -> Mask {
   side = 2 * strength_reach + 1
-  where_both(scan, screen, window, strength_reach, (waves, wave) => {
+  where_both(scan, screen, Mask.full(window), strength_reach, (waves, wave) => {
     [xs, ys] = [waves.across[wave], waves.down[wave]].map(parts => {
       halves = parts.map(part => i16((2.0 * part).to_int_clamped(-190, 190)))
       square_totals(halves, waves.window.width(), strength_reach)
@@ -43,8 +70,8 @@ pub fn cells_with_waves(scan: Scan, screen: Screen, window: Rect, levels: F64) -
 
 // The cells around which the weaker wave is 2/5 of the stronger, cell by cell. A dot makes both at
 // once, but a line makes only one, even in hatching that's in step with the screen.
-pub fn even_cells(scan: Scan, screen: Screen, window: Rect) -> Mask {
-  where_true(scan, screen, window, steady_reach, waves => {
+pub fn even_cells(scan: Scan, screen: Screen, wanted: Mask) -> Mask {
+  where_true(scan, screen, wanted, steady_reach, waves => {
     var weaker = List.filled(waves.tones.size, i16(0))
     var stronger = List.filled(waves.tones.size, i16(0))
     for at in 0..weaker.size {
@@ -67,11 +94,11 @@ fn half_levels(waves: Waves, wave: Int, at: Size) -> i16 {
 fn where_both(
   scan: Scan,
   screen: Screen,
-  window: Rect,
+  wanted: Mask,
   reach: Size,
   passes: concurrent fn(Waves, Int) -> List<Bool>,
 ) -> Mask {
-  where_true(scan, screen, window, reach, waves => {
+  where_true(scan, screen, wanted, reach, waves => {
     var both = passes(waves, 0)
     for at, second in passes(waves, 1) { both[at] &= second }
     both
@@ -81,11 +108,11 @@ fn where_both(
 fn where_true(
   scan: Scan,
   screen: Screen,
-  window: Rect,
+  wanted: Mask,
   reach: Size,
   judge: concurrent fn(Waves) -> List<Bool>,
 ) -> Mask {
-  bands = in_bands(scan, screen, window, reach, (band, waves) => {
+  bands = in_bands(scan, screen, wanted, reach, (band, waves) => {
     passed = judge(waves)
     var rows = Mask.empty(band)
     for y in band.top..band.bottom {
@@ -96,9 +123,9 @@ fn where_true(
     rows
   })
 
-  var all = Mask.empty(window)
+  var all = Mask.empty(wanted.bounds() else wanted.window)
   for band in bands { all.add_rows(band) }
-  all
+  all.seen_through(wanted.window).intersection(wanted)
 }
 
 // The crests are taken from this far around a cell, so that it's judged by the dots well inside a
@@ -110,7 +137,7 @@ pub const full_strength = 2 * unit
 
 // How far each cell's arrows go the way of those around it, row by row.
 pub fn strengths(scan: Scan, screen: Screen, window: Rect) -> List<i16> {
-  bands = in_bands(scan, screen, window, strength_reach, (band, waves) => {
+  bands = in_bands(scan, screen, Mask.full(window), strength_reach, (band, waves) => {
     (first, second) = (Arrows(waves, 0).strengths(), Arrows(waves, 1).strengths())
     var both = List<i16>()
     for y in band.top..band.bottom {
@@ -134,7 +161,7 @@ pub data Spot { cell: Run, middle: F64, around: F64 }
 // each that's clearly lighter.
 pub fn spots(scan: Scan, screen: Screen, wanted: Mask, tint: F64) -> List<Spot> {
   size = cells.cell_size(screen)
-  bands = in_bands(scan, screen, wanted.bounds() else return [], strength_reach, (band, waves) => {
+  bands = in_bands(scan, screen, wanted, strength_reach, (band, waves) => {
     sums = [0, 1].map(wave => Arrows(waves, wave).summed(strength_reach))
     gray = scan.read_gray(band.scaled(size).grown(size))
     var found = List<Spot>()
@@ -184,7 +211,7 @@ const drift_reach = 2
 
 // Corrects a screen that's slightly off, so that its crests don't drift over the cells of `dots`.
 pub fn without_drift(scan: Scan, screen: Screen, dots: Mask) -> Screen {
-  bands = in_bands(scan, screen, dots.window, drift_reach, (band, waves) => {
+  bands = in_bands(scan, screen, dots, drift_reach, (band, waves) => {
     own = dots.seen_through(band)
     [Arrows(waves, 0), Arrows(waves, 1)].map(arrows => {
       (arrows.turn(own, dots, drift_reach, 0), arrows.turn(own, dots, 0, drift_reach))
@@ -212,15 +239,23 @@ fn angle_of(turns: [(Int, Int)]) -> F64 {
 // Bands are this many cells high, and each is measured on any core.
 const band_height = 32
 
+// Only bands that have `wanted` cells are measured, and all of them are as wide as those cells
+// reach.
 fn in_bands<T: Copy + Owned>(
   scan: Scan,
   screen: Screen,
-  window: Rect,
+  wanted: Mask,
   reach: Size,
   judge: concurrent fn(Rect, Waves) -> T fails Disturbed,
 ) -> List<T> {
+  window = wanted.bounds() else return []
   tuner = Tuner(screen, scan.bounds, window.grown(reach))
-  cores.map(window.bands(band_height), band => judge(band, tuner.measure(scan, band.grown(reach))))
+  bands = window.bands(band_height).filter_map(band => {
+    Rect { top, bottom, .. } = try wanted.seen_through(band).bounds()
+    Rect { ..band, top, bottom }
+  })
+
+  cores.map(bands, band => judge(band, tuner.measure(scan, band.grown(reach))))
 }
 
 // One wave's arrow in each cell of `window`, row by row.
@@ -292,6 +327,21 @@ fn Arrows.summed(self, reach: Size) -> Arrows {
     down: square_totals(@down, width, reach),
     lengths: square_totals(@lengths, width, reach),
   }
+}
+
+fn Arrows.summed_across(self, reach: Size) -> Arrows {
+  Arrows {
+    window: @window,
+    across: run_totals(@across, 1, reach),
+    down: run_totals(@down, 1, reach),
+    lengths: run_totals(@lengths, 1, reach),
+  }
+}
+
+// Whether a sum of arrows comes to under 7/10 of their lengths, or of ten whole ones.
+fn Arrows.fall_short_at(self, at: Int) -> Bool {
+  (x, y, length) = (Int(@across[at]), Int(@down[at]), max(Int(@lengths[at]), 10 * unit))
+  100 * (x * x + y * y) < 49 * length * length
 }
 
 fn square_totals(values: [i16], width: Size, reach: Size) -> List<i16> {

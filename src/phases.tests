@@ -1,4 +1,6 @@
+import ./mask
 import ./picture { Picture }
+import ./plain/mask as plain_mask
 import ./plain/waves as plain
 import ./press { add_grain, blank_page, print_hatching, print_tint, print_type, rect }
 import ./press { square_screen }
@@ -12,8 +14,17 @@ test "cells are judged as the plain version does" (seed: u32, spacing: Tenths, d
 
   window = page.bounds().in_cells(cells.cell_size(lattice))
   expected = plain.steady_cells(page, lattice, window)
-  expect steady_cells(Scan.of(page), lattice, window)
+  expect steady_cells(Scan.of(page), lattice, mask.Mask.full(window))
     == press.mask_of(window, (x, y) => expected.has(x, y))
+  even = plain.even_cells(page, lattice, window)
+  expect even_cells(Scan.of(page), lattice, mask.Mask.full(window))
+    == press.mask_of(window, (x, y) => even.has(x, y))
+  expect drifting_rows(Scan.of(page), lattice, mask.Mask.full(window)) == plain.drifting_rows(
+    page,
+    lattice,
+    plain_mask.Mask(window, (_, _) => true),
+    probe_step(lattice),
+  )
   expect strengths(Scan.of(page), lattice, window).map(strength => Int(strength))
     == plain.strengths(page, lattice, window)
 }
@@ -21,7 +32,8 @@ test "cells are judged as the plain version does" (seed: u32, spacing: Tenths, d
 // Of the cells in the middle of a 160-pixel page.
 fn steady_share(page: Picture, lattice: Screen) -> F64 {
   window = rect(40, 40, 80, 80).in_cells(cells.cell_size(lattice))
-  F64(steady_cells(Scan.of(page), lattice, window).size()) / F64(window.width() * window.height())
+  F64(steady_cells(Scan.of(page), lattice, mask.Mask.full(window)).size())
+    / F64(window.width() * window.height())
 }
 
 test "a tint is steady, but not for a screen that's a tenth or 7 degrees off" {

@@ -6,7 +6,7 @@ import ./rivals { could_print, find_rivals, is_beaten_at, lost_to }
 import ../screen { Screen }
 import ./survey { Reading }
 import ./typeset { is_typeset }
-import ./waves { even_cells, steady_cells }
+import ./waves { drifting_rows, even_cells, steady_cells }
 
 // The masks are of cells that are `cell_size` pixels wide.
 pub data Outline {
@@ -80,11 +80,12 @@ fn with_detail(
 ) -> Scene? {
   cell_size = cells.cell_size(reading.screen)
   (page, tile) = (gray.bounds().in_cells(cell_size), reading.tile.in_cells(cell_size))
-  if (try scene.body_at(tile)).intersection(scene.dotted).size() < min_dotted_cells { return none }
+  body = try scene.body_at(tile)
+  if body.intersection(scene.dotted).size() < min_dotted_cells { return none }
 
   loop {
     window = scene.printed.window
-    scene.add_detail(gray, reading.screen)
+    scene.add_detail(gray, reading.screen, body)
     needed = (try (try scene.body_at(tile)).bounds()).grown(border).within(page)
     if needed.within(window) == needed { return scene }
     scene = Scene(gray, thresholds, reading, doubled_toward(window, needed).within(page), earlier)
@@ -158,8 +159,15 @@ fn doubled_toward(window: Rect, needed: Rect) -> Rect {
 // What's printed in a window, seen with one screen in mind. The dotted cells are printed ones too.
 // `seem_dotted` also has the strays, of which type has a few, though hardly ever four together.
 // What other screens have is `ceded`, and doesn't count as printed.
-// `detail` has dots that only their waves show.
-data Scene { printed: Mask, seem_dotted: Mask, dotted: Mask, ceded: Mask, detail: Mask }
+// `detail` has dots that only their `steady` waves show.
+data Scene {
+  printed: Mask,
+  seem_dotted: Mask,
+  dotted: Mask,
+  ceded: Mask,
+  steady: Mask,
+  detail: Mask,
+}
 
 fn Scene.new(
   gray: Picture,
@@ -176,16 +184,32 @@ fn Scene.new(
     printed.intersection(Mask(window, (x, y) => earlier.any(other => other.holds(x, y, size))))
   seem_dotted = repeating.without(ceded)
   dotted = seem_dotted.intersection(seem_dotted.crowded(4))
-  detail = Mask(window, (_, _) => false)
-  Scene { printed: printed.without(ceded), seem_dotted, dotted, ceded, detail }
+  empty = Mask(window, (_, _) => false)
+  Scene {
+    printed: printed.without(ceded),
+    seem_dotted,
+    dotted,
+    ceded,
+    steady: empty,
+    detail: empty,
+  }
 }
 
-fn Scene.add_detail(edit self, gray: Picture, screen: Screen) {
+fn Scene.add_detail(edit self, gray: Picture, screen: Screen, body: Mask) {
   window = @printed.window
-  hidden = steady_cells(gray, screen, window)
-    .intersection(even_cells(gray, screen, window))
+  near = @printed
+    .grown()
+    .grown()
+    .parts_where(part => part.any(cell => body.has(cell.0, cell.1)))
     .intersection(@printed)
-    .without(@dotted.crowded(9).grown().grown().grown())
+  unclear = near.without(@dotted.crowded(9).grown().grown().grown())
+  step = if cells.cell_size(screen) < 8 { 8 } else { 4 }
+  (crowded, rows) =
+    (unclear.intersection(unclear.crowded(4)), drifting_rows(gray, screen, near, step))
+  doubtful = Mask(window, (x, y) => crowded.has(x, y) or rows.any(row => (row - y).abs() <= step))
+  steady = steady_cells(gray, screen, window).intersection(doubtful).intersection(near)
+  @steady = steady.union(@dotted.without(doubtful))
+  hidden = steady.intersection(unclear).intersection(even_cells(gray, screen, window))
   @detail = hidden.intersection(hidden.crowded(4))
 
   // White stripes of up to four dots cut off the ones between them, so they count as printed.
@@ -220,7 +244,8 @@ fn Scene.settled(
     }
   }
 
-  for rival in find_rivals(gray, screen, whole, @dotted, steady_cells(gray, screen, window)) {
+  searched = whole.union(whole.intersection(@detail).grown().grown())
+  for rival in find_rivals(gray, screen, searched, @dotted, @steady) {
     if rivals.any(each => each.screen.is_like(rival.screen)) {
       leads.push(rival)
     } else if is_beaten_at(gray, first, rival) {
@@ -236,6 +261,7 @@ fn Scene.settled(
     seem_dotted: @seem_dotted.without(lost),
     dotted: @dotted.without(lost),
     ceded: @ceded.union(lost),
+    steady: @steady,
     detail: @detail.without(lost),
   }
 

@@ -138,6 +138,24 @@ fn total(arrows: [Arrow]) -> Arrow {
   Arrow { x, y, length }
 }
 
+// Every `step`th row in which a wave drifts or fades at four of the `printed` cells in succession.
+pub fn drifting_rows(gray: Picture, screen: Screen, printed: Mask, step: Int) -> List<Int> {
+  Rect { left, top, right, bottom } = printed.window
+  List.filled_by(bottom - top, at => top + at).filter(y => {
+    if y % step != 0 { return false }
+    row = measure(gray, screen, Rect { left: left - 5, top: y, right: right + 5, bottom: y + 1 })
+    drifts = List.filled_by(
+      right - left,
+      at => printed.has(left + at, y) and [0, 1].any(wave => {
+        sum = total(row[at..at + 11].map(cell => arrow_of(cell.waves[wave])))
+        100 * (sum.x * sum.x + sum.y * sum.y) < 49 * max(sum.length, 640) * max(sum.length, 640)
+      }),
+    )
+
+    List.filled_by(max(drifts.size - 3, 0), at => drifts[at..at + 4].all(each => each)).has(true)
+  })
+}
+
 // The cells whose two waves are both in step with those around them.
 pub fn steady_cells(gray: Picture, screen: Screen, window: Rect) -> Mask {
   (around, wider) = (window.grown(4), window.grown(5))
