@@ -1,5 +1,7 @@
 # Reviews
 
+Bugs 1, 2, 3, 4, 6 and 7 below have since been fixed. The owner accepts the rest, and NOTES.md gives each as a limit.
+
 ## 2027-01-07, at 05461dd
 I found five bugs, all in deciding what to smooth, and none in reading, saving or splitting. Every page was generated, with blur, grain and real fonts. No real scan was tried.
 
