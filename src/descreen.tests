@@ -508,6 +508,10 @@ test "the lettering of a shaded table stays sharp, though its rules reach the ti
   check_ruled_table(6.0, 45.0, 0.25, is_ruled_down: false)
 }
 
+test "so does lettering on dots that are measured at first as under 5.5 apart, and then as over" {
+  check_ruled_table(5.5, 0.0, 0.17, is_ruled_down: false)
+}
+
 test "lettering well inside any tint stays sharp, whatever it's joined to" (
   tenths: FineTenths,
   degrees: Degrees,

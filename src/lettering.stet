@@ -7,7 +7,6 @@ import ./mask { Mask, Run, size_of }
 import ./outline { Outline }
 import ./picture { Picture, Rect }
 import ./scan { Disturbed, Scan }
-import ./screen { Screen }
 import ./subjects { subjects_among }
 
 // A smoothed tint stays within this many levels of its tone.
@@ -35,7 +34,6 @@ const band_height = 64
 // any part of `area` as the filter leaves it, and `unsmoothed` a piece that has it as it was.
 pub fn find_lettering(
   scan: Scan,
-  screen: Screen,
   outline: Outline,
   area: Rect,
   smoothed: concurrent fn(Rect) -> Picture fails Disturbed,
@@ -90,7 +88,8 @@ pub fn find_lettering(
 
   strays = surrounded.parts_where(part => strokes.count_in(part) > 0).grown()
   gray = if channels == 1 { Int(tones[0]) } else { (tones[0] + 2 * Int(tones[1]) + tones[2]) / 4 }
-  subjects = subjects_among(scan, screen, strays.grown().intersection(inner), F64(gray))
+  subjects =
+    subjects_among(scan, outline.first.screen, strays.grown().intersection(inner), F64(gray))
   marks = strays.without(subjects)
   sharp = Lettering { tones, cell_size: size, marks }
   if marks.size() == 0 { return sharp }

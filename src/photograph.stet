@@ -79,7 +79,6 @@ pub fn Photograph.new(
 
   lettering = find_lettering(
     scan,
-    region.screen,
     outline,
     region.area,
     part => bare.smoothed(render(scan, earlier, part.grown(bare.filter.reach())), part),

@@ -104,7 +104,7 @@ fn smoothed(page: Picture, gray: Picture, photograph: Photograph) -> List<u8> {
     )
   })
 
-  restore_lettering(page, gray, photograph.region.screen, photograph.outline, area, edit patch)
+  restore_lettering(page, gray, photograph.outline, area, edit patch)
   patch
 }
 

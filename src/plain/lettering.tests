@@ -5,7 +5,6 @@
 import ./mask { Cell, Mask }
 import ./outline { Outline }
 import ../picture { Picture, Rect }
-import ../screen { Screen }
 import ./subjects { subjects_among }
 
 // A smoothed tint stays within this many levels of its tone.
@@ -26,7 +25,6 @@ const edge_cells = 4
 pub fn restore_lettering(
   scan: Picture,
   gray: Picture,
-  screen: Screen,
   outline: Outline,
   area: Rect,
   edit patch: [u8],
@@ -51,7 +49,12 @@ pub fn restore_lettering(
     (Int(tones[0]) + 2 * Int(tones[1]) + tones[2]) / 4
   }
 
-  subjects = subjects_among(gray, screen, strokes.grown().grown().intersection(inner), F64(tint))
+  subjects = subjects_among(
+    gray,
+    outline.first.screen,
+    strokes.grown().grown().intersection(inner),
+    F64(tint),
+  )
 
   var marked = List<Rect>()
   strokes.grown()
