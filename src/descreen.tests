@@ -1,5 +1,6 @@
 import system { FakeDisk }
 import vectors
+import ./cells
 import ./draft { Draft }
 import ./filter { Filter }
 import ./kernel { Kernel }
@@ -715,7 +716,7 @@ test "detail loses its dots right up to a photograph's edge, but hatching there 
   scan = if is_soft { press.softened(sharp) } else { sharp }
 
   region = check_only_dots_go(scan, rect(20, 20, 300, 300), rect(30, 30, 280, 280), screen)
-  expect region.bottom <= 320 + tenths
+  expect region.bottom <= 320 + 10 * cells.cell_size(screen)
 }
 
 test "hatching isn't taken for detail, though it's in step with the photograph's dots" {
