@@ -624,6 +624,10 @@ test "a box is measured truly, though every tile of it has some of its photograp
   check_inset(45, 0, :finer, (25, 41), 0)
 }
 
+test "a box's rim doesn't reach into its photograph's corner" {
+  check_inset(45, 0, :far_coarser, (27, 26), 0)
+}
+
 fn check_inset(
   tenths: Int,
   degrees: Int,

@@ -186,14 +186,14 @@ pub fn Outline.has_dots_near(self, x: Int, y: Int) -> Bool {
 }
 
 // Its cover, less what `later` outlines cover. It keeps the rim of its own dots, unless that lies
-// on any far finer ones.
+// on any finer ones.
 pub fn Outline.cover_beside(self, earlier: [Outline], later: [Outline]) -> Mask {
   var cover = copy @cover, own = @dots.grown().grown().intersection(@cover)
   for other in later { remove(edit cover, @cell_size, other.cover, other.cell_size) }
   cover = cover.union(own)
   for others in [earlier, later] {
     for other in others {
-      if not is_far_coarser(@cell_size, other.cell_size) { continue }
+      if other.cell_size >= @cell_size { continue }
       remove(edit cover, @cell_size, other.dots, other.cell_size)
     }
   }

@@ -125,10 +125,10 @@ pub fn Outline.runs_in(self, area: Rect) -> List<Rect> {
 }
 
 // Its cover, less what `later` outlines cover. It keeps the rim of its own dots, unless that lies
-// on any far finer ones.
+// on any finer ones.
 pub fn Outline.cover_beside(self, earlier: [Outline], later: [Outline]) -> Mask {
   (size, rim) = (@cell_size, @dots.grown().grown())
-  finer = (earlier + later).filter(other => 2 * size >= 3 * other.cell_size)
+  finer = (earlier + later).filter(other => other.cell_size < size)
   Mask(@cover.window, (x, y) => {
     is_covered = later.any(other => other.has_under(other.cover, x, y, size))
     is_on_finer = finer.any(other => other.has_under(other.dots, x, y, size))
