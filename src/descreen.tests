@@ -141,6 +141,10 @@ test "a small, dark tint is found though no tile lies wholly on it" {
   check_even_tint(123, 0, 84, 0, 5)
 }
 
+test "so is one of coarse dots, though its edges hide their pits in every whole tile" {
+  check_even_tint(156, 29, 85, 12, 14)
+}
+
 test "a small patch of coarse dots isn't measured short, though every tile lies across its edge" {
   check_even_tint(124, 0, 65, 8, 11)
 }

@@ -242,10 +242,13 @@ fn read_tile_or_quarter(gray: Picture, tile: Rect, is_coarse: Bool) -> Reading? 
   claim never panics
   claim if result is some(reading) { is_tile(reading.tile) }
 
-  whole: Reading? = match try read_tile(gray, tile) {
-    :clear(reading) if is_coarse and may_be_skewed(reading) => reading
-    :clear(reading) => return reading
-    :unclear => none
+  whole: Reading? = match read_tile(gray, tile) {
+    some(:clear(reading)) if is_coarse and may_be_skewed(reading) => reading
+    some(:clear(reading)) => return reading
+    some(:unclear) => none
+
+    // A small, dark patch's edges can outweigh its dots in every coarse tile.
+    none => if is_coarse and not has_less_ink(gray, tile, 65) { none } else { return none }
   }
 
   half = tile_size / 2

@@ -72,8 +72,13 @@ fn tile_at(gray: Picture, column: Int, row: Int) -> Rect {
 
 // An edge or a detail may spoil a tile that has dots, and still miss one of its quarters.
 fn read_tile_or_quarter(gray: Picture, tile: Rect, is_coarse: Bool) -> Reading? {
-  (whole, is_clear) = try read_tile(gray, tile)
-  if is_clear and not (is_coarse and may_be_skewed(whole)) { return whole }
+  verdict = read_tile(gray, tile)
+
+  // A small, dark patch's edges can outweigh its dots in every coarse tile.
+  if verdict is none and (not is_coarse or has_less_ink(gray, tile, 65)) { return none }
+
+  whole: Reading? = if verdict is some((clear, true)) { clear } else { none }
+  if whole is some(clear) and not (is_coarse and may_be_skewed(clear)) { return clear }
 
   half = tile_size / 2
   for top in tile.top..tile.bottom by half {
@@ -83,13 +88,13 @@ fn read_tile_or_quarter(gray: Picture, tile: Rect, is_coarse: Bool) -> Reading? 
       // On a narrow page, a quarter may have nothing but a mirror image.
       if not quarter.overlaps(gray.bounds()) { continue }
       if read_tile(gray, quarter) is some((reading, true))
-          and (not is_clear or reading.blur < 0.25 * whole.blur) {
+          and (whole is none or reading.blur < 0.25 * (whole?.blur else 0.0)) {
         return reading
       }
     }
   }
 
-  if is_clear { whole } else { none }
+  whole
 }
 
 // A tile that's clear enough to count may still lie across an edge, which makes it measure short. A
