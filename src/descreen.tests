@@ -723,7 +723,9 @@ test "detail loses its dots right up to a photograph's edge, but hatching there 
   print_hatching(edit sharp, rect(20, 320, 300, 110), period, F64(slant))
   scan = if is_soft { press.softened(sharp) } else { sharp }
 
-  region = check_only_dots_go(scan, rect(20, 20, 300, 300), rect(30, 30, 280, 280), screen)
+  // The last row of cells can have both the photograph and the hatching.
+  whole = rect(20, 20, 300, 301 - cells.cell_size(screen))
+  region = check_only_dots_go(scan, whole, rect(30, 30, 280, 280), screen)
   expect region.bottom <= 320 + 10 * cells.cell_size(screen)
 }
 
