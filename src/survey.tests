@@ -27,6 +27,11 @@ test "a screen is measured to 2%" (spacing: Tenths, degrees: Degrees, darkness: 
   expect is_measured(screen, clearest_reading(screen, F64(darkness) / 100.0), 0.02)
 }
 
+test "dots that nearly touch aren't taken for a mesh" {
+  screen = square_screen(each(7.8, 9.0, 12.0), each(0.0, 6.0))
+  expect is_measured(screen, clearest_reading(screen, each(0.37, 0.38)), 0.02)
+}
+
 test "a magazine's screen is measured at 300 dpi" {
   screen = square_screen(300.0 / 133.0, 45.0)
   expect is_measured(screen, clearest_reading(screen, each(0.3, 0.5)), 0.02)

@@ -190,7 +190,10 @@ fn has_lines_along(mismatch: Mismatch, a: Vec2<F64>, b: Vec2<F64>, between: Vec2
 
     on_line = mismatch.at(along)
     beside = mismatch.at((along + end).scale(0.5))
-    on_line < 0.75 * off_line and beside - on_line > 0.6 * (off_line - on_line)
+
+    // Round dots that nearly touch come just within both limits.
+    is_marginal = on_line > 0.71 * off_line and beside - on_line < 0.66 * (off_line - on_line)
+    on_line < 0.75 * off_line and beside - on_line > 0.6 * (off_line - on_line) and not is_marginal
   })
 }
 
