@@ -147,9 +147,24 @@ def plane():
     assert 42 <= darkest and lightest <= 49, (darkest, lightest)
 
 
+def check_sample(name, spacing, angle):
+    """It has to be one region, and within 6 levels of a page that's known to be good."""
+    page, regions = treat(sample(name))
+    assert regions == [(0, 0, page.width, page.height, spacing, angle)], (name, regions)
+    good = sample(name + "-smooth")
+    assert max(abs(a - b) for a, b in zip(page.samples, good.samples)) <= 6, name
+
+
+def one_screen():
+    check_sample("notice", 12, 45)
+    check_sample("menu", 14.12, 45)
+    check_sample("group", 12, 45)
+
+
 tables()
 pair()
 photograph_in_a_box()
 windows()
 steps()
 plane()
+one_screen()
