@@ -527,6 +527,28 @@ test "lettering well inside any tint stays sharp, whatever it's joined to" (
   check_ruled_table(F64(tenths) / 10.0, F64(degrees), F64(darkness) / 100.0, is_ruled_down)
 }
 
+type CoarseTenths = Int where 100 <= it <= 160
+type LightPercent = Int where 15 <= it <= 40
+
+test "a box or a photograph in one coarse screen is one region, whatever is on it" (
+  tenths: CoarseTenths,
+  degrees: Degrees,
+  darkness: LightPercent,
+  is_photograph: Bool,
+  seed: u8,
+) {
+  set_time_limit(120s)
+  (screen, side) = (square_screen(F64(tenths) / 10.0, F64(degrees)), 4 * tenths)
+  var scan = blank_page(side, side)
+  swing = if is_photograph { 0.3 } else { 0.0 }
+  press.print_photograph(edit scan, scan.bounds(), screen, F64(darkness) / 100.0 + swing, swing)
+  lettering = shrunk(scan.bounds(), 3 * tenths / 4)
+  print_type(edit scan, lettering, 1.2 * screen.spacing(), press.all_letters, seed)
+  add_grain(edit scan, seed)
+
+  expect descreened(scan).1.map(region => region.area) == [scan.bounds()]
+}
+
 test "a photograph that's set into a tint is smoothed with its own screen" {
   (outer, inner) = (square_screen(4.0, 0.0), square_screen(7.0, 30.0))
   var scan = blank_page(260, 260)

@@ -9,11 +9,15 @@ import ./press { blank_page, print_hatching, print_tint, print_type, rect, squar
 const fine = square_screen(5.0, 45.0)
 const thresholds = Thresholds { ink_below: 188, solid_below: 109 }
 
+fn reading_of(screen: Screen, tile: Rect) -> Reading {
+  perfect = Evidence { on_dots: (0.0, 0.0), halfway: (1000.0, 1000.0, 1000.0) }
+  sighting = Sighting.of(screen, perfect, for_dots) else panic("it wasn't accepted")
+  Reading { tile, screen, blur: 0.0, sighting }
+}
+
 // The outline mustn't depend on the guess, whether that's far too small or far too large.
 fn outline_at(page: Picture, left: Int, top: Int, earlier: [Outline] = []) -> Outline? {
-  perfect = Evidence { on_dots: (0.0, 0.0), halfway: (1000.0, 1000.0, 1000.0) }
-  sighting = Sighting.of(fine, perfect, for_dots) else panic("it wasn't accepted")
-  reading = Reading { tile: rect(left, top, 64, 64), screen: fine, blur: 0.0, sighting }
+  reading = reading_of(fine, rect(left, top, 64, 64))
   found = find_outlines(Scan.of(page), thresholds, reading, earlier, (_, _) => reading.tile)
   expect found
     == find_outlines(Scan.of(page), thresholds, reading, earlier, (_, _) => page.bounds())
@@ -113,4 +117,25 @@ test "dots that lead from a highlight to far outside are judged as the plain ver
   expected = plain.find_outlines(page, plain_cells.thresholds_of(page), reading, [])[0]
   expect covered(outline_at(page, 0, 0), page.bounds())
     == press.mask_of(page.bounds(), (x, y) => expected.cover.has(x / 5, y / 5))
+}
+
+type Tenths = Int where 50 <= it <= 160
+type Thousandths = Int where 50 <= it <= 65
+
+// A small tile that has a stroke or a detail in it can be that far out.
+test "one screen gives one outline, though its tile was read a twentieth or more off" (
+  tenths: Tenths,
+  degrees: u8,
+  error: Thousandths,
+  direction: u8,
+) {
+  set_time_limit(120s)
+  screen = square_screen(F64(tenths) / 10.0, F64(degrees))
+  var page = blank_page(3 * tenths, 3 * tenths)
+  press.print_photograph(edit page, page.bounds(), screen, 0.3, 0.1)
+
+  slip = square_screen(F64(tenths * error) / 10_000.0, 1.41 * F64(direction))
+  skewed = Screen { u: screen.u + slip.u, v: screen.v + slip.v }
+  reading = reading_of(skewed, rect(tenths, tenths, 32, 32))
+  expect find_outlines(Scan.of(page), thresholds, reading, [], (_, _) => page.bounds()).size == 1
 }
