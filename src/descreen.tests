@@ -650,6 +650,10 @@ test "a box is measured truly, though every tile of it has some of its photograp
   check_inset(45, 0, :finer, (25, 41), 0)
 }
 
+test "a narrow box isn't taken for its photograph's screen, though both are measured at the join" {
+  check_inset(45, 86, :finer, (25, 25), 38)
+}
+
 test "a box's rim doesn't reach into its photograph's corner" {
   check_inset(45, 0, :far_coarser, (27, 26), 0)
 }

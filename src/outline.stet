@@ -340,7 +340,7 @@ fn Scene.settled(self, scan: Scan, first: Reading, others: Others) -> (Outline?,
 
   // Coarse dots that pass for detail have paper between them, which would hide their breadth.
   searched = whole.union(whole.intersection(@detail).grown().grown())
-  for rival in find_rivals(scan, screen, searched, @dotted, @steady) {
+  for rival in find_rivals(scan, first, searched, @dotted, @steady) {
     is_known = rivals.any(each => each.screen.is_like(rival.screen))
     if not is_known and not is_beaten_at(scan, first, rival) { continue }
     if not is_known { rivals.push(rival) }

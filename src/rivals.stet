@@ -5,7 +5,7 @@
 import cores
 import ./cells { under }
 import ./mask { Mask, Run, size_of }
-import ./phases { cells_with_waves, full_strength, strengths }
+import ./phases { cells_with_waves, full_strength, strengths, without_drift }
 import ./picture { Rect }
 import ./scan { Scan }
 import ./screen { Screen }
@@ -14,16 +14,16 @@ import ./survey { Reading, read_patch }
 // It takes about this many pixels on each side of a point to measure a screen there.
 const min_room = 20
 
-// Reads the screens in the broad parts of `body` where this one's dots aren't `steady`. Some of
+// Reads the screens in the broad parts of `body` where its `own` dots aren't `steady`. Some of
 // those are `dotted` all the same, and are likeliest to have another. Returns the clearest first.
 pub fn find_rivals(
   scan: Scan,
-  screen: Screen,
+  own: Reading,
   body: Mask,
   dotted: Mask,
   steady: Mask,
 ) -> List<Reading> {
-  size = cells.cell_size(screen)
+  size = cells.cell_size(own.screen)
   depth = max(min_room.ceil_div(size), 2)
   doubtful = body.without(dotted.intersection(steady))
   var broad = copy doubtful
@@ -43,8 +43,27 @@ pub fn find_rivals(
   readings = cores.map(spots, ((spot, patch)) => read_patch(scan, patch, spot))
   readings
     .filter_map(reading => reading)
-    .filter(reading => not screen.is_like(reading.screen))
+    .filter(reading => not is_same_screen(scan, own, reading))
     .sorted_by(reading => reading.rank())
+}
+
+// Lettering or an edge can skew a tile's reading by more than two screens need differ. The drift of
+// its waves over the dots around it says what the screen really is.
+fn is_same_screen(scan: Scan, a: Reading, b: Reading) -> Bool {
+  a.screen.is_like(b.screen)
+    or remeasured(scan, a).distance_from(remeasured(scan, b)) < max_remeasured_distance
+}
+
+// Near a join, each of two screens is drawn toward the other, so this is stricter than `is_like`.
+const max_remeasured_distance = 0.03
+
+// A tile is measured again with this many more cells on each side.
+const drift_margin = 4
+
+fn remeasured(scan: Scan, reading: Reading) -> Screen {
+  size = cells.cell_size(reading.screen)
+  around = reading.tile.in_cells(size).grown(drift_margin).within(scan.bounds.in_cells(size))
+  without_drift(scan, reading.screen, Mask.full(around))
 }
 
 fn bounds_of(part: [Run]) -> Rect {

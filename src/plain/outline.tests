@@ -245,7 +245,7 @@ fn Scene.settled(
   }
 
   searched = whole.union(whole.intersection(@detail).grown().grown())
-  for rival in find_rivals(gray, screen, searched, @dotted, @steady) {
+  for rival in find_rivals(gray, first, searched, @dotted, @steady) {
     if rivals.any(each => each.screen.is_like(rival.screen)) {
       leads.push(rival)
     } else if is_beaten_at(gray, first, rival) {

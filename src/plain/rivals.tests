@@ -4,18 +4,18 @@ import ./mask { Cell, Mask }
 import ../picture { Picture, Rect }
 import ../screen { Screen }
 import ./survey { Reading, read_patch }
-import ./waves { cells_with_waves, strengths }
+import ./waves { cells_with_waves, strengths, without_drift }
 
 // Reads the screens in the broad parts of `body` where this one's dots aren't `steady`. Returns the
 // fine ones first, and then the clearest.
 pub fn find_rivals(
   gray: Picture,
-  screen: Screen,
+  own: Reading,
   body: Mask,
   dotted: Mask,
   steady: Mask,
 ) -> List<Reading> {
-  size = cell_size(screen)
+  size = cell_size(own.screen)
   depth = max(Int(20).ceil_div(size), 2)
   doubtful = body.without(dotted.intersection(steady))
   var broad = copy doubtful, found = List<Reading>()
@@ -36,12 +36,21 @@ pub fn find_rivals(
         x = run.left + run.width() * [2, 1, 3][i % 3] / 4
         reading =
           read_patch(gray, patch, Rect { ..run, left: x, right: x + 1 }.scaled(size)) else continue
-        if not screen.is_like(reading.screen) { found.push(reading) }
+        if own.screen.is_like(reading.screen) { continue }
+        if remeasured(gray, own).distance_from(remeasured(gray, reading)) < 0.03 { continue }
+        found.push(reading)
       }
     }
   }
 
   found.sorted_by(reading => (reading.is_coarse, reading.blur))
+}
+
+// The screen whose waves don't drift over the tile and four cells on each side of it.
+fn remeasured(gray: Picture, reading: Reading) -> Screen {
+  size = cell_size(reading.screen)
+  around = reading.tile.in_cells(size).grown(4).within(gray.bounds().in_cells(size))
+  without_drift(gray, reading.screen, Mask(around, (_, _) => true))
 }
 
 fn runs_of(part: [Cell]) -> List<Rect> {
