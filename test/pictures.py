@@ -161,6 +161,13 @@ def one_screen():
     check_sample("group", 12, 45)
 
 
+def not_tables():
+    check_sample("grass", 9.23, 0)
+
+    _, regions = treat(sample("lettered"))
+    assert [region[:4] for region in regions] == [(0, 0, 300, 300)], regions
+
+
 tables()
 pair()
 photograph_in_a_box()
@@ -168,3 +175,4 @@ windows()
 steps()
 plane()
 one_screen()
+not_tables()
