@@ -842,6 +842,32 @@ test "but a photograph isn't, though its dots are on such a grid and differ in s
   expect regions.size == 1 and regions[0].area.contains(area)
 }
 
+type UprightTenths = Int where 80 <= it <= 160
+type GrainTenths = Int where 10 <= it <= 40  // in tenths of a dot
+type GrainPercent = Int where 20 <= it <= 30
+type GrassPercent = Int where 35 <= it <= 60
+
+test "nor is one that's grainy all over, as grass or a crowd is" (
+  tenths: UprightTenths,
+  skew: Skew,
+  darkness: GrassPercent,
+  grain: GrainTenths,
+  swing: GrainPercent,
+  seed: u8,
+) {
+  set_time_limit(120s)
+  (screen, side) = (square_screen(F64(tenths) / 10.0, F64(skew)), 5 * tenths / 2)
+  (grass, size) = (press.static_page(30, 30, 1, seed), F64(tenths * grain) / 100.0)
+  var scan = blank_page(side, side)
+  press.print(edit scan, scan.bounds(), (x, y) => {
+    change = F64(swing) * (press.tone_between(grass, x / size, y / size) / 127.5 - 1.0)
+    press.is_dot(screen, x, y, (F64(darkness) + change) / 100.0)
+  })
+
+  add_grain(edit scan, seed)
+  _ = check_only_dots_go(scan, scan.bounds(), shrunk(scan.bounds(), tenths / 5), screen)
+}
+
 test "a page of any size or shape is handled" (width: u8, height: u8, is_color: Bool) {
   scan = press.static_page(Int(width) + 1, Int(height) + 1, if is_color { 3 } else { 1 }, width)
   expect descreened(scan) == (scan, [])

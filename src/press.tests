@@ -29,6 +29,15 @@ pub fn static_page(width: Int, height: Int, channels: Int, seed: Int) -> Picture
   Picture { width, height, channels, samples: rng.bytes(width * channels * height) }
 }
 
+// The tone at a point between a gray picture's pixels.
+pub fn tone_between(gray: Picture, x: F64, y: F64) -> F64 {
+  (left, top) = (x.to_int_clamped(0, gray.width - 2), y.to_int_clamped(0, gray.height - 2))
+  (across, down) = (x - F64(left), y - F64(top))
+  (upper, lower) = (gray.row(top), gray.row(top + 1))
+  (1.0 - down) * ((1.0 - across) * F64(upper[left]) + across * F64(upper[left + 1]))
+    + down * ((1.0 - across) * F64(lower[left]) + across * F64(lower[left + 1]))
+}
+
 // The angle is counterclockwise from the horizontal.
 pub fn square_screen(spacing: F64, degrees: F64) -> Screen {
   u = vec2(degrees.to_radians().cos(), -degrees.to_radians().sin()).scale(spacing)
