@@ -52,7 +52,60 @@ pub fn is_typeset(scan: Scan, screen: Screen, dots: Mask, inside: Mask) -> Bool 
     count,
     i => (repeats[i].shade - repeats[(i + count / 2) % count].shade).abs(),
   )
-  differ and are_misshapen and median(far) < max(2.5 * near, 0.04)
+  differ
+    and are_misshapen
+    and median(far) < max(2.5 * near, 0.04)
+    and not are_dots_after_all(scan, screen, chosen, median(far))
+}
+
+// Dots that all differ in size, as in grass or a crowd, can show those signs too. But they vary in
+// shade more than characters do, unless those are bold enough to have clear hollows. And under
+// dense lettering, a quarter of a tint's dots are still round.
+fn are_dots_after_all(scan: Scan, screen: Screen, chosen: [Cell], shade_spread: F64) -> Bool {
+  shapes = cores.map(chosen, cell => Shape(scan, screen, cell))
+  elongations = shapes.map(each => each.elongation).sorted_by(elongation => elongation)
+  shade_spread > 0.023 + 35.0 * mean(shapes.map(each => each.hollowness))
+    or elongations[elongations.size / 4] < 0.008
+}
+
+// One repeat, with its ink in the middle.
+data Shape {
+  hollowness: F64,  // the share of its slopes that get lighter toward the middle
+  elongation: F64,  // its change if across and down are swapped, as a share of its variance
+}
+
+fn Shape.new(scan: Scan, screen: Screen, cell: Cell) -> Shape {
+  (_, gray, center) = surroundings(scan, screen, cell)
+  rough = tones_around(gray, screen, center)
+  middle = center
+    + screen.u.scale(darkest_step(rough, i => i % points))
+    + screen.v.scale(darkest_step(rough, i => i / points))
+  tones = tones_around(gray, screen, middle)
+  swapped = List.filled_by(tones.size, i => tones[i % points * points + i / points])
+
+  var hollow = 0.0, all = 1.0
+  for row in (tones + swapped).chunks(points) {
+    for i in 1..points / 2 {
+      for rise in [row[i] - row[i - 1], row[points - 1 - i] - row[points - i]] {
+        hollow += max(rise, 0.0).powi(2)
+        all += rise.powi(2)
+      }
+    }
+  }
+
+  change = mean(List.filled_by(tones.size, i => (tones[i] - swapped[i]).powi(2)))
+  Shape { hollowness: hollow / all, elongation: change / variance_of(tones) }
+}
+
+// How far a wave's trough is from the middle of a repeat, as a share of a step.
+fn darkest_step(tones: [F64], line_of: fn(Int) -> Int) -> F64 {
+  var along = 0.0, aside = 0.0
+  for i, tone in tones {
+    angle = tau * ((F64(line_of(i)) + 0.5) / F64(points) - 0.5)
+    (along, aside) = (along - tone * angle.cos(), aside - tone * angle.sin())
+  }
+
+  aside.atan2(along) / tau
 }
 
 fn is_between(inside: Mask, x: Int, y: Int, dx: Int, dy: Int) -> Bool {
@@ -71,10 +124,7 @@ data Repeat {
 }
 
 fn Repeat.new(scan: Scan, screen: Screen, cell: Cell, inside: Mask) -> Repeat {
-  ((x, y), size) = (cell, cells.cell_size(screen))
-  area = Rect { left: x, top: y, right: x + 1, bottom: y + 1 }.scaled(size)
-  gray = scan.read_gray(area.grown(2 * size))
-  center = vec2(F64(area.left + area.right), F64(area.top + area.bottom)).scale(0.5)
+  ((x, y), (area, gray, center)) = (cell, surroundings(scan, screen, cell))
   here = tones_around(gray, screen, center)
 
   var squares = List<F64>(), shade_change = 0.0
@@ -89,8 +139,7 @@ fn Repeat.new(scan: Scan, screen: Screen, cell: Cell, inside: Mask) -> Repeat {
     shade_change = max(shade_change, ((shade(before) + shade(after)) / 2.0 - shade(here)).abs())
   }
 
-  (average, own) = (mean(here), area.within(scan.bounds))
-  variance = 1.0 + mean(here.map(tone => (tone - average).powi(2)))
+  (variance, own) = (variance_of(here), area.within(scan.bounds))
   has_grays = List.filled_by(own.height(), row => own.top + row).any(row => {
     gray.run(row, own.left, own.right).any(tone => 0 < tone < 255)
   })
@@ -103,6 +152,20 @@ fn Repeat.new(scan: Scan, screen: Screen, cell: Cell, inside: Mask) -> Repeat {
     shade_change,
     has_grays,
   }
+}
+
+// A cell's pixels, a piece that has the repeats around it, and its center.
+fn surroundings(scan: Scan, screen: Screen, cell: Cell) -> (Rect, Picture, Shift) {
+  ((x, y), size) = (cell, cells.cell_size(screen))
+  area = Rect { left: x, top: y, right: x + 1, bottom: y + 1 }.scaled(size)
+  center = vec2(F64(area.left + area.right), F64(area.top + area.bottom)).scale(0.5)
+  (area, scan.read_gray(area.grown(2 * size)), center)
+}
+
+// It's at least 1, so that it can be divided by.
+fn variance_of(tones: [F64]) -> F64 {
+  average = mean(tones)
+  1.0 + mean(tones.map(tone => (tone - average).powi(2)))
 }
 
 // The average tone as a share of the lightest, which uneven lighting doesn't change.

@@ -20,6 +20,7 @@ pub fn is_typeset(gray: Picture, screen: Screen, size: Size, dots: Mask, inside:
 
   var squares = List<List<F64>>(), variances = List<F64>(), misfits = List<F64>()
   var shades = List<F64>(), shade_changes = List<F64>(), has_grays = false
+  var hollows = List<F64>(), elongations = List<F64>()
   for i in 0..count {
     (x, y) = all[(2 * i + 1) * all.size / (2 * count)]
     center = vec2(F64(x) + 0.5, F64(y) + 0.5).scale(F64(size))
@@ -32,9 +33,13 @@ pub fn is_typeset(gray: Picture, screen: Screen, size: Size, dots: Mask, inside:
       ((a, b)) => List.filled_by(64, at => (a[at] + b[at] - 2.0 * here[at]).powi(2) / 6.0)
     )
     squares.push(by_side.sorted_by(each => each.sum())[sides.size - 1])
-    variances.push(1.0 + mean(here.map(tone => (tone - mean(here)).powi(2))))
+    variances.push(variance(here))
     misfits.push(misfit(here) / variances[i])
     shades.push(shade(here))
+    dot = repeat_at(gray, screen, center + toward_ink(screen, here))
+    hollows.push(hollowness(dot))
+    changes_if_swapped = List.filled_by(64, at => (dot[at] - dot[at % 8 * 8 + at / 8]).powi(2))
+    elongations.push(mean(changes_if_swapped) / variance(dot))
     changes = sides.map(((a, b)) => ((shade(a) + shade(b)) / 2.0 - shade(here)).abs())
     shade_changes.push(changes.max() else panic("no neighbors"))
     for row in y * size..min((y + 1) * size, gray.height) {
@@ -47,9 +52,38 @@ pub fn is_typeset(gray: Picture, screen: Screen, size: Size, dots: Mask, inside:
   grain = 10.0 * squares.flatten().sorted_by(square => square)[16 * count]
   variety = median(List.filled_by(count, i => (mean(squares[i]) - grain) / variances[i]))
   far = median(List.filled_by(count, i => (shades[i] - shades[(i + count / 2) % count]).abs()))
+
+  // Grainy dots vary in shade and have no hollows, and many of a lettered tint's are round.
+  round_ones = elongations.count(elongation => elongation < 0.008)
+  if far > 0.023 + 35.0 * mean(hollows) or round_ones > count / 4 { return false }
   variety > (if has_grays { 0.02 } else { 0.06 })
     and median(misfits) > 0.004 + 0.06 * variety
     and (far < 0.04 or far < 2.5 * median(shade_changes))
+}
+
+// The shift from the middle of a repeat to where both of its waves are darkest.
+fn toward_ink(screen: Screen, tones: [F64]) -> Shift {
+  turns = [1, 8].map(stride => {
+    angles = List.filled_by(64, at => tau * (F64(at / stride % 8) - 3.5) / 8.0)
+    sine = List.filled_by(64, at => -tones[at] * angles[at].sin()).sum()
+    sine.atan2(List.filled_by(64, at => -tones[at] * angles[at].cos()).sum()) / tau
+  })
+
+  screen.u.scale(turns[0]) + screen.v.scale(turns[1])
+}
+
+// The share of the squared steps between points that get lighter toward the middle.
+fn hollowness(tones: [F64]) -> F64 {
+  var rises = List<F64>()
+  for line in 0..8 {
+    for (outer, inner) in [(0, 1), (1, 2), (2, 3), (5, 4), (6, 5), (7, 6)] {
+      rises.push(tones[8 * line + inner] - tones[8 * line + outer])
+      rises.push(tones[8 * inner + line] - tones[8 * outer + line])
+    }
+  }
+
+  squares = rises.map(rise => rise * rise)
+  rises.filter(rise => rise > 0.0).sum(rise => rise * rise) / (1.0 + squares.sum())
 }
 
 // The steps across and down, if the cell has a neighbor on both sides that way.
@@ -108,5 +142,6 @@ fn change_to_follow(tones: [F64], heights: [F64]) -> F64 {
 }
 
 fn shade(tones: [F64]) -> F64 { mean(tones) / (1.0 + tones.sorted_by(tone => tone)[63]) }
+fn variance(tones: [F64]) -> F64 { 1.0 + mean(tones.map(tone => (tone - mean(tones)).powi(2))) }
 fn mean(values: [F64]) -> F64 { values.sum() / F64(values.size) }
 fn median(values: [F64]) -> F64 { values.sorted_by(value => value)[values.size / 2] }
