@@ -33,9 +33,13 @@ def treat(scan):
     return scan._replace(samples=load("out.pgm")[len(header):]), regions
 
 
+def pixels(page, left, top, width, height):
+    return b"".join(page.samples[y * page.width + left:][:width] for y in range(top, top + height))
+
+
 def tones(page, left, top, width, height):
     """Returns the darkest and the lightest."""
-    area = b"".join(page.samples[y * page.width + left:][:width] for y in range(top, top + height))
+    area = pixels(page, left, top, width, height)
     return min(area), max(area)
 
 
@@ -168,6 +172,25 @@ def not_tables():
     assert [region[:4] for region in regions] == [(0, 0, 300, 300)], regions
 
 
+def mesh():
+    scan = sample("corner")
+    page, regions = treat(scan)
+    assert regions == [(0, 0, 512, 512, 10, 45)], regions
+    assert pixels(page, 384, 384, 128, 128) == pixels(scan, 384, 384, 128, 128)
+    darkest, lightest = tones(page, 10, 10, 490, 220)
+    assert lightest - darkest <= 6
+
+
+def hatching_on_a_tint():
+    def is_line(x, y):  # on every second row of dots
+        return 120 <= min(x, y) and max(x, y) < 280 and ((x + y) / (8 * math.sqrt(2)) + 0.3) % 2 < 0.6
+
+    page, regions = treat(drawn(400, 400, lambda x, y: 30 if is_line(x, y) else dots(x, y, 8, 0.2)))
+    assert len(regions) == 1, regions
+    lines = [page.samples[y * 400 + x] for y in range(140, 260) for x in range(140, 260) if is_line(x, y)]
+    assert max(lines) <= 36, max(lines)
+
+
 tables()
 pair()
 photograph_in_a_box()
@@ -176,3 +199,5 @@ steps()
 plane()
 one_screen()
 not_tables()
+mesh()
+hatching_on_a_tint()
