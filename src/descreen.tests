@@ -770,6 +770,45 @@ test "hatching isn't taken for detail, though it's in step with the photograph's
   expect regions.size == 1 and regions[0].area.bottom <= 320 + 5 * 7
 }
 
+type HatchedTenths = Int where 72 <= it <= 110
+type Rows = Int where 2 <= it <= 4
+type ThinPercent = Int where 10 <= it <= 15  // near a fifth, a mesh can pass for dots by itself
+type OffsetPercent = Int where 0 <= it < 100
+
+test "any mesh that touches a tint is unchanged, though it's in step with the dots" (
+  tenths: HatchedTenths,
+  degrees: Degrees,
+  darkness: Percent,
+  rows: Rows,
+  is_diagonal: Bool,
+  width: ThinPercent,
+  offset: OffsetPercent,
+  is_corner: Bool,
+) {
+  set_time_limit(120s)
+  screen = square_screen(F64(tenths) / 10.0, F64(degrees))
+  (half, edge) = (twenty_dots(screen), 8 * cells.cell_size(screen))
+  area = Rect {
+    left: if is_corner { half } else { 0 },
+    top: half,
+    right: 2 * half,
+    bottom: 2 * half,
+  }
+
+  (share, shift) = (F64(width) / 100.0, F64(offset) / 100.0)
+  mesh = press.Hatching { rows, is_diagonal, is_crossed: true, width: share, offset: shift }
+  var scan = blank_page(2 * half, 2 * half)
+  press.print_photograph(edit scan, scan.bounds(), screen, F64(darkness) / 100.0, 0.0)
+  scan.paste(area, List.filled(area.width() * area.height(), u8(press.paper)))
+  press.print_in_step(edit scan, area, screen, mesh)
+  add_grain(edit scan, darkness)
+
+  (page, regions) = descreened(scan)
+  expect regions.size == 1
+  beyond = Rect { ..area, left: area.left + edge, top: area.top + edge }
+  expect samples_in(page, beyond) == samples_in(scan, beyond)
+}
+
 type SkyPercent = Int where 15 <= it <= 45
 type SubjectPercent = Int where 55 <= it <= 85
 type Wide = Int where 30 <= it <= 60  // in tenths of a dot

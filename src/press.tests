@@ -90,6 +90,26 @@ pub fn print_hatching(edit page: Picture, area: Rect, spacing: F64, degrees: F64
   print(edit page, area, (x, y) => vec2(x, y).dot(across).floor_mod(1.0) < 0.35)
 }
 
+// Lines that follow a screen's rows of dots, or its diagonals, and lie on one in every `rows`.
+// `width` is a share of the way from one line to the next, and `offset` of the way to the next row.
+pub data Hatching { rows: Int, is_diagonal: Bool, is_crossed: Bool, width: F64, offset: F64 }
+
+// The dots are where `print_photograph` puts them.
+pub fn print_in_step(edit page: Picture, area: Rect, screen: Screen, lines: Hatching) {
+  print(edit page, area, (x, y) => {
+    steps = screen.steps_in(vec2(x - 0.5, y - 0.5))
+    (a, b) = if lines.is_diagonal {
+      (steps.x + steps.y, steps.x - steps.y)
+    } else {
+      (steps.x, steps.y)
+    }
+
+    [a, b][..if lines.is_crossed { 2 } else { 1 }].any(row => {
+      ((row - lines.offset) / F64(lines.rows) + lines.width / 2.0).floor_mod(1.0) < lines.width
+    })
+  })
+}
+
 // Two sets of lines, each a tenth as wide as they're apart, with a margin of paper.
 pub fn cross_hatching(spacing: F64, degrees: F64, crossing: F64, inset: Int) -> Picture {
   sets = [degrees, degrees + crossing].map(angle => square_screen(1.0 / spacing, angle).v)
