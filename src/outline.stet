@@ -1,5 +1,6 @@
 // Follows the dots outward from a measured tile, to the edges of the photograph that it's in.
 import ./cells { Contents, Thresholds, under }
+import ./hatching { hatched_cells }
 import ./mask { Mask, Run, is_among, size_of }
 import ./phases { drifting_rows, even_cells, probe_step, steady_cells }
 import ./picture { Picture, Rect }
@@ -259,6 +260,9 @@ fn Scene.new(ground: Ground, window: Rect) -> Scene {
   }
 }
 
+// Windows and checks have corners that look a little like lines.
+const min_hatching_share = 0.2
+
 // Where a picture changes from dot to dot, shifted copies of it don't match.
 fn Scene.add_detail(edit self, scan: Scan, screen: Screen, body: Mask) {
   // The edge of a broad, dotted area is found more exactly without the waves.
@@ -275,8 +279,13 @@ fn Scene.add_detail(edit self, scan: Scan, screen: Screen, body: Mask) {
 
   steady = steady_cells(scan, screen, doubtful.intersection(near))
   @steady = steady.union(@dotted.without(doubtful))
-  hidden = even_cells(scan, screen, steady.intersection(unclear))
-  @detail = hidden.intersection(hidden.crowded())
+  in_step = steady.intersection(unclear)
+  hidden = even_cells(scan, screen, in_step)
+
+  // What lies between plain dots is smoothed in any case, but beyond them there may be a drawing.
+  beyond = in_step.intersection(in_step.crowded()).without(body.intersection(@dotted).spanned())
+  hatched = hatched_cells(scan, screen, beyond, min_hatching_share)
+  @detail = hidden.intersection(hidden.crowded()).without(hatched)
   if @detail.size() == 0 { return }
 
   // White stripes of up to four dots cut off the ones between them, so they count as printed.

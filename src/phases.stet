@@ -7,8 +7,8 @@ import math { tau }
 import vectors { Vec2, vec2 }
 import cpu/simd512
 import ./cells
-import ./mask { Mask, Run }
-import ./picture { Rect }
+import ./mask { Cell, Mask, Run }
+import ./picture { Picture, Rect }
 import ./scan { Disturbed, Scan }
 import ./screen { Screen }
 import ./waves { Tuner, Waves }
@@ -169,10 +169,8 @@ pub fn spots(scan: Scan, screen: Screen, wanted: Mask, tint: F64) -> List<Spot> 
       at = waves.window.index(x, y)
       if (F64(waves.tones[at]) - tint).abs() < same_tone { return }
       turn = if F64(waves.tones[at]) < tint { 0.0 } else { 0.5 }
-      origin = screen.u.scale(sums[0].angle_at(at) / tau + turn)
-        + screen.v.scale(sums[1].angle_at(at) / tau + turn)
-      center = vec2(F64(x * size + size / 2) - 0.5, F64(y * size + size / 2) - 0.5)
-      point = origin + screen.nearest_dot(center - origin)
+      center = center_of((x, y), size)
+      point = crest_near(center, screen, sums, at, turn)
       found.push(Spot {
         cell: Run { y, left: x, right: x + 1 },
         middle: blended(point, gray.bounds(), (i, j) => F64(gray.run(j, i, i + 1)[0])),
@@ -188,6 +186,49 @@ pub fn spots(scan: Scan, screen: Screen, wanted: Mask, tint: F64) -> List<Spot> 
   })
 
   bands.flatten()
+}
+
+// A piece of the scan that has five steps on each side of a dot's `middle`.
+pub type Surroundings { gray: read Picture, screen: Screen, middle: Vec2<F64> }
+
+// The tone at so many of the screen's two steps from the dot.
+pub fn Surroundings.tone(self, a: F64, b: F64) -> F64 {
+  point = @middle + @screen.u.scale(a) + @screen.v.scale(b)
+  blended(point, @gray.bounds(), (i, j) => F64(@gray.run(j, i, i + 1)[0]))
+}
+
+// Measures something at the dot in each of the `wanted` cells.
+pub fn around_dots<T: Copy + Owned>(
+  scan: Scan,
+  screen: Screen,
+  wanted: Mask,
+  measure: concurrent fn(Cell, Surroundings) -> T,
+) -> List<T> {
+  size = cells.cell_size(screen)
+  bands = in_bands(scan, screen, wanted, strength_reach, (band, waves) => {
+    sums = [0, 1].map(wave => Arrows(waves, wave).summed(strength_reach))
+    gray = scan.read_gray(band.grown(7).scaled(size))
+    var found = List<T>()
+    wanted.seen_through(band).each_cell((x, y) => {
+      middle = crest_near(center_of((x, y), size), screen, sums, waves.window.index(x, y), 0.5)
+      found.push(measure((x, y), Surroundings { gray, screen, middle }))
+    })
+
+    found
+  })
+
+  bands.flatten()
+}
+
+fn center_of(cell: Cell, size: Size) -> Vec2<F64> {
+  vec2(F64(cell.0 * size + size / 2) - 0.5, F64(cell.1 * size + size / 2) - 0.5)
+}
+
+// The nearest hole, going by the `sums` of both waves `at` a cell. With half a `turn`, it's a dot.
+fn crest_near(point: Vec2<F64>, screen: Screen, sums: [Arrows], at: Int, turn: F64) -> Vec2<F64> {
+  origin = screen.u.scale(sums[0].angle_at(at) / tau + turn)
+    + screen.v.scale(sums[1].angle_at(at) / tau + turn)
+  origin + screen.nearest_dot(point - origin)
 }
 
 fn Arrows.angle_at(self, at: Int) -> F64 { F64(@down[at]).atan2(F64(@across[at])) }
@@ -344,7 +385,7 @@ fn Arrows.fall_short_at(self, at: Int) -> Bool {
   100 * (x * x + y * y) < 49 * length * length
 }
 
-fn square_totals(values: [i16], width: Size, reach: Size) -> List<i16> {
+pub fn square_totals(values: [i16], width: Size, reach: Size) -> List<i16> {
   run_totals(run_totals(values, width, reach), 1, reach)
 }
 

@@ -2,6 +2,7 @@
 //
 // A subject is darker because its dots are larger, so the holes between them stay open. Solid ink
 // covers its share of the holes. For a subject or lettering that's lighter, dots and holes swap.
+import ./hatching { hatched_cells }
 import ./mask { Mask }
 import ./phases { Spot, spots }
 import ./scan { Scan }
@@ -12,6 +13,9 @@ const min_departure = 40.0
 
 // An open hole is at least this many levels lighter than what's around it.
 const min_contrast = 3.0
+
+// A small patch of hatching has much plain tint around it, and a subject seldom looks like lines.
+const min_hatching_share = 0.1
 
 // The cells of subjects, in and around the `marks`. `tint` is the gray of the background.
 pub fn subjects_among(scan: Scan, screen: Screen, marks: Mask, tint: F64) -> Mask {
@@ -30,7 +34,10 @@ pub fn subjects_among(scan: Scan, screen: Screen, marks: Mask, tint: F64) -> Mas
 
   // A subject may be joined to lettering that outvotes it.
   cores = open.shrunk().without(covered.grown().grown().grown())
-  subjects.union(cores.grown().grown().grown().grown())
+  all = subjects.union(cores.grown().grown().grown().grown())
+
+  // Hatching that's in step with the dots can miss every hole.
+  all.without(hatched_cells(scan, screen, all.intersection(marks), min_hatching_share))
 }
 
 // A small letter or a thin rule can miss the holes by chance. So it takes four open ones together,

@@ -1,5 +1,6 @@
 // Follows the dots outward from a measured tile, to the edges of the photograph that it's in.
 import ./cells { Thresholds, under }
+import ./hatching { hatched_cells }
 import ./mask { Cell, Mask }
 import ../picture { Picture, Rect }
 import ./rivals { could_print, find_rivals, is_beaten_at, lost_to }
@@ -209,8 +210,12 @@ fn Scene.add_detail(edit self, gray: Picture, screen: Screen, body: Mask) {
   doubtful = Mask(window, (x, y) => crowded.has(x, y) or rows.any(row => (row - y).abs() <= step))
   steady = steady_cells(gray, screen, window).intersection(doubtful).intersection(near)
   @steady = steady.union(@dotted.without(doubtful))
-  hidden = steady.intersection(unclear).intersection(even_cells(gray, screen, window))
-  @detail = hidden.intersection(hidden.crowded(4))
+  in_step = steady.intersection(unclear)
+  hidden = in_step.intersection(even_cells(gray, screen, window))
+  between_dots = Mask(window, (x, y) => body.has(x, y) and @dotted.has(x, y)).spanned()
+  beyond = in_step.intersection(in_step.crowded(4)).without(between_dots)
+  hatched = hatched_cells(gray, screen, beyond, 0.2)
+  @detail = hidden.intersection(hidden.crowded(4)).without(hatched)
 
   // White stripes of up to four dots cut off the ones between them, so they count as printed.
   stripes = @printed.parts_where(part => is_thin(part) and 2 * @detail.count_in(part) > part.size)

@@ -1,11 +1,12 @@
 // Tells a subject that's printed in an even background's own dots from solid lettering on a tint.
 import math { tau }
-import vectors { Vec2, vec2 }
+import vectors { vec2 }
 import ./cells
+import ./hatching { hatched_cells }
 import ./mask { Mask }
 import ../picture { Picture, Rect }
 import ../screen { Screen }
-import ./waves { crests, measure }
+import ./waves { between, crests, measure }
 
 // What's become of a cell's hole, or of its dot if it's lighter than the tint.
 data Vote { departure: F64, is_open: Bool }
@@ -32,7 +33,8 @@ pub fn subjects_among(gray: Picture, screen: Screen, marks: Mask, tint: F64) -> 
   }
 
   cores = all_open.crowded(9).without(all_covered.grown().grown().grown())
-  subjects.union(cores.grown().grown().grown().grown())
+  subjects = subjects.union(cores.grown().grown().grown().grown())
+  subjects.without(hatched_cells(gray, screen, subjects.intersection(marks), 0.1))
 }
 
 fn votes_in(gray: Picture, screen: Screen, window: Rect, tint: F64) -> List<Vote> {
@@ -56,18 +58,4 @@ fn votes_in(gray: Picture, screen: Screen, window: Rect, tint: F64) -> List<Vote
   }
 
   votes
-}
-
-fn between(point: Vec2<F64>, bounds: Rect, value: fn(Int, Int) -> F64) -> F64 {
-  var total = 0.0
-  for (dx, dy) in [(0.0, 0.0), (1.0, 0.0), (0.0, 1.0), (1.0, 1.0)] {
-    (x, y) = (point.x.floor() + dx, point.y.floor() + dy)
-    nearest = value(
-      x.to_int_clamped(bounds.left, bounds.right - 1),
-      y.to_int_clamped(bounds.top, bounds.bottom - 1),
-    )
-    total += (1.0 - (x - point.x).abs()) * (1.0 - (y - point.y).abs()) * nearest
-  }
-
-  total
 }

@@ -2,7 +2,7 @@
 //
 // Sums of floats are made in the tuned version's order, so that both round alike.
 import math { tau }
-import vectors { vec2 }
+import vectors { Vec2, vec2 }
 import ./cells
 import ./mask { Mask }
 import ../picture { Picture, Rect }
@@ -267,4 +267,19 @@ pub fn without_drift(gray: Picture, screen: Screen, dots: Mask) -> Screen {
   area = 1.0 / rates[0].cross(rates[1])
   (u, v) = (vec2(rates[1].y, -rates[1].x), vec2(-rates[0].y, rates[0].x))
   Screen.from_steps(u.scale(area), v.scale(area)) else screen
+}
+
+// Interpolates between the four whole points around it, or the nearest ones in `bounds`.
+pub fn between(point: Vec2<F64>, bounds: Rect, value: fn(Int, Int) -> F64) -> F64 {
+  var total = 0.0
+  for (dx, dy) in [(0.0, 0.0), (1.0, 0.0), (0.0, 1.0), (1.0, 1.0)] {
+    (x, y) = (point.x.floor() + dx, point.y.floor() + dy)
+    nearest = value(
+      x.to_int_clamped(bounds.left, bounds.right - 1),
+      y.to_int_clamped(bounds.top, bounds.bottom - 1),
+    )
+    total += (1.0 - (x - point.x).abs()) * (1.0 - (y - point.y).abs()) * nearest
+  }
+
+  total
 }
