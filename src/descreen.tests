@@ -809,6 +809,25 @@ test "any mesh that touches a tint is unchanged, though it's in step with the do
   expect samples_in(page, beyond) == samples_in(scan, beyond)
 }
 
+test "hatching that's in step with a tint isn't a screen of its own, on it or beside it" {
+  (spacing, degrees, darkness, area, is_diagonal, width, offset) = each(
+    (7.0, 45.0, 0.15, rect(80, 80, 120, 120), false, 0.17, 0.5),
+    (7.2, 0.0, 0.15, rect(144, 144, 144, 144), true, 0.1, 0.15),
+  )
+
+  screen = square_screen(spacing, degrees)
+  var scan = blank_page(2 * twenty_dots(screen), 2 * twenty_dots(screen))
+  press.print_photograph(edit scan, scan.bounds(), screen, darkness, 0.0)
+  if is_diagonal {
+    scan.paste(area, List.filled(area.width() * area.height(), u8(press.paper)))
+  }
+
+  lines = press.Hatching { rows: 2, is_diagonal, is_crossed: true, width, offset }
+  press.print_in_step(edit scan, area, screen, lines)
+  add_grain(edit scan, 15)
+  expect descreened(scan).1.size == 1
+}
+
 type SkyPercent = Int where 15 <= it <= 45
 type SubjectPercent = Int where 55 <= it <= 85
 type Wide = Int where 30 <= it <= 60  // in tenths of a dot
