@@ -4,11 +4,11 @@ import ./hatching { hatched_cells }
 import ./mask { Mask, Run, is_among, size_of }
 import ./phases { drifting_rows, even_cells, probe_step, steady_cells }
 import ./picture { Picture, Rect }
-import ./rivals { could_print, find_rivals, is_beaten_at, lost_to }
+import ./rivals { could_print, find_rivals, is_beaten_at, is_in_step, lost_to }
 import ./scan { Scan }
 import ./screen { Screen }
 import ./survey { Reading }
-import ./typeset { is_typeset }
+import ./typeset { has_dot_shape, is_typeset }
 
 // The masks are of cells that are `cell_size` pixels wide.
 pub data Outline {
@@ -48,6 +48,10 @@ pub fn find_outlines(
     next = waiting[done]
     done += 1
     if earlier.any(each => each.has(next)) or found.any(each => each.has(next)) { continue }
+
+    // Hatching that's in step with a screen repeats along with its dots, at a coarser spacing.
+    is_suspect = [earlier, found[..]].any(all => all.any(each => each.is_in_step_with(next)))
+    if is_suspect and not has_dot_shape(scan, next.screen, next.tile) { continue }
 
     others = Others { earlier, found }
     plain =
@@ -177,6 +181,12 @@ fn Outline.could_have_printed(self, pattern: Screen, area: Rect) -> Bool {
   not @is_type
     and could_print(@first.screen, pattern)
     and @cover.window.scaled(@cell_size).overlaps(area)
+}
+
+// Whether the reading is from near it, and of a coarser pattern that fits its dots.
+fn Outline.is_in_step_with(self, reading: Reading) -> Bool {
+  @cover.window.scaled(@cell_size).overlaps(reading.tile)
+    and is_in_step(@first.screen, reading.screen)
 }
 
 // Whether the pixel is in a dotted cell or beside one.

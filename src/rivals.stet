@@ -10,6 +10,7 @@ import ./picture { Rect }
 import ./scan { Scan }
 import ./screen { Screen }
 import ./survey { Reading, read_patch }
+import ./typeset { has_dot_shape }
 
 // It takes about this many pixels on each side of a point to measure a screen there.
 const min_room = 20
@@ -40,10 +41,12 @@ pub fn find_rivals(
     })
   }
 
+  // With so many tries, one small tile of a mesh may pass for dots where the survey's all failed.
   readings = cores.map(spots, ((spot, patch)) => read_patch(scan, patch, spot))
   readings
     .filter_map(reading => reading)
     .filter(reading => not is_same_screen(scan, own, reading))
+    .filter(reading => has_dot_shape(scan, reading.screen, reading.tile))
     .sorted_by(reading => reading.rank())
 }
 
@@ -177,11 +180,21 @@ const min_share = 0.1
 // Coarse dots make finer waves as well, which fit any screen whose dots they all lie on. This is
 // about how high those are, as a share of a middle tone's own.
 fn overtones(fine: Screen, coarse: Screen) -> F64 {
-  offset = max(
+  fit = max(1.0 - (misstep(fine, coarse) / max_misstep).powi(2), 0.0)
+  0.6 * fit * (fine.spacing() / coarse.spacing()).pow(1.5)
+}
+
+// Whether each repeat of the coarse pattern is a whole number of the fine one's dots.
+pub fn is_in_step(fine: Screen, coarse: Screen) -> Bool {
+  coarse.spacing() > 1.3 * fine.spacing() and misstep(fine, coarse) < max_misstep
+}
+
+const max_misstep = 0.07
+
+// How far the coarse pattern's steps end from the fine one's dots, as a share of its spacing.
+fn misstep(fine: Screen, coarse: Screen) -> F64 {
+  max(
     (coarse.u - fine.nearest_dot(coarse.u)).length(),
     (coarse.v - fine.nearest_dot(coarse.v)).length(),
-  )
-
-  fit = max(1.0 - (offset / coarse.spacing() / 0.07).powi(2), 0.0)
-  0.6 * fit * (fine.spacing() / coarse.spacing()).pow(1.5)
+  ) / coarse.spacing()
 }

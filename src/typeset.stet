@@ -108,6 +108,23 @@ fn darkest_step(tones: [F64], line_of: fn(Int) -> Int) -> F64 {
   aside.atan2(along) / tau
 }
 
+// Whether most of the nine repeats at the middle of a tile are roughly the shape of a dot.
+pub fn has_dot_shape(scan: Scan, screen: Screen, tile: Rect) -> Bool {
+  size = cells.cell_size(screen)
+  (x, y) = ((tile.left + tile.right) / 2 / size, (tile.top + tile.bottom) / 2 / size)
+  var lead = 0
+  for i in 0..9 {
+    cell = (x + i % 3 - 1, y + i / 3 - 1)
+    if not scan.bounds.in_cells(size).has(cell.0, cell.1) { continue }
+
+    (_, gray, center) = surroundings(scan, screen, cell)
+    tones = tones_around(gray, screen, center)
+    lead += if misfit(tones) < 0.08 * variance_of(tones) { 1 } else { -1 }
+  }
+
+  lead > 0
+}
+
 fn is_between(inside: Mask, x: Int, y: Int, dx: Int, dy: Int) -> Bool {
   inside.has(x - dx, y - dy) and inside.has(x + dx, y + dy)
 }

@@ -3,10 +3,10 @@ import ./cells { Thresholds, under }
 import ./hatching { hatched_cells }
 import ./mask { Cell, Mask }
 import ../picture { Picture, Rect }
-import ./rivals { could_print, find_rivals, is_beaten_at, lost_to }
+import ./rivals { could_print, find_rivals, is_beaten_at, is_in_step, lost_to }
 import ../screen { Screen }
 import ./survey { Reading }
-import ./typeset { is_typeset }
+import ./typeset { has_dot_shape, is_typeset }
 import ./waves { drifting_rows, even_cells, steady_cells }
 
 // The masks are of cells that are `cell_size` pixels wide.
@@ -43,6 +43,11 @@ pub fn find_outlines(
     next = waiting[done]
     done += 1
     if all.any(each => each.has(next)) { continue }
+
+    // Hatching that's in step with a screen repeats along with its dots.
+    near = all.filter(each => each.cover.window.scaled(each.cell_size).overlaps(next.tile))
+    is_suspect = near.any(each => is_in_step(each.first.screen, next.screen))
+    if is_suspect and not has_dot_shape(gray, next.screen, next.tile) { continue }
 
     plain = scene_at(gray, thresholds, next, all) else continue
     scene = with_detail(gray, thresholds, next, all, plain) else continue

@@ -4,6 +4,7 @@ import ./mask { Cell, Mask }
 import ../picture { Picture, Rect }
 import ../screen { Screen }
 import ./survey { Reading, read_patch }
+import ./typeset { has_dot_shape }
 import ./waves { cells_with_waves, strengths, without_drift }
 
 // Reads the screens in the broad parts of `body` where this one's dots aren't `steady`. Returns the
@@ -38,6 +39,7 @@ pub fn find_rivals(
           read_patch(gray, patch, Rect { ..run, left: x, right: x + 1 }.scaled(size)) else continue
         if own.screen.is_like(reading.screen) { continue }
         if remeasured(gray, own).distance_from(remeasured(gray, reading)) < 0.03 { continue }
+        if not has_dot_shape(gray, reading.screen, reading.tile) { continue }
         found.push(reading)
       }
     }
@@ -126,6 +128,11 @@ fn won_by(side: Int, votes: [Int], grid: Rect) -> Mask {
 
 pub fn could_print(fine: Screen, coarse: Screen) -> Bool {
   coarse.spacing() >= 1.45 * fine.spacing()
+}
+
+pub fn is_in_step(fine: Screen, coarse: Screen) -> Bool {
+  offsets = [coarse.u, coarse.v].map(step => (step - fine.nearest_dot(step)).length())
+  coarse.spacing() > 1.3 * fine.spacing() and offsets.all(each => each / coarse.spacing() < 0.07)
 }
 
 // The finer waves that coarse dots make, as a share of a middle tone's own.

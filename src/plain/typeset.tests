@@ -1,8 +1,9 @@
 // Tells a table of characters from a photograph, though both repeat in two directions.
 import math { tau }
 import vectors { vec2 }
+import ./cells { cell_size }
 import ./mask { Cell, Mask }
-import ../picture { Picture }
+import ../picture { Picture, Rect }
 import ../screen { Screen, Shift }
 
 // `dots` are the cells that repeat, and `inside` those that are clear of the pattern's edges.
@@ -59,6 +60,22 @@ pub fn is_typeset(gray: Picture, screen: Screen, size: Size, dots: Mask, inside:
   variety > (if has_grays { 0.02 } else { 0.06 })
     and median(misfits) > 0.004 + 0.06 * variety
     and (far < 0.04 or far < 2.5 * median(shade_changes))
+}
+
+// Whether most of the nine repeats at the middle of a tile are roughly the shape of a dot.
+pub fn has_dot_shape(gray: Picture, screen: Screen, tile: Rect) -> Bool {
+  size = cell_size(screen)
+  (x, y) = ((tile.left + tile.right) / (2 * size), (tile.top + tile.bottom) / (2 * size))
+  var votes = List<Bool>()
+  for row in [y - 1, y, y + 1] {
+    for column in [x - 1, x, x + 1] {
+      if not gray.bounds().in_cells(size).has(column, row) { continue }
+      tones = repeat_at(gray, screen, vec2(F64(column) + 0.5, F64(row) + 0.5).scale(F64(size)))
+      votes.push(misfit(tones) < 0.08 * variance(tones))
+    }
+  }
+
+  2 * votes.count(vote => vote) > votes.size
 }
 
 // The shift from the middle of a repeat to where both of its waves are darkest.
