@@ -8,7 +8,7 @@ None.
 2. A region is treated only when a pattern repeats there in two directions, so lines of type are left alone.
 3. Type is left alone, and captions and line drawings beside a photograph stay sharp, even hatching in solid ink.
 4. An evenly dotted area keeps its average tone within one level.
-5. The dots are gone from all of a treated photograph, which keeps what it shows, and the list gives their true spacing and angle.
+5. The dots are gone from all of a treated photograph, which keeps what it shows, and the list gives their true spacing and angle. A photograph or a shaded box in one screen is one region, with no seams.
 6. The scan itself is never overwritten. OUT gets every page or is left as it was, and a refused scan prints no list. That goes for a split's folder too, except that a kill between its last renames can leave some pages old and some new, until it's run again.
 7. The same pixels give the same regions and the same new pixels, whatever format or page they arrive in or leave in.
 8. No file, however damaged, crashes or hangs the program.
@@ -22,21 +22,20 @@ None.
 - Tone wins over clean edges, so on a tint the scan's dots stay for about half a dot's width around each stroke. On a middle tint, that shows as light specks. If the region's tone would still move by over a level, the lettering and what's just around it are made slightly lighter or darker to make up for that.
 - Lettering is softened on a photograph, on a box of two tones or one whose light falls by over a tenth, and on solid ink between two photographs that have the same screen.
 - So is a caption in a shaded box that also has a photograph of the same screen, and black type on a solid red panel between two such photographs.
-- A subject against an even background is smoothed if it's three dots wide. It can be taken for lettering, and keep its dots, if much of it is solid ink or bare paper, or if a soft scan has closed the holes between fine dots. Solid hatching on a tint is softened if it's exactly in step with the dots.
+- A subject against an even background is smoothed if it's three dots wide. It can be taken for lettering, and keep its dots, if much of it is solid ink or bare paper, or if a soft scan has closed the holes between fine dots.
 - Where two screens meet, a seam of up to four dots on each side is smoothed less well. About one pair in a hundred has a stray patch of dots or a region that reaches too far, mostly where one spacing is exactly two or three times the other.
-- Detail that repeats under three dots apart, or has stripes of bare paper, can keep its dots at a photograph's edge. A photograph needs a plain part of about 7 by 7 dots. One that's fine detail all over is left dotted, or if that's a regular grid, the grid is taken for its dots. Faint windows that are exactly in step with the screen can be too.
-- Cross-hatching that touches a photograph is smoothed with it if it's in step with the dots, with a line for every second one.
+- Detail that repeats under three dots apart, or has stripes of bare paper, can keep its dots at a photograph's edge. So can a sliver of stripes where hatching touches them. A photograph needs a plain part of about 7 by 7 dots. One that's fine detail all over is left dotted, or if that's a regular grid, the grid is taken for its dots. Faint windows that are exactly in step with the screen can be too.
 - One screen is measured for each photograph, so four-color printing is listed and smoothed with the black ink's screen.
 - Pixels are taken to be square. A scan at 300 by 600 dpi keeps its dots if the screen is at 0 or 15 degrees, and at 45 the angle is listed as 0.
 - A photograph that runs off the scan's edge can keep a rim of dots there, about half a dot wide.
-- A photograph can be missed if its dots are under about 3.6 pixels apart in a soft scan, or up to 6 if it's very light or dark in a black-and-white one.
+- A photograph can be missed if its dots are under about 3.6 pixels apart in a soft scan, or up to 6 if it's very light or dark in a black-and-white one. A tint that's about a third dark is taken for a mesh if its dots are upright, exactly 4 pixels apart and centered on pixels.
 - Square dots that are about 80% dark or more can be missed, or listed with the spacing 6% off and the angle up to 7 degrees.
 - A caption needs about two dots' width of paper between it and the photograph. A frame or a line that touches the photograph is softened for up to eight dots' width.
 - Paper may be yellowed, unevenly lit or darker than the scanner's lid. But where it's darker than about halfway from the scan's black to its white, or dim and very grainy, it's taken for ink, and captions between photographs are softened.
 - A photograph can be split at its solid shadows, and keep some dots there, if its ink is much paler than the scan's black, or if nine tenths of the scan is a dark background.
-- Lettering over an even tint is kept sharp if it's about four dots in from the tint's edge, and its strokes stand out: half a dot wide on a light tint, or a whole one on a middle tone. Hairlines are softened.
+- Lettering over an even tint is kept sharp if it's about four dots in from the tint's edge, and its strokes stand out: half a dot wide on a light tint, or a whole one on a middle tone. Hairlines are softened. The same goes for hatching on a tint, which can also be softened where it barely widens the dots that it runs along.
 - The pattern has to be about square or hexagonal, which a typewriter's columns and lines aren't. A block of one character that's repeated as closely down as across, within about 28 pixels, is taken for dots. So are dotted leaders, rows of stars and a line drawing's rows of small windows. If a screen isn't square, the listed spacing is the side of a square of one repeat's area.
-- A table of mixed characters is told from dots if its rows are within 10 degrees of level and at least 8 pixels apart. One of tiny, bold characters in a soft scan can still be smoothed. A level photograph with dots that far apart can be taken for such a table, and left alone, if all of it is grainy detail or dense lettering.
+- A table of mixed characters is told from dots if its rows are within 10 degrees of level and at least 8 pixels apart. One of tiny, bold characters in a soft scan can still be smoothed.
 - A dot-matrix headline is taken for dots where its strokes are three or more dots wide, so some of its letters are blurred and others aren't.
 - Graph paper and cross-hatching are left alone if their lines are at least 10 pixels apart, and as scanned are at most about a fifth as wide as that. In a very sharp scan, 6 pixels is enough. Heavier or finer meshes, such as one at 8 pixels, can be taken for dots.
 - A patch of fewer than about 7 by 7 dots is left alone. One of under about 20 by 20 may be missed if its dots are coarse and faint, or rarely if they're coarse and about 38% dark. Round dots have their spacing listed within 1%, even in a small patch.
