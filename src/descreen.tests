@@ -517,6 +517,10 @@ test "so does lettering on dots that are measured at first as under 5.5 apart, a
   check_ruled_table(5.5, 0.0, 0.17, is_ruled_down: false)
 }
 
+test "and on dots that are each a cross of five pixels" {
+  check_ruled_table(4.0, 0.0, each(0.28, 0.38), is_ruled_down: false)
+}
+
 test "lettering well inside any tint stays sharp, whatever it's joined to" (
   tenths: FineTenths,
   degrees: Degrees,
