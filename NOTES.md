@@ -28,7 +28,7 @@ None.
 - One screen is measured for each photograph, so four-color printing is listed and smoothed with the black ink's screen.
 - Pixels are taken to be square. A scan at 300 by 600 dpi keeps its dots if the screen is at 0 or 15 degrees, and at 45 the angle is listed as 0.
 - A photograph that runs off the scan's edge can keep a rim of dots there, about half a dot wide.
-- A photograph can be missed if its dots are under about 3.6 pixels apart in a soft scan, or up to 6 if it's very light or dark in a black-and-white one. A tint that's about a third dark is taken for a mesh if its dots are upright, exactly 4 pixels apart and centered on pixels.
+- A photograph can be missed if its dots are under about 3.6 pixels apart in a soft scan, or up to 6 if it's very light or dark in a black-and-white one.
 - Square dots that are about 80% dark or more can be missed, or listed with the spacing 6% off and the angle up to 7 degrees.
 - A caption needs about two dots' width of paper between it and the photograph. A frame or a line that touches the photograph is softened for up to eight dots' width.
 - Paper may be yellowed, unevenly lit or darker than the scanner's lid. But where it's darker than about halfway from the scan's black to its white, or dim and very grainy, it's taken for ink, and captions between photographs are softened.

@@ -300,7 +300,11 @@ fn read_tile(gray: Picture, tile: Rect) -> Verdict? {
   rough = try Screen.from_steps(first.shift, second.shift)
 
   // Large square dots leave a mesh too, but it's a mesh of paper.
-  if is_mesh(mismatch, rough) and has_less_ink(gray, tile, 40) { return none }
+  if is_mesh(mismatch, rough)
+      and has_less_ink(gray, tile, 40)
+      and not are_crosses(gray, tile, rough) {
+    return none
+  }
 
   (a, b, c) = rough.halfway_shifts()
   evidence = Evidence {
@@ -410,6 +414,36 @@ fn has_lines_along(mismatch: Mismatch, a: Vec2<F64>, b: Vec2<F64>, between: Vec2
     is_marginal = on_line > 0.71 * off_line and beside - on_line < 0.66 * (off_line - on_line)
     on_line < 0.75 * off_line and beside - on_line > 0.6 * (off_line - on_line) and not is_marginal
   })
+}
+
+// Upright dots that are four pixels apart can each be a cross of five, which mismatches just as a
+// mesh does. But there's paper between their arms.
+fn are_crosses(gray: Picture, tile: Rect, screen: Screen) -> Bool {
+  require gray.channels == 1, is_tile(tile)
+  claim never panics
+
+  if not is_upright_four(screen.u) or not is_upright_four(screen.v) { return false }
+
+  // The total for each pixel of a repeat, over whole repeats.
+  area = tile.within(gray.bounds())
+  var totals = [0.0; 16]
+  for y in area.top..area.bottom - area.height() % 4 {
+    for x, tone in gray.run(y, area.left, area.right - area.width() % 4) {
+      totals[4 * (y & 3) + (x & 3)] += F64(tone)
+    }
+  }
+
+  var middle = 0
+  for at in 1..16 {
+    if totals[at] < totals[middle] { middle = at }
+  }
+
+  (gap, hole) = (min(totals[middle ^ 2], totals[middle ^ 8]), totals[middle ^ 10])
+  3.0 * (hole - gap) < hole - totals[middle]
+}
+
+fn is_upright_four(step: Vec2<F64>) -> Bool {
+  (step.length() - 4.0).abs() < 0.03 and min(step.x.abs(), step.y.abs()) < 0.03
 }
 
 // Whether the tile's average is less than `percent` of the way from its paper to its ink.

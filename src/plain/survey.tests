@@ -119,7 +119,11 @@ fn read_tile(gray: Picture, tile: Rect) -> (Reading, Bool)? {
   rough = try Screen.from_steps(first.shift, second.shift)
 
   // Large square dots leave a mesh too, but it's a mesh of paper.
-  if is_mesh(mismatch, rough) and has_less_ink(gray, tile, 40) { return none }
+  if is_mesh(mismatch, rough)
+      and has_less_ink(gray, tile, 40)
+      and not are_crosses(gray, tile, rough) {
+    return none
+  }
 
   (a, b, c) = rough.halfway_shifts()
   evidence = Evidence {
@@ -195,6 +199,28 @@ fn has_lines_along(mismatch: Mismatch, a: Vec2<F64>, b: Vec2<F64>, between: Vec2
     is_marginal = on_line > 0.71 * off_line and beside - on_line < 0.66 * (off_line - on_line)
     on_line < 0.75 * off_line and beside - on_line > 0.6 * (off_line - on_line) and not is_marginal
   })
+}
+
+// Upright dots that are four pixels apart can be crosses of five, with paper between their arms.
+fn are_crosses(gray: Picture, tile: Rect, screen: Screen) -> Bool {
+  for step in [screen.u, screen.v] {
+    if (step.length() - 4.0).abs() >= 0.03 or min(step.x.abs(), step.y.abs()) >= 0.03 {
+      return false
+    }
+  }
+
+  area = tile.within(gray.bounds())
+  var totals = Map<(Int, Int), Int>()
+  for y in area.top..area.top + area.height() / 4 * 4 {
+    for x in 0..area.width() / 4 * 4 {
+      totals.get_or_insert((y % 4, x % 4), 0) += gray.row(y)[area.left + x]
+    }
+  }
+
+  (y, x) = totals.keys().min_by(place => (totals[place], place)) else return false
+  gap = min(totals[(y, (x + 2) % 4)], totals[((y + 2) % 4, x)])
+  hole = totals[((y + 2) % 4, (x + 2) % 4)]
+  3 * (hole - gap) < hole - totals[(y, x)]
 }
 
 // Whether the tile's average is less than `percent` of the way from its paper to its ink.
