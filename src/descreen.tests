@@ -741,6 +741,14 @@ test "detail loses its dots right up to a photograph's edge, but hatching there 
   is_soft: Bool,
 ) {
   set_time_limit(120s)
+  check_stripes(tenths, degrees, apart, slant, is_soft)
+}
+
+test "it does so in a corner, where a sliver of a stripe runs on into the hatching" {
+  check_stripes(70, 0, 46, 89, is_soft: false)
+}
+
+fn check_stripes(tenths: Int, degrees: Int, apart: Int, slant: Int, is_soft: Bool) {
   (screen, period) = (square_screen(F64(tenths) / 10.0, F64(degrees)), F64(tenths * apart) / 100.0)
   across = square_screen(1.0 / period, F64(slant)).v
   photograph = detailed_photograph(screen, rect(20, 170, 300, 150), (x, y) => {
