@@ -24,7 +24,7 @@ None.
 - So is a caption in a shaded box that also has a photograph of the same screen, and black type on a solid red panel between two such photographs.
 - A subject against an even background is smoothed if it's three dots wide. It can be taken for lettering, and keep its dots, if much of it is solid ink or bare paper, or if a soft scan has closed the holes between fine dots.
 - Where two screens meet, a seam of up to four dots on each side is smoothed less well. About one pair in a hundred has a stray patch of dots or a region that reaches too far, mostly where one spacing is exactly two or three times the other.
-- Detail that repeats under three dots apart, or has stripes of bare paper, can keep its dots at a photograph's edge. So can a sliver of stripes where hatching touches them. A photograph needs a plain part of about 7 by 7 dots. One that's fine detail all over is left dotted, or if that's a regular grid, the grid is taken for its dots. Faint windows that are exactly in step with the screen can be too.
+- Detail that repeats under three dots apart, or has stripes of bare paper, can keep its dots at a photograph's edge. A photograph needs a plain part of about 7 by 7 dots. One that's fine detail all over is left dotted, or if that's a regular grid, the grid is taken for its dots. Faint windows that are exactly in step with the screen can be too.
 - One screen is measured for each photograph, so four-color printing is listed and smoothed with the black ink's screen.
 - Pixels are taken to be square. A scan at 300 by 600 dpi keeps its dots if the screen is at 0 or 15 degrees, and at 45 the angle is listed as 0.
 - A photograph that runs off the scan's edge can keep a rim of dots there, about half a dot wide.

@@ -312,6 +312,12 @@ fn Scene.cover(self, body: Mask, dots: Mask) -> Mask {
 
   // The last dots at an edge have no neighbors to match, so they weren't counted as dotted.
   for _ in 0..2 { inked = inked.grown().intersection(@printed) }
+
+  // Waves fade sooner still in a corner, so detail has a wider rim, as far as the sides reach.
+  var rim = dots.intersection(@detail)
+  for _ in 0..3 { rim = rim.grown().intersection(@printed) }
+  sides = inked.bounds() else panic("nothing is inked")
+  inked = inked.union(Mask(inked.window, (x, y) => rim.has(x, y) and sides.has(x, y)))
   inked = inked.union(@overhangs(inked))
 
   // The filter spreads those dots' ink a little way onto the paper. A fringe receives it, so that
