@@ -5,8 +5,8 @@ import os
 import random
 import zlib
 
-from images import (HEADING, Page, gray_tags, guesses, load, make_tiff, read_png, read_tiff, save,
-                    undot)
+from images import Page, gray_tags, guesses, make_tiff, read_png, read_tiff
+from program import HEADING, load, save, undot
 
 
 def expect(args, code, listing="", error=""):

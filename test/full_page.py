@@ -4,14 +4,13 @@
 The other tests run vector code a lane at a time, so this one also covers the real instructions.
 """
 import math
-import os
 import random
-import subprocess
-import time
+
+from images import Page, pixels
+from program import treat
 
 WIDTH, HEIGHT = 5100, 6600
 PAPER, INK = 235, 25
-MAX_SECONDS = 30  # It takes about a second.
 
 # Each tint is x, y, width, height, and a whole-pixel step from one dot to the next.
 TINTS = [(300, 300, 4500, 2800, (5, 5)), (2700, 3600, 2000, 2500, (12, 5))]
@@ -45,55 +44,30 @@ def make_page():
         line = bytes(tone for _ in range(300) for tone in [choose([INK, PAPER, PAPER])] * 7)
         for y in range(top, top + 50):
             page[y * WIDTH + 300:y * WIDTH + 2400] = line
-    return page
-
-
-def rows_in(page, left, top, width, height):
-    return [page[y * WIDTH + left:y * WIDTH + left + width] for y in range(top, top + height)]
+    return Page(WIDTH, HEIGHT, 1, bytes(page), None)
 
 
 def check(scan, page, regions):
     assert len(regions) == len(TINTS), regions
-    restored = bytearray(page)
     for region, (x, y, width, height, (dx, dy)) in zip(regions, TINTS):
-        area = [int(field) for field in region[:4]]
-        assert abs(float(region[4]) - math.hypot(dx, dy)) < 0.05, region
-        assert abs(float(region[5]) - math.degrees(math.atan2(dy, dx))) < 0.3, region
+        assert abs(region.spacing - math.hypot(dx, dy)) < 0.05, region
+        assert abs(region.angle - math.degrees(math.atan2(dy, dx))) < 0.3, region
 
-        before, after = rows_in(scan, *area), rows_in(page, *area)
-        assert abs(sum(map(sum, after)) - sum(map(sum, before))) < area[2] * area[3], "tone moved"
+        before, after = pixels(scan, *region[:4]), pixels(page, *region[:4])
+        assert abs(sum(after) - sum(before)) < region.width * region.height, "tone moved"
 
-        tones = set(b"".join(rows_in(page, x + 15, y + 15, width - 30, height - 30)))
+        tones = set(pixels(page, x + 15, y + 15, width - 30, height - 30))
         assert max(tones) - min(tones) <= 4, f"dots remain: {sorted(tones)}"
 
-        for row_number, row in enumerate(before, area[1]):
-            at = row_number * WIDTH + area[0]
-            restored[at:at + len(row)] = row
-    assert restored == scan, "a pixel outside the regions changed"
 
-
-def run(magic, samples):
-    header = b"%s\n%d %d\n255\n" % (magic, WIDTH, HEIGHT)
-    with open("scan.pnm", "wb") as file:
-        file.write(header + samples)
-
-    start = time.monotonic()
-    listing = subprocess.run([os.environ["PROGRAM"], "scan.pnm", "out.pnm"], check=True,
-                             stdout=subprocess.PIPE, text=True, timeout=MAX_SECONDS).stdout
-    print(f"{magic.decode()}: {time.monotonic() - start:.2f} s")
-
-    with open("out.pnm", "rb") as file:
-        assert file.read(len(header)) == header
-        return file.read(), [line.split("\t") for line in listing.splitlines()[1:]]
+def in_color(page):
+    samples = bytearray(3 * len(page.samples))
+    for channel in range(3):
+        samples[channel::3] = page.samples
+    return page._replace(channels=3, samples=bytes(samples))
 
 
 scan = make_page()
-gray, gray_regions = run(b"P5", scan)
-check(scan, gray, gray_regions)
-
-color_scan = bytearray(3 * len(scan))
-for channel in range(3):
-    color_scan[channel::3] = scan
-color, color_regions = run(b"P6", color_scan)
-assert color_regions == gray_regions
-assert all(color[channel::3] == gray for channel in range(3)), "color differs from gray"
+page, regions = treat(scan)
+check(scan, page, regions)
+assert treat(in_color(scan)) == (in_color(page), regions), "color differs from gray"

@@ -5,7 +5,8 @@ import struct
 import sys
 import zlib
 
-from images import gray_tags, load, make_tiff, png_chunks, png_of, read_tiff, save, undot
+from images import gray_tags, make_tiff, png_chunks, png_of, read_tiff
+from program import load, save, undot
 
 RUNS = int(sys.argv[1]) if len(sys.argv) > 1 else 600
 rng = random.Random(1)

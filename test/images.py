@@ -1,30 +1,17 @@
 """Makes and reads TIFF and PNG files for the scripts, sharing no code with the program."""
-import os
 import struct
-import subprocess
 import zlib
 from collections import namedtuple
 from fractions import Fraction
-
-HEADING = "x\ty\twidth\theight\tspacing\tangle"
 
 # `dpi` is across and down, or None.
 Page = namedtuple("Page", "width height channels samples dpi")
 
 
-def undot(*args, seconds=30):
-    return subprocess.run([os.environ["PROGRAM"], *args], capture_output=True, text=True,
-                          errors="replace", timeout=seconds)
-
-
-def save(name, contents):
-    with open(name, "wb") as file:
-        file.write(contents)
-
-
-def load(name):
-    with open(name, "rb") as file:
-        return file.read()
+def pixels(page, left, top, width, height):
+    """Returns the samples of a rectangle, row by row."""
+    starts = ((y * page.width + left) * page.channels for y in range(top, top + height))
+    return b"".join(page.samples[at:at + width * page.channels] for at in starts)
 
 
 def gray_tags(width, height):

@@ -3,7 +3,8 @@
 import math
 import os
 
-from images import HEADING, Page, load, read_png, save, undot
+from images import Page, pixels, read_png
+from program import load, treat
 
 
 def sample(name):
@@ -20,21 +21,6 @@ def dots(x, y, spacing, dark):
     k = math.pi * math.sqrt(2) / spacing
     wave = (math.cos(k * (x + y)) + math.cos(k * (x - y))) / 2
     return 235 - 205 * min(1, max(0, 2 * wave + 4 * dark - 1.5))
-
-
-def treat(scan):
-    """Returns the new page, and the numbers of each region."""
-    header = b"P5\n%d %d\n255\n" % (scan.width, scan.height)
-    save("scan.pgm", header + scan.samples)
-    run = undot("scan.pgm", "out.pgm")
-    heading, *lines = run.stdout.splitlines()
-    assert (run.returncode, heading) == (0, HEADING), run
-    regions = [tuple(float(field) for field in line.split("\t")) for line in lines]
-    return scan._replace(samples=load("out.pgm")[len(header):]), regions
-
-
-def pixels(page, left, top, width, height):
-    return b"".join(page.samples[y * page.width + left:][:width] for y in range(top, top + height))
 
 
 def tones(page, left, top, width, height):
@@ -67,7 +53,7 @@ def check_region(region, area, spacing):
     """Each side has to be within four dots of the area's."""
     sides = [(x, y, x + width, y + height) for x, y, width, height in (region[:4], area)]
     assert all(abs(a - b) <= 4 * spacing for a, b in zip(*sides)), region
-    assert abs(region[4] - spacing) < 0.01 * spacing and abs(region[5] - 45) < 1, region
+    assert abs(region.spacing - spacing) < 0.01 * spacing and abs(region.angle - 45) < 1, region
 
 
 def pair():
@@ -109,7 +95,7 @@ def windows():
             return 0.85 if x % 18 < 9 and y % 18 < 18 * 0.6 else 0.2
 
     page, regions = treat(photograph(wall))
-    assert len(regions) == 1 and regions[0][4] == 4.51, regions
+    assert len(regions) == 1 and regions[0].spacing == 4.51, regions
     darkest, lightest = tones(page, 350, 250, 200, 200)
     assert darkest < 70 and lightest > 195
 

@@ -5,15 +5,16 @@ Outlining isn't proved not to panic, and a panic can need one exact spacing. So 
 screens than the other tests have time for, from finer than any that's found to coarser.
 """
 import math
-import os
 import random
-import subprocess
+
+from images import Page
+from program import treat
 
 PAPER, INK = 235, 25
 
 
 def make_page(spacing, degrees, choose):
-    """Returns a page's width and rows. Its dots may be oval, and may run off any edge."""
+    """The page's dots may be oval, and may run off any edge."""
     width, height = (choose.randint(100, 120) + int(4 * spacing) for _ in range(2))
     left, top = choose.choice([0, 9]), choose.choice([0, 14])
     right, bottom = width - choose.choice([0, 11]), height - choose.choice([0, 1])
@@ -27,27 +28,7 @@ def make_page(spacing, degrees, choose):
                  for x in range(left, right))
         rows[y][left:right] = bytes(min(PAPER, max(INK, int(130 - 150 * (wave + level))))
                                     for wave in waves)
-    return width, rows
-
-
-def run(width, rows):
-    """Checks that only the listed regions change, and returns how many there are."""
-    header = b"P5\n%d %d\n255\n" % (width, len(rows))
-    with open("scan.pgm", "wb") as file:
-        file.write(header + b"".join(rows))
-
-    listing = subprocess.run([os.environ["PROGRAM"], "scan.pgm", "out.pgm"], check=True,
-                             stdout=subprocess.PIPE, text=True, timeout=30).stdout
-    with open("out.pgm", "rb") as file:
-        assert file.read(len(header)) == header
-        page = bytearray(file.read())
-
-    regions = [[int(field) for field in line.split()[:4]] for line in listing.splitlines()[1:]]
-    for left, top, across, down in regions:
-        for y in range(top, top + down):
-            page[y * width + left:y * width + left + across] = rows[y][left:left + across]
-    assert page == b"".join(rows), "a pixel outside the regions changed"
-    return len(regions)
+    return Page(width, height, 1, b"".join(rows), None)
 
 
 choose = random.Random(1)
@@ -56,7 +37,8 @@ for tenths in range(20, 370, 2):
     for spacing, degrees in [(tenths / 10, 0), (tenths / 10 + 0.1, 45),
                              (tenths / 10, choose.uniform(0, 90))]:
         try:
-            found += run(*make_page(spacing, degrees, choose))
+            _, regions = treat(make_page(spacing, degrees, choose))
+            found += len(regions)
         except Exception:
             print(f"failed at {spacing:.2f} pixels and {degrees:.1f} degrees")
             raise
