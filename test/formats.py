@@ -5,8 +5,8 @@ import os
 import random
 import zlib
 
-from images import Page, gray_tags, guesses, make_tiff, read_png, read_tiff
-from program import HEADING, load, save, undot
+from images import Page, gray_tags, guesses, make_tiff, pixels, read_png, read_tiff
+from program import HEADING, load, netpbm_header, save, undot
 
 
 def expect(args, code, listing="", error=""):
@@ -54,6 +54,31 @@ def bitmap(width, dot, dpi):
     strip = b"".join(bytes([bits]) * (width // 8) for bits in bytes.fromhex(dot)) * 4
     tags = {258: [1], 262: [0], 278: [32], 282: [dpi[0], 1], 283: [dpi[1], 1]}
     return {**gray_tags(width, 256), **tags}, [strip] * 8
+
+
+def check_netpbm(name, pixel):
+    """It's a PGM or a PPM of 256 by 256, which has that one pixel from 16 inside its edges."""
+    page = Page(256, 256, len(pixel), None, None)
+    header = netpbm_header(page)
+    assert load(name).startswith(header)
+    page = page._replace(samples=load(name)[len(header):])
+    assert pixels(page, 16, 16, 224, 224) == bytes(pixel) * 224 * 224
+
+
+def netpbm_whatever_the_name():
+    # These pixels repeat along each row, and every row begins 18 further along than the last.
+    repeat = bytes.fromhex("140a0a 140a0a 7c723e 7d733e 7d733e 7d733e 211710 140a0a 211710 635931"
+                           "7d733e 7c723e 635931 635931 7c723e 7d733e 635931 211710 140a0a 211710"
+                           "7d733e 7d733e 7d733e 7c723e 140a0a")
+    rows = [(repeat * 12)[3 * (18 * y % 25):][:3 * 256] for y in range(256)]
+    save("yellowed.ppm", b"P6\n256 256\n255\n" + b"".join(rows))
+    expect(["yellowed.ppm", "page.gif"], 0, f"{HEADING}\n0\t0\t256\t256\t5.00\t36.9\n")
+    check_netpbm("page.gif", [85, 75, 42])
+
+    _, strips = bitmap(256, "0000081c3e1c0800", (600, 600))
+    save("dots.pbm", b"P4\n256 256\n" + b"".join(strips))
+    expect(["dots.pbm", "dots.pgm"], 0, f"{HEADING}\n0\t0\t256\t256\t8.00\t0.0\n")
+    check_netpbm("dots.pgm", [203])
 
 
 def several_pages():
@@ -119,6 +144,10 @@ def refusals():
     expect(["deep.tif", "out.tif"], 1, error="16")
     save("circle.tif", make_tiff(pages, is_circle=True))
     expect(["circle.tif", "out.tif"], 1)
+    save("fax.tif", make_tiff([pages[0], ({**gray_tags(8, 4), 258: [1], 259: [4]}, [bytes(4)])]))
+    expect(["fax.tif", "out.tif"], 1, error="fax")
+    save("sideways.tif", make_tiff([({**gray_tags(8, 4), 274: [6]}, pages[0][1])]))
+    expect(["sideways.tif", "out.png"], 2, error="turned")
     save("scan.pgm", b"P5\n8 4\n255\n" + bytes(range(64, 96)))
     expect(["scan.pgm", "page.jpg"], 2)
 
@@ -128,6 +157,21 @@ def refusals():
     save("notes.txt", b"May 1962\n")
     run = undot("--split", "png", "scan.pgm", "notes.txt")
     assert (run.returncode, run.stdout, load("notes.txt")) == (3, "", b"May 1962\n"), run
+
+
+def scan_is_never_overwritten():
+    gray = bytes(range(64, 96))
+    os.mkdir("own")
+    for args, name, contents in [
+        (["own/scan.pgm", "./own/scan.pgm"], "own/scan.pgm", b"P5\n8 4\n255\n" + gray),
+        (["--split", "tif", "own/002.tif", "own"], "own/002.tif",
+         make_tiff([(gray_tags(8, 4), [gray])] * 2)),
+    ]:
+        save(name, contents)
+        run = undot(*args)
+        assert (run.returncode, run.stdout) == (2, "") and "overwrite" in run.stderr, run
+        assert load(name) == contents
+    assert sorted(os.listdir("own")) == ["002.tif", "scan.pgm"]
 
 
 def compression():
@@ -151,8 +195,10 @@ def compression():
 
 one_page()
 idle_mark_of_differencing()
+netpbm_whatever_the_name()
 several_pages()
 split_over_old_pages()
 split_many_pages()
 refusals()
+scan_is_never_overwritten()
 compression()

@@ -66,6 +66,31 @@ def pair():
         assert all(abs(a - b) <= 1 for a, b in zip(tones(page, *inside), tones(alone, *inside)))
 
 
+def repeating(*rows):
+    """Returns the tone at each pixel, given one repeat's rows in hex."""
+    repeat = [bytes.fromhex(row) for row in rows]
+    return lambda x, y: repeat[y % len(repeat)][x % len(repeat[0])]
+
+
+def dim_pair():
+    slanted = repeating("14142e7d7d7d7d7d2e14", "1414377d7d7d7d7d3714", "2e37506e7d7d7d6e5037",
+                        "7d7d6e50372e37506e7d", "7d7d7d37141414377d7d", "7d7d7d2e1414142e7d7d",
+                        "7d7d7d37141414377d7d", "7d7d6e50372e37506e7d", "2e37506e7d7d7d6e5037",
+                        "1414377d7d7d7d7d3714")
+    upright = repeating("37141414375f", "5f1414145f7d", "7d5f375f7d7d", "7d7d5f7d7d7d",
+                        "7d5f375f7d7d", "5f1414145f7d")
+    scan = drawn(512, 256, lambda x, y: slanted(x, y) if x < 256 else upright(x - 256, y))
+    page, regions = treat(scan)
+    assert regions == [(0, 0, 259, 256, 7.07, 45), (252, 0, 260, 256, 6, 0)], regions
+    assert tones(page, 16, 16, 210, 224) == (84, 84) and tones(page, 286, 16, 210, 224) == (83, 83)
+
+
+def crosses():
+    page, regions = treat(drawn(256, 256, repeating("7d2d7d7d", "2d142d7d", "7d2d7d7d", "7d7d7d7d")))
+    assert regions == [(0, 0, 256, 256, 4, 0)], regions
+    assert set(pixels(page, 16, 16, 224, 224)) <= {98, 99}
+
+
 def photograph_in_a_box():
     def box(x, y):
         if 500 <= y < 550 and 200 <= x < 700 and x % 40 < 7:
@@ -179,6 +204,8 @@ def hatching_on_a_tint():
 
 tables()
 pair()
+dim_pair()
+crosses()
 photograph_in_a_box()
 windows()
 steps()
