@@ -10,12 +10,14 @@ import ./screen { Screen }
 // Each cell is judged together with those that are this near.
 const reach = 6
 
+// Cells that are in step with the hatching could all miss its lines, so those that are this near
+// are measured too.
+const measured_margin = 2
+
 // Those of the `doubtful` cells where black or white lines have over `min_share` of the dots'
 // contrast. A scrap that's mostly near such cells goes with them.
 pub fn hatched_cells(scan: Scan, screen: Screen, doubtful: Mask, min_share: F64) -> Mask {
-  // Cells that are in step with the hatching could all miss its lines, so their neighbors count
-  // too.
-  measured = doubtful.grown().grown()
+  measured = doubtful.grown(measured_margin)
   window = (measured.bounds() else return measured).grown(reach)
   var black = List.filled(window.width() * window.height(), i16(0)), white = copy black
   for ((x, y), scores) in around_dots(scan, screen, measured, (cell, dot) => {
@@ -29,8 +31,7 @@ pub fn hatched_cells(scan: Scan, screen: Screen, doubtful: Mask, min_share: F64)
   var lined = copy doubtful
   lined.retain_in(window, (x, y) => totals.any(each => each[window.index(x, y)] > 0))
 
-  var near = copy lined
-  for _ in 0..reach { near = near.grown() }
+  near = lined.grown(reach)
   lined.union(doubtful.without(lined).parts_where(part => 2 * near.count_in(part) > size_of(part)))
 }
 

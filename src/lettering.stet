@@ -62,8 +62,7 @@ pub fn find_lettering(
   // inside them, since a rule can join lettering to an edge.
   inner = outline.cover.shrunk()
   undotted = Mask.full(inner.window).without(outline.clear)
-  var core = copy inner
-  for _ in 1..edge_cells { core = core.shrunk() }
+  core = inner.shrunk(edge_cells - 1)
   enclosed = undotted.parts_where(part => inner.count_in(part) == size_of(part))
   surrounded = enclosed.union(undotted.intersection(core))
   if surrounded.size() == 0 { return none }

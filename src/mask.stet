@@ -97,6 +97,13 @@ pub fn is_among(cell: Cell, runs: [Run]) -> Bool {
 
 pub fn size_of(runs: [Run]) -> Int { runs.sum(run => run.right - run.left) }
 
+// The smallest rectangle around the runs, of which there has to be at least one.
+pub fn bounds_of(runs: [Run]) -> Rect {
+  var bounds = runs[0].cells()
+  for run in runs { bounds = bounds.joined(run.cells()) }
+  bounds
+}
+
 pub simd fn Mask.size(self) -> Int { @words.sum(word => word.count_ones()) }
 
 // The same cells in another window, less any that are outside it.
@@ -138,18 +145,35 @@ pub fn Mask.retain_in(edit self, area: Rect, keep: fn(Int, Int) -> Bool) {
   })
 }
 
-// Adds each cell that touches the set, even at a corner.
-pub simd fn Mask.grown(self) -> Mask {
+// Adds each cell that's at most this many steps from the set. A step may be to a corner.
+pub fn Mask.grown(self, by: Size = 1) -> Mask { @repeated(by, mask => mask.grown_once()) }
+
+// Keeps the cells that have only the set's within this many steps.
+pub fn Mask.shrunk(self, by: Size = 1) -> Mask { @repeated(by, mask => mask.shrunk_once()) }
+
+inline fn Mask.repeated(self, times: Size, step: fn(Mask) -> Mask) -> Mask {
+  if times == 0 { return self }
+
+  var mask = step(self)
+  for _ in 1..times { mask = step(mask) }
+  mask
+}
+
+simd fn Mask.grown_once(self) -> Mask {
   @by_neighbors((above, level, below) => {
     above.0 | above.1 | level.0 | level.1 | below.0 | below.1
   })
 }
 
-// Keeps the cells whose eight neighbors are all in the set.
-pub simd fn Mask.shrunk(self) -> Mask {
+simd fn Mask.shrunk_once(self) -> Mask {
   @by_neighbors((above, level, below) => {
     above.0 & above.1 & level.0 & level.1 & below.0 & below.1
   })
+}
+
+// Grows a step at a time, and only onto the cells of `limit`.
+pub fn Mask.grown_through(self, limit: Mask, by: Size) -> Mask {
+  @repeated(by, mask => mask.grown_once().intersection(limit))
 }
 
 // The cells for which at least four of the 3 by 3 cells around them are in the set.

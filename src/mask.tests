@@ -12,6 +12,16 @@ test "growing reaches corners, and stops at the window" {
   expect drawn("#.... ..... ....#").grown() == drawn("##... ##.## ...##")
 }
 
+test "growing and shrinking go as far as they're told" {
+  (spot, square) = (drawn("#.... ..... ..... ....."), drawn("##### ##### ##### ##### #####"))
+  expect spot.grown(0) == spot and spot.grown(2) == drawn("###.. ###.. ###.. .....")
+  expect square.shrunk(0) == square and square.shrunk(2) == drawn("..... ..... ..#.. ..... .....")
+}
+
+test "growing through another set doesn't cross its gaps" {
+  expect drawn("#.... .....").grown_through(drawn("##.## .#..."), 4) == drawn("##... .#...")
+}
+
 test "a cell is crowded by its neighbors and itself" {
   expect drawn("####. ####. ###..").shrunk() == drawn("..... .#... .....")
   expect drawn("##..# ##... .....").crowded() == drawn("##... ##... .....")
@@ -41,6 +51,8 @@ test "bounds and size count only what's in the set" {
   expect drawn("..... ...#. .#...").bounds() == rect(4, 8, 3, 2)
   expect drawn("..... ...#. .#...").size() == 2
   expect drawn("..").bounds() is none
+  expect bounds_of([Run { y: 8, left: 6, right: 7 }, Run { y: 9, left: 4, right: 5 }])
+    == rect(4, 8, 3, 2)
   expect not drawn("## ##").has(5, 7)
 }
 

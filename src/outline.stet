@@ -1,7 +1,7 @@
 // Follows the dots outward from a measured tile, to the edges of the photograph that it's in.
 import ./cells { Contents, Thresholds, under }
 import ./hatching { hatched_cells }
-import ./mask { Mask, Run, is_among, size_of }
+import ./mask { Mask, Run, bounds_of, is_among, size_of }
 import ./phases { drifting_rows, even_cells, probe_step, steady_cells }
 import ./picture { Picture, Rect }
 import ./rivals { could_print, find_rivals, is_beaten_at, is_in_step, lost_to }
@@ -24,12 +24,19 @@ pub data Outline {
 // A few evenly spaced marks, such as a row of colons, aren't a photograph.
 const min_dotted_cells = 25
 
+// The last dots at an edge have no neighbors to match, so this many cells of ink beyond the dotted
+// ones are a photograph's rim.
+const rim_width = 2
+
+// Waves fade sooner still in a corner, so detail has a wider rim.
+const detail_rim_width = 3
+
 // Ink that sticks out of a photograph by no more than this many cells is a detail at its edge.
 const max_overhang = 6
 
 // How many cells around a photograph have to be in view: its rim, overhang and fringe, and one
 // more.
-const border = 2 + max_overhang + 2
+const border = rim_width + max_overhang + 2
 
 // Returns the outline of the reading's photograph, and then those of other screens that it meets.
 // It has none if there are too few dots at the tile, apart from those of `earlier` outlines.
@@ -199,7 +206,7 @@ pub fn Outline.has_dots_near(self, x: Int, y: Int) -> Bool {
 // Its cover, less what `later` outlines cover. It keeps the rim of its own dots, unless that lies
 // on any finer ones.
 pub fn Outline.cover_beside(self, earlier: [Outline], later: [Outline]) -> Mask {
-  var cover = copy @cover, own = @dots.grown().grown().intersection(@cover)
+  var cover = copy @cover, own = @dots.grown(rim_width).intersection(@cover)
   for other in later { remove(edit cover, @cell_size, other.cover, other.cell_size) }
   cover = cover.union(own)
   for others in [earlier, later] {
@@ -273,12 +280,15 @@ fn Scene.new(ground: Ground, window: Rect) -> Scene {
 // Windows and checks have corners that look a little like lines.
 const min_hatching_share = 0.2
 
+// White stripes of up to four dots can cut a detail into pieces. This many cells from each side
+// bridge one, or the paper between coarse dots.
+const bridge = 2
+
 // Where a picture changes from dot to dot, shifted copies of it don't match.
 fn Scene.add_detail(edit self, scan: Scan, screen: Screen, body: Mask) {
   // The edge of a broad, dotted area is found more exactly without the waves.
-  near =
-    @printed.grown().grown().parts_where(part => body.count_in(part) > 0).intersection(@printed)
-  unclear = near.without(@dotted.shrunk().grown().grown().grown())
+  near = @printed.grown(bridge).parts_where(part => body.count_in(part) > 0).intersection(@printed)
+  unclear = near.without(@dotted.shrunk().grown(1 + rim_width))
 
   // The waves take a while to measure, so plain dots are supposed steady unless a probe says not.
   var doubtful = unclear.intersection(unclear.crowded())
@@ -298,18 +308,17 @@ fn Scene.add_detail(edit self, scan: Scan, screen: Screen, body: Mask) {
   @detail = hidden.intersection(hidden.crowded()).without(hatched)
   if @detail.size() == 0 { return }
 
-  // White stripes of up to four dots cut off the ones between them, so they count as printed.
+  // White stripes cut off the ones between them, so they count as printed.
   stripes =
     @printed.parts_where(part => { is_thin(part) and 2 * @detail.count_in(part) > size_of(part) })
 
-  between = @detail.union(@dotted).grown().grown().shrunk().shrunk()
-  @printed = @printed.union(between.intersection(stripes.grown().grown()).without(@ceded))
+  between = @detail.union(@dotted).grown(bridge).shrunk(bridge)
+  @printed = @printed.union(between.intersection(stripes.grown(bridge)).without(@ceded))
 }
 
 // Whether it's at most about six cells thick.
 fn is_thin(part: [Run]) -> Bool {
-  var bounds = part[0].cells()
-  for run in part { bounds = bounds.joined(run.cells()) }
+  bounds = bounds_of(part)
   size_of(part) <= 6 * (bounds.width() + bounds.height())
 }
 
@@ -358,7 +367,7 @@ fn Scene.settled(self, scan: Scan, first: Reading, others: Others) -> (Outline?,
   }
 
   // Coarse dots that pass for detail have paper between them, which would hide their breadth.
-  searched = whole.union(whole.intersection(@detail).grown().grown())
+  searched = whole.union(whole.intersection(@detail).grown(bridge))
   for rival in find_rivals(scan, first, searched, @dotted, @steady) {
     is_known = rivals.any(each => each.screen.is_like(rival.screen))
     if not is_known and not is_beaten_at(scan, first, rival) { continue }
@@ -378,7 +387,7 @@ fn Scene.settled(self, scan: Scan, first: Reading, others: Others) -> (Outline?,
   dots = clear.union(body.intersection(scene.detail))
   cover = scene.cover(body, dots)
   has_join = cover.intersection(scene.ceded).size() > 0
-  is_type = is_typeset(scan, screen, clear, cover.shrunk().shrunk())
+  is_type = is_typeset(scan, screen, clear, cover.shrunk(rim_width))
   (
     Outline {
       first,
@@ -403,14 +412,10 @@ fn Scene.cede(edit self, lost: Mask) {
 
 fn Scene.cover(self, body: Mask, dots: Mask) -> Mask {
   // Ink that has no dots beyond it may be a heading or a dark border that the photograph touches.
-  var inked = body.intersection(dots.spanned())
+  var inked = body.intersection(dots.spanned()).grown_through(@printed, rim_width)
 
-  // The last dots at an edge have no neighbors to match, so they weren't counted as dotted.
-  for _ in 0..2 { inked = inked.grown().intersection(@printed) }
-
-  // Waves fade sooner still in a corner, so detail has a wider rim, as far as the sides reach.
-  var rim = dots.intersection(@detail)
-  for _ in 0..3 { rim = rim.grown().intersection(@printed) }
+  // Detail's wider rim fills in the corners, and goes no further than the sides do.
+  rim = dots.intersection(@detail).grown_through(@printed, detail_rim_width)
   sides = inked.bounds() else panic("nothing is inked")
   inked = inked.union(rim.seen_through(sides).seen_through(inked.window))
   inked = inked.union(@overhangs(inked))
@@ -423,8 +428,7 @@ fn Scene.cover(self, body: Mask, dots: Mask) -> Mask {
 
 fn Scene.overhangs(self, inked: Mask) -> Mask {
   touching = inked.grown()
-  var near = copy touching
-  for _ in 1..max_overhang { near = near.grown() }
+  near = touching.grown(max_overhang - 1)
   @printed.union(@ceded).without(inked).parts_where(part => {
     touching.count_in(part) > 0 and near.count_in(part) == size_of(part)
   })

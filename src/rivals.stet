@@ -4,7 +4,7 @@
 // outline may pass through.
 import cores
 import ./cells { under }
-import ./mask { Mask, Run, size_of }
+import ./mask { Mask, Run, bounds_of, size_of }
 import ./phases { cells_with_waves, full_strength, strengths, without_drift }
 import ./picture { Rect }
 import ./scan { Scan }
@@ -14,6 +14,9 @@ import ./typeset { has_dot_shape }
 
 // It takes about this many pixels on each side of a point to measure a screen there.
 const min_room = 20
+
+// Any screen is unsteady for this many cells at its own edge, so rivals are looked for further in.
+const min_depth = 2
 
 // Reads the screens in the broad parts of `body` where its `own` dots aren't `steady`. Some of
 // those are `dotted` all the same, and are likeliest to have another. Returns the clearest first.
@@ -25,14 +28,13 @@ pub fn find_rivals(
   steady: Mask,
 ) -> List<Reading> {
   size = cells.cell_size(own.screen)
-  depth = max(min_room.ceil_div(size), 2)
+  depth = max(min_room.ceil_div(size), min_depth)
   doubtful = body.without(dotted.intersection(steady))
-  var broad = copy doubtful
-  for _ in 0..depth { broad = broad.shrunk() }
+  broad = doubtful.shrunk(depth)
 
   var spots = List<(Rect, Rect)>()
   for (mask, per_part) in [
-    (doubtful.shrunk().shrunk().intersection(dotted), 12),
+    (doubtful.shrunk(min_depth).intersection(dotted), 12),
     (broad.without(dotted), 3),
   ] {
     mask.each_part(part => {
@@ -67,12 +69,6 @@ fn remeasured(scan: Scan, reading: Reading) -> Screen {
   size = cells.cell_size(reading.screen)
   around = reading.tile.in_cells(size).grown(drift_margin).within(scan.bounds.in_cells(size))
   without_drift(scan, reading.screen, Mask.full(around))
-}
-
-fn bounds_of(part: [Run]) -> Rect {
-  var bounds = part[0].cells()
-  for run in part { bounds = bounds.joined(run.cells()) }
-  bounds
 }
 
 // A few cells from all over the part, and just the middle of a small one.

@@ -184,8 +184,7 @@ fn likely_area(first: Reading, readings: [Reading], earlier: [Outline], misses: 
   var alike = Mask.empty(window)
   for tile in tiles { alike.add_all(tile) }
   start = (first.tile.left / tile_size, first.tile.top / tile_size)
-  var bridged = copy alike
-  for _ in 0..misses { bridged = bridged.grown() }
+  bridged = alike.grown(misses)
   var group = bridged.parts_where(part => is_among(start, part))
   if group.size() < min_likely_tiles {
     group = bridged.grown().parts_where(part => is_among(start, part))

@@ -17,6 +17,11 @@ const min_contrast = 3.0
 // A small patch of hatching has much plain tint around it, and a subject seldom looks like lines.
 const min_hatching_share = 0.1
 
+// A subject's core has no covered hole within `core_clearance` cells, and the subject is taken to
+// reach `core_reach` cells beyond it.
+const core_clearance = 3
+const core_reach = 4
+
 // The cells of subjects, in and around the `marks`. `tint` is the gray of the background.
 pub fn subjects_among(scan: Scan, screen: Screen, marks: Mask, tint: F64) -> Mask {
   var open = Mask.empty(marks.window), covered = Mask.empty(marks.window)
@@ -33,8 +38,8 @@ pub fn subjects_among(scan: Scan, screen: Screen, marks: Mask, tint: F64) -> Mas
     .union(parts_voted_for(marks, open.without(darker), covered.without(darker)))
 
   // A subject may be joined to lettering that outvotes it.
-  cores = open.shrunk().without(covered.grown().grown().grown())
-  all = subjects.union(cores.grown().grown().grown().grown())
+  cores = open.shrunk().without(covered.grown(core_clearance))
+  all = subjects.union(cores.grown(core_reach))
 
   // Hatching that's in step with the dots can miss every hole.
   all.without(hatched_cells(scan, screen, all.intersection(marks), min_hatching_share))
@@ -43,7 +48,7 @@ pub fn subjects_among(scan: Scan, screen: Screen, marks: Mask, tint: F64) -> Mas
 // A small letter or a thin rule can miss the holes by chance. So it takes four open ones together,
 // or many that are spread over an area.
 fn parts_voted_for(marks: Mask, open: Mask, covered: Mask) -> Mask {
-  (together, spread) = (open.crowded(), open.grown().shrunk().shrunk())
+  (together, spread) = (open.crowded(), open.grown().shrunk(2))
   marks.parts_where(part => {
     count = open.count_in(part)
     count >= 3 * covered.count_in(part)
