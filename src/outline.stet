@@ -4,21 +4,25 @@ import ./hatching { hatched_cells }
 import ./mask { Mask, Run, bounds_of, is_among, size_of }
 import ./phases { drifting_rows, even_cells, probe_step, steady_cells }
 import ./picture { Picture, Rect }
-import ./rivals { could_print, find_rivals, is_beaten_at, is_in_step, lost_to }
+import ./rivals { Rivals, could_print, find_rivals, is_in_step, lost_to }
 import ./scan { Scan }
 import ./screen { Screen }
 import ./survey { Reading }
 import ./typeset { has_dot_shape, is_typeset }
 
-// The masks are of cells that are `cell_size` pixels wide.
+// A table of characters repeats as dots do. It isn't smoothed, and is outlined only so that no
+// photograph takes it.
+pub type Kind = photograph | table
+
+// The masks are of cells that are `cell_size` pixels wide, and all have one window.
 pub data Outline {
+  kind: Kind,
   first: Reading,  // the one that it was started from
   has_join: Bool,  // whether it meets another outline's dots
   cell_size: Size,
-  cover: Mask,            // what to smooth
-  clear: Mask,            // where its dots are plain to see
-  dots: Mask,             // those and its fine detail, which no later outline may take
-  is_type: Bool = false,  // if so, nothing is smoothed, and the outline only keeps others away
+  cover: Mask,  // all of it, with its shadows and its rim
+  clear: Mask,  // where its dots are plain to see
+  dots: Mask,   // those and its fine detail
 }
 
 // A few evenly spaced marks, such as a row of colons, aren't a photograph.
@@ -64,10 +68,10 @@ pub fn find_outlines(
     plain =
       scene_at(scan, thresholds, next, others, misses => likely_area(next, misses)) else continue
     scene = with_detail(scan, thresholds, next, others, plain) else continue
-    (outline, rivals) = scene.settled(scan, next, others)
+    Finding { outline, leads } = take settled(scan, next, others, scene)
 
     // Rivals that lead nowhere aren't followed any further, so that this ends.
-    if done == 1 or outline is not none { waiting.extend(rivals) }
+    if done == 1 or outline is not none { waiting.extend(leads) }
     if outline is some(own) { found.push(own) }
   }
 
@@ -150,8 +154,8 @@ fn start_window(reading: Reading, page: Rect) -> Rect {
   reading.tile.in_cells(size).grown(1).within(page.in_cells(size))
 }
 
-// A quick test, from a piece that has the `start_pixels`. If it's false, `find_outline` would
-// return none, with these earlier outlines or with more.
+// A quick test, from a piece that has the `start_pixels`. If it's false, `find_outlines` would
+// find none, with these earlier outlines or with more.
 pub fn has_start(gray: Picture, page: Rect, reading: Reading, earlier: [Outline]) -> Bool {
   (size, window) = (cells.cell_size(reading.screen), start_window(reading, page))
   no_ink = Thresholds { ink_below: 0, solid_below: 0 }
@@ -177,30 +181,39 @@ fn classified(
   Ground { dotted: dotted.intersection(free), ceded: printed.without(free), printed: free }
 }
 
-// Whether the reading's tile is centered on its dots.
+// The pixels that its masks lie over.
+pub fn Outline.window(self) -> Rect { @cover.window.scaled(@cell_size) }
+
+// The cells that no later outline may take.
+fn Outline.taken(self) -> read Mask {
+  match @kind {
+    :photograph => @dots
+    :table => @cover
+  }
+}
+
+// Whether the reading's tile is centered on what it has taken.
 pub fn Outline.has(self, reading: Reading) -> Bool {
   Rect { left, top, right, bottom } = reading.tile
-  @has_dots_near((left + right) / 2, (top + bottom) / 2)
+  @is_near((left + right) / 2, (top + bottom) / 2)
 }
 
 // Whether a pattern in this area may be a detail of its photograph, such as a wall of windows.
 fn Outline.could_have_printed(self, pattern: Screen, area: Rect) -> Bool {
-  not @is_type
-    and could_print(@first.screen, pattern)
-    and @cover.window.scaled(@cell_size).overlaps(area)
+  @kind is :photograph and could_print(@first.screen, pattern) and @window().overlaps(area)
 }
 
 // Whether the reading is from near it, and of a coarser pattern that fits its dots.
 fn Outline.is_in_step_with(self, reading: Reading) -> Bool {
-  @cover.window.scaled(@cell_size).overlaps(reading.tile)
-    and is_in_step(@first.screen, reading.screen)
+  @window().overlaps(reading.tile) and is_in_step(@first.screen, reading.screen)
 }
 
-// Whether the pixel is in a dotted cell or beside one.
-pub fn Outline.has_dots_near(self, x: Int, y: Int) -> Bool {
+// Whether the pixel is in a cell that it has taken, or beside one.
+pub fn Outline.is_near(self, x: Int, y: Int) -> Bool {
   (column, row) = (x / @cell_size, y / @cell_size)
-  if not @dots.window.has(column, row) { return false }
-  [-1, 0, 1].any(dy => [-1, 0, 1].any(dx => @dots.has(column + dx, row + dy)))
+  if not @cover.window.has(column, row) { return false }
+  taken = @taken()
+  [-1, 0, 1].any(dy => [-1, 0, 1].any(dx => taken.has(column + dx, row + dy)))
 }
 
 // Its cover, less what `later` outlines cover. It keeps the rim of its own dots, unless that lies
@@ -221,11 +234,11 @@ pub fn Outline.cover_beside(self, earlier: [Outline], later: [Outline]) -> Mask 
 
 fn apart_from(others: [Outline], take mask: Mask, size: Size) -> Mask {
   for other in others {
-    if not other.dots.window.scaled(other.cell_size).overlaps(mask.window.scaled(size)) { continue }
+    if not other.window().overlaps(mask.window.scaled(size)) { continue }
 
     // The cells beside far coarser dots would reach well past the join.
-    taken = if is_far_coarser(other.cell_size, size) { copy other.dots } else { other.dots.grown() }
-    remove(edit mask, size, taken, other.cell_size)
+    margin = if is_far_coarser(other.cell_size, size) { 0 } else { 1 }
+    remove(edit mask, size, other.taken().grown(margin), other.cell_size)
   }
 
   mask
@@ -353,56 +366,59 @@ fn Scene.body_at(self, tile: Rect) -> (Mask, Rect)? {
   (joined.union(islands), try joined.union(cut_off).bounds())
 }
 
-// Gives up the cells of any other screens, and outlines what's left. Returns their readings too.
-fn Scene.settled(self, scan: Scan, first: Reading, others: Others) -> (Outline?, List<Reading>) {
-  (screen, cell_size) = (first.screen, cells.cell_size(first.screen))
-  (tile, window) = (first.tile.in_cells(cell_size), @printed.window)
-  (whole, _) = @body_at(tile) else panic("a scene has no body")
+// What came of following one reading. `leads` are the readings of the other screens that it met.
+data Finding { outline: Outline? = none, leads: List<Reading> = [] }
+
+// Gives up the cells of any other screens, and outlines what's left.
+fn settled(scan: Scan, first: Reading, others: Others, take scene: Scene) -> Finding {
+  size = cells.cell_size(first.screen)
+  tile = first.tile.in_cells(size)
+  (whole, _) = scene.body_at(tile) else panic("a scene has no body")
   bounds = whole.bounds() else panic("a body is empty")
-  var rivals = List<Reading>(), leads = List<Reading>()
-  for outlines in [others.earlier, others.found] {
-    for other in outlines {
-      if other.could_have_printed(screen, bounds.scaled(cell_size)) { rivals.push(other.first) }
-    }
-  }
 
-  // Coarse dots that pass for detail have paper between them, which would hide their breadth.
-  searched = whole.union(whole.intersection(@detail).grown(bridge))
-  for rival in find_rivals(scan, first, searched, @dotted, @steady) {
-    is_known = rivals.any(each => each.screen.is_like(rival.screen))
-    if not is_known and not is_beaten_at(scan, first, rival) { continue }
-    if not is_known { rivals.push(rival) }
-    leads.push(rival)
-  }
+  found = find_rivals(scan, first, scene.with_gaps_in_detail(whole), scene.dotted, scene.steady)
+  printers = possible_printers(others, first.screen, bounds.scaled(size))
+  Rivals { all, leads } = take Rivals(scan, first, printers, found)
+  for rival in all { scene.cede(lost_to(scan, first, rival, bounds)) }
 
-  var scene = copy self
-  for rival in rivals {
-    scene.cede(lost_to(scan, first, rival, bounds).seen_through(window))
-  }
+  body = if all.is_empty() { whole } else { (scene.body_at(tile) else return Finding { leads }).0 }
+  Finding { outline: outline_of(scan, first, scene, body), leads }
+}
 
-  body = if rivals.is_empty() { whole } else { (scene.body_at(tile) else return (none, leads)).0 }
+// The readings of the photographs that a pattern in this area may be a detail of.
+fn possible_printers(others: Others, pattern: Screen, area: Rect) -> List<Reading> {
+  [others.earlier, others.found].flat_map(outlines => outlines.filter_map(other => {
+    if other.could_have_printed(pattern, area) { other.first } else { none }
+  }))
+}
+
+// Returns none if the body has too few dots.
+fn outline_of(scan: Scan, first: Reading, scene: Scene, body: Mask) -> Outline? {
   clear = body.intersection(scene.dotted)
-  if clear.size() < min_dotted_cells { return (none, leads) }
+  if clear.size() < min_dotted_cells { return none }
 
   dots = clear.union(body.intersection(scene.detail))
   cover = scene.cover(body, dots)
-  has_join = cover.intersection(scene.ceded).size() > 0
-  is_type = is_typeset(scan, screen, clear, cover.shrunk(rim_width))
-  (
-    Outline {
-      first,
-      has_join,
-      cell_size,
-      cover,
-      clear,
-      dots: if is_type { cover } else { dots },
-      is_type,
-    },
-    leads,
-  )
+  is_table = is_typeset(scan, first.screen, clear, cover.shrunk(rim_width))
+  Outline {
+    kind: if is_table { :table } else { :photograph },
+    first,
+    has_join: cover.intersection(scene.ceded).size() > 0,
+    cell_size: cells.cell_size(first.screen),
+    cover,
+    clear,
+    dots,
+  }
 }
 
-fn Scene.cede(edit self, lost: Mask) {
+// Coarse dots that pass for detail have paper between them, which would hide their breadth.
+fn Scene.with_gaps_in_detail(self, body: Mask) -> Mask {
+  body.union(body.intersection(@detail).grown(bridge))
+}
+
+// Gives the cells to another screen.
+fn Scene.cede(edit self, theirs: Mask) {
+  lost = theirs.seen_through(@printed.window)
   @ceded = @ceded.union(@printed.intersection(lost))
   @printed = @printed.without(lost)
   @seem_dotted = @seem_dotted.without(lost)

@@ -81,8 +81,27 @@ fn spread_over(part: [Run], most: Int) -> List<Rect> {
   })
 }
 
+// `all` has a reading of each screen that an outline has to share cells with. `leads` are the new
+// readings of those screens, which may start outlines of their own.
+pub data Rivals { all: List<Reading>, leads: List<Reading> }
+
+// Adds to the `known` rivals. A screen that was only now `found` has to win its own tile.
+pub fn Rivals.new(scan: Scan, own: Reading, take known: List<Reading>, found: [Reading]) -> Rivals {
+  var leads = List<Reading>()
+  for rival in found {
+    if not known.any(each => each.screen.is_like(rival.screen)) {
+      if not is_beaten_at(scan, own, rival) { continue }
+      known.push(rival)
+    }
+
+    leads.push(rival)
+  }
+
+  Rivals { all: known, leads }
+}
+
 // Whether the rival's screen would win its own tile from this one.
-pub fn is_beaten_at(scan: Scan, own: Reading, rival: Reading) -> Bool {
+fn is_beaten_at(scan: Scan, own: Reading, rival: Reading) -> Bool {
   size = cells.cell_size(own.screen)
   tile = rival.tile.within(scan.bounds).in_cells(size)
   around = tile.grown(2 * vote_reach).within(scan.bounds.in_cells(size))

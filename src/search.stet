@@ -93,7 +93,7 @@ fn screen_edges(
     if has_starts[at] is not none { continue }
     if is_inside_any(reading, outlines[first_new..]) {
       has_starts[at] = false
-    } else if outlines[first_new..].any(outline => has_dots_at_corner(outline, reading.tile)) {
+    } else if outlines[first_new..].any(outline => is_near_a_corner(outline, reading.tile)) {
       edges.push(at)
     }
   }
@@ -110,8 +110,8 @@ fn screen_edges(
   for (at, answer) in answers.flatten() { has_starts[at] = answer }
 }
 
-fn has_dots_at_corner(outline: Outline, area: Rect) -> Bool {
-  [area.left, area.right].any(x => [area.top, area.bottom].any(y => outline.has_dots_near(x, y)))
+fn is_near_a_corner(outline: Outline, area: Rect) -> Bool {
+  [area.left, area.right].any(x => [area.top, area.bottom].any(y => outline.is_near(x, y)))
 }
 
 // A coarse tile can't measure a screen that's finer than this many pixels.
@@ -121,13 +121,13 @@ const min_coarse_cell = 10
 pub fn Search.is_curious_about(self, tile: Tile, page: Rect) -> Bool {
   @outlines.any(outline => {
     (outline.cell_size >= min_coarse_cell or not tile.is_coarse)
-      and has_dots_at_corner(outline, tile.middle(page))
+      and is_near_a_corner(outline, tile.middle(page))
   })
 }
 
 // The outlines that are of photographs, once each has made way for the others.
 fn Search.treated(self) -> List<Outline> {
-  var treated = @outlines.filter(outline => not outline.is_type)
+  var treated = @outlines.filter(outline => outline.kind is :photograph)
   covers = List.filled_by(treated.size, at => {
     treated[at].cover_beside(treated[..at], treated[at + 1..])
   })
@@ -166,8 +166,7 @@ fn likely_area(first: Reading, readings: [Reading], earlier: [Outline], misses: 
   limit = if earlier.size < usual_photographs {
     none
   } else {
-    last = earlier[earlier.size - 1]
-    size = last.dots.window.scaled(last.cell_size)
+    size = earlier[earlier.size - 1].window()
     first.tile.grown(max(size.width(), size.height()) * (1 + 2 * misses) / 2)
   }
 
