@@ -42,61 +42,82 @@ const max_overhang = 6
 // more.
 const border = rim_width + max_overhang + 2
 
-// Returns the outline of the reading's photograph, and then those of other screens that it meets.
-// It has none if there are too few dots at the tile, apart from those of `earlier` outlines.
+// Adds the outline of the reading's photograph, and then those of other screens that it meets. It
+// has none if there are too few dots at the tile, apart from those that are already outlined.
 //
-// `likely_area` guesses at a photograph's pixels, given how many of its guesses have been too
-// small. It affects only how long this takes.
-pub fn find_outlines(
+// `likely_area` guesses at a photograph's pixels, given the outlines from before this call and how
+// many of its guesses have been too small. It affects only how long this takes.
+pub fn add_outlines(
   scan: Scan,
   thresholds: Thresholds,
   reading: Reading,
-  earlier: [Outline],
-  likely_area: fn(Reading, Size) -> Rect,
-) -> List<Outline> {
-  var found = List<Outline>(), waiting: List<Reading> = [reading], done = 0
+  edit outlines: List<Outline>,
+  likely_area: fn(Reading, [Outline], Size) -> Rect,
+) {
+  var waiting: List<Reading> = [reading], done = 0
+  earlier = outlines.size
   while done < waiting.size {
     next = waiting[done]
-    done += 1
-    if earlier.any(each => each.has(next)) or found.any(each => each.has(next)) { continue }
-
-    // Hatching that's in step with a screen repeats along with its dots, at a coarser spacing.
-    is_suspect = [earlier, found[..]].any(all => all.any(each => each.is_in_step_with(next)))
-    if is_suspect and not has_dot_shape(scan, next.screen, next.tile) { continue }
-
-    others = Others { earlier, found }
-    plain =
-      scene_at(scan, thresholds, next, others, misses => likely_area(next, misses)) else continue
-    scene = with_detail(scan, thresholds, next, others, plain) else continue
-    Finding { outline, leads } = take settled(scan, next, others, scene)
+    attempt = Attempt { scan, thresholds, reading: next, others: outlines }
+    Finding { outline, leads } =
+      take attempt.follow(misses => likely_area(next, outlines[..earlier], misses))
 
     // Rivals that lead nowhere aren't followed any further, so that this ends.
-    if done == 1 or outline is not none { waiting.extend(leads) }
-    if outline is some(own) { found.push(own) }
+    if done == 0 or outline is not none { waiting.extend(leads) }
+    if outline is some(own) { outlines.push(own) }
+    done += 1
   }
-
-  found
 }
 
-// The outlines that have been made so far.
-data Others { earlier: [Outline], found: [Outline] }
-
-// All that's around the body at the reading's tile, or none if it has no dots.
-fn scene_at(
+// Whether `add_outlines` would add any.
+pub fn would_add_outlines(
   scan: Scan,
   thresholds: Thresholds,
   reading: Reading,
-  others: Others,
-  likely_area: fn(Size) -> Rect,
-) -> Scene? {
-  cell_size = cells.cell_size(reading.screen)
-  page = scan.bounds.in_cells(cell_size)
-  tile = reading.tile.in_cells(cell_size)
+  outlines: [Outline],
+  likely_area: fn(Reading, [Outline], Size) -> Rect,
+) -> Bool {
+  attempt = Attempt { scan, thresholds, reading, others: outlines }
+  first = attempt.follow(misses => likely_area(reading, outlines, misses))
+  first.outline is not none or first.leads.any(lead => {
+    second = Attempt { ..attempt, reading: lead }
+    second.follow(misses => likely_area(lead, outlines, misses)).outline is not none
+  })
+}
+
+// An attempt to outline what's at one reading's tile, beside the `others` that have been made.
+type Attempt { scan: read Scan, thresholds: Thresholds, reading: Reading, others: [Outline] }
+
+// What came of one. `leads` are the readings of the other screens that it met.
+data Finding { outline: Outline? = none, leads: List<Reading> = [] }
+
+fn Attempt.follow(self, likely_area: fn(Size) -> Rect) -> Finding {
+  if @others.any(other => other.has(@reading)) or @is_hatching() { return Finding {} }
+
+  plain = @plain_scene(likely_area) else return Finding {}
+  @settled(@with_detail(plain) else return Finding {})
+}
+
+// Hatching that's in step with a screen repeats along with its dots, at a coarser spacing.
+fn Attempt.is_hatching(self) -> Bool {
+  @others.any(other => other.is_in_step_with(@reading))
+    and not has_dot_shape(@scan, @reading.screen, @reading.tile)
+}
+
+fn Attempt.cell_size(self) -> Size { cells.cell_size(@reading.screen) }
+
+// The page and the reading's tile, in cells.
+fn Attempt.page(self) -> Rect { @scan.bounds.in_cells(@cell_size()) }
+fn Attempt.tile(self) -> Rect { @reading.tile.in_cells(@cell_size()) }
+
+// All that's around the body at the reading's tile, or none if it has no dots.
+fn Attempt.plain_scene(self, likely_area: fn(Size) -> Rect) -> Scene? {
+  (page, tile) = (@page(), @tile())
 
   // The photograph's size isn't known yet, so the window doubles on each side that it runs into.
   // That overshoots a lot, so cells are classified only as far out as they could matter.
   var window = tile.grown(tile.width()).within(page)
-  var known = classified(scan, thresholds, reading, window, others)
+  var known = @ground(window)
   var misses: Size = 0
   loop {
     limit = known.printed.window
@@ -104,9 +125,9 @@ fn scene_at(
     (body, reach) = try scene.body_at(tile)
     wanted = reach.grown(border).within(window)
     if not limit.contains(wanted) {
-      likely = likely_area(misses).in_cells(cell_size).grown(border + max_overhang).joined(limit)
+      likely = likely_area(misses).in_cells(@cell_size()).grown(border + max_overhang).joined(limit)
       wider = widened_toward(likely, wanted, 2).within(page)
-      known = classified(scan, thresholds, reading, wider, others)
+      known = @ground(wider)
       misses += 1
       continue
     }
@@ -119,28 +140,69 @@ fn scene_at(
 
 // Adds the dots that fine detail hides, and widens the scene if those lead any further. Returns
 // none if it has too few others.
-fn with_detail(
-  scan: Scan,
-  thresholds: Thresholds,
-  reading: Reading,
-  others: Others,
-  take scene: Scene,
-) -> Scene? {
-  size = cells.cell_size(reading.screen)
-  (page, tile) = (scan.bounds.in_cells(size), reading.tile.in_cells(size))
+fn Attempt.with_detail(self, take scene: Scene) -> Scene? {
+  (page, tile) = (@page(), @tile())
   (body, _) = try scene.body_at(tile)
   if body.intersection(scene.dotted).size() < min_dotted_cells { return none }
 
   loop {
     window = scene.printed.window
-    scene.add_detail(scan, reading.screen, body.seen_through(window))
+    scene.add_detail(@scan, @reading.screen, body.seen_through(window))
     is_as_it_was = scene.detail.size() == 0 and window == body.window
     bounds = if is_as_it_was { body.bounds() } else { (try scene.body_at(tile)).0.bounds() }
     needed = (try bounds).grown(border).within(page)
     if window.contains(needed) { return scene }
 
     wider = widened_toward(window, needed, 1).within(page)
-    scene = Scene(classified(scan, thresholds, reading, wider, others), wider)
+    scene = Scene(@ground(wider), wider)
+  }
+}
+
+fn Attempt.ground(self, window: Rect) -> Ground {
+  Contents { printed, dotted } = take cells.classify(@scan, @thresholds, @reading.screen, window)
+  free = apart_from(@others, printed, @cell_size())
+  Ground { dotted: dotted.intersection(free), ceded: printed.without(free), printed: free }
+}
+
+// Gives up the cells of any other screens, and outlines what's left.
+fn Attempt.settled(self, take scene: Scene) -> Finding {
+  (whole, _) = scene.body_at(@tile()) else panic("a scene has no body")
+  bounds = whole.bounds() else panic("a body is empty")
+
+  searched = scene.with_gaps_in_detail(whole)
+  found = find_rivals(@scan, @reading, searched, scene.dotted, scene.steady)
+  Rivals { all, leads } = take Rivals(@scan, @reading, @possible_printers(bounds), found)
+  if all.is_empty() { return Finding { outline: @outline_of(scene, whole), leads } }
+
+  for rival in all { scene.cede(lost_to(@scan, @reading, rival, bounds)) }
+  (rest, _) = scene.body_at(@tile()) else return Finding { leads }
+  Finding { outline: @outline_of(scene, rest), leads }
+}
+
+// The readings of the photographs that the pattern in these cells may be a detail of.
+fn Attempt.possible_printers(self, bounds: Rect) -> List<Reading> {
+  area = bounds.scaled(@cell_size())
+  @others.filter_map(other => {
+    if other.could_have_printed(@reading.screen, area) { other.first } else { none }
+  })
+}
+
+// Returns none if the body has too few dots.
+fn Attempt.outline_of(self, scene: Scene, body: Mask) -> Outline? {
+  clear = body.intersection(scene.dotted)
+  if clear.size() < min_dotted_cells { return none }
+
+  dots = clear.union(body.intersection(scene.detail))
+  cover = scene.cover(body, dots)
+  is_table = is_typeset(@scan, @reading.screen, clear, cover.shrunk(rim_width))
+  Outline {
+    kind: if is_table { :table } else { :photograph },
+    first: @reading,
+    has_join: cover.intersection(scene.ceded).size() > 0,
+    cell_size: @cell_size(),
+    cover,
+    clear,
+    dots,
   }
 }
 
@@ -154,8 +216,8 @@ fn start_window(reading: Reading, page: Rect) -> Rect {
   reading.tile.in_cells(size).grown(1).within(page.in_cells(size))
 }
 
-// A quick test, from a piece that has the `start_pixels`. If it's false, `find_outlines` would
-// find none, with these earlier outlines or with more.
+// A quick test, from a piece that has the `start_pixels`. If it's false, `add_outlines` would
+// add none, with these earlier outlines or with more.
 pub fn has_start(gray: Picture, page: Rect, reading: Reading, earlier: [Outline]) -> Bool {
   (size, window) = (cells.cell_size(reading.screen), start_window(reading, page))
   no_ink = Thresholds { ink_below: 0, solid_below: 0 }
@@ -167,19 +229,6 @@ pub fn has_start(gray: Picture, page: Rect, reading: Reading, earlier: [Outline]
 
 // A window's contents, less the cells that are `ceded` to other outlines.
 data Ground { printed: Mask, dotted: Mask, ceded: Mask }
-
-fn classified(
-  scan: Scan,
-  thresholds: Thresholds,
-  reading: Reading,
-  window: Rect,
-  others: Others,
-) -> Ground {
-  Contents { printed, dotted } = take cells.classify(scan, thresholds, reading.screen, window)
-  size = cells.cell_size(reading.screen)
-  free = apart_from(others.found, apart_from(others.earlier, printed, size), size)
-  Ground { dotted: dotted.intersection(free), ceded: printed.without(free), printed: free }
-}
 
 // The pixels that its masks lie over.
 pub fn Outline.window(self) -> Rect { @cover.window.scaled(@cell_size) }
@@ -364,51 +413,6 @@ fn Scene.body_at(self, tile: Rect) -> (Mask, Rect)? {
     @printed.without(joined.grown()).parts_where(part => 2 * gaps.count_in(part) > size_of(part))
   islands = cut_off.parts_where(part => 5 * @seem_dotted.count_in(part) >= max(size_of(part), 10))
   (joined.union(islands), try joined.union(cut_off).bounds())
-}
-
-// What came of following one reading. `leads` are the readings of the other screens that it met.
-data Finding { outline: Outline? = none, leads: List<Reading> = [] }
-
-// Gives up the cells of any other screens, and outlines what's left.
-fn settled(scan: Scan, first: Reading, others: Others, take scene: Scene) -> Finding {
-  size = cells.cell_size(first.screen)
-  tile = first.tile.in_cells(size)
-  (whole, _) = scene.body_at(tile) else panic("a scene has no body")
-  bounds = whole.bounds() else panic("a body is empty")
-
-  found = find_rivals(scan, first, scene.with_gaps_in_detail(whole), scene.dotted, scene.steady)
-  printers = possible_printers(others, first.screen, bounds.scaled(size))
-  Rivals { all, leads } = take Rivals(scan, first, printers, found)
-  for rival in all { scene.cede(lost_to(scan, first, rival, bounds)) }
-
-  body = if all.is_empty() { whole } else { (scene.body_at(tile) else return Finding { leads }).0 }
-  Finding { outline: outline_of(scan, first, scene, body), leads }
-}
-
-// The readings of the photographs that a pattern in this area may be a detail of.
-fn possible_printers(others: Others, pattern: Screen, area: Rect) -> List<Reading> {
-  [others.earlier, others.found].flat_map(outlines => outlines.filter_map(other => {
-    if other.could_have_printed(pattern, area) { other.first } else { none }
-  }))
-}
-
-// Returns none if the body has too few dots.
-fn outline_of(scan: Scan, first: Reading, scene: Scene, body: Mask) -> Outline? {
-  clear = body.intersection(scene.dotted)
-  if clear.size() < min_dotted_cells { return none }
-
-  dots = clear.union(body.intersection(scene.detail))
-  cover = scene.cover(body, dots)
-  is_table = is_typeset(scan, first.screen, clear, cover.shrunk(rim_width))
-  Outline {
-    kind: if is_table { :table } else { :photograph },
-    first,
-    has_join: cover.intersection(scene.ceded).size() > 0,
-    cell_size: cells.cell_size(first.screen),
-    cover,
-    clear,
-    dots,
-  }
 }
 
 // Coarse dots that pass for detail have paper between them, which would hide their breadth.

@@ -15,12 +15,21 @@ fn reading_of(screen: Screen, tile: Rect) -> Reading {
   Reading { tile, screen, blur: 0.0, sighting }
 }
 
+// The outlines that the reading adds to the `earlier` ones.
+fn added(page: Picture, reading: Reading, earlier: [Outline], guess: Rect) -> List<Outline> {
+  scan = Scan.of(page)
+  var outlines = copy earlier
+  add_outlines(scan, thresholds, reading, edit outlines, (_, _, _) => guess)
+  expect would_add_outlines(scan, thresholds, reading, earlier, (_, _, _) => guess)
+    == (outlines.size > earlier.size)
+  outlines.split_off(earlier.size)
+}
+
 // The outline mustn't depend on the guess, whether that's far too small or far too large.
 fn outline_at(page: Picture, left: Int, top: Int, earlier: [Outline] = []) -> Outline? {
   reading = reading_of(fine, rect(left, top, 64, 64))
-  found = find_outlines(Scan.of(page), thresholds, reading, earlier, (_, _) => reading.tile)
-  expect found
-    == find_outlines(Scan.of(page), thresholds, reading, earlier, (_, _) => page.bounds())
+  found = added(page, reading, earlier, guess: reading.tile)
+  expect found == added(page, reading, earlier, guess: page.bounds())
   expect found.size <= 1 and (found.is_empty() or has_start(page, page.bounds(), reading, earlier))
   found.first()
 }
@@ -137,5 +146,5 @@ test "one screen gives one outline, though its tile was read a twentieth or more
   slip = square_screen(F64(tenths * error) / 10_000.0, 1.41 * F64(direction))
   skewed = Screen { u: screen.u + slip.u, v: screen.v + slip.v }
   reading = reading_of(skewed, rect(tenths, tenths, 32, 32))
-  expect find_outlines(Scan.of(page), thresholds, reading, [], (_, _) => page.bounds()).size == 1
+  expect added(page, reading, [], guess: page.bounds()).size == 1
 }

@@ -2,7 +2,7 @@
 import cores
 import ./cells { Thresholds }
 import ./mask { Mask, is_among }
-import ./outline { Outline, find_outlines, has_start, start_pixels }
+import ./outline { Outline, add_outlines, has_start, start_pixels, would_add_outlines }
 import ./phases { without_drift }
 import ./photograph { Photograph, Region }
 import ./picture { Rect }
@@ -31,7 +31,7 @@ pub fn Search.add(edit self, scan: Scan, more: [Reading]) -> Bool {
   had_readings = not @readings.is_empty()
   @readings.extend(more)
   @readings.sort_by(reading => reading.rank())
-  if had_readings and more.all(reading => @start_outlines(scan, thresholds, reading).is_empty()) {
+  if had_readings and not more.any(reading => @is_changed_by(scan, thresholds, reading)) {
     return false
   }
 
@@ -44,10 +44,12 @@ pub fn Search.add(edit self, scan: Scan, more: [Reading]) -> Bool {
   var screened_outlines = 0
   for at, reading in @readings {
     if has_starts[at] == false or is_inside_any(reading, @outlines) { continue }
-    found = @start_outlines(scan, thresholds, reading)
-    if not found.is_empty() {
-      @leads.grow_by(found.size, reading)
-      @outlines.append(found)
+    add_outlines(scan, thresholds, reading, edit @outlines, (first, earlier, misses) => {
+      likely_area(first, @readings, earlier, misses)
+    })
+
+    if @outlines.size > @leads.size {
+      @leads.grow_to(@outlines.size, reading)
     } else if screened_outlines < @outlines.size {
       screen_edges(
         scan,
@@ -63,20 +65,12 @@ pub fn Search.add(edit self, scan: Scan, more: [Reading]) -> Bool {
   true
 }
 
-fn Search.start_outlines(
-  self,
-  scan: Scan,
-  thresholds: Thresholds,
-  reading: Reading,
-) -> List<Outline> {
-  earlier = @outlines[..@leads.partition_point(lead => lead.rank() < reading.rank())]
-  find_outlines(
-    scan,
-    thresholds,
-    reading,
-    earlier,
-    (first, misses) => likely_area(first, @readings, earlier, misses),
-  )
+// Whether the reading would add an outline, if it were tried in its place by rank.
+fn Search.is_changed_by(self, scan: Scan, thresholds: Thresholds, reading: Reading) -> Bool {
+  before = @outlines[..@leads.partition_point(lead => lead.rank() < reading.rank())]
+  would_add_outlines(scan, thresholds, reading, before, (first, earlier, misses) => {
+    likely_area(first, @readings, earlier, misses)
+  })
 }
 
 // Fills in `has_starts` for the readings that are in or beside an outline, from number `first_new`
