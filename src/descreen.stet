@@ -5,10 +5,11 @@ import cores
 import io
 import ./photograph { Photograph, Region, are_same_in, is_rendered_alike, regions_of, render }
 import ./picture { Picture, Rect }
+import ./reading { Reading, Tile }
 import ./scan { Scan }
 import ./search { Search }
 import ./sheet { Origin, Sheet }
-import ./survey { Reading, Skim, Tile, read_tiles, skim }
+import ./survey { Skim, read_tiles, skim }
 
 // The new page is made a few rows at a time. Their number divides the survey's bands.
 fn band_height(scan: Scan) -> Int {

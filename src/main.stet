@@ -5,6 +5,7 @@ import cli
 import io
 import system
 import ./descreen { descreen, descreen_in_order }
+import ./dots
 import ./draft { Draft }
 import ./folder { Ending }
 import ./format { Format }
@@ -15,7 +16,6 @@ import ./png/writer as png_writer
 import ./scan { Disturbed, Scan }
 import ./sheet { Sheet }
 import ./sighting
-import ./survey
 import ./tiff/writer { TooLarge, Writer, max_file_size }
 
 // Smooths away the printed dots in a scanned page's photographs, and lists the regions treated.
@@ -282,7 +282,7 @@ fn run(options: Options) {
     every row in listing.rows { row.1.repeats_both_ways() }
   }
 
-  claim never uses sighting.Sighting.of except [survey.read_tile]
+  claim never uses sighting.Sighting.of except [dots.read_tile]
 
   output = options.output()
 

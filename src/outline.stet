@@ -2,11 +2,11 @@
 import ./cells { Contents, Thresholds, under }
 import ./mask { Mask }
 import ./picture { Picture, Rect }
+import ./reading { Reading }
 import ./rivals { Rivals, could_print, find_rivals, is_in_step, lost_to }
 import ./scan { Scan }
 import ./scene { Ground, Scene, border, max_overhang, rim_width }
 import ./screen { Screen }
-import ./survey { Reading }
 import ./typeset { has_dot_shape, is_typeset }
 
 // A table of characters repeats as dots do. It isn't smoothed, and is outlined only so that no

@@ -7,9 +7,10 @@ import ./cells { under }
 import ./mask { Mask, Run, bounds_of, size_of }
 import ./phases { cells_with_waves, full_strength, strengths, without_drift }
 import ./picture { Rect }
+import ./reading { Reading }
 import ./scan { Scan }
 import ./screen { Screen }
-import ./survey { Reading, read_patch }
+import ./survey { read_patch }
 import ./typeset { has_dot_shape }
 
 // It takes about this many pixels on each side of a point to measure a screen there.

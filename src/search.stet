@@ -6,10 +6,11 @@ import ./outline { Outline, add_outlines, has_start, start_pixels, would_add_out
 import ./phases { without_drift }
 import ./photograph { Photograph, Region }
 import ./picture { Rect }
+import ./reading { Reading, Tile }
 import ./scan { Scan }
 import ./screen { Screen }
 import ./shifts { margin, tile_size }
-import ./survey { Reading, Tile, read_middle }
+import ./survey { read_middle }
 
 // Readings are tried by rank, and each that isn't in an outline yet may start one. The outlines are
 // always those that this would give for all the readings so far, in whatever order they came.

@@ -1,3 +1,4 @@
+import vectors { vec2 }
 import ./press { add_grain, blank_page, print_hatching, print_tint, print_type, square_screen }
 
 fn surveyed(page: Picture) -> List<Reading> { survey(Scan.of(page)) }
