@@ -4,12 +4,17 @@
 // oval ones that have joined in chains. Three kinds of drawing can pass it too, and are ruled out
 // here: a mesh, lines that the pixels have broken into dashes, and lines that look like chains.
 //
-// A table of characters takes more than one tile to tell, so it's left to typeset.stet.
+// Where a mesh or hatching is likely, a tile that has passed gets a second look, by
+// `has_dot_shape`. A table of characters takes more than one tile to tell, so it's left to
+// typeset.stet.
 import vectors { Vec2, vec2 }
+import ./cells
 import ./evidence { Evidence, for_chains, for_dots }
 import ./mismatch { Mismatch, Pit }
 import ./picture { Picture, Rect }
 import ./reading { Reading }
+import ./repeat { Repeat, misfit, variance_of }
+import ./scan { Scan }
 import ./screen { Screen, is_within }
 import ./shifts { is_tile, tile_size }
 import ./sighting { Sighting }
@@ -62,6 +67,26 @@ pub fn read_tile(gray: Picture, tile: Rect) -> Verdict? {
   :clear(Reading { tile, screen, blur, sighting })
 }
 
+// A repeat that misfits by less than this share of its variance is roughly the shape of a dot.
+const max_misfit = 0.08
+
+// Whether most of the nine repeats at the middle of the reading's tile have that shape, which those
+// of a mesh or of hatching don't.
+pub fn has_dot_shape(scan: Scan, reading: Reading) -> Bool {
+  (tile, size) = (reading.tile, cells.cell_size(reading.screen))
+  (x, y) = ((tile.left + tile.right) / 2 / size, (tile.top + tile.bottom) / 2 / size)
+  var lead = 0
+  for i in 0..9 {
+    cell = (x + i % 3 - 1, y + i / 3 - 1)
+    if not scan.bounds.in_cells(size).has(cell.0, cell.1) { continue }
+
+    tones = Repeat(scan, reading.screen, cell).tones()
+    lead += if misfit(tones) < max_misfit * variance_of(tones) { 1 } else { -1 }
+  }
+
+  lead > 0
+}
+
 // Whether the steps are two of the pits, and the evidence is the mismatch there and halfway there.
 spec fn is_measured_in(mismatch: Mismatch, sighting: Sighting) -> Bool {
   (steps, evidence) = (sighting.steps, sighting.evidence)
@@ -84,7 +109,7 @@ fn could_be_chains(gray: Picture, tile: Rect, screen: Screen) -> Bool {
   min(screen.u.length(), screen.v.length()) >= 5.5
     and is_square(screen)
     and not has_less_ink(gray, tile, 30)
-    and has_grays(gray, tile)
+    and gray.has_grays(tile)
 }
 
 // In pure black and white, fine lines break up into dashes. Those repeat in two directions, but
@@ -93,23 +118,12 @@ fn could_be_dashes(gray: Picture, tile: Rect, screen: Screen) -> Bool {
   require gray.channels == 1, is_tile(tile)
   claim never panics
 
-  not is_square(screen) and not has_grays(gray, tile)
+  not is_square(screen) and not gray.has_grays(tile)
 }
 
 fn is_square(screen: Screen) -> Bool {
   (a, b) = (screen.u.length(), screen.v.length())
   max(a, b) < 1.05 * min(a, b) and screen.u.dot(screen.v).abs() < 0.05 * a * b
-}
-
-fn has_grays(gray: Picture, tile: Rect) -> Bool {
-  claim never panics
-
-  area = tile.within(gray.bounds())
-  for y in area.top..area.bottom {
-    if gray.run(y, area.left, area.right).any(tone => 0 < tone < 255) { return true }
-  }
-
-  false
 }
 
 // Graph paper and cross-hatching repeat in two directions too. It takes three things to make a

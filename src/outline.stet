@@ -1,5 +1,6 @@
 // Follows the dots outward from a measured tile, to the edges of the photograph that it's in.
 import ./cells { Contents, Thresholds, under }
+import ./dots { has_dot_shape }
 import ./mask { Mask }
 import ./picture { Picture, Rect }
 import ./reading { Reading }
@@ -7,7 +8,7 @@ import ./rivals { Rivals, could_print, find_rivals, is_in_step, lost_to }
 import ./scan { Scan }
 import ./scene { Ground, Scene, border, max_overhang, rim_width }
 import ./screen { Screen }
-import ./typeset { has_dot_shape, is_typeset }
+import ./typeset { is_typeset }
 
 // A table of characters repeats as dots do. It isn't smoothed, and is outlined only so that no
 // photograph takes it.
@@ -136,8 +137,7 @@ fn Attempt.follow(self, likely_area: fn(Size) -> Rect) -> Finding {
 
 // Hatching that's in step with a screen repeats along with its dots, at a coarser spacing.
 fn Attempt.is_hatching(self) -> Bool {
-  @others.any(other => other.is_in_step_with(@reading))
-    and not has_dot_shape(@scan, @reading.screen, @reading.tile)
+  @others.any(other => other.is_in_step_with(@reading)) and not has_dot_shape(@scan, @reading)
 }
 
 fn Attempt.cell_size(self) -> Size { cells.cell_size(@reading.screen) }

@@ -46,6 +46,18 @@ pub inline fn Picture.run(self, y: Int, left: Int, right: Int) -> edit [u8] {
   ]
 }
 
+// Whether any of its samples in the area is neither pure black nor pure white.
+pub fn Picture.has_grays(self, area: Rect) -> Bool {
+  claim never panics
+
+  part = area.within(@bounds())
+  for y in part.top..part.bottom {
+    if @run(y, part.left, part.right).any(tone => 0 < tone < 255) { return true }
+  }
+
+  false
+}
+
 // The sample at a position on the page, where `column` counts samples and not pixels. Beyond the
 // picture's edges, it's the mirror image's.
 pub spec fn Picture.tone(self, column: Int, y: Int) -> Int {

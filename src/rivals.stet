@@ -4,6 +4,7 @@
 // outline may pass through.
 import cores
 import ./cells { under }
+import ./dots { has_dot_shape }
 import ./mask { Mask, Run, bounds_of, size_of }
 import ./phases { cells_with_waves, full_strength, strengths, without_drift }
 import ./picture { Rect }
@@ -11,7 +12,6 @@ import ./reading { Reading }
 import ./scan { Scan }
 import ./screen { Screen }
 import ./survey { read_patch }
-import ./typeset { has_dot_shape }
 
 // It takes about this many pixels on each side of a point to measure a screen there.
 const min_room = 20
@@ -49,7 +49,7 @@ pub fn find_rivals(
   readings
     .filter_map(reading => reading)
     .filter(reading => not is_same_screen(scan, own, reading))
-    .filter(reading => has_dot_shape(scan, reading.screen, reading.tile))
+    .filter(reading => has_dot_shape(scan, reading))
     .sorted_by(reading => reading.rank())
 }
 
