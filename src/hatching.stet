@@ -3,9 +3,10 @@
 // Dots grow outward from their middles, and show nothing that's thinner than they're apart. So a
 // thin line has ink where they would get it last, and none on either side.
 import ./mask { Mask, size_of }
-import ./phases { around_dots, square_totals }
+import ./phases { around_dots }
 import ./scan { Scan }
 import ./screen { Screen }
+import ./totals { Term, square_totals, term_for }
 
 // Each cell is judged together with those that are this near.
 const reach = 6
@@ -19,7 +20,7 @@ const measured_margin = 2
 pub fn hatched_cells(scan: Scan, screen: Screen, doubtful: Mask, min_share: F64) -> Mask {
   measured = doubtful.grown(measured_margin)
   window = (measured.bounds() else return measured).grown(reach)
-  var black = List.filled(window.width() * window.height(), i16(0)), white = copy black
+  var black = List.filled(window.width() * window.height(), Term(0)), white = copy black
   for ((x, y), scores) in around_dots(scan, screen, measured, (cell, dot) => {
     for_black = score(min_share, (a, b) => dot.tone(a, b))
     (cell, (for_black, score(min_share, (a, b) => -dot.tone(a + 0.5, b + 0.5))))
@@ -37,10 +38,10 @@ pub fn hatched_cells(scan: Scan, screen: Screen, doubtful: Mask, min_share: F64)
 
 // How far the lines at one dot exceed their share. `tone` takes so many steps from that dot, so a
 // hole is at 0.5, 0.5, and the gap between two dots is at 0.5, 0.
-fn score(min_share: F64, tone: fn(F64, F64) -> F64) -> i16 {
+fn score(min_share: F64, tone: fn(F64, F64) -> F64) -> Term {
   lines = lines_along(tone) + lines_along((x, y) => tone(y, x))
   dots = (tone(0.5, 0.5) - tone(0.0, 0.0)).abs()
-  i16(((lines - min_share * dots) / 2.0).round().to_int_clamped(-190, 190))
+  term_for(((lines - min_share * dots) / 2.0).round())
 }
 
 // The contrast of the lines that run more or less the way of x.

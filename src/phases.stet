@@ -11,6 +11,7 @@ import ./mask { Cell, Mask, Run }
 import ./picture { Picture, Rect }
 import ./scan { Disturbed, Scan }
 import ./screen { Screen }
+import ./totals { Reach, Term, row_totals, square_totals, term_for }
 import ./waves { Tuner, Waves }
 
 // Every cell gets about the same say: its arrow is made this long, unless it's as faint as grain.
@@ -60,7 +61,7 @@ pub fn cells_with_waves(scan: Scan, screen: Screen, window: Rect, levels: F64) -
   side = 2 * strength_reach + 1
   where_both(scan, screen, Mask.full(window), strength_reach, (waves, wave) => {
     [xs, ys] = [waves.across[wave], waves.down[wave]].map(parts => {
-      halves = parts.map(part => i16((2.0 * part).to_int_clamped(-190, 190)))
+      halves = parts.map(part => term_for(F64(2.0 * part)))
       square_totals(halves, waves.window.width(), strength_reach)
     }) else panic("an arrow has two parts")
 
@@ -72,22 +73,22 @@ pub fn cells_with_waves(scan: Scan, screen: Screen, window: Rect, levels: F64) -
 // once, but a line makes only one, even in hatching that's in step with the screen.
 pub fn even_cells(scan: Scan, screen: Screen, wanted: Mask) -> Mask {
   where_true(scan, screen, wanted, steady_reach, waves => {
-    var weaker = List.filled(waves.tones.size, i16(0))
-    var stronger = List.filled(waves.tones.size, i16(0))
+    var weaker = List.filled(waves.tones.size, Term(0))
+    var stronger = List.filled(waves.tones.size, Term(0))
     for at in 0..weaker.size {
       (first, second) = (half_levels(waves, 0, at), half_levels(waves, 1, at))
       (weaker[at], stronger[at]) = (min(first, second), max(first, second))
     }
 
-    weaker = square_totals(weaker, waves.window.width(), steady_reach)
-    stronger = square_totals(stronger, waves.window.width(), steady_reach)
-    List.filled_by(weaker.size, at => 5 * Int(weaker[at]) >= 2 * Int(stronger[at]))
+    weak = square_totals(weaker, waves.window.width(), steady_reach)
+    strong = square_totals(stronger, waves.window.width(), steady_reach)
+    List.filled_by(weak.size, at => 5 * Int(weak[at]) >= 2 * Int(strong[at]))
   })
 }
 
-fn half_levels(waves: Waves, wave: Int, at: Size) -> i16 {
+fn half_levels(waves: Waves, wave: Int, at: Size) -> Term {
   (x, y) = (waves.across[wave][at], waves.down[wave][at])
-  i16((2.0 * (x * x + y * y).sqrt()).to_int_clamped(0, 190))
+  term_for(F64(2.0 * (x * x + y * y).sqrt()))
 }
 
 // `passes` says whether each cell of the waves passes for one of the two.
@@ -225,13 +226,19 @@ fn center_of(cell: Cell, size: Size) -> Vec2<F64> {
 }
 
 // The nearest hole, going by the `sums` of both waves `at` a cell. With half a `turn`, it's a dot.
-fn crest_near(point: Vec2<F64>, screen: Screen, sums: [Arrows], at: Int, turn: F64) -> Vec2<F64> {
+fn crest_near(
+  point: Vec2<F64>,
+  screen: Screen,
+  sums: [ArrowSums],
+  at: Int,
+  turn: F64,
+) -> Vec2<F64> {
   origin = screen.u.scale(sums[0].angle_at(at) / tau + turn)
     + screen.v.scale(sums[1].angle_at(at) / tau + turn)
   origin + screen.nearest_dot(point - origin)
 }
 
-fn Arrows.angle_at(self, at: Int) -> F64 { F64(@down[at]).atan2(F64(@across[at])) }
+fn ArrowSums.angle_at(self, at: Int) -> F64 { F64(@down[at]).atan2(F64(@across[at])) }
 
 // Interpolates between the four whole points around it, or the nearest ones in `bounds`.
 fn blended(point: Vec2<F64>, bounds: Rect, tone_at: fn(Int, Int) -> F64) -> F64 {
@@ -300,7 +307,10 @@ fn in_bands<T: Copy + Owned>(
 }
 
 // One wave's arrow in each cell of `window`, row by row.
-type Arrows { window: Rect, across: List<i16>, down: List<i16>, lengths: List<i16> }
+type Arrows { window: Rect, across: List<Term>, down: List<Term>, lengths: List<Term> }
+
+// The totals of the arrows around each cell, and of their lengths.
+data ArrowSums { across: List<i16>, down: List<i16>, lengths: List<i16> }
 
 fn Arrows.new(waves: Waves, wave: Int) -> Arrows {
   Arrows.of(waves.window, waves.across[wave], waves.down[wave])
@@ -333,8 +343,8 @@ simd fn Arrows.of(window: Rect, across: [F32], down: [F32]) -> Arrows {
   require down.size == across.size
 
   simd512.enable()
-  var xs = List.filled(across.size, i16(0)), ys = List.filled(across.size, i16(0))
-  var lengths = List.filled(across.size, i16(0))
+  var xs = List.filled(across.size, Term(0)), ys = List.filled(across.size, Term(0))
+  var lengths = List.filled(across.size, Term(0))
   for at in 0..across.size {
     square = across[at] * across[at] + down[at] * down[at]
     scale = F32(unit) / (square + grain * grain).sqrt()
@@ -360,47 +370,27 @@ fn Arrows.turn(self, from: Mask, to: Mask, dx: Int, dy: Int) -> (Int, Int) {
 }
 
 // The totals over a square around each cell, for those that are `reach` in from the window's edges.
-fn Arrows.summed(self, reach: Size) -> Arrows {
+fn Arrows.summed(self, reach: Reach) -> ArrowSums {
   width = @window.width()
-  Arrows {
-    window: @window,
+  ArrowSums {
     across: square_totals(@across, width, reach),
     down: square_totals(@down, width, reach),
     lengths: square_totals(@lengths, width, reach),
   }
 }
 
-fn Arrows.summed_across(self, reach: Size) -> Arrows {
-  Arrows {
-    window: @window,
-    across: run_totals(@across, 1, reach),
-    down: run_totals(@down, 1, reach),
-    lengths: run_totals(@lengths, 1, reach),
+fn Arrows.summed_across(self, reach: Reach) -> ArrowSums {
+  ArrowSums {
+    across: row_totals(@across, reach),
+    down: row_totals(@down, reach),
+    lengths: row_totals(@lengths, reach),
   }
 }
 
 // Whether a sum of arrows comes to under 7/10 of their lengths, or of ten whole ones.
-fn Arrows.fall_short_at(self, at: Int) -> Bool {
+fn ArrowSums.fall_short_at(self, at: Int) -> Bool {
   (x, y, length) = (Int(@across[at]), Int(@down[at]), max(Int(@lengths[at]), 10 * unit))
   100 * (x * x + y * y) < 49 * length * length
-}
-
-pub fn square_totals(values: [i16], width: Size, reach: Size) -> List<i16> {
-  run_totals(run_totals(values, width, reach), 1, reach)
-}
-
-// No total can wrap, since it's of at most 13 by 13 values, each within 190 of 0.
-simd fn run_totals(values: [i16], step: Size, reach: Size) -> List<i16> {
-  simd512.enable()
-  var totals = List.filled(values.size, i16(0))
-  edit middle = totals[reach * step..values.size - reach * step]
-  middle.copy_from(values[..middle.size])
-  for i in 1..=2 * reach by 2 {
-    (next, after) = (values[i * step..][..middle.size], values[(i + 1) * step..][..middle.size])
-    for at in 0..middle.size { middle[at] = middle[at] +% next[at] +% after[at] }
-  }
-
-  totals
 }
 
 // The softened arrows around a cell have to add up to 7/10 of their lengths, and to be more than
