@@ -6,17 +6,14 @@ import cores
 import math { tau }
 import vectors { Vec2, vec2 }
 import cpu/simd512
+import ./arrows { ArrowSums, Arrows, unit }
 import ./cells
 import ./mask { Cell, Mask, Run }
 import ./picture { Picture, Rect }
-import ./scan { Disturbed, Scan }
+import ./scan { Scan }
 import ./screen { Screen }
-import ./totals { Reach, Term, row_totals, square_totals, term_for }
-import ./waves { Tuner, Waves }
-
-// Every cell gets about the same say: its arrow is made this long, unless it's as faint as grain.
-const unit = 64
-const grain: F32 = 1.5
+import ./totals { Term, square_totals, term_for }
+import ./waves { Tuner, Waves, in_bands }
 
 // A screen that's a tenth off drifts through a whole repeat in about twice this many cells.
 const steady_reach = 4
@@ -37,7 +34,7 @@ pub fn drifting_rows(scan: Scan, screen: Screen, printed: Mask) -> List<Int> {
     sums = [0, 1].map(wave => Arrows(waves, wave).summed_across(steady_reach + 1))
     var count = 0
     for x in row.left..row.right {
-      drifts = printed.has(x, row.top) and sums.any(each => each.fall_short_at(x - row.left))
+      drifts = printed.has(x, row.top) and sums.any(each => falls_short(each, x - row.left))
       count = if drifts { count + 1 } else { 0 }
       if count == 4 { return row.top }
     }
@@ -51,7 +48,7 @@ pub fn drifting_rows(scan: Scan, screen: Screen, printed: Mask) -> List<Int> {
 // The cells whose two waves are both in step with those around them, of those that are `wanted`.
 pub fn steady_cells(scan: Scan, screen: Screen, wanted: Mask) -> Mask {
   where_both(scan, screen, wanted, steady_reach + 1, (waves, wave) => {
-    Arrows(waves, wave).are_steady(Arrows.softened(waves, wave))
+    are_steady(Arrows(waves, wave), Arrows.softened(waves, wave))
   })
 }
 
@@ -139,7 +136,7 @@ pub const full_strength = 2 * unit
 // How far each cell's arrows go the way of those around it, row by row.
 pub fn strengths(scan: Scan, screen: Screen, window: Rect) -> List<i16> {
   bands = in_bands(scan, screen, Mask.full(window), strength_reach, (band, waves) => {
-    (first, second) = (Arrows(waves, 0).strengths(), Arrows(waves, 1).strengths())
+    (first, second) = (strengths_of(Arrows(waves, 0)), strengths_of(Arrows(waves, 1)))
     var both = List<i16>()
     for y in band.top..band.bottom {
       start = waves.window.index(0, y)
@@ -238,8 +235,6 @@ fn crest_near(
   origin + screen.nearest_dot(point - origin)
 }
 
-fn ArrowSums.angle_at(self, at: Int) -> F64 { F64(@down[at]).atan2(F64(@across[at])) }
-
 // Interpolates between the four whole points around it, or the nearest ones in `bounds`.
 fn blended(point: Vec2<F64>, bounds: Rect, tone_at: fn(Int, Int) -> F64) -> F64 {
   var tone = 0.0
@@ -254,152 +249,19 @@ fn blended(point: Vec2<F64>, bounds: Rect, tone_at: fn(Int, Int) -> F64) -> F64 
   tone
 }
 
-// The drift is measured between cells that are this far apart.
-const drift_reach = 2
-
-// Corrects a screen that's slightly off, so that its crests don't drift over the cells of `dots`.
-pub fn without_drift(scan: Scan, screen: Screen, dots: Mask) -> Screen {
-  bands = in_bands(scan, screen, dots, drift_reach, (band, waves) => {
-    own = dots.seen_through(band)
-    [Arrows(waves, 0), Arrows(waves, 1)].map(arrows => {
-      (arrows.turn(own, dots, drift_reach, 0), arrows.turn(own, dots, 0, drift_reach))
-    })
-  })
-
-  // How many of each wave's crests there are to a pixel, across and down.
-  (across, down) = (screen.steps_in(vec2(1.0, 0.0)), screen.steps_in(vec2(0.0, 1.0)))
-  rates = List.filled_by(2, wave => {
-    drift =
-      vec2(angle_of(bands.map(band => band[wave].0)), angle_of(bands.map(band => band[wave].1)))
-    vec2(across.component(wave), down.component(wave))
-      - drift.scale(1.0 / (tau * F64(drift_reach * cells.cell_size(screen))))
-  })
-
-  area = 1.0 / rates[0].cross(rates[1])
-  (u, v) = (vec2(rates[1].y, -rates[1].x), vec2(-rates[0].y, rates[0].x))
-  Screen.from_steps(u.scale(area), v.scale(area)) else screen
-}
-
-fn angle_of(turns: [(Int, Int)]) -> F64 {
-  F64(turns.sum(turn => turn.1)).atan2(F64(turns.sum(turn => turn.0)))
-}
-
-// Bands are this many cells high, and each is measured on any core.
-const band_height = 32
-
-// Only bands that have `wanted` cells are measured, and all of them are as wide as those cells
-// reach.
-fn in_bands<T: Copy + Owned>(
-  scan: Scan,
-  screen: Screen,
-  wanted: Mask,
-  reach: Size,
-  judge: concurrent fn(Rect, Waves) -> T fails Disturbed,
-) -> List<T> {
-  window = wanted.bounds() else return []
-  tuner = Tuner(screen, scan.bounds, window.grown(reach))
-  bands = window.bands(band_height).filter_map(band => {
-    Rect { top, bottom, .. } = try wanted.seen_through(band).bounds()
-    Rect { ..band, top, bottom }
-  })
-
-  cores.map(bands, band => judge(band, tuner.measure(scan, band.grown(reach))))
-}
-
-// One wave's arrow in each cell of `window`, row by row.
-type Arrows { window: Rect, across: List<Term>, down: List<Term>, lengths: List<Term> }
-
-// The totals of the arrows around each cell, and of their lengths.
-data ArrowSums { across: List<i16>, down: List<i16>, lengths: List<i16> }
-
-fn Arrows.new(waves: Waves, wave: Int) -> Arrows {
-  Arrows.of(waves.window, waves.across[wave], waves.down[wave])
-}
-
-// Strong detail shakes the waves from cell to cell, but evens out over 3 by 3 of them.
-fn Arrows.softened(waves: Waves, wave: Int) -> Arrows {
-  width = waves.window.width()
-  Arrows.of(
-    waves.window,
-    means_of_three(means_of_three(waves.across[wave], width), 1),
-    means_of_three(means_of_three(waves.down[wave], width), 1),
-  )
-}
-
-simd fn means_of_three(values: [F32], step: Size) -> List<F32> {
-  simd512.enable()
-  var means = List.filled(values.size, F32(0))
-  edit middle = means[step..values.size - step]
-  (before, here, after) =
-    (values[..middle.size], values[step..][..middle.size], values[2 * step..][..middle.size])
-  for at in 0..middle.size {
-    middle[at] = (before[at] + here[at] + after[at]) * (1.0 / 3.0)
-  }
-
-  means
-}
-
-simd fn Arrows.of(window: Rect, across: [F32], down: [F32]) -> Arrows {
-  require down.size == across.size
-
-  simd512.enable()
-  var xs = List.filled(across.size, Term(0)), ys = List.filled(across.size, Term(0))
-  var lengths = List.filled(across.size, Term(0))
-  for at in 0..across.size {
-    square = across[at] * across[at] + down[at] * down[at]
-    scale = F32(unit) / (square + grain * grain).sqrt()
-    xs[at] = i16((across[at] * scale).to_int_clamped(-unit, unit))
-    ys[at] = i16((down[at] * scale).to_int_clamped(-unit, unit))
-    lengths[at] = i16((square.sqrt() * scale).to_int_clamped(0, unit))
-  }
-
-  Arrows { window, across: xs, down: ys, lengths }
-}
-
-// An arrow that shows how the arrows turn, from the cells of `from` to those of `to` a step away.
-fn Arrows.turn(self, from: Mask, to: Mask, dx: Int, dy: Int) -> (Int, Int) {
-  var along = 0, aside = 0
-  from.each_cell((x, y) => {
-    if not to.has(x + dx, y + dy) { return }
-    (a, b) = (@window.index(x, y), @window.index(x + dx, y + dy))
-    along += Int(@across[a]) * @across[b] + Int(@down[a]) * @down[b]
-    aside += Int(@across[a]) * @down[b] - Int(@down[a]) * @across[b]
-  })
-
-  (along, aside)
-}
-
-// The totals over a square around each cell, for those that are `reach` in from the window's edges.
-fn Arrows.summed(self, reach: Reach) -> ArrowSums {
-  width = @window.width()
-  ArrowSums {
-    across: square_totals(@across, width, reach),
-    down: square_totals(@down, width, reach),
-    lengths: square_totals(@lengths, width, reach),
-  }
-}
-
-fn Arrows.summed_across(self, reach: Reach) -> ArrowSums {
-  ArrowSums {
-    across: row_totals(@across, reach),
-    down: row_totals(@down, reach),
-    lengths: row_totals(@lengths, reach),
-  }
-}
-
 // Whether a sum of arrows comes to under 7/10 of their lengths, or of ten whole ones.
-fn ArrowSums.fall_short_at(self, at: Int) -> Bool {
-  (x, y, length) = (Int(@across[at]), Int(@down[at]), max(Int(@lengths[at]), 10 * unit))
+fn falls_short(sums: ArrowSums, at: Int) -> Bool {
+  (x, y, length) = (Int(sums.across[at]), Int(sums.down[at]), max(Int(sums.lengths[at]), 10 * unit))
   100 * (x * x + y * y) < 49 * length * length
 }
 
 // The softened arrows around a cell have to add up to 7/10 of their lengths, and to be more than
 // those of one mark on bare paper. Its own has to go half a unit their way.
-simd fn Arrows.are_steady(self, softened: Arrows) -> List<Bool> {
+simd fn are_steady(own: Arrows, softened: Arrows) -> List<Bool> {
   simd512.enable()
-  (sums, size) = (softened.summed(steady_reach), @across.size)
+  (sums, size) = (softened.summed(steady_reach), own.across.size)
   (xs, ys, lengths) = (sums.across[..size], sums.down[..size], sums.lengths[..size])
-  (own_xs, own_ys) = (@across[..size], @down[..size])
+  (own_xs, own_ys) = (own.across[..size], own.down[..size])
   var steady = List.filled(size, false)
   for at in 0..size {
     (x, y) = (F32(xs[at]), F32(ys[at]))
@@ -413,11 +275,11 @@ simd fn Arrows.are_steady(self, softened: Arrows) -> List<Bool> {
 }
 
 // Where the arrows around a cell add up to under a quarter of what they could, it counts for less.
-simd fn Arrows.strengths(self) -> List<i16> {
+simd fn strengths_of(own: Arrows) -> List<i16> {
   simd512.enable()
-  (sums, size, side) = (@summed(strength_reach), @across.size, 2 * strength_reach + 1)
+  (sums, size, side) = (own.summed(strength_reach), own.across.size, 2 * strength_reach + 1)
   (xs, ys) = (sums.across[..size], sums.down[..size])
-  (own_xs, own_ys) = (@across[..size], @down[..size])
+  (own_xs, own_ys) = (own.across[..size], own.down[..size])
   var strengths = List.filled(size, i16(0))
   for at in 0..size {
     (x, y) = (F32(xs[at]), F32(ys[at]))

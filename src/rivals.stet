@@ -5,8 +5,9 @@
 import cores
 import ./cells { under }
 import ./dots { has_dot_shape }
+import ./drift { without_drift }
 import ./mask { Mask, Run, bounds_of, size_of }
-import ./phases { cells_with_waves, full_strength, strengths, without_drift }
+import ./phases { cells_with_waves, full_strength, strengths }
 import ./picture { Rect }
 import ./reading { Reading }
 import ./scan { Scan }

@@ -1,9 +1,9 @@
 // Finds a page's photographs from the survey's readings, which may arrive a few at a time.
 import cores
 import ./cells { Thresholds }
+import ./drift { without_drift }
 import ./mask { Mask, is_among }
 import ./outline { Outline, add_outlines, has_start, start_pixels, would_add_outlines }
-import ./phases { without_drift }
 import ./photograph { Photograph, Region }
 import ./picture { Rect }
 import ./reading { Reading, Tile }

@@ -3,13 +3,15 @@
 // Dots of any size and shape make one wave along each of the screen's steps. The crests stay where
 // they are throughout a photograph, whatever it shows, and drift under any other screen.
 import arrays
+import cores
 import math { tau }
 import vectors { Vec2, vec2 }
 import cpu/simd512
 import ./cells
 import ./lanes { lanes }
+import ./mask { Mask }
 import ./picture { Rect }
-import ./scan { Scan }
+import ./scan { Disturbed, Scan }
 import ./screen { Screen }
 
 // The cosine and the sine of each wave, and then the tone.
@@ -19,6 +21,28 @@ const tone_part = 4
 // Each list has a number for every cell of `window`, row by row, which is 0 beyond the page. A wave
 // is an arrow, whose length is in levels of tone and whose direction is where its crests lie.
 pub data Waves { window: Rect, across: [List<F32>; 2], down: [List<F32>; 2], tones: List<F32> }
+
+// Bands are this many cells high, and each is measured on any core.
+const band_height = 32
+
+// Passes `judge` each band that has `wanted` cells, with its waves and those within `reach` of it.
+// All the bands are as wide as the wanted cells are spread.
+pub fn in_bands<T: Copy + Owned>(
+  scan: Scan,
+  screen: Screen,
+  wanted: Mask,
+  reach: Size,
+  judge: concurrent fn(Rect, Waves) -> T fails Disturbed,
+) -> List<T> {
+  window = wanted.bounds() else return []
+  tuner = Tuner(screen, scan.bounds, window.grown(reach))
+  bands = window.bands(band_height).filter_map(band => {
+    Rect { top, bottom, .. } = try wanted.seen_through(band).bounds()
+    Rect { ..band, top, bottom }
+  })
+
+  cores.map(bands, band => judge(band, tuner.measure(scan, band.grown(reach))))
+}
 
 // What it takes to measure a screen's waves in some columns of cells, from `left` up to `right`.
 pub type Tuner {
@@ -59,7 +83,7 @@ fn turns_at(screen: Screen, point: Vec2<F64>) -> [F32; parts] {
 }
 
 // The scan is read about this many rows of pixels at a time.
-const band_height = 96
+const piece_height = 96
 
 // `window` has the columns that the tuner was made for.
 pub fn Tuner.measure(self, scan: Scan, window: Rect) -> Waves {
@@ -72,7 +96,7 @@ pub fn Tuner.measure(self, scan: Scan, window: Rect) -> Waves {
 
   var columns = List.filled(parts * @width, F32(0)), sums = List.filled(parts * @width, F32(0))
   var pixels = List<u8>()
-  for band in window.within(scan.bounds.in_cells(@size)).bands(band_height.ceil_div(@size)) {
+  for band in window.within(scan.bounds.in_cells(@size)).bands(piece_height.ceil_div(@size)) {
     (left, top) = (first_pixel(@left, @size), first_pixel(band.top, @size))
     area = Rect { left, top, right: left + @width, bottom: top + (band.height() + 1) * @size }
     pixels.grow_to(@width * area.height(), 0)
