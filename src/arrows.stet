@@ -10,6 +10,10 @@ import ./waves { Waves }
 pub const unit = 64
 const grain: F32 = 1.5
 
+// The crests are taken from this far around a cell, so that it's judged by the dots well inside a
+// photograph, even at a join.
+pub const crest_reach = 6
+
 // One wave's arrow in each cell of `window`, row by row.
 pub data Arrows { window: Rect, across: List<Term>, down: List<Term>, lengths: List<Term> }
 

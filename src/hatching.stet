@@ -3,9 +3,9 @@
 // Dots grow outward from their middles, and show nothing that's thinner than they're apart. So a
 // thin line has ink where they would get it last, and none on either side.
 import ./mask { Mask, size_of }
-import ./phases { around_dots }
 import ./scan { Scan }
 import ./screen { Screen }
+import ./sites { Site, measure_sites }
 import ./totals { Term, square_totals, term_for }
 
 // Each cell is judged together with those that are this near.
@@ -15,16 +15,20 @@ const reach = 6
 // are measured too.
 const measured_margin = 2
 
+// A line is followed for up to five steps from a dot, which stays within this many cells.
+const pixel_margin = 7
+
 // Those of the `doubtful` cells where black or white lines have over `min_share` of the dots'
 // contrast. A scrap that's mostly near such cells goes with them.
 pub fn hatched_cells(scan: Scan, screen: Screen, doubtful: Mask, min_share: F64) -> Mask {
   measured = doubtful.grown(measured_margin)
   window = (measured.bounds() else return measured).grown(reach)
   var black = List.filled(window.width() * window.height(), Term(0)), white = copy black
-  for ((x, y), scores) in around_dots(scan, screen, measured, (cell, dot) => {
-    for_black = score(min_share, (a, b) => dot.tone(a, b))
-    (cell, (for_black, score(min_share, (a, b) => -dot.tone(a + 0.5, b + 0.5))))
-  }) {
+  scored = measure_sites(scan, screen, measured, pixel_margin, site => {
+    (site.cell, scores_at(site, min_share))
+  })
+
+  for ((x, y), scores) in scored {
     (black[window.index(x, y)], white[window.index(x, y)]) = scores
   }
 
@@ -34,6 +38,13 @@ pub fn hatched_cells(scan: Scan, screen: Screen, doubtful: Mask, min_share: F64)
 
   near = lined.grown(reach)
   lined.union(doubtful.without(lined).parts_where(part => 2 * near.count_in(part) > size_of(part)))
+}
+
+// The scores for black lines and for white ones, which are to the holes as black ones are to dots.
+fn scores_at(site: Site, min_share: F64) -> (Term, Term) {
+  dot = site.dot()
+  for_black = score(min_share, (a, b) => site.tone_from(dot, a, b))
+  (for_black, score(min_share, (a, b) => -site.tone_from(dot, a + 0.5, b + 0.5)))
 }
 
 // How far the lines at one dot exceed their share. `tone` takes so many steps from that dot, so a

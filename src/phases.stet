@@ -3,13 +3,11 @@
 // That takes more than one cell to tell. But unlike a comparison of shifted copies, it's strict
 // about the spacing and the angle, and isn't upset by what the dots show.
 import cores
-import math { tau }
-import vectors { Vec2, vec2 }
 import cpu/simd512
-import ./arrows { ArrowSums, Arrows, unit }
+import ./arrows { ArrowSums, Arrows, crest_reach, unit }
 import ./cells
-import ./mask { Cell, Mask, Run }
-import ./picture { Picture, Rect }
+import ./mask { Mask }
+import ./picture { Rect }
 import ./scan { Scan }
 import ./screen { Screen }
 import ./totals { Term, square_totals, term_for }
@@ -55,11 +53,11 @@ pub fn steady_cells(scan: Scan, screen: Screen, wanted: Mask) -> Mask {
 // The cells around which both waves average at least this many levels. That's blind to whatever
 // else is there, however strong, but it's slow to notice an edge.
 pub fn cells_with_waves(scan: Scan, screen: Screen, window: Rect, levels: F64) -> Mask {
-  side = 2 * strength_reach + 1
-  where_both(scan, screen, Mask.full(window), strength_reach, (waves, wave) => {
+  side = 2 * crest_reach + 1
+  where_both(scan, screen, Mask.full(window), crest_reach, (waves, wave) => {
     [xs, ys] = [waves.across[wave], waves.down[wave]].map(parts => {
       halves = parts.map(part => term_for(F64(2.0 * part)))
-      square_totals(halves, waves.window.width(), strength_reach)
+      square_totals(halves, waves.window.width(), crest_reach)
     }) else panic("an arrow has two parts")
 
     List.filled_by(xs.size, at => F64(xs[at]).hypot(F64(ys[at])) >= levels * F64(2 * side * side))
@@ -126,16 +124,12 @@ fn where_true(
   all.seen_through(wanted.window).intersection(wanted)
 }
 
-// The crests are taken from this far around a cell, so that it's judged by the dots well inside a
-// photograph, even at a join.
-const strength_reach = 6
-
 // The strength of dots that are perfectly in step.
 pub const full_strength = 2 * unit
 
 // How far each cell's arrows go the way of those around it, row by row.
 pub fn strengths(scan: Scan, screen: Screen, window: Rect) -> List<i16> {
-  bands = in_bands(scan, screen, Mask.full(window), strength_reach, (band, waves) => {
+  bands = in_bands(scan, screen, Mask.full(window), crest_reach, (band, waves) => {
     (first, second) = (strengths_of(Arrows(waves, 0)), strengths_of(Arrows(waves, 1)))
     var both = List<i16>()
     for y in band.top..band.bottom {
@@ -147,106 +141,6 @@ pub fn strengths(scan: Scan, screen: Screen, window: Rect) -> List<i16> {
   })
 
   bands.flatten()
-}
-
-// A cell that's within this many levels of a tint's tone is a part of it.
-const same_tone = 20.0
-
-// The scan's tone at the middle of a hole or a dot in a cell, and its average `around` that point.
-pub data Spot { cell: Run, middle: F64, around: F64 }
-
-// Returns a hole for each of the `wanted` cells that's clearly darker than `tint`, and a dot for
-// each that's clearly lighter.
-pub fn spots(scan: Scan, screen: Screen, wanted: Mask, tint: F64) -> List<Spot> {
-  size = cells.cell_size(screen)
-  bands = in_bands(scan, screen, wanted, strength_reach, (band, waves) => {
-    sums = [0, 1].map(wave => Arrows(waves, wave).summed(strength_reach))
-    gray = scan.read_gray(band.scaled(size).grown(size))
-    var found = List<Spot>()
-    wanted.seen_through(band).each_cell((x, y) => {
-      at = waves.window.index(x, y)
-      if (F64(waves.tones[at]) - tint).abs() < same_tone { return }
-      turn = if F64(waves.tones[at]) < tint { 0.0 } else { 0.5 }
-      center = center_of((x, y), size)
-      point = crest_near(center, screen, sums, at, turn)
-      found.push(Spot {
-        cell: Run { y, left: x, right: x + 1 },
-        middle: blended(point, gray.bounds(), (i, j) => F64(gray.run(j, i, i + 1)[0])),
-        around: blended(
-          vec2(F64(x), F64(y)) + (point - center).scale(1.0 / F64(size)),
-          waves.window.within(scan.bounds.in_cells(size)),
-          (i, j) => F64(waves.tones[waves.window.index(i, j)]),
-        ),
-      })
-    })
-
-    found
-  })
-
-  bands.flatten()
-}
-
-// A piece of the scan that has five steps on each side of a dot's `middle`.
-pub type Surroundings { gray: read Picture, screen: Screen, middle: Vec2<F64> }
-
-// The tone at so many of the screen's two steps from the dot.
-pub fn Surroundings.tone(self, a: F64, b: F64) -> F64 {
-  point = @middle + @screen.u.scale(a) + @screen.v.scale(b)
-  blended(point, @gray.bounds(), (i, j) => F64(@gray.run(j, i, i + 1)[0]))
-}
-
-// Measures something at the dot in each of the `wanted` cells.
-pub fn around_dots<T: Copy + Owned>(
-  scan: Scan,
-  screen: Screen,
-  wanted: Mask,
-  measure: concurrent fn(Cell, Surroundings) -> T,
-) -> List<T> {
-  size = cells.cell_size(screen)
-  bands = in_bands(scan, screen, wanted, strength_reach, (band, waves) => {
-    sums = [0, 1].map(wave => Arrows(waves, wave).summed(strength_reach))
-    gray = scan.read_gray(band.grown(7).scaled(size))
-    var found = List<T>()
-    wanted.seen_through(band).each_cell((x, y) => {
-      middle = crest_near(center_of((x, y), size), screen, sums, waves.window.index(x, y), 0.5)
-      found.push(measure((x, y), Surroundings { gray, screen, middle }))
-    })
-
-    found
-  })
-
-  bands.flatten()
-}
-
-fn center_of(cell: Cell, size: Size) -> Vec2<F64> {
-  vec2(F64(cell.0 * size + size / 2) - 0.5, F64(cell.1 * size + size / 2) - 0.5)
-}
-
-// The nearest hole, going by the `sums` of both waves `at` a cell. With half a `turn`, it's a dot.
-fn crest_near(
-  point: Vec2<F64>,
-  screen: Screen,
-  sums: [ArrowSums],
-  at: Int,
-  turn: F64,
-) -> Vec2<F64> {
-  origin = screen.u.scale(sums[0].angle_at(at) / tau + turn)
-    + screen.v.scale(sums[1].angle_at(at) / tau + turn)
-  origin + screen.nearest_dot(point - origin)
-}
-
-// Interpolates between the four whole points around it, or the nearest ones in `bounds`.
-fn blended(point: Vec2<F64>, bounds: Rect, tone_at: fn(Int, Int) -> F64) -> F64 {
-  var tone = 0.0
-  for y in [point.y.floor(), point.y.floor() + 1.0] {
-    for x in [point.x.floor(), point.x.floor() + 1.0] {
-      share = (1.0 - (x - point.x).abs()) * (1.0 - (y - point.y).abs())
-      column = x.to_int_clamped(bounds.left, bounds.right - 1)
-      tone += share * tone_at(column, y.to_int_clamped(bounds.top, bounds.bottom - 1))
-    }
-  }
-
-  tone
 }
 
 // Whether a sum of arrows comes to under 7/10 of their lengths, or of ten whole ones.
@@ -277,7 +171,7 @@ simd fn are_steady(own: Arrows, softened: Arrows) -> List<Bool> {
 // Where the arrows around a cell add up to under a quarter of what they could, it counts for less.
 simd fn strengths_of(own: Arrows) -> List<i16> {
   simd512.enable()
-  (sums, size, side) = (own.summed(strength_reach), own.across.size, 2 * strength_reach + 1)
+  (sums, size, side) = (own.summed(crest_reach), own.across.size, 2 * crest_reach + 1)
   (xs, ys) = (sums.across[..size], sums.down[..size])
   (own_xs, own_ys) = (own.across[..size], own.down[..size])
   var strengths = List.filled(size, i16(0))

@@ -3,10 +3,13 @@
 // A subject is darker because its dots are larger, so the holes between them stay open. Solid ink
 // covers its share of the holes. For a subject or lettering that's lighter, dots and holes swap.
 import ./hatching { hatched_cells }
-import ./mask { Mask }
-import ./phases { Spot, spots }
+import ./mask { Mask, Run }
 import ./scan { Scan }
 import ./screen { Screen }
+import ./sites { Site, measure_sites }
+
+// A cell that's within this many levels of a tint's tone is a part of it.
+const same_tone = 20.0
 
 // Only spots where the tone is this many levels from the tint's have a say.
 const min_departure = 40.0
@@ -26,7 +29,8 @@ const core_reach = 4
 pub fn subjects_among(scan: Scan, screen: Screen, marks: Mask, tint: F64) -> Mask {
   var open = Mask.empty(marks.window), covered = Mask.empty(marks.window)
   var darker = Mask.empty(marks.window)
-  for Spot { cell, middle, around } in spots(scan, screen, marks, tint) {
+  spots = measure_sites(scan, screen, marks, margin: 1, site => spot_at(site, tint))
+  for Spot { cell, middle, around } in spots {
     if (around - tint).abs() < min_departure { continue }
     if around < tint { darker.add(cell) }
     contrast = if around < tint { middle - around } else { around - middle }
@@ -43,6 +47,22 @@ pub fn subjects_among(scan: Scan, screen: Screen, marks: Mask, tint: F64) -> Mas
 
   // Hatching that's in step with the dots can miss every hole.
   all.without(hatched_cells(scan, screen, all.intersection(marks), min_hatching_share))
+}
+
+// The scan's tone at the middle of a hole or a dot in a cell, and its average `around` that point.
+data Spot { cell: Run, middle: F64, around: F64 }
+
+// Looks at the hole if the cell is clearly darker than `tint`, and at the dot if it's clearly
+// lighter.
+fn spot_at(site: Site, tint: F64) -> Spot? {
+  if (site.average() - tint).abs() < same_tone { return none }
+
+  ((x, y), point) = (site.cell, if site.average() < tint { site.hole() } else { site.dot() })
+  Spot {
+    cell: Run { y, left: x, right: x + 1 },
+    middle: site.tone_at(point),
+    around: site.average_at(point),
+  }
 }
 
 // A small letter or a thin rule can miss the holes by chance. So it takes four open ones together,
