@@ -9,7 +9,7 @@ import ./strip { CellSize, Strip, max_across }
 
 // `dotted` is dots of the screen in question. `printed` also has anything else: type, a line,
 // another screen, or a part of a photograph that's too dark or too detailed to show its dots.
-pub data Contents { printed: Mask, dotted: Mask }
+pub data Printing { printed: Mask, dotted: Mask }
 
 // A cell's side in pixels. The filter reaches less far than this.
 pub fn cell_size(screen: Screen) -> CellSize {
@@ -75,19 +75,19 @@ fn sample_tones(scan: Scan, band: Rect) -> [Int; 256] {
 const band_height = 64
 
 // `window` is measured in cells from the page's corner.
-pub fn classify(scan: Scan, thresholds: Thresholds, screen: Screen, window: Rect) -> Contents {
+pub fn classify(scan: Scan, thresholds: Thresholds, screen: Screen, window: Rect) -> Printing {
   size = cell_size(screen)
   bands = cores.map(window.bands(band_height.ceil_div(size)), band => {
     classify_piece(scan.read_gray(pixels_for(screen, band)), thresholds, screen, band)
   })
 
-  var contents = Contents { printed: Mask.empty(window), dotted: Mask.empty(window) }
+  var printing = Printing { printed: Mask.empty(window), dotted: Mask.empty(window) }
   for band in bands {
-    contents.printed.add_rows(band.printed)
-    contents.dotted.add_rows(band.dotted)
+    printing.printed.add_rows(band.printed)
+    printing.dotted.add_rows(band.dotted)
   }
 
-  contents
+  printing
 }
 
 // The pixels that it takes to classify the cells. No shift reaches as far as half a cell and two
@@ -106,7 +106,7 @@ pub fn classify_piece(
   thresholds: Thresholds,
   screen: Screen,
   window: Rect,
-) -> Contents {
+) -> Printing {
   require gray.channels == 1, is_on_a_page(window), is_on_a_page(window.scaled(cell_size(screen)))
   require window.width() * cell_size(screen) <= max_across
   claim never panics
@@ -131,7 +131,7 @@ pub fn classify_piece(
     })
   }
 
-  Contents { printed: printed.union(dotted), dotted }
+  Printing { printed: printed.union(dotted), dotted }
 }
 
 // Whether its tones are within a sixth of the lightest, as the grain of paper is.

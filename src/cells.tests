@@ -9,12 +9,12 @@ const plain_thresholds = plain.Thresholds { ink_below: 188, solid_below: 109 }
 // The share of the cells in the middle of a 120-pixel page that have this content.
 fn share(content: plain.Content, page: Picture, screen: Screen) -> F64 {
   window = Rect { left: 1, top: 1, right: 120 / cell_size(screen) - 1, bottom: 8 }
-  contents = classify(Scan.of(page), thresholds, screen, window)
-  (all, printed) = (window.width() * window.height(), contents.printed.size())
+  printing = classify(Scan.of(page), thresholds, screen, window)
+  (all, printed) = (window.width() * window.height(), printing.printed.size())
   count = match content {
     :blank => all - printed
-    :dotted => contents.dotted.size()
-    :inked => printed - contents.dotted.size()
+    :dotted => printing.dotted.size()
+    :inked => printed - printing.dotted.size()
   }
 
   F64(count) / F64(all)
@@ -29,7 +29,7 @@ test "cells are classified as the plain version does" (seed: u32, spacing: Tenth
 
   window = page.bounds().in_cells(cell_size(screen))
   expected = plain.classify(page, plain_thresholds, screen, window)
-  expect classify(Scan.of(page), thresholds, screen, window) == Contents {
+  expect classify(Scan.of(page), thresholds, screen, window) == Printing {
     printed: press.mask_of(window, (x, y) => expected[window.index(x, y)] is not :blank),
     dotted: press.mask_of(window, (x, y) => expected[window.index(x, y)] is :dotted),
   }

@@ -1,10 +1,10 @@
 // The pages of the file that's named as SCAN, whatever its format.
-import ./contents { Contents }
+import ./contents { Contents, Disturbed }
 import ./flaw { Flaw }
 import ./format { Foreign, Format }
 import ./netpbm
 import ./png/reader as png
-import ./scan { Disturbed, Scan }
+import ./scan { Scan }
 import ./tags { Tags }
 import ./tiff/directory { Tiff }
 import ./tiff/pages { Refusal, Totals, Walk, totals_of }

@@ -3,10 +3,11 @@
 // In a photograph, there's no telling a letter from a detail that's made of dots. But a tint has
 // one tone, so whatever strays from that tone is lettering, unless it's printed in the same dots.
 import cores
+import ./contents { Disturbed }
 import ./mask { Mask, Run, size_of }
 import ./outline { Outline }
 import ./picture { Picture, Rect }
-import ./scan { Disturbed, Scan }
+import ./scan { Scan }
 import ./subjects { subjects_among }
 
 // A smoothed tint stays within this many levels of its tone.

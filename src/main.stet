@@ -4,6 +4,7 @@
 import cli
 import io
 import system
+import ./contents { Disturbed }
 import ./descreen { descreen, descreen_in_order }
 import ./dots
 import ./draft { Draft }
@@ -13,7 +14,7 @@ import ./input { Input, Page, Unusable }
 import ./netpbm
 import ./photograph { Region }
 import ./png/writer as png_writer
-import ./scan { Disturbed, Scan }
+import ./scan { Scan }
 import ./sheet { Sheet }
 import ./sighting
 import ./tiff/writer { TooLarge, Writer, max_file_size }

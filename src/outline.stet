@@ -1,5 +1,5 @@
 // Follows the dots outward from a measured tile, to the edges of the photograph that it's in.
-import ./cells { Contents, Thresholds, under }
+import ./cells { Printing, Thresholds, under }
 import ./dots { has_dot_shape }
 import ./mask { Mask }
 import ./picture { Picture, Rect }
@@ -195,7 +195,7 @@ fn Attempt.with_detail(self, take scene: Scene) -> Scene? {
 }
 
 fn Attempt.ground(self, window: Rect) -> Ground {
-  Contents { printed, dotted } = take cells.classify(@scan, @thresholds, @reading.screen, window)
+  Printing { printed, dotted } = take cells.classify(@scan, @thresholds, @reading.screen, window)
   free = apart_from(@others, printed, @cell_size())
   Ground { dotted: dotted.intersection(free), ceded: printed.without(free), printed: free }
 }
@@ -257,7 +257,7 @@ fn start_window(reading: Reading, page: Rect) -> Rect {
 pub fn has_start(gray: Picture, page: Rect, reading: Reading, earlier: [Outline]) -> Bool {
   (size, window) = (cells.cell_size(reading.screen), start_window(reading, page))
   no_ink = Thresholds { ink_below: 0, solid_below: 0 }
-  Contents { printed, dotted } = take cells.classify_piece(gray, no_ink, reading.screen, window)
+  Printing { printed, dotted } = take cells.classify_piece(gray, no_ink, reading.screen, window)
   ground = Ground { printed, dotted: apart_from(earlier, dotted, size), ceded: Mask.empty(window) }
   scene = Scene(ground, window)
   scene.dotted.nearest_in(reading.tile.in_cells(size)) is not none

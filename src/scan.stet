@@ -2,39 +2,29 @@
 //
 // A piece is read from the file each time that it's needed. The system has the file in its cache,
 // so that's about as fast as keeping a copy, and takes far less memory.
-import io
 import cpu/simd512
+import ./contents { Contents }
 import ./netpbm
 import ./picture { Channels, Picture, Rect, has_rows, is_page }
 
-pub type Scan { pub readonly bounds: Rect, pub readonly channels: Channels, source: Source }
+// The samples are in `contents` from `start` on.
+pub type Scan {
+  pub readonly bounds: Rect,
+  pub readonly channels: Channels,
+  contents: Contents,
+  start: Size,
+}
   claim is_page(@bounds)
-  claim match @source {
-    :in_memory(page) => page.size == @bounds.right * @channels * @bounds.bottom
-    :in_file(_, start, _) => start + @bounds.right * @channels * @bounds.bottom <= 1 << 56
-  }
-
-// `start` is where the samples begin, and `stat` is from before anything was read.
-type Source = in_memory(List<u8>) | in_file(file: io.File, start: Size, stat: io.Stat)
-
-// The file couldn't be read any more, or isn't what it was when it was opened.
-pub data Disturbed {}
+  claim @start + @bounds.right * @channels * @bounds.bottom <= @contents.size
 
 // Whether all that has been read of the scan agrees with `file`. A proof can't know that a file
 // stays as it is, so claims about the scan's pixels have this as their condition.
-pub spec fn Scan.is_read_from(self, file: [u8]) -> Bool {
-  match @source {
-    :in_memory(_) => true
-    :in_file(opened, _, _) => io.holds(opened.name, file)
-  }
-}
+pub spec fn Scan.is_read_from(self, file: [u8]) -> Bool { @contents.is_read_from(file) }
 
 // The page's samples, row by row.
 pub spec fn Scan.samples(self, file: [u8]) -> [u8] {
-  match @source {
-    :in_memory(page) => page
-    :in_file(_, start, _) => file[min(start, file.size)..]
-  }
+  all = @contents.bytes(file)
+  all[min(@start, all.size)..]
 }
 
 // The number of samples in a row.
@@ -45,7 +35,8 @@ pub fn Scan.of(take page: Picture) -> Scan {
   claim every file: List<u8> { result.samples(file) == page.samples }
   claim result.bounds == page.bounds() and result.channels == page.channels
 
-  Scan { bounds: page.bounds(), channels: page.channels, source: :in_memory(take page.samples) }
+  (bounds, channels) = (page.bounds(), page.channels)
+  Scan { bounds, channels, contents: Contents.of(take page.samples), start: 0 }
 }
 
 // A file with a longer header than this, or more blanks after its last pixel, is read whole.
@@ -56,29 +47,22 @@ const max_extra_bytes = 4096
 pub fn Scan.open(path: Path) -> Scan? {
   claim never panics
 
+  contents = try Contents.open(path)
+  size = contents.size
   {
-    // Opening a pipe only to look at it would lose what's written to it.
-    if io.stat(path)?.kind != :file { return none }
-
-    file = io.open(path)
-    stat = file.stat()
-    size = try Size.of(stat.size)
-    layout = try netpbm.locate(try file.read_exact(0, min(size, max_extra_bytes)), size)
+    layout = try netpbm.locate(contents.read(0, min(size, max_extra_bytes)), size)
     if size - layout.end > max_extra_bytes { return none }
-    if not netpbm.is_padding(try file.read_exact(layout.end, size - layout.end)) { return none }
+    if not netpbm.is_padding(contents.read(layout.end, size - layout.end)) { return none }
 
     bounds = Rect { left: 0, top: 0, right: layout.width, bottom: layout.height }
-    Scan { bounds, channels: layout.channels, source: :in_file(file, layout.start, stat) }
+    Scan { bounds, channels: layout.channels, contents, start: layout.start }
   } catch _ {
     none
   }
 }
 
 // Fails if the pieces that were read might not all be of one page.
-pub fn Scan.confirm_unchanged(self) {
-  :in_file(file, _, stat) = @source else return
-  if (file.stat() catch _ { fail Disturbed {} }) != stat { fail Disturbed {} }
-}
+pub fn Scan.confirm_unchanged(self) { @contents.confirm_unchanged() }
 
 // A call on the system takes about as long as copying this many bytes.
 const bytes_per_call = 4096
@@ -211,16 +195,7 @@ fn Scan.append(self, chunk: Rect, edit samples: List<u8>) {
   }
 
   at = @bounds.index(chunk.left, chunk.top) * @channels
-  count = chunk.width() * chunk.height() * @channels
-  match @source {
-    :in_memory(page) => samples.extend(page[at..][..count])
-    :in_file(file, start, _) => {
-      end = samples.size
-      samples.grow_by(count, 0)
-      got = file.read_at(start + at, edit samples[end..]) catch _ { fail Disturbed {} }
-      if got < count { fail Disturbed {} }
-    }
-  }
+  @contents.append(@start + at, chunk.width() * chunk.height() * @channels, edit samples)
 }
 
 // One row, or whole rows, are a single run of the page.

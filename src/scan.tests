@@ -1,4 +1,6 @@
+import io
 import system { FakeDisk }
+import ./contents { Disturbed }
 import ./press { rect, static_page }
 
 with Fs, Disk, FileInfo, FileControl = FakeDisk.new()

@@ -8,10 +8,11 @@ import math { tau }
 import vectors { Vec2, vec2 }
 import cpu/simd512
 import ./cells
+import ./contents { Disturbed }
 import ./lanes { lanes }
 import ./mask { Mask }
 import ./picture { Rect }
-import ./scan { Disturbed, Scan }
+import ./scan { Scan }
 import ./screen { Screen }
 
 // The cosine and the sine of each wave, and then the tone.

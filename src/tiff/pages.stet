@@ -1,7 +1,7 @@
 // Goes through a TIFF's pages in order, and keeps nothing of those that it has passed.
+import ../contents { Disturbed }
 import ../flaw { Flaw }
 import ../picture { Picture }
-import ../scan { Disturbed }
 import ../tags { Tags }
 import ./blocks { Allowance, read_picture }
 import ./directory { Directory, Tiff }
