@@ -8,11 +8,11 @@ import ./contents { Disturbed }
 import ./descreen { descreen, descreen_in_order }
 import ./dots
 import ./draft { Draft }
+import ./encode { add_netpbm, add_png, add_tiff_page }
 import ./folder { Ending }
 import ./format { Format }
 import ./input { Input, Page, Unusable }
-import ./netpbm
-import ./photograph { Region }
+import ./listing { Listing }
 import ./png/writer as png_writer
 import ./scan { Scan }
 import ./sheet { Sheet }
@@ -42,7 +42,7 @@ fn read_whole(scan: Path) -> Input {
   Input.decode(file)
 }
 
-fn save_page(scan: Scan, out: Path) -> List<Region> {
+fn save_netpbm(scan: Scan, out: Path, edit listing: Listing) {
   // Nothing else writes to the page.
   claim never uses Draft.write_at except [Sheet.new, Sheet.write]
   claim never uses Sheet.write except [descreen]
@@ -53,63 +53,21 @@ fn save_page(scan: Scan, out: Path) -> List<Region> {
   claim before Scan.confirm_unchanged(_) { descreen returned _ or descreen_in_order returned _ }
   claim if succeeds {
     Scan.confirm_unchanged returned _
-      and ((last descreen returned found and identical(found, result))
-        or (last descreen_in_order returned found and identical(found, result)))
+      and ((last descreen returned found and identical(listing.pages, old listing.pages + [found]))
+        or (last descreen_in_order returned found
+          and identical(listing.pages, old listing.pages + [found])))
   }
 
-  draft = Draft.beside(out) else return save_in_order(scan, out)
-  draft.save(() => {
+  draft =
+    Draft.beside(out) else return io.save_with(out, add => add_netpbm(scan, edit listing, add))
+  listing.add_page(draft.save(() => {
     regions = descreen(scan, Sheet(draft, scan))
     scan.confirm_unchanged()
     regions
-  })
+  }))
 }
 
-fn save_in_order(scan: Scan, out: Path) -> List<Region> {
-  var regions = List<Region>()
-  io.save_with(out, add => {
-    add(netpbm.header(scan.bounds, scan.channels))
-    regions = descreen_in_order(scan, add)
-    scan.confirm_unchanged()
-  })
-
-  regions
-}
-
-fn add_png(page: Page, add: fn([u8]) fails io.Error) -> List<Region> {
-  Page { scan, tags } = page
-  var regions = List<Region>()
-  png_writer.write(scan.bounds, scan.channels, tags, add, add_rows => {
-    regions = descreen_in_order(scan, add_rows)
-  })
-
-  scan.confirm_unchanged()
-  regions
-}
-
-fn save_png(page: Page, out: Path) -> List<Region> {
-  var regions = List<Region>()
-  io.save_with(out, add => { regions = add_png(page, add) })
-  regions
-}
-
-fn add_tiff_page(
-  page: Page,
-  edit writer: Writer,
-  is_last: Bool,
-  add: fn([u8]) fails io.Error,
-) -> List<Region> {
-  Page { scan, tags } = page
-  add(writer.begin_page(scan.bounds, scan.channels, tags, is_last))
-  regions = descreen_in_order(scan, add)
-  scan.confirm_unchanged()
-  regions
-}
-
-// Each region comes with its page's number.
-data Listing { page_count: Int, rows: List<(Int, Region)> }
-
-fn save_tiff(input: Input, out: Path) -> Listing {
+fn save_tiff(input: Input, out: Path, edit listing: Listing) {
   // Every page is begun and descreened, and only the last says that no more follow.
   claim if succeeds {
     Writer.begin_page.calls.size == input.page_count()
@@ -123,29 +81,28 @@ fn save_tiff(input: Input, out: Path) -> Listing {
   // This saves working through gigabytes that can't be kept. The writer has the exact limit.
   if input is :several(_, totals) and totals.bytes > max_file_size { fail TooLarge {} }
 
-  page_count = input.page_count()
-  var rows = List<(Int, Region)>(), writer = Writer()
+  var writer = Writer()
   io.save_with(out, add => input.each_page((number, page) => {
-    regions = add_tiff_page(page, edit writer, number == page_count, add)
-    for region in regions { rows.push((number, region)) }
+    add_tiff_page(page, edit writer, number == input.page_count(), edit listing, add)
   }))
-
-  Listing { page_count, rows }
 }
 
-fn save_whole(input: Input, format: Format, out: Path) -> Listing {
+fn save_whole(input: Input, format: Format, out: Path, edit listing: Listing) {
   // Nothing is saved in a format that would lose a page, or the mark that one is turned.
   spec fits_any = input is :one(only) and only.tags.orientation is none
   claim before io.save_with(_, _, _) { format is :tiff or fits_any }
   claim before Draft.beside(_) { format is :netpbm and fits_any }
 
-  if format is :tiff { return save_tiff(input, out) }
+  if format is :tiff { return save_tiff(input, out, edit listing) }
 
   :one(page) = input else fail needs_tiff("has several pages")
   if page.tags.orientation is not none { fail needs_tiff("is marked as turned or mirrored") }
 
-  regions = if format is :png { save_png(page, out) } else { save_page(page.scan, out) }
-  Listing { page_count: 1, rows: regions.map(region => (1, region)) }
+  if format is :png {
+    io.save_with(out, add => add_png(page, edit listing, add))
+  } else {
+    save_netpbm(page.scan, out, edit listing)
+  }
 }
 
 fn needs_tiff(reason: Str) -> Failure {
@@ -153,7 +110,7 @@ fn needs_tiff(reason: Str) -> Failure {
   Failure { exit_code: bad_arguments, message }
 }
 
-fn add_lone_page(page: Page, ending: Ending, add: fn([u8]) fails io.Error) -> List<Region> {
+fn add_lone_page(page: Page, ending: Ending, edit listing: Listing, add: fn([u8]) fails io.Error) {
   // The file is given the page's own size and tags, and a PNG never gets a page that's turned.
   claim before Writer.begin_page(writer, bounds, channels, tags, is_last) {
     ending is :tif
@@ -170,7 +127,7 @@ fn add_lone_page(page: Page, ending: Ending, add: fn([u8]) fails io.Error) -> Li
 
   if ending is :tif {
     var writer = Writer()
-    return add_tiff_page(page, edit writer, true, add)
+    return add_tiff_page(page, edit writer, true, edit listing, add)
   }
 
   if page.tags.orientation is not none {
@@ -178,27 +135,24 @@ fn add_lone_page(page: Page, ending: Ending, add: fn([u8]) fails io.Error) -> Li
     fail Failure { exit_code: bad_arguments, message }
   }
 
-  add_png(page, add)
+  add_png(page, edit listing, add)
 }
 
-fn split_into_new(input: Input, ending: Ending, out: Path) -> Listing {
+fn split_into_new(input: Input, ending: Ending, out: Path, edit listing: Listing) {
   // Every page gets a file, named for its place in the scan.
   claim if succeeds { folder.add_to_new.calls.size == input.page_count() }
   claim before folder.add_to_new(_, name, _) {
     name == folder.file_name(folder.add_to_new.calls.size + 1, ending)
   }
 
-  var rows = List<(Int, Region)>()
   folder.create(out, (edit tree) => input.each_page((number, page) => {
     folder.add_to_new(edit tree, folder.file_name(number, ending), add => {
-      for region in add_lone_page(page, ending, add) { rows.push((number, region)) }
+      add_lone_page(page, ending, edit listing, add)
     })
   }))
-
-  Listing { page_count: input.page_count(), rows }
 }
 
-fn split_into_existing(input: Input, ending: Ending, out: Path) -> Listing {
+fn split_into_existing(input: Input, ending: Ending, out: Path, edit listing: Listing) {
   // Every page gets a file, and none is put in place until all have been staged.
   claim if succeeds { folder.stage.calls.size == input.page_count() }
   claim before folder.stage(_, name, _) {
@@ -209,21 +163,18 @@ fn split_into_existing(input: Input, ending: Ending, out: Path) -> Listing {
     folder.stage.calls.size == input.page_count() and last folder.stage returned _
   }
 
-  var rows = List<(Int, Region)>()
   folder.update(out, ending, input.page_count(), opened => input.each_page((number, page) => {
     folder.stage(opened, folder.file_name(number, ending), add => {
-      for region in add_lone_page(page, ending, add) { rows.push((number, region)) }
+      add_lone_page(page, ending, edit listing, add)
     })
   }))
-
-  Listing { page_count: input.page_count(), rows }
 }
 
-fn save_split(input: Input, ending: Ending, scan: Path, out: Path) -> Listing {
-  stat = io.stat(out) else return split_into_new(input, ending, out)
+fn save_split(input: Input, ending: Ending, scan: Path, out: Path, edit listing: Listing) {
+  stat = io.stat(out) else return split_into_new(input, ending, out, edit listing)
   if stat.kind is not :folder { fail io.error(out, :not_folder) }
   if folder.would_lose(scan, out, ending, input.page_count()) { fail overwrites_scan() }
-  split_into_existing(input, ending, out)
+  split_into_existing(input, ending, out, edit listing)
 }
 
 fn overwrites_scan() -> Failure {
@@ -231,10 +182,14 @@ fn overwrites_scan() -> Failure {
 }
 
 fn save(input: Input, output: Output, options: Options) -> Listing {
+  var listing = Listing()
   match output {
-    :whole(format) => save_whole(input, format, options.out.path())
-    :split(ending) => save_split(input, ending, options.scan.path(), options.out.path())
+    :whole(format) => save_whole(input, format, options.out.path(), edit listing)
+    :split(ending) =>
+      save_split(input, ending, options.scan.path(), options.out.path(), edit listing)
   }
+
+  listing
 }
 
 fn Options.output(self) -> Output {
@@ -245,21 +200,6 @@ fn Options.output(self) -> Output {
   }
 
   :whole(format)
-}
-
-fn region_list(listing: Listing) -> Text {
-  has_pages = listing.page_count > 1
-  var list = "x\ty\twidth\theight\tspacing\tangle"
-  list.add(if has_pages { "\tpage\n" } else { "\n" })
-  for (page, region) in listing.rows {
-    (area, screen) = (region.area, region.screen)
-    angle = screen.degrees().round_to(1).floor_mod(90.0)  // So 89.97 is listed as 0.0.
-    list.add("{area.left}\t{area.top}\t{area.width()}\t{area.height()}\t")
-    list.add("{screen.spacing().to_fixed(2)}\t{angle.to_fixed(1)}")
-    list.add(if has_pages { "\t{page}\n" } else { "\n" })
-  }
-
-  list
 }
 
 fn run(options: Options) {
@@ -274,13 +214,15 @@ fn run(options: Options) {
   }
 
   // The list that's printed is that of the pages that were saved, even after a fresh start.
-  claim before io.write_stdout(list) { last save returned listing and list == region_list(listing) }
+  claim before io.write_stdout(list) { last save returned listing and list == listing.table() }
 
   claim if succeeds { io.write_stdout returned _ }
 
   // Every region in it was seen to repeat in two directions, and only a tile's reading can say so.
   claim every save(_, _, _) returned listing {
-    every row in listing.rows { row.1.repeats_both_ways() }
+    every regions in listing.pages {
+      every region in regions { region.repeats_both_ways() }
+    }
   }
 
   claim never uses sighting.Sighting.of except [dots.read_tile]
@@ -298,7 +240,7 @@ fn run(options: Options) {
       save(read_whole(options.scan.path()), output, options)
     }
 
-    io.write_stdout(region_list(listing))
+    io.write_stdout(listing.table())
   } catch problem {
     fail match problem {
       Failure(failure) => failure

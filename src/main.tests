@@ -4,6 +4,7 @@ import sim
 import tasks
 import server/scenarios { CommandResult, check_all_or_nothing, read_file, read_file_bytes }
 import server/scenarios { check_concurrent, main_host, run_command, write_file }
+import ./netpbm
 import ./picture { Picture }
 import ./plain/descreen as plain
 import ./png/reader as png_reader
