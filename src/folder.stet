@@ -1,4 +1,4 @@
-// Saves each page as a file of its own, in a folder that gets them all or is left as it was.
+// A folder of pages, which gets all the new ones or is left as it was.
 import error
 import file_details
 import file_trees { TreeWriter }
@@ -8,6 +8,13 @@ import system { TreeOptions }
 pub type Ending = png | tif
 
 pub fn file_name(number: Int, ending: Ending) -> Text { "{number.zero_pad(3)}.{ending.name}" }
+
+// Fails if something else has the name.
+pub fn exists(out: Path) -> Bool {
+  stat = io.stat(out) else return false
+  if stat.kind is not :folder { fail io.error(out, :not_folder) }
+  true
+}
 
 // Makes a folder that appears whole, in one step.
 pub fn create<E>(out: Path, fill: fn(edit TreeWriter) fails E | io.Error) {

@@ -8,6 +8,7 @@ import ./netpbm
 import ./picture { Picture }
 import ./plain/descreen as plain
 import ./png/reader as png_reader
+import ./png/writer as png_writer
 import ./press
 import ./tags { Resolution, Tags }
 import ./tiff/maker { Image, gray, tiff_of }
