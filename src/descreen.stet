@@ -1,154 +1,13 @@
-// The whole job for one page: find the photographs, and write the page with them smoothed.
-part proofs/descreen
-
+// Finds a page's photographs, and meanwhile writes its rows in any order, with them smoothed.
 import cores
-import io
-import ./photograph { Photograph, Region, are_same_in, is_rendered_alike, regions_of, render }
-import ./picture { Picture, Rect }
+import ./bands { band_around, band_height, bands_of, is_band, is_copied_outside, render_band }
+import ./photograph { Photograph, Region, are_same_in, is_rendered_alike, regions_of }
+import ./picture { Rect }
 import ./reading { Reading, Tile }
 import ./scan { Scan }
 import ./search { Search }
 import ./sheet { Origin, Sheet }
 import ./survey { Skim, read_tiles, skim }
-
-// The new page is made a few rows at a time. Their number divides the survey's bands.
-fn band_height(scan: Scan) -> Int {
-  if scan.stride() <= 8192 { 64 } else { 32 }
-}
-
-fn bands_of(scan: Scan, area: Rect) -> List<Rect> {
-  proved require area == scan.bounds or is_band(scan, area, survey.band_height)
-  claim every band in result { is_band(scan, band, band_height(scan)) }
-  claim every band: Rect {
-    not (is_band(scan, band, band_height(scan)) and area.top <= band.top < area.bottom)
-      or result.has(band)
-  }
-
-  bands = area.bands(band_height(scan))
-  prove every band: Rect {
-    not (is_band(scan, band, band_height(scan)) and area.top <= band.top < area.bottom)
-      or bands.get((band.top - area.top) / band_height(scan)) == band
-  }
-
-  bands
-}
-
-// Whether it's one of the bands that the page is cut into.
-spec fn is_band(scan: Scan, band: Rect, height: Int) -> Bool {
-  height > 0
-    and band.left == 0
-    and band.right == scan.bounds.right
-    and 0 <= band.top < scan.bounds.bottom
-    and band.top % height == 0
-    and band.bottom == min(band.top + height, scan.bounds.bottom)
-}
-
-// Whether `rows` has every pixel of the band, and those outside the regions are the scan's.
-spec fn is_copied_outside(
-  regions: [Region],
-  scan: Scan,
-  file: [u8],
-  band: Rect,
-  rows: [u8],
-) -> Bool {
-  opaque
-
-  stride = scan.bounds.right * scan.channels
-  rows.size == (band.bottom - band.top) * stride and every y in band.top..band.bottom {
-    every x in 0..scan.bounds.right {
-      every channel in 0..scan.channels {
-        regions.any(region => region.area.has(x, y))
-          or rows.get((y - band.top) * stride + x * scan.channels + channel)
-            == scan.samples(file).get(y * stride + x * scan.channels + channel)
-      }
-    }
-  }
-}
-
-// Passes `add` the new page's samples in order, once the whole page has been surveyed. Returns the
-// regions that were treated, from the top of the page down.
-pub fn descreen_in_order(scan: Scan, add: fn([u8]) fails io.Error) -> List<Region> {
-  claim add_bands.calls.size <= 1
-  claim if succeeds { add_bands returned _ }
-
-  // Outside the listed regions, it's the scan.
-  claim every file: List<u8> {
-    if succeeds and scan.is_read_from(file) {
-      every note_added(band, rows) returned _ { is_copied_outside(result, scan, file, band, rows) }
-    }
-  }
-
-  photographs = search_all(scan)
-  add_bands(scan, photographs, add)
-  photographs.map(each => each.region)
-}
-
-fn add_bands(scan: Scan, photographs: [Photograph], add: fn([u8]) fails io.Error) {
-  // Each band is added once, from the top down.
-  claim before note_added(band, _) {
-    is_band(scan, band, band_height(scan)) and band.top == note_added.calls.size * band_height(scan)
-  }
-
-  claim if succeeds {
-    note_added.calls.size == scan.bounds.bottom.ceil_div(band_height(scan))
-  }
-
-  claim every file: List<u8> {
-    if succeeds and scan.is_read_from(file) {
-      every note_added(band, rows) returned _ {
-        is_copied_outside(regions_of(photographs), scan, file, band, rows)
-      }
-    }
-  }
-
-  bands = scan.bounds.bands(band_height(scan))
-
-  var done = 0
-  while done < bands.size {
-    invariant 0 <= done <= bands.size and note_added.calls.size == done
-    invariant every file: List<u8> {
-      if scan.is_read_from(file) {
-        every note_added(band, rows) returned _ {
-          is_copied_outside(regions_of(photographs), scan, file, band, rows)
-        }
-      }
-    }
-
-    batch = bands[done..min(done + 8, bands.size)]
-    rows_of = render_bands(scan, photographs, batch)
-    for at, band in batch {
-      invariant note_added.calls.size == done + at
-
-      note_added(band, rows_of[at])
-      add(rows_of[at])
-    }
-
-    done += batch.size
-  }
-}
-
-fn render_bands(scan: Scan, photographs: [Photograph], bands: [Rect]) -> List<List<u8>> {
-  proved require every band in bands { is_band(scan, band, band_height(scan)) }
-  claim if succeeds { result.size == bands.size }
-  claim every file: List<u8> {
-    if succeeds and scan.is_read_from(file) {
-      every at, band in bands {
-        is_copied_outside(regions_of(photographs), scan, file, band, result[at])
-      }
-    }
-  }
-
-  cores.map(bands, band => copy render_band(scan, photographs, band).rows(band.top, band.bottom))
-}
-
-// Claims can't name the calls of a parameter, so this is called beside each call of `add`.
-fn note_added(_band: Rect, _rows: [u8]) {}
-
-fn search_all(scan: Scan) -> List<Photograph> {
-  var search = Search()
-  _ = search.add(scan, survey.survey(scan))
-  search.photographs(scan, search.regions(scan))
-}
 
 // Gives the same page and regions, but starts writing as soon as it can guess what the page will
 // be. Most tiles have no dots, so they're surveyed while the disk works. If they do hold a
@@ -540,43 +399,4 @@ fn run_job(
       []
     }
   }
-}
-
-// Returns a piece that has the band's rows, and perhaps others.
-fn render_band(scan: Scan, photographs: [Photograph], band: Rect) -> Picture {
-  spec is_whole = is_band(scan, band, band_height(scan))
-  claim if succeeds and is_whole {
-    result.top <= band.top
-      and band.bottom <= result.top + result.height
-      and result.stride() == scan.stride()
-  }
-
-  claim every file: List<u8> {
-    if succeeds and is_whole and scan.is_read_from(file) {
-      is_copied_outside(
-        regions_of(photographs),
-        scan,
-        file,
-        band,
-        result.rows(band.top, band.bottom),
-      )
-    }
-  }
-
-  piece = render(scan, photographs, band)
-  prove every file: List<u8> {
-    if is_whole and scan.is_read_from(file) {
-      is_copied_outside(
-        regions_of(photographs),
-        scan,
-        file,
-        band,
-        piece.rows(band.top, band.bottom),
-      )
-    }
-  } by {
-    rows_are_copied(piece, photographs, scan, file, band)
-  }
-
-  piece
 }

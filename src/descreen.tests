@@ -1,10 +1,13 @@
+import io
 import system { FakeDisk }
 import vectors
 import ./cells
 import ./draft { Draft }
 import ./filter { Filter }
+import ./in_order { descreen_in_order }
 import ./kernel { Kernel }
 import ./netpbm
+import ./picture { Picture }
 import ./plain/descreen as plain
 import ./press { add_grain, blank_page, mean, print_hatching, print_tint, print_type, rect }
 import ./press { roughness, samples_in, square_screen }

@@ -1,6 +1,6 @@
 // Smooths a page, passes `add` its bytes in one of the formats, and lists its regions.
 import io
-import ./descreen { descreen_in_order }
+import ./in_order { descreen_in_order }
 import ./input { Page }
 import ./listing { Listing }
 import ./netpbm

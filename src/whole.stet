@@ -1,10 +1,11 @@
 // Saves all of a scan's pages as one file, which replaces OUT only once it's finished.
 import io
 import ./clash { Clash }
-import ./descreen { descreen, descreen_in_order }
+import ./descreen { descreen }
 import ./draft { Draft }
 import ./encode { add_netpbm, add_png, add_tiff_page }
 import ./format { Format }
+import ./in_order { descreen_in_order }
 import ./input { Input }
 import ./listing { Listing }
 import ./scan { Scan }

@@ -1,7 +1,7 @@
 // The lemmas for the rule that the page is the scan outside its regions.
-part of descreen
+part of bands
 
-spec fn band_around(scan: Scan, y: Int, height: Int) -> Rect {
+pub spec fn band_around(scan: Scan, y: Int, height: Int) -> Rect {
   require 0 <= y < scan.bounds.bottom, height > 0
 
   top = y - y % height
@@ -46,7 +46,7 @@ proof fn rows_are_copied(
 }
 
 // Only the regions that reach into a band matter to it.
-proof fn copied_outside_either(
+pub proof fn copied_outside_either(
   these: [Region],
   those: [Region],
   scan: Scan,
