@@ -1,11 +1,11 @@
 // Finds a page's photographs, and meanwhile writes its rows in any order, with them smoothed.
 import cores
 import ./bands { band_around, band_height, bands_of, is_band, is_copied_outside, render_band }
+import ./guess { Guess }
 import ./photograph { Photograph, Region, are_same_in, is_rendered_alike, regions_of }
 import ./picture { Rect }
 import ./reading { Reading, Tile }
 import ./scan { Scan }
-import ./search { Search }
 import ./sheet { Origin, Sheet }
 import ./survey { Skim, read_tiles, skim }
 
@@ -43,13 +43,11 @@ pub fn descreen(scan: Scan, sheet: Sheet) -> List<Region> {
   claim before run(_, _, _, _, round) { skim_and_write returned _ and round == run.calls.size + 1 }
 
   skims = skim_and_write(scan, sheet)
-  var search = Search()
-  Guess { regions: guessed_regions, photographs: first, unread } =
-    take guess_from(edit search, scan, skims)
-  var photographs = take first
+  var first = Guess(scan, skims)
+  var photographs = copy first.photographs
   spec guess = regions_of(photographs)
   unwritten = writes(scan, [], photographs, skims.map(found => found.readings.is_empty()))
-  jobs = interleaved(unwritten, unread.map(tiles => Job.read(tiles)))
+  jobs = interleaved(unwritten, first.unread.map(tiles => Job.read(tiles)))
   late = run(scan, sheet, photographs, jobs, round: 1)
 
   // The page is now whole, as it would be with the guess.
@@ -75,7 +73,7 @@ pub fn descreen(scan: Scan, sheet: Sheet) -> List<Region> {
 
   prove last_writes_show(guess)
 
-  if revised(edit search, scan, late.flatten(), guessed_regions) is some(better) {
+  if first.revised(scan, late.flatten()) is some(better) {
     spec listed = regions_of(better)
     outdated = writes(scan, photographs, better, List.filled(skims.size, true))
     prove every band: Rect {
@@ -134,63 +132,6 @@ spec fn last_writes_show(regions: [Region]) -> Bool {
   every Sheet.write(_, band, _, origin) returned _ {
     are_same_in(band, origin.regions, regions) or is_written_again(band, origin.round)
   }
-}
-
-// `regions` are in the search's order, and `unread` has the tiles that are left, by bands.
-type Guess { regions: List<Region>, photographs: List<Photograph>, unread: List<List<Tile>> }
-
-// Adds what skimming found. One more reading from inside a photograph would change its filter a
-// little, and so all its rows, so the unread tiles there are added too.
-fn guess_from(edit search: Search, scan: Scan, skims: [Skim], is_inner: Bool = false) -> Guess {
-  claim Sheet.write never called
-
-  // The prover doesn't look inside a recursive function. The page's rule holds whatever the search
-  // finds, and reading all of the search makes its proof take minutes.
-  if not is_inner { return guess_from(edit search, scan, skims, is_inner: true) }
-
-  _ = search.add(scan, skims.flat_map(found => found.readings))
-
-  var inside = List<List<Tile>>(), outside = List<List<Tile>>()
-  for found in skims {
-    var curious = List<Tile>(), others = List<Tile>()
-    for tile in found.unread {
-      if search.is_curious_about(tile, scan.bounds) {
-        curious.push(tile)
-      } else {
-        others.push(tile)
-      }
-    }
-
-    if not curious.is_empty() { inside.push(curious) }
-    if not others.is_empty() { outside.push(others) }
-  }
-
-  _ = search.add(scan, cores.map(inside, tiles => read_tiles(scan, tiles)).flatten())
-  regions = search.regions(scan)
-  Guess { photographs: search.photographs(scan, regions), regions, unread: outside }
-}
-
-// Returns the photographs with the `late` readings, or none if the guess was right.
-fn revised(
-  edit search: Search,
-  scan: Scan,
-  late: [Reading],
-  guessed: [Region],
-  is_inner: Bool = false,
-) -> List<Photograph>? {
-  claim Sheet.write never called
-
-  // It's recursive for the same reason as `guess_from`.
-  if not is_inner {
-    return revised(edit search, scan, late, guessed, is_inner: true)
-  }
-
-  if late.is_empty() { return none }
-
-  is_outlined_again = search.add(scan, late)
-  regions = search.regions(scan)
-  if not is_outlined_again and regions == guessed { return none }
-  search.photographs(scan, regions)
 }
 
 // This is round 0. A band that has no dots is most likely to stay as it is.
