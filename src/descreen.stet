@@ -9,11 +9,12 @@ import ./scan { Scan }
 import ./sheet { Origin, Sheet }
 import ./survey { Skim, read_tiles, skim }
 
-// Gives the same page and regions, but starts writing as soon as it can guess what the page will
-// be. Most tiles have no dots, so they're surveyed while the disk works. If they do hold a
-// surprise, the rows that it affects are written again.
+// Gives the page and the regions that `descreen_in_order` does, but starts writing as soon as it
+// can guess what the page will be. Most tiles have no dots, so they're surveyed while the disk
+// works. If they do hold a surprise, the rows that it affects are written again.
 //
-// A write has the number of its round, and each round ends before the next begins.
+// A write has the number of its round, and each round ends before the next begins. Round 0 writes
+// the bands that have no dots, round 1 the rest of the guess, and round 2 any corrections.
 pub fn descreen(scan: Scan, sheet: Sheet) -> List<Region> {
   proved require sheet.stride == scan.stride()
 
@@ -42,99 +43,94 @@ pub fn descreen(scan: Scan, sheet: Sheet) -> List<Region> {
 
   claim before run(_, _, _, _, round) { skim_and_write returned _ and round == run.calls.size + 1 }
 
-  skims = skim_and_write(scan, sheet)
-  var first = Guess(scan, skims)
-  var photographs = copy first.photographs
-  spec guess = regions_of(photographs)
-  unwritten = writes(scan, [], photographs, skims.map(found => found.readings.is_empty()))
-  jobs = interleaved(unwritten, first.unread.map(tiles => Job.read(tiles)))
-  late = run(scan, sheet, photographs, jobs, round: 1)
+  var (guess, late) = write_guess(scan, sheet)
+  better = guess.revised(scan, late) else return guess.photographs.map(each => each.region)
+  are_written = List.filled(scan.bounds.bottom.ceil_div(survey.band_height), true)
+  _ = write_changes(scan, sheet, guess.photographs, better, are_written, [], round: 2)
+  prove last_writes_show(regions_of(better))
+  better.map(each => each.region)
+}
 
-  // The page is now whole, as it would be with the guess.
+// Writes the whole page as the guess has it. Returns that, and the readings that it didn't go by.
+fn write_guess(scan: Scan, sheet: Sheet) -> (Guess, List<Reading>) {
+  proved require sheet.stride == scan.stride()
+  claim if succeeds {
+    every y in 0..scan.bounds.bottom {
+      any Sheet.write(_, band, _, _) returned _ { band.top <= y < band.bottom }
+    }
+  }
+
+  claim if succeeds {
+    every Sheet.write(_, band, _, origin) returned _ {
+      is_band(scan, band, band_height(scan)) and origin.round <= 1
+    }
+  }
+
+  claim if succeeds { last_writes_show(regions_of(result.0.photographs)) }
+  claim every file: List<u8> {
+    if succeeds and scan.is_read_from(file) { writes_keep_the_scan(scan, file) }
+  }
+
+  skims = skim_and_write(scan, sheet)
+  guess = Guess(scan, skims)
+  are_written = skims.map(found => found.readings.is_empty())
+  late = write_changes(scan, sheet, [], guess.photographs, are_written, guess.unread, round: 1)
+
+  // Each row is in a band, which one of the two rounds has written.
   prove every y in 0..scan.bounds.bottom {
     any Sheet.write(_, band, _, _) returned _ { band.top <= y < band.bottom }
   } by {
     wanted = band_around(scan, y, band_height(scan))
     prove is_band(scan, wanted, band_height(scan)) and wanted.top <= y < wanted.bottom
-    prove jobs.has(:write(wanted)) or skims[wanted.top / survey.band_height].readings.is_empty()
     prove any Sheet.write(_, band, _, _) returned _ { band == wanted }
   }
 
-  prove every band: Rect { are_same_in(band, guess, guess) } by {
-    photograph.same_as_itself(band, guess)
+  (guess, late)
+}
+
+// Takes the page from the `earlier` photographs to the `later` ones, and reads the `unread` tiles
+// meanwhile. `are_written` says which of the survey's bands it has so far.
+fn write_changes(
+  scan: Scan,
+  sheet: Sheet,
+  earlier: [Photograph],
+  later: [Photograph],
+  are_written: [Bool],
+  unread: [List<Tile>],
+  round: Int,
+) -> List<Reading> {
+  proved require sheet.stride == scan.stride()
+  proved require are_written.size == scan.bounds.bottom.ceil_div(survey.band_height)
+  claim every file: List<u8> {
+    if succeeds and scan.is_read_from(file) { writes_keep_the_scan(scan, file) }
   }
 
-  prove every Sheet.write(_, band, _, origin) returned _ {
-    is_band(scan, band, band_height(scan))
-      and origin.round <= 1
-      and (are_same_in(band, origin.regions, guess)
-        or (origin.round == 0 and jobs.has(:write(band))))
+  claim if succeeds {
+    every Sheet.write(_, band, _, origin) returned _ {
+      is_band(scan, band, band_height(scan))
+        and origin.round == round
+        and identical(origin.regions, regions_of(later))
+    }
   }
 
-  prove last_writes_show(guess)
-
-  if first.revised(scan, late.flatten()) is some(better) {
-    spec listed = regions_of(better)
-    outdated = writes(scan, photographs, better, List.filled(skims.size, true))
-    prove every band: Rect {
-      every used: List<Region> {
-        if are_same_in(band, used, guess) and are_same_in(band, guess, listed) {
-          are_same_in(band, used, listed)
+  // A band is left out only if it's already right.
+  claim if succeeds {
+    every wanted: Rect {
+      not is_band(scan, wanted, band_height(scan))
+        or (are_written[wanted.top / survey.band_height]
+          and are_same_in(wanted, regions_of(earlier), regions_of(later)))
+        or any Sheet.write(_, band, _, origin) returned _ {
+          band == wanted and origin.round == round
         }
-      }
-    } by {
-      photograph.same_in_turn(band, used, guess, listed)
-    }
-
-    prove every band: Rect { are_same_in(band, listed, listed) } by {
-      photograph.same_as_itself(band, listed)
-    }
-
-    prove every Sheet.write(_, band, _, origin) returned _ {
-      are_same_in(band, origin.regions, listed)
-        or (origin.round <= 1 and outdated.has(:write(band)))
-        or (origin.round == 0 and jobs.has(:write(band)))
-    }
-
-    _ = run(scan, sheet, better, outdated, round: 2)
-    prove every Sheet.write(_, band, _, _) returned _ { is_band(scan, band, band_height(scan)) }
-    prove every band: Rect { not outdated.has(:write(band)) or is_written_again(band, 1) }
-    prove every Sheet.write(_, band, _, origin) returned _ {
-      are_same_in(band, origin.regions, listed)
-        or (origin.round <= 1 and outdated.has(:write(band)))
-        or (origin.round == 0 and jobs.has(:write(band)))
-    }
-
-    prove every band: Rect { not jobs.has(:write(band)) or is_written_again(band, 0) }
-    prove last_writes_show(listed)
-    photographs = better
-  }
-
-  prove last_writes_show(regions_of(photographs))
-  prove every file: List<u8> {
-    if scan.is_read_from(file) {
-      every Sheet.write(_, band, rows, origin) returned _ {
-        is_copied_outside(origin.regions, scan, file, band, rows)
-      }
     }
   }
 
-  prove every Sheet.write(_, band, _, _) returned _ { is_band(scan, band, band_height(scan)) }
-  photographs.map(each => each.region)
+  jobs =
+    interleaved(writes(scan, earlier, later, are_written), unread.map(tiles => Job.read(tiles)))
+  run(scan, sheet, later, jobs, round).flatten()
 }
 
-// Whether the band has been written in a later round than this one.
-spec fn is_written_again(band: Rect, round: Int) -> Bool {
-  any Sheet.write(_, again, _, later) returned _ { again == band and later.round > round }
-}
-
-spec fn last_writes_show(regions: [Region]) -> Bool {
-  every Sheet.write(_, band, _, origin) returned _ {
-    are_same_in(band, origin.regions, regions) or is_written_again(band, origin.round)
-  }
-}
-
-// This is round 0. A band that has no dots is most likely to stay as it is.
+// A band that has no dots is most likely to stay as it is.
 fn skim_and_write(scan: Scan, sheet: Sheet) -> List<Skim> {
   proved require sheet.stride == scan.stride()
   claim if succeeds {
@@ -277,11 +273,7 @@ fn run(
   }
 
   claim every file: List<u8> {
-    if succeeds and scan.is_read_from(file) {
-      every Sheet.write(_, band, rows, origin) returned _ {
-        is_copied_outside(origin.regions, scan, file, band, rows)
-      }
-    }
+    if succeeds and scan.is_read_from(file) { writes_keep_the_scan(scan, file) }
   }
 
   claim if succeeds {
@@ -314,11 +306,7 @@ fn run_job(
   proved require sheet.stride == scan.stride()
   proved require if job is :write(band) { is_band(scan, band, band_height(scan)) }
   claim every file: List<u8> {
-    if succeeds and scan.is_read_from(file) {
-      every Sheet.write(_, band, rows, origin) returned _ {
-        is_copied_outside(origin.regions, scan, file, band, rows)
-      }
-    }
+    if succeeds and scan.is_read_from(file) { writes_keep_the_scan(scan, file) }
   }
 
   claim if succeeds {
@@ -339,5 +327,23 @@ fn run_job(
       sheet.write(band, piece.rows(band.top, band.bottom), origin)
       []
     }
+  }
+}
+
+// Whether each write was the scan, outside the regions that it was made with.
+spec fn writes_keep_the_scan(scan: Scan, file: [u8]) -> Bool {
+  every Sheet.write(_, band, rows, origin) returned _ {
+    is_copied_outside(origin.regions, scan, file, band, rows)
+  }
+}
+
+// Whether the band has been written in a later round than this one.
+spec fn is_written_again(band: Rect, round: Int) -> Bool {
+  any Sheet.write(_, again, _, later) returned _ { again == band and later.round > round }
+}
+
+spec fn last_writes_show(regions: [Region]) -> Bool {
+  every Sheet.write(_, band, _, origin) returned _ {
+    are_same_in(band, origin.regions, regions) or is_written_again(band, origin.round)
   }
 }

@@ -36,10 +36,12 @@ pub spec fn are_same_in(band: Rect, these: [Region], those: [Region]) -> Bool {
 }
 
 pub proof fn same_as_itself(band: Rect, regions: [Region]) {
+  about are_same_in(band, regions, regions)
   claim are_same_in(band, regions, regions)
 }
 
 pub proof fn same_in_turn(band: Rect, first: [Region], second: [Region], third: [Region]) {
+  about are_same_in(band, first, second), are_same_in(band, second, third)
   claim if are_same_in(band, first, second) and are_same_in(band, second, third) {
     are_same_in(band, first, third)
   }
