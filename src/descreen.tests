@@ -144,7 +144,7 @@ test "a small, dark tint is found though no tile lies wholly on it" {
   check_even_tint(123, 0, 84, 0, 5)
 }
 
-test "so is one of coarse dots, though its edges hide their pits in every whole tile" {
+test "a small tint of coarse dots is found, though its edges hide their pits in every whole tile" {
   check_even_tint(156, 29, 85, 12, 14)
 }
 
@@ -233,7 +233,7 @@ test "any open cross-hatching is left alone, in a sharp scan or a soft one" (
 type Step = Int where 1 <= it <= 10
 
 // Each line then has its pixel steps just where the last one had, so they lie on a square lattice.
-test "nor is hatching that's in step with the pixels" (across: Step, down: Step) {
+test "hatching that's in step with the pixels is left alone" (across: Step, down: Step) {
   (step, is_bitmap) = (vectors.vec2(F64(across + 5), F64(down)), each(false, true))
   var page = blank_page(100, 100)
   print_hatching(edit page, page.bounds(), step.length(), step.y.atan2(step.x).to_degrees())
@@ -385,7 +385,7 @@ test "a caption on yellowed paper stays sharp, with the scanner's white lid besi
   check_caption(square_screen(7.06, 45.0), 25, 40, _ => 190)
 }
 
-test "so does one on a page that darkens toward the binding" {
+test "a caption stays sharp on a page that darkens toward the binding" {
   check_caption(square_screen(7.06, 45.0), 25, 0, x => 160 + x * 75 / 260)
 }
 
@@ -455,7 +455,7 @@ test "a shaded box keeps its tone when its lettering is made sharp" {
   check_lettered_tone(7.06, 45.0, each(0.4, 0.6), 5.0)
 }
 
-test "it does so in gray or in color, though its strokes are in step with its dots" {
+test "a gray or color box keeps its tone, though its strokes are in step with its dots" {
   set_time_limit(120s)
   var artwork = blank_page(300, 300)
   print_type(edit artwork, rect(50, 130, 200, 120), 5.0, press.all_letters, 1)
@@ -516,11 +516,11 @@ test "the lettering of a shaded table stays sharp, though its rules reach the ti
   check_ruled_table(6.0, 45.0, 0.25, is_ruled_down: false)
 }
 
-test "so does lettering on dots that are measured at first as under 5.5 apart, and then as over" {
+test "lettering stays sharp on dots that are measured as under 5.5 apart, and then as over" {
   check_ruled_table(5.5, 0.0, 0.17, is_ruled_down: false)
 }
 
-test "and on dots that are each a cross of five pixels" {
+test "lettering stays sharp on dots that are each a cross of five pixels" {
   check_ruled_table(4.0, 0.0, each(0.28, 0.38), is_ruled_down: false)
 }
 
@@ -642,7 +642,7 @@ test "any two photographs side by side get their own regions, if their screens d
   check_beside(page, regions, right, second, b)
 }
 
-test "so does any photograph in a shaded box" (
+test "any photograph in a shaded box gets its own region, if their screens differ" (
   tenths: PairTenths,
   degrees: Degrees,
   difference: Difference,
@@ -717,7 +717,7 @@ fn detailed_photograph(screen: Screen, detail: Rect, darkness: fn(F64, F64) -> F
 type DetailTenths = Int where 35 <= it <= 70
 type Apart = Int where 25 <= it <= 60  // in tenths of a dot
 
-test "whatever grid a photograph shows, it's part of the picture" (
+test "any grid that a photograph shows is kept as a part of the picture" (
   tenths: DetailTenths,
   degrees: Degrees,
   apart: Apart,
@@ -747,7 +747,7 @@ test "detail loses its dots right up to a photograph's edge, but hatching there 
   check_stripes(tenths, degrees, apart, slant, is_soft)
 }
 
-test "it does so in a corner, where a sliver of a stripe runs on into the hatching" {
+test "detail loses its dots in a corner, where a sliver of a stripe runs on into hatching" {
   check_stripes(70, 0, 46, 89, is_soft: false)
 }
 
@@ -881,7 +881,7 @@ type GridTenths = Int where 120 <= it <= 250
 type Skew = Int where -4 <= it <= 4
 type Height = Int where 50 <= it <= 85
 
-test "so is a table of mixed digits or letters, however close its rows are" (
+test "a table of mixed digits or letters is left alone, however close its rows are" (
   tenths: GridTenths,
   skew: Skew,
   height: Height,
@@ -897,7 +897,7 @@ test "so is a table of mixed digits or letters, however close its rows are" (
   for scan in [table, soft] { expect descreened(scan).1.size == 0 }
 }
 
-test "but a photograph isn't, though its dots are on such a grid and differ in size" (
+test "a photograph isn't taken for a table, though its dots are upright and differ in size" (
   tenths: GridTenths,
   skew: Skew,
   darkness: Percent,
@@ -920,7 +920,7 @@ type GrainTenths = Int where 10 <= it <= 40  // in tenths of a dot
 type GrainPercent = Int where 20 <= it <= 30
 type GrassPercent = Int where 35 <= it <= 60
 
-test "nor is one that's grainy all over, as grass or a crowd is" (
+test "a photograph that's grainy all over, as grass or a crowd is, isn't taken for a table" (
   tenths: UprightTenths,
   skew: Skew,
   darkness: GrassPercent,

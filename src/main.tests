@@ -119,7 +119,8 @@ test "whatever fails, OUT is the old file or the whole new page" with scenarios 
   with_tool(() => check_all_or_nothing("in.pgm {each("old.pgm", "old.png", "old.tif")}"))
 }
 
-test "the same holds when a page's rows are written by several cores" with scenarios {
+test "OUT is the old file or the whole new page, though several cores write its rows"
+    with scenarios {
   scan = press.static_page(12, 300, 1, seed: 1)
   with_tool(() => {
     write_file("scan.pgm", encoded(scan))

@@ -47,7 +47,7 @@ test "a tint is steady, but not for a screen that's a tenth or 7 degrees off" {
   }
 }
 
-test "nor is paper, type, or hatching with the screen's own spacing and angle" {
+test "paper and type aren't steady, and nor is hatching with the screen's own spacing and angle" {
   degrees = each(0.0, 45.0)
   var paper = blank_page(160, 160), lines = blank_page(160, 160), text = blank_page(160, 160)
   print_hatching(edit lines, lines.bounds(), 6.0, degrees)

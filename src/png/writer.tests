@@ -26,7 +26,7 @@ test "a page reads back as it was written" (width: Short, height: Short, band_he
   expect reader.decode(encoded(page, band_height)) == (page, Tags {})
 }
 
-test "so does one that takes several chunks" {
+test "a page that takes several chunks reads back as it was written" {
   page = press.static_page(300, 200, 3, seed: 1)
   expect reader.decode(encoded(page, 64)).0 == page
 }

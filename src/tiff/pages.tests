@@ -46,7 +46,7 @@ test "a file that's cut anywhere is refused" {
   }
 }
 
-test "so is one that has lost only a thumbnail's pixels, or a tag that would be dropped" {
+test "a file that has lost only a thumbnail's pixels, or a tag that would be dropped, is refused" {
   page = gray(1, 1, "a")
   expect pages_in(tiff_of([page, thumbnail().and_tag(279, [999])])) fails Refusal {
     page: none,
