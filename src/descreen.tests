@@ -83,10 +83,13 @@ fn shrunk(area: Rect, by: Int) -> Rect {
 // The difference between two angles, given that a square screen repeats every 90 degrees.
 fn angle_between(a: F64, b: F64) -> F64 { ((a - b + 45.0).floor_mod(90.0) - 45.0).abs() }
 
-type Tenths = Int where 30 <= it <= 235
-type Degrees = Int where 0 <= it < 90
-type Percent = Int where 15 <= it <= 85
-type Offset = Int where 0 <= it <= 40
+// A test's parameters give their own ranges. `tenths` is always a spacing, in tenths of a pixel,
+// and a darkness is a percentage.
+type Between<low, high> = Int where low <= it <= high
+
+type Degrees = Between<0, 89>
+type Darkness = Between<15, 85>
+type Skew = Int where -4 <= it <= 4  // in degrees
 
 // An offset of 0 puts the tint against the page's edge.
 fn check_even_tint(tenths: Int, degrees: Int, darkness: Int, left: Int, top: Int) {
@@ -129,11 +132,11 @@ fn tapered_mean(page: Picture, area: Rect) -> F64 {
 }
 
 test "an even tint is listed, loses its dots and keeps its tone" (
-  tenths: Tenths,
+  tenths: Between<30, 235>,
   degrees: Degrees,
-  darkness: Percent,
-  left: Offset,
-  top: Offset,
+  darkness: Darkness,
+  left: Between<0, 40>,
+  top: Between<0, 40>,
 ) {
   set_time_limit(120s)
   check_even_tint(tenths, degrees, darkness, left, top)
@@ -180,14 +183,11 @@ test "a small patch of coarse chains is found in a quarter of a tile" {
   check_oval_tint(190, 12.7, 87.0, 0.57, 1.5)
 }
 
-type OvalTenths = Int where 57 <= it <= 140
-type OvalnessTenths = Int where 12 <= it <= 20
-
 test "a tint of oval dots is listed, loses its dots and keeps its tone" (
-  tenths: OvalTenths,
+  tenths: Between<57, 140>,
   degrees: Degrees,
-  darkness: Percent,
-  ovalness: OvalnessTenths,
+  darkness: Darkness,
+  ovalness: Between<12, 20>,  // in tenths
 ) {
   set_time_limit(120s)
   (spacing, share) = (F64(tenths) / 10.0, F64(darkness) / 100.0)
@@ -216,24 +216,22 @@ test "hatching that touches a photograph isn't taken for chains of its dots" {
   expect samples_in(descreened(scan).0, beyond) == samples_in(scan, beyond)
 }
 
-type OpenTenths = Int where 100 <= it <= 240
-type Crossing = Int where 60 <= it <= 90
-
 test "any open cross-hatching is left alone, in a sharp scan or a soft one" (
-  tenths: OpenTenths,
+  tenths: Between<100, 240>,
   degrees: Degrees,
-  crossing: Crossing,
-  inset: Offset,
+  crossing: Between<60, 90>,
+  inset: Between<0, 40>,
 ) {
   set_time_limit(120s)
   drawing = press.cross_hatching(F64(tenths) / 10.0, F64(degrees), F64(crossing), inset)
   for scan in [press.softened(drawing), drawing] { expect descreened(scan).1.size == 0 }
 }
 
-type Step = Int where 1 <= it <= 10
-
 // Each line then has its pixel steps just where the last one had, so they lie on a square lattice.
-test "hatching that's in step with the pixels is left alone" (across: Step, down: Step) {
+test "hatching that's in step with the pixels is left alone" (
+  across: Between<1, 10>,
+  down: Between<1, 10>,
+) {
   (step, is_bitmap) = (vectors.vec2(F64(across + 5), F64(down)), each(false, true))
   var page = blank_page(100, 100)
   print_hatching(edit page, page.bounds(), step.length(), step.y.atan2(step.x).to_degrees())
@@ -262,9 +260,10 @@ test "fine hatching is left alone, though a black-and-white scan breaks it into 
   check_bitmap_hatching(4.4, 37.0, 70)
 }
 
-type HatchTenths = Int where 30 <= it <= 55
-
-test "any fine hatching in black and white is left alone" (tenths: HatchTenths, degrees: Degrees) {
+test "any fine hatching in black and white is left alone" (
+  tenths: Between<30, 55>,
+  degrees: Degrees,
+) {
   set_time_limit(120s)
   spacing = F64(tenths) / 10.0
 
@@ -294,7 +293,11 @@ fn check_bitmap_tone(tenths: Int, degrees: Int, darkness: Int) -> List<Region> {
   regions
 }
 
-test "a bitmap's tint keeps its tone" (tenths: Tenths, degrees: Degrees, darkness: Percent) {
+test "a bitmap's tint keeps its tone" (
+  tenths: Between<30, 235>,
+  degrees: Degrees,
+  darkness: Darkness,
+) {
   set_time_limit(120s)
   _ = check_bitmap_tone(tenths, degrees, darkness)
 }
@@ -389,18 +392,13 @@ test "a caption stays sharp on a page that darkens toward the binding" {
   check_caption(square_screen(7.06, 45.0), 25, 0, x => 160 + x * 75 / 260)
 }
 
-type FineTenths = Int where 35 <= it <= 80
-type InkTone = Int where 10 <= it <= 130
-
-// The paper's tone, as a percentage of the way from the ink's to white.
-type Lightness = Int where 55 <= it <= 100
-
+// `left` and `right` are the paper's tones, as percentages of the way from the ink's to white.
 test "whatever the tones of ink, paper and lid, photographs are whole and a caption is untouched" (
-  tenths: FineTenths,
+  tenths: Between<35, 80>,
   degrees: Degrees,
-  ink: InkTone,
-  left: Lightness,
-  right: Lightness,
+  ink: Between<10, 130>,
+  left: Between<55, 100>,
+  right: Between<55, 100>,
   has_lid: Bool,
 ) {
   set_time_limit(120s)
@@ -470,13 +468,11 @@ test "a gray or color box keeps its tone, though its strokes are in step with it
   }
 }
 
-type StrokeTenths = Int where 20 <= it <= 80
-
 test "any shaded box keeps its tone, with lettering of any size" (
-  tenths: FineTenths,
+  tenths: Between<35, 80>,
   degrees: Degrees,
-  darkness: Percent,
-  stroke: StrokeTenths,
+  darkness: Darkness,
+  stroke: Between<20, 80>,  // in tenths of a pixel
 ) {
   set_time_limit(120s)
   check_lettered_tone(F64(tenths) / 10.0, F64(degrees), F64(darkness) / 100.0, F64(stroke) / 10.0)
@@ -525,22 +521,19 @@ test "lettering stays sharp on dots that are each a cross of five pixels" {
 }
 
 test "lettering well inside any tint stays sharp, whatever it's joined to" (
-  tenths: FineTenths,
+  tenths: Between<35, 80>,
   degrees: Degrees,
-  darkness: Percent,
+  darkness: Darkness,
   is_ruled_down: Bool,
 ) {
   set_time_limit(120s)
   check_ruled_table(F64(tenths) / 10.0, F64(degrees), F64(darkness) / 100.0, is_ruled_down)
 }
 
-type CoarseTenths = Int where 100 <= it <= 160
-type LightPercent = Int where 15 <= it <= 40
-
 test "a box or a photograph in one coarse screen is one region, whatever is on it" (
-  tenths: CoarseTenths,
+  tenths: Between<100, 160>,
   degrees: Degrees,
-  darkness: LightPercent,
+  darkness: Between<15, 40>,
   is_photograph: Bool,
   seed: u8,
 ) {
@@ -611,17 +604,13 @@ fn photograph_alone(page: Rect, area: Rect, screen: Screen, darkness: Int) -> Pi
 
 fn twenty_dots(screen: Screen) -> Int { (20.0 * screen.spacing()).ceil().to_int_clamped(0, 500) }
 
-type PairTenths = Int where 45 <= it <= 90
-type MiddlePercent = Int where 25 <= it <= 75
-type Gap = Int where 0 <= it <= 8
-
 test "any two photographs side by side get their own regions, if their screens differ" (
-  tenths: PairTenths,
+  tenths: Between<45, 90>,
   degrees: Degrees,
   difference: Difference,
-  darknesses: (MiddlePercent, MiddlePercent),
-  gap: Gap,
-  offset: Offset,
+  darknesses: (Between<25, 75>, Between<25, 75>),
+  gap: Between<0, 8>,
+  offset: Between<0, 40>,
 ) {
   set_time_limit(120s)
   first = square_screen(F64(tenths) / 10.0, F64(degrees))
@@ -643,11 +632,11 @@ test "any two photographs side by side get their own regions, if their screens d
 }
 
 test "any photograph in a shaded box gets its own region, if their screens differ" (
-  tenths: PairTenths,
+  tenths: Between<45, 90>,
   degrees: Degrees,
   difference: Difference,
-  darknesses: (MiddlePercent, MiddlePercent),
-  offset: Offset,
+  darknesses: (Between<25, 75>, Between<25, 75>),
+  offset: Between<0, 40>,
 ) {
   set_time_limit(120s)
   check_inset(tenths, degrees, difference, darknesses, offset)
@@ -714,13 +703,10 @@ fn detailed_photograph(screen: Screen, detail: Rect, darkness: fn(F64, F64) -> F
   scan
 }
 
-type DetailTenths = Int where 35 <= it <= 70
-type Apart = Int where 25 <= it <= 60  // in tenths of a dot
-
 test "any grid that a photograph shows is kept as a part of the picture" (
-  tenths: DetailTenths,
+  tenths: Between<35, 70>,
   degrees: Degrees,
-  apart: Apart,
+  apart: Between<25, 60>,  // in tenths of a dot
   is_checked: Bool,
 ) {
   set_time_limit(120s)
@@ -733,14 +719,11 @@ test "any grid that a photograph shows is kept as a part of the picture" (
   _ = check_only_dots_go(scan, rect(20, 20, 300, 300), rect(30, 30, 280, 280), screen)
 }
 
-type StripeApart = Int where 30 <= it <= 60  // in tenths of a dot
-type Slant = Int where 0 <= it < 180
-
 test "detail loses its dots right up to a photograph's edge, but hatching there stays sharp" (
-  tenths: DetailTenths,
+  tenths: Between<35, 70>,
   degrees: Degrees,
-  apart: StripeApart,
-  slant: Slant,
+  apart: Between<30, 60>,  // in tenths of a dot
+  slant: Between<0, 179>,
   is_soft: Bool,
 ) {
   set_time_limit(120s)
@@ -785,19 +768,14 @@ test "hatching isn't taken for detail, though it's in step with the photograph's
   expect regions.size == 1 and regions[0].area.bottom <= 320 + 5 * 7
 }
 
-type HatchedTenths = Int where 72 <= it <= 110
-type Rows = Int where 2 <= it <= 4
-type ThinPercent = Int where 10 <= it <= 15  // near a fifth, a mesh can pass for dots by itself
-type OffsetPercent = Int where 0 <= it < 100
-
 test "any mesh that touches a tint is unchanged, though it's in step with the dots" (
-  tenths: HatchedTenths,
+  tenths: Between<72, 110>,
   degrees: Degrees,
-  darkness: Percent,
-  rows: Rows,
+  darkness: Darkness,
+  rows: Between<2, 4>,
   is_diagonal: Bool,
-  width: ThinPercent,
-  offset: OffsetPercent,
+  width: Between<10, 15>,  // near a fifth, a mesh can pass for dots by itself
+  offset: Between<0, 99>,
   is_corner: Bool,
 ) {
   set_time_limit(120s)
@@ -843,17 +821,13 @@ test "hatching that's in step with a tint isn't a screen of its own, on it or be
   expect descreened(scan).1.size == 1
 }
 
-type SkyPercent = Int where 15 <= it <= 45
-type SubjectPercent = Int where 55 <= it <= 85
-type Wide = Int where 30 <= it <= 60  // in tenths of a dot
-
 test "any subject in an even sky loses its dots, if it's three dots wide" (
-  tenths: DetailTenths,
+  tenths: Between<35, 70>,
   degrees: Degrees,
-  sky: SkyPercent,
-  subject: SubjectPercent,
-  wide: Wide,
-  slant: Slant,
+  sky: Between<15, 45>,
+  subject: Between<55, 85>,
+  wide: Between<30, 60>,  // in tenths of a dot
+  slant: Between<0, 179>,
   is_night: Bool,
 ) {
   set_time_limit(120s)
@@ -871,20 +845,16 @@ test "any subject in an even sky loses its dots, if it's three dots wide" (
   _ = check_only_dots_go(scan, rect(20, 20, 300, 300), rect(30, 30, 280, 280), screen)
 }
 
-test "a page of type is left alone" (stroke: Offset, seed: u8) {
+test "a page of type is left alone" (stroke: Between<0, 40>, seed: u8) {
   var scan = blank_page(150, 150)
   print_type(edit scan, scan.bounds(), 1.0 + F64(stroke) / 10.0, press.all_letters, seed)
   expect descreened(scan) == (scan, [])
 }
 
-type GridTenths = Int where 120 <= it <= 250
-type Skew = Int where -4 <= it <= 4
-type Height = Int where 50 <= it <= 85
-
 test "a table of mixed digits or letters is left alone, however close its rows are" (
-  tenths: GridTenths,
+  tenths: Between<120, 250>,
   skew: Skew,
-  height: Height,
+  height: Between<50, 85>,
   has_letters: Bool,
   seed: u8,
 ) {
@@ -898,9 +868,9 @@ test "a table of mixed digits or letters is left alone, however close its rows a
 }
 
 test "a photograph isn't taken for a table, though its dots are upright and differ in size" (
-  tenths: GridTenths,
+  tenths: Between<120, 250>,
   skew: Skew,
-  darkness: Percent,
+  darkness: Darkness,
 ) {
   set_time_limit(120s)
   (screen, area) = (square_screen(F64(tenths) * 0.094, F64(skew)), rect(20, 20, 300, 300))
@@ -915,17 +885,12 @@ test "a photograph isn't taken for a table, though its dots are upright and diff
   expect regions.size == 1 and regions[0].area.contains(area)
 }
 
-type UprightTenths = Int where 80 <= it <= 160
-type GrainTenths = Int where 10 <= it <= 40  // in tenths of a dot
-type GrainPercent = Int where 20 <= it <= 30
-type GrassPercent = Int where 35 <= it <= 60
-
 test "a photograph that's grainy all over, as grass or a crowd is, isn't taken for a table" (
-  tenths: UprightTenths,
+  tenths: Between<80, 160>,
   skew: Skew,
-  darkness: GrassPercent,
-  grain: GrainTenths,
-  swing: GrainPercent,
+  darkness: Between<35, 60>,
+  grain: Between<10, 40>,  // in tenths of a dot
+  swing: Between<20, 30>,
   seed: u8,
 ) {
   set_time_limit(120s)
