@@ -1,43 +1,19 @@
-import io
+// The two ways of writing a page, and odd pages. What becomes of each kind of print is tested in
+// page_tests/.
 import system { FakeDisk }
 import vectors
 import ./cells
-import ./draft { Draft }
-import ./filter { Filter }
 import ./in_order { descreen_in_order }
-import ./kernel { Kernel }
 import ./netpbm
+import ./page_tests/checks { Between, Darkness, Degrees, Skew, angle_between, channel_in }
+import ./page_tests/checks { check_only_dots_go, descreened, is_unchanged_outside, shrunk }
+import ./page_tests/checks { twenty_dots }
 import ./picture { Picture }
-import ./plain/descreen as plain
 import ./press { add_grain, blank_page, mean, print_hatching, print_tint, print_type, rect }
 import ./press { roughness, samples_in, square_screen }
 import ./screen { Screen }
 
 with Fs, Disk, FileInfo, FileControl = FakeDisk.new()
-
-// Every page that a test passes here is also compared with the plain version's.
-fn descreened(scan: Picture) -> (Picture, List<Region>) {
-  (source, draft) = (Scan.of(scan), Draft.beside("page") else panic("there's no draft"))
-  regions = draft.save(() => descreen(source, Sheet(draft, source)))
-  page = netpbm.decode(io.read("page"))
-  var plain_page = copy scan
-  plain_regions = plain.descreen(edit plain_page)
-  expect regions.map(each => (each.area, each.screen))
-    == plain_regions.map(each => (each.area, each.screen))
-  expect page == plain_page
-  (page, regions)
-}
-
-fn is_unchanged_outside(scan: Picture, page: Picture, regions: [Region]) -> Bool {
-  for at, sample in scan.samples {
-    (x, y) = (at / scan.channels % scan.width, at / scan.channels / scan.width)
-    if page.samples[at] != sample and not regions.any(region => region.area.has(x, y)) {
-      return false
-    }
-  }
-
-  true
-}
 
 test "a jumbled page comes out as the plain version's does" (seed: u32) {
   set_time_limit(120s)
@@ -74,136 +50,6 @@ test "a wide page comes out the same in order, or with guesses" (seed: u32) {
   var samples = List<u8>()
   regions = descreen_in_order(Scan.of(scan), rows => samples.extend(rows))
   expect descreened(scan) == (Picture { ..scan, samples }, regions)
-}
-
-fn shrunk(area: Rect, by: Int) -> Rect {
-  rect(area.left + by, area.top + by, area.width() - 2 * by, area.height() - 2 * by)
-}
-
-// The difference between two angles, given that a square screen repeats every 90 degrees.
-fn angle_between(a: F64, b: F64) -> F64 { ((a - b + 45.0).floor_mod(90.0) - 45.0).abs() }
-
-// A test's parameters give their own ranges. `tenths` is always a spacing, in tenths of a pixel,
-// and a darkness is a percentage.
-type Between<low, high> = Int where low <= it <= high
-
-type Degrees = Between<0, 89>
-type Darkness = Between<15, 85>
-type Skew = Int where -4 <= it <= 4  // in degrees
-
-// An offset of 0 puts the tint against the page's edge.
-fn check_even_tint(tenths: Int, degrees: Int, darkness: Int, left: Int, top: Int) {
-  side = max(130, tenths)
-  tint = rect(left, top, side, side)
-  screen = square_screen(F64(tenths) / 10.0, F64(degrees))
-  var scan = blank_page(side + 40, side + 40)
-  print_tint(edit scan, tint, screen, F64(darkness) / 100.0)
-  add_grain(edit scan, left)
-  check_tint(scan, tint, screen, F64(degrees), 0.01)
-}
-
-// The listed spacing may be off by `error`, as a share of it.
-fn check_tint(scan: Picture, tint: Rect, screen: Screen, degrees: F64, error: F64) {
-  (page, regions) = descreened(scan)
-  expect regions.size == 1
-  Region { area, screen: measured, .. } = regions[0]
-  expect is_unchanged_outside(scan, page, regions)
-  expect measured.spacing().is_near(screen.spacing(), error * screen.spacing())
-  expect angle_between(measured.degrees(), degrees) < 1.0
-  expect mean(samples_in(page, area)).is_near(mean(samples_in(scan, area)), 1.0)
-
-  inside = shrunk(tint, (screen.spacing() + 1.001).to_int_clamped(0, 100))
-  expect roughness(samples_in(page, inside)) < 0.15 * roughness(samples_in(scan, inside))
-  expect tapered_mean(page, inside).is_near(tapered_mean(scan, inside), 1.0)
-}
-
-// Counts an area's middle most, so that it doesn't matter which dots its edges cut through.
-fn tapered_mean(page: Picture, area: Rect) -> F64 {
-  var total = 0.0, weights = 0.0
-  for y in area.top..area.bottom {
-    for x in area.left..area.right {
-      weight = F64((x - area.left) * (area.right - x) * (y - area.top) * (area.bottom - y)).powi(2)
-      total += weight * F64(page.row(y)[x])
-      weights += weight
-    }
-  }
-
-  total / weights
-}
-
-test "an even tint is listed, loses its dots and keeps its tone" (
-  tenths: Between<30, 235>,
-  degrees: Degrees,
-  darkness: Darkness,
-  left: Between<0, 40>,
-  top: Between<0, 40>,
-) {
-  set_time_limit(120s)
-  check_even_tint(tenths, degrees, darkness, left, top)
-}
-
-test "a small, dark tint is found though no tile lies wholly on it" {
-  check_even_tint(158, 51, 74, 12, 10)
-  check_even_tint(123, 0, 84, 0, 5)
-}
-
-test "a small tint of coarse dots is found, though its edges hide their pits in every whole tile" {
-  check_even_tint(156, 29, 85, 12, 14)
-}
-
-test "a small patch of coarse dots isn't measured short, though every tile lies across its edge" {
-  check_even_tint(124, 0, 65, 8, 11)
-}
-
-test "a patch that has no clear tile is measured at its middle, with fine dots or coarse" {
-  check_even_tint(81, 0, 72, 1, 1)
-  check_even_tint(31, 19, 85, 2, 2)
-  check_even_tint(88, 79, 85, 1, 1)
-  check_even_tint(198, 47, 85, 22, 2)
-  check_even_tint(207, 41, 82, 0, 16)
-}
-
-fn check_oval_tint(side: Int, spacing: F64, degrees: F64, darkness: F64, ovalness: F64) {
-  (tint, screen) = (rect(20, 20, side, side), square_screen(spacing, degrees))
-  var scan = blank_page(side + 40, side + 40)
-  press.print(edit scan, tint, (x, y) => press.is_oval_dot(screen, x, y, darkness, ovalness))
-  add_grain(edit scan, side)
-
-  // An oval's pit is long and shallow, so its bottom is harder to place than a round dot's.
-  check_tint(scan, tint, screen, degrees, 0.02)
-}
-
-test "oval dots are found where they join in chains" {
-  set_time_limit(120s)
-  check_oval_tint(400, 7.06, 45.0, each(0.3, 0.5, 0.7), 2.0)
-}
-
-test "a small patch of coarse chains is found in a quarter of a tile" {
-  check_oval_tint(210, 14.0, 69.0, 0.53, 2.0)
-  check_oval_tint(190, 12.7, 87.0, 0.57, 1.5)
-}
-
-test "a tint of oval dots is listed, loses its dots and keeps its tone" (
-  tenths: Between<57, 140>,
-  degrees: Degrees,
-  darkness: Darkness,
-  ovalness: Between<12, 20>,  // in tenths
-) {
-  set_time_limit(120s)
-  (spacing, share) = (F64(tenths) / 10.0, F64(darkness) / 100.0)
-  check_oval_tint(max(130, 3 * tenths / 2), spacing, F64(degrees), share, F64(ovalness) / 10.0)
-}
-
-test "a photograph of oval dots is one region, through all its tones" {
-  (photograph, screen) = (rect(20, 20, 300, 120), square_screen(7.06, 45.0))
-  var scan = blank_page(340, 160)
-  press.print(edit scan, photograph, (x, y) => {
-    press.is_oval_dot(screen, x, y, min(0.15 + x / 500.0, 0.5), 2.0)
-  })
-
-  (page, regions) = descreened(scan)
-  expect regions.size == 1 and regions[0].area.contains(photograph)
-  expect roughness(samples_in(page, rect(200, 30, 110, 100))) < 3.0
 }
 
 test "hatching that touches a photograph isn't taken for chains of its dots" {
@@ -272,61 +118,6 @@ test "any fine hatching in black and white is left alone" (
   if (step.x - step.x.round()).hypot(step.y - step.y.round()) < 0.1 { return }
 
   for threshold in [70, 130, 190] { check_bitmap_hatching(spacing, F64(degrees), threshold) }
-}
-
-// A scan in pure black and white has a strong moire, and its finest dots may not be found at all.
-fn check_bitmap_tone(tenths: Int, degrees: Int, darkness: Int) -> List<Region> {
-  screen = square_screen(F64(tenths) / 10.0, F64(degrees))
-  samples = List.filled_by(200 * 200, at => {
-    (x, y) = (at % 200, at / 200)
-    is_dot = press.is_dot(screen, F64(x) + 0.3, F64(y) + 0.2, F64(darkness) / 100.0)
-    if is_dot and rect(20, 20, 160, 160).has(x, y) { u8(0) } else { 255 }
-  })
-
-  scan = Picture { width: 200, height: 200, channels: 1, samples }
-  (page, regions) = descreened(scan)
-  expect is_unchanged_outside(scan, page, regions)
-  for region in regions {
-    expect mean(samples_in(page, region.area)).is_near(mean(samples_in(scan, region.area)), 1.0)
-  }
-
-  regions
-}
-
-test "a bitmap's tint keeps its tone" (
-  tenths: Between<30, 235>,
-  degrees: Degrees,
-  darkness: Darkness,
-) {
-  set_time_limit(120s)
-  _ = check_bitmap_tone(tenths, degrees, darkness)
-}
-
-test "a bitmap's moire isn't taken for lettering" {
-  expect check_bitmap_tone(30, each(15, 45), each(15, 85)).size == 1
-}
-
-test "a strong edge doesn't skew the measurement of faint dots" {
-  screen = each(square_screen(8.0, 45.0), square_screen(12.4, 45.0))
-  var scan = blank_page(300, 300)
-  print_tint(edit scan, rect(40, 40, 220, 220), screen, 0.5)
-  for y in 40..260 {
-    for edit sample in scan.samples[y * 300 + 40..y * 300 + 260] { sample /= 5 }
-  }
-
-  (_, regions) = descreened(scan)
-  expect regions.map(region => region.screen.spacing().round_to(1))
-    == [screen.spacing().round_to(1)]
-}
-
-test "dots that repeat on whole pixels become their average, to the nearest level" (
-  cell: [u8; 36],
-) {
-  // A dark spot on a lighter ground makes a dot, and `cell` gives it any texture.
-  repeat = List.filled_by(36, at => cell[at] / 8 + if at % 6 < 3 and at / 6 < 3 { 0 } else { 200 })
-  samples = List.filled_by(96 * 96, at => repeat[at / 96 % 6 * 6 + at % 6])
-  (page, _) = descreened(Picture { width: 96, height: 96, channels: 1, samples })
-  expect samples_in(page, rect(6, 6, 84, 84)).all(tone => F64(tone).is_near(mean(repeat), 1.0))
 }
 
 // A portrait of sorts: a round face that's lit from one side, on a darker ground.
@@ -602,8 +393,6 @@ fn photograph_alone(page: Rect, area: Rect, screen: Screen, darkness: Int) -> Pi
   scan
 }
 
-fn twenty_dots(screen: Screen) -> Int { (20.0 * screen.spacing()).ceil().to_int_clamped(0, 500) }
-
 test "any two photographs side by side get their own regions, if their screens differ" (
   tenths: Between<45, 90>,
   degrees: Degrees,
@@ -676,21 +465,6 @@ fn check_inset(
   expect regions.size == 2 and regions[0].area.contains(box)
   expect regions[0].screen.spacing().is_near(outer.spacing(), 0.01 * outer.spacing())
   check_beside(page, regions, inset, inner, alone)
-}
-
-// The page is one region, and all through `area` it's the scan's average over one of the screen's
-// repeats. So it has no dots, and has lost nothing that's larger than they are. Returns the
-// region's area.
-fn check_only_dots_go(scan: Picture, photograph: Rect, area: Rect, screen: Screen) -> Rect {
-  (page, regions) = descreened(scan)
-  expect regions.size == 1 and regions[0].area.contains(photograph)
-  expect regions[0].screen.spacing().is_near(screen.spacing(), 0.01 * screen.spacing())
-
-  averages = Filter(Kernel.one_repeat(screen), 1).apply(scan, area)
-  var worst = 0
-  for at, tone in samples_in(page, area) { worst = max(worst, (Int(tone) - averages[at]).abs()) }
-  expect worst <= 6
-  regions[0].area
 }
 
 // A photograph of 300 by 300 pixels at 20, 20, with gentle shading outside the `detail`.
@@ -919,22 +693,4 @@ test "a region isn't outlined from a mirror image beyond the page's edge" {
   (page, regions) = descreened(scan)
   expect is_unchanged_outside(scan, page, regions)
   expect survey.survey(Scan.of(scan)).all(reading => reading.tile.overlaps(scan.bounds()))
-}
-
-test "each color of a yellowed page keeps its own tone" {
-  var gray = blank_page(150, 120)
-  print_tint(edit gray, rect(25, 15, 100, 90), square_screen(5.3, 30.0), 0.4)
-  scan = press.yellowed(gray)
-
-  (page, regions) = descreened(scan)
-  expect regions.size == 1 and is_unchanged_outside(scan, page, regions)
-  for channel in 0..3 {
-    expect mean(channel_in(page, channel, page.bounds()))
-      .is_near(mean(channel_in(scan, channel, page.bounds())), 0.5)
-    expect roughness(channel_in(page, channel, rect(32, 22, 86, 76))) < 2.0
-  }
-}
-
-fn channel_in(page: Picture, channel: Int, area: Rect) -> List<u8> {
-  samples_in(page, area).chunks(page.channels).map(pixel => pixel[channel])
 }
