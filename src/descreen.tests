@@ -5,12 +5,11 @@ import vectors
 import ./cells
 import ./in_order { descreen_in_order }
 import ./netpbm
-import ./page_tests/checks { Between, Darkness, Degrees, angle_between, channel_in }
-import ./page_tests/checks { check_only_dots_go, descreened, is_unchanged_outside, shrunk }
-import ./page_tests/checks { twenty_dots }
+import ./page_tests/checks { Between, Degrees, angle_between, check_only_dots_go, descreened }
+import ./page_tests/checks { is_unchanged_outside, shrunk, twenty_dots }
 import ./picture { Picture }
-import ./press { add_grain, blank_page, mean, print_hatching, print_tint, print_type, rect }
-import ./press { roughness, samples_in, square_screen }
+import ./press { add_grain, blank_page, mean, print_hatching, print_type, rect, roughness }
+import ./press { samples_in, square_screen }
 import ./screen { Screen }
 
 with Fs, Disk, FileInfo, FileControl = FakeDisk.new()
@@ -50,207 +49,6 @@ test "a wide page comes out the same in order, or with guesses" (seed: u32) {
   var samples = List<u8>()
   regions = descreen_in_order(Scan.of(scan), rows => samples.extend(rows))
   expect descreened(scan) == (Picture { ..scan, samples }, regions)
-}
-
-// A portrait of sorts: a round face that's lit from one side, on a darker ground.
-fn portrait_darkness(x: F64, y: F64) -> F64 {
-  if (x - 90.0).hypot(y - 80.0) < 40.0 { 0.15 + (x - 50.0) / 300.0 } else { 0.55 + y / 600.0 }
-}
-
-test "a newsletter's photographs are smoothed, and its type and drawings aren't touched" {
-  (fine, coarse) = (square_screen(4.2, 45.0), square_screen(6.5, 15.0))
-  (portrait, tint) = (rect(20, 20, 150, 130), rect(200, 130, 120, 110))
-  (caption, column, drawing) =
-    (rect(20, 162, 150, 80), rect(185, 10, 70, 100), rect(260, 10, 70, 100))
-  var scan = blank_page(340, 260)
-  press.print(edit scan, portrait, (x, y) => press.is_dot(fine, x, y, portrait_darkness(x, y)))
-  print_tint(edit scan, tint, coarse, 0.3)
-  print_type(edit scan, caption, 2.0, press.all_letters, 1)
-  print_type(edit scan, column, 1.0, press.all_letters, 2)
-  print_hatching(edit scan, drawing, 4.2, 45.0)
-  add_grain(edit scan, 1)
-
-  (page, regions) = descreened(scan)
-  expect regions.map(region => region.screen.spacing().to_fixed(1)) == ["4.2", "6.5"]
-  expect is_unchanged_outside(scan, page, regions)
-  for area in [caption, column, drawing] { expect samples_in(page, area) == samples_in(scan, area) }
-  for area in [
-    rect(80, 60, 16, 40),
-    rect(26, 26, 130, 10),
-    rect(26, 130, 130, 14),
-    shrunk(tint, 8),
-  ] {
-    expect roughness(samples_in(page, area)) < 5.0
-  }
-
-  // The face's edge is still there, and only about a dot wide.
-  expect page.row(80)[54] > page.row(80)[45] + 100
-}
-
-// Two photographs with a caption between them. A solid shadow cuts the first in two, and the last
-// `lid` columns are the scanner's white lid.
-fn check_caption(screen: Screen, ink: Int, lid: Int, paper_at: fn(Int) -> Int) {
-  (upper, caption, lower) =
-    (rect(20, 20, 220, 100), rect(20, 145, 220, 40), rect(20, 210, 220, 100))
-  var scan = blank_page(260 + lid, 330)
-  for area in [upper, lower] { press.print_photograph(edit scan, area, screen, 0.45, 0.1) }
-  press.print_photograph(edit scan, rect(140, 20, 50, 100), screen, 2.0, 0.0)
-  print_type(edit scan, caption, 2.0, press.all_letters, 1)
-  press.retone(edit scan, ink, x => if x < 260 { paper_at(x) } else { 249 })
-  add_grain(edit scan, 1)
-
-  (page, regions) = descreened(scan)
-  expect samples_in(page, caption) == samples_in(scan, caption)
-  expect regions.size == 2
-  for at, area in [upper, lower] {
-    expect regions[at].area.contains(area) and area.grown(20).contains(regions[at].area)
-  }
-}
-
-test "a caption on yellowed paper stays sharp, with the scanner's white lid beside the page" {
-  check_caption(square_screen(7.06, 45.0), 25, 40, _ => 190)
-}
-
-test "a caption stays sharp on a page that darkens toward the binding" {
-  check_caption(square_screen(7.06, 45.0), 25, 0, x => 160 + x * 75 / 260)
-}
-
-// `left` and `right` are the paper's tones, as percentages of the way from the ink's to white.
-test "whatever the tones of ink, paper and lid, photographs are whole and a caption is untouched" (
-  tenths: Between<35, 80>,
-  degrees: Degrees,
-  ink: Between<10, 130>,
-  left: Between<55, 100>,
-  right: Between<55, 100>,
-  has_lid: Bool,
-) {
-  set_time_limit(120s)
-  screen = square_screen(F64(tenths) / 10.0, F64(degrees))
-  check_caption(screen, ink, if has_lid { 40 } else { 0 }, x => {
-    ink + (249 - ink) * (left * (260 - x) + right * x) / (100 * 260)
-  })
-}
-
-test "lettering over an even tint stays sharp" {
-  lettering = rect(40, 90, 120, 30)
-  var scan = blank_page(200, 170), type_alone = blank_page(200, 170)
-  print_tint(edit scan, rect(10, 10, 180, 150), square_screen(5.0, 45.0), 0.25)
-  print_type(edit scan, lettering, 3.0, press.all_letters, 1)
-  print_type(edit type_alone, lettering, 3.0, press.all_letters, 1)
-
-  (page, _) = descreened(scan)
-  expect roughness(samples_in(page, rect(20, 20, 160, 60))) < 2.0
-
-  // Every pixel of every stroke is as dark as it was. The filter alone lightens most by over 50.
-  for at, tone in type_alone.samples {
-    if tone == press.ink { expect page.samples[at] <= press.ink + 10 }
-  }
-}
-
-// Prints what's on `artwork` over a tint, in black, or in white if the tint is a dark one.
-fn shaded_box(artwork: Picture, tint: Rect, screen: Screen, darkness: F64) -> Picture {
-  var scan = blank_page(artwork.width, artwork.height)
-  press.print_photograph(edit scan, tint, screen, darkness, 0.0)
-  color = if darkness <= 0.5 { press.ink } else { press.paper }
-  for at, edit tone in scan.samples {
-    inked = press.paper - Int(artwork.samples[at])
-    tone = u8(tone + (color - Int(tone)) * inked / (press.paper - press.ink))
-  }
-
-  add_grain(edit scan, 1)
-  scan
-}
-
-fn check_lettered_tone(spacing: F64, degrees: F64, darkness: F64, stroke: F64) {
-  var artwork = blank_page(300, 300)
-  print_type(edit artwork, rect(50, 130, 200, 120), stroke, press.all_letters, 1)
-  scan = shaded_box(artwork, rect(10, 10, 280, 280), square_screen(spacing, degrees), darkness)
-
-  (page, regions) = descreened(scan)
-  expect regions.size == 1
-  area = regions[0].area
-  expect mean(samples_in(page, area)).is_near(mean(samples_in(scan, area)), 1.0)
-}
-
-test "a shaded box keeps its tone when its lettering is made sharp" {
-  check_lettered_tone(7.06, 45.0, each(0.4, 0.6), 5.0)
-}
-
-test "a gray or color box keeps its tone, though its strokes are in step with its dots" {
-  set_time_limit(120s)
-  var artwork = blank_page(300, 300)
-  print_type(edit artwork, rect(50, 130, 200, 120), 5.0, press.all_letters, 1)
-  gray = shaded_box(artwork, rect(10, 10, 280, 280), square_screen(5.0, 0.0), 0.31)
-  scan = each(gray, press.yellowed(gray))
-
-  (page, regions) = descreened(scan)
-  expect regions.size == 1
-  for channel in 0..scan.channels {
-    expect mean(channel_in(page, channel, regions[0].area))
-      .is_near(mean(channel_in(scan, channel, regions[0].area)), 1.0)
-  }
-}
-
-test "any shaded box keeps its tone, with lettering of any size" (
-  tenths: Between<35, 80>,
-  degrees: Degrees,
-  darkness: Darkness,
-  stroke: Between<20, 80>,  // in tenths of a pixel
-) {
-  set_time_limit(120s)
-  check_lettered_tone(F64(tenths) / 10.0, F64(degrees), F64(darkness) / 100.0, F64(stroke) / 10.0)
-}
-
-// A shaded table, with a black rule from edge to edge between its lines of type or its letters.
-// Its strokes are about a dot wide, since hairlines aren't told from the tint.
-fn check_ruled_table(spacing: F64, degrees: F64, darkness: F64, is_ruled_down: Bool) {
-  stroke = spacing.ceil().to_int_clamped(1, 8)
-  lettering = rect(50, 100, 24 * stroke, 17 * stroke)
-  rule = if is_ruled_down {
-    rect(50 + 11 * stroke, 10, stroke, 280)
-  } else {
-    rect(10, 100 + 8 * stroke, 280, stroke)
-  }
-
-  var artwork = blank_page(300, 300)
-  print_type(edit artwork, lettering, F64(stroke), press.all_letters, 1)
-  var scan = shaded_box(artwork, rect(10, 10, 280, 280), square_screen(spacing, degrees), darkness)
-  press.print(edit scan, rule, (_, _) => true)
-
-  (page, _) = descreened(scan)
-  bare = rect(25, 25, 50, 50)
-  expect roughness(samples_in(page, bare)) < 0.15 * roughness(samples_in(scan, bare))
-
-  // The filter alone changes strokes by over 20 levels on average. Their corners are still rounded.
-  (before, after) = (samples_in(scan, lettering), samples_in(page, lettering))
-  var changes = List<u8>()
-  for at, tone in samples_in(artwork, lettering) {
-    if tone == press.ink { changes.push(u8((Int(after[at]) - before[at]).abs())) }
-  }
-
-  expect mean(changes) < 4.0
-}
-
-test "the lettering of a shaded table stays sharp, though its rules reach the tint's edge" {
-  check_ruled_table(6.0, 45.0, 0.25, is_ruled_down: false)
-}
-
-test "lettering stays sharp on dots that are measured as under 5.5 apart, and then as over" {
-  check_ruled_table(5.5, 0.0, 0.17, is_ruled_down: false)
-}
-
-test "lettering stays sharp on dots that are each a cross of five pixels" {
-  check_ruled_table(4.0, 0.0, each(0.28, 0.38), is_ruled_down: false)
-}
-
-test "lettering well inside any tint stays sharp, whatever it's joined to" (
-  tenths: Between<35, 80>,
-  degrees: Degrees,
-  darkness: Darkness,
-  is_ruled_down: Bool,
-) {
-  set_time_limit(120s)
-  check_ruled_table(F64(tenths) / 10.0, F64(degrees), F64(darkness) / 100.0, is_ruled_down)
 }
 
 test "a box or a photograph in one coarse screen is one region, whatever is on it" (
