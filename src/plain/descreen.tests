@@ -1,7 +1,8 @@
 // The plain version of the whole job, which the tests compare the tuned one with.
 //
-// This folder is the program as it was before it was tuned. Change it only when the answers are
-// meant to change, and don't have it share code with what it checks.
+// This folder has all of the program's rules for what to smooth and how, written a second time with
+// none of the tuning. Change it only when the answers are meant to change, and don't have it share
+// code with what it checks.
 import ./cells
 import ./excerpt { Excerpt }
 import ./kernel { Kernel }
