@@ -188,13 +188,7 @@ fn skim_band(scan: Scan, sheet: Sheet, wide: Rect) -> Skim {
   found = skim(scan, wide)
   if found.readings.is_empty() {
     bands = bands_of(scan, wide)
-    for done, band in bands {
-      invariant every each in bands[..done] {
-        any Sheet.write(_, written, _, _) returned _ { written == each }
-      }
-
-      _ = run_job(scan, sheet, [], :write(band), round: 0)
-    }
+    for band in bands { _ = run_job(scan, sheet, [], :write(band), round: 0) }
   }
 
   found

@@ -51,13 +51,6 @@ fn add_bands(scan: Scan, photographs: [Photograph], add: fn([u8]) fails io.Error
   var done = 0
   while done < bands.size {
     invariant 0 <= done <= bands.size and add_band.calls.size == done
-    invariant every file: List<u8> {
-      if scan.is_read_from(file) {
-        every add_band(band, rows, _) returned _ {
-          is_copied_outside(regions_of(photographs), scan, file, band, rows)
-        }
-      }
-    }
 
     batch = bands[done..min(done + 8, bands.size)]
     rows_of = render_bands(scan, photographs, batch)

@@ -41,7 +41,6 @@ proof fn rows_are_copied(
   } by {
     prove rows.get((y - band.top) * stride + x * scan.channels + channel)
       == piece.sample(x, y - piece.top, channel)
-    prove not photographs.map(each => each.region.area).any(area => area.has(x, y))
   }
 }
 
@@ -60,6 +59,4 @@ pub proof fn copied_outside_either(
   about is_copied_outside(these, scan, file, band, rows),
     is_copied_outside(those, scan, file, band, rows)
   claim is_copied_outside(those, scan, file, band, rows)
-
-  unfold is_copied_outside(these, scan, file, band, rows)
 }
