@@ -2,7 +2,6 @@
 //
 // Dots of any size and shape make one wave along each of the screen's steps. The crests stay where
 // they are throughout a photograph, whatever it shows, and drift under any other screen.
-import arrays
 import cores
 import math { tau }
 import vectors { Vec2, vec2 }
@@ -107,8 +106,13 @@ pub fn Tuner.measure(self, scan: Scan, window: Rect) -> Waves {
     for row in 0..band.height() {
       var weights = List<[F32; parts]>(), leak = [F32(0); parts]
       for y, weight in @weights {
-        weights.push(arrays.map(turns[row * @size + y], turn => weight * turn))
-        for part in 0..parts { leak[part] += weights[y][part] }
+        var weighed = turns[row * @size + y]
+        for part in 0..parts {
+          weighed[part] *= weight
+          leak[part] += weighed[part]
+        }
+
+        weights.push(weighed)
       }
 
       weigh_rows(pixels[row * @size * @width..], weights, @turns, edit columns)
