@@ -30,7 +30,7 @@ test "a disk that fails one sync in the background fails the save" {
   expect has_only_the_old_file()
 }
 
-test "the save fails with that sync's reason, even if every later call would succeed" {
+test "a save fails with a background sync's reason, even if every later call would succeed" {
   expect save_slowly(() => Disk.sync_yielding.answer_next(:failed(:full))) fails io.Error {
     reason: :full,
     ..,

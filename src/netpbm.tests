@@ -29,7 +29,7 @@ test "a bitmap becomes black and white, without its padding" {
   expect decoded(concat(["P4 3 2\n", rows])) == gray(3, 2, [0, 255, 0, 255, 0, 255])
 }
 
-test "each kind of bad file is named" {
+test "a bad Netpbm file is refused with its own flaw" {
   expect decoded(each("", "P", "P2 1 1 255\n0", "GIF89a")) fails :not_netpbm
   expect decoded(
     each("P5", "P5 1 x", "P5 0 1 255\n", "P5 -1 1 255\n", "P5 1 1 255")

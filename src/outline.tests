@@ -55,7 +55,7 @@ test "the outline reaches every edge of a photograph that's far larger than the 
   expect covered(outline, page.bounds()).size() == covered(outline, photograph.grown(10)).size()
 }
 
-test "a shadow is inside, but a caption, a drawing and a heading aren't" {
+test "an outline takes in a shadow, but not a caption, a drawing or a heading" {
   var page = blank_page(300, 220)
   print_tint(edit page, rect(20, 50, 180, 100), fine, 0.4)
   press.print(edit page, rect(100, 50, 40, 100), (_, _) => true)  // the shadow
@@ -71,7 +71,7 @@ test "a shadow is inside, but a caption, a drawing and a heading aren't" {
   expect covers_none(outline, rect(0, 160, 300, 60))
 }
 
-test "a caption on a white inset is left out" {
+test "an outline leaves out a caption on a white inset" {
   var page = blank_page(220, 160)
   inset = rect(70, 60, 100, 40)
   press.print(edit page, page.bounds(), (x, y) => {
@@ -84,7 +84,7 @@ test "a caption on a white inset is left out" {
   expect covers_none(outline_at(page, 0, 0), caption)
 }
 
-test "dots that a highlight cuts off are inside" {
+test "an outline takes in dots that a highlight cuts off" {
   var page = blank_page(200, 140)
   press.print(edit page, page.bounds(), (x, y) => {
     from_center = (x - 130.0).hypot(y - 70.0)
@@ -94,7 +94,7 @@ test "dots that a highlight cuts off are inside" {
   expect covers_all(outline_at(page, 0, 0), rect(120, 60, 20, 20))
 }
 
-test "a detail that sticks out a little is inside" {
+test "an outline takes in a detail that sticks out a little" {
   var page = blank_page(180, 120)
   print_tint(edit page, rect(10, 10, 100, 100), fine, 0.4)
   detail = rect(110, 50, 35, 10)

@@ -32,7 +32,7 @@ test "LZW's codes widen, and its table starts again" {
   expect unpack_lzw(lzw(bytes), u32(size)) == bytes
 }
 
-test "a code that has no meaning yet is refused" {
+test "an LZW code that has no meaning yet is refused" {
   codes: List<Int> = each([7, 7], [256, 258], [256, 7, 259], [256, 7, 7, 256, 258])
   expect unpack_lzw(nine_bit(codes), 9) fails :damaged("pixel data")
 }

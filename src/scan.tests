@@ -29,7 +29,7 @@ test "a piece has what the whole page has, even beyond its edges" (size: Small, 
   }
 }
 
-test "anything unusual is left to be read whole" {
+test "any file but an ordinary PGM or PPM is left to be read whole" {
   expect opened("P5 2 1 255\nab") is not none
   expect opened(each("", "P4 8 1\na", "P5 2 1 255\na", "P5 2 1 255\nabc", "P5 2 1 15\nab")) is none
   expect opened("P5 #{"x".repeat(5000)}\n2 1 255\nab") is none

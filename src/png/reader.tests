@@ -55,7 +55,7 @@ test "one pixel that isn't opaque is refused" {
   expect samples_of(width, depth, kind, row, extra) fails :unsupported("transparent pixels")
 }
 
-test "each filter is undone" {
+test "each of PNG's filters is undone" {
   rows: [u8] = [1, 10, 5, 250, 2, 1, 1, 1, 3, 1, 1, 1, 4, 1, 1, 1, 0, 3, 2, 1]
   expect decode(png_of(3, 5, (8, 0, 0), [], deflated(rows))).0.samples
     == [10, 15, 9, 11, 16, 10, 6, 12, 12, 7, 13, 14, 3, 2, 1]
@@ -81,7 +81,7 @@ test "an interlaced page of any size has each pixel in its place" (width: Short,
   expect decode(png_of(u32(width), u32(height), (8, 0, 1), [], deflated(rows))).0.samples == samples
 }
 
-test "what isn't supported is named" {
+test "a PNG's refusal names what isn't supported" {
   expect samples_of(1, 16, 0, [1, 2]) fails :unsupported("16-bit samples")
   expect samples_of(1, 8, 0, [1], chunk("NEWs", "")) fails :unsupported("a chunk named NEWs")
   expect samples_of(1, 8, 0, [1], chunk("tEXt", "a")) == [1]

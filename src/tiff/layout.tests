@@ -14,7 +14,7 @@ fn with_tags(fields: [(u16, List<u32>)]) -> Image {
   image
 }
 
-test "what a directory leaves out is as the standard says" {
+test "a tag that a TIFF leaves out has the standard's default" {
   (layout, tags) = described(with_tags([(258, [])]))
   expect tags == Tags {}
   expect layout == Layout {
@@ -37,7 +37,7 @@ test "a resolution, a profile and a mark of turning are read" {
   expect described(image.and_tag(274, [each(0, 1, 9)])).1.orientation is none
 }
 
-test "what isn't supported is named" {
+test "a TIFF's refusal names what isn't supported" {
   (fields, name): (List<(u16, List<u32>)>, Text) = each(
     ([(258, [16])], "16-bit samples"),
     ([(258, [4])], "4-bit samples"),

@@ -30,7 +30,7 @@ test "a refusal has its page's number, which doesn't count thumbnails" {
   expect pages_in(tiff_of([thumbnail(), gray(1, 1, "a"), bad])) fails Refusal { page: 2, flaw }
 }
 
-test "a circle is found, however long it is and wherever it starts" {
+test "a circle of TIFF pages is found, however long it is and wherever it starts" {
   var file = tiff_of(List.filled(each(1..20), gray(1, 1, "a")), is_circle: true)
 
   // Each page takes 79 bytes, of which the first is its sample.
