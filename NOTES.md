@@ -24,7 +24,7 @@ The limits below, and the two in README.md, are the accepted exceptions to rules
 - One screen is measured for each photograph, so four-color printing is listed and smoothed with the black ink's screen.
 - Where two screens meet, a seam of up to four dots on each side is smoothed less well. About one pair in a hundred has a stray patch of dots or a region that reaches too far, mostly where one spacing is exactly two or three times the other.
 - A photograph can be split at its solid shadows, and keep some dots there, if its ink is much paler than the scan's black, or if nine tenths of the scan is a dark background. A very faint tint can break into many regions.
-- The time grows faster than the number of regions. A page with 150 photographs takes about half a second, and one with 1,700 small patches about 3. An awkward page can take up to about 15, as a broadsheet did whose faint tint gave 1,081 regions.
+- The time grows faster than the number of regions. A page with 150 photographs takes about half a second, and one with 1,700 small patches about 3. An awkward page can take far longer: 15 seconds for a broadsheet whose faint tint gave 1,081 regions, and 30 for a letter-sized jumble of 150 overlapping screens, drawings and tables.
 
 ### Tone
 - The tone is kept over the listed region, and inside the dotted area. The edge is softened by about one dot, so a little of its ink moves onto the paper beside it, which the region includes. A small patch of coarse dots with a frame just beside it can miss one level over the region, by up to about 2.
